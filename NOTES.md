@@ -1,0 +1,41 @@
+# Notes
+
+## Open questions
+- **Two people accept the same unreleased document. Do both pay for its review?** The brief draws the line at acceptance, so today they do. Once the document goes to one of them, the clerk is told on the other's request, and can waive that review.
+- **How are fees paid, and copies handed over?** The brief doesn't say, so both happen at the clerk's counter. The desk takes no payments and stores no files.
+- **Does an estimate expire?** Today it stays open until it's accepted or changed, or the request ends.
+
+## Rules that must always hold
+Fees
+1. An accepted fee never rises, and nor does any charge in it.
+2. Nobody is charged review time for a document that was released, to anyone, before they accepted.
+3. Accepting an estimate that the clerk has since changed is refused.
+4. Only the person who asked can accept, and they pay only for the documents that they ticked, at the estimate's prices.
+5. A document that has been released is on the public list for good.
+
+Privacy
+
+6. The public list never shows who asked.
+7. Only clerks see the notes on a document.
+8. Only clerks and the person who asked see a request.
+
+Who may do what
+
+| Who | May |
+|-|-|
+| A visitor | Browse the released documents, see the rates, and join as a resident |
+| A resident | Also ask for records, and follow, accept or withdraw their own requests |
+| A clerk | Also keep the catalog and its notes, and estimate, close or fill anyone's request but their own. Invite and disable residents |
+| An admin | Also set the rates, and give out roles |
+
+## Other rules
+- A new desk charges $0.25 a page and $30.00 an hour. Each document's review is rounded down to a whole cent.
+- An estimate keeps the rates that it was sent with.
+- A requester doesn't see the clerk's list until it's sent. Every document in it starts out ticked, and at least one has to stay so.
+- Adding or removing a document takes a sent estimate back until the clerk sends it again. So does correcting a document's title, pages or minutes, for every open estimate that lists it. Editing its note or department doesn't.
+- If a document is released while someone is looking at their estimate, they can still accept, and get the lower fee.
+- No two documents have the same title, whatever its case or spacing, so that a released one isn't entered again as new.
+- After acceptance, the clerk releases or withholds each document. A withheld one costs nothing, and the requester sees the reason. Neither can be undone.
+- A request can be withdrawn by its requester, or closed by a clerk with a reason, only until its fee is accepted.
+- The public list shows a document as the catalog has it today, so a clerk can mend a title that names someone.
+- A requester is mailed when an estimate is sent, when their request is closed, and when its last document is dealt with. The mail has a link, and nothing of what they asked for.
