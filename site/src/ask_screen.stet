@@ -1,0 +1,47 @@
+// The form that starts a request.
+import router
+import ../../src/account
+import ../../src/requests
+import ./layout { Field, Shell }
+import ./sign_in { SignInForm }
+
+view AskScreen() at "/ask" in Shell {
+  live profile = await Server.account.profile()
+
+  <title>"Ask for records"</title>
+  if @profile is none { <SignInForm/> } else { <AskForm/> }
+}
+
+view AskForm() {
+  <div class="stack single-form">
+    <hgroup>
+      <h1>"Ask for records"</h1>
+      <p>"Asking is free. The clerk will price each document, and you choose which to pay for."</p>
+    </hgroup>
+    <form
+      class="card"
+      on.submit={
+        _ = await Server.requests.ask(form)
+        router.push("/requests")
+      }
+    >
+      <Field
+        label="What records do you need?"
+        name="subject"
+        placeholder="Bids for repaving Elm Street"
+        required
+        autofocus
+      />
+      <div>
+        <label>
+          "Details (optional)"
+          <textarea name="description" rows="5"></textarea>
+          <small>
+            "Dates, addresses and departments help the clerk search. You needn't say why."
+          </small>
+        </label>
+      </div>
+      <footer><button class="primary">"Send request"</button></footer>
+    </form>
+  </div>
+}

@@ -1,0 +1,32 @@
+import test_tabs { css, open_tab }
+import server/scenarios { anonymous }
+import ./account { join_by_form, joined }
+import ./main { play }
+
+with scenarios
+
+test "a visitor joins, asks twice, and sees the newer request first" with test_tabs {
+  play(() => {
+    tab = open_tab("/sign-in")
+    join_by_form(tab, "ann")
+    expect tab.is_visible("You haven't asked for anything yet")
+    for subject in ["Paving bids", "Dog licenses"] {
+      tab.visit("/ask")
+      tab.type("What records do you need?", subject)
+      tab.click("Send request")
+    }
+
+    tab.visit("/requests")
+    expect tab.texts(css(".requests h2")) == ["Dog licenses", "Paving bids"]
+  })
+}
+
+test "a request needs a subject, and someone who is signed in" with test_tabs {
+  play(() => {
+    tab = joined("ann").open_tab("/ask")
+    tab.type("What records do you need?", " ")
+    tab.click("Send request")
+    expect tab.is_visible("Say what you need, in up to 200 characters.")
+    expect anonymous().send(Server.requests.ask("Bids", "")) fails e and e.kind is :signed_out
+  })
+}
