@@ -10,6 +10,10 @@
 h1, h2 { overflow-wrap: anywhere }
 .account-name { max-width: 12rem; overflow: hidden; text-overflow: ellipsis }
 .single-form { width: 100%; max-width: 40rem }
+.field-row { display: grid; grid-template-columns: repeat(auto-fit, minmax(8rem, 1fr)); gap: 1rem }
+.promises { display: grid; gap: .5rem; margin: 0; padding: 0; list-style: none }
+.promises li { display: flex; gap: .5rem }
+.promises svg { flex: none; margin-top: .2em; color: var(--success) }
 
 /* Signing in */
 .sign-in { width: 100%; max-width: 24rem; margin-inline: auto }

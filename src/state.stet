@@ -4,6 +4,7 @@ import server/members
 import server/private_rows { Private }
 import server/saved_state
 import server/store
+import ../share/pricing { Rates }
 import ./request { Request }
 import ./roles { Role }
 
@@ -18,6 +19,8 @@ pub RequestIndexes is store.Indexes<Text, Private<Request>> {
 }
 
 pub type State {
+  pub rates: Rates = Rates { per_page: 0.25, per_hour: 30.00 },
+
   // By user id. Show these to others, and not email addresses.
   pub names: store.Table<Text, UserName> = store.Table(),
 
@@ -49,7 +52,11 @@ pub State is saved_state.Stored {
   // nothing is saved. state.tests breaks each one on purpose.
   fn rules(before: State, after: State, edit tx: saved_state.Tx) {
     // A new table won't compile until it's listed here. Give it a rule, or write `name: _`.
-    State { names, requests } = after
+    State { rates, names, requests } = after
+
+    may_set_rates = rates == before.rates or tx.role >= Role.admin.rank()
+    kept_rates = tx.keeps_rule("only an admin changes the rates", may_set_rates)
+    proved require kept_rates
 
     only_own_name = names.all_changes(before.names, (member_id, _, _) => member_id == tx.user_id)
     tx.guard_rule(

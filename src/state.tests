@@ -26,3 +26,9 @@ test "a request stays on file under the name of whoever asked" {
   expect not is_allowed("bo", current => current.requests.put("1", Private("bo", asked)))
   expect not is_allowed("ann", current => current.requests.remove("1"))
 }
+
+test "only an admin changes the rates" {
+  free = Rates { per_page: 0.00, per_hour: 0.00 }
+  expect is_allowed("al", Role.admin.rank(), current => { current.rates = free })
+  expect not is_allowed("cleo", Role.clerk.rank(), current => { current.rates = free })
+}

@@ -34,6 +34,10 @@ pub view Shell(children: view()) in Layout {
           <Icon name={icons.file_text}/>
           "My requests"
         </a>
+        <a href="/fees" aria-current={if is_in("fees") { "page" }}>
+          <Icon name={icons.receipt}/>
+          "Fees"
+        </a>
       </nav>
       <div class="row">
         if @profile is some(profile) {

@@ -1,0 +1,16 @@
+// The town's rates, which anyone may see.
+import calls { Edit }
+import server/backend { Staff, Tx, User }
+import ../share/pricing { Rates }
+import ./roles
+import ./state { State }
+
+export query current(_: User?, db: State) -> Rates by anyone { db.rates }
+
+// Estimates that have been sent keep the rates that they were sent with.
+// allow(mass-assignment): an admin sets every rate.
+export mutation change(_: Staff, edit db: State, edit tx: Tx, rates: Edit<Rates>) -> Rates {
+  roles.check_at_least(tx.role, :admin)
+  db.rates = rates.over(db.rates)
+  db.rates
+}

@@ -1,0 +1,38 @@
+import test_tabs { css, open_tab }
+import server/scenarios { TestClient }
+import ./account { joined, signed_in }
+import ./main { play }
+import ./people { invited }
+
+with scenarios
+
+pub fn set_rates(admin: TestClient, rates: Rates) {
+  _ = admin.send(Server.rates.change(Edit.of(admin.send(Server.rates.current()), rates)))
+}
+
+test "an admin changes the rates, and a visitor sees them" with test_tabs {
+  play(() => {
+    tab = signed_in("admin").open_tab("/fees")
+    expect tab.texts(css(".stats .rate")) == ["$0.25", "$30.00", "$0.00"]
+    tab.type("Dollars a page", "-1")
+    tab.click("Save rates")
+    expect tab.is_visible("Enter an amount from 0 to 1,000.")
+    tab.type("Dollars a page", "0.10")
+    tab.type("Dollars an hour", "24")
+    tab.click("Save rates")
+
+    visitor = open_tab("/fees")
+    expect visitor.texts(css(".stats .rate")) == ["$0.10", "$24.00", "$0.00"]
+    expect visitor.texts(css(".example strong")) == ["$14.00", "$2.00"]
+    expect not visitor.is_visible("Save rates")
+  })
+}
+
+test "neither a resident nor a clerk can change the rates" {
+  play(() => {
+    for person in [joined("ann"), invited("cleo", :clerk).0] {
+      expect set_rates(person, Rates { per_page: 0.00, per_hour: 0.00 }) fails e
+        and e.kind is :forbidden
+    }
+  })
+}
