@@ -15,6 +15,21 @@ h1, h2 { overflow-wrap: anywhere }
 .promises li { display: flex; gap: .5rem }
 .promises svg { flex: none; margin-top: .2em; color: var(--success) }
 
+/* A document in a table */
+.document { display: grid; gap: .2rem; justify-items: start; padding-block: .3rem; overflow-wrap: anywhere }
+.document .title { font-weight: 600 }
+.document small { font-weight: 400 }
+.private-note {
+  display: flex;
+  gap: .35rem;
+  padding: .15rem .45rem;
+  border-radius: var(--radius);
+  background: var(--warning-soft);
+  color: var(--foreground);
+  white-space: pre-wrap;
+}
+.private-note svg { flex: none; width: 1em; height: 1em; margin-top: .2em; color: var(--warning) }
+
 /* Signing in */
 .sign-in { width: 100%; max-width: 24rem; margin-inline: auto }
 .signed-out { visibility: hidden }

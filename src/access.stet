@@ -1,9 +1,12 @@
 // Who may see and do what. Private rows can only be read here, so queries and mutations get theirs
 // from these functions.
-import server/backend { User }
+import server/backend { Staff, User }
 import server/private_rows { Private }
 import ./request { Request }
-import ./state { State }
+import ./state { Note, State }
+
+// The owner of every note. No account has this id.
+pub const clerks_office = "the clerk's office"
 
 // Returns none if the row is someone else's.
 pub fn read_own<T>(user: User, stored: Private<T>) -> read T? {
@@ -12,6 +15,18 @@ pub fn read_own<T>(user: User, stored: Private<T>) -> read T? {
   claim if result is not none { stored.owner == user.id }
 
   stored.read(private_rows.read_as(user.id))
+}
+
+// A clerk may read every row. Only the server makes a Staff, once it has checked the caller's role.
+pub fn read_as_clerk<T>(_staff: Staff, stored: Private<T>) -> read T {
+  from stored
+
+  stored.read(private_rows.read_as(stored.owner)) else never
+}
+
+pub fn note(db: State, staff: Staff, document_id: Str) -> Note {
+  stored = db.notes.get(document_id) else return ""
+  read_as_clerk(staff, stored)
 }
 
 // The user's requests with their ids, newest first.

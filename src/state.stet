@@ -1,9 +1,12 @@
 // What the server saves, and the rules that it follows. Rows are held in memory, and each change is
 // synced to a log on disk before the reply is sent.
+import calls
+import unicode
 import server/members
 import server/private_rows { Private }
 import server/saved_state
 import server/store
+import ../share/document { Document }
 import ../share/pricing { Rates }
 import ./request { Request }
 import ./roles { Role }
@@ -11,6 +14,16 @@ import ./roles { Role }
 // A form shows the message that follows each `where`.
 pub type UserName = Text
   where not it.is_blank() and it.char_count() <= 100, "Enter a name of up to 100 characters."
+
+pub type Note = Text where it.char_count() <= 2_000, "Keep the note to 2,000 characters."
+
+pub data DocumentIndexes { title: store.Index<Text> }
+
+pub DocumentIndexes is store.Indexes<Text, Document> {
+  fn add_keys(edit self, _id: Text, document: Document) {
+    @title.add_unique(unicode.name_key(document.title))
+  }
+}
 
 pub data RequestIndexes { requester: store.Index<Text> }
 
@@ -24,11 +37,19 @@ pub type State {
   // By user id. Show these to others, and not email addresses.
   pub names: store.Table<Text, UserName> = store.Table(),
 
+  // These are by document id. A note is apart from its document, which may become public.
+  pub documents: store.Table<Text, Document, store.InMemory, DocumentIndexes> = store.Table(),
+  pub notes: store.Table<Text, Private<Note>> = store.Table(),
+
   // By id. Each one's owner is the person who asked.
   pub requests: store.Table<Text, Private<Request>, store.InMemory, RequestIndexes> = store.Table(),
 }
 
 pub State is store.Tables
+
+pub fn State.document(self, id: Str) -> Document {
+  @documents.get(id) else fail calls.not_found("That document isn't in the catalog.")
+}
 
 pub const database = saved_state.Database<State>.new()
 
@@ -52,17 +73,21 @@ pub State is saved_state.Stored {
   // nothing is saved. state.tests breaks each one on purpose.
   fn rules(before: State, after: State, edit tx: saved_state.Tx) {
     // A new table won't compile until it's listed here. Give it a rule, or write `name: _`.
-    State { rates, names, requests } = after
+    State { rates, names, documents, notes, requests } = after
+    is_clerk = tx.role >= Role.clerk.rank()
+
+    leaves_catalog_alone = documents.all_changes(before.documents, (_, _, _) => false)
+      and notes.all_changes(before.notes, (_, _, _) => false)
+    kept_catalog =
+      tx.keeps_rule("only a clerk changes the catalog", is_clerk or leaves_catalog_alone)
+    proved require kept_catalog
 
     may_set_rates = rates == before.rates or tx.role >= Role.admin.rank()
     kept_rates = tx.keeps_rule("only an admin changes the rates", may_set_rates)
     proved require kept_rates
 
     only_own_name = names.all_changes(before.names, (member_id, _, _) => member_id == tx.user_id)
-    tx.guard_rule(
-      "only staff can set someone else's name",
-      only_own_name or tx.role >= Role.clerk.rank(),
-    )
+    tx.guard_rule("only staff can set someone else's name", only_own_name or is_clerk)
 
     stays_as_asked = requests.all_changes(before.requests, (_, old_row, new_row) => {
       stored = new_row else return false

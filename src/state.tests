@@ -32,3 +32,10 @@ test "only an admin changes the rates" {
   expect is_allowed("al", Role.admin.rank(), current => { current.rates = free })
   expect not is_allowed("cleo", Role.clerk.rank(), current => { current.rates = free })
 }
+
+test "only a clerk changes the catalog" {
+  memo = Document { title: "Memo", department: :parks, pages: 1, review_minutes: 1 }
+  expect is_allowed("cleo", Role.clerk.rank(), current => current.documents.put("memo", memo))
+  expect not is_allowed("ann", current => current.documents.put("memo", memo))
+  expect not is_allowed("ann", current => current.notes.put("memo", Private("ann", "Mine")))
+}

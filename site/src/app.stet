@@ -5,6 +5,7 @@ import site
 import ./layout { Shell }
 import ./account_screen
 import ./ask_screen
+import ./catalog_screen
 import ./fees_screen
 import ./my_requests_screen
 import ./people_screen

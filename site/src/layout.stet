@@ -29,16 +29,7 @@ pub view Shell(children: view()) in Layout {
   <div class="shell">
     <header>
       <a class="brand" href="/"><Icon name={icons.landmark}/>"Records Desk"</a>
-      <nav>
-        <a href="/requests" aria-current={if is_in("requests") { "page" }}>
-          <Icon name={icons.file_text}/>
-          "My requests"
-        </a>
-        <a href="/fees" aria-current={if is_in("fees") { "page" }}>
-          <Icon name={icons.receipt}/>
-          "Fees"
-        </a>
-      </nav>
+      <Links is_clerk={@profile?.role is some(:clerk | :admin)}/>
       <div class="row">
         if @profile is some(profile) {
           <AccountMenu profile={profile}/>
@@ -51,7 +42,24 @@ pub view Shell(children: view()) in Layout {
   </div>
 }
 
-fn is_in(section: Str) -> Bool { (router.segments().first() else "") == section }
+view Links(is_clerk: Bool) {
+  <nav>
+    if is_clerk {
+      <Link section="catalog"><Icon name={icons.archive}/>"Catalog"</Link>
+    } else {
+      <Link section="requests"><Icon name={icons.file_text}/>"My requests"</Link>
+    }
+    <Link section="fees"><Icon name={icons.receipt}/>"Fees"</Link>
+  </nav>
+}
+
+view Link(section: Str, children: view()) {
+  live is_current = (router.segments().first() else "") == section
+
+  <a href="/{section}" aria-current={if @is_current { "page" }}>
+    children()
+  </a>
+}
 
 view AccountMenu(profile: Profile) {
   // While someone is signed in, their screens follow what other people do.
@@ -63,7 +71,10 @@ view AccountMenu(profile: Profile) {
       <span class="wide-only account-name">{profile.name}</span>
     }
     <menus.MenuLink href="/account">"Your account"</menus.MenuLink>
-    if profile.role is not :resident { <menus.MenuLink href="/people">"People"</menus.MenuLink> }
+    if profile.role is not :resident {
+      <menus.MenuLink href="/requests">"Your own requests"</menus.MenuLink>
+      <menus.MenuLink href="/people">"People"</menus.MenuLink>
+    }
     <menus.MenuItem on.click={Server.sign_out("/")}>"Sign out"</menus.MenuItem>
   </menus.Menu>
 }

@@ -1,0 +1,31 @@
+// The parts that the tables of documents share.
+import icons { Icon }
+import extra/data_table { Column, FilterOption }
+import ../../share/document { Department }
+import ../../src/catalog { Cataloged }
+
+pub fn department_column(field: Str) -> Column {
+  options = Department.all.map(it => FilterOption { value: it.name, label: it.label })
+  data_table.column(field, "Department", options: options)
+}
+
+pub view TitleWithNote(document: Cataloged) {
+  <div class="document">
+    <span class="title">{document.entry.title}</span>
+    <PrivateNote note={document.entry.note}/>
+  </div>
+}
+
+pub view PrivateNote(note: Str) {
+  if not note.is_blank() {
+    <small class="private-note" title="Only clerks see this note">
+      <Icon name={icons.lock}/>{note}
+    </small>
+  }
+}
+
+pub view EditButton(document: Cataloged, ...button) {
+  <button class="ghost icon small" aria-label="Edit {document.entry.title}" ...>
+    <Icon name={icons.pencil}/>
+  </button>
+}

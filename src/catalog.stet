@@ -1,0 +1,58 @@
+// The clerks' catalog of every document that they've found, with their notes.
+import calls { Edit }
+import fields
+import unicode
+import server/backend { Staff, Tx }
+import server/private_rows { Private }
+import ../share/document { Department, Document, Title }
+import ../share/pricing { Minutes, Pages }
+import ./access
+import ./state { Note, State }
+
+// What a clerk types about a document.
+pub data Entry {
+  title: Title,
+  department: Department = :town_council,
+  pages: Pages,
+  review_minutes: Minutes,
+  note: Note = "",
+}
+
+pub data Cataloged { key id: Text, entry: Entry }
+pub Cataloged is fields.Fields
+
+pub fn find(db: State, staff: Staff, id: Str) -> Cataloged {
+  Document { title, department, pages, review_minutes } = db.document(id)
+  note = access.note(db, staff, id)
+  Cataloged { id, entry: Entry { title, department, pages, review_minutes, note } }
+}
+
+export query list(staff: Staff, db: State) -> List<Cataloged> {
+  db.documents.all().keys().map(id => find(db, staff, id))
+}
+
+// Returns the new document's id.
+export mutation add(_: Staff, edit db: State, edit tx: Tx, entry: Entry) -> Text {
+  id = tx.new_id()
+  save(edit db, id, entry)
+  id
+}
+
+export mutation correct(staff: Staff, edit db: State, id: Text, change: Edit<Entry>) -> Entry {
+  entry = change.over(find(db, staff, id).entry)
+  save(edit db, id, entry)
+  entry
+}
+
+fn save(edit db: State, id: Str, entry: Entry) {
+  Entry { title, department, pages, review_minutes, note } = entry
+
+  // A second entry for a released document would have its review charged again.
+  if db.documents.find(it => it.title, unicode.name_key(title)) is some((other_id, _))
+      and other_id != id {
+    fail calls.invalid("The catalog already has a document with that title.", field: "title")
+  }
+
+  db.documents.put(id, Document { title, department, pages, review_minutes })
+  db.notes.put(id, Private(access.clerks_office, note))
+}

@@ -1,0 +1,70 @@
+import test_tabs { BrowserTab, css }
+import server/scenarios
+import ./account { joined }
+import ./main { play }
+import ./people { invited }
+
+with scenarios
+
+// At a new desk's rates, these cost $5.00 + $15.00, $1.75 + $22.50, and $0.75 + $2.50.
+pub const contract = Entry { title: "Contract", pages: 20, review_minutes: 30, note: "Box 14" }
+pub const emails = Entry { title: "Emails", pages: 7, review_minutes: 45 }
+pub const invoice = Entry { title: "Invoice", department: :finance, pages: 3, review_minutes: 5 }
+
+pub fn fill_in(tab: BrowserTab, entry: Entry) {
+  tab.type("Title", entry.title)
+  tab.type(css("dialog select"), entry.department.label)
+  tab.type("Page count", "{entry.pages}")
+  tab.type("Minutes to review", "{entry.review_minutes}")
+  tab.type("Private note", entry.note)
+}
+
+test "a clerk catalogs a document with a note, and corrects it" with test_tabs {
+  play(() => {
+    tab = invited("cleo", :clerk).0.open_tab("/catalog")
+    tab.click("New document")
+    fill_in(tab, Entry { ..contract, department: :public_works })
+    tab.type("Page count", "0")
+    tab.click("Add document")
+    expect tab.is_visible("Enter from 1 to 100,000 pages.")
+    tab.type("Page count", "20")
+    tab.click("Add document")
+    expect tab.texts(css(".private-note")) == ["Box 14"]
+
+    tab.click("Edit Contract")
+    tab.type("Page count", "22")
+    tab.click("Save")
+    expect tab.texts(css("tbody td"))[1..4] == ["Public Works", "22", "30"]
+  })
+}
+
+test "a title can't be entered twice, however it's spaced or capitalized" {
+  play(() => {
+    (cleo, _) = invited("cleo", :clerk)
+    _ = cleo.send(Server.catalog.add(contract))
+    twin = Entry { ..emails, title: " CONTRACT " }
+    expect cleo.send(Server.catalog.add(twin)) fails e and e.message.contains("already has")
+
+    id = cleo.send(Server.catalog.add(emails))
+    expect cleo.send(Server.catalog.correct(id, Edit.of(emails, twin))) fails e
+      and e.message.contains("already has")
+  })
+}
+
+test "a clerk can't overwrite a correction that they haven't seen" {
+  play(() => {
+    ((cleo, _), (dev, _)) = (invited("cleo", :clerk), invited("dev", :clerk))
+    id = cleo.send(Server.catalog.add(contract))
+    _ = cleo.send(Server.catalog.correct(id, Edit.of(contract, Entry { ..contract, pages: 21 })))
+    late = Edit.of(contract, Entry { ..contract, pages: 19 })
+    expect dev.send(Server.catalog.correct(id, late)) fails e and e.code == "changed_elsewhere"
+  })
+}
+
+test "a resident can't read or add to the catalog" {
+  play(() => {
+    ann = joined("ann")
+    expect ann.send(Server.catalog.list()) fails e and e.kind is :forbidden
+    expect ann.send(Server.catalog.add(contract)) fails e and e.kind is :forbidden
+  })
+}
