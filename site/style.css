@@ -15,9 +15,24 @@ h1, h2 { overflow-wrap: anywhere }
 .promises li { display: flex; gap: .5rem }
 .promises svg { flex: none; margin-top: .2em; color: var(--success) }
 
+/* Requests */
+.requests { display: grid; gap: .75rem; margin: 0; padding: 0; list-style: none }
+.requests a { display: flex; flex-wrap: wrap; align-items: center; gap: .5rem 1rem; color: inherit; text-decoration: none }
+.requests a:hover { border-color: var(--ring) }
+.requests a > div { flex: 1 1 18rem }
+.written { white-space: pre-wrap; overflow-wrap: anywhere }
+.asked { max-width: 48rem; padding-inline-start: 1rem; border-inline-start: 3px solid var(--border) }
+
+.history { margin: 0; padding: 0; list-style: none }
+.history li { position: relative; display: grid; margin: 0 .3rem; padding: 0 1.1rem .8rem; border-inline-start: 1px solid var(--border); overflow-wrap: anywhere }
+.history li:last-child { border-color: transparent }
+.history li > * { translate: 0 -.35rem }
+.history li::before { content: ""; position: absolute; inset-inline-start: -5px; width: 9px; height: 9px; border-radius: 50%; background: var(--input) }
+.history li:last-child::before { background: var(--primary) }
+
 /* A document in a table */
 .document { display: grid; gap: .2rem; justify-items: start; padding-block: .3rem; overflow-wrap: anywhere }
-.document .title { font-weight: 600 }
+td .title { font-weight: 600 }
 .document small { font-weight: 400 }
 .private-note {
   display: flex;

@@ -1,5 +1,6 @@
 // Who may see and do what. Private rows can only be read here, so queries and mutations get theirs
 // from these functions.
+import calls
 import server/backend { Staff, User }
 import server/private_rows { Private }
 import ./request { Request }
@@ -34,3 +35,25 @@ pub fn own_requests(db: State, user: User) -> List<(Text, Request)> {
   rows = db.requests.all_with_key(it => it.requester, user.id).reversed().to_list()
   rows.filter_map(((id, stored)) => (copy id, copy (try read_own(user, stored))))
 }
+
+// Someone else's request gets the same answer as one that doesn't exist.
+pub fn own_request(db: State, user: User, id: Str) -> Request {
+  claim succeeds == (db.requests.row(id) is some(row) and row.owner == user.id)
+
+  stored = db.requests.get(id) else fail calls.not_found(no_such_request)
+  read_own(user, stored) else fail calls.not_found(no_such_request)
+}
+
+// A clerk who handled their own request would be setting their own fee.
+pub fn request_to_handle(db: State, staff: Staff, id: Str) -> Request {
+  claim succeeds == (db.requests.row(id) is some(row) and row.owner != staff.id)
+
+  stored = db.requests.get(id) else fail calls.not_found(no_such_request)
+  if stored.owner == staff.id {
+    fail calls.forbidden("This is your own request, so another clerk has to handle it.")
+  }
+
+  read_as_clerk(staff, stored)
+}
+
+const no_such_request = "We can't find that request."

@@ -1,4 +1,6 @@
 // A request for records, and the steps that it goes through.
+import calls
+import ../share/progress { Event, Reason, Stage, Step }
 
 // A form shows the message that follows each `where`.
 pub type Subject = Text
@@ -6,4 +8,39 @@ pub type Subject = Text
 
 pub type Description = Text where it.char_count() <= 4_000, "Keep this to 4,000 characters."
 
-pub data Request { subject: Subject, description: Description, asked_at: Moment }
+pub data Request {
+  subject: Subject,
+  description: Description,
+  asked_at: Moment,
+  stage: Stage = :searching,
+  history: List<Event> = [],
+}
+
+pub fn Request.new(subject: Subject, description: Description, now: Moment) -> Request {
+  Request { subject, description, asked_at: now, history: [Event { at: now, step: :asked }] }
+}
+
+pub fn Request.move_to(edit self, take stage: Stage, step: Step, now: Moment) {
+  @stage = stage
+  @history.push(Event { at: now, step })
+}
+
+pub fn Request.check_open(self) {
+  claim succeeds == @stage.is_open()
+
+  match @stage {
+    :searching => {}
+    :withdrawn => fail calls.invalid("This request has been withdrawn.")
+    :closed(_) => fail calls.invalid("This request has been closed.")
+  }
+}
+
+pub fn Request.withdraw(edit self, now: Moment) {
+  @check_open()
+  @move_to(:withdrawn, :withdrawn, now)
+}
+
+pub fn Request.close(edit self, reason: Reason, now: Moment) {
+  @check_open()
+  @move_to(:closed(reason), :closed, now)
+}

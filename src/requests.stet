@@ -1,15 +1,40 @@
 // What a resident does with their own requests.
+import fields
 import server/backend { Tx, User }
 import server/private_rows { Private }
+import ../share/progress { Event, Stage, Status }
 import ./access
 import ./request { Description, Request, Subject }
 import ./state { State }
 
-pub data Summary { key id: Text, subject: Text, asked_at: Moment }
+pub data Summary { key id: Text, subject: Text, asked_at: Moment, status: Status }
+pub Summary is fields.Fields
+
+pub fn Summary.new(id: Str, request: Request) -> Summary {
+  Request { subject, asked_at, stage, .. } = request
+  Summary { id, subject, asked_at, status: stage.status() }
+}
+
+pub data Details {
+  id: Text,
+  subject: Text,
+  description: Text,
+  asked_at: Moment,
+  stage: Stage,
+  history: List<Event>,
+}
+
+pub fn Details.new(id: Str, request: Request) -> Details {
+  Request { subject, description, asked_at, stage, history, .. } = request
+  Details { id, subject, description, asked_at, stage, history }
+}
 
 export query mine(user: User, db: State) -> List<Summary> {
-  access.own_requests(db, user)
-    .map(((id, request)) => Summary { id, subject: request.subject, asked_at: request.asked_at })
+  access.own_requests(db, user).map(((id, request)) => Summary(id, request))
+}
+
+export query one(user: User, db: State, id: Text) -> Details {
+  Details(id, access.own_request(db, user, id))
 }
 
 // Returns the new request's id.
@@ -20,6 +45,12 @@ export mutation ask(
   description: Description,
 ) -> Text {
   id = tx.new_id()
-  db.requests.insert(id, Private(tx.user_id, Request { subject, description, asked_at: tx.now }))
+  db.requests.insert(id, Private(tx.user_id, Request(subject, description, tx.now)))
   id
+}
+
+export mutation withdraw(user: User, edit db: State, edit tx: Tx, id: Text) {
+  var request = access.own_request(db, user, id)
+  request.withdraw(tx.now)
+  db.save_request(id, request)
 }

@@ -30,3 +30,20 @@ test "a request needs a subject, and someone who is signed in" with test_tabs {
     expect anonymous().send(Server.requests.ask("Bids", "")) fails e and e.kind is :signed_out
   })
 }
+
+test "a request is withdrawn once, and only by whoever asked" with test_tabs {
+  play(() => {
+    (ann, bo) = (joined("ann"), joined("bo"))
+    id = ann.send(Server.requests.ask("Paving bids", ""))
+    expect bo.send(Server.requests.withdraw(id)) fails e and e.kind is :not_found
+    expect bo.open_tab("/requests/{id}").is_visible("We can't find that request.")
+
+    tab = ann.open_tab("/requests/{id}")
+    tab.click("Withdraw request")
+    tab.click("Withdraw")
+    expect tab.texts(css(".history span")) == ["Request received", "Request withdrawn"]
+    expect not tab.is_visible("Withdraw request")
+    expect ann.send(Server.requests.withdraw(id)) fails e
+      and e.message == "This request has been withdrawn."
+  })
+}

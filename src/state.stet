@@ -25,10 +25,14 @@ pub DocumentIndexes is store.Indexes<Text, Document> {
   }
 }
 
-pub data RequestIndexes { requester: store.Index<Text> }
+pub data RequestIndexes { requester: store.Index<Text>, tray: store.Index<Text> }
 
 pub RequestIndexes is store.Indexes<Text, Private<Request>> {
-  fn add_keys(edit self, _id: Text, stored: Private<Request>) { @requester.add(stored.owner) }
+  fn add_keys(edit self, _id: Text, stored: Private<Request>) {
+    @requester.add(stored.owner)
+    tray = stored.read_for_index(@tray).stage.status().tray
+    @tray.add(tray.name)
+  }
 }
 
 pub type State {
@@ -49,6 +53,14 @@ pub State is store.Tables
 
 pub fn State.document(self, id: Str) -> Document {
   @documents.get(id) else fail calls.not_found("That document isn't in the catalog.")
+}
+
+pub fn State.requester_of(self, id: Str) -> Text {
+  @requests.get(id)?.owner else panic("the caller has already found this request")
+}
+
+pub fn State.save_request(edit self, id: Str, take request: Request) {
+  @requests.put(id, Private(@requester_of(id), request))
 }
 
 pub const database = saved_state.Database<State>.new()

@@ -5,10 +5,13 @@ import site
 import ./layout { Shell }
 import ./account_screen
 import ./ask_screen
+import ./case_screen
 import ./catalog_screen
+import ./desk_screen
 import ./fees_screen
 import ./my_requests_screen
 import ./people_screen
+import ./request_screen
 import ./reset_screens
 import ./sign_in { SignInForm }
 

@@ -21,8 +21,8 @@ view AskForm() {
     <form
       class="card"
       on.submit={
-        _ = await Server.requests.ask(form)
-        router.push("/requests")
+        id = await Server.requests.ask(form)
+        router.push("/requests/{id}")
       }
     >
       <Field

@@ -45,6 +45,7 @@ pub view Shell(children: view()) in Layout {
 view Links(is_clerk: Bool) {
   <nav>
     if is_clerk {
+      <Link section="desk"><Icon name={icons.inbox}/>"Requests"</Link>
       <Link section="catalog"><Icon name={icons.archive}/>"Catalog"</Link>
     } else {
       <Link section="requests"><Icon name={icons.file_text}/>"My requests"</Link>

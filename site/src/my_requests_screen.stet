@@ -3,6 +3,7 @@ import icons { Icon }
 import locale
 import ../../src/requests { Summary }
 import ./layout { Shell }
+import ./request_parts { StatusBadge }
 
 view MyRequestsScreen() at "/requests" in Shell {
   live mine = await Server.requests.mine()
@@ -28,8 +29,13 @@ view MyRequestsScreen() at "/requests" in Shell {
 }
 
 view RequestCard(summary: Summary) {
-  <li class="card">
-    <h2>{summary.subject}</h2>
-    <small class="muted">"Asked {locale.moment_date(summary.asked_at)}"</small>
+  <li>
+    <a class="card" href="/requests/{summary.id}">
+      <div>
+        <h2>{summary.subject}</h2>
+        <small class="muted">"Asked {locale.moment_date(summary.asked_at)}"</small>
+      </div>
+      <StatusBadge status={summary.status}/>
+    </a>
   </li>
 }

@@ -11,11 +11,7 @@ view SignInScreen() at "/sign-in" in Shell {
 
   task move_on {
     if @profile is some(profile) {
-      if profile.role is :resident {
-        router.replace("/requests")
-      } else {
-        router.replace("/people")
-      }
+      if profile.role is :resident { router.replace("/requests") } else { router.replace("/desk") }
     }
   }
 

@@ -1,0 +1,37 @@
+// How far a request has come. All of this is for its requester to see.
+import json { Json }
+
+pub type Reason = Text
+  where not it.is_blank() and it.char_count() <= 1_000, "Give a reason, in up to 1,000 characters."
+
+pub type Stage = searching | withdrawn | closed(Reason)
+pub Stage is Json
+
+// The trays on the clerk's desk. Every request is in one.
+pub table Tray | label: Str {
+  to_estimate  | "To estimate"
+  finished     | "Finished"
+}
+
+// A stage in a word or two, for lists and badges.
+pub table Status | label: Str  | tray: Tray {
+  searching      | "Searching" | :to_estimate
+  withdrawn      | "Withdrawn" | :finished
+  closed         | "Closed"    | :finished
+}
+
+pub fn Stage.status(self) -> Status {
+  match self {
+    :searching => :searching
+    :withdrawn => :withdrawn
+    :closed(_) => :closed
+  }
+}
+
+// An open request can still be estimated, withdrawn or closed.
+pub fn Stage.is_open(self) -> Bool { self is :searching }
+
+pub type Step = asked | withdrawn | closed
+
+pub data Event { at: Moment, step: Step }
+pub Event is Json

@@ -1,0 +1,34 @@
+// One request, as a clerk sees it.
+import ../../src/desk
+import ./layout { Shell }
+import ./reason_dialog { ReasonDialog }
+import ./request_parts { ClosedNotice, History, RequestHeading, WithdrawnNotice }
+
+view CaseScreen(id: Text) at "/desk/{id}" in Shell {
+  live case = await Server.desk.open(id)
+  live stage = @case.details.stage
+
+  <RequestHeading details={@case.details} asked_by={@case.requester}>
+    if @stage.is_open() { <CloseButton id={id}/> }
+  </RequestHeading>
+  match @stage {
+    :searching => {}
+    :withdrawn => <WithdrawnNotice/>
+    :closed(reason) => <ClosedNotice reason={reason}/>
+  }
+  <History events={@case.details.history}/>
+}
+
+view CloseButton(id: Str) {
+  var is_asking = false
+
+  <button class="ghost" on.click={@is_asking = true}>"Close this request"</button>
+  if @is_asking {
+    <ReasonDialog
+      title="Close without releasing anything?"
+      verb="Close request"
+      on.confirm={await Server.desk.close(id, value)}
+      on.close={@is_asking = false}
+    />
+  }
+}

@@ -1,0 +1,63 @@
+// The parts of a request that its requester and the clerk both see.
+import icons { Icon }
+import locale
+import ../../share/progress { Event, Status, Step }
+import ../../src/requests { Details }
+
+pub view RequestHeading(details: Details, asked_by: Str, children: view()) {
+  <title>{details.subject}</title>
+  <header>
+    <hgroup>
+      <h1>{details.subject}</h1>
+      <p class="row">
+        <StatusBadge status={details.stage.status()}/>
+        "Asked by {asked_by} on {locale.moment_date(details.asked_at)}"
+      </p>
+    </hgroup>
+    children()
+  </header>
+  if not details.description.is_blank() { <p class="asked written">{details.description}</p> }
+}
+
+pub view StatusBadge(status: Status) { <span class="badge {tone(status)}">{status.label}</span> }
+
+table tone(status: Status) -> Literal {
+  :searching            => "primary"
+  :withdrawn or :closed => ""
+}
+
+pub view WithdrawnNotice() {
+  <div class="empty">
+    <Icon name={icons.undo_2}/><h2>"This request was withdrawn"</h2><p>"Nothing is owed."</p>
+  </div>
+}
+
+pub view ClosedNotice(reason: Str) {
+  <div class="empty">
+    <Icon name={icons.folder_x}/>
+    <h2>"This request was closed, and nothing is owed"</h2>
+    <p class="written">{reason}</p>
+  </div>
+}
+
+pub view History(events: [Event]) {
+  <section>
+    <h2>"History"</h2>
+    <ol class="history">
+      for i, happened in events key i {
+        <li>
+          <span>{describe(happened.step)}</span>
+          <small class="muted">{locale.date_time(happened.at)}</small>
+        </li>
+      }
+    </ol>
+  </section>
+}
+
+fn describe(step: Step) -> Text {
+  match step {
+    :asked => "Request received"
+    :withdrawn => "Request withdrawn"
+    :closed => "Request closed by the clerk"
+  }
+}

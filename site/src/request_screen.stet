@@ -1,0 +1,46 @@
+// One request, as the person who asked sees it.
+import icons { Icon }
+import widgets/dialog
+import ../../src/requests
+import ./layout { Shell }
+import ./request_parts { ClosedNotice, History, RequestHeading, WithdrawnNotice }
+
+view RequestScreen(id: Text) at "/requests/{id}" in Shell {
+  live details = await Server.requests.one(id)
+
+  <RequestHeading details={@details} asked_by="you">
+    if @details.stage.is_open() { <WithdrawButton id={id}/> }
+  </RequestHeading>
+  match @details.stage {
+    :searching => <Waiting title="The clerk is looking for your records"/>
+    :withdrawn => <WithdrawnNotice/>
+    :closed(reason) => <ClosedNotice reason={reason}/>
+  }
+  <History events={@details.history}/>
+}
+
+view Waiting(title: Str) {
+  <div class="empty">
+    <Icon name={icons.file_search}/>
+    <h2>{title}</h2>
+    <p>"The estimate will appear here, and you can untick whatever you don't need."</p>
+  </div>
+}
+
+view WithdrawButton(id: Str) {
+  <button
+    class="ghost"
+    on.click={
+      if await dialog.confirm(
+        "Withdraw this request?",
+        detail: "The clerk will stop work on it, and you'll owe nothing.",
+        accept: "Withdraw",
+        is_destructive: true,
+      ) {
+        await Server.requests.withdraw(id)
+      }
+    }
+  >
+    "Withdraw request"
+  </button>
+}

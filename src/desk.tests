@@ -1,0 +1,37 @@
+import test_tabs { css }
+import server/scenarios
+import ./account { joined }
+import ./main { play }
+import ./people { invited }
+
+with scenarios
+
+test "a clerk takes the oldest request, and closes it with a reason" with test_tabs {
+  play(() => {
+    (ann, bo, (cleo, _)) = (joined("ann"), joined("bo"), invited("cleo", :clerk))
+    id = ann.send(Server.requests.ask("State budget", "For 2026"))
+    scenarios.wait(1m)
+    _ = bo.send(Server.requests.ask("Dog licenses", ""))
+
+    tab = cleo.open_tab("/sign-in")
+    expect tab.texts(css("tbody .title")) == ["State budget", "Dog licenses"]
+    expect tab.texts(css("td.requester")) == ["ann", "bo"]
+    tab.click("State budget")
+    expect tab.is_visible("For 2026")
+    tab.click("Close this request")
+    tab.type("Reason", "The state keeps that.")
+    tab.click("Close request")
+    tab.visit("/desk?tray=finished")
+    expect tab.texts(css("tbody .title")) == ["State budget"]
+    expect ann.open_tab("/requests/{id}").is_visible("The state keeps that.")
+  })
+}
+
+test "a request can't be closed by a resident, or by a clerk who made it" {
+  play(() => {
+    (ann, (cleo, _)) = (joined("ann"), invited("cleo", :clerk))
+    id = cleo.send(Server.requests.ask("Salaries", ""))
+    expect ann.send(Server.desk.close(id, "No.")) fails e and e.kind is :forbidden
+    expect cleo.send(Server.desk.close(id, "No.")) fails e and e.message.contains("your own")
+  })
+}
