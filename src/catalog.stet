@@ -18,13 +18,17 @@ pub data Entry {
   note: Note = "",
 }
 
-pub data Cataloged { key id: Text, entry: Entry }
+pub data Cataloged { key id: Text, entry: Entry, times_listed: Int }
 pub Cataloged is fields.Fields
 
 pub fn find(db: State, staff: Staff, id: Str) -> Cataloged {
   Document { title, department, pages, review_minutes } = db.document(id)
   note = access.note(db, staff, id)
-  Cataloged { id, entry: Entry { title, department, pages, review_minutes, note } }
+  Cataloged {
+    id,
+    entry: Entry { title, department, pages, review_minutes, note },
+    times_listed: db.listings.count_by(it => it.document, id),
+  }
 }
 
 export query list(staff: Staff, db: State) -> List<Cataloged> {
@@ -44,7 +48,7 @@ export mutation correct(staff: Staff, edit db: State, id: Text, change: Edit<Ent
   entry
 }
 
-fn save(edit db: State, id: Str, entry: Entry) {
+pub fn save(edit db: State, id: Str, entry: Entry) {
   Entry { title, department, pages, review_minutes, note } = entry
 
   // A second entry for a released document would have its review charged again.

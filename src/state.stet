@@ -35,6 +35,12 @@ pub RequestIndexes is store.Indexes<Text, Private<Request>> {
   }
 }
 
+pub data ListingIndexes { document: store.Index<Text> }
+
+pub ListingIndexes is store.Indexes<(Text, Text), Moment> {
+  fn add_keys(edit self, key: (Text, Text), _listed_at: Moment) { @document.add(key.1) }
+}
+
 pub type State {
   pub rates: Rates = Rates { per_page: 0.25, per_hour: 30.00 },
 
@@ -47,6 +53,9 @@ pub type State {
 
   // By id. Each one's owner is the person who asked.
   pub requests: store.Table<Text, Private<Request>, store.InMemory, RequestIndexes> = store.Table(),
+
+  // When a clerk listed a document for a request, by the request's id and then the document's.
+  pub listings: store.Table<(Text, Text), Moment, store.InMemory, ListingIndexes> = store.Table(),
 }
 
 pub State is store.Tables
@@ -85,11 +94,12 @@ pub State is saved_state.Stored {
   // nothing is saved. state.tests breaks each one on purpose.
   fn rules(before: State, after: State, edit tx: saved_state.Tx) {
     // A new table won't compile until it's listed here. Give it a rule, or write `name: _`.
-    State { rates, names, documents, notes, requests } = after
+    State { rates, names, documents, notes, requests, listings } = after
     is_clerk = tx.role >= Role.clerk.rank()
 
     leaves_catalog_alone = documents.all_changes(before.documents, (_, _, _) => false)
       and notes.all_changes(before.notes, (_, _, _) => false)
+      and listings.all_changes(before.listings, (_, _, _) => false)
     kept_catalog =
       tx.keeps_rule("only a clerk changes the catalog", is_clerk or leaves_catalog_alone)
     proved require kept_catalog

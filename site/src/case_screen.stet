@@ -1,18 +1,21 @@
 // One request, as a clerk sees it.
 import ../../src/desk
+import ../../src/worksheets
 import ./layout { Shell }
 import ./reason_dialog { ReasonDialog }
 import ./request_parts { ClosedNotice, History, RequestHeading, WithdrawnNotice }
+import ./worksheet { WorksheetEditor }
 
 view CaseScreen(id: Text) at "/desk/{id}" in Shell {
   live case = await Server.desk.open(id)
+  live sheet = await Server.worksheets.open(id)
   live stage = @case.details.stage
 
   <RequestHeading details={@case.details} asked_by={@case.requester}>
     if @stage.is_open() { <CloseButton id={id}/> }
   </RequestHeading>
   match @stage {
-    :searching => {}
+    :searching => <WorksheetEditor id={id} sheet={@sheet}/>
     :withdrawn => <WithdrawnNotice/>
     :closed(reason) => <ClosedNotice reason={reason}/>
   }

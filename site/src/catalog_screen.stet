@@ -12,6 +12,7 @@ view CatalogScreen() at "/catalog" in Shell {
     department_column("entry.department"),
     column("entry.pages", "Pages"),
     column("entry.review_minutes", "Review minutes"),
+    column("times_listed", "Requests"),
     data_table.actions_column("Actions"),
   ]
   live table = data_table.table(@documents, it => it.id, @columns, default_sort: "entry.title")

@@ -2,3 +2,6 @@
 import locale
 
 pub fn dollars(cents: Int) -> Text { locale.money_minor(cents, "USD") }
+
+pub fn pages(count: Int) -> Text { count.with_noun("page", "pages") }
+pub fn minutes(count: Int) -> Text { count.with_noun("minute", "minutes") }

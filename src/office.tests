@@ -1,0 +1,29 @@
+// The office that most scenes start from.
+import server/scenarios { TestClient }
+import ./account { joined }
+import ./catalog { contract, emails, invoice }
+import ./people { invited }
+import ./requests
+import ./worksheets
+
+// A clerk, and the ids of the three documents in her catalog.
+pub data Office { clerk: TestClient, contract: Text, emails: Text, invoice: Text }
+
+// A resident, and the id of their request.
+pub data Asker { client: TestClient, id: Text }
+
+pub fn open_office() -> Office {
+  (clerk, _) = invited("cleo", :clerk)
+  ids = [contract, emails, invoice].map(entry => clerk.send(Server.catalog.add(entry)))
+  Office { clerk, contract: ids[0], emails: ids[1], invoice: ids[2] }
+}
+
+pub fn asks(name: Str) -> Asker {
+  client = joined(name)
+  id = client.send(Server.requests.ask("Paving records", ""))
+  Asker { client, id }
+}
+
+pub fn Office.list(self, id: Str, document_ids: [Text]) {
+  for document_id in document_ids { @clerk.send(Server.worksheets.reuse(id, document_id)) }
+}

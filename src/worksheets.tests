@@ -1,0 +1,51 @@
+import test_tabs { css }
+import server/scenarios
+import ./catalog { fill_in }
+import ./main { play }
+import ./office { asks, open_office }
+import ./requests
+
+with scenarios
+
+test "a clerk reuses an earlier entry, enters a new one, and removes one" with test_tabs {
+  play(() => {
+    (office, ann, bo) = (open_office(), asks("ann"), asks("bo"))
+    office.list(ann.id, [office.contract])
+
+    tab = office.clerk.open_tab("/desk/{bo.id}")
+    tab.type("Reuse a document from the catalog", "CONTR")
+    expect tab.texts(css("[role=option] .muted")) == ["20 pages · 30 minutes · listed in 1 request"]
+    tab.click(css("[role=option]"))
+    tab.click("New document")
+    fill_in(tab, Entry { title: "Map", pages: 2, review_minutes: 0 })
+    tab.click("Add document")
+    expect tab.texts(css("tbody .title")) == ["Contract", "Map"]
+    expect tab.texts(css("tbody .private-note")) == ["Box 14"]
+
+    tab.click("Remove Contract")
+    expect tab.texts(css("tbody .title")) == ["Map"]
+    expect office.clerk.send(Server.worksheets.open(ann.id)).documents.size == 1
+    expect office.clerk.send(Server.catalog.list()).size == 4
+  })
+}
+
+test "a document is listed once, and is then no longer suggested" {
+  play(() => {
+    (office, ann) = (open_office(), asks("ann"))
+    office.list(ann.id, [office.emails, office.emails])
+    expect office.clerk.send(Server.worksheets.open(ann.id)).documents.size == 1
+    suggested = office.clerk.send(Server.worksheets.suggest(ann.id, ""))
+    expect suggested.map(it => copy it.entry.title) == ["Invoice", "Contract"]
+  })
+}
+
+test "listing takes a clerk, a real document and an open request" {
+  play(() => {
+    (office, ann) = (open_office(), asks("ann"))
+    expect ann.client.send(Server.worksheets.reuse(ann.id, office.emails)) fails e
+      and e.kind is :forbidden
+    expect office.list(ann.id, ["made-up"]) fails e and e.kind is :not_found
+    ann.client.send(Server.requests.withdraw(ann.id))
+    expect office.list(ann.id, [office.emails]) fails e and e.message.contains("withdrawn")
+  })
+}
