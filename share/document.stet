@@ -1,4 +1,5 @@
 // A document in the clerk's catalog, which any number of requests may list.
+import ./estimate { Line }
 import ./pricing { Minutes, Pages }
 
 pub type Title = Text
@@ -18,3 +19,8 @@ pub table Department  | label: Str {
 }
 
 pub data Document { title: Title, department: Department, pages: Pages, review_minutes: Minutes }
+
+// The part of a document that an estimate shows.
+pub fn Document.line(self, id: Str) -> Line {
+  Line { document_id: id, title: @title, pages: @pages, review_minutes: @review_minutes }
+}

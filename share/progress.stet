@@ -1,37 +1,49 @@
 // How far a request has come. All of this is for its requester to see.
 import json { Json }
+import ./estimate { Estimate }
 
 pub type Reason = Text
   where not it.is_blank() and it.char_count() <= 1_000, "Give a reason, in up to 1,000 characters."
 
-pub type Stage = searching | withdrawn | closed(Reason)
+pub type Stage =
+  | searching
+  | offered(Estimate)
+  | revising  // The clerk has changed something, so the last estimate can't be accepted.
+  | withdrawn
+  | closed(Reason)
+
 pub Stage is Json
 
 // The trays on the clerk's desk. Every request is in one.
-pub table Tray | label: Str {
-  to_estimate  | "To estimate"
-  finished     | "Finished"
+pub table Tray   | label: Str {
+  to_estimate    | "To estimate"
+  with_requester | "With requester"
+  finished       | "Finished"
 }
 
 // A stage in a word or two, for lists and badges.
-pub table Status | label: Str  | tray: Tray {
-  searching      | "Searching" | :to_estimate
-  withdrawn      | "Withdrawn" | :finished
-  closed         | "Closed"    | :finished
+pub table Status | label: Str       | tray: Tray {
+  searching      | "Searching"      | :to_estimate
+  offered        | "Estimate ready" | :with_requester
+  revising       | "Being revised"  | :to_estimate
+  withdrawn      | "Withdrawn"      | :finished
+  closed         | "Closed"         | :finished
 }
 
 pub fn Stage.status(self) -> Status {
   match self {
     :searching => :searching
+    :offered(_) => :offered
+    :revising => :revising
     :withdrawn => :withdrawn
     :closed(_) => :closed
   }
 }
 
 // An open request can still be estimated, withdrawn or closed.
-pub fn Stage.is_open(self) -> Bool { self is :searching }
+pub fn Stage.is_open(self) -> Bool { self is :searching | :offered(_) | :revising }
 
-pub type Step = asked | withdrawn | closed
+pub type Step = asked | estimated(version: Int) | taken_back | withdrawn | closed
 
 pub data Event { at: Moment, step: Step }
 pub Event is Json

@@ -32,6 +32,26 @@ h1, h2 { overflow-wrap: anywhere }
 .history li::before { content: ""; position: absolute; inset-inline-start: -5px; width: 9px; height: 9px; border-radius: 50%; background: var(--input) }
 .history li:last-child::before { background: var(--primary) }
 
+/* A list of prices, and the fee beside it */
+.with-fee { display: grid; grid-template-columns: minmax(0, 1fr) 19rem; gap: 1.5rem 2rem; align-items: start }
+.fee-card { position: sticky; top: 5rem; border-top: 4px solid var(--primary); background: var(--muted) }
+.fee output { font: 600 2.5rem / 1.2 var(--font-heading); font-variant-numeric: lining-nums tabular-nums }
+.fee-card dl { display: grid; gap: .6rem; margin: 0; padding-block: .9rem; border-block: 1px dashed var(--input) }
+.fee-card dl > div { display: flex; justify-content: space-between; gap: 1rem }
+.fee-card dt { display: grid; color: var(--foreground) }
+.fee-card dt small { color: var(--muted-foreground) }
+.fee-card dd { margin: 0; font-variant-numeric: tabular-nums }
+td.price { font-weight: 600 }
+.tick { display: flex; align-items: center; gap: .8rem; cursor: pointer }
+.items tr:has(.tick input:not(:checked)) td { color: var(--muted-foreground) }
+.items tr:has(.tick input:not(:checked)) td.price { text-decoration: line-through }
+.with-buttons { display: flex; align-items: center; gap: .25rem }
+.with-buttons .document { flex: 1 }
+
+@media (max-width: 60rem) {
+  .with-fee { grid-template-columns: minmax(0, 1fr) }
+}
+
 /* A document in a table */
 .document { display: grid; gap: .2rem; justify-items: start; padding-block: .3rem; overflow-wrap: anywhere }
 td .title { font-weight: 600 }

@@ -56,10 +56,4 @@ pub fn request_to_handle(db: State, staff: Staff, id: Str) -> Request {
   read_as_clerk(staff, stored)
 }
 
-pub fn request_to_estimate(db: State, staff: Staff, id: Str) -> Request {
-  request = request_to_handle(db, staff, id)
-  request.check_open()
-  request
-}
-
 const no_such_request = "We can't find that request."

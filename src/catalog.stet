@@ -42,10 +42,29 @@ export mutation add(_: Staff, edit db: State, edit tx: Tx, entry: Entry) -> Text
   id
 }
 
-export mutation correct(staff: Staff, edit db: State, id: Text, change: Edit<Entry>) -> Entry {
+export mutation correct(
+  staff: Staff,
+  edit db: State,
+  edit tx: Tx,
+  id: Text,
+  change: Edit<Entry>,
+) -> Entry {
   entry = change.over(find(db, staff, id).entry)
+  old_line = db.document(id).line(id)
   save(edit db, id, entry)
+  if db.document(id).line(id) != old_line { take_back_estimates(edit db, staff, id, tx.now) }
   entry
+}
+
+// This includes any estimate for the clerk's own request, which another clerk then sends again.
+fn take_back_estimates(edit db: State, staff: Staff, document_id: Str, now: Moment) {
+  for (request_id, _) in db.listings.all_with_key(it => it.document, document_id).keys() {
+    stored = db.requests.get(request_id) else panic("a request is never removed")
+    var request = copy access.read_as_clerk(staff, stored)
+    if request.stage is not :offered(_) { continue }
+    request.take_back_estimate(now)
+    db.save_request(request_id, request)
+  }
 }
 
 pub fn save(edit db: State, id: Str, entry: Entry) {

@@ -1,5 +1,8 @@
 // The office that most scenes start from.
+import calls { Seen }
+import test_tabs { BrowserTab }
 import server/scenarios { TestClient }
+import ../share/progress { Stage }
 import ./account { joined }
 import ./catalog { contract, emails, invoice }
 import ./people { invited }
@@ -24,6 +27,23 @@ pub fn asks(name: Str) -> Asker {
   Asker { client, id }
 }
 
+pub fn Asker.stage(self) -> Stage { @client.send(Server.requests.one(@id)).stage }
+
+pub fn Asker.open_tab(self) -> BrowserTab { @client.open_tab("/requests/{@id}") }
+
 pub fn Office.list(self, id: Str, document_ids: [Text]) {
   for document_id in document_ids { @clerk.send(Server.worksheets.reuse(id, document_id)) }
+}
+
+pub fn Office.send(self, id: Str) {
+  estimate = @clerk.send(Server.worksheets.open(id)).estimate
+  @clerk.send(Server.worksheets.send(id, Seen.of(estimate)))
+}
+
+// Has a new resident ask, and sends them an estimate.
+pub fn Office.estimate_for(self, name: Str, document_ids: [Text]) -> Asker {
+  asker = asks(name)
+  @list(asker.id, document_ids)
+  @send(asker.id)
+  asker
 }

@@ -1,5 +1,7 @@
 // A request for records, and the steps that it goes through.
 import calls
+import ../share/estimate { Estimate, Line }
+import ../share/pricing { Rates }
 import ../share/progress { Event, Reason, Stage, Step }
 
 // A form shows the message that follows each `where`.
@@ -13,6 +15,7 @@ pub data Request {
   description: Description,
   asked_at: Moment,
   stage: Stage = :searching,
+  estimates_sent: Int = 0,
   history: List<Event> = [],
 }
 
@@ -29,10 +32,28 @@ pub fn Request.check_open(self) {
   claim succeeds == @stage.is_open()
 
   match @stage {
-    :searching => {}
+    :searching | :offered(_) | :revising => {}
     :withdrawn => fail calls.invalid("This request has been withdrawn.")
     :closed(_) => fail calls.invalid("This request has been closed.")
   }
+}
+
+pub fn Request.next_estimate(self, rates: Rates, lines: [Line]) -> Estimate {
+  Estimate { version: @estimates_sent + 1, rates, lines }
+}
+
+pub fn Request.offer(edit self, rates: Rates, lines: [Line], now: Moment) {
+  @check_open()
+  if @stage is :offered(_) { fail calls.invalid("This estimate has already been sent.") }
+  if lines.is_empty() { fail calls.invalid("List at least one document first.") }
+
+  estimate = @next_estimate(rates, lines)
+  @estimates_sent = estimate.version
+  @move_to(:offered(estimate), :estimated(estimate.version), now)
+}
+
+pub fn Request.take_back_estimate(edit self, now: Moment) {
+  if @stage is :offered(_) { @move_to(:revising, :taken_back, now) }
 }
 
 pub fn Request.withdraw(edit self, now: Moment) {

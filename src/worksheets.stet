@@ -1,17 +1,30 @@
-// The list of documents that a clerk puts together for a request.
+// The list of documents that a clerk puts together for a request, and sends as its estimate.
+import calls { Seen }
 import text_search
 import server/backend { Staff, Tx }
+import ../share/estimate { Estimate }
 import ./access
 import ./catalog { Cataloged, Entry }
+import ./request { Request }
 import ./state { State }
 
-pub data Worksheet { documents: List<Cataloged> }
+// `estimate` is the one on offer, or else the one that Send would offer.
+pub data Worksheet { estimate: Estimate, documents: List<Cataloged> }
 
 const most_suggestions = 20
 
 export query open(staff: Staff, db: State, id: Text) -> Worksheet {
-  _ = access.request_to_handle(db, staff, id)
-  Worksheet { documents: listed_ids(db, id).map(listed => catalog.find(db, staff, listed)) }
+  request = access.request_to_handle(db, staff, id)
+  Worksheet {
+    estimate: current_estimate(db, id, request),
+    documents: listed_ids(db, id).map(listed => catalog.find(db, staff, listed)),
+  }
+}
+
+fn current_estimate(db: State, id: Str, request: Request) -> Estimate {
+  if request.stage is :offered(estimate) { return estimate }
+  lines = listed_ids(db, id).map(listed => db.document(listed).line(listed))
+  request.next_estimate(db.rates, lines)
 }
 
 // In the order that the clerk listed them.
@@ -37,23 +50,40 @@ export query suggest(staff: Staff, db: State, id: Text, typed: Text) -> List<Cat
 }
 
 export mutation reuse(staff: Staff, edit db: State, edit tx: Tx, id: Text, document_id: Text) {
-  _ = access.request_to_estimate(db, staff, id)
-  _ = db.document(document_id)
   if db.listings.has((id, document_id)) { return }
+  _ = db.document(document_id)
+  begin_change(edit db, staff, id, tx.now)
   db.listings.insert((id, document_id), tx.now)
 }
 
 // Enters a document in the catalog, and lists it for this request.
 export mutation add_new(staff: Staff, edit db: State, edit tx: Tx, id: Text, entry: Entry) {
-  _ = access.request_to_estimate(db, staff, id)
+  begin_change(edit db, staff, id, tx.now)
   document_id = tx.new_id()
   catalog.save(edit db, document_id, entry)
   db.listings.insert((id, document_id), tx.now)
 }
 
 // The document stays in the catalog.
-export mutation remove(staff: Staff, edit db: State, id: Text, document_id: Text) {
-  _ = access.request_to_estimate(db, staff, id)
+export mutation remove(staff: Staff, edit db: State, edit tx: Tx, id: Text, document_id: Text) {
   if not db.listings.has((id, document_id)) { return }
+  begin_change(edit db, staff, id, tx.now)
   db.listings.remove((id, document_id))
+}
+
+// Refuses to change the list of a request that's settled, and takes back any estimate on offer.
+fn begin_change(edit db: State, staff: Staff, id: Str, now: Moment) {
+  var request = access.request_to_handle(db, staff, id)
+  request.check_open()
+  request.take_back_estimate(now)
+  db.save_request(id, request)
+}
+
+// allow(mass-assignment): `seen` is only compared, and what's sent comes from the saved list.
+export mutation send(staff: Staff, edit db: State, edit tx: Tx, id: Text, seen: Seen<Estimate>) {
+  var request = access.request_to_handle(db, staff, id)
+  estimate = current_estimate(db, id, request)
+  request.offer(estimate.rates, estimate.lines, tx.now)
+  seen.check_unchanged(estimate)
+  db.save_request(id, request)
 }

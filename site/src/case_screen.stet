@@ -15,7 +15,11 @@ view CaseScreen(id: Text) at "/desk/{id}" in Shell {
     if @stage.is_open() { <CloseButton id={id}/> }
   </RequestHeading>
   match @stage {
-    :searching => <WorksheetEditor id={id} sheet={@sheet}/>
+    :searching | :offered(_) | :revising => <WorksheetEditor
+      id={id}
+      sheet={@sheet}
+      is_sent={@stage is :offered(_)}
+    />
     :withdrawn => <WithdrawnNotice/>
     :closed(reason) => <ClosedNotice reason={reason}/>
   }

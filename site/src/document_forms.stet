@@ -50,6 +50,12 @@ pub view EditDocumentDialog(document: Cataloged, on.close) {
       }
     >
       <h2>"Edit a document"</h2>
+      if document.times_listed > 0 {
+        <p class="alert">
+          "A new title, page count or review time takes back any open estimate that lists this, "
+          "for you to send again. Accepted fees stay as they are."
+        </p>
+      }
       <EntryFields entry={edit @draft}/>
       <footer>
         <button type="button" on.click={on.close()}>"Cancel"</button>

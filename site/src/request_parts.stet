@@ -22,8 +22,9 @@ pub view RequestHeading(details: Details, asked_by: Str, children: view()) {
 pub view StatusBadge(status: Status) { <span class="badge {tone(status)}">{status.label}</span> }
 
 table tone(status: Status) -> Literal {
-  :searching            => "primary"
-  :withdrawn or :closed => ""
+  :searching or :revising => "primary"
+  :offered                => "warning"
+  :withdrawn or :closed   => ""
 }
 
 pub view WithdrawnNotice() {
@@ -57,6 +58,8 @@ pub view History(events: [Event]) {
 fn describe(step: Step) -> Text {
   match step {
     :asked => "Request received"
+    :estimated(version) => "Estimate {version} sent"
+    :taken_back => "Estimate taken back for changes"
     :withdrawn => "Request withdrawn"
     :closed => "Request closed by the clerk"
   }

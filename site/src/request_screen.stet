@@ -2,17 +2,23 @@
 import icons { Icon }
 import widgets/dialog
 import ../../src/requests
+import ./estimate_chooser { EstimateChooser }
 import ./layout { Shell }
 import ./request_parts { ClosedNotice, History, RequestHeading, WithdrawnNotice }
 
 view RequestScreen(id: Text) at "/requests/{id}" in Shell {
   live details = await Server.requests.one(id)
 
+  // This is kept here so that the ticks last while the clerk revises the estimate.
+  var unticked_ids: List<Text> = []
+
   <RequestHeading details={@details} asked_by="you">
     if @details.stage.is_open() { <WithdrawButton id={id}/> }
   </RequestHeading>
   match @details.stage {
     :searching => <Waiting title="The clerk is looking for your records"/>
+    :offered(estimate) => <EstimateChooser estimate={estimate} unticked_ids={edit @unticked_ids}/>
+    :revising => <Waiting title="The clerk is revising your estimate"/>
     :withdrawn => <WithdrawnNotice/>
     :closed(reason) => <ClosedNotice reason={reason}/>
   }

@@ -1,21 +1,45 @@
 // Where a clerk lists the documents that match a request.
+import calls
 import icons { Icon }
-import extra/data_table { column }
 import widgets/combobox
+import ../../share/estimate { Item }
 import ../../src/catalog { Cataloged }
 import ../../src/worksheets { Worksheet }
-import ./document_cells { EditButton, TitleWithNote }
+import ./document_cells { EditButton, PrivateNote }
 import ./document_forms { EditDocumentDialog, NewDocumentButton }
+import ./fee_card { FeeCard }
+import ./item_table { ItemTable, ItemTitle }
 import ./wording { minutes, pages }
 
-pub view WorksheetEditor(id: Str, sheet: Worksheet) {
-  <div class="stack">
-    <h2>"Matching documents"</h2>
-    <div class="row">
-      <CatalogPicker id={id}/>
-      <NewDocumentButton on.add={await Server.worksheets.add_new(id, value)}/>
+pub view WorksheetEditor(id: Str, sheet: Worksheet, is_sent: Bool) {
+  live estimate = sheet.estimate
+  live items = @estimate.lines.map(line => @estimate.price(line))
+  live decision = calls.deciding_on(@estimate)
+
+  <div class="with-fee">
+    <div class="stack">
+      <h2>"Matching documents"</h2>
+      <div class="row">
+        <CatalogPicker id={id}/>
+        <NewDocumentButton on.add={await Server.worksheets.add_new(id, value)}/>
+      </div>
+      <ListedDocuments id={id} items={@items} documents={sheet.documents}/>
     </div>
-    <ListedDocuments id={id} sheet={sheet}/>
+    <FeeCard title="Estimate {@estimate.version}" items={@items} rates={@estimate.rates}>
+      if is_sent {
+        <p class="status success">"Sent to the requester"</p>
+        <small class="muted">"Changing the list takes it back until you send it again."</small>
+      } else {
+        <button
+          class="primary"
+          disabled={@items.is_empty()}
+          on.click={await Server.worksheets.send(id, @decision.seen)}
+        >
+          "Send estimate"
+        </button>
+        <small class="muted">"The requester can't see this list until you send it."</small>
+      }
+    </FeeCard>
   </div>
 }
 
@@ -53,30 +77,22 @@ view Suggestion(document: Cataloged) {
   </div>
 }
 
-view ListedDocuments(id: Str, sheet: Worksheet) {
-  live columns = [
-    column("entry.title", "Document", sortable: false, cell_class: "wrap"),
-    column("entry.pages", "Pages", sortable: false),
-    column("entry.review_minutes", "Minutes", sortable: false),
-    data_table.actions_column("Actions", width: 96),
-  ]
-  live table = data_table.table(sheet.documents, it => it.id, @columns, is_paged: false)
+view ListedDocuments(id: Str, items: List<Item>, documents: [Cataloged]) {
   var edited_id: Text? = none
 
-  <data_table.Table table={@table} label="Matching documents" empty="No documents are listed yet.">
-    view cell(document, field) {
-      match field {
-        "entry.title" => <TitleWithNote document={document}/>
-        "actions" => {
-          <EditButton document={document} on.click={@edited_id = document.id}/>
-          <RemoveButton id={id} document={document}/>
-        }
-        else => "{@table.cell_text(document, field)}"
+  <ItemTable items={items}>
+    view document(item) {
+      if documents.first_where(it => it.id == item.line.document_id) is some(listed) {
+        <div class="with-buttons">
+          <ItemTitle item={item}><PrivateNote note={listed.entry.note}/></ItemTitle>
+          <EditButton document={listed} on.click={@edited_id = listed.id}/>
+          <RemoveButton id={id} document={listed}/>
+        </div>
       }
     }
-  </data_table.Table>
-  if sheet.documents.first_where(it => it.id == @edited_id) is some(document) {
-    <EditDocumentDialog document={document} on.close={@edited_id = none}/>
+  </ItemTable>
+  if documents.first_where(it => it.id == @edited_id) is some(edited) {
+    <EditDocumentDialog document={edited} on.close={@edited_id = none}/>
   }
 }
 

@@ -1,0 +1,49 @@
+// Where a requester trims an estimate.
+import ../../share/estimate { Estimate, Item, fee_for }
+import ./fee_card { FeeCard }
+import ./item_table { ItemTable, ItemTitle }
+import ./wording { dollars }
+
+pub view EstimateChooser(estimate: Estimate, edit unticked_ids: List<Text>) {
+  live ticked_ids = estimate.document_ids().filter(it => not @unticked_ids.has(it))
+  live offered = estimate.lines.map(line => estimate.price(line))
+  live chosen = estimate.price_ticked(@ticked_ids)
+  live saving = fee_for(@offered) - fee_for(@chosen)
+
+  <div class="with-fee">
+    <div class="stack">
+      <div class="row">
+        <h2>"Tick the documents you still want"</h2>
+        if @chosen.size < @offered.size {
+          <button class="link end" on.click={@unticked_ids = []}>"Tick all"</button>
+        } else {
+          <button class="link end" on.click={@unticked_ids = estimate.document_ids()}>
+            "Untick all"
+          </button>
+        }
+      </div>
+      <ItemTable items={@offered}>
+        view document(item) { <Tick item={item} unticked_ids={edit @unticked_ids}/> }
+      </ItemTable>
+    </div>
+    <FeeCard title="Your fee" items={@chosen} rates={estimate.rates}>
+      if @saving > 0 { <p class="success">"You've trimmed {dollars(@saving)}."</p> }
+    </FeeCard>
+  </div>
+}
+
+view Tick(item: Item, edit unticked_ids: List<Text>) {
+  live id = item.line.document_id
+
+  <label class="tick">
+    <input
+      type="checkbox"
+      aria-label={item.line.title}
+      checked={not @unticked_ids.has(@id)}
+      on.change={
+        if checked { @unticked_ids.retain(it => it != @id) } else { @unticked_ids.push(@id) }
+      }
+    />
+    <ItemTitle item={item}/>
+  </label>
+}
