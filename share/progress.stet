@@ -1,6 +1,7 @@
 // How far a request has come. All of this is for its requester to see.
 import json { Json }
 import ./estimate { Estimate }
+import ./order { Order }
 
 pub type Reason = Text
   where not it.is_blank() and it.char_count() <= 1_000, "Give a reason, in up to 1,000 characters."
@@ -9,6 +10,7 @@ pub type Stage =
   | searching
   | offered(Estimate)
   | revising  // The clerk has changed something, so the last estimate can't be accepted.
+  | accepted(Order)
   | withdrawn
   | closed(Reason)
 
@@ -18,6 +20,7 @@ pub Stage is Json
 pub table Tray   | label: Str {
   to_estimate    | "To estimate"
   with_requester | "With requester"
+  to_release     | "To release"
   finished       | "Finished"
 }
 
@@ -26,6 +29,7 @@ pub table Status | label: Str       | tray: Tray {
   searching      | "Searching"      | :to_estimate
   offered        | "Estimate ready" | :with_requester
   revising       | "Being revised"  | :to_estimate
+  accepted       | "Accepted"       | :to_release
   withdrawn      | "Withdrawn"      | :finished
   closed         | "Closed"         | :finished
 }
@@ -35,15 +39,26 @@ pub fn Stage.status(self) -> Status {
     :searching => :searching
     :offered(_) => :offered
     :revising => :revising
+    :accepted(_) => :accepted
     :withdrawn => :withdrawn
     :closed(_) => :closed
   }
 }
 
+pub fn Stage.order(self) -> Order? {
+  if self is :accepted(order) { order } else { none }
+}
+
 // An open request can still be estimated, withdrawn or closed.
 pub fn Stage.is_open(self) -> Bool { self is :searching | :offered(_) | :revising }
 
-pub type Step = asked | estimated(version: Int) | taken_back | withdrawn | closed
+pub type Step =
+  | asked
+  | estimated(version: Int)
+  | taken_back
+  | accepted(fee: Int)
+  | withdrawn
+  | closed
 
 pub data Event { at: Moment, step: Step }
 pub Event is Json

@@ -2,6 +2,7 @@
 import calls { Seen }
 import test_tabs { BrowserTab }
 import server/scenarios { TestClient }
+import ../share/order { Order }
 import ../share/progress { Stage }
 import ./account { joined }
 import ./catalog { contract, emails, invoice }
@@ -28,6 +29,12 @@ pub fn asks(name: Str) -> Asker {
 }
 
 pub fn Asker.stage(self) -> Stage { @client.send(Server.requests.one(@id)).stage }
+
+pub fn Asker.order(self) -> Order { @stage().order() else panic("nothing has been accepted") }
+
+pub fn Asker.accept(self, version: Int, ticked_ids: [Text]) {
+  @client.send(Server.requests.accept(@id, Seen.of(version), ticked_ids))
+}
 
 pub fn Asker.open_tab(self) -> BrowserTab { @client.open_tab("/requests/{@id}") }
 

@@ -1,6 +1,7 @@
 // A request for records, and the steps that it goes through.
 import calls
 import ../share/estimate { Estimate, Line }
+import ../share/order { Order }
 import ../share/pricing { Rates }
 import ../share/progress { Event, Reason, Stage, Step }
 
@@ -33,6 +34,7 @@ pub fn Request.check_open(self) {
 
   match @stage {
     :searching | :offered(_) | :revising => {}
+    :accepted(_) => fail calls.invalid("The fee for this request has already been accepted.")
     :withdrawn => fail calls.invalid("This request has been withdrawn.")
     :closed(_) => fail calls.invalid("This request has been closed.")
   }
@@ -54,6 +56,41 @@ pub fn Request.offer(edit self, rates: Rates, lines: [Line], now: Moment) {
 
 pub fn Request.take_back_estimate(edit self, now: Moment) {
   if @stage is :offered(_) { @move_to(:revising, :taken_back, now) }
+}
+
+pub fn Request.accept(edit self, seen_version: Int, ticked_ids: [Text], now: Moment) {
+  // Refusing everything would keep every rule, so this says exactly when it goes through.
+  claim succeeds
+    == (old @stage is :offered(offer)
+      and offer.version == seen_version
+      and ticked_ids.size > 0
+      and every id in ticked_ids {
+        any line in offer.lines { line.document_id == id }
+      })
+
+  estimate = @estimate_on_offer(seen_version)
+  if ticked_ids.is_empty() {
+    fail calls.invalid("Tick at least one document, or withdraw the request.")
+  }
+
+  if not ticked_ids.all(id => estimate.lines.any(line => line.document_id == id)) {
+    fail calls.invalid("One of those documents isn't in this estimate.")
+  }
+
+  items = estimate.price_ticked(ticked_ids)
+  order = Order { version: estimate.version, rates: estimate.rates, items }
+  @move_to(:accepted(order), :accepted(order.fee()), now)
+}
+
+fn Request.estimate_on_offer(self, seen_version: Int) -> Estimate {
+  @check_open()
+  match @stage {
+    :offered(estimate) if estimate.version == seen_version => estimate
+    :searching => fail calls.invalid("There's no estimate yet.")
+    else => fail calls.invalid(
+      "The clerk has changed this estimate since you saw it, so nothing was accepted."
+    )
+  }
 }
 
 pub fn Request.withdraw(edit self, now: Moment) {

@@ -1,4 +1,5 @@
 // What a resident does with their own requests.
+import calls { Seen }
 import fields
 import server/backend { Tx, User }
 import server/private_rows { Private }
@@ -7,12 +8,13 @@ import ./access
 import ./request { Description, Request, Subject }
 import ./state { State }
 
-pub data Summary { key id: Text, subject: Text, asked_at: Moment, status: Status }
+// `fee` is none until one has been accepted.
+pub data Summary { key id: Text, subject: Text, asked_at: Moment, status: Status, fee: Int? }
 pub Summary is fields.Fields
 
 pub fn Summary.new(id: Str, request: Request) -> Summary {
   Request { subject, asked_at, stage, .. } = request
-  Summary { id, subject, asked_at, status: stage.status() }
+  Summary { id, subject, asked_at, status: stage.status(), fee: stage.order()?.fee() }
 }
 
 pub data Details {
@@ -47,6 +49,20 @@ export mutation ask(
   id = tx.new_id()
   db.requests.insert(id, Private(tx.user_id, Request(subject, description, tx.now)))
   id
+}
+
+// The page sends no amounts. The server prices the ticked documents itself.
+export mutation accept(
+  user: User,
+  edit db: State,
+  edit tx: Tx,
+  id: Text,
+  version: Seen<Int>,
+  ticked_ids: List<Text>,
+) {
+  var request = access.own_request(db, user, id)
+  request.accept(version.value, ticked_ids, tx.now)
+  db.save_request(id, request)
 }
 
 export mutation withdraw(user: User, edit db: State, edit tx: Tx, id: Text) {

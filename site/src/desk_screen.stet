@@ -6,6 +6,7 @@ import ../../share/progress { Tray }
 import ../../src/desk { Queued }
 import ./layout { Shell }
 import ./request_parts { StatusBadge }
+import ./wording { dollars }
 
 view DeskScreen(edit tray: Tray = :to_estimate) at "/desk" in Shell {
   live queue = await Server.desk.queue(@tray)
@@ -35,6 +36,7 @@ view TrayTable(tray: Tray, requests: List<Queued>) {
     column("requester", "Asked by", cell_class: "requester"),
     column("summary.asked_at", "Received"),
     column("summary.status", "Status"),
+    column("summary.fee", "Fee", hidden: tray is :to_estimate | :with_requester, numeric: true),
   ]
 
   // Whoever has waited longest comes first.
@@ -51,6 +53,7 @@ view TrayTable(tray: Tray, requests: List<Queued>) {
         </a>
         "summary.asked_at" => "{locale.moment_date(summary.asked_at)}"
         "summary.status" => <StatusBadge status={summary.status}/>
+        "summary.fee" => "{summary.fee.map(fee => dollars(fee)) else ""}"
         else => "{@table.cell_text(queued, field)}"
       }
     }

@@ -7,9 +7,9 @@ import ./wording { dollars, minutes, pages }
 pub view ItemTable(items: List<Item>, document: view(Item)) {
   live columns = [
     column("line.title", "Document", sortable: false, cell_class: "wrap"),
-    column("charge.copying", "Copying", sortable: false, cell_class: "copying"),
-    column("charge.review", "Review", sortable: false, cell_class: "review"),
-    column("price", "Price", numeric: true, cell_class: "price", has_data: false),
+    column("charge.copying", "Copying", sortable: false, width: 104, cell_class: "copying"),
+    column("charge.review", "Review", sortable: false, width: 104, cell_class: "review"),
+    column("price", "Price", width: 104, numeric: true, cell_class: "price", has_data: false),
   ]
   live table = data_table.table(items, it => it.line.document_id, @columns, is_paged: false)
 

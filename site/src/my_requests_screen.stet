@@ -4,6 +4,7 @@ import locale
 import ../../src/requests { Summary }
 import ./layout { Shell }
 import ./request_parts { StatusBadge }
+import ./wording { dollars }
 
 view MyRequestsScreen() at "/requests" in Shell {
   live mine = await Server.requests.mine()
@@ -35,6 +36,7 @@ view RequestCard(summary: Summary) {
         <h2>{summary.subject}</h2>
         <small class="muted">"Asked {locale.moment_date(summary.asked_at)}"</small>
       </div>
+      if summary.fee is some(fee) { <strong>{dollars(fee)}</strong> }
       <StatusBadge status={summary.status}/>
     </a>
   </li>

@@ -3,6 +3,7 @@ import icons { Icon }
 import locale
 import ../../share/progress { Event, Status, Step }
 import ../../src/requests { Details }
+import ./wording { dollars }
 
 pub view RequestHeading(details: Details, asked_by: Str, children: view()) {
   <title>{details.subject}</title>
@@ -24,6 +25,7 @@ pub view StatusBadge(status: Status) { <span class="badge {tone(status)}">{statu
 table tone(status: Status) -> Literal {
   :searching or :revising => "primary"
   :offered                => "warning"
+  :accepted               => "success"
   :withdrawn or :closed   => ""
 }
 
@@ -60,6 +62,7 @@ fn describe(step: Step) -> Text {
     :asked => "Request received"
     :estimated(version) => "Estimate {version} sent"
     :taken_back => "Estimate taken back for changes"
+    :accepted(fee) => "Fee of {dollars(fee)} accepted"
     :withdrawn => "Request withdrawn"
     :closed => "Request closed by the clerk"
   }

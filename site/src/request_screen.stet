@@ -4,6 +4,7 @@ import widgets/dialog
 import ../../src/requests
 import ./estimate_chooser { EstimateChooser }
 import ./layout { Shell }
+import ./order_receipt { OrderReceipt }
 import ./request_parts { ClosedNotice, History, RequestHeading, WithdrawnNotice }
 
 view RequestScreen(id: Text) at "/requests/{id}" in Shell {
@@ -17,8 +18,13 @@ view RequestScreen(id: Text) at "/requests/{id}" in Shell {
   </RequestHeading>
   match @details.stage {
     :searching => <Waiting title="The clerk is looking for your records"/>
-    :offered(estimate) => <EstimateChooser estimate={estimate} unticked_ids={edit @unticked_ids}/>
+    :offered(estimate) => <EstimateChooser
+      id={id}
+      estimate={estimate}
+      unticked_ids={edit @unticked_ids}
+    />
     :revising => <Waiting title="The clerk is revising your estimate"/>
+    :accepted(order) => <OrderReceipt order={order}/>
     :withdrawn => <WithdrawnNotice/>
     :closed(reason) => <ClosedNotice reason={reason}/>
   }
