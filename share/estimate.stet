@@ -10,19 +10,31 @@ pub data Line { document_id: Text, title: Text, pages: Pages, review_minutes: Mi
 pub data Estimate { version: Int, rates: Rates, lines: List<Line> }
 pub Estimate is Json
 
-// A line with its price.
-pub data Item { line: Line, charge: Charge }
+// Whether a document's review is charged, and if it isn't, why not.
+pub type Review = charged | already_released
+
+pub type Outcome = pending | released
+
+// A line with its price. Its outcome is pending until it's accepted and a clerk deals with it.
+pub data Item { line: Line, charge: Charge, review: Review, outcome: Outcome = :pending }
 pub Item is fields.Fields
 
 pub fn Estimate.document_ids(self) -> List<Text> { @lines.map(line => copy line.document_id) }
 
-pub fn Estimate.price(self, line: Line) -> Item {
-  Item { line, charge: @rates.charge(line.pages, line.review_minutes, is_released: false) }
+// An estimate saves no prices, since a document may be released between its sending and its
+// acceptance. `released_ids` has those that have been by now.
+pub fn Estimate.price(self, line: Line, released_ids: [Text]) -> Item {
+  is_released = released_ids.has(line.document_id)
+  Item {
+    line,
+    charge: @rates.charge(line.pages, line.review_minutes, is_released),
+    review: if is_released { :already_released } else { :charged },
+  }
 }
 
-pub fn Estimate.price_ticked(self, ticked_ids: [Text]) -> List<Item> {
+pub fn Estimate.price_ticked(self, ticked_ids: [Text], released_ids: [Text]) -> List<Item> {
   ticked = @lines.filter(line => ticked_ids.has(line.document_id))
-  ticked.map(line => @price(line))
+  ticked.map(line => @price(line, released_ids))
 }
 
 pub fn fee_for(items: [Item]) -> Int { items.sum(item => item.charge.total()) }

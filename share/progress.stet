@@ -30,6 +30,7 @@ pub table Status | label: Str       | tray: Tray {
   offered        | "Estimate ready" | :with_requester
   revising       | "Being revised"  | :to_estimate
   accepted       | "Accepted"       | :to_release
+  complete       | "Complete"       | :finished
   withdrawn      | "Withdrawn"      | :finished
   closed         | "Closed"         | :finished
 }
@@ -39,7 +40,7 @@ pub fn Stage.status(self) -> Status {
     :searching => :searching
     :offered(_) => :offered
     :revising => :revising
-    :accepted(_) => :accepted
+    :accepted(order) => if order.is_complete() { :complete } else { :accepted }
     :withdrawn => :withdrawn
     :closed(_) => :closed
   }
@@ -47,6 +48,15 @@ pub fn Stage.status(self) -> Status {
 
 pub fn Stage.order(self) -> Order? {
   if self is :accepted(order) { order } else { none }
+}
+
+// The documents that the requester can see at this stage.
+pub fn Stage.document_ids(self) -> List<Text> {
+  match self {
+    :offered(estimate) => estimate.document_ids()
+    :accepted(order) => order.items.map(item => copy item.line.document_id)
+    else => []
+  }
 }
 
 // An open request can still be estimated, withdrawn or closed.
@@ -57,6 +67,7 @@ pub type Step =
   | estimated(version: Int)
   | taken_back
   | accepted(fee: Int)
+  | released(count: Int)
   | withdrawn
   | closed
 

@@ -48,8 +48,8 @@ fn set_up_users(name: Str) -> Customer {
     people: [user],
     staff: [copy admin, copy clerk],  // They may see every user's data.
     staff_only: [
-      "/_calls/worksheets/*", "/_calls/desk/*", "/_calls/catalog/*", "/_calls/people/*",
-      "/_calls/rates/change",
+      "/_calls/worksheets/*", "/_calls/filling/*", "/_calls/desk/*", "/_calls/catalog/*",
+      "/_calls/people/*", "/_calls/rates/change",
     ],
     refused: [(signed_out, "/_calls/requests/mine"), (clerk, only_for_admins)],
     leavers: [(leaver, admin.new_call(Server.people.set_disabled(leaver_id, true)))],

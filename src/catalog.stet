@@ -18,7 +18,7 @@ pub data Entry {
   note: Note = "",
 }
 
-pub data Cataloged { key id: Text, entry: Entry, times_listed: Int }
+pub data Cataloged { key id: Text, entry: Entry, times_listed: Int, is_released: Bool }
 pub Cataloged is fields.Fields
 
 pub fn find(db: State, staff: Staff, id: Str) -> Cataloged {
@@ -28,6 +28,7 @@ pub fn find(db: State, staff: Staff, id: Str) -> Cataloged {
     id,
     entry: Entry { title, department, pages, review_minutes, note },
     times_listed: db.listings.count_by(it => it.document, id),
+    is_released: db.releases.has(id),
   }
 }
 

@@ -28,7 +28,7 @@ export query queue(staff: Staff, db: State, tray: Tray) -> Queue {
 
 export query open(staff: Staff, db: State, id: Text) -> Case {
   request = access.request_to_handle(db, staff, id)
-  Case { details: Details(id, request), requester: account.name_of(db, db.requester_of(id)) }
+  Case { details: Details(db, id, request), requester: account.name_of(db, db.requester_of(id)) }
 }
 
 export mutation close(staff: Staff, edit db: State, edit tx: Tx, id: Text, reason: Reason) {

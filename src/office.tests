@@ -6,6 +6,7 @@ import ../share/order { Order }
 import ../share/progress { Stage }
 import ./account { joined }
 import ./catalog { contract, emails, invoice }
+import ./filling
 import ./people { invited }
 import ./requests
 import ./worksheets
@@ -53,4 +54,15 @@ pub fn Office.estimate_for(self, name: Str, document_ids: [Text]) -> Asker {
   @list(asker.id, document_ids)
   @send(asker.id)
   asker
+}
+
+// The same, and they accept all of it.
+pub fn Office.order_for(self, name: Str, document_ids: [Text]) -> Asker {
+  asker = @estimate_for(name, document_ids)
+  asker.accept(1, document_ids)
+  asker
+}
+
+pub fn Office.release(self, id: Str, document_ids: [Text]) {
+  @clerk.send(Server.filling.release(id, document_ids))
 }

@@ -58,7 +58,13 @@ pub fn Request.take_back_estimate(edit self, now: Moment) {
   if @stage is :offered(_) { @move_to(:revising, :taken_back, now) }
 }
 
-pub fn Request.accept(edit self, seen_version: Int, ticked_ids: [Text], now: Moment) {
+pub fn Request.accept(
+  edit self,
+  seen_version: Int,
+  ticked_ids: [Text],
+  released_ids: [Text],
+  now: Moment,
+) {
   // Refusing everything would keep every rule, so this says exactly when it goes through.
   claim succeeds
     == (old @stage is :offered(offer)
@@ -77,7 +83,7 @@ pub fn Request.accept(edit self, seen_version: Int, ticked_ids: [Text], now: Mom
     fail calls.invalid("One of those documents isn't in this estimate.")
   }
 
-  items = estimate.price_ticked(ticked_ids)
+  items = estimate.price_ticked(ticked_ids, released_ids)
   order = Order { version: estimate.version, rates: estimate.rates, items }
   @move_to(:accepted(order), :accepted(order.fee()), now)
 }

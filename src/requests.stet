@@ -24,11 +24,13 @@ pub data Details {
   asked_at: Moment,
   stage: Stage,
   history: List<Event>,
+  released_ids: List<Text>,  // Those of the stage's documents that have been released to anyone.
 }
 
-pub fn Details.new(id: Str, request: Request) -> Details {
+pub fn Details.new(db: State, id: Str, request: Request) -> Details {
   Request { subject, description, asked_at, stage, history, .. } = request
-  Details { id, subject, description, asked_at, stage, history }
+  released_ids = db.released_among(stage.document_ids())
+  Details { id, subject, description, asked_at, stage, history, released_ids }
 }
 
 export query mine(user: User, db: State) -> List<Summary> {
@@ -36,7 +38,7 @@ export query mine(user: User, db: State) -> List<Summary> {
 }
 
 export query one(user: User, db: State, id: Text) -> Details {
-  Details(id, access.own_request(db, user, id))
+  Details(db, id, access.own_request(db, user, id))
 }
 
 // Returns the new request's id.
@@ -61,7 +63,8 @@ export mutation accept(
   ticked_ids: List<Text>,
 ) {
   var request = access.own_request(db, user, id)
-  request.accept(version.value, ticked_ids, tx.now)
+  released_ids = db.released_among(request.stage.document_ids())
+  request.accept(version.value, ticked_ids, released_ids, tx.now)
   db.save_request(id, request)
 }
 

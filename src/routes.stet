@@ -5,6 +5,7 @@ import ./account
 import ./account_mail
 import ./catalog
 import ./desk
+import ./filling
 import ./people
 import ./rates
 import ./requests
@@ -24,6 +25,7 @@ pub fn add(edit router: backend.Router) {
   account.add_routes(edit router)
   catalog.add_routes(edit router)
   desk.add_routes(edit router)
+  filling.add_routes(edit router)
   people.add_routes(edit router)
   rates.add_routes(edit router)
   requests.add_routes(edit router)

@@ -50,6 +50,7 @@ pub type State {
   // These are by document id. A note is apart from its document, which may become public.
   pub documents: store.Table<Text, Document, store.InMemory, DocumentIndexes> = store.Table(),
   pub notes: store.Table<Text, Private<Note>> = store.Table(),
+  pub releases: store.Table<Text, Moment> = store.Table(),  // When it first went out to anyone.
 
   // By id. Each one's owner is the person who asked.
   pub requests: store.Table<Text, Private<Request>, store.InMemory, RequestIndexes> = store.Table(),
@@ -62,6 +63,10 @@ pub State is store.Tables
 
 pub fn State.document(self, id: Str) -> Document {
   @documents.get(id) else fail calls.not_found("That document isn't in the catalog.")
+}
+
+pub fn State.released_among(self, document_ids: [Text]) -> List<Text> {
+  document_ids.filter(id => @releases.has(id))
 }
 
 pub fn State.requester_of(self, id: Str) -> Text {
@@ -94,11 +99,12 @@ pub State is saved_state.Stored {
   // nothing is saved. state.tests breaks each one on purpose.
   fn rules(before: State, after: State, edit tx: saved_state.Tx) {
     // A new table won't compile until it's listed here. Give it a rule, or write `name: _`.
-    State { rates, names, documents, notes, requests, listings } = after
+    State { rates, names, documents, notes, releases, requests, listings } = after
     is_clerk = tx.role >= Role.clerk.rank()
 
     leaves_catalog_alone = documents.all_changes(before.documents, (_, _, _) => false)
       and notes.all_changes(before.notes, (_, _, _) => false)
+      and releases.all_changes(before.releases, (_, _, _) => false)
       and listings.all_changes(before.listings, (_, _, _) => false)
     kept_catalog =
       tx.keeps_rule("only a clerk changes the catalog", is_clerk or leaves_catalog_alone)

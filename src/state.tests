@@ -38,5 +38,6 @@ test "only a clerk changes the catalog" {
   expect is_allowed("cleo", Role.clerk.rank(), current => current.documents.put("memo", memo))
   expect not is_allowed("ann", current => current.documents.put("memo", memo))
   expect not is_allowed("ann", current => current.notes.put("memo", Private("ann", "Mine")))
+  expect not is_allowed("ann", current => current.releases.put("memo", Moment.epoch()))
   expect not is_allowed("ann", current => current.listings.put(("1", "memo"), Moment.epoch()))
 }

@@ -2,7 +2,7 @@
 import ../../src/desk
 import ../../src/worksheets
 import ./layout { Shell }
-import ./order_receipt { OrderReceipt }
+import ./order_filler { OrderFiller }
 import ./reason_dialog { ReasonDialog }
 import ./request_parts { ClosedNotice, History, RequestHeading, WithdrawnNotice }
 import ./worksheet { WorksheetEditor }
@@ -21,7 +21,7 @@ view CaseScreen(id: Text) at "/desk/{id}" in Shell {
       sheet={@sheet}
       is_sent={@stage is :offered(_)}
     />
-    :accepted(order) => <OrderReceipt order={order}/>
+    :accepted(order) => <OrderFiller id={id} order={order}/>
     :withdrawn => <WithdrawnNotice/>
     :closed(reason) => <ClosedNotice reason={reason}/>
   }

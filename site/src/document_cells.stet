@@ -9,9 +9,16 @@ pub fn department_column(field: Str) -> Column {
   data_table.column(field, "Department", options: options)
 }
 
+pub view CatalogTitle(document: Cataloged) {
+  <span>
+    <span class="title">{document.entry.title}</span>
+    if document.is_released { " " <span class="badge success">"Released"</span> }
+  </span>
+}
+
 pub view TitleWithNote(document: Cataloged) {
   <div class="document">
-    <span class="title">{document.entry.title}</span>
+    <CatalogTitle document={document}/>
     <PrivateNote note={document.entry.note}/>
   </div>
 }

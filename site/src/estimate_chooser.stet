@@ -7,10 +7,15 @@ import ./fee_card { FeeCard }
 import ./item_table { ItemTable, ItemTitle }
 import ./wording { dollars }
 
-pub view EstimateChooser(id: Str, estimate: Estimate, edit unticked_ids: List<Text>) {
+pub view EstimateChooser(
+  id: Str,
+  estimate: Estimate,
+  released_ids: [Text],
+  edit unticked_ids: List<Text>,
+) {
   live ticked_ids = estimate.document_ids().filter(it => not @unticked_ids.has(it))
-  live offered = estimate.lines.map(line => estimate.price(line))
-  live chosen = estimate.price_ticked(@ticked_ids)
+  live offered = estimate.lines.map(line => estimate.price(line, released_ids))
+  live chosen = estimate.price_ticked(@ticked_ids, released_ids)
   live saving = fee_for(@offered) - fee_for(@chosen)
   live decision = calls.deciding_on(estimate.version)
 

@@ -37,6 +37,9 @@ pub view ItemTitle(item: Item, children: view()) {
     <small class="muted">
       "{pages(item.line.pages)} · {minutes(item.line.review_minutes)} of review"
     </small>
+    if item.review is :already_released {
+      <span class="badge success">"Already released: no review charge"</span>
+    }
     children()
   </div>
 }

@@ -23,10 +23,10 @@ pub view RequestHeading(details: Details, asked_by: Str, children: view()) {
 pub view StatusBadge(status: Status) { <span class="badge {tone(status)}">{status.label}</span> }
 
 table tone(status: Status) -> Literal {
-  :searching or :revising => "primary"
-  :offered                => "warning"
-  :accepted               => "success"
-  :withdrawn or :closed   => ""
+  :searching or :revising or :accepted => "primary"
+  :offered                             => "warning"
+  :complete                            => "success"
+  :withdrawn or :closed                => ""
 }
 
 pub view WithdrawnNotice() {
@@ -63,6 +63,7 @@ fn describe(step: Step) -> Text {
     :estimated(version) => "Estimate {version} sent"
     :taken_back => "Estimate taken back for changes"
     :accepted(fee) => "Fee of {dollars(fee)} accepted"
+    :released(count) => "{count.with_noun("document", "documents")} released"
     :withdrawn => "Request withdrawn"
     :closed => "Request closed by the clerk"
   }

@@ -21,10 +21,15 @@ view RequestScreen(id: Text) at "/requests/{id}" in Shell {
     :offered(estimate) => <EstimateChooser
       id={id}
       estimate={estimate}
+      released_ids={@details.released_ids}
       unticked_ids={edit @unticked_ids}
     />
     :revising => <Waiting title="The clerk is revising your estimate"/>
-    :accepted(order) => <OrderReceipt order={order}/>
+    :accepted(order) => <OrderReceipt order={order}>
+      if order.items.any(item => item.outcome is :released) {
+        <p>"Collect your copies at the clerk's counter, and pay there."</p>
+      }
+    </OrderReceipt>
     :withdrawn => <WithdrawnNotice/>
     :closed(reason) => <ClosedNotice reason={reason}/>
   }

@@ -5,7 +5,7 @@ import widgets/combobox
 import ../../share/estimate { Item }
 import ../../src/catalog { Cataloged }
 import ../../src/worksheets { Worksheet }
-import ./document_cells { EditButton, PrivateNote }
+import ./document_cells { CatalogTitle, EditButton, PrivateNote }
 import ./document_forms { EditDocumentDialog, NewDocumentButton }
 import ./fee_card { FeeCard }
 import ./item_table { ItemTable, ItemTitle }
@@ -13,7 +13,8 @@ import ./wording { minutes, pages }
 
 pub view WorksheetEditor(id: Str, sheet: Worksheet, is_sent: Bool) {
   live estimate = sheet.estimate
-  live items = @estimate.lines.map(line => @estimate.price(line))
+  live released_ids = sheet.documents.filter(it => it.is_released).map(it => copy it.id)
+  live items = @estimate.lines.map(line => @estimate.price(line, @released_ids))
   live decision = calls.deciding_on(@estimate)
 
   <div class="with-fee">
@@ -70,7 +71,7 @@ view Suggestion(document: Cataloged) {
   live requests = document.times_listed.with_noun("request", "requests")
 
   <div class="document">
-    {@entry.title}
+    <CatalogTitle document={document}/>
     <small class="muted">
       "{pages(@entry.pages)} · {minutes(@entry.review_minutes)} · listed in {@requests}"
     </small>
