@@ -11,9 +11,9 @@ pub data Estimate { version: Int, rates: Rates, lines: List<Line> }
 pub Estimate is Json
 
 // Whether a document's review is charged, and if it isn't, why not.
-pub type Review = charged | already_released
+pub type Review = charged | already_released | waived
 
-pub type Outcome = pending | released
+pub type Outcome = pending | released | withheld(reason: Text)
 
 // A line with its price. Its outcome is pending until it's accepted and a clerk deals with it.
 pub data Item { line: Line, charge: Charge, review: Review, outcome: Outcome = :pending }

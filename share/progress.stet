@@ -68,6 +68,8 @@ pub type Step =
   | taken_back
   | accepted(fee: Int)
   | released(count: Int)
+  | withheld(title: Text)
+  | waived(title: Text)
   | withdrawn
   | closed
 

@@ -1,7 +1,9 @@
 // What a clerk does with a request once its fee has been accepted.
 import calls
 import server/backend { Staff, Tx }
+import ../share/estimate { Item }
 import ../share/order { Order }
+import ../share/progress { Reason }
 import ./access
 import ./request { Request }
 import ./state { State }
@@ -14,7 +16,10 @@ export mutation release(
   document_ids: List<Text>,
 ) {
   var request = access.request_to_handle(db, staff, id)
-  order = order_awaiting(request, document_ids)
+  order = accepted_order(request)
+  if document_ids.is_empty() { fail calls.invalid("Choose at least one document.") }
+  for document_id in document_ids { _ = pending_item(order, document_id) }
+
   count = order.items.count(item => document_ids.has(item.line.document_id))
   request.move_to(:accepted(order.with_released(document_ids)), :released(count), tx.now)
   db.save_request(id, request)
@@ -28,17 +33,56 @@ fn publish(edit db: State, document_ids: [Text], now: Moment) {
   }
 }
 
-// Returns the request's order, if each of these documents is still pending in it.
-fn order_awaiting(request: Request, document_ids: [Text]) -> Order {
-  order = request.stage.order() else fail calls.invalid("The requester hasn't accepted a fee.")
-  if document_ids.is_empty() { fail calls.invalid("Choose at least one document.") }
-  for document_id in document_ids {
-    item =
-      order.item(document_id) else fail calls.invalid("The requester didn't choose that document.")
-    if item.outcome is not :pending {
-      fail calls.invalid("“{item.line.title}” has already been dealt with.")
-    }
+export mutation withhold(
+  staff: Staff,
+  edit db: State,
+  edit tx: Tx,
+  id: Text,
+  document_id: Text,
+  reason: Reason,
+) {
+  var request = access.request_to_handle(db, staff, id)
+  order = accepted_order(request)
+  title = pending_item(order, document_id).line.title
+  request.move_to(:accepted(order.with_withheld(document_id, reason)), :withheld(title), tx.now)
+  db.save_request(id, request)
+}
+
+export mutation waive_review(
+  staff: Staff,
+  edit db: State,
+  edit tx: Tx,
+  id: Text,
+  document_id: Text,
+) {
+  var request = access.request_to_handle(db, staff, id)
+  order = accepted_order(request)
+  item = chosen_item(order, document_id)
+  if item.charge.review == 0 {
+    fail calls.invalid("“{item.line.title}” has no review charge.")
   }
 
-  order
+  request.move_to(
+    :accepted(order.with_review_waived(document_id)),
+    :waived(item.line.title),
+    tx.now,
+  )
+  db.save_request(id, request)
+}
+
+fn accepted_order(request: Request) -> Order {
+  request.stage.order() else fail calls.invalid("The requester hasn't accepted a fee.")
+}
+
+fn chosen_item(order: Order, document_id: Str) -> Item {
+  order.item(document_id) else fail calls.invalid("The requester didn't choose that document.")
+}
+
+fn pending_item(order: Order, document_id: Str) -> Item {
+  item = chosen_item(order, document_id)
+  if item.outcome is not :pending {
+    fail calls.invalid("“{item.line.title}” has already been dealt with.")
+  }
+
+  item
 }

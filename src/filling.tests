@@ -72,3 +72,55 @@ test "only a clerk releases a document, only once, and only if it was accepted" 
       and e.message == "“Contract” has already been dealt with."
   })
 }
+
+test "a withheld document costs nothing, and isn't counted as released" with test_tabs {
+  play(() => {
+    office = open_office()
+    ann = office.order_for("ann", [office.contract, office.emails])
+    desk = office.clerk.open_tab("/desk/{ann.id}")
+    expect desk.texts(css(".private-note")) == ["Box 14"]
+    desk.click("Withhold Emails")
+    desk.type("Reason", "They're legal advice.")
+    desk.click("Withhold it")
+
+    tab = ann.open_tab()
+    expect tab.texts(css("td.price")) == ["$20.00", "$0.00"]
+    expect tab.texts(css(".fee output")) == ["$20.00"]
+    expect tab.texts(css("dt small")) == ["20 pages at $0.25", "30 minutes at $30.00 an hour"]
+    expect tab.is_visible("They're legal advice.")
+      and tab.is_visible("Down from the $44.25 accepted.")
+    expect office.release(ann.id, [office.emails]) fails e and e.message.contains("dealt with")
+    expect office.order_for("bo", [office.emails]).order().fee() == 2425
+  })
+}
+
+test "a clerk is told of a release since the acceptance, and waives the review" with test_tabs {
+  play(() => {
+    office = open_office()
+    ann = office.order_for("ann", [office.contract])
+    bo = office.order_for("bo", [office.contract, office.invoice])
+    office.release(ann.id, [office.contract])
+    desk = office.clerk.open_tab("/desk/{bo.id}")
+    expect desk.texts(css("tbody .badge")) == ["Since released to someone else"]
+    desk.click("Waive review of Contract")
+    desk.click("Yes, waive")
+    expect desk.texts(css("td.price")) == ["$5.00", "$3.25"]
+    expect desk.texts(css("dt small")) == ["23 pages at $0.25", "5 minutes at $30.00 an hour"]
+    expect ann.order().fee() == 2000 and bo.order().fee() == 825
+    expect office.clerk.send(Server.filling.waive_review(bo.id, office.contract)) fails e
+      and e.message == "“Contract” has no review charge."
+  })
+}
+
+test "nobody lowers their own fee, and a released document can't be withheld" {
+  play(() => {
+    office = open_office()
+    ann = office.order_for("ann", [office.contract])
+    withholding = Server.filling.withhold(ann.id, office.contract, "No.")
+    expect ann.client.send(withholding) fails e and e.kind is :forbidden
+    expect ann.client.send(Server.filling.waive_review(ann.id, office.contract)) fails e
+      and e.kind is :forbidden
+    office.release(ann.id, [office.contract])
+    expect office.clerk.send(withholding) fails e and e.message.contains("dealt with")
+  })
+}

@@ -1,6 +1,6 @@
 // A request for records, and the steps that it goes through.
 import calls
-import ../share/estimate { Estimate, Line }
+import ../share/estimate { Estimate, Line, fee_for }
 import ../share/order { Order }
 import ../share/pricing { Rates }
 import ../share/progress { Event, Reason, Stage, Step }
@@ -84,7 +84,13 @@ pub fn Request.accept(
   }
 
   items = estimate.price_ticked(ticked_ids, released_ids)
-  order = Order { version: estimate.version, rates: estimate.rates, items }
+  order = Order {
+    version: estimate.version,
+    rates: estimate.rates,
+    accepted_fee: fee_for(items),
+    items,
+  }
+
   @move_to(:accepted(order), :accepted(order.fee()), now)
 }
 

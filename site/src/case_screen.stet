@@ -21,7 +21,7 @@ view CaseScreen(id: Text) at "/desk/{id}" in Shell {
       sheet={@sheet}
       is_sent={@stage is :offered(_)}
     />
-    :accepted(order) => <OrderFiller id={id} order={order}/>
+    :accepted(order) => <OrderFiller id={id} order={order} documents={@sheet.documents}/>
     :withdrawn => <WithdrawnNotice/>
     :closed(reason) => <ClosedNotice reason={reason}/>
   }

@@ -4,8 +4,9 @@ import ../../share/pricing { Rates }
 import ./wording { dollars, minutes, pages }
 
 pub view FeeCard(title: Str, items: [Item], rates: Rates, children: view()) {
-  live reviewed = items.filter(item => item.review is :charged)
-  live page_count = items.sum(item => Int(item.line.pages))
+  live copied = items.filter(item => item.outcome is not :withheld(_))
+  live reviewed = @copied.filter(item => item.review is :charged)
+  live page_count = @copied.sum(item => Int(item.line.pages))
   live minute_count = @reviewed.sum(item => Int(item.line.review_minutes))
 
   <aside class="card stack fee-card" aria-label={title}>

@@ -40,6 +40,7 @@ pub view ItemTitle(item: Item, children: view()) {
     if item.review is :already_released {
       <span class="badge success">"Already released: no review charge"</span>
     }
+    if item.review is :waived { <span class="badge success">"Review waived"</span> }
     children()
   </div>
 }

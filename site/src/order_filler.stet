@@ -2,15 +2,24 @@
 import widgets/dialog
 import ../../share/estimate { Item }
 import ../../share/order { Order }
+import ../../src/catalog { Cataloged }
 import ../../src/filling
+import ./document_cells { PrivateNote }
 import ./order_receipt { OrderReceipt }
+import ./reason_dialog { ReasonDialog }
+import ./wording { dollars }
 
-pub view OrderFiller(id: Str, order: Order) {
+pub view OrderFiller(id: Str, order: Order, documents: [Cataloged]) {
   live pending = order.items.filter(item => item.outcome is :pending)
 
   <OrderReceipt order={order}>
-    view buttons(item) {
+    view for_clerk(item) {
+      listed = documents.first_where(it => it.id == item.line.document_id)
       if item.outcome is :pending { <PendingButtons id={id} item={item}/> }
+      if item.charge.review > 0 {
+        <WaiveButton id={id} item={item} is_public={listed?.is_released == true}/>
+      }
+      <PrivateNote note={listed?.entry.note else ""}/>
     }
     if not @pending.is_empty() {
       <button class="primary" on.click={await release(id, @pending)}>
@@ -21,9 +30,41 @@ pub view OrderFiller(id: Str, order: Order) {
 }
 
 view PendingButtons(id: Str, item: Item) {
-  <button class="small" aria-label="Release {item.line.title}" on.click={await release(id, [item])}>
+  live title = item.line.title
+  var is_withholding = false
+
+  <button class="small" aria-label="Release {@title}" on.click={await release(id, [item])}>
     "Release"
   </button>
+  <button class="small ghost" aria-label="Withhold {@title}" on.click={@is_withholding = true}>
+    "Withhold"
+  </button>
+  if @is_withholding {
+    <ReasonDialog
+      title="Withhold “{@title}”?"
+      verb="Withhold it"
+      on.confirm={await Server.filling.withhold(id, item.line.document_id, value)}
+      on.close={@is_withholding = false}
+    />
+  }
+}
+
+view WaiveButton(id: Str, item: Item, is_public: Bool) {
+  <button
+    class="small ghost"
+    aria-label="Waive review of {item.line.title}"
+    on.click={
+      question = "Take {dollars(item.charge.review)} off this fee?"
+      if await dialog.confirm(question, detail: "It can't be put back.", accept: "Yes, waive") {
+        await Server.filling.waive_review(id, item.line.document_id)
+      }
+    }
+  >
+    "Waive review"
+  </button>
+  if is_public and item.outcome is :pending {
+    <span class="badge warning">"Since released to someone else"</span>
+  }
 }
 
 fn release(id: Text, items: List<Item>) {

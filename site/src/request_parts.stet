@@ -64,6 +64,8 @@ fn describe(step: Step) -> Text {
     :taken_back => "Estimate taken back for changes"
     :accepted(fee) => "Fee of {dollars(fee)} accepted"
     :released(count) => "{count.with_noun("document", "documents")} released"
+    :withheld(title) => "“{title}” withheld"
+    :waived(title) => "Review of “{title}” waived"
     :withdrawn => "Request withdrawn"
     :closed => "Request closed by the clerk"
   }
