@@ -15,6 +15,32 @@ h1, h2 { overflow-wrap: anywhere }
 .promises li { display: flex; gap: .5rem }
 .promises svg { flex: none; margin-top: .2em; color: var(--success) }
 
+/* The front page */
+.welcome {
+  display: grid;
+  grid-template-columns: repeat(auto-fit, minmax(min(20rem, 100%), 1fr));
+  gap: 1.5rem 4rem;
+  align-items: center;
+  padding: clamp(1.25rem, 3.5vw, 2.5rem);
+  border-radius: calc(var(--radius) * 2);
+  background: var(--selected);
+}
+.welcome h1 { font-size: clamp(1.8rem, 3.5vw, 2.6rem); line-height: 1.1 }
+.welcome p { font-size: 1.1rem }
+.welcome ol { display: grid; gap: 1rem; margin: 0; padding: 0; list-style: none; counter-reset: step }
+.welcome li { display: grid; grid-template-columns: auto 1fr; gap: 0 1rem; margin: 0; counter-increment: step }
+.welcome li::before {
+  content: counter(step);
+  grid-row: span 2;
+  width: 2.25rem;
+  height: 2.25rem;
+  border: 1px solid;
+  border-radius: 50%;
+  color: var(--primary-text);
+  font: 600 1.1rem / 2.15rem var(--font-heading);
+  text-align: center;
+}
+
 /* Requests */
 .requests { display: grid; gap: .75rem; margin: 0; padding: 0; list-style: none }
 .requests a { display: flex; flex-wrap: wrap; align-items: center; gap: .5rem 1rem; color: inherit; text-decoration: none }

@@ -8,6 +8,7 @@ import ./desk
 import ./filling
 import ./people
 import ./rates
+import ./released
 import ./requests
 import ./reset
 import ./state { database }
@@ -28,6 +29,7 @@ pub fn add(edit router: backend.Router) {
   filling.add_routes(edit router)
   people.add_routes(edit router)
   rates.add_routes(edit router)
+  released.add_routes(edit router)
   requests.add_routes(edit router)
   reset.add_routes(edit router)
   worksheets.add_routes(edit router)

@@ -11,6 +11,7 @@ import ./desk_screen
 import ./fees_screen
 import ./my_requests_screen
 import ./people_screen
+import ./released_screen
 import ./request_screen
 import ./reset_screens
 import ./sign_in { SignInForm }

@@ -5,14 +5,21 @@ import ../../src/requests
 import ./layout { Field, Shell }
 import ./sign_in { SignInForm }
 
-view AskScreen() at "/ask" in Shell {
+// `copy_of` is the title of a document that was chosen from the public list.
+view AskScreen(copy_of: Text = "") at "/ask" in Shell {
   live profile = await Server.account.profile()
 
   <title>"Ask for records"</title>
-  if @profile is none { <SignInForm/> } else { <AskForm/> }
+  if @profile is none { <SignInForm/> } else { <AskForm key={copy_of} copy_of={copy_of}/> }
 }
 
-view AskForm() {
+view AskForm(copy_of: Str) {
+  live description = if copy_of.is_empty() {
+    ""
+  } else {
+    "A copy of this document from the public list, please."
+  }
+
   <div class="stack single-form">
     <hgroup>
       <h1>"Ask for records"</h1>
@@ -28,6 +35,7 @@ view AskForm() {
       <Field
         label="What records do you need?"
         name="subject"
+        value={copy_of}
         placeholder="Bids for repaving Elm Street"
         required
         autofocus
@@ -35,7 +43,7 @@ view AskForm() {
       <div>
         <label>
           "Details (optional)"
-          <textarea name="description" rows="5"></textarea>
+          <textarea name="description" rows="5" value={@description}></textarea>
           <small>
             "Dates, addresses and departments help the clerk search. You needn't say why."
           </small>

@@ -50,6 +50,7 @@ view Links(is_clerk: Bool) {
     } else {
       <Link section="requests"><Icon name={icons.file_text}/>"My requests"</Link>
     }
+    <Link section=""><Icon name={icons.library}/>"Released"</Link>
     <Link section="fees"><Icon name={icons.receipt}/>"Fees"</Link>
   </nav>
 }

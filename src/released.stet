@@ -1,0 +1,33 @@
+// The public list of what has been released.
+import fields
+import server/backend { User }
+import ../share/document { Department, Document }
+import ./state { State }
+
+pub data Released {
+  key id: Text,
+  title: Text,
+  department: Department,
+  pages: Int,
+  released_at: Moment,
+  price: Int,
+}
+
+pub Released is fields.Fields
+
+export query list(_: User?, db: State) -> List<Released> by anyone {
+  db.releases.all().to_list().map(((id, released_at)) => {
+    Document { title, department, pages, .. } =
+      db.documents.get(id) else panic("a document is never removed")
+    Released { id, title, department, pages, released_at, price: db.rates.copying(pages) }
+  })
+}
+
+// Nothing calls this. It proves that the list would be the same if the desk had no people, requests
+// or notes at all, so nothing in it can come from them.
+pub fn ignores_who_asked(user: User?, db: State) -> Bool fails nothing {
+  claim result
+
+  nameless = State { rates: db.rates, documents: copy db.documents, releases: copy db.releases }
+  (list(user, db) == list(user, nameless)) catch _ { false }
+}

@@ -1,0 +1,45 @@
+import test_tabs { css, open_tab }
+import server/scenarios { wait }
+import ./account { join_by_form }
+import ./main { play }
+import ./office { open_office }
+
+with scenarios, test_tabs
+
+test "a new desk's public list says that it's empty" {
+  play(() => {
+    expect open_tab("/").is_visible("Nothing has been released yet.")
+  })
+}
+
+test "a visitor sees each released document once, newest first, and can search them" {
+  play(() => {
+    office = open_office()
+    ann = office.order_for("ann", [office.contract, office.emails, office.invoice])
+    office.release(ann.id, [office.contract])
+    wait(24h)
+    office.release(ann.id, [office.invoice])
+    office.release(office.order_for("bo", [office.contract]).id, [office.contract])
+
+    tab = open_tab("/")
+    expect tab.texts(css("tbody td")) == [
+      "Invoice", "Finance", "Mar 2, 2027", "3", "$0.75", "Ask for a copy",
+      "Contract", "Town Council", "Mar 1, 2027", "20", "$5.00", "Ask for a copy",
+    ]
+    tab.type("Search", "contr")
+    expect tab.texts(css("tbody .title")) == ["Contract"]
+  })
+}
+
+test "a visitor asks for a copy, and the request is filled in once they've joined" {
+  play(() => {
+    office = open_office()
+    office.release(office.order_for("ann", [office.contract]).id, [office.contract])
+    tab = open_tab("/")
+    tab.click("Ask for a copy of Contract")
+    join_by_form(tab, "bo")
+    expect tab.value("What records do you need?") == "Contract"
+    tab.click("Send request")
+    expect tab.is_visible("A copy of this document from the public list, please.")
+  })
+}
