@@ -26,6 +26,8 @@ h1, h2 { overflow-wrap: anywhere }
   background: var(--selected);
 }
 .welcome h1 { font-size: clamp(1.8rem, 3.5vw, 2.6rem); line-height: 1.1 }
+.welcome .button { align-self: start; justify-self: start; padding: .7rem 1.25rem }
+.welcome + *, .columns + form { margin-top: 2rem }
 .welcome p { font-size: 1.1rem }
 .welcome ol { display: grid; gap: 1rem; margin: 0; padding: 0; list-style: none; counter-reset: step }
 .welcome li { display: grid; grid-template-columns: auto 1fr; gap: 0 1rem; margin: 0; counter-increment: step }
@@ -51,7 +53,7 @@ h1, h2 { overflow-wrap: anywhere }
 .written { white-space: pre-wrap; overflow-wrap: anywhere }
 .asked { max-width: 48rem; padding-inline-start: 1rem; border-inline-start: 3px solid var(--border) }
 
-.history { margin: 0; padding: 0; list-style: none }
+.history { margin: 1.25rem 0 0; padding: 0; list-style: none }
 .history li { position: relative; display: grid; margin: 0 .3rem; padding: 0 1.1rem .8rem; border-inline-start: 1px solid var(--border); overflow-wrap: anywhere }
 .history li:last-child { border-color: transparent }
 .history li > * { translate: 0 -.35rem }
@@ -60,6 +62,8 @@ h1, h2 { overflow-wrap: anywhere }
 
 /* A list of prices, and the fee beside it */
 .with-fee { display: grid; grid-template-columns: minmax(0, 1fr) 19rem; gap: 1.5rem 2rem; align-items: start }
+p + .with-fee { margin-top: 1.75rem }
+.fee-card > button { width: 100% }
 .fee-card { position: sticky; top: 5rem; border-top: 4px solid var(--primary); background: var(--muted) }
 .fee output { font: 600 2.5rem / 1.2 var(--font-heading); font-variant-numeric: lining-nums tabular-nums }
 .fee-card dl { display: grid; gap: .6rem; margin: 0; padding-block: .9rem; border-block: 1px dashed var(--input) }
@@ -71,11 +75,26 @@ td.price { font-weight: 600 }
 .tick { display: flex; align-items: center; gap: .8rem; cursor: pointer }
 .items tr:has(.tick input:not(:checked)) td { color: var(--muted-foreground) }
 .items tr:has(.tick input:not(:checked)) td.price { text-decoration: line-through }
+.item-buttons { --gap: .25rem }
+.running-fee { display: none }
 .with-buttons { display: flex; align-items: center; gap: .25rem }
 .with-buttons .document { flex: 1 }
 
 @media (max-width: 60rem) {
   .with-fee { grid-template-columns: minmax(0, 1fr) }
+  .running-fee {
+    position: sticky;
+    bottom: 4.25rem;
+    z-index: 1;
+    display: flex;
+    align-items: center;
+    justify-content: space-between;
+    padding: .5rem 1rem;
+    border-radius: var(--radius);
+    background: var(--primary);
+    color: var(--primary-foreground);
+  }
+  .running-fee strong { font-size: 1.25rem }
 }
 
 /* A document in a table */

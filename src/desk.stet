@@ -5,7 +5,7 @@ import ../share/progress { Reason, Tray }
 import ./access
 import ./account
 import ./requests { Details, Summary }
-import ./state { State }
+import ./state { database, State }
 
 pub data Queued { summary: Summary, requester: Text }
 pub Queued is fields.Fields
@@ -13,7 +13,7 @@ pub Queued is fields.Fields
 // One tray's requests, and how many there are in each of `Tray.all`.
 pub data Queue { requests: List<Queued>, counts: List<Int> }
 
-pub data Case { details: Details, requester: Text }
+pub data Contact { name: Text, email: Text }
 
 export query queue(staff: Staff, db: State, tray: Tray) -> Queue {
   rows = db.requests.all_with_key(it => it.tray, tray.name).to_list()
@@ -26,9 +26,19 @@ export query queue(staff: Staff, db: State, tray: Tray) -> Queue {
   }
 }
 
-export query open(staff: Staff, db: State, id: Text) -> Case {
-  request = access.request_to_handle(db, staff, id)
-  Case { details: Details(db, id, request), requester: account.name_of(db, db.requester_of(id)) }
+export query open(staff: Staff, db: State, id: Text) -> Details {
+  Details(db, id, access.request_to_handle(db, staff, id))
+}
+
+// This lets a clerk write to someone whose request isn't clear.
+export query requester(staff: Staff, id: Text) -> Contact {
+  db = database.state()
+  _ = access.request_to_handle(db, staff, id)
+  member_id = db.requester_of(id)
+  Contact {
+    name: account.name_of(db, member_id),
+    email: database.members().get(member_id)?.name else "",
+  }
 }
 
 export mutation close(staff: Staff, edit db: State, edit tx: Tx, id: Text, reason: Reason) {

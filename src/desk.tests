@@ -17,7 +17,7 @@ test "a clerk takes the oldest request, and closes it with a reason" with test_t
     expect tab.texts(css("tbody .title")) == ["State budget", "Dog licenses"]
     expect tab.texts(css("td.requester")) == ["ann", "bo"]
     tab.click("State budget")
-    expect tab.is_visible("For 2026")
+    expect tab.is_visible("For 2026") and tab.has_text(css("hgroup"), "ann (ann@example.com)")
     tab.click("Close this request")
     tab.type("Reason", "The state keeps that.")
     tab.click("Close request")

@@ -29,6 +29,9 @@ test "a clerk sends an estimate, and the fee follows the requester's ticks" with
     expect tab.texts(css(".fee-card dd")) == ["$5.75", "$17.50"]
     expect tab.texts(css("dt small")) == ["23 pages at $0.25", "35 minutes at $30.00 an hour"]
     expect tab.is_visible("You've trimmed $24.25.")
+    tab.resize(390, 800)
+    tab.reload()
+    expect tab.texts(css(".running-fee strong")) == ["$23.25"]
     tab.click("Tick all")
     expect tab.texts(css(".fee output")) == ["$47.50"]
   })

@@ -8,13 +8,12 @@ import ./request_parts { ClosedNotice, History, RequestHeading, WithdrawnNotice 
 import ./worksheet { WorksheetEditor }
 
 view CaseScreen(id: Text) at "/desk/{id}" in Shell {
-  live case = await Server.desk.open(id)
+  live details = await Server.desk.open(id)
+  live requester = await Server.desk.requester(id)
   live sheet = await Server.worksheets.open(id)
-  live stage = @case.details.stage
+  live stage = @details.stage
 
-  <RequestHeading details={@case.details} asked_by={@case.requester}>
-    if @stage.is_open() { <CloseButton id={id}/> }
-  </RequestHeading>
+  <RequestHeading details={@details} asked_by="{@requester.name} ({@requester.email})"/>
   match @stage {
     :searching | :offered(_) | :revising => <WorksheetEditor
       id={id}
@@ -25,13 +24,15 @@ view CaseScreen(id: Text) at "/desk/{id}" in Shell {
     :withdrawn => <WithdrawnNotice/>
     :closed(reason) => <ClosedNotice reason={reason}/>
   }
-  <History events={@case.details.history}/>
+  <History events={@details.history}>
+    if @stage.is_open() { <CloseButton id={id}/> }
+  </History>
 }
 
 view CloseButton(id: Str) {
   var is_asking = false
 
-  <button class="ghost" on.click={@is_asking = true}>"Close this request"</button>
+  <button class="small end" on.click={@is_asking = true}>"Close this request"</button>
   if @is_asking {
     <ReasonDialog
       title="Close without releasing anything?"

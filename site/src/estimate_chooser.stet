@@ -52,6 +52,12 @@ pub view EstimateChooser(
       <ItemTable items={@offered}>
         view document(item) { <Tick item={item} unticked_ids={edit @unticked_ids}/> }
       </ItemTable>
+
+      // On a narrow screen the receipt is below the list, so this keeps the fee in view.
+      <div class="running-fee" aria-hidden="true">
+        "{@chosen.size} of {@offered.size} ticked"
+        <strong>{dollars(fee_for(@chosen))}</strong>
+      </div>
     </div>
     <FeeCard title="Your fee" items={@chosen} rates={estimate.rates}>
       if @saving > 0 { <p class="success">"You've trimmed {dollars(@saving)}."</p> }

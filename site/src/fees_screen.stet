@@ -20,7 +20,7 @@ view FeesScreen() at "/fees" in Shell {
   <dl class="stats">
     <RateFigure title="Copying" cents={@current.per_page.units} unit="a page"/>
     <RateFigure title="Review" cents={@current.per_hour.units} unit="an hour, by the minute"/>
-    <RateFigure title="Review, if already released" cents={0} unit="whoever asked first"/>
+    <RateFigure title="Review, if already released" cents={0} unit="no matter who it went to"/>
   </dl>
   <div class="columns">
     <Example schedule={@current}/>

@@ -15,11 +15,15 @@ pub view OrderFiller(id: Str, order: Order, documents: [Cataloged]) {
   <OrderReceipt order={order}>
     view for_clerk(item) {
       listed = documents.first_where(it => it.id == item.line.document_id)
-      if item.outcome is :pending { <PendingButtons id={id} item={item}/> }
-      if item.charge.review > 0 {
-        <WaiveButton id={id} item={item} is_public={listed?.is_released == true}/>
+      is_pending = item.outcome is :pending
+      if is_pending and item.charge.review > 0 and listed?.is_released == true {
+        <span class="badge primary">"Since released to someone else"</span>
       }
       <PrivateNote note={listed?.entry.note else ""}/>
+      <div class="row item-buttons">
+        if is_pending { <PendingButtons id={id} item={item}/> }
+        if item.charge.review > 0 { <WaiveButton id={id} item={item}/> }
+      </div>
     }
     if not @pending.is_empty() {
       <button class="primary" on.click={await release(id, @pending)}>
@@ -49,7 +53,7 @@ view PendingButtons(id: Str, item: Item) {
   }
 }
 
-view WaiveButton(id: Str, item: Item, is_public: Bool) {
+view WaiveButton(id: Str, item: Item) {
   <button
     class="small ghost"
     aria-label="Waive review of {item.line.title}"
@@ -62,9 +66,6 @@ view WaiveButton(id: Str, item: Item, is_public: Bool) {
   >
     "Waive review"
   </button>
-  if is_public and item.outcome is :pending {
-    <span class="badge warning">"Since released to someone else"</span>
-  }
 }
 
 fn release(id: Text, items: List<Item>) {

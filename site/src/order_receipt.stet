@@ -5,7 +5,7 @@ import ./fee_card { FeeCard }
 import ./item_table { ItemTable, ItemTitle }
 import ./wording { dollars }
 
-// `for_clerk` goes beside each document's outcome, and `children` under the fee.
+// `for_clerk` goes under each document's outcome, and `children` under the fee.
 pub view OrderReceipt(order: Order, for_clerk: view(Item), children: view()) {
   <div class="with-fee">
     <div class="stack">
@@ -13,7 +13,8 @@ pub view OrderReceipt(order: Order, for_clerk: view(Item), children: view()) {
       <ItemTable items={order.items}>
         view document(item) {
           <ItemTitle item={item}>
-            <div class="row"><OutcomeLabel outcome={item.outcome}/> for_clerk(item)</div>
+            <OutcomeLabel outcome={item.outcome}/>
+            for_clerk(item)
           </ItemTitle>
         }
       </ItemTable>

@@ -46,8 +46,7 @@ view ReleasedTable(documents: List<Released>) {
     column("price", "Copying", searchable: false),
     data_table.actions_column("Ask for a copy", width: 140),
   ]
-  live table =
-    data_table.table(documents, it => it.id, @columns, default_sort: "-released_at,title")
+  live table = data_table.table(documents, it => it.id, @columns, default_sort: "-released_at")
 
   <DataTable table={@table} label="Released documents" empty="Nothing has been released yet.">
     view cell(document, field) {

@@ -5,7 +5,7 @@ import ../../share/progress { Event, Status, Step }
 import ../../src/requests { Details }
 import ./wording { dollars }
 
-pub view RequestHeading(details: Details, asked_by: Str, children: view()) {
+pub view RequestHeading(details: Details, asked_by: Str) {
   <title>{details.subject}</title>
   <header>
     <hgroup>
@@ -15,7 +15,6 @@ pub view RequestHeading(details: Details, asked_by: Str, children: view()) {
         "Asked by {asked_by} on {locale.moment_date(details.asked_at)}"
       </p>
     </hgroup>
-    children()
   </header>
   if not details.description.is_blank() { <p class="asked written">{details.description}</p> }
 }
@@ -43,9 +42,10 @@ pub view ClosedNotice(reason: Str) {
   </div>
 }
 
-pub view History(events: [Event]) {
+// `children` is the button that ends the request, while it can be ended.
+pub view History(events: [Event], children: view()) {
   <section>
-    <h2>"History"</h2>
+    <div class="row"><h2>"History"</h2> children()</div>
     <ol class="history">
       for i, happened in events key i {
         <li>

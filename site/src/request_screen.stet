@@ -7,22 +7,18 @@ import ./layout { Shell }
 import ./order_receipt { OrderReceipt }
 import ./request_parts { ClosedNotice, History, RequestHeading, WithdrawnNotice }
 
-view RequestScreen(id: Text) at "/requests/{id}" in Shell {
+// The ticks are kept in the address, so that they last through a reload or a revision.
+view RequestScreen(id: Text, edit unticked: List<Text> = []) at "/requests/{id}" in Shell {
   live details = await Server.requests.one(id)
 
-  // This is kept here so that the ticks last while the clerk revises the estimate.
-  var unticked_ids: List<Text> = []
-
-  <RequestHeading details={@details} asked_by="you">
-    if @details.stage.is_open() { <WithdrawButton id={id}/> }
-  </RequestHeading>
+  <RequestHeading details={@details} asked_by="you"/>
   match @details.stage {
     :searching => <Waiting title="The clerk is looking for your records"/>
     :offered(estimate) => <EstimateChooser
       id={id}
       estimate={estimate}
       released_ids={@details.released_ids}
-      unticked_ids={edit @unticked_ids}
+      unticked_ids={edit @unticked}
     />
     :revising => <Waiting title="The clerk is revising your estimate"/>
     :accepted(order) => <OrderReceipt order={order}>
@@ -33,7 +29,9 @@ view RequestScreen(id: Text) at "/requests/{id}" in Shell {
     :withdrawn => <WithdrawnNotice/>
     :closed(reason) => <ClosedNotice reason={reason}/>
   }
-  <History events={@details.history}/>
+  <History events={@details.history}>
+    if @details.stage.is_open() { <WithdrawButton id={id}/> }
+  </History>
 }
 
 view Waiting(title: Str) {
@@ -46,7 +44,7 @@ view Waiting(title: Str) {
 
 view WithdrawButton(id: Str) {
   <button
-    class="ghost"
+    class="small end"
     on.click={
       if await dialog.confirm(
         "Withdraw this request?",
