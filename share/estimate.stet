@@ -33,6 +33,18 @@ pub fn Estimate.price(self, line: Line, released_ids: [Text]) -> Item {
 }
 
 pub fn Estimate.price_ticked(self, ticked_ids: [Text], released_ids: [Text]) -> List<Item> {
+  claim result.map(item => item.line) == @lines.filter(line => ticked_ids.has(line.document_id))
+  claim every item in result {
+    @lines.has(item.line)
+      and ticked_ids.has(item.line.document_id)
+      and item.outcome is :pending
+      and item.charge == @rates.charge(
+        item.line.pages,
+        item.line.review_minutes,
+        released_ids.has(item.line.document_id),
+      )
+  }
+
   ticked = @lines.filter(line => ticked_ids.has(line.document_id))
   ticked.map(line => @price(line, released_ids))
 }

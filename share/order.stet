@@ -5,7 +5,34 @@ import ./pricing { Charge, Rates }
 // `accepted_fee` is what the items came to on the day. They may have come down since.
 pub data Order { version: Int, rates: Rates, accepted_fee: Int, items: List<Item> }
 
-pub fn Order.fee(self) -> Int { fee_for(@items) }
+pub fn Order.fee(self) -> Int {
+  // The rule that a fee never rises calls this too, so only this claim would notice a mistake in
+  // it.
+  claim result == @items.sum(amount)
+
+  fee_for(@items)
+}
+
+// Whether this has the same documents as an earlier order, and no charge that's higher.
+pub spec fn Order.is_no_dearer_than(self, earlier: Order) -> Bool {
+  @items.size == earlier.items.size and every i in 0..@items.size {
+    @items[i].line == earlier.items[i].line
+      and @items[i].charge.copying <= earlier.items[i].charge.copying
+      and @items[i].charge.review <= earlier.items[i].charge.review
+  }
+}
+
+pub proof fn no_higher_in_sum(later: [Item], earlier: [Item]) {
+  require later.size == earlier.size
+  require every i in 0..later.size { amount(later[i]) <= amount(earlier[i]) }
+  claim later.sum(amount) <= earlier.sum(amount)
+
+  if later.size > 0 {
+    no_higher_in_sum(later[..later.size - 1], earlier[..later.size - 1])
+  }
+}
+
+spec fn amount(item: Item) -> Int { item.charge.copying + item.charge.review }
 
 pub fn Order.is_complete(self) -> Bool { @items.all(item => item.outcome is not :pending) }
 
@@ -14,15 +41,22 @@ pub fn Order.item(self, document_id: Str) -> Item? {
 }
 
 pub fn Order.with_released(self, document_ids: [Text]) -> Order {
+  claim result.is_no_dearer_than(self)
+  claim every item in result.items { document_ids.has(item.line.document_id) or @items.has(item) }
+
   @with_changed(document_ids, item => Item { ..item, outcome: :released })
 }
 
 pub fn Order.with_withheld(self, document_id: Text, reason: Text) -> Order {
+  claim result.is_no_dearer_than(self)
+
   free = Charge { copying: 0, review: 0 }
   @with_changed([document_id], item => Item { ..item, charge: free, outcome: :withheld(reason) })
 }
 
 pub fn Order.with_review_waived(self, document_id: Text) -> Order {
+  claim result.is_no_dearer_than(self)
+
   @with_changed([document_id], item => Item {
     ..item,
     charge: Charge { ..item.charge, review: 0 },

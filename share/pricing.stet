@@ -31,3 +31,9 @@ pub fn Rates.charge(self, pages: Pages, review_minutes: Minutes, is_released: Bo
     review: if is_released { 0 } else { @per_hour.units * review_minutes / 60 },
   }
 }
+
+// A requester's screen may not know of a release yet. That never has them pay more than it showed.
+pub proof fn a_release_never_raises_a_price(rates: Rates, pages: Pages, minutes: Minutes) {
+  claim rates.charge(pages, minutes, is_released: true).total()
+    <= rates.charge(pages, minutes, is_released: false).total()
+}

@@ -7,6 +7,7 @@ import server/private_rows { Private }
 import ../share/document { Department, Document, Title }
 import ../share/pricing { Minutes, Pages }
 import ./access
+import ./request { Request }
 import ./state { Note, State }
 
 // What a clerk types about a document.
@@ -60,12 +61,24 @@ export mutation correct(
 // This includes any estimate for the clerk's own request, which another clerk then sends again.
 fn take_back_estimates(edit db: State, staff: Staff, document_id: Str, now: Moment) {
   for (request_id, _) in db.listings.all_with_key(it => it.document, document_id).keys() {
+    invariant every id: Text {
+      is_same_or_taken_back((old db).requests.row(id), db.requests.row(id))
+    }
+
     stored = db.requests.get(request_id) else panic("a request is never removed")
     var request = copy access.read_as_clerk(staff, stored)
     if request.stage is not :offered(_) { continue }
     request.take_back_estimate(now)
     db.save_request(request_id, request)
   }
+}
+
+spec fn is_same_or_taken_back(earlier: Private<Request>?, later: Private<Request>?) -> Bool {
+  if identical(earlier, later) { return true }
+  (some(old_row), some(row)) = (earlier, later) else return false
+  reader = private_rows.read_as(row.owner)
+  (some(was), some(now)) = (old_row.read(reader), row.read(reader)) else return false
+  was.stage is :offered(_) and now.stage is :revising and now.estimates_sent == was.estimates_sent
 }
 
 pub fn save(edit db: State, id: Str, entry: Entry) {

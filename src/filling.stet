@@ -28,7 +28,15 @@ export mutation release(
 
 // A document keeps the date of its first release.
 fn publish(edit db: State, document_ids: [Text], now: Moment) {
-  for document_id in document_ids {
+  claim every id: Text {
+    db.releases.has(id) == ((old db).releases.has(id) or document_ids.has(id))
+  }
+
+  for done, document_id in document_ids {
+    invariant every id: Text {
+      db.releases.has(id) == ((old db).releases.has(id) or document_ids[..done].has(id))
+    }
+
     if not db.releases.has(document_id) { db.releases.insert(document_id, now) }
   }
 }

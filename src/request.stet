@@ -74,6 +74,11 @@ pub fn Request.accept(
         any line in offer.lines { line.document_id == id }
       })
 
+  // Nobody is made to pay for a document that they didn't tick.
+  claim if succeeds {
+    @stage is :accepted(made) and every item in made.items { ticked_ids.has(item.line.document_id) }
+  }
+
   estimate = @estimate_on_offer(seen_version)
   if ticked_ids.is_empty() {
     fail calls.invalid("Tick at least one document, or withdraw the request.")

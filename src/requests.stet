@@ -63,7 +63,7 @@ export mutation accept(
   ticked_ids: List<Text>,
 ) {
   var request = access.own_request(db, user, id)
-  released_ids = db.released_among(request.stage.document_ids())
+  released_ids = db.released_among(ticked_ids)
   request.accept(version.value, ticked_ids, released_ids, tx.now)
   db.save_request(id, request)
 }

@@ -10,6 +10,7 @@ import ../share/document { Document }
 import ../share/pricing { Rates }
 import ./request { Request }
 import ./roles { Role }
+import ./rules
 
 // A form shows the message that follows each `where`.
 pub type UserName = Text
@@ -66,6 +67,8 @@ pub fn State.document(self, id: Str) -> Document {
 }
 
 pub fn State.released_among(self, document_ids: [Text]) -> List<Text> {
+  claim every id in document_ids { result.has(id) == @releases.has(id) }
+
   document_ids.filter(id => @releases.has(id))
 }
 
@@ -99,33 +102,58 @@ pub State is saved_state.Stored {
   // nothing is saved. state.tests breaks each one on purpose.
   fn rules(before: State, after: State, edit tx: saved_state.Tx) {
     // A new table won't compile until it's listed here. Give it a rule, or write `name: _`.
-    State { rates, names, documents, notes, releases, requests, listings } = after
+    State { rates, names, documents: _, notes: _, releases: _, requests: _, listings: _ } = after
     is_clerk = tx.role >= Role.clerk.rank()
 
-    leaves_catalog_alone = documents.all_changes(before.documents, (_, _, _) => false)
-      and notes.all_changes(before.notes, (_, _, _) => false)
-      and releases.all_changes(before.releases, (_, _, _) => false)
-      and listings.all_changes(before.listings, (_, _, _) => false)
-    kept_catalog =
-      tx.keeps_rule("only a clerk changes the catalog", is_clerk or leaves_catalog_alone)
-    proved require kept_catalog
+    kept_fees =
+      tx.keeps_rule("an accepted fee never rises", rules.accepted_fees_never_rise(before, after))
+    proved require kept_fees
 
-    may_set_rates = rates == before.rates or tx.role >= Role.admin.rank()
-    kept_rates = tx.keeps_rule("only an admin changes the rates", may_set_rates)
+    kept_free_review = tx.keeps_rule(
+      "review isn't charged for a document that was released before the acceptance",
+      rules.released_review_is_free(before, after),
+    )
+    proved require kept_free_review
+
+    kept_estimates = tx.keeps_rule(
+      "only its requester accepts an estimate, and only as it stands",
+      rules.accepts_current_estimate(before, after, tx.user_id),
+    )
+    proved require kept_estimates
+
+    kept_versions = tx.keeps_rule(
+      "a changed estimate has a new version",
+      rules.versions_are_never_reused(before, after),
+    )
+    proved require kept_versions
+
+    kept_records =
+      tx.keeps_rule("every release is recorded", rules.releases_are_recorded(before, after))
+    proved require kept_records
+
+    kept_releases =
+      tx.keeps_rule("a release is never undone", rules.releases_are_permanent(before, after))
+    proved require kept_releases
+
+    kept_requests = tx.keeps_rule(
+      "a request stays on file under the name of whoever asked",
+      rules.requests_stay_on_file(before, after, tx.user_id),
+    )
+    proved require kept_requests
+
+    kept_to_own = tx.keeps_rule(
+      "a resident changes only their own requests",
+      is_clerk or rules.changes_only_own_requests(before, after, tx.user_id),
+    )
+    proved require kept_to_own
+
+    kept_rates = tx.keeps_rule(
+      "only an admin changes the rates",
+      rates == before.rates or tx.role >= Role.admin.rank(),
+    )
     proved require kept_rates
 
     only_own_name = names.all_changes(before.names, (member_id, _, _) => member_id == tx.user_id)
     tx.guard_rule("only staff can set someone else's name", only_own_name or is_clerk)
-
-    stays_as_asked = requests.all_changes(before.requests, (_, old_row, new_row) => {
-      stored = new_row else return false
-      earlier = old_row else return stored.owner == tx.user_id
-      reader = private_rows.read_as(stored.owner)
-      earlier.owner == stored.owner
-        and earlier.read(reader)?.subject == stored.read(reader)?.subject
-    })
-
-    kept_as_asked = tx.keeps_rule("a request stays on file as it was asked", stays_as_asked)
-    proved require kept_as_asked
   }
 }

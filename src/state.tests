@@ -1,5 +1,9 @@
 // These tests break each rule in `State.rules` on purpose. The mutations never do, so nothing else
 // would notice if a rule were weakened or removed.
+import ../share/estimate { Estimate, Item, Line }
+import ../share/order { Order }
+import ../share/pricing { Charge }
+import ../share/progress { Stage }
 
 const asked = Request { subject: "Bids", description: "", asked_at: Moment.epoch() }
 
@@ -40,4 +44,112 @@ test "only a clerk changes the catalog" {
   expect not is_allowed("ann", current => current.notes.put("memo", Private("ann", "Mine")))
   expect not is_allowed("ann", current => current.releases.put("memo", Moment.epoch()))
   expect not is_allowed("ann", current => current.listings.put(("1", "memo"), Moment.epoch()))
+}
+
+test "a resident can't change someone else's request" {
+  withdrawn = Private("ann", Request { ..asked, stage: :withdrawn })
+  expect is_allowed("ann", current => current.requests.put("1", withdrawn))
+  expect not is_allowed("bo", current => current.requests.put("1", withdrawn))
+}
+
+// ## Fees and releases
+
+const deed = Line { document_id: "deed", title: "Deed", pages: 4, review_minutes: 10 }
+const map = Line { document_id: "map", title: "Map", pages: 4, review_minutes: 10 }
+
+const first = Estimate {
+  version: 1,
+  rates: Rates { per_page: 0.25, per_hour: 30.00 },
+  lines: [deed, map],
+}
+
+fn item(line: Line, copying: Size, review: Size) -> Item {
+  Item { line, charge: Charge { copying, review }, review: :charged }
+}
+
+fn accepted(items: List<Item>, version: Int = 1) -> Stage {
+  :accepted(Order { version, rates: first.rates, accepted_fee: 0, items })
+}
+
+// Ann has been sent one estimate, and the map has been released.
+fn desk_at(stage: Stage) -> State {
+  var desk = State {}
+  desk.documents.insert("map", Document {
+    title: "Map",
+    department: :parks,
+    pages: 4,
+    review_minutes: 10,
+  })
+
+  desk.releases.insert("map", Moment.epoch())
+  desk.requests.insert("1", Private("ann", Request { ..asked, stage, estimates_sent: 1 }))
+  desk
+}
+
+// Returns the name of the first rule that this edit breaks, or "" if there's none. The user has a
+// clerk's rank, so that no rule about roles gets in the way.
+fn broken_by(before: State, user_id: Str, make_edit: fn(edit State)) -> Text {
+  var after = copy before, tx = saved_state.fake_tx(user_id, Moment.epoch(), Role.clerk.rank())
+  make_edit(edit after)
+  saved_state.run_rules(before, after, edit tx)
+  if tx.broken_rule is some(rule) { "{rule.text()}" } else { "" }
+}
+
+fn broken_by_move(from: Stage, to: Stage, user_id: Str = "ann", estimates_sent: Int = 1) -> Text {
+  moved = Request { ..asked, stage: to, estimates_sent }
+  broken_by(desk_at(from), user_id, current => current.save_request("1", moved))
+}
+
+test "an accepted fee never rises, even by way of another stage or behind a lower total" {
+  agreed = accepted([item(deed, 100, 500), item(map, 100, 0)])
+  expect broken_by_move(agreed, accepted([item(deed, 100, 0), item(map, 0, 0)])) == ""
+
+  dearer: Stage = each(
+    accepted([item(deed, 101, 500), item(map, 100, 0)]),
+    accepted([item(deed, 100, 0), item(map, 100, 1)]),
+    accepted([item(map, 100, 500), item(deed, 100, 0)]),
+    accepted([item(deed, 100, 500), item(map, 100, 0), item(deed, 0, 0)]),
+    Stage.revising,
+  )
+  expect broken_by_move(agreed, dearer).contains("never rises")
+}
+
+test "review isn't charged for a document that was released before the acceptance" {
+  expect broken_by_move(:offered(first), accepted([item(map, 100, 0)])) == ""
+  expect broken_by_move(:offered(first), accepted([item(map, 100, 500)]))
+    .contains("review isn't charged")
+}
+
+test "only its requester accepts an estimate, and only as it stands" {
+  fair = accepted([item(deed, 100, 500)])
+  expect broken_by_move(:offered(first), fair) == ""
+  expect broken_by_move(:offered(first), fair, user_id: "cleo").contains("as it stands")
+  expect broken_by_move(:revising, fair).contains("as it stands")
+
+  unfair = each(
+    accepted([item(deed, 100, 500)], version: 0),
+    accepted([item(deed, 100, 501)]),
+    accepted([item(Line { ..deed, pages: 8 }, 200, 500)]),
+  )
+  expect broken_by_move(:offered(first), unfair).contains("as it stands")
+}
+
+test "a changed estimate has a new version" {
+  shorter = Estimate { ..first, lines: [deed] }
+  expect broken_by_move(:revising, :offered(Estimate { ..shorter, version: 2 }), estimates_sent: 2)
+    == ""
+  expect broken_by_move(:offered(first), :offered(shorter)).contains("new version")
+  expect broken_by_move(:revising, :offered(shorter)).contains("new version")
+  expect broken_by_move(:offered(first), :revising, estimates_sent: 0).contains("new version")
+}
+
+test "every release is recorded, and is never undone" {
+  pending = item(deed, 100, 500)
+  released = accepted([Item { ..pending, outcome: :released }])
+  expect broken_by_move(accepted([pending]), released).contains("is recorded")
+
+  desk = desk_at(:searching)
+  expect broken_by(desk, "cleo", current => current.releases.remove("map")).contains("never undone")
+  expect broken_by(desk, "cleo", current => current.documents.remove("map"))
+    .contains("never undone")
 }

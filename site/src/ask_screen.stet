@@ -25,6 +25,7 @@ view AskForm(copy_of: Str) {
       <h1>"Ask for records"</h1>
       <p>"Asking is free. The clerk will price each document, and you choose which to pay for."</p>
     </hgroup>
+    // allow(unchecked-edit): this only adds a request, and its fields start from a suggestion.
     <form
       class="card"
       on.submit={

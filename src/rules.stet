@@ -1,0 +1,128 @@
+// The tests behind `State.rules`. Each compares the State before a change with the State after it.
+import server/private_rows
+import ../share/estimate { Item }
+import ../share/order { Order, no_higher_in_sum }
+import ./request { Request }
+import ./state { State }
+
+// ## Fees
+
+pub fn accepted_fees_never_rise(before: State, after: State) -> Bool {
+  all_changed_requests(before, after, (_, earlier, later) => {
+    :accepted(old_order) = earlier.stage else return true
+    :accepted(order) = later.stage else return false
+    if not has_no_higher_charge(order, old_order) { return false }
+    proof no_higher_in_sum(order.items, old_order.items)
+    order.fee() <= old_order.fee()
+  })
+}
+
+fn has_no_higher_charge(order: Order, old_order: Order) -> Bool {
+  claim result == order.is_no_dearer_than(old_order)
+
+  if order.items.size != old_order.items.size { return false }
+  for i, item in order.items {
+    Item { line, charge, .. } = old_order.items[i]
+    if item.line != line { return false }
+    if item.charge.copying > charge.copying or item.charge.review > charge.review { return false }
+  }
+
+  true
+}
+
+pub fn released_review_is_free(before: State, after: State) -> Bool {
+  all_acceptances(before, after, (_, _, order) => {
+    order.items.all(
+      item => item.charge.review == 0 or not before.releases.has(item.line.document_id)
+    )
+  })
+}
+
+pub fn accepts_current_estimate(before: State, after: State, user_id: Str) -> Bool {
+  all_acceptances(before, after, (requester_id, earlier, order) => {
+    :offered(estimate) = earlier.stage else return false
+    requester_id == user_id and order.version == estimate.version and order.items.all(item => {
+      line = item.line
+      is_released = before.releases.has(line.document_id)
+      estimate.lines.has(line)
+        and item.charge == estimate.rates.charge(line.pages, line.review_minutes, is_released)
+    })
+  })
+}
+
+// With this, a version names just one estimate, and so tells whether a requester saw the current
+// one.
+pub fn versions_are_never_reused(before: State, after: State) -> Bool {
+  all_changed_requests(before, after, (_, earlier, later) => {
+    if later.stage is :offered(estimate) and later.stage != earlier.stage {
+      earlier.estimates_sent < estimate.version <= later.estimates_sent
+    } else {
+      earlier.estimates_sent <= later.estimates_sent
+    }
+  })
+}
+
+// ## Releases
+
+// Without this, a document could go out and still have its review charged to the next person.
+pub fn releases_are_recorded(before: State, after: State) -> Bool {
+  all_changed_requests(before, after, (_, earlier, later) => {
+    has_recorded_releases(after, later) or not has_recorded_releases(before, earlier)
+  })
+}
+
+fn has_recorded_releases(db: State, request: Request) -> Bool {
+  :accepted(order) = request.stage else return true
+  order.items.all(item => item.outcome is not :released or db.releases.has(item.line.document_id))
+}
+
+pub fn releases_are_permanent(before: State, after: State) -> Bool {
+  after.releases.all_old_rows(before.releases, _ => false)
+    and after.documents.all_changes(before.documents, (_, _, document) => document is not none)
+}
+
+// ## Who may change what
+
+pub fn requests_stay_on_file(before: State, after: State, user_id: Str) -> Bool {
+  after.requests.all_changes(before.requests, (_, old_row, new_row) => {
+    stored = new_row else return false
+    if old_row is some(earlier) { stored.owner == earlier.owner } else { stored.owner == user_id }
+  })
+}
+
+pub fn changes_only_own_requests(before: State, after: State, user_id: Str) -> Bool {
+  after.requests.all_old_rows(before.requests, stored => stored.owner == user_id)
+    and after.documents.all_changes(before.documents, (_, _, _) => false)
+    and after.notes.all_changes(before.notes, (_, _, _) => false)
+    and after.releases.all_changes(before.releases, (_, _, _) => false)
+    and after.listings.all_changes(before.listings, (_, _, _) => false)
+}
+
+// ## Helpers
+
+// Tests each request that was added or edited, given its requester's id and its earlier and later
+// selves. A new one counts as having just been asked.
+fn all_changed_requests(
+  before: State,
+  after: State,
+  rule: fn(Str, Request, Request) -> Bool,
+) -> Bool {
+  after.requests.all_changes(before.requests, (_, old_row, new_row) => {
+    stored = new_row else return true
+    later = stored.read(private_rows.read_as(stored.owner)) else never
+    if old_row is some(old_stored) {
+      earlier = old_stored.read(private_rows.read_as(old_stored.owner)) else never
+      rule(stored.owner, earlier, later)
+    } else {
+      rule(stored.owner, Request(later.subject, later.description, later.asked_at), later)
+    }
+  })
+}
+
+// Tests each order that this change made, given its requester's id and the request as it was.
+fn all_acceptances(before: State, after: State, rule: fn(Str, Request, Order) -> Bool) -> Bool {
+  all_changed_requests(before, after, (requester_id, earlier, later) => {
+    :accepted(order) = later.stage else return true
+    earlier.stage is :accepted(_) or rule(requester_id, earlier, order)
+  })
+}
