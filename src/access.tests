@@ -1,8 +1,14 @@
+import calls { Seen }
 import server/access_test { Customer }
-import server/scenarios { anonymous }
+import server/scenarios { TestClient, anonymous }
 import server/two_worlds
 import ./account { joined, signed_in }
+import ./catalog { Entry }
+import ./filling
 import ./main { play }
+import ./privacy { try_clerks_work }
+import ./requests
+import ./worksheets
 import ./people { invited }
 
 // This fails if a user can see or change what's another's, or use what's only for staff. It finds
@@ -17,7 +23,7 @@ test "each route keeps users apart" with scenarios {
   ])
 }
 
-// The test above lets a `:shared` route send anything. This one plays a scene twice, changing only
+// The first test lets a `:shared` route send anything. This one plays a scene twice, changing only
 // a secret, and fails if any route then sends an outsider something different.
 test "only staff can tell what a member's email address is" with scenarios {
   set_time_limit(5m)
@@ -29,6 +35,7 @@ test "only staff can tell what a member's email address is" with scenarios {
       () => admin.post_call(Server.people.invite("Ann", "ann@example.com", :resident)),
       () => admin.post_call(Server.people.invite("Ann", "amy@example.com", :resident)),
     )
+    try_clerks_work([bo, anonymous()], "any", "any")
   })
 }
 
@@ -45,6 +52,7 @@ fn set_up_users(name: Str) -> Customer {
   expect signed_out.post("/_calls/sign_out", "").status() == 204
   ((clerk, _), (leaver, leaver_id)) =
     (invited("clerk-{name}", :clerk), invited("left-{name}", :clerk))
+  take_through_every_step(clerk, user, name)
   Customer {
     people: [user],
     staff: [copy admin, copy clerk],  // They may see every user's data.
@@ -55,4 +63,21 @@ fn set_up_users(name: Str) -> Customer {
     refused: [(signed_out, "/_calls/requests/mine"), (clerk, only_for_admins)],
     leavers: [(leaver, admin.new_call(Server.people.set_disabled(leaver_id, true)))],
   }
+}
+
+// These steps only work in order, so the test couldn't make them up.
+fn take_through_every_step(clerk: TestClient, resident: TestClient, name: Str) {
+  id = resident.send(Server.requests.ask("Records for {name}", ""))
+  for kind in ["deed", "map", "memo"] {
+    entry = Entry { title: "The {name} {kind}", pages: 2, review_minutes: 10 }
+    clerk.send(Server.worksheets.add_new(id, entry))
+  }
+
+  estimate = clerk.send(Server.worksheets.open(id)).estimate
+  document_ids = estimate.document_ids()
+  clerk.send(Server.worksheets.send(id, Seen.of(estimate)))
+  resident.send(Server.requests.accept(id, Seen.of(1), document_ids))
+  clerk.send(Server.filling.waive_review(id, document_ids[0]))
+  clerk.send(Server.filling.release(id, [document_ids[0]]))
+  clerk.send(Server.filling.withhold(id, document_ids[1], "Not for {name}."))
 }

@@ -1,0 +1,66 @@
+// Each of these plays a scene twice, changing only a secret, and fails if any route then sends an
+// outsider something different.
+import calls { Edit, Seen }
+import server/scenarios { Reply, TestClient, anonymous }
+import server/two_worlds
+import ../share/estimate { Estimate }
+import ../share/pricing { Rates }
+import ./account { joined }
+import ./catalog { Entry, contract }
+import ./filling
+import ./main { play }
+import ./office { Asker, Office, open_office }
+import ./requests
+import ./worksheets
+
+with scenarios
+
+test "nobody outside the office can tell who asked for a released document" {
+  set_time_limit(5m)
+  two_worlds.run(play, worlds => {
+    (office, ann, bo, mal) = (open_office(), joined("ann"), joined("bo"), joined("mal"))
+    _ = worlds.secretly_either(
+      owner: office.clerk,
+      outsiders: [mal, anonymous()],
+      () => obtain_contract(office, ann, "The mayor's brother"),
+      () => obtain_contract(office, bo, "Paving"),
+    )
+    try_clerks_work([mal, anonymous()], "any", office.contract)
+  })
+}
+
+fn obtain_contract(office: Office, client: TestClient, subject: Str) -> Reply {
+  asker = Asker { client, id: client.send(Server.requests.ask(subject, "")) }
+  office.list(asker.id, [office.contract])
+  office.send(asker.id)
+  asker.accept(1, [office.contract])
+  office.clerk.post_call(Server.filling.release(asker.id, [office.contract]))
+}
+
+test "neither a requester nor a visitor can tell what a clerk's note says, or that it changed" {
+  set_time_limit(5m)
+  two_worlds.run(play, worlds => {
+    office = open_office()
+    ann = office.order_for("ann", [office.contract])
+    bo = office.estimate_for("bo", [office.contract])
+    office.release(ann.id, [office.contract])
+    noted = Edit.of(contract, Entry { ..contract, note: "Ask counsel about page 4." })
+    _ = worlds.secretly(
+      owner: office.clerk,
+      outsiders: [ann.client, bo.client, anonymous()],
+      () => office.clerk.post_call(Server.catalog.correct(office.contract, noted)),
+    )
+    try_clerks_work([ann.client, bo.client, anonymous()], ann.id, office.contract)
+  })
+}
+
+// two_worlds can't make up these calls by itself.
+pub fn try_clerks_work(outsiders: [TestClient], id: Str, document_id: Str) {
+  guess = Estimate { version: 1, rates: Rates { per_page: 0.25, per_hour: 30.00 }, lines: [] }
+  for outsider in outsiders {
+    expect outsider.send(Server.worksheets.send(id, Seen.of(guess))) fails e
+      and e.kind is :forbidden | :signed_out
+    expect outsider.send(Server.filling.withhold(id, document_id, "No.")) fails e
+      and e.kind is :forbidden | :signed_out
+  }
+}
