@@ -2,6 +2,7 @@ import test_tabs { css }
 import server/scenarios
 import ./account { joined }
 import ./main { play }
+import ./office { asks, open_office }
 import ./people { invited }
 
 with scenarios
@@ -33,5 +34,26 @@ test "a request can't be closed by a resident, or by a clerk who made it" {
     id = cleo.send(Server.requests.ask("Salaries", ""))
     expect ann.send(Server.desk.close(id, "No.")) fails e and e.kind is :forbidden
     expect cleo.send(Server.desk.close(id, "No.")) fails e and e.message.contains("your own")
+  })
+}
+
+test "each request is in the tray for its stage, with its fee once it has one" with test_tabs {
+  play(() => {
+    office = open_office()
+    _ = asks("ann")
+    office.list(office.estimate_for("bo", [office.contract]).id, [office.emails])
+    _ = office.estimate_for("cy", [office.contract])
+    office.release(office.order_for("di", [office.invoice]).id, [office.invoice])
+    _ = office.order_for("ed", [office.contract, office.invoice])
+
+    tab = office.clerk.open_tab("/desk")
+    expect tab.texts(css("[role=tab] .badge")) == ["2", "1", "1", "1"]
+    expect tab.texts(css("td.requester")) == ["ann", "bo"]
+    tab.click("With requester 1")
+    expect tab.texts(css("td.requester")) == ["cy"]
+    tab.click("To release 1")
+    expect tab.texts(css("tbody td"))[1..] == ["ed", "Mar 1, 2027", "Accepted", "$20.75"]
+    tab.click("Finished 1")
+    expect tab.texts(css("tbody td"))[1..] == ["di", "Mar 1, 2027", "Complete", "$3.25"]
   })
 }

@@ -1,0 +1,58 @@
+// What happens when several people act at once, or the server fails under them.
+import calls { ExportCall, Seen }
+import tasks
+import server/scenarios { TestClient }
+import ./filling
+import ./main { play }
+import ./office { open_office }
+import ./people { invited }
+import ./released
+import ./requests
+import ./worksheets
+
+with scenarios
+
+// Sends every call at the same time, and returns whether each one went through.
+fn race(entrants: [(TestClient, ExportCall<()>)]) -> List<Bool> {
+  tasks.map_index(entrants.size, i => entrants[i].0.post_call(entrants[i].1).status() == 200)
+}
+
+test "of an acceptance and a change to its estimate, exactly one goes through" {
+  play(() => {
+    office = open_office()
+    ann = office.estimate_for("ann", [office.contract])
+    won = simulate(only: [], () => race([
+      (ann.client, Server.requests.accept(ann.id, Seen.of(1), [office.contract])),
+      (office.clerk, Server.worksheets.reuse(ann.id, office.emails)),
+    ]))
+    expect won[0] != won[1]
+    expect if won[0] { ann.order().fee() == 2000 } else { ann.stage() is :revising }
+  })
+}
+
+test "of a release and a withholding, one goes through, and the fee and the public list agree" {
+  play(() => {
+    (office, (dev, _)) = (open_office(), invited("dev", :clerk))
+    ann = office.order_for("ann", [office.contract])
+    won = simulate(only: [], () => race([
+      (office.clerk, Server.filling.release(ann.id, [office.contract])),
+      (dev, Server.filling.withhold(ann.id, office.contract, "It's sealed.")),
+    ]))
+    expect won[0] != won[1]
+    expect (ann.order().fee(), dev.send(Server.released.list()).size)
+      == if won[0] { (2000, 1) } else { (0, 0) }
+  })
+}
+
+test "an acceptance is saved once, even if the server crashes or its disk fails" {
+  play(() => {
+    office = open_office()
+    ann = office.estimate_for("ann", [office.contract, office.emails])
+    same_call = ann.client.with_header("idempotency-key", "accepting")
+    accepting = Server.requests.accept(ann.id, Seen.of(1), [office.emails])
+    _ = simulate(() => same_call.post_call(accepting))
+    same_call.send(accepting)
+    expect ann.order().fee() == 2425
+    expect ann.client.send(Server.requests.one(ann.id)).history.size == 3
+  })
+}
