@@ -49,6 +49,13 @@ pub fn Order.with_released(self, document_ids: [Text]) -> Order {
 
 pub fn Order.with_withheld(self, document_id: Text, reason: Text) -> Order {
   claim result.is_no_dearer_than(self)
+  claim every item in result.items {
+    if item.line.document_id == document_id {
+      item.outcome is :withheld(_) and item.charge.total() == 0
+    } else {
+      @items.has(item)
+    }
+  }
 
   free = Charge { copying: 0, review: 0 }
   @with_changed([document_id], item => Item { ..item, charge: free, outcome: :withheld(reason) })

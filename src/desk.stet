@@ -4,6 +4,7 @@ import server/backend { Staff, Tx }
 import ../share/progress { Reason, Tray }
 import ./access
 import ./account
+import ./notices
 import ./requests { Details, Summary }
 import ./state { database, State }
 
@@ -45,4 +46,5 @@ export mutation close(staff: Staff, edit db: State, edit tx: Tx, id: Text, reaso
   var request = access.request_to_handle(db, staff, id)
   request.close(reason, tx.now)
   db.save_request(id, request)
+  notices.tell_requester(db, edit tx, id, :closed)
 }

@@ -1,10 +1,12 @@
 // What a clerk does with a request once its fee has been accepted.
 import calls
 import server/backend { Staff, Tx }
+import server/store
 import ../share/estimate { Item }
 import ../share/order { Order }
 import ../share/progress { Reason }
 import ./access
+import ./notices
 import ./request { Request }
 import ./state { State }
 
@@ -22,22 +24,26 @@ export mutation release(
 
   count = order.items.count(item => document_ids.has(item.line.document_id))
   request.move_to(:accepted(order.with_released(document_ids)), :released(count), tx.now)
+  tell_if_complete(db, edit tx, id, request)
   db.save_request(id, request)
-  publish(edit db, document_ids, tx.now)
+  publish(edit db.releases, document_ids, tx.now)
 }
 
-// A document keeps the date of its first release.
-fn publish(edit db: State, document_ids: [Text], now: Moment) {
+fn publish(edit releases: store.Table<Text, Moment>, document_ids: [Text], now: Moment) {
+  claim every id in document_ids { releases.has(id) }
+
+  // A document keeps the date of its first release.
   claim every id: Text {
-    db.releases.has(id) == ((old db).releases.has(id) or document_ids.has(id))
+    if (old releases).row(id) is some(first) { releases.row(id) == first }
   }
 
   for done, document_id in document_ids {
+    invariant every id in document_ids[..done] { releases.has(id) }
     invariant every id: Text {
-      db.releases.has(id) == ((old db).releases.has(id) or document_ids[..done].has(id))
+      if (old releases).row(id) is some(first) { releases.row(id) == first }
     }
 
-    if not db.releases.has(document_id) { db.releases.insert(document_id, now) }
+    if not releases.has(document_id) { releases.insert(document_id, now) }
   }
 }
 
@@ -53,6 +59,7 @@ export mutation withhold(
   order = accepted_order(request)
   title = pending_item(order, document_id).line.title
   request.move_to(:accepted(order.with_withheld(document_id, reason)), :withheld(title), tx.now)
+  tell_if_complete(db, edit tx, id, request)
   db.save_request(id, request)
 }
 
@@ -76,6 +83,10 @@ export mutation waive_review(
     tx.now,
   )
   db.save_request(id, request)
+}
+
+fn tell_if_complete(db: State, edit tx: Tx, id: Str, request: Request) {
+  if request.stage.status() is :complete { notices.tell_requester(db, edit tx, id, :completed) }
 }
 
 fn accepted_order(request: Request) -> Order {

@@ -5,6 +5,7 @@ import server/backend { Staff, Tx }
 import ../share/estimate { Estimate }
 import ./access
 import ./catalog { Cataloged, Entry }
+import ./notices
 import ./request { Request }
 import ./state { State }
 
@@ -86,4 +87,5 @@ export mutation send(staff: Staff, edit db: State, edit tx: Tx, id: Text, seen: 
   request.offer(estimate.rates, estimate.lines, tx.now)
   seen.check_unchanged(estimate)
   db.save_request(id, request)
+  notices.tell_requester(db, edit tx, id, :estimate_ready)
 }

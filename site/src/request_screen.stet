@@ -38,7 +38,7 @@ view Waiting(title: Str) {
   <div class="empty">
     <Icon name={icons.file_search}/>
     <h2>{title}</h2>
-    <p>"The estimate will appear here, and you can untick whatever you don't need."</p>
+    <p>"We'll email you when the estimate is here. You can then untick whatever you don't need."</p>
   </div>
 }
 

@@ -1,0 +1,48 @@
+import server/scenarios { checkpoint, last_as_reply, wait }
+import ./desk
+import ./filling
+import ./main { play }
+import ./office { asks, open_office }
+
+with scenarios
+
+// Returns the one mail that a step sends to Ann, if it sends any.
+fn mail_from(step: fn()) -> Text? {
+  wait(10s)
+  since = checkpoint()
+  step()
+  wait(10s)
+  sent = since.outgoing_calls("MAIL ann@example.com")
+  expect sent.size <= 1
+  if sent.is_empty() { none } else { last_as_reply(sent).body }
+}
+
+test "a requester is mailed a link to their estimate, and nothing of what they asked for" {
+  play(() => {
+    (office, ann) = (open_office(), asks("ann"))
+    expect mail_from(() => office.list(ann.id, [office.contract])) is none
+    expect mail_from(() => office.send(ann.id))?.trim()
+      == "Your estimate is ready. Sign in to see it:\n\nhttps://app.example/requests/{ann.id}"
+  })
+}
+
+test "a requester is told when their request is closed" {
+  play(() => {
+    (office, ann) = (open_office(), asks("ann"))
+    closing = Server.desk.close(ann.id, "We have none.")
+    expect mail_from(() => office.clerk.send(closing)) is some(text) and text.contains("closed")
+  })
+}
+
+test "a requester is told when their last document is released or withheld" {
+  play(() => {
+    office = open_office()
+    ann = office.order_for("ann", [office.contract, office.emails])
+    expect mail_from(() => office.release(ann.id, [office.contract])) is none
+    last = each(
+      Server.filling.release(ann.id, [office.emails]),
+      Server.filling.withhold(ann.id, office.emails, "It's sealed."),
+    )
+    expect mail_from(() => office.clerk.send(last)) is some(text) and text.contains("complete")
+  })
+}
