@@ -62,6 +62,20 @@ pub fn versions_are_never_reused(before: State, after: State) -> Bool {
   })
 }
 
+pub fn changes_take_back_estimates(before: State, after: State) -> Bool {
+  after.listings.all_changes(before.listings, (key, _, _) => not is_on_offer(after, key.0))
+    and after.documents.all_changes(before.documents, (id, earlier, later) => {
+      if earlier?.line(id) == later?.line(id) { return true }
+      listings = after.listings.all_with_key(it => it.document, id).keys()
+      listings.all(key => not is_on_offer(after, key.0))
+    })
+}
+
+fn is_on_offer(db: State, request_id: Str) -> Bool {
+  stored = db.requests.get(request_id) else return false
+  stored.read(private_rows.read_as(stored.owner))?.stage is some(:offered(_))
+}
+
 // ## Releases
 
 // Without this, a document could go out and still have its review charged to the next person.

@@ -143,6 +143,16 @@ test "a changed estimate has a new version" {
   expect broken_by_move(:offered(first), :revising, estimates_sent: 0).contains("new version")
 }
 
+test "a change to a listed document takes its estimate back" {
+  var desk = desk_at(:offered(first))
+  desk.listings.insert(("1", "map"), Moment.epoch())
+  longer = Document { ..desk.document("map"), pages: 5 }
+  refiled = Document { ..desk.document("map"), department: :other }
+  expect broken_by(desk, "cleo", current => current.documents.put("map", refiled)) == ""
+  expect broken_by(desk, "cleo", current => current.documents.put("map", longer)).contains("back")
+  expect broken_by(desk, "cleo", current => current.listings.remove(("1", "map"))).contains("back")
+}
+
 test "every release is recorded, and is never undone" {
   pending = item(deed, 100, 500)
   released = accepted([Item { ..pending, outcome: :released }])
