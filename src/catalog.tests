@@ -35,6 +35,11 @@ test "a clerk catalogs a document with a note, and corrects it" with test_tabs {
     tab.type("Page count", "22")
     tab.click("Save")
     expect tab.texts(css("tbody td"))[1..4] == ["Public Works", "22", "30"]
+
+    tab.click("New document")
+    fill_in(tab, contract)
+    tab.click("Add document")
+    expect tab.is_visible("The catalog already has a document with that title.")
   })
 }
 

@@ -8,7 +8,9 @@ with scenarios, test_tabs
 
 test "a new desk's public list says that it's empty" {
   play(() => {
-    expect open_tab("/").is_visible("Nothing has been released yet.")
+    tab = open_tab("/fees")
+    tab.click("Released")
+    expect tab.is_visible("Nothing has been released yet.")
   })
 }
 

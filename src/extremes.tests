@@ -1,0 +1,53 @@
+// The page with more data, and odder use, than the other scenes give it.
+import test_tabs { css }
+import server/scenarios
+import ./catalog { Entry }
+import ./main { play }
+import ./office { open_office }
+
+with scenarios, test_tabs
+
+test "one document is picked out of an estimate of 500" {
+  set_time_limit(120s)
+  play(() => {
+    office = open_office()
+    ids = List.filled_by(500, i => {
+      office.clerk.send(Server.catalog.add(Entry {
+        title: "Permit {i}",
+        pages: 2,
+        review_minutes: 1,
+      }))
+    })
+
+    ann = office.estimate_for("ann", ids)
+    tab = ann.open_tab()
+    expect tab.texts(css(".fee output")) == ["$500.00"]
+    tab.click("Untick all")
+    tab.click("Permit 1")
+    tab.reload()
+    tab.click("Accept this fee")
+    tab.click("Accept")
+    expect ann.order().fee() == 100
+  })
+}
+
+test "the longest title and the largest fee fit a phone" {
+  play(() => {
+    office = open_office()
+    huge = Entry { title: "W".repeat(200), pages: 100_000, review_minutes: 100_000 }
+    tab = office.estimate_for("ann", [office.clerk.send(Server.catalog.add(huge))]).open_tab()
+    tab.resize(360, 700)
+    expect tab.texts(css(".fee output")) == ["$75,000.00"]
+    expect not tab.overflows_horizontally(css("html"))
+  })
+}
+
+test "clicking and typing at random doesn't break a requester's page or a clerk's" {
+  set_time_limit(120s)
+  play(() => {
+    office = open_office()
+    ann = office.estimate_for("ann", [office.contract, office.emails])
+    ann.open_tab().run_random_steps(40)
+    office.clerk.open_tab("/desk/{ann.id}").run_random_steps(40)
+  })
+}
