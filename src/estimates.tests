@@ -31,6 +31,7 @@ test "a clerk sends an estimate, and the fee follows the requester's ticks" with
     expect tab.is_visible("You've trimmed $24.25.")
     tab.resize(390, 800)
     tab.reload()
+    tab.visit("/requests/{ann.id}")
     expect tab.texts(css(".running-fee strong")) == ["$23.25"]
     tab.click("Tick all")
     expect tab.texts(css(".fee output")) == ["$47.50"]

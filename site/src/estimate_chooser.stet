@@ -1,5 +1,6 @@
 // Where a requester trims an estimate, and accepts what's left.
 import calls
+import storage
 import widgets/dialog
 import ../../share/estimate { Estimate, Item, fee_for }
 import ../../src/requests
@@ -7,17 +8,21 @@ import ./fee_card { FeeCard }
 import ./item_table { ItemTable, ItemTitle }
 import ./wording { dollars }
 
-pub view EstimateChooser(
-  id: Str,
-  estimate: Estimate,
-  released_ids: [Text],
-  edit unticked_ids: List<Text>,
-) {
-  live ticked_ids = estimate.document_ids().filter(it => not @unticked_ids.has(it))
+pub view EstimateChooser(id: Str, estimate: Estimate, released_ids: [Text]) {
+  // The ticks are kept on the device, so that they last through a reload or a revision.
+  live unticked = storage.slot("unticked-{id}", List<Text>())
+  live ticked_ids = estimate.document_ids().filter(it => not @unticked.value.has(it))
   live offered = estimate.lines.map(line => estimate.price(line, released_ids))
   live chosen = estimate.price_ticked(@ticked_ids, released_ids)
   live saving = fee_for(@offered) - fee_for(@chosen)
   live decision = calls.deciding_on(estimate.version)
+
+  fn tick(document_id: Text, is_ticked: Bool) {
+    @unticked.change(ids => {
+      ids.retain(it => it != document_id)
+      if not is_ticked { ids.push(copy document_id) }
+    })
+  }
 
   action accept() {
     skip if running
@@ -34,7 +39,7 @@ pub view EstimateChooser(
 
   if estimate.version > 1 {
     <p class="alert warning">
-      "The clerk has revised this estimate. This is estimate {estimate.version}, so please look it over again."
+      "The clerk has revised this estimate, so please look it over again."
     </p>
   }
   <div class="with-fee">
@@ -42,15 +47,22 @@ pub view EstimateChooser(
       <div class="row">
         <h2>"Tick the documents you still want"</h2>
         if @chosen.size < @offered.size {
-          <button class="link end" on.click={@unticked_ids = []}>"Tick all"</button>
+          <button class="link end" on.click={@unticked.set([])}>"Tick all"</button>
         } else {
-          <button class="link end" on.click={@unticked_ids = estimate.document_ids()}>
+          <button class="link end" on.click={@unticked.set(estimate.document_ids())}>
             "Untick all"
           </button>
         }
       </div>
       <ItemTable items={@offered}>
-        view document(item) { <Tick item={item} unticked_ids={edit @unticked_ids}/> }
+        view document(item) {
+          document_id = item.line.document_id
+          <Tick
+            item={item}
+            is_ticked={@ticked_ids.has(document_id)}
+            on.tick={tick(document_id, value)}
+          />
+        }
       </ItemTable>
 
       // On a narrow screen the receipt is below the list, so this keeps the fee in view.
@@ -69,17 +81,13 @@ pub view EstimateChooser(
   </div>
 }
 
-view Tick(item: Item, edit unticked_ids: List<Text>) {
-  live id = item.line.document_id
-
+view Tick(item: Item, is_ticked: Bool, on.tick: Bool) {
   <label class="tick">
     <input
       type="checkbox"
       aria-label={item.line.title}
-      checked={not @unticked_ids.has(@id)}
-      on.change={
-        if checked { @unticked_ids.retain(it => it != @id) } else { @unticked_ids.push(@id) }
-      }
+      checked={is_ticked}
+      on.change={on.tick(checked)}
     />
     <ItemTitle item={item}/>
   </label>

@@ -7,8 +7,7 @@ import ./layout { Shell }
 import ./order_receipt { OrderReceipt }
 import ./request_parts { ClosedNotice, History, RequestHeading, WithdrawnNotice }
 
-// The ticks are kept in the address, so that they last through a reload or a revision.
-view RequestScreen(id: Text, edit unticked: List<Text> = []) at "/requests/{id}" in Shell {
+view RequestScreen(id: Text) at "/requests/{id}" in Shell {
   live details = await Server.requests.one(id)
 
   <RequestHeading details={@details} asked_by="you"/>
@@ -18,7 +17,6 @@ view RequestScreen(id: Text, edit unticked: List<Text> = []) at "/requests/{id}"
       id={id}
       estimate={estimate}
       released_ids={@details.released_ids}
-      unticked_ids={edit @unticked}
     />
     :revising => <Waiting title="The clerk is revising your estimate"/>
     :accepted(order) => <OrderReceipt order={order}>
