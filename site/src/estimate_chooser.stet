@@ -1,5 +1,6 @@
 // Where a requester trims an estimate, and accepts what's left.
 import calls
+import json { Json }
 import storage
 import widgets/dialog
 import ../../share/estimate { Estimate, Item, fee_for }
@@ -8,19 +9,22 @@ import ./fee_card { FeeCard }
 import ./item_table { ItemTable, ItemTitle }
 import ./wording { dollars }
 
+data Unticked { ids: List<Text> = [] }
+Unticked is Json
+
 pub view EstimateChooser(id: Str, estimate: Estimate, released_ids: [Text]) {
   // The ticks are kept on the device, so that they last through a reload or a revision.
-  live unticked = storage.slot("unticked-{id}", List<Text>())
-  live ticked_ids = estimate.document_ids().filter(it => not @unticked.value.has(it))
+  live unticked = storage.slot("unticked-{id}", Unticked {})
+  live ticked_ids = estimate.document_ids().filter(it => not @unticked.value.ids.has(it))
   live offered = estimate.lines.map(line => estimate.price(line, released_ids))
   live chosen = estimate.price_ticked(@ticked_ids, released_ids)
   live saving = fee_for(@offered) - fee_for(@chosen)
   live decision = calls.deciding_on(estimate.version)
 
   fn tick(document_id: Text, is_ticked: Bool) {
-    @unticked.change(ids => {
-      ids.retain(it => it != document_id)
-      if not is_ticked { ids.push(copy document_id) }
+    @unticked.change(saved => {
+      saved.ids.retain(it => it != document_id)
+      if not is_ticked { saved.ids.push(copy document_id) }
     })
   }
 
@@ -47,9 +51,12 @@ pub view EstimateChooser(id: Str, estimate: Estimate, released_ids: [Text]) {
       <div class="row">
         <h2>"Tick the documents you still want"</h2>
         if @chosen.size < @offered.size {
-          <button class="link end" on.click={@unticked.set([])}>"Tick all"</button>
+          <button class="link end" on.click={@unticked.set(Unticked {})}>"Tick all"</button>
         } else {
-          <button class="link end" on.click={@unticked.set(estimate.document_ids())}>
+          <button
+            class="link end"
+            on.click={@unticked.set(Unticked { ids: estimate.document_ids() })}
+          >
             "Untick all"
           </button>
         }
