@@ -6,8 +6,7 @@ import ./pricing { Charge, Rates }
 pub data Order { version: Int, rates: Rates, accepted_fee: Int, items: List<Item> }
 
 pub fn Order.fee(self) -> Int {
-  // The rule that a fee never rises calls this too, so only this claim would notice a mistake in
-  // it.
+  // The rule that a fee never rises calls this too, so only this claim would notice a slip here.
   claim result == @items.sum(amount)
 
   fee_for(@items)
@@ -22,6 +21,7 @@ pub spec fn Order.is_no_dearer_than(self, earlier: Order) -> Bool {
   }
 }
 
+// If no item costs more than it did, then neither do all of them together.
 pub proof fn no_higher_in_sum(later: [Item], earlier: [Item]) {
   require later.size == earlier.size
   require every i in 0..later.size { amount(later[i]) <= amount(earlier[i]) }

@@ -1,4 +1,5 @@
-// The tests behind `State.rules`. Each compares the State before a change with the State after it.
+// The conditions behind `State.rules`. Each compares the State before a change with the State after
+// it.
 import server/private_rows
 import ../share/estimate { Item }
 import ../share/order { Order, no_higher_in_sum }
