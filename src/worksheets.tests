@@ -13,6 +13,7 @@ test "a clerk reuses an earlier entry, enters a new one, and removes one" with t
     office.list(ann.id, [office.contract])
 
     tab = office.clerk.open_tab("/desk/{bo.id}")
+    expect tab.is_visible("No documents are listed yet.") and tab.is_disabled("Send estimate")
     tab.type("Reuse a document from the catalog", "CONTR")
     expect tab.texts(css("[role=option] .muted")) == ["20 pages · 30 minutes · listed in 1 request"]
     tab.click(css("[role=option]"))

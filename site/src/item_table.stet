@@ -19,15 +19,31 @@ pub view ItemTable(items: List<Item>, document: view(Item)) {
     empty="No documents are listed yet."
     class="items"
   >
-    view cell(item, field) {
-      match field {
-        "line.title" => document(item)
-        "charge.copying" => "{dollars(item.charge.copying)}"
-        "charge.review" => "{dollars(item.charge.review)}"
-        else => "{dollars(item.charge.total())}"
-      }
+    // The table's own body would pass `document` to two closures at once, which a build refuses.
+    view body() {
+      <data_table.Rows table={@table}>
+        view row(index, drawn) {
+          <data_table.TableRow table={@table} index={index} row={drawn}>
+            view cell(item, field) {
+              if field == "line.title" {
+                document(item)
+              } else {
+                "{dollars(amount_in(field, item))}"
+              }
+            }
+          </data_table.TableRow>
+        }
+      </data_table.Rows>
     }
   </data_table.Table>
+}
+
+fn amount_in(field: Str, item: Item) -> Int {
+  match field {
+    "charge.copying" => item.charge.copying
+    "charge.review" => item.charge.review
+    else => item.charge.total()
+  }
 }
 
 // A document's title and size, with anything else that a screen has to say about it.
