@@ -2,6 +2,7 @@ import test_tabs { BrowserTab, css }
 import server/scenarios
 import ./account { joined }
 import ./main { play }
+import ./office { open_office }
 import ./people { invited }
 
 with scenarios
@@ -71,5 +72,16 @@ test "a resident can't read or add to the catalog" {
     ann = joined("ann")
     expect ann.send(Server.catalog.list()) fails e and e.kind is :forbidden
     expect ann.send(Server.catalog.add(contract)) fails e and e.kind is :forbidden
+  })
+}
+
+test "the catalog shows what's released, and how many requests list each entry" with test_tabs {
+  play(() => {
+    office = open_office()
+    office.release(office.order_for("ann", [office.contract, office.emails]).id, [office.emails])
+    _ = office.estimate_for("bo", [office.contract])
+    tab = office.clerk.open_tab("/catalog")
+    expect tab.texts(css("tr:has(.badge) .title")) == ["Emails"]
+    expect tab.texts(css("tbody td:nth-child(5)")) == ["2", "1", "0"]
   })
 }

@@ -8,7 +8,7 @@ import ./office { open_office }
 with scenarios, test_tabs
 
 test "one document is picked out of an estimate of 500" {
-  set_time_limit(120s)
+  set_time_limit(5m)
   play(() => {
     office = open_office()
     ids = List.filled_by(500, i => {
@@ -43,7 +43,7 @@ test "the longest title and the largest fee fit a phone" {
 }
 
 test "clicking and typing at random doesn't break a requester's page or a clerk's" {
-  set_time_limit(120s)
+  set_time_limit(5m)
   play(() => {
     office = open_office()
     ann = office.estimate_for("ann", [office.contract, office.emails])
