@@ -1,7 +1,6 @@
 // The clerks' catalog of every document that they've found, with their notes.
 import calls { Edit }
 import fields
-import unicode
 import server/backend { Staff, Tx }
 import server/private_rows { Private }
 import ../share/document { Department, Document, Title }
@@ -9,6 +8,7 @@ import ../share/pricing { Minutes, Pages }
 import ./access
 import ./request { Request }
 import ./state { Note, State }
+import ./titles { title_key }
 
 // What a clerk types about a document.
 pub data Entry {
@@ -85,8 +85,9 @@ pub fn save(edit db: State, id: Str, entry: Entry) {
   Entry { title, department, pages, review_minutes, note } = entry
 
   // A second entry for a released document would have its review charged again.
-  if db.documents.find(it => it.title, unicode.name_key(title)) is some((other_id, _))
-      and other_id != id {
+  key = title_key(title)
+  keeps_its_title = db.documents.get(id) is some(saved) and title_key(saved.title) == key
+  if not keeps_its_title and db.documents.count_by(it => it.title, key) > 0 {
     fail calls.invalid("The catalog already has a document with that title.", field: "title")
   }
 

@@ -2,8 +2,9 @@ import test_tabs { BrowserTab, css }
 import server/scenarios
 import ./account { joined }
 import ./main { play }
-import ./office { open_office }
+import ./office { asks, open_office }
 import ./people { invited }
+import ./worksheets
 
 with scenarios
 
@@ -54,6 +55,23 @@ test "a title can't be entered twice, however it's spaced or capitalized" {
     id = cleo.send(Server.catalog.add(emails))
     expect cleo.send(Server.catalog.correct(id, Edit.of(emails, twin))) fails e
       and e.message.contains("already has")
+  })
+}
+
+test "a released document isn't entered as new by spacing its words differently" {
+  play(() => {
+    (office, bo) = (open_office(), asks("bo"))
+    paving = office.clerk.send(Server.catalog.add(Entry { ..contract, title: "Paving contract" }))
+    office.release(office.order_for("ann", [paving]).id, [paving])
+    for gap in ["  ", "\u{a0}", "\t", " \u{200b}", ""] {
+      twin = Entry { ..contract, title: "Paving{gap}contract" }
+      expect office.clerk.send(Server.catalog.add(twin)) fails e
+        and e.message.contains("already has")
+      expect office.clerk.send(Server.worksheets.add_new(bo.id, twin)) fails e
+        and e.message.contains("already has")
+      expect office.clerk.send(Server.catalog.correct(office.emails, Edit.of(emails, twin))) fails e
+        and e.message.contains("already has")
+    }
   })
 }
 

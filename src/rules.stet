@@ -5,6 +5,7 @@ import ../share/estimate { Item }
 import ../share/order { Order, no_higher_in_sum }
 import ./request { Request }
 import ./state { State }
+import ./titles { title_key }
 
 // ## Fees
 
@@ -94,6 +95,14 @@ fn has_recorded_releases(db: State, request: Request) -> Bool {
 pub fn releases_are_permanent(before: State, after: State) -> Bool {
   after.releases.all_old_rows(before.releases, _ => false)
     and after.documents.all_changes(before.documents, (_, _, document) => document is not none)
+}
+
+pub fn titles_are_new(before: State, after: State) -> Bool {
+  after.documents.all_new_values(
+    before.documents,
+    document => title_key(document.title),
+    key => after.documents.count_by(it => it.title, key) <= 1,
+  )
 }
 
 // ## Who may change what

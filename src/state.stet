@@ -1,7 +1,6 @@
 // What the server saves, and the rules that it follows. Rows are held in memory, and each change is
 // synced to a log on disk before the reply is sent.
 import calls
-import unicode
 import server/members
 import server/private_rows { Private }
 import server/saved_state
@@ -11,6 +10,7 @@ import ../share/pricing { Rates }
 import ./request { Request }
 import ./roles { Role }
 import ./rules
+import ./titles { title_key }
 
 // A form shows the message that follows each `where`.
 pub type UserName = Text
@@ -22,7 +22,9 @@ pub data DocumentIndexes { title: store.Index<Text> }
 
 pub DocumentIndexes is store.Indexes<Text, Document> {
   fn add_keys(edit self, _id: Text, document: Document) {
-    @title.add_unique(unicode.name_key(document.title))
+    // A rule keeps titles apart. With a unique index, a desk wouldn't start if it had saved two
+    // spacings of one title while that was still possible.
+    @title.add(title_key(document.title))
   }
 }
 
@@ -139,6 +141,9 @@ pub State is saved_state.Stored {
     kept_releases =
       tx.keeps_rule("a release is never undone", rules.releases_are_permanent(before, after))
     proved require kept_releases
+
+    kept_titles = tx.keeps_rule("a title isn't entered twice", rules.titles_are_new(before, after))
+    proved require kept_titles
 
     kept_requests = tx.keeps_rule(
       "a request stays on file under the name of whoever asked",

@@ -163,3 +163,13 @@ test "every release is recorded, and is never undone" {
   expect broken_by(desk, "cleo", current => current.documents.remove("map"))
     .contains("never undone")
 }
+
+test "a title isn't entered twice, though twins that were saved earlier can still be edited" {
+  var desk = desk_at(:searching)
+  twin = Document { ..desk.document("map"), title: "M AP" }
+  expect broken_by(desk, "cleo", current => current.documents.put("twin", twin)).contains("twice")
+
+  desk.documents.put("twin", twin)
+  edited = each(Document { ..twin, pages: 5 }, Document { ..twin, title: "Atlas" })
+  expect broken_by(desk, "cleo", current => current.documents.put("twin", edited)) == ""
+}
