@@ -1,5 +1,5 @@
 // The part of an estimate that a requester accepted.
-import ./estimate { Item, fee_for }
+import ./estimate { Item, Outcome, fee_for }
 import ./pricing { Charge, Rates }
 
 // `accepted_fee` is what the items came to on the day. They may have come down since.
@@ -40,25 +40,32 @@ pub fn Order.item(self, document_id: Str) -> Item? {
   @items.first_where(item => item.line.document_id == document_id)
 }
 
+pub fn Order.has_outcome(self, document_id: Str, outcome: Outcome) -> Bool {
+  @items.any(item => item.line.document_id == document_id and item.outcome == outcome)
+}
+
 pub fn Order.with_released(self, document_ids: [Text]) -> Order {
   claim result.is_no_dearer_than(self)
   claim every item in result.items { document_ids.has(item.line.document_id) or @items.has(item) }
+  claim every id in document_ids {
+    if @has_outcome(id, :pending) { result.has_outcome(id, :released) and result != self }
+  }
 
-  @with_changed(document_ids, item => Item { ..item, outcome: :released })
+  @with_settled(document_ids, item => Item { ..item, outcome: :released })
 }
 
 pub fn Order.with_withheld(self, document_id: Text, reason: Text) -> Order {
   claim result.is_no_dearer_than(self)
-  claim every item in result.items {
-    if item.line.document_id == document_id {
-      item.outcome is :withheld(_) and item.charge.total() == 0
+  claim every i, item in @items {
+    if item.line.document_id == document_id and item.outcome is :pending {
+      result.items[i].outcome == :withheld(reason) and result.items[i].charge.total() == 0
     } else {
-      @items.has(item)
+      result.items[i] == item
     }
   }
 
   free = Charge { copying: 0, review: 0 }
-  @with_changed([document_id], item => Item { ..item, charge: free, outcome: :withheld(reason) })
+  @with_settled([document_id], item => Item { ..item, charge: free, outcome: :withheld(reason) })
 }
 
 pub fn Order.with_review_waived(self, document_id: Text) -> Order {
@@ -69,6 +76,11 @@ pub fn Order.with_review_waived(self, document_id: Text) -> Order {
     charge: Charge { ..item.charge, review: 0 },
     review: :waived,
   })
+}
+
+// An item that has already been released or withheld stays as it is.
+fn Order.with_settled(self, document_ids: [Text], settle: fn(Item) -> Item) -> Order {
+  @with_changed(document_ids, item => if item.outcome is :pending { settle(item) } else { copy item })
 }
 
 fn Order.with_changed(self, document_ids: [Text], change: fn(Item) -> Item) -> Order {

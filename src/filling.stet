@@ -30,20 +30,25 @@ export mutation release(
 }
 
 fn publish(edit releases: store.Table<Text, Moment>, document_ids: [Text], now: Moment) {
-  claim every id in document_ids { releases.has(id) }
-
-  // A document keeps the date of its first release.
-  claim every id: Text {
-    if (old releases).row(id) is some(first) { releases.row(id) == first }
-  }
+  claim has_published(old releases, releases, document_ids, now)
 
   for done, document_id in document_ids {
-    invariant every id in document_ids[..done] { releases.has(id) }
-    invariant every id: Text {
-      if (old releases).row(id) is some(first) { releases.row(id) == first }
-    }
+    invariant has_published(old releases, releases, document_ids[..done], now)
 
     if not releases.has(document_id) { releases.insert(document_id, now) }
+  }
+}
+
+// Just these documents have been added, and each keeps the date of its first release.
+spec fn has_published(
+  earlier: store.Table<Text, Moment>,
+  later: store.Table<Text, Moment>,
+  document_ids: [Text],
+  now: Moment,
+) -> Bool {
+  every id: Text {
+    later.row(id)
+      == if document_ids.has(id) { some(earlier.row(id) else now) } else { earlier.row(id) }
   }
 }
 

@@ -97,12 +97,49 @@ pub fn releases_are_permanent(before: State, after: State) -> Bool {
     and after.documents.all_changes(before.documents, (_, _, document) => document is not none)
 }
 
+// The public list is for good, so nothing may get onto it by any other way.
+pub fn only_releases_go_public(before: State, after: State, now: Moment) -> Bool {
+  after.releases.all_changes(before.releases, (document_id, _, released_at) => {
+    went_to_nobody = all_changed_orders(before, after, (earlier, later) => {
+      not (earlier.has_outcome(document_id, :pending) and later.has_outcome(document_id, :released))
+    })
+
+    released_at == now and not went_to_nobody
+  })
+}
+
 pub fn titles_are_new(before: State, after: State) -> Bool {
   after.documents.all_new_values(
     before.documents,
     document => title_key(document.title),
     key => after.documents.count_by(it => it.title, key) <= 1,
   )
+}
+
+// ## What's final
+
+pub fn outcomes_are_final(before: State, after: State) -> Bool {
+  all_changed_orders(before, after, (earlier, later) => keeps_outcomes(earlier, later))
+}
+
+fn keeps_outcomes(earlier: Order, later: Order) -> Bool {
+  claim result == (later.items.size == earlier.items.size and every i in 0..earlier.items.size {
+    earlier.items[i].outcome is :pending or later.items[i].outcome == earlier.items[i].outcome
+  })
+
+  if later.items.size != earlier.items.size { return false }
+  for i, item in earlier.items {
+    if item.outcome is not :pending and later.items[i].outcome != item.outcome { return false }
+  }
+
+  true
+}
+
+pub fn endings_are_final(before: State, after: State) -> Bool {
+  all_changed_requests(before, after, (_, earlier, later) => {
+    has_ended = earlier.stage is :withdrawn | :closed(_)
+    not has_ended or later.stage == earlier.stage
+  })
 }
 
 // ## Who may change what
@@ -148,5 +185,14 @@ fn all_acceptances(before: State, after: State, rule: fn(Str, Request, Order) ->
   all_changed_requests(before, after, (requester_id, earlier, later) => {
     :accepted(order) = later.stage else return true
     earlier.stage is :accepted(_) or rule(requester_id, earlier, order)
+  })
+}
+
+// Tests each order that was already accepted, given its earlier and later selves.
+fn all_changed_orders(before: State, after: State, rule: fn(Order, Order) -> Bool) -> Bool {
+  all_changed_requests(before, after, (_, earlier, later) => {
+    :accepted(old_order) = earlier.stage else return true
+    :accepted(order) = later.stage else return true  // `accepted_fees_never_rise` refuses this.
+    rule(old_order, order)
   })
 }

@@ -142,6 +142,24 @@ pub State is saved_state.Stored {
       tx.keeps_rule("a release is never undone", rules.releases_are_permanent(before, after))
     proved require kept_releases
 
+    kept_public_list = tx.keeps_rule(
+      "a document goes public only when it's released to someone who accepted it",
+      rules.only_releases_go_public(before, after, tx.now),
+    )
+    proved require kept_public_list
+
+    kept_outcomes = tx.keeps_rule(
+      "a released or withheld document keeps its outcome",
+      rules.outcomes_are_final(before, after),
+    )
+    proved require kept_outcomes
+
+    kept_endings = tx.keeps_rule(
+      "a withdrawn or closed request stays so",
+      rules.endings_are_final(before, after),
+    )
+    proved require kept_endings
+
     kept_titles = tx.keeps_rule("a title isn't entered twice", rules.titles_are_new(before, after))
     proved require kept_titles
 

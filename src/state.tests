@@ -1,6 +1,6 @@
 // These tests break each rule in `State.rules` on purpose. The mutations never do, so nothing else
 // would notice if a rule were weakened or removed.
-import ../share/estimate { Estimate, Item, Line }
+import ../share/estimate { Estimate, Item, Line, Outcome }
 import ../share/order { Order }
 import ../share/pricing { Charge }
 import ../share/progress { Stage }
@@ -172,4 +172,51 @@ test "a title isn't entered twice, though twins that were saved earlier can stil
   desk.documents.put("twin", twin)
   edited = each(Document { ..twin, pages: 5 }, Document { ..twin, title: "Atlas" })
   expect broken_by(desk, "cleo", current => current.documents.put("twin", edited)) == ""
+}
+
+fn deed_that_is(outcome: Outcome) -> Stage { accepted([Item { ..item(deed, 0, 0), outcome }]) }
+
+fn broken_by_publishing(from: Stage, to: Stage, at: Moment = Moment.epoch()) -> Text {
+  broken_by(desk_at(from), "cleo", current => {
+    current.save_request("1", Request { ..asked, stage: copy to, estimates_sent: 1 })
+    current.releases.put("deed", at)
+  })
+}
+
+test "a document goes public only when it's released to someone who accepted it" {
+  (pending, released) = (deed_that_is(:pending), deed_that_is(:released))
+  expect broken_by_publishing(pending, released) == ""
+  expect broken_by_publishing(pending, released, at: Moment.epoch() + 1h).contains("goes public")
+
+  withheld = deed_that_is(:withheld("It's sealed."))
+  map_alone = item(map, 100, 0)
+  (from, to) = each(
+    (Stage.offered(first), Stage.offered(first)),
+    (pending, pending),
+    (pending, withheld),
+    (withheld, released),
+    (accepted([map_alone]), accepted([Item { ..map_alone, outcome: :released }])),
+  )
+  expect broken_by_publishing(from, to).contains("goes public")
+}
+
+test "a released or withheld document keeps its outcome" {
+  outcomes: [Outcome] = [:pending, :released, :withheld("It's sealed."), :withheld("It's lost.")]
+  free = item(map, 0, 0)
+  for from in outcomes {
+    for to in outcomes {
+      broken = broken_by_move(
+        accepted([Item { ..free, outcome: from }]),
+        accepted([Item { ..free, outcome: to }]),
+        user_id: "cleo",
+      )
+      expect if from is :pending or to == from { broken == "" } else { broken.contains("outcome") }
+    }
+  }
+}
+
+test "a withdrawn or closed request stays so" {
+  ended = each(Stage.withdrawn, Stage.closed("We have none."))
+  next = each(Stage.searching, Stage.revising, Stage.closed("It's moot."))
+  expect broken_by_move(ended, next, user_id: "cleo").contains("stays so")
 }
