@@ -39,7 +39,17 @@ export query list(staff: Staff, db: State) -> List<Cataloged> {
 
 // Returns the new document's id.
 export mutation add(_: Staff, edit db: State, edit tx: Tx, entry: Entry) -> Text {
+  enter(edit db, edit tx, entry)
+}
+
+pub fn enter(edit db: State, edit tx: Tx, entry: Entry) -> Text {
   id = tx.new_id()
+
+  // The proofs don't know that an id is new, and need to know that no estimate lists it.
+  if not db.listings.all_with_key(it => it.document, id).keys().is_empty() {
+    panic("no request lists a new id")
+  }
+
   save(edit db, id, entry)
   id
 }
@@ -60,7 +70,9 @@ export mutation correct(
 
 // This includes any estimate for the clerk's own request, which another clerk then sends again.
 fn take_back_estimates(edit db: State, staff: Staff, document_id: Str, now: Moment) {
-  for (request_id, _) in db.listings.all_with_key(it => it.document, document_id).keys() {
+  listings = db.listings.all_with_key(it => it.document, document_id).keys()
+  for done, (request_id, _) in listings {
+    invariant every key in listings[..done] { not has_offer(db.requests.row(key.0)) }
     invariant every id: Text {
       is_same_or_taken_back((old db).requests.row(id), db.requests.row(id))
     }
@@ -73,6 +85,11 @@ fn take_back_estimates(edit db: State, staff: Staff, document_id: Str, now: Mome
   }
 }
 
+spec fn has_offer(row: Private<Request>?) -> Bool {
+  stored = row else return false
+  stored.read(private_rows.read_as(stored.owner))?.stage is some(:offered(_))
+}
+
 spec fn is_same_or_taken_back(earlier: Private<Request>?, later: Private<Request>?) -> Bool {
   if identical(earlier, later) { return true }
   (some(old_row), some(row)) = (earlier, later) else return false
@@ -81,7 +98,7 @@ spec fn is_same_or_taken_back(earlier: Private<Request>?, later: Private<Request
   was.stage is :offered(_) and now.stage is :revising and now.estimates_sent == was.estimates_sent
 }
 
-pub fn save(edit db: State, id: Str, entry: Entry) {
+fn save(edit db: State, id: Str, entry: Entry) {
   Entry { title, department, pages, review_minutes, note } = entry
 
   // A second entry for a released document would have its review charged again.

@@ -129,10 +129,11 @@ pub State is saved_state.Stored {
     )
     proved require kept_versions
 
-    tx.guard_rule(
+    kept_offers = tx.keeps_rule(
       "a change to a listed document takes its estimate back",
       rules.changes_take_back_estimates(before, after),
     )
+    proved require kept_offers
 
     kept_records =
       tx.keeps_rule("every release is recorded", rules.releases_are_recorded(before, after))

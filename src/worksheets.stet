@@ -60,8 +60,7 @@ export mutation reuse(staff: Staff, edit db: State, edit tx: Tx, id: Text, docum
 // Enters a document in the catalog, and lists it for this request.
 export mutation add_new(staff: Staff, edit db: State, edit tx: Tx, id: Text, entry: Entry) {
   begin_change(edit db, staff, id, tx.now)
-  document_id = tx.new_id()
-  catalog.save(edit db, document_id, entry)
+  document_id = catalog.enter(edit db, edit tx, entry)
   db.listings.insert((id, document_id), tx.now)
 }
 
