@@ -6,6 +6,21 @@ import ./pricing { Charge, Minutes, Pages, Rates }
 // A copy of what the catalog said about a document, so that no later edit can change a price.
 pub data Line { document_id: Text, title: Text, pages: Pages, review_minutes: Minutes }
 
+pub fn has_no_repeats(lines: [Line]) -> Bool {
+  claim result == lines.all_distinct(line => line.document_id)
+
+  var seen = Set<Text>()
+  for at, line in lines {
+    invariant every id: Text { seen.has(id) == any i in 0..at { lines[i].document_id == id } }
+    invariant lines[..at].all_distinct(it => it.document_id)
+
+    if seen.has(line.document_id) { return false }
+    seen.add(line.document_id)
+  }
+
+  true
+}
+
 // A request's first estimate is version 1.
 pub data Estimate { version: Int, rates: Rates, lines: List<Line> }
 pub Estimate is Json

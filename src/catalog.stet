@@ -6,6 +6,7 @@ import server/private_rows { Private }
 import ../share/document { Department, Document, Title }
 import ../share/pricing { Minutes, Pages }
 import ./access
+import ./offers
 import ./request { Request }
 import ./state { Note, State }
 import ./titles { title_key }
@@ -43,6 +44,10 @@ export mutation add(_: Staff, edit db: State, edit tx: Tx, entry: Entry) -> Text
 }
 
 pub fn enter(edit db: State, edit tx: Tx, entry: Entry) -> Text {
+  claim if succeeds { every key: (Text, Text) { key.1 != result or db.listings.row(key) is none } }
+  claim if succeeds { db.documents.differs_only_at((old db).documents, result) }
+  claim identical(db.requests, (old db).requests) and identical(db.listings, (old db).listings)
+
   id = tx.new_id()
 
   // The proofs don't know that an id is new, and need to know that no estimate lists it.
@@ -72,7 +77,7 @@ export mutation correct(
 fn take_back_estimates(edit db: State, staff: Staff, document_id: Str, now: Moment) {
   listings = db.listings.all_with_key(it => it.document, document_id).keys()
   for done, (request_id, _) in listings {
-    invariant every key in listings[..done] { not has_offer(db.requests.row(key.0)) }
+    invariant every key in listings[..done] { offers.offer_in(db.requests.row(key.0)) is none }
     invariant every id: Text {
       is_same_or_taken_back((old db).requests.row(id), db.requests.row(id))
     }
@@ -83,11 +88,6 @@ fn take_back_estimates(edit db: State, staff: Staff, document_id: Str, now: Mome
     request.take_back_estimate(now)
     db.save_request(request_id, request)
   }
-}
-
-spec fn has_offer(row: Private<Request>?) -> Bool {
-  stored = row else return false
-  stored.read(private_rows.read_as(stored.owner))?.stage is some(:offered(_))
 }
 
 spec fn is_same_or_taken_back(earlier: Private<Request>?, later: Private<Request>?) -> Bool {

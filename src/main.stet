@@ -22,6 +22,7 @@ claim never uses private_rows.read_as except [
   access.read_own,
   access.read_as_clerk,
   state.State.rules,
+  state.State.invariants,
 ]
 
 fn main() {

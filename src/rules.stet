@@ -3,6 +3,7 @@
 import server/private_rows
 import ../share/estimate { Item }
 import ../share/order { Order, no_higher_in_sum }
+import ./offers
 import ./request { Request }
 import ./state { State }
 import ./titles { title_key }
@@ -64,6 +65,16 @@ pub fn versions_are_never_reused(before: State, after: State) -> Bool {
   })
 }
 
+pub fn estimates_match_their_lists(before: State, after: State) -> Bool {
+  after.requests.all_changes(before.requests, (id, _, _) => {
+    estimate = offers.on_offer(after, id) else return true
+    if offers.on_offer(before, id) == estimate { return true }
+    estimate.rates == after.rates
+      and not estimate.lines.is_empty()
+      and offers.matches_list(after, id, estimate.lines)
+  })
+}
+
 pub fn changes_take_back_estimates(before: State, after: State) -> Bool {
   after.listings.all_changes(before.listings, (key, _, _) => not is_on_offer(after, key.0))
     and after.documents.all_changes(before.documents, (id, earlier, later) => {
@@ -73,10 +84,7 @@ pub fn changes_take_back_estimates(before: State, after: State) -> Bool {
     })
 }
 
-fn is_on_offer(db: State, request_id: Str) -> Bool {
-  stored = db.requests.get(request_id) else return false
-  stored.read(private_rows.read_as(stored.owner))?.stage is some(:offered(_))
-}
+fn is_on_offer(db: State, request_id: Str) -> Bool { offers.on_offer(db, request_id) is not none }
 
 // ## Releases
 

@@ -7,6 +7,7 @@ import server/saved_state
 import server/store
 import ../share/document { Document }
 import ../share/pricing { Rates }
+import ./offers
 import ./request { Request }
 import ./roles { Role }
 import ./rules
@@ -129,6 +130,12 @@ pub State is saved_state.Stored {
     )
     proved require kept_versions
 
+    kept_lists = tx.keeps_rule(
+      "an estimate is sent with just the listed documents, at today's rates",
+      rules.estimates_match_their_lists(before, after),
+    )
+    proved require kept_lists
+
     kept_offers = tx.keeps_rule(
       "a change to a listed document takes its estimate back",
       rules.changes_take_back_estimates(before, after),
@@ -185,4 +192,25 @@ pub State is saved_state.Stored {
     only_own_name = names.all_changes(before.names, (member_id, _, _) => member_id == tx.user_id)
     tx.guard_rule("only staff can set someone else's name", only_own_name or is_clerk)
   }
+
+  // This too runs after every change. A new release also runs it on the rows that it finds saved.
+  fn invariants(before: State, after: State, edit checks: saved_state.Checks) {
+    // `before` is empty at a start, so every request is tested then. A proof covers the changes.
+    if before.requests.size() == 0 {
+      all_match = offers.all_match_their_lists(after)
+      checks.guard_rule("every saved estimate that's on offer matches its list", all_match)
+      prove if checks.have_passed() { all_match }
+      prove if checks.have_passed() { offers.are_all_current(after) }
+    } else {
+      prove if checks.have_passed() { offers.new_ones_match(before, after) }
+      prove if checks.have_passed() { offers.old_ones_are_undisturbed(before, after) }
+      proof offers.stay_current(before, after)
+    }
+
+    proved require if offers.are_all_current(before) and checks.have_passed() {
+      offers.are_all_current(after)
+    }
+  }
 }
+
+pub proof fn new_desk_has_no_stale_offer() { claim offers.are_all_current(State {}) }

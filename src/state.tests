@@ -71,15 +71,14 @@ fn accepted(items: List<Item>, version: Int = 1) -> Stage {
   :accepted(Order { version, rates: first.rates, accepted_fee: 0, items })
 }
 
-// Ann has been sent one estimate, and the map has been released.
+// The deed and the map are listed for Ann, who has been sent one estimate. The map has been
+// released.
 fn desk_at(stage: Stage) -> State {
   var desk = State {}
-  desk.documents.insert("map", Document {
-    title: "Map",
-    department: :parks,
-    pages: 4,
-    review_minutes: 10,
-  })
+  for (id, title) in [("deed", "Deed"), ("map", "Map")] {
+    desk.documents.insert(id, Document { title, department: :parks, pages: 4, review_minutes: 10 })
+    desk.listings.insert(("1", id), Moment.epoch())
+  }
 
   desk.releases.insert("map", Moment.epoch())
   desk.requests.insert("1", Private("ann", Request { ..asked, stage, estimates_sent: 1 }))
@@ -136,16 +135,51 @@ test "only its requester accepts an estimate, and only as it stands" {
 
 test "a changed estimate has a new version" {
   shorter = Estimate { ..first, lines: [deed] }
-  expect broken_by_move(:revising, :offered(Estimate { ..shorter, version: 2 }), estimates_sent: 2)
+  expect broken_by_move(:revising, :offered(Estimate { ..first, version: 2 }), estimates_sent: 2)
     == ""
   expect broken_by_move(:offered(first), :offered(shorter)).contains("new version")
   expect broken_by_move(:revising, :offered(shorter)).contains("new version")
   expect broken_by_move(:offered(first), :revising, estimates_sent: 0).contains("new version")
 }
 
+const wrong_lists: List<List<Line>> = [
+  [],
+  [deed],
+  [deed, map, deed],
+  [deed, map, Line { ..map, document_id: "memo" }],
+  [deed, Line { ..map, title: "Atlas" }],
+  [deed, Line { ..map, pages: 5 }],
+  [deed, Line { ..map, review_minutes: 11 }],
+]
+
+fn broken_by_sending(estimate: Estimate) -> Text {
+  broken_by_move(
+    :revising,
+    :offered(Estimate { ..estimate, version: 2 }),
+    user_id: "cleo",
+    estimates_sent: 2,
+  )
+}
+
+test "an estimate is sent with just the listed documents, at today's rates" {
+  expect broken_by_sending(first) == ""
+  for lines in wrong_lists {
+    expect broken_by_sending(Estimate { ..first, lines }).contains("just the listed")
+  }
+
+  dearer = Estimate { ..first, rates: Rates { ..first.rates, per_page: 0.26 } }
+  expect broken_by_sending(dearer).contains("today's rates")
+}
+
+test "a start finds a saved estimate that doesn't match its list" {
+  expect offers.all_match_their_lists(desk_at(each(Stage.offered(first), Stage.revising)))
+  for lines in wrong_lists {
+    expect not offers.all_match_their_lists(desk_at(:offered(Estimate { ..first, lines })))
+  }
+}
+
 test "a change to a listed document takes its estimate back" {
-  var desk = desk_at(:offered(first))
-  desk.listings.insert(("1", "map"), Moment.epoch())
+  desk = desk_at(:offered(first))
   longer = Document { ..desk.document("map"), pages: 5 }
   refiled = Document { ..desk.document("map"), department: :other }
   expect broken_by(desk, "cleo", current => current.documents.put("map", refiled)) == ""

@@ -2,10 +2,11 @@
 import calls { Seen }
 import text_search
 import server/backend { Staff, Tx }
-import ../share/estimate { Estimate }
+import ../share/estimate { Estimate, Line }
 import ./access
 import ./catalog { Cataloged, Entry }
 import ./notices
+import ./offers
 import ./request { Request }
 import ./state { State }
 
@@ -24,13 +25,27 @@ export query open(staff: Staff, db: State, id: Text) -> Worksheet {
 
 fn current_estimate(db: State, id: Str, request: Request) -> Estimate {
   if request.stage is :offered(estimate) { return estimate }
-  lines = listed_ids(db, id).map(listed => db.document(listed).line(listed))
-  request.next_estimate(db.rates, lines)
+  request.next_estimate(db.rates, listed_lines(db, id))
+}
+
+fn listed_lines(db: State, id: Str) -> List<Line> {
+  claim if succeeds { offers.are_listed_lines(db, id, result) }
+
+  listed_ids(db, id).map(listed => db.document(listed).line(listed))
 }
 
 // In the order that the clerk listed them.
 fn listed_ids(db: State, id: Str) -> List<Text> {
-  listings = db.listings.all().under(id).to_list().sorted_by(((_, listed_at)) => listed_at)
+  claim result.all_distinct(listed => listed)
+  claim every listed in result { db.listings.has((id, listed)) }
+  claim every key: (Text, Text) { if key.0 == id and db.listings.has(key) { result.has(key.1) } }
+
+  rows = db.listings.all().under(id).to_list()
+  prove rows.all_distinct(row => row.0)
+  prove every row in rows { row.0.0 == id }
+  prove rows.all_distinct(row => row.0.1)
+  listings = rows.sorted_by(((_, listed_at)) => listed_at)
+  prove listings.all_distinct(row => row.0.1)
   listings.map(((key, _)) => copy key.1)
 }
 
@@ -60,6 +75,7 @@ export mutation reuse(staff: Staff, edit db: State, edit tx: Tx, id: Text, docum
 // Enters a document in the catalog, and lists it for this request.
 export mutation add_new(staff: Staff, edit db: State, edit tx: Tx, id: Text, entry: Entry) {
   begin_change(edit db, staff, id, tx.now)
+  prove offers.offer_in(db.requests.row(id)) is none
   document_id = catalog.enter(edit db, edit tx, entry)
   db.listings.insert((id, document_id), tx.now)
 }
