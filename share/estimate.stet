@@ -11,7 +11,10 @@ pub fn has_no_repeats(lines: [Line]) -> Bool {
 
   var seen = Set<Text>()
   for at, line in lines {
-    invariant every id: Text { seen.has(id) == any i in 0..at { lines[i].document_id == id } }
+    invariant every id: Text {
+      seen.has(id) == any i in 0..at { lines[i].document_id == id }
+    }
+
     invariant lines[..at].all_distinct(it => it.document_id)
 
     if seen.has(line.document_id) { return false }
@@ -49,6 +52,16 @@ pub fn Estimate.price(self, line: Line, released_ids: [Text]) -> Item {
 
 pub fn Estimate.price_ticked(self, ticked_ids: [Text], released_ids: [Text]) -> List<Item> {
   claim result.map(item => item.line) == @lines.filter(line => ticked_ids.has(line.document_id))
+  claim every line in @lines {
+    if ticked_ids.has(line.document_id) {
+      any item in result { item.line == line }
+    }
+  }
+
+  claim if @lines.all_distinct(line => line.document_id) {
+    result.all_distinct(item => item.line.document_id)
+  }
+
   claim every item in result {
     @lines.has(item.line)
       and ticked_ids.has(item.line.document_id)

@@ -80,7 +80,11 @@ pub fn Order.with_review_waived(self, document_id: Text) -> Order {
 
 // An item that has already been released or withheld stays as it is.
 fn Order.with_settled(self, document_ids: [Text], settle: fn(Item) -> Item) -> Order {
-  @with_changed(document_ids, item => if item.outcome is :pending { settle(item) } else { copy item })
+  @with_changed(document_ids, item => if item.outcome is :pending {
+    settle(item)
+  } else {
+    copy item
+  })
 }
 
 fn Order.with_changed(self, document_ids: [Text], change: fn(Item) -> Item) -> Order {

@@ -44,7 +44,10 @@ export mutation add(_: Staff, edit db: State, edit tx: Tx, entry: Entry) -> Text
 }
 
 pub fn enter(edit db: State, edit tx: Tx, entry: Entry) -> Text {
-  claim if succeeds { every key: (Text, Text) { key.1 != result or db.listings.row(key) is none } }
+  claim if succeeds {
+    every key: (Text, Text) { key.1 != result or db.listings.row(key) is none }
+  }
+
   claim if succeeds { db.documents.differs_only_at((old db).documents, result) }
   claim identical(db.requests, (old db).requests) and identical(db.listings, (old db).listings)
 

@@ -92,7 +92,8 @@ pub proof fn stay_current(before: State, after: State) {
 pub spec fn new_ones_match(before: State, after: State) -> Bool {
   opaque
   every id: Text {
-    if offer_in(after.requests.row(id)) is some(estimate) and not stays_on_offer(before, after, id) {
+    if offer_in(after.requests.row(id)) is some(estimate)
+        and not stays_on_offer(before, after, id) {
       are_listed_lines(after, id, estimate.lines)
     }
   }
@@ -114,5 +115,6 @@ spec fn has_same_listing(before: State, after: State, key: (Text, Text)) -> Bool
   if before.listings.row(key) is none { return after.listings.row(key) is none }
   (was, now) = (before.documents.row(key.1), after.documents.row(key.1))
   after.listings.row(key) is not none
-    and (was?.title, was?.pages, was?.review_minutes) == (now?.title, now?.pages, now?.review_minutes)
+    and (was?.title, was?.pages, was?.review_minutes)
+      == (now?.title, now?.pages, now?.review_minutes)
 }

@@ -79,6 +79,11 @@ pub fn Request.accept(
     @stage is :accepted(made) and every item in made.items { ticked_ids.has(item.line.document_id) }
   }
 
+  // Nor is one that they did tick left out.
+  claim if succeeds {
+    @stage is :accepted(made) and every id in ticked_ids { made.has_outcome(id, :pending) }
+  }
+
   estimate = @estimate_on_offer(seen_version)
   if ticked_ids.is_empty() {
     fail calls.invalid("Tick at least one document, or withdraw the request.")

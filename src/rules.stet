@@ -1,7 +1,7 @@
 // The conditions behind `State.rules`. Each compares the State before a change with the State after
 // it.
 import server/private_rows
-import ../share/estimate { Item }
+import ../share/estimate { Item, has_no_repeats }
 import ../share/order { Order, no_higher_in_sum }
 import ./offers
 import ./request { Request }
@@ -50,6 +50,31 @@ pub fn accepts_current_estimate(before: State, after: State, user_id: Str) -> Bo
       estimate.lines.has(line)
         and item.charge == estimate.rates.charge(line.pages, line.review_minutes, is_released)
     })
+  })
+}
+
+pub fn orders_have_each_document_once(before: State, after: State) -> Bool {
+  all_acceptances(before, after, (_, _, order) => {
+    not order.items.is_empty() and has_no_repeats(order.items.map(item => copy item.line))
+  })
+}
+
+pub fn receipts_show_what_was_accepted(before: State, after: State) -> Bool {
+  start_true = all_acceptances(before, after, (_, earlier, order) => {
+    :offered(estimate) = earlier.stage else return false
+    order.rates == estimate.rates
+      and order.accepted_fee == order.fee()
+      and order.items.all(item => {
+        was_released = before.releases.has(item.line.document_id)
+        item.outcome is :pending
+          and item.review == if was_released { :already_released } else { :charged }
+      })
+  })
+
+  start_true and all_changed_orders(before, after, (earlier, later) => {
+    later.version == earlier.version
+      and later.rates == earlier.rates
+      and later.accepted_fee == earlier.accepted_fee
   })
 }
 
@@ -131,9 +156,10 @@ pub fn outcomes_are_final(before: State, after: State) -> Bool {
 }
 
 fn keeps_outcomes(earlier: Order, later: Order) -> Bool {
-  claim result == (later.items.size == earlier.items.size and every i in 0..earlier.items.size {
-    earlier.items[i].outcome is :pending or later.items[i].outcome == earlier.items[i].outcome
-  })
+  claim result
+    == (later.items.size == earlier.items.size and every i in 0..earlier.items.size {
+      earlier.items[i].outcome is :pending or later.items[i].outcome == earlier.items[i].outcome
+    })
 
   if later.items.size != earlier.items.size { return false }
   for i, item in earlier.items {

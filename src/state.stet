@@ -124,6 +124,19 @@ pub State is saved_state.Stored {
     )
     proved require kept_estimates
 
+    // This proof rests on the one in `invariants`, by which no estimate has a document twice.
+    has_each_once = rules.orders_have_each_document_once(before, after)
+    tx.guard_rule("an order has at least one document, and none twice", has_each_once)
+    if not tx.skips_proof {
+      proved require if offers.are_all_current(before) { has_each_once }
+    }
+
+    kept_receipts = tx.keeps_rule(
+      "a receipt shows the fee and the rates that were accepted",
+      rules.receipts_show_what_was_accepted(before, after),
+    )
+    proved require kept_receipts
+
     kept_versions = tx.keeps_rule(
       "a changed estimate has a new version",
       rules.versions_are_never_reused(before, after),

@@ -67,8 +67,13 @@ fn item(line: Line, copying: Size, review: Size) -> Item {
   Item { line, charge: Charge { copying, review }, review: :charged }
 }
 
+fn order_of(items: List<Item>) -> Order {
+  accepted_fee = items.sum(it => it.charge.copying + it.charge.review)
+  Order { version: 1, rates: first.rates, accepted_fee, items }
+}
+
 fn accepted(items: List<Item>, version: Int = 1) -> Stage {
-  :accepted(Order { version, rates: first.rates, accepted_fee: 0, items })
+  :accepted(Order { ..order_of(items), version })
 }
 
 // The deed and the map are listed for Ann, who has been sent one estimate. The map has been
@@ -101,7 +106,8 @@ fn broken_by_move(from: Stage, to: Stage, user_id: Str = "ann", estimates_sent: 
 
 test "an accepted fee never rises, even by way of another stage or behind a lower total" {
   agreed = accepted([item(deed, 100, 500), item(map, 100, 0)])
-  expect broken_by_move(agreed, accepted([item(deed, 100, 0), item(map, 0, 0)])) == ""
+  cheaper = Order { ..order_of([item(deed, 100, 0), item(map, 0, 0)]), accepted_fee: 700 }
+  expect broken_by_move(agreed, :accepted(cheaper)) == ""
 
   dearer: Stage = each(
     accepted([item(deed, 101, 500), item(map, 100, 0)]),
@@ -114,7 +120,8 @@ test "an accepted fee never rises, even by way of another stage or behind a lowe
 }
 
 test "review isn't charged for a document that was released before the acceptance" {
-  expect broken_by_move(:offered(first), accepted([item(map, 100, 0)])) == ""
+  copy_only = Item { ..item(map, 100, 0), review: :already_released }
+  expect broken_by_move(:offered(first), accepted([copy_only])) == ""
   expect broken_by_move(:offered(first), accepted([item(map, 100, 500)]))
     .contains("review isn't charged")
 }
@@ -131,6 +138,35 @@ test "only its requester accepts an estimate, and only as it stands" {
     accepted([item(Line { ..deed, pages: 8 }, 200, 500)]),
   )
   expect broken_by_move(:offered(first), unfair).contains("as it stands")
+}
+
+test "an order has at least one document, and none twice" {
+  once = item(deed, 100, 500)
+  order = each(accepted([]), accepted([once, once]), accepted([once, item(map, 100, 0), once]))
+  expect broken_by_move(:offered(first), order).contains("none twice")
+}
+
+test "a receipt shows the fee and the rates that were accepted, then and afterward" {
+  fair = order_of([item(deed, 100, 500)])
+  misstated = each(
+    Order { ..fair, accepted_fee: 0 },
+    Order { ..fair, accepted_fee: 601 },
+    Order { ..fair, rates: Rates { per_page: 0.10, per_hour: 30.00 } },
+  )
+  expect broken_by_move(:offered(first), :accepted(misstated)).contains("receipt")
+  expect broken_by_move(:accepted(fair), :accepted(misstated)).contains("receipt")
+  expect broken_by_move(:accepted(fair), :accepted(Order { ..fair, version: 2 }))
+    .contains("receipt")
+}
+
+test "a new receipt shows nothing as withheld or waived" {
+  fair = item(deed, 100, 500)
+  mislabeled = each(
+    Item { ..fair, outcome: :withheld("It's sealed.") },
+    Item { ..fair, review: :waived },
+    Item { ..fair, review: :already_released },
+  )
+  expect broken_by_move(:offered(first), accepted([mislabeled])).contains("receipt")
 }
 
 test "a changed estimate has a new version" {

@@ -38,7 +38,9 @@ fn listed_lines(db: State, id: Str) -> List<Line> {
 fn listed_ids(db: State, id: Str) -> List<Text> {
   claim result.all_distinct(listed => listed)
   claim every listed in result { db.listings.has((id, listed)) }
-  claim every key: (Text, Text) { if key.0 == id and db.listings.has(key) { result.has(key.1) } }
+  claim every key: (Text, Text) {
+    if key.0 == id and db.listings.has(key) { result.has(key.1) }
+  }
 
   rows = db.listings.all().under(id).to_list()
   prove rows.all_distinct(row => row.0)
