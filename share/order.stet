@@ -70,6 +70,13 @@ pub fn Order.with_withheld(self, document_id: Text, reason: Text) -> Order {
 
 pub fn Order.with_review_waived(self, document_id: Text) -> Order {
   claim result.is_no_dearer_than(self)
+  claim every i, item in @items {
+    if item.line.document_id == document_id {
+      result.items[i].charge == Charge { copying: item.charge.copying, review: 0 }
+    } else {
+      result.items[i] == item
+    }
+  }
 
   @with_changed([document_id], item => Item {
     ..item,

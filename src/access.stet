@@ -1,7 +1,7 @@
 // Who may see and do what. Private rows can only be read here, so queries and mutations get theirs
 // from these functions.
 import calls
-import server/backend { Staff, User }
+import server/backend { Staff, Tx, User }
 import server/private_rows { Private }
 import ./request { Request }
 import ./state { Note, State }
@@ -54,6 +54,13 @@ pub fn request_to_handle(db: State, staff: Staff, id: Str) -> Request {
   }
 
   read_as_clerk(staff, stored)
+}
+
+// The same, for a mutation. The rules go by `tx.user_id`, and a proof doesn't know that it's the
+// clerk's.
+pub fn request_to_change(db: State, staff: Staff, tx: Tx, id: Str) -> Request {
+  if staff.id != tx.user_id { panic("a change is made for its caller") }
+  request_to_handle(db, staff, id)
 }
 
 const no_such_request = "We can't find that request."

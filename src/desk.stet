@@ -43,7 +43,7 @@ export query requester(staff: Staff, id: Text) -> Contact {
 }
 
 export mutation close(staff: Staff, edit db: State, edit tx: Tx, id: Text, reason: Reason) {
-  var request = access.request_to_handle(db, staff, id)
+  var request = access.request_to_change(db, staff, tx, id)
   request.close(reason, tx.now)
   db.save_request(id, request)
   notices.tell_requester(db, edit tx, id, :closed)

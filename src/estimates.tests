@@ -5,9 +5,10 @@ import ../share/pricing { Rates }
 import ./account { signed_in }
 import ./catalog { Entry, contract }
 import ./main { play }
-import ./office { asks, open_office }
+import ./office { Asker, Office, asks, open_office }
 import ./rates { set_rates }
 import ./worksheets
+import ./requests
 
 with scenarios
 
@@ -98,5 +99,19 @@ test "a new note, department or rate leaves a sent estimate as it was" {
     expect ann.stage() == sent
     expect office.estimate_for("bo", [office.contract]).stage() is :offered(later)
       and later.rates == higher
+  })
+}
+
+test "a clerk's correction takes back their own estimate, which another clerk has to send again" {
+  play(() => {
+    office = open_office()
+    cleo = Asker { client: office.clerk, id: office.clerk.send(Server.requests.ask("Bids", "")) }
+    colleague = Office { ..office, clerk: signed_in("admin") }
+    colleague.list(cleo.id, [office.contract])
+    colleague.send(cleo.id)
+    quicker = Edit.of(contract, Entry { ..contract, review_minutes: 0 })
+    _ = office.clerk.send(Server.catalog.correct(office.contract, quicker))
+    expect cleo.stage() is :revising
+    expect office.send(cleo.id) fails e and e.message.contains("your own")
   })
 }

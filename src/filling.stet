@@ -17,7 +17,7 @@ export mutation release(
   id: Text,
   document_ids: List<Text>,
 ) {
-  var request = access.request_to_handle(db, staff, id)
+  var request = access.request_to_change(db, staff, tx, id)
   order = accepted_order(request)
   if document_ids.is_empty() { fail calls.invalid("Choose at least one document.") }
   for document_id in document_ids { _ = pending_item(order, document_id) }
@@ -60,7 +60,7 @@ export mutation withhold(
   document_id: Text,
   reason: Reason,
 ) {
-  var request = access.request_to_handle(db, staff, id)
+  var request = access.request_to_change(db, staff, tx, id)
   order = accepted_order(request)
   title = pending_item(order, document_id).line.title
   request.move_to(:accepted(order.with_withheld(document_id, reason)), :withheld(title), tx.now)
@@ -75,7 +75,7 @@ export mutation waive_review(
   id: Text,
   document_id: Text,
 ) {
-  var request = access.request_to_handle(db, staff, id)
+  var request = access.request_to_change(db, staff, tx, id)
   order = accepted_order(request)
   item = chosen_item(order, document_id)
   if item.charge.review == 0 {

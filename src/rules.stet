@@ -3,6 +3,7 @@
 import server/private_rows
 import ../share/estimate { Item, has_no_repeats }
 import ../share/order { Order, no_higher_in_sum }
+import ../share/pricing { Charge }
 import ./offers
 import ./request { Request }
 import ./state { State }
@@ -77,6 +78,20 @@ pub fn receipts_show_what_was_accepted(before: State, after: State) -> Bool {
       and later.accepted_fee == earlier.accepted_fee
   })
 }
+
+pub fn withheld_documents_are_free(before: State, after: State) -> Bool {
+  all_changed_orders(before, after, (earlier, later) => {
+    charges_for_withheld(earlier) or not charges_for_withheld(later)
+  })
+}
+
+fn charges_for_withheld(order: Order) -> Bool {
+  order.items.any(
+    item => item.outcome is :withheld(_) and item.charge != Charge { copying: 0, review: 0 }
+  )
+}
+
+// ## Estimates
 
 // With this, a version names just one estimate, and so tells whether a requester saw the current
 // one.
@@ -191,6 +206,28 @@ pub fn changes_only_own_requests(before: State, after: State, user_id: Str) -> B
     and after.notes.all_changes(before.notes, (_, _, _) => false)
     and after.releases.all_changes(before.releases, (_, _, _) => false)
     and after.listings.all_changes(before.listings, (_, _, _) => false)
+}
+
+pub fn requester_and_clerk_differ(
+  before: State,
+  after: State,
+  user_id: Str,
+  is_clerk: Bool,
+) -> Bool {
+  lists_for_others = after.listings.all_changes(before.listings, (key, _, _) => {
+    after.requests.read(key.0, stored => stored.owner != user_id) else false
+  })
+
+  lists_for_others and all_changed_requests(before, after, (requester_id, earlier, later) => {
+    if later.stage == earlier.stage { return true }
+    match (earlier.stage, later.stage) {
+      (_, :withdrawn) | (:offered(_), :accepted(_)) => requester_id == user_id
+
+      // A clerk's correction to the catalog takes back their own estimate along with the rest.
+      (:offered(_), :revising) => is_clerk
+      else => requester_id != user_id
+    }
+  })
 }
 
 // ## Helpers

@@ -7,6 +7,7 @@ import server/saved_state
 import server/store
 import ../share/document { Document }
 import ../share/pricing { Rates }
+import ./access { clerks_office }
 import ./offers
 import ./request { Request }
 import ./roles { Role }
@@ -105,7 +106,7 @@ pub State is saved_state.Stored {
   // nothing is saved. state.tests breaks each one on purpose.
   fn rules(before: State, after: State, edit tx: saved_state.Tx) {
     // A new table won't compile until it's listed here. Give it a rule, or write `name: _`.
-    State { rates, names, documents: _, notes: _, releases: _, requests: _, listings: _ } = after
+    State { rates, names, documents: _, notes, releases: _, requests: _, listings: _ } = after
     is_clerk = tx.role >= Role.clerk.rank()
 
     kept_fees =
@@ -175,6 +176,12 @@ pub State is saved_state.Stored {
     )
     proved require kept_outcomes
 
+    kept_free_withholding = tx.keeps_rule(
+      "a withheld document costs nothing",
+      rules.withheld_documents_are_free(before, after),
+    )
+    proved require kept_free_withholding
+
     kept_endings = tx.keeps_rule(
       "a withdrawn or closed request stays so",
       rules.endings_are_final(before, after),
@@ -195,6 +202,18 @@ pub State is saved_state.Stored {
       is_clerk or rules.changes_only_own_requests(before, after, tx.user_id),
     )
     proved require kept_to_own
+
+    kept_apart = tx.keeps_rule(
+      "nobody handles their own request, or withdraws another's",
+      rules.requester_and_clerk_differ(before, after, tx.user_id, is_clerk),
+    )
+    proved require kept_apart
+
+    kept_notes = tx.keeps_rule(
+      "every note belongs to the clerk's office",
+      notes.all_new_values(before.notes, note => note.owner, owner => owner == clerks_office),
+    )
+    proved require kept_notes
 
     kept_rates = tx.keeps_rule(
       "only an admin changes the rates",

@@ -41,9 +41,12 @@ test "only a clerk changes the catalog" {
   memo = Document { title: "Memo", department: :parks, pages: 1, review_minutes: 1 }
   expect is_allowed("cleo", Role.clerk.rank(), current => current.documents.put("memo", memo))
   expect not is_allowed("ann", current => current.documents.put("memo", memo))
-  expect not is_allowed("ann", current => current.notes.put("memo", Private("ann", "Mine")))
+  expect not is_allowed("ann", current => current.notes.put("memo", Private(clerks_office, "Mine")))
   expect not is_allowed("ann", current => current.releases.put("memo", Moment.epoch()))
-  expect not is_allowed("ann", current => current.listings.put(("1", "memo"), Moment.epoch()))
+  expect not is_allowed(
+    each("ann", "bo"),
+    current => current.listings.put(("1", "memo"), Moment.epoch()),
+  )
 }
 
 test "a resident can't change someone else's request" {
@@ -107,7 +110,7 @@ fn broken_by_move(from: Stage, to: Stage, user_id: Str = "ann", estimates_sent: 
 test "an accepted fee never rises, even by way of another stage or behind a lower total" {
   agreed = accepted([item(deed, 100, 500), item(map, 100, 0)])
   cheaper = Order { ..order_of([item(deed, 100, 0), item(map, 0, 0)]), accepted_fee: 700 }
-  expect broken_by_move(agreed, :accepted(cheaper)) == ""
+  expect broken_by_move(agreed, :accepted(cheaper), user_id: "cleo") == ""
 
   dearer: Stage = each(
     accepted([item(deed, 101, 500), item(map, 100, 0)]),
@@ -171,8 +174,7 @@ test "a new receipt shows nothing as withheld or waived" {
 
 test "a changed estimate has a new version" {
   shorter = Estimate { ..first, lines: [deed] }
-  expect broken_by_move(:revising, :offered(Estimate { ..first, version: 2 }), estimates_sent: 2)
-    == ""
+  expect broken_by_sending(first) == ""
   expect broken_by_move(:offered(first), :offered(shorter)).contains("new version")
   expect broken_by_move(:revising, :offered(shorter)).contains("new version")
   expect broken_by_move(:offered(first), :revising, estimates_sent: 0).contains("new version")
@@ -289,4 +291,49 @@ test "a withdrawn or closed request stays so" {
   ended = each(Stage.withdrawn, Stage.closed("We have none."))
   next = each(Stage.searching, Stage.revising, Stage.closed("It's moot."))
   expect broken_by_move(ended, next, user_id: "cleo").contains("stays so")
+}
+
+test "a withheld document costs nothing" {
+  agreed = order_of([item(deed, 100, 500)])
+  for (copying, review) in [(0, 0), (100, 0), (0, 500)] {
+    withheld = Item { ..item(deed, copying, review), outcome: :withheld("It's sealed.") }
+    later = Order { ..agreed, items: [withheld] }
+    broken = broken_by_move(:accepted(agreed), :accepted(later), user_id: "cleo")
+    expect if copying + review == 0 { broken == "" } else { broken.contains("costs nothing") }
+  }
+}
+
+// ## Who may change what
+
+test "nobody handles their own request, even if they're a clerk" {
+  agreed = order_of([item(deed, 100, 500)])
+  (from, to) = each(
+    (Stage.searching, Stage.closed("We have none.")),
+    (Stage.revising, Stage.offered(Estimate { ..first, version: 2 })),
+    (Stage.accepted(agreed), Stage.accepted(Order { ..agreed, items: [item(deed, 100, 0)] })),
+  )
+  expect broken_by_move(from, to, user_id: "cleo", estimates_sent: 2) == ""
+  expect broken_by_move(from, to, user_id: "ann", estimates_sent: 2).contains("their own")
+}
+
+test "nobody changes the list for their own request" {
+  desk = desk_at(:searching)
+  expect broken_by(desk, "cleo", current => current.listings.remove(("1", "map"))) == ""
+  expect broken_by(desk, "ann", current => current.listings.remove(("1", "map")))
+    .contains("their own")
+}
+
+test "a clerk can't withdraw someone else's request" {
+  expect broken_by_move(:searching, :withdrawn, user_id: "cleo").contains("withdraws another's")
+}
+
+test "a note can't be saved under a resident's name, which would let them open it" {
+  desk = desk_at(:searching)
+  expect broken_by(
+    desk,
+    "cleo",
+    current => current.notes.put("map", Private(clerks_office, "Box 9")),
+  ) == ""
+  expect broken_by(desk, "cleo", current => current.notes.put("map", Private("ann", "Box 9")))
+    .contains("every note")
 }

@@ -70,13 +70,13 @@ export query suggest(staff: Staff, db: State, id: Text, typed: Text) -> List<Cat
 export mutation reuse(staff: Staff, edit db: State, edit tx: Tx, id: Text, document_id: Text) {
   if db.listings.has((id, document_id)) { return }
   _ = db.document(document_id)
-  begin_change(edit db, staff, id, tx.now)
+  begin_change(edit db, staff, tx, id)
   db.listings.insert((id, document_id), tx.now)
 }
 
 // Enters a document in the catalog, and lists it for this request.
 export mutation add_new(staff: Staff, edit db: State, edit tx: Tx, id: Text, entry: Entry) {
-  begin_change(edit db, staff, id, tx.now)
+  begin_change(edit db, staff, tx, id)
   prove offers.offer_in(db.requests.row(id)) is none
   document_id = catalog.enter(edit db, edit tx, entry)
   db.listings.insert((id, document_id), tx.now)
@@ -85,21 +85,21 @@ export mutation add_new(staff: Staff, edit db: State, edit tx: Tx, id: Text, ent
 // The document stays in the catalog.
 export mutation remove(staff: Staff, edit db: State, edit tx: Tx, id: Text, document_id: Text) {
   if not db.listings.has((id, document_id)) { return }
-  begin_change(edit db, staff, id, tx.now)
+  begin_change(edit db, staff, tx, id)
   db.listings.remove((id, document_id))
 }
 
 // Refuses to change the list of a request that's settled, and takes back any estimate on offer.
-fn begin_change(edit db: State, staff: Staff, id: Str, now: Moment) {
-  var request = access.request_to_handle(db, staff, id)
+fn begin_change(edit db: State, staff: Staff, tx: Tx, id: Str) {
+  var request = access.request_to_change(db, staff, tx, id)
   request.check_open()
-  request.take_back_estimate(now)
+  request.take_back_estimate(tx.now)
   db.save_request(id, request)
 }
 
 // allow(mass-assignment): `seen` is only compared, and what's sent comes from the saved list.
 export mutation send(staff: Staff, edit db: State, edit tx: Tx, id: Text, seen: Seen<Estimate>) {
-  var request = access.request_to_handle(db, staff, id)
+  var request = access.request_to_change(db, staff, tx, id)
   estimate = current_estimate(db, id, request)
   request.offer(estimate.rates, estimate.lines, tx.now)
   seen.check_unchanged(estimate)
