@@ -32,6 +32,8 @@ pub fn note(db: State, staff: Staff, document_id: Str) -> Note {
 
 // The user's requests with their ids, newest first.
 pub fn own_requests(db: State, user: User) -> List<(Text, Request)> {
+  claim every own in result { db.requests.row(own.0)?.owner == user.id }
+
   rows = db.requests.all_with_key(it => it.requester, user.id).reversed().to_list()
   rows.filter_map(((id, stored)) => (copy id, copy (try read_own(user, stored))))
 }
