@@ -5,6 +5,7 @@ import server/backend { Tx, User }
 import server/private_rows { Private }
 import ../share/progress { Event, Stage, Status }
 import ./access
+import ./offers
 import ./request { Description, Request, Subject }
 import ./state { State }
 
@@ -66,6 +67,41 @@ export mutation accept(
   released_ids = db.released_among(ticked_ids)
   request.accept(version.value, ticked_ids, released_ids, tx.now)
   db.save_request(id, request)
+}
+
+// Nothing calls this. The rules can't see a call's arguments, and would all hold if every call were
+// refused. So this proves that `accept` goes through just when it should, for just what was ticked.
+pub fn accepts_just_what_was_seen(
+  user: User,
+  edit db: State,
+  edit tx: Tx,
+  id: Text,
+  version: Seen<Int>,
+  ticked_ids: List<Text>,
+) -> ProofOnly<Bool> fails nothing {
+  claim result
+
+  spec is_valid = db.requests.row(id)?.owner == user.id
+    and offers.offer_in(db.requests.row(id)) is some(estimate)
+    and estimate.version == version.value
+    and ticked_ids.size > 0
+    and every ticked in ticked_ids {
+      any line in estimate.lines { line.document_id == ticked }
+    }
+
+  accept(user, edit db, edit tx, id, version, ticked_ids) catch _ {
+    return proof_only(not is_valid)
+  }
+
+  saved = access.own_request(db, user, id) catch _ { return proof_only(false) }
+  proof_only(
+    is_valid
+      and saved.stage is :accepted(order)
+      and (every item in order.items { ticked_ids.has(item.line.document_id) })
+      and every ticked in ticked_ids {
+        any item in order.items { item.line.document_id == ticked }
+      }
+  )
 }
 
 export mutation withdraw(user: User, edit db: State, edit tx: Tx, id: Text) {
