@@ -53,6 +53,7 @@ fn listed_ids(db: State, id: Str) -> List<Text> {
 
 // The newest entries of the catalog that have every typed word, and aren't on this list yet.
 export query suggest(staff: Staff, db: State, id: Text, typed: Text) -> List<Cataloged> {
+  _ = access.request_to_handle(db, staff, id)
   words = typed.words().list()
   var found = List<Cataloged>()
   for row in db.documents.all().reversed() {
@@ -68,6 +69,7 @@ export query suggest(staff: Staff, db: State, id: Text, typed: Text) -> List<Cat
 }
 
 export mutation reuse(staff: Staff, edit db: State, edit tx: Tx, id: Text, document_id: Text) {
+  _ = access.request_to_handle(db, staff, id)
   if db.listings.has((id, document_id)) { return }
   _ = db.document(document_id)
   begin_change(edit db, staff, tx, id)
@@ -84,6 +86,7 @@ export mutation add_new(staff: Staff, edit db: State, edit tx: Tx, id: Text, ent
 
 // The document stays in the catalog.
 export mutation remove(staff: Staff, edit db: State, edit tx: Tx, id: Text, document_id: Text) {
+  _ = access.request_to_handle(db, staff, id)
   if not db.listings.has((id, document_id)) { return }
   begin_change(edit db, staff, tx, id)
   db.listings.remove((id, document_id))

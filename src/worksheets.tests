@@ -3,6 +3,7 @@ import server/scenarios
 import ./catalog { fill_in }
 import ./main { play }
 import ./office { asks, open_office }
+import ./people { invited }
 import ./requests
 
 with scenarios
@@ -48,5 +49,19 @@ test "listing takes a clerk, a real document and an open request" {
     expect office.list(ann.id, ["made-up"]) fails e and e.kind is :not_found
     ann.client.send(Server.requests.withdraw(ann.id))
     expect office.list(ann.id, [office.emails]) fails e and e.message.contains("withdrawn")
+  })
+}
+
+test "a clerk can't probe the unsent list for their own request" {
+  play(() => {
+    office = open_office()
+    id = office.clerk.send(Server.requests.ask("Bids", ""))
+    invited("dev", :clerk).0.send(Server.worksheets.reuse(id, office.emails))
+    expect office.clerk.send(Server.worksheets.suggest(id, "")) fails e and e.kind is :forbidden
+    for document_id in [copy office.emails, copy office.invoice] {
+      expect office.list(id, [document_id]) fails e and e.kind is :forbidden
+      expect office.clerk.send(Server.worksheets.remove(id, document_id)) fails e
+        and e.kind is :forbidden
+    }
   })
 }
