@@ -1,10 +1,11 @@
 // What happens when several people act at once, or the server fails under them.
-import calls { ExportCall, Seen }
+import calls { Edit, ExportCall, Seen }
 import tasks
 import server/scenarios { TestClient }
+import ./catalog { Entry, contract }
 import ./filling
 import ./main { play }
-import ./office { open_office }
+import ./office { asks, open_office }
 import ./people { invited }
 import ./released
 import ./requests
@@ -27,6 +28,38 @@ test "of an acceptance and a change to its estimate, exactly one goes through" {
     ]))
     expect won[0] != won[1]
     expect if won[0] { ann.order().fee() == 2000 } else { ann.stage() is :revising }
+  })
+}
+
+test "an acceptance that races a correction is refused, or else gets the price that it saw" {
+  play(() => {
+    office = open_office()
+    ann = office.estimate_for("ann", [office.contract])
+    accepting = Server.requests.accept(ann.id, Seen.of(1), [office.contract])
+    longer = Edit.of(contract, Entry { ..contract, pages: 2_000 })
+    correcting = Server.catalog.correct(office.contract, longer)
+    statuses = simulate(only: [], () => tasks.map_index(2, i => {
+      if i == 0 {
+        ann.client.post_call(accepting).status()
+      } else {
+        office.clerk.post_call(correcting).status()
+      }
+    }))
+
+    expect statuses[1] == 200
+    expect if statuses[0] == 200 { ann.order().fee() == 2000 } else { ann.stage() is :revising }
+  })
+}
+
+test "of two clerks who enter one title at once, just one succeeds" {
+  play(() => {
+    ((cleo, _), (dev, _), ann) = (invited("cleo", :clerk), invited("dev", :clerk), asks("ann"))
+    won = simulate(only: [], () => race([
+      (cleo, Server.worksheets.add_new(ann.id, Entry { ..contract, title: "Paving bid" })),
+      (dev, Server.worksheets.add_new(ann.id, Entry { ..contract, title: "Paving  Bid" })),
+    ]))
+    expect won[0] != won[1]
+    expect cleo.send(Server.catalog.list()).size == 1
   })
 }
 
