@@ -44,9 +44,25 @@ pub fn Order.has_outcome(self, document_id: Str, outcome: Outcome) -> Bool {
   @items.any(item => item.line.document_id == document_id and item.outcome == outcome)
 }
 
+// Whether this is an earlier order with these of its pending documents released, and no other
+// change.
+pub spec fn Order.is_release_of(self, earlier: Order, document_ids: [Text]) -> Bool {
+  (@version, @rates, @accepted_fee) == (earlier.version, earlier.rates, earlier.accepted_fee)
+    and @items.size == earlier.items.size
+    and every i in 0..@items.size {
+      was = earlier.items[i]
+      goes_out = was.outcome is :pending and document_ids.has(was.line.document_id)
+      @items[i].line == was.line
+        and @items[i].charge == was.charge
+        and @items[i].review == was.review
+        and if goes_out { @items[i].outcome is :released } else { @items[i].outcome == was.outcome }
+    }
+}
+
 pub fn Order.with_released(self, document_ids: [Text]) -> Order {
   claim result.is_no_dearer_than(self)
   claim every item in result.items { document_ids.has(item.line.document_id) or @items.has(item) }
+  claim result.is_release_of(self, document_ids)
   claim every id in document_ids {
     if @has_outcome(id, :pending) { result.has_outcome(id, :released) and result != self }
   }

@@ -10,6 +10,8 @@ import ./notices
 import ./request { Request }
 import ./state { State }
 
+type Releases = store.Table<Text, Moment>
+
 export mutation release(
   staff: Staff,
   edit db: State,
@@ -19,17 +21,36 @@ export mutation release(
 ) {
   var request = access.request_to_change(db, staff, tx, id)
   order = accepted_order(request)
-  if document_ids.is_empty() { fail calls.invalid("Choose at least one document.") }
-  for document_id in document_ids { _ = pending_item(order, document_id) }
-
+  filled = hand_over(edit db.releases, order, document_ids, tx.now)
   count = order.items.count(item => document_ids.has(item.line.document_id))
-  request.move_to(:accepted(order.with_released(document_ids)), :released(count), tx.now)
+  request.move_to(:accepted(filled), :released(count), tx.now)
   tell_if_complete(db, edit tx, id, request)
   db.save_request(id, request)
-  publish(edit db.releases, document_ids, tx.now)
 }
 
-fn publish(edit releases: store.Table<Text, Moment>, document_ids: [Text], now: Moment) {
+// Puts these documents on the public list, and returns the order with them released.
+fn hand_over(edit releases: Releases, order: Order, document_ids: [Text], now: Moment) -> Order {
+  claim if succeeds {
+    result.is_release_of(order, document_ids) and result != order
+  }
+
+  claim if succeeds { has_published(old releases, releases, document_ids, now) }
+  claim if succeeds {
+    every id in document_ids {
+      order.has_outcome(id, :pending) and result.has_outcome(id, :released)
+    }
+  }
+
+  if document_ids.is_empty() { fail calls.invalid("Choose at least one document.") }
+  for document_id in document_ids { _ = pending_item(order, document_id) }
+  prove every id in document_ids { order.has_outcome(id, :pending) }
+  prove order.has_outcome(document_ids[0], :pending)
+
+  publish(edit releases, document_ids, now)
+  order.with_released(document_ids)
+}
+
+fn publish(edit releases: Releases, document_ids: [Text], now: Moment) {
   claim has_published(old releases, releases, document_ids, now)
 
   for done, document_id in document_ids {
@@ -41,8 +62,8 @@ fn publish(edit releases: store.Table<Text, Moment>, document_ids: [Text], now: 
 
 // Just these documents have been added, and each keeps the date of its first release.
 spec fn has_published(
-  earlier: store.Table<Text, Moment>,
-  later: store.Table<Text, Moment>,
+  earlier: Releases,
+  later: Releases,
   document_ids: [Text],
   now: Moment,
 ) -> Bool {

@@ -1,7 +1,7 @@
 // The conditions behind `State.rules`. Each compares the State before a change with the State after
 // it.
 import server/private_rows
-import ../share/estimate { Item, has_no_repeats }
+import ../share/estimate { Item, Outcome, has_no_repeats }
 import ../share/order { Order, no_higher_in_sum }
 import ../share/pricing { Charge }
 import ./offers
@@ -145,15 +145,28 @@ pub fn releases_are_permanent(before: State, after: State) -> Bool {
     and after.documents.all_changes(before.documents, (_, _, document) => document is not none)
 }
 
-// The public list is for good, so nothing may get onto it by any other way.
+// The public list is for good, so nothing may get onto it by any other way. One order has to
+// account for all that a change publishes, since a search for each document would be slow.
 pub fn only_releases_go_public(before: State, after: State, now: Moment) -> Bool {
-  after.releases.all_changes(before.releases, (document_id, _, released_at) => {
-    went_to_nobody = all_changed_orders(before, after, (earlier, later) => {
-      not (earlier.has_outcome(document_id, :pending) and later.has_outcome(document_id, :released))
-    })
-
-    released_at == now and not went_to_nobody
+  ids = published_ids(before, after)
+  if ids.is_empty() { return true }
+  no_order_accounts_for_them = all_changed_orders(before, after, (earlier, later) => {
+    not ids.all(id => earlier.has_outcome(id, :pending) and later.has_outcome(id, :released))
   })
+
+  not no_order_accounts_for_them and ids.all(id => after.releases.get(id) == now)
+}
+
+fn published_ids(before: State, after: State) -> List<Text> {
+  claim every id in result { not before.releases.has(id) and after.releases.has(id) }
+
+  var ids = List<Text>()
+  _ = after.releases.all_changes(before.releases, (id, _, _) => {
+    ids.push(id)
+    true
+  })
+
+  ids.filter(id => not before.releases.has(id) and after.releases.has(id))
 }
 
 pub fn titles_are_new(before: State, after: State) -> Bool {

@@ -272,6 +272,16 @@ test "a document goes public only when it's released to someone who accepted it"
   expect broken_by_publishing(from, to).contains("goes public")
 }
 
+test "a proper release doesn't take another document onto the public list with it" {
+  released = Request { ..asked, stage: deed_that_is(:released), estimates_sent: 1 }
+  broken = broken_by(desk_at(deed_that_is(:pending)), "cleo", current => {
+    current.save_request("1", released)
+    for id in ["deed", "memo"] { current.releases.put(id, Moment.epoch()) }
+  })
+
+  expect broken.contains("goes public")
+}
+
 test "a released or withheld document keeps its outcome" {
   outcomes: [Outcome] = [:pending, :released, :withheld("It's sealed."), :withheld("It's lost.")]
   free = item(map, 0, 0)
