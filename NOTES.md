@@ -3,21 +3,27 @@
 ## Open questions
 - **Two people accept the same unreleased document. Do both pay for its review?** The brief draws the line at acceptance, so today they do. Once the document goes to one of them, the clerk is told on the other's request, and can waive that review.
 - **How are fees paid, and copies handed over?** The brief doesn't say, so both happen at the clerk's counter. The desk takes no payments and stores no files.
+- **May a clerk correct a document that's listed for their own request?** Today they may, since the catalog is shared, so they could lower its pages or minutes. That takes their estimate back, and another clerk has to send it again.
 - **Does an estimate expire?** Today it stays open until it's accepted or changed, or the request ends.
 
 ## Rules that must always hold
 Fees
 1. An accepted fee never rises, and nor does any charge in it.
 2. Nobody is charged review time for a document that was released, to anyone, before they accepted.
-3. Accepting an estimate that the clerk has since changed is refused.
-4. Only the person who asked can accept, and they pay only for the documents that they ticked, at the estimate's prices.
-5. A document that has been released is on the public list for good.
+3. Accepting an estimate that the clerk has since changed is refused. So one that's on offer has just the listed documents, as the catalog has them now.
+4. Only the person who asked can accept, and they pay only for the documents that they ticked, once each, at the estimate's prices.
+5. A receipt always shows the fee and the rates that were accepted.
+
+What's final
+
+6. A document that has been released is on the public list for good, and no other is on it.
+7. A released or withheld document keeps its outcome, and a withdrawn or closed request stays so.
 
 Privacy
 
-6. The public list never shows who asked.
-7. Only clerks see the notes on a document.
-8. Only clerks and the person who asked see a request.
+8. The public list never shows who asked.
+9. Only clerks see the notes on a document.
+10. Only clerks and the person who asked see a request.
 
 Who may do what
 
@@ -35,7 +41,7 @@ Who may do what
 - Adding or removing a document takes a sent estimate back until the clerk sends it again. So does correcting a document's title, pages or minutes, for every open estimate that lists it. Editing its note or department doesn't.
 - If a document is released while someone is looking at their estimate, they can still accept, and get the lower fee.
 - A document can't be given a title that another has, so that a released one isn't entered again as new. Case, spacing and invisible characters make no difference, except for a gap between two digits: "Lots 1 2" aren't "Lots 12". If a desk already has two spacings of one title, both stay, and can be edited.
-- After acceptance, the clerk releases or withholds each document. A withheld one costs nothing, and the requester sees the reason. Neither can be undone.
+- After acceptance, the clerk releases or withholds each document. A withheld one costs nothing, and the requester sees the reason.
 - A request can be withdrawn by its requester, or closed by a clerk with a reason, only until its fee is accepted.
 - The public list shows a document as the catalog has it today, so a clerk can mend a title that names someone.
 - A requester is mailed when an estimate is sent, when their request is closed, and when its last document is dealt with. The mail has a link, and nothing of what they asked for.

@@ -14,27 +14,39 @@ Start reading at share/pricing.stet, which has the prices, src/request.stet, whi
 
 ## What's proved
 
-These hold for every mutation, including any that's added later. The proofs take Stet's store and sign-in on trust.
+The proofs take Stet's store and sign-in on trust, and say nothing of a call that panics, which saves nothing.
 
-- An accepted fee never rises, and nor does any charge in it.
-- Nobody is charged review for a document that was released before they accepted. Every release is recorded, and the record is never removed.
-- Only the requester can accept, and only the estimate that's on offer, at its prices. An estimate that differs from an earlier one has a new version.
-- A resident changes no request but their own, and nothing in the catalog. Only an admin changes the rates.
+These hold for every mutation, including any that's added later, and none may skip its proof. The server also checks them on every save. They're about changes, so they say nothing of what an earlier release saved.
 
-These are proved of the function that does the job:
+- An accepted fee never rises, and nor does any charge in it. A withheld document costs nothing.
+- Nobody is charged review for a document that was released before they accepted.
+- Only the requester can accept, and only the estimate that's on offer, at its prices. An order has at least one document, and none twice.
+- An order records the fee and the rates that were accepted, and they never change.
+- An estimate is sent at the day's rates, and one that differs from an earlier one has a new version.
+- An estimate on offer has just the listed documents, once each, with the titles, pages and minutes that the catalog has now. Changing any of those takes it back. This one does cover older estimates, since a new release checks them, and won't start if one is wrong.
+- Every release is recorded, for good. A document is only recorded when it's released to someone who accepted it.
+- A released or withheld document keeps its outcome, and a withdrawn or closed request stays so.
+- No document is given a title that another has. Which spellings count as one title is only tested.
+- Nobody changes the list for their own request, or estimates, closes or fills it. Only the requester withdraws it.
+- A resident changes no request but their own, and nothing in the catalog. Only an admin changes the rates. No note is saved under a person's account.
 
-- Accepting goes through exactly when the version given is the one on offer, and the ticks are one or more of its documents. Nothing that's unticked is charged.
+These are proved of the route or the function that does the job, so they don't cover a new one:
+
+- Accepting goes through exactly when the request is the caller's, the version given is the one on offer, and the ticks are one or more of its documents. The order then has just the ticked documents.
 - Copying is the pages times the rate, and review is rounded down to a cent.
 - The public list would be the same if the desk held no people, requests or notes. A clerk could still type a name into a title, and the form warns against that.
+- What a resident is told on opening, accepting or withdrawing a request, even in a refusal, doesn't depend on a note, an unsent list or anyone else's request. Their list of requests names only their own, and doesn't depend on notes or unsent lists.
+
+Those last two don't cover timing, or a mutation that copies a secret to somewhere that's shown.
 
 ## What's only tested
 
-- Changing a request's list, or correcting a document on it, takes its estimate back. The server also checks this on every save.
-- No other route tells an outsider who asked, or what a note says. The compiler checks that only src/access.stet and the rules open those rows.
-- No clerk handles their own request, and only an accepted document is released.
-- A title can't be entered twice. The desk knows a document by its catalog entry, so one that's entered again under another title counts as new.
-- Everything on the page, including that it sends the version and the ticks that it showed.
-- The mail, and what happens in a race, a crash or a lost reply.
+- A clerk's valid steps go through, and so does a withdrawal. src/model.tests compares the server with a plain model, on generated steps.
+- The public list shows just the documents whose release is recorded.
+- No route lets an outsider tell who asked, or what a note says, and the clerks' routes refuse everyone else. The compiler checks that only src/access.stet and the rules open those rows.
+- Titles that differ only in case, spacing or invisible characters count as one. The desk knows a document by its catalog entry, so one that's entered again in other words counts as new.
+- Everything on the page, including that it sends the version and the ticks that it showed, and draws the receipt as it's saved.
+- A request's history, the mail, and what happens in a race, a crash or a lost reply.
 
 ## Stet's parts
 
