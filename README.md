@@ -24,7 +24,7 @@ These hold for every mutation, including any that's added later, and none may sk
 - An order records the fee and the rates that were accepted, and they never change.
 - An estimate is sent at the day's rates, and one that differs from an earlier one has a new version.
 - An estimate on offer has just the listed documents, once each, with the titles, pages and minutes that the catalog has now. Changing any of those takes it back. This one does cover older estimates, since a new release checks them, and won't start if one is wrong.
-- Every release is recorded, for good. A document is only recorded when it's released to someone who accepted it.
+- Every release is recorded, for good. A document is only recorded when it's released to someone who accepted it. That this rule looks at every new record is only tested.
 - A released or withheld document keeps its outcome, and a withdrawn or closed request stays so.
 - No document is given a title that another has. Which spellings count as one title is only tested.
 - Nobody changes the list for their own request, or estimates, closes or fills it. Only the requester withdraws it.
