@@ -1,8 +1,10 @@
+import calls { Edit }
 import test_tabs { css, open_tab }
-import server/scenarios { wait }
-import ./account { join_by_form }
+import server/scenarios { anonymous, wait }
+import ./account { join_by_form, signed_in }
+import ./catalog { Entry, contract }
 import ./main { play }
-import ./office { open_office }
+import ./office { Office, open_office }
 
 with scenarios, test_tabs
 
@@ -43,5 +45,28 @@ test "a visitor asks for a copy, and the request is filled in once they've joine
     expect tab.value("What records do you need?") == "Contract"
     tab.click("Send request")
     expect tab.is_visible("A copy of this document from the public list, please.")
+  })
+}
+
+fn public_titles() -> List<Text> {
+  anonymous().send(Server.released.list()).map(it => copy it.title)
+}
+
+// Another clerk puts the requester's name in the contract's title.
+fn retitle_contract(office: Office) {
+  named = Edit.of(contract, Entry { ..contract, title: "Lease for Ann Smith" })
+  _ = signed_in("admin").send(Server.catalog.correct(office.contract, named))
+}
+
+test "a clerk confirms the title that will go public, and not the one that was accepted" {
+  play(() => {
+    office = open_office()
+    ann = office.order_for("ann", [office.contract])
+    retitle_contract(office)
+    desk = office.clerk.open_tab("/desk/{ann.id}")
+    desk.click("Release Contract")
+    expect desk.is_visible("Release “Lease for Ann Smith”?")
+    desk.click("Yes, release")
+    expect public_titles() == ["Lease for Ann Smith"]
   })
 }
