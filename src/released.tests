@@ -70,3 +70,39 @@ test "a clerk confirms the title that will go public, and not the one that was a
     expect public_titles() == ["Lease for Ann Smith"]
   })
 }
+
+type Timing = before_opening | while_reading | while_confirming | while_sending
+
+test "no title goes public unseen, whenever it's changed and however it's released" {
+  set_time_limit(5m)
+  play(() => {
+    timing = Timing.all[each(0..Timing.all.size)]
+    button = each("Release Contract", "Release all that remain")
+    office = open_office()
+    ann = office.order_for("ann", [office.contract, office.emails])
+
+    if timing is :before_opening { retitle_contract(office) }
+    desk = office.clerk.open_tab("/desk/{ann.id}")
+    if timing is :while_reading { retitle_contract(office) }
+    wait(15s)
+    var shown = desk.screen()
+    desk.click(button)
+    if timing is :while_confirming { retitle_contract(office) }
+    wait(15s)
+    desk.set_network(:late_request(5s))
+    desk.click("Yes, release")
+    if timing is :while_sending { retitle_contract(office) }
+    wait(15s)
+    desk.set_network(:ok)
+
+    if timing is not :before_opening {
+      expect public_titles() == [] and desk.has_text(css("body"), "changed")
+      shown = desk.screen()
+      desk.click(button)
+      desk.click("Yes, release")
+    }
+
+    expect public_titles().has("Lease for Ann Smith")
+    expect public_titles().all(title => shown.contains(title))
+  })
+}
