@@ -43,5 +43,5 @@ Who may do what
 - A document can't be given a title that another has, so that a released one isn't entered again as new. Case, spacing and invisible characters make no difference, except for a gap between two digits: "Lots 1 2" aren't "Lots 12". If a desk already has two spacings of one title, both stay, and can be edited.
 - After acceptance, the clerk releases or withholds each document. A withheld one costs nothing, and the requester sees the reason.
 - A request can be withdrawn by its requester, or closed by a clerk with a reason, only until its fee is accepted.
-- The public list shows a document as the catalog has it today, so a clerk can mend a title that names someone.
+- The public list shows a document as the catalog has it today, so a clerk can mend a title that names someone. The clerk who releases it is shown that title, and is stopped if one in the order changes meanwhile.
 - A requester is mailed when an estimate is sent, when their request is closed, and when its last document is dealt with. The mail has a link, and nothing of what they asked for.

@@ -35,9 +35,10 @@ These are proved of the route or the function that does the job, so they don't c
 - Accepting goes through exactly when the request is the caller's, the version given is the one on offer, and the ticks are one or more of its documents. The order then has just the ticked documents.
 - Copying is the pages times the rate, and review is rounded down to a cent.
 - The public list would be the same if the desk held no people, requests or notes. A clerk could still type a name into a title, and the form warns against that.
+- A release makes no title public but those that the clerk's page says it showed.
 - What a resident is told on opening, accepting or withdrawing a request, even in a refusal, doesn't depend on a note, an unsent list or anyone else's request. Their list of requests names only their own, and doesn't depend on notes or unsent lists.
 
-Those last two don't cover timing, or a mutation that copies a secret to somewhere that's shown.
+The proofs about privacy don't cover timing, or a mutation that copies a secret to somewhere that's shown.
 
 ## What's only tested
 
@@ -45,7 +46,7 @@ Those last two don't cover timing, or a mutation that copies a secret to somewhe
 - The public list shows just the documents whose release is recorded.
 - No route lets an outsider tell who asked, or what a note says, and the clerks' routes refuse everyone else. The compiler checks that only src/access.stet and the rules open those rows.
 - Titles that differ only in case, spacing or invisible characters count as one. The desk knows a document by its catalog entry, so one that's entered again in other words counts as new.
-- Everything on the page, including that it sends the version and the ticks that it showed, and draws the receipt as it's saved.
+- Everything on the page, including that it sends the version, the ticks and the titles that it showed, and draws the receipt as it's saved.
 - A request's history, the mail, and what happens in a race, a crash or a lost reply.
 
 ## Stet's parts

@@ -6,6 +6,7 @@ import ./account { joined, signed_in }
 import ./catalog { Entry }
 import ./filling
 import ./main { play }
+import ./office { releasing }
 import ./privacy { try_clerks_work }
 import ./requests
 import ./worksheets
@@ -78,6 +79,6 @@ fn take_through_every_step(clerk: TestClient, resident: TestClient, name: Str) {
   clerk.send(Server.worksheets.send(id, Seen.of(estimate)))
   resident.send(Server.requests.accept(id, Seen.of(1), document_ids))
   clerk.send(Server.filling.waive_review(id, document_ids[0]))
-  clerk.send(Server.filling.release(id, [document_ids[0]]))
+  clerk.send(releasing(clerk, id, [document_ids[0]]))
   clerk.send(Server.filling.withhold(id, document_ids[1], "Not for {name}."))
 }

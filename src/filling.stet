@@ -1,5 +1,5 @@
 // What a clerk does with a request once its fee has been accepted.
-import calls
+import calls { Seen }
 import server/backend { Staff, Tx }
 import server/store
 import ../share/estimate { Item }
@@ -12,20 +12,57 @@ import ./state { State }
 
 type Releases = store.Table<Text, Moment>
 
+// `seen_titles` has one for each item of the order. They're the catalog's, which the public list
+// shows, and which may have changed since the order was accepted.
 export mutation release(
   staff: Staff,
   edit db: State,
   edit tx: Tx,
   id: Text,
   document_ids: List<Text>,
+  seen_titles: Seen<List<Text>>,
 ) {
   var request = access.request_to_change(db, staff, tx, id)
   order = accepted_order(request)
+  check_titles(db, order, seen_titles)
   filled = hand_over(edit db.releases, order, document_ids, tx.now)
   count = order.items.count(item => document_ids.has(item.line.document_id))
   request.move_to(:accepted(filled), :released(count), tx.now)
   tell_if_complete(db, edit tx, id, request)
   db.save_request(id, request)
+}
+
+// Nothing calls this. A title could name the requester, so this proves that `release` puts none on
+// the public list that the clerk hasn't seen.
+pub fn publishes_only_seen_titles(
+  staff: Staff,
+  edit db: State,
+  edit tx: Tx,
+  id: Text,
+  document_ids: List<Text>,
+  seen_titles: Seen<List<Text>>,
+) {
+  claim if succeeds {
+    every published: Text {
+      if db.releases.has(published) and not (old db).releases.has(published) {
+        db.documents.row(published) is some(document) and seen_titles.value.has(document.title)
+      }
+    }
+  }
+
+  release(staff, edit db, edit tx, id, document_ids, seen_titles)
+}
+
+fn check_titles(db: State, order: Order, seen_titles: Seen<List<Text>>) {
+  claim if succeeds {
+    every item in order.items {
+      db.documents.row(item.line.document_id) is some(document)
+        and seen_titles.value.has(document.title)
+    }
+  }
+
+  titles = order.items.map(item => Text(db.document(item.line.document_id).title))
+  seen_titles.check_unchanged(titles)
 }
 
 // Puts these documents on the public list, and returns the order with them released.

@@ -1,7 +1,7 @@
 import test_tabs { css }
 import server/scenarios { becomes_true }
 import ./main { play }
-import ./office { open_office }
+import ./office { open_office, releasing }
 
 with scenarios
 
@@ -62,7 +62,7 @@ test "only a clerk releases a document, only once, and only if it was accepted" 
     expect office.release(ann.id, [office.contract]) fails e
       and e.message.contains("hasn't accepted")
     ann.accept(1, [office.contract])
-    expect ann.client.send(Server.filling.release(ann.id, [office.contract])) fails e
+    expect ann.client.send(releasing(office.clerk, ann.id, [office.contract])) fails e
       and e.kind is :forbidden
     expect office.release(ann.id, []) fails e and e.message.contains("at least one")
     expect office.release(ann.id, [office.contract, office.emails]) fails e

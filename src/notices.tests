@@ -2,7 +2,7 @@ import server/scenarios { checkpoint, last_as_reply, wait }
 import ./desk
 import ./filling
 import ./main { play }
-import ./office { asks, open_office }
+import ./office { asks, open_office, releasing }
 
 with scenarios
 
@@ -40,7 +40,7 @@ test "a requester is told when their last document is released or withheld" {
     ann = office.order_for("ann", [office.contract, office.emails])
     expect mail_from(() => office.release(ann.id, [office.contract])) is none
     last = each(
-      Server.filling.release(ann.id, [office.emails]),
+      releasing(office.clerk, ann.id, [office.emails]),
       Server.filling.withhold(ann.id, office.emails, "It's sealed."),
     )
     expect mail_from(() => office.clerk.send(last)) is some(text) and text.contains("complete")

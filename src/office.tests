@@ -1,11 +1,12 @@
 // The office that most scenes start from.
-import calls { Seen }
+import calls { ExportCall, Seen }
 import test_tabs { BrowserTab }
 import server/scenarios { TestClient }
 import ../share/order { Order }
 import ../share/progress { Stage }
 import ./account { joined }
 import ./catalog { contract, emails, invoice }
+import ./desk
 import ./filling
 import ./people { invited }
 import ./requests
@@ -63,6 +64,17 @@ pub fn Office.order_for(self, name: Str, document_ids: [Text]) -> Asker {
   asker
 }
 
+// The call that releases these documents, under the titles that they have now.
+pub fn releasing(clerk: TestClient, id: Str, document_ids: [Text]) -> ExportCall<()> {
+  titles = Map.of(clerk.send(Server.catalog.list()), it => (it.id, it.entry.title))
+  ordered_ids = clerk.send(Server.desk.open(id)).stage.document_ids()
+  Server.filling.release(
+    id,
+    document_ids,
+    Seen.of(ordered_ids.map(it => Text(titles.get(it) else panic("it isn't in the catalog")))),
+  )
+}
+
 pub fn Office.release(self, id: Str, document_ids: [Text]) {
-  @clerk.send(Server.filling.release(id, document_ids))
+  @clerk.send(releasing(@clerk, id, document_ids))
 }

@@ -9,7 +9,7 @@ import ./account { joined }
 import ./catalog { Entry, contract }
 import ./filling
 import ./main { play }
-import ./office { Asker, Office, open_office }
+import ./office { Asker, Office, open_office, releasing }
 import ./requests
 import ./worksheets
 
@@ -34,7 +34,7 @@ fn obtain_contract(office: Office, client: TestClient, subject: Str) -> Reply {
   office.list(asker.id, [office.contract])
   office.send(asker.id)
   asker.accept(1, [office.contract])
-  office.clerk.post_call(Server.filling.release(asker.id, [office.contract]))
+  office.clerk.post_call(releasing(office.clerk, asker.id, [office.contract]))
 }
 
 test "neither a requester nor a visitor can tell what a clerk's note says, or that it changed" {

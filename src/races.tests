@@ -5,7 +5,7 @@ import server/scenarios { TestClient }
 import ./catalog { Entry, contract }
 import ./filling
 import ./main { play }
-import ./office { asks, open_office }
+import ./office { asks, open_office, releasing }
 import ./people { invited }
 import ./released
 import ./requests
@@ -68,7 +68,7 @@ test "of a release and a withholding, one goes through, and the fee and the publ
     (office, (dev, _)) = (open_office(), invited("dev", :clerk))
     ann = office.order_for("ann", [office.contract])
     won = simulate(only: [], () => race([
-      (office.clerk, Server.filling.release(ann.id, [office.contract])),
+      (office.clerk, releasing(office.clerk, ann.id, [office.contract])),
       (dev, Server.filling.withhold(ann.id, office.contract, "It's sealed.")),
     ]))
     expect won[0] != won[1]

@@ -89,7 +89,7 @@ test "no title goes public unseen, whenever it's changed and however it's releas
     desk.click(button)
     if timing is :while_confirming { retitle_contract(office) }
     wait(15s)
-    desk.set_network(:late_request(5s))
+    if timing is :while_sending { desk.set_network(:late_request(5s)) }
     desk.click("Yes, release")
     if timing is :while_sending { retitle_contract(office) }
     wait(15s)

@@ -1,4 +1,5 @@
 // Where a clerk deals with each document that a requester accepted.
+import calls
 import widgets/dialog
 import ../../share/estimate { Item }
 import ../../share/order { Order }
@@ -11,33 +12,54 @@ import ./wording { dollars }
 
 pub view OrderFiller(id: Str, order: Order, documents: [Cataloged]) {
   live pending = order.items.filter(item => item.outcome is :pending)
+  live entries = Map.of(documents, it => (it.id, it))
+  live decision = calls.deciding_on(order.items.map(item => public_title(item)))
+
+  fn entry_for(item: Item) -> Cataloged {
+    @entries.get(item.line.document_id) else panic("an accepted document stays listed")
+  }
+
+  fn public_title(item: Item) -> Text { entry_for(item).entry.title }
+
+  fn release(items: List<Item>) {
+    // What's sent is what the question was about, even if a title changes while it's open.
+    seen_titles = copy @decision.seen
+    what = if items is [only] { "“{public_title(only)}”" } else { "{items.size} documents" }
+    detail = "A released document goes on the public list for good, without the requester's name."
+    if await dialog.confirm("Release {what}?", detail: detail, accept: "Yes, release") {
+      await Server.filling.release(id, items.map(item => copy item.line.document_id), seen_titles)
+    }
+  }
 
   <OrderReceipt order={order}>
     view for_clerk(item) {
-      listed = documents.first_where(it => it.id == item.line.document_id)
+      listed = entry_for(item)
       is_pending = item.outcome is :pending
-      if is_pending and item.charge.review > 0 and listed?.is_released == true {
+      if is_pending and listed.entry.title != item.line.title {
+        <p class="alert warning">"The public list will call this “{listed.entry.title}”."</p>
+      }
+      if is_pending and item.charge.review > 0 and listed.is_released {
         <span class="badge primary">"Since released to someone else"</span>
       }
-      <PrivateNote note={listed?.entry.note else ""}/>
+      <PrivateNote note={listed.entry.note}/>
       <div class="row item-buttons">
-        if is_pending { <PendingButtons id={id} item={item}/> }
+        if is_pending {
+          <PendingButtons id={id} item={item} on.release={await release([item])}/>
+        }
         if item.charge.review > 0 { <WaiveButton id={id} item={item}/> }
       </div>
     }
     if not @pending.is_empty() {
-      <button class="primary" on.click={await release(id, @pending)}>
-        "Release all that remain"
-      </button>
+      <button class="primary" on.click={await release(@pending)}>"Release all that remain"</button>
     }
   </OrderReceipt>
 }
 
-view PendingButtons(id: Str, item: Item) {
+view PendingButtons(id: Str, item: Item, on.release) {
   live title = item.line.title
   var is_withholding = false
 
-  <button class="small" aria-label="Release {@title}" on.click={await release(id, [item])}>
+  <button class="small" aria-label="Release {@title}" on.click={await on.release()}>
     "Release"
   </button>
   <button class="small ghost" aria-label="Withhold {@title}" on.click={@is_withholding = true}>
@@ -66,12 +88,4 @@ view WaiveButton(id: Str, item: Item) {
   >
     "Waive review"
   </button>
-}
-
-fn release(id: Text, items: List<Item>) {
-  what = if items is [only] { "“{only.line.title}”" } else { "{items.size} documents" }
-  detail = "A released document goes on the public list for good, without the requester's name."
-  if await dialog.confirm("Release {what}?", detail: detail, accept: "Yes, release") {
-    await Server.filling.release(id, items.map(item => copy item.line.document_id))
-  }
 }
