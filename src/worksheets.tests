@@ -1,6 +1,6 @@
 import test_tabs { css }
 import server/scenarios
-import ./catalog { fill_in }
+import ./catalog { contract, fill_in }
 import ./main { play }
 import ./office { asks, open_office }
 import ./people { invited }
@@ -63,5 +63,21 @@ test "a clerk can't probe the unsent list for their own request" {
       expect office.clerk.send(Server.worksheets.remove(id, document_id)) fails e
         and e.kind is :forbidden
     }
+  })
+}
+
+test "an old entry can be reused, however many newer titles contain its own" with test_tabs {
+  play(() => {
+    (office, bo) = (open_office(), asks("bo"))
+    office.release(office.order_for("ann", [office.contract]).id, [office.contract])
+    for n in 1..=20 {
+      _ = office.clerk.send(Server.catalog.add(Entry { ..contract, title: "Contract rider {n}" }))
+    }
+
+    tab = office.clerk.open_tab("/desk/{bo.id}")
+    tab.type("Reuse a document from the catalog", "contract")
+    expect tab.texts(css("[role=option] .title"))[..2] == ["Contract", "Contract rider 20"]
+    tab.click(css("[role=option]:has(.badge)"))
+    expect tab.texts(css(".fee output")) == ["$5.00"]
   })
 }
