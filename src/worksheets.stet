@@ -9,6 +9,7 @@ import ./notices
 import ./offers
 import ./request { Request }
 import ./state { State }
+import ./titles { title_key }
 
 // `estimate` is the one on offer, or else the one that Send would offer.
 pub data Worksheet { estimate: Estimate, documents: List<Cataloged> }
@@ -53,6 +54,17 @@ fn listed_ids(db: State, id: Str) -> List<Text> {
 
 // The newest entries of the catalog that have every typed word, and aren't on this list yet.
 export query suggest(staff: Staff, db: State, id: Text, typed: Text) -> List<Cataloged> {
+  // A title that's taken can't be entered as new, so typing it has to find the entry that has it.
+  claim if succeeds {
+    every document_id: Text {
+      if db.documents.row(document_id) is some(document)
+          and title_key(document.title) == title_key(typed)
+          and not db.listings.has((id, document_id)) {
+        any suggested in result { suggested.id == document_id }
+      }
+    }
+  }
+
   _ = access.request_to_handle(db, staff, id)
   words = typed.words().list()
   var found = List<Cataloged>()
