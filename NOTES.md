@@ -41,6 +41,7 @@ Who may do what
 - Adding or removing a document takes a sent estimate back until the clerk sends it again. So does correcting a document's title, pages or minutes, for every open estimate that lists it. Editing its note or department doesn't.
 - If a document is released while someone is looking at their estimate, they can still accept, and get the lower fee.
 - A document can't be given a title that another has, so that a released one isn't entered again as new. Case, spacing and invisible characters make no difference, except for a gap between two digits: "Lots 1 2" aren't "Lots 12". If a desk already has two spacings of one title, both stay, and can be edited.
+- The clerk's picker offers the entry that has the typed title, and then up to 20 of the newest that have every typed word.
 - After acceptance, the clerk releases or withholds each document. A withheld one costs nothing, and the requester sees the reason.
 - A request can be withdrawn by its requester, or closed by a clerk with a reason, only until its fee is accepted.
 - The public list shows a document as the catalog has it today, so a clerk can mend a title that names someone. The clerk who releases it is shown that title, and is stopped if one in the order changes meanwhile.

@@ -33,6 +33,7 @@ These hold for every mutation, including any that's added later, and none may sk
 These are proved of the route or the function that does the job, so they don't cover a new one:
 
 - Accepting goes through exactly when the request is the caller's, the version given is the one on offer, and the ticks are one or more of its documents. The order then has just the ticked documents.
+- Typing an entry's title in the clerk's picker finds it, unless it's already listed.
 - Copying is the pages times the rate, and review is rounded down to a cent.
 - The public list would be the same if the desk held no people, requests or notes. A clerk could still type a name into a title, and the form warns against that.
 - A release makes no title public but those that the clerk's page says it showed.

@@ -14,7 +14,7 @@ import ./titles { title_key }
 // `estimate` is the one on offer, or else the one that Send would offer.
 pub data Worksheet { estimate: Estimate, documents: List<Cataloged> }
 
-const most_suggestions = 20
+const most_matches = 20
 
 export query open(staff: Staff, db: State, id: Text) -> Worksheet {
   request = access.request_to_handle(db, staff, id)
@@ -52,7 +52,7 @@ fn listed_ids(db: State, id: Str) -> List<Text> {
   listings.map(((key, _)) => copy key.1)
 }
 
-// The newest entries of the catalog that have every typed word, and aren't on this list yet.
+// Entries that aren't on this list yet: the one with the typed title, and then the newest matches.
 export query suggest(staff: Staff, db: State, id: Text, typed: Text) -> List<Cataloged> {
   // A title that's taken can't be entered as new, so typing it has to find the entry that has it.
   claim if succeeds {
@@ -66,15 +66,32 @@ export query suggest(staff: Staff, db: State, id: Text, typed: Text) -> List<Cat
   }
 
   _ = access.request_to_handle(db, staff, id)
+  same_ids = db.documents.all_with_key(it => it.title, title_key(typed)).keys()
+  prove every document_id: Text {
+    if db.documents.row(document_id) is some(document)
+        and title_key(document.title) == title_key(typed) {
+      same_ids.has(document_id)
+    }
+  }
+
+  first_ids = same_ids.filter(same_id => not db.listings.has((id, same_id)))
+  other_ids = newest_matches(db, id, typed).filter(other_id => not same_ids.has(other_id))
+  found_ids = first_ids + other_ids
+  prove every first in same_ids { db.listings.has((id, first)) or found_ids.has(first) }
+  found = found_ids.map(found_id => catalog.find(db, staff, found_id))
+  prove every i, found_id in found_ids { found[i].id == found_id }
+  found
+}
+
+// The ids of the newest entries that have every typed word, and aren't on this list yet.
+fn newest_matches(db: State, id: Str, typed: Str) -> List<Text> {
   words = typed.words().list()
-  var found = List<Cataloged>()
+  var found = List<Text>()
   for row in db.documents.all().reversed() {
-    if found.size == most_suggestions { break }
+    if found.size == most_matches { break }
     (document_id, document) = (row.key(), row.value())
     if db.listings.has((id, document_id)) { continue }
-    if words.all(word => text_search.contains(document.title, word)) {
-      found.push(catalog.find(db, staff, document_id))
-    }
+    if words.all(word => text_search.contains(document.title, word)) { found.push(document_id) }
   }
 
   found

@@ -81,3 +81,14 @@ test "an old entry can be reused, however many newer titles contain its own" wit
     expect tab.texts(css(".fee output")) == ["$5.00"]
   })
 }
+
+test "an entry is suggested once for any spelling of its title, until it's listed" {
+  play(() => {
+    (office, ann) = (open_office(), asks("ann"))
+    suggesting =
+      Server.worksheets.suggest(ann.id, each("Invoice", "IN\u{a0}VOICE", "In\u{200b}voice"))
+    expect office.clerk.send(suggesting).map(it => copy it.id) == [office.invoice]
+    office.list(ann.id, [office.invoice])
+    expect office.clerk.send(suggesting) == []
+  })
+}
