@@ -103,3 +103,14 @@ test "the catalog shows what's released, and how many requests list each entry" 
     expect tab.texts(css("tbody td:nth-child(5)")) == ["2", "1", "0"]
   })
 }
+
+test "a released document isn't entered as new with a curly apostrophe or a longer dash" {
+  play(() => {
+    (office, bo) = (open_office(), asks("bo"))
+    id = office.clerk.send(Server.catalog.add(Entry { ..contract, title: "Mayor's diary 2026-27" }))
+    office.release(office.order_for("ann", [id]).id, [id])
+    twin = Entry { ..contract, title: each("Mayor’s diary 2026-27", "Mayor's diary 2026–27") }
+    expect office.clerk.send(Server.worksheets.add_new(bo.id, twin)) fails e
+      and e.message.contains("already has")
+  })
+}
