@@ -28,3 +28,24 @@ test "no spacing after a word makes a new title" (start: Text, gaps: List<Gap>, 
   spacing = gaps.map(gap => gap.text).join("")
   expect are_same("{start}Map{spacing}{end}", "{start}Map {end}")
 }
+
+// What a plain keyboard types, and what a phone, a word processor or a PDF may have in its place.
+table Mark   | typed: Str | typeset: Str {
+  apostrophe | "'"        | "‘’‚‛′ʼ＇"
+  quote      | "\""       | "“”„\u{201f}\u{2033}\u{ff02}"
+  hyphen     | "-"        | "‐‑‒–—―−﹣－"
+  dots       | "..."      | "…"
+  ampersand  | "&"        | "＆﹠"
+  number     | "No"       | "№"
+}
+
+test "no typesetting of a mark makes a new title" (start: Text, mark: Mark, end: Text) {
+  for char in mark.typeset.chars {
+    expect are_same("{start}Map{char}Lot{end}", "{start}Map{mark.typed}Lot{end}")
+  }
+
+  for other in Mark.all {
+    expect are_same("{start}Map{mark.typed}Lot{end}", "{start}Map{other.typed}Lot{end}")
+      == (other == mark)
+  }
+}
