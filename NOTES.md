@@ -40,7 +40,7 @@ Who may do what
 - A requester doesn't see the clerk's list until it's sent. Every document in it starts out ticked, and at least one has to stay so. Their ticks stay on their device until they sign out, and a document that a revision adds starts out ticked.
 - Adding or removing a document takes a sent estimate back until the clerk sends it again. So does correcting a document's title, pages or minutes, for every open estimate that lists it. Editing its note or department doesn't.
 - If a document is released while someone is looking at their estimate, they can still accept, and get the lower fee.
-- A document can't be given a title that another has, so that a released one isn't entered again as new. Case, spacing and invisible characters make no difference, except for a gap between two digits: "Lots 1 2" aren't "Lots 12". If a desk already has two spacings of one title, both stay, and can be edited.
+- A document can't be given a title that another has, so that a released one isn't entered again as new. Case, spacing, invisible characters and typesetting, such as a curly quote or a long dash, make no difference, except for a gap between two digits: "Lots 1 2" aren't "Lots 12". If a desk already has two spellings of one title, both stay, and can be edited.
 - The clerk's picker offers the entry that has the typed title, and then up to 20 of the newest that have every typed word.
 - After acceptance, the clerk releases or withholds each document. A withheld one costs nothing, and the requester sees the reason.
 - A request can be withdrawn by its requester, or closed by a clerk with a reason, only until its fee is accepted.

@@ -25,7 +25,7 @@ pub data DocumentIndexes { title: store.Index<Text> }
 pub DocumentIndexes is store.Indexes<Text, Document> {
   fn add_keys(edit self, _id: Text, document: Document) {
     // A rule keeps titles apart. With a unique index, a desk wouldn't start if it had saved two
-    // spacings of one title while that was still possible.
+    // spellings of one title while that was still possible.
     @title.add(title_key(document.title))
   }
 }

@@ -1,8 +1,8 @@
 // When two titles name the same document.
 import unicode
 
-// Titles have the same key if they differ only in case, spacing or invisible characters. The one
-// gap that counts is between two digits, since "Lots 1 2" aren't "Lots 12".
+// Titles have the same key if they differ only in case, spacing, typesetting or invisible
+// characters. The one gap that counts is between two digits, since "Lots 1 2" aren't "Lots 12".
 pub fn title_key(title: Str) -> Text {
   var kept = "", follows_digit = false, follows_gap = false
   for char in title.chars {
@@ -17,5 +17,21 @@ pub fn title_key(title: Str) -> Text {
     }
   }
 
-  unicode.name_key(kept)
+  unicode.name_key(without_typesetting(kept))
+}
+
+// Phones and word processors curl quotes and lengthen dashes by themselves.
+fn without_typesetting(text: Str) -> Text {
+  var plain = ""
+  for char in unicode.nfkc(text).chars {
+    match char {
+      '‘' | '’' | '‚' | '‛' | '′' | 'ʼ' => plain.add("'")
+      '"' | '“' | '”' | '„' | '\u{201f}' => plain.add("''")  // `nfkc` splits a double prime in two.
+      '−' => plain.add("-")
+      _ if unicode.category(char) is :dash_punctuation => plain.add("-")
+      else => plain.push_char(char)
+    }
+  }
+
+  plain
 }
