@@ -1,5 +1,5 @@
 import test_tabs { css, open_tab }
-import server/scenarios { anonymous }
+import server/scenarios { anonymous, kill, start, wait }
 import ./account { join_by_form, joined }
 import ./main { play }
 
@@ -45,5 +45,25 @@ test "a request is withdrawn once, and only by whoever asked" with test_tabs {
     expect not tab.is_visible("Withdraw request")
     expect ann.send(Server.requests.withdraw(id)) fails e
       and e.message == "This request has been withdrawn."
+  })
+}
+
+test "someone can make a hundred requests in a day, but can't go on and fill the desk" {
+  set_time_limit(2m)
+  play(() => {
+    (ann, bo) = (joined("ann"), joined("bo"))
+    asking = Server.requests.ask("W".repeat(200), "W".repeat(4_000))
+    ids = List.filled_by(100, _ => ann.send(asking))
+    expect ann.send(asking) fails e and e.message.contains("100 requests")
+
+    ann.send(Server.requests.withdraw(ids[0]))
+    kill()
+    start([])
+    expect ann.send(asking) fails e and e.message.contains("100 requests")
+    _ = bo.send(asking)
+
+    wait(24h)
+    _ = ann.send(asking)
+    expect ann.send(Server.requests.mine()).size == 101
   })
 }
