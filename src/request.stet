@@ -11,6 +11,9 @@ pub type Subject = Text
 
 pub type Description = Text where it.char_count() <= 4_000, "Keep this to 4,000 characters."
 
+// Anyone may join, and a request is kept for good, so one person could otherwise fill the server.
+pub const most_requests_a_day = 100
+
 pub data Request {
   subject: Subject,
   description: Description,

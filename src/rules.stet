@@ -1,11 +1,12 @@
 // The conditions behind `State.rules`. Each compares the State before a change with the State after
 // it.
+import time
 import server/private_rows
 import ../share/estimate { Item, Outcome, has_no_repeats }
 import ../share/order { Order, no_higher_in_sum }
 import ../share/pricing { Charge }
 import ./offers
-import ./request { Request }
+import ./request { Request, most_requests_a_day }
 import ./state { State }
 import ./titles { title_key }
 
@@ -211,6 +212,18 @@ pub fn requests_stay_on_file(before: State, after: State, user_id: Str) -> Bool 
     stored = new_row else return false
     if old_row is some(earlier) { stored.owner == earlier.owner } else { stored.owner == user_id }
   })
+}
+
+pub fn requests_keep_to_daily_limit(before: State, after: State, now: Moment) -> Bool {
+  after.requests.all_new_values(
+    before.requests,
+    stored => {
+      request = stored.read(private_rows.read_as(stored.owner)) else never
+      (copy stored.owner, time.date(request.asked_at))
+    },
+    key => key.1 == time.date(now)
+      and after.requests.count_by(it => it.requester_and_day, key) <= most_requests_a_day,
+  )
 }
 
 pub fn changes_only_own_requests(before: State, after: State, user_id: Str) -> Bool {

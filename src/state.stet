@@ -1,6 +1,7 @@
 // What the server saves, and the rules that it follows. Rows are held in memory, and each change is
 // synced to a log on disk before the reply is sent.
 import calls
+import time
 import server/members
 import server/private_rows { Private }
 import server/saved_state
@@ -30,11 +31,17 @@ pub DocumentIndexes is store.Indexes<Text, Document> {
   }
 }
 
-pub data RequestIndexes { requester: store.Index<Text>, tray: store.Index<Text> }
+pub data RequestIndexes {
+  requester: store.Index<Text>,
+  requester_and_day: store.Index<(Text, time.Date)>,
+  tray: store.Index<Text>,
+}
 
 pub RequestIndexes is store.Indexes<Text, Private<Request>> {
   fn add_keys(edit self, _id: Text, stored: Private<Request>) {
     @requester.add(stored.owner)
+    asked_at = stored.read_for_index(@requester_and_day).asked_at
+    @requester_and_day.add((stored.owner, time.date(asked_at)))
     tray = stored.read_for_index(@tray).stage.status().tray
     @tray.add(tray.name)
   }
@@ -196,6 +203,12 @@ pub State is saved_state.Stored {
       rules.requests_stay_on_file(before, after, tx.user_id),
     )
     proved require kept_requests
+
+    kept_daily_limit = tx.keeps_rule(
+      "nobody makes more than a day's share of requests",
+      rules.requests_keep_to_daily_limit(before, after, tx.now),
+    )
+    proved require kept_daily_limit
 
     kept_to_own = tx.keeps_rule(
       "a resident changes only their own requests",

@@ -347,3 +347,16 @@ test "a note can't be saved under a resident's name, which would let them open i
   expect broken_by(desk, "cleo", current => current.notes.put("map", Private("ann", "Box 9")))
     .contains("every note")
 }
+
+test "nobody makes more than a day's share of requests, or gets round that by a false date" {
+  var desk = State {}
+  for n in 0..100 { desk.requests.insert("{n}", Private("ann", asked)) }
+  expect broken_by(desk, "bo", current => current.requests.put("new", Private("bo", asked))) == ""
+  expect broken_by(desk, "ann", current => current.requests.put("new", Private("ann", asked)))
+    .contains("day's share")
+
+  misdated = Private("ann", Request { ..asked, asked_at: Moment.epoch() + 24h })
+  id = each("0", "new")
+  expect broken_by(desk, "ann", current => current.requests.put(id, misdated))
+    .contains("day's share")
+}
