@@ -36,6 +36,7 @@ Who may do what
 
 ## Other rules
 - A new desk charges $0.25 a page and $30.00 an hour. Each document's review is rounded down to a whole cent.
+- One account can make 100 requests in a day, by UTC. Those that are withdrawn or closed still count.
 - An estimate keeps the rates that it was sent with.
 - A requester doesn't see the clerk's list until it's sent. Every document in it starts out ticked, and at least one has to stay so. Their ticks stay on their device until they sign out, and a document that a revision adds starts out ticked.
 - Adding or removing a document takes a sent estimate back until the clerk sends it again. So does correcting a document's title, pages or minutes, for every open estimate that lists it. Editing its note or department doesn't.

@@ -28,6 +28,7 @@ These hold for every mutation, including any that's added later, and none may sk
 - A released or withheld document keeps its outcome, and a withdrawn or closed request stays so.
 - No document is given a title that another has. Which spellings count as one title is only tested.
 - Nobody changes the list for their own request, or estimates, closes or fills it. Only the requester withdraws it.
+- No account makes more than 100 requests in a day. Someone with many accounts can make more.
 - A resident changes no request but their own, and nothing in the catalog. Only an admin changes the rates. No note is saved under a person's account.
 
 These are proved of the route or the function that does the job, so they don't cover a new one:

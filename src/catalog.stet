@@ -98,7 +98,10 @@ spec fn is_same_or_taken_back(earlier: Private<Request>?, later: Private<Request
   (some(old_row), some(row)) = (earlier, later) else return false
   reader = private_rows.read_as(row.owner)
   (some(was), some(now)) = (old_row.read(reader), row.read(reader)) else return false
-  was.stage is :offered(_) and now.stage is :revising and now.estimates_sent == was.estimates_sent
+  was.stage is :offered(_)
+    and now.stage is :revising
+    and now.estimates_sent == was.estimates_sent
+    and now.asked_at == was.asked_at
 }
 
 fn save(edit db: State, id: Str, entry: Entry) {

@@ -1,12 +1,13 @@
 // What a resident does with their own requests.
 import calls { Seen }
 import fields
+import time
 import server/backend { Tx, User }
 import server/private_rows { Private }
 import ../share/progress { Event, Stage, Status }
 import ./access
 import ./offers
-import ./request { Description, Request, Subject }
+import ./request { Description, Request, Subject, most_requests_a_day }
 import ./state { State }
 
 // `fee` is none until one has been accepted.
@@ -49,6 +50,13 @@ export mutation ask(
   subject: Subject,
   description: Description,
 ) -> Text {
+  asked_today = db.requests.count_by(it => it.requester_and_day, (tx.user_id, time.date(tx.now)))
+  if asked_today >= most_requests_a_day {
+    fail calls.invalid(
+      "You can make {most_requests_a_day} requests a day. Please try again in a day."
+    )
+  }
+
   id = tx.new_id()
   db.requests.insert(id, Private(tx.user_id, Request(subject, description, tx.now)))
   id

@@ -215,15 +215,16 @@ pub fn requests_stay_on_file(before: State, after: State, user_id: Str) -> Bool 
 }
 
 pub fn requests_keep_to_daily_limit(before: State, after: State, now: Moment) -> Bool {
-  after.requests.all_new_values(
-    before.requests,
-    stored => {
-      request = stored.read(private_rows.read_as(stored.owner)) else never
-      (copy stored.owner, time.date(request.asked_at))
-    },
-    key => key.1 == time.date(now)
-      and after.requests.count_by(it => it.requester_and_day, key) <= most_requests_a_day,
-  )
+  keep_their_dates =
+    all_changed_requests(before, after, (_, earlier, later) => later.asked_at == earlier.asked_at)
+
+  keep_their_dates and after.requests.all_changes(before.requests, (_, old_row, new_row) => {
+    (none, some(stored)) = (old_row, new_row) else return true
+    request = stored.read(private_rows.read_as(stored.owner)) else never
+    asked_today =
+      after.requests.count_by(it => it.requester_and_day, (stored.owner, time.date(now)))
+    request.asked_at == now and asked_today <= most_requests_a_day
+  })
 }
 
 pub fn changes_only_own_requests(before: State, after: State, user_id: Str) -> Bool {
