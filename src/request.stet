@@ -92,7 +92,8 @@ pub fn Request.accept(
     fail calls.invalid("Tick at least one document, or withdraw the request.")
   }
 
-  if not ticked_ids.all(id => estimate.lines.any(line => line.document_id == id)) {
+  offered_ids = Set.of(estimate.document_ids())
+  if not ticked_ids.all(id => offered_ids.has(id)) {
     fail calls.invalid("One of those documents isn't in this estimate.")
   }
 
