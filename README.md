@@ -36,6 +36,8 @@ These are proved of the route or the function that does the job, so they don't c
 - Accepting goes through exactly when the request is the caller's, the version given is the one on offer, and the ticks are one or more of its documents. The order then has just the ticked documents.
 - Typing an entry's title in the clerk's picker finds it, unless it's already listed.
 - Copying is the pages times the rate, and review is rounded down to a cent.
+- A requester's page is sent the estimate that's on offer, and told truly which of its documents have been released.
+- The public list has just the documents whose release is recorded, under the catalog's titles.
 - The public list would be the same if the desk held no people, requests or notes. A clerk could still type a name into a title, and the form warns against that.
 - A release makes no title public but those that the clerk's page says it showed.
 - What a resident is told on opening, accepting or withdrawing a request, even in a refusal, doesn't depend on a note, an unsent list or anyone else's request. Their list of requests names only their own, and doesn't depend on notes or unsent lists.
@@ -45,7 +47,6 @@ The proofs about privacy don't cover timing, or a mutation that copies a secret 
 ## What's only tested
 
 - A clerk's valid steps go through, and so does a withdrawal. src/model.tests compares the server with a plain model, on generated steps.
-- The public list shows just the documents whose release is recorded.
 - No route lets an outsider tell who asked, or what a note says, and the clerks' routes refuse everyone else. The compiler checks that only src/access.stet and the rules open those rows.
 - Titles that differ only in case, spacing, typesetting or invisible characters count as one. The desk knows a document by its catalog entry, so one that's entered again in other words counts as new.
 - Everything on the page, including that it sends the version, the ticks and the titles that it showed, and draws the receipt as it's saved.

@@ -31,3 +31,23 @@ pub fn ignores_who_asked(user: User?, db: State) -> Bool fails nothing {
   nameless = State { rates: db.rates, documents: copy db.documents, releases: copy db.releases }
   (list(user, db) == list(user, nameless)) catch _ { false }
 }
+
+// Nor this. A list of the whole catalog would ignore who asked too, and so would an empty one.
+pub fn shows_just_the_releases(user: User?, db: State) -> List<Released> {
+  claim succeeds
+  claim if succeeds {
+    every shown in result {
+      db.releases.has(shown.id) and db.documents.row(shown.id)?.title == shown.title
+    }
+  }
+
+  claim if succeeds {
+    every id: Text {
+      if db.releases.has(id) {
+        any shown in result { shown.id == id }
+      }
+    }
+  }
+
+  list(user, db)
+}

@@ -43,6 +43,18 @@ export query one(user: User, db: State, id: Text) -> Details {
   Details(db, id, access.own_request(db, user, id))
 }
 
+// Nothing calls this. The page works out its fee from `one`, and the rules only see what's saved.
+// So this proves that the page gets the estimate and the releases that an acceptance is priced by.
+pub fn shows_what_would_be_charged(user: User, db: State, id: Text) -> Details {
+  claim if succeeds and result.stage is :offered(estimate) {
+    offers.offer_in(db.requests.row(id)) == estimate and every line in estimate.lines {
+      result.released_ids.has(line.document_id) == db.releases.has(line.document_id)
+    }
+  }
+
+  one(user, db, id)
+}
+
 // Returns the new request's id.
 export mutation ask(
   edit db: State,
