@@ -19,7 +19,7 @@ The proofs take Stet's store and sign-in on trust, and say nothing of a call tha
 These hold for every mutation, including any that's added later, and none may skip its proof. The server also checks them on every save. They're about changes, so they say nothing of what an earlier release saved.
 
 - An accepted fee never rises, and nor does any charge in it. A withheld document costs nothing.
-- Nobody is charged review for a document that was released before they accepted.
+- Nobody is charged review for a document that was released before they accepted. Here and below, a document is an entry in the catalog, whatever its title has become.
 - Only the requester can accept, and only the estimate that's on offer, at its prices. An order has at least one document, and none twice.
 - An order records the fee and the rates that were accepted, and they never change.
 - An estimate is sent at the day's rates, and one that differs from an earlier one has a new version.
@@ -39,7 +39,7 @@ These are proved of the route or the function that does the job, so they don't c
 - A requester's page is sent the estimate that's on offer, and told truly which of its documents have been released.
 - The public list has just the documents whose release is recorded, under the catalog's titles.
 - The public list would be the same if the desk held no people, requests or notes. A clerk could still type a name into a title, and the form warns against that.
-- A release makes no title public but those that the clerk's page says it showed.
+- A release makes no title public but those that the clerk's page says it showed. A later correction changes the public title at once.
 - What a resident is told on opening, accepting or withdrawing a request, even in a refusal, doesn't depend on a note, an unsent list or anyone else's request. Their list of requests names only their own, and doesn't depend on notes or unsent lists.
 
 The proofs about privacy don't cover timing, or a mutation that copies a secret to somewhere that's shown.
