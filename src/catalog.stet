@@ -24,6 +24,8 @@ pub data Cataloged { key id: Text, entry: Entry, times_listed: Int, is_released:
 pub Cataloged is fields.Fields
 
 pub fn find(db: State, staff: Staff, id: Str) -> Cataloged {
+  claim if succeeds { result.id == id }
+
   Document { title, department, pages, review_minutes } = db.document(id)
   note = access.note(db, staff, id)
   Cataloged {

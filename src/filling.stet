@@ -54,15 +54,17 @@ pub fn publishes_only_seen_titles(
 }
 
 fn check_titles(db: State, order: Order, seen_titles: Seen<List<Text>>) {
-  claim if succeeds {
-    every item in order.items {
-      db.documents.row(item.line.document_id) is some(document)
-        and seen_titles.value.has(document.title)
-    }
-  }
+  claim if succeeds { has_every_title(seen_titles.value, db, order) }
 
   titles = order.items.map(item => Text(db.document(item.line.document_id).title))
   seen_titles.check_unchanged(titles)
+}
+
+spec fn has_every_title(titles: [Text], db: State, order: Order) -> Bool {
+  opaque
+  every item in order.items {
+    db.documents.row(item.line.document_id) is some(document) and titles.has(document.title)
+  }
 }
 
 // Puts these documents on the public list, and returns the order with them released.
@@ -71,10 +73,15 @@ fn hand_over(edit releases: Releases, order: Order, document_ids: [Text], now: M
     result.is_release_of(order, document_ids) and result != order
   }
 
+  claim if succeeds { result.is_no_dearer_than(order) }
   claim if succeeds { has_published(old releases, releases, document_ids, now) }
   claim if succeeds {
-    every id in document_ids {
-      order.has_outcome(id, :pending) and result.has_outcome(id, :released)
+    every id: Text {
+      if releases.has(id) and not (old releases).has(id) {
+        releases.row(id) == now
+          and order.has_outcome(id, :pending)
+          and result.has_outcome(id, :released)
+      }
     }
   }
 

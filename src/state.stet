@@ -242,10 +242,7 @@ pub State is saved_state.Stored {
   fn invariants(before: State, after: State, edit checks: saved_state.Checks) {
     // `before` is empty at a start, so every request is tested then. A proof covers the changes.
     if before.requests.size() == 0 {
-      all_match = offers.all_match_their_lists(after)
-      checks.guard_rule("every saved estimate that's on offer matches its list", all_match)
-      prove if checks.have_passed() { all_match }
-      prove if checks.have_passed() { offers.are_all_current(after) }
+      check_saved_offers(after, edit checks)
     } else {
       prove if checks.have_passed() { offers.new_ones_match(before, after) }
       prove if checks.have_passed() { offers.old_ones_are_undisturbed(before, after) }
@@ -256,6 +253,13 @@ pub State is saved_state.Stored {
       offers.are_all_current(after)
     }
   }
+}
+
+fn check_saved_offers(db: State, edit checks: saved_state.Checks) {
+  claim if checks.have_passed() { offers.are_all_current(db) }
+
+  all_match = offers.all_match_their_lists(db)
+  checks.guard_rule("every saved estimate that's on offer matches its list", all_match)
 }
 
 pub proof fn new_desk_has_no_stale_offer() { claim offers.are_all_current(State {}) }
