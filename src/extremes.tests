@@ -4,6 +4,7 @@ import server/scenarios
 import ./catalog { Entry }
 import ./main { play }
 import ./office { open_office }
+import ./requests
 
 with scenarios, test_tabs
 
@@ -49,5 +50,24 @@ test "clicking and typing at random doesn't break a requester's page or a clerk'
     ann = office.estimate_for("ann", [office.contract, office.emails])
     ann.open_tab().run_random_steps(40)
     office.clerk.open_tab("/desk/{ann.id}").run_random_steps(40)
+  })
+}
+
+test "a long word leaves room for the other columns, in every table that shows it" {
+  play(() => {
+    office = open_office()
+    long = Entry { title: "W".repeat(200), pages: 1, review_minutes: 1, note: "W".repeat(2_000) }
+    id = office.clerk.send(Server.catalog.add(long))
+    ann = office.order_for("ann", [id])
+    office.release(ann.id, [id])
+    _ = ann.client.send(Server.requests.ask("W".repeat(200), ""))
+
+    tab = office.clerk.open_tab("/fees")
+    tab.resize(1_280, 800)
+    for address in ["/desk", "/desk/{ann.id}", "/catalog", "/"] {
+      tab.visit(address)
+      headings = tab.bounding_boxes(css("th"))
+      expect headings.size >= 4 and headings.all(it => it.x + it.width <= 1_280.0)
+    }
   })
 }
