@@ -99,6 +99,7 @@ td.price { font-weight: 600 }
 
 /* A document in a table */
 .document { display: grid; gap: .2rem; justify-items: start; padding-block: .3rem; overflow-wrap: anywhere }
+td.wrap { overflow-wrap: anywhere }
 td .title { font-weight: 600 }
 .document small { font-weight: 400 }
 .private-note {

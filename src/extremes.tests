@@ -1,10 +1,13 @@
 // The page with more data, and odder use, than the other scenes give it.
 import test_tabs { css }
-import server/scenarios
+import server/scenarios { anonymous, checkpoint }
+import ./account { mailed_code, signed_in }
 import ./catalog { Entry }
 import ./main { play }
 import ./office { open_office }
+import ./people
 import ./requests
+import ./reset
 
 with scenarios, test_tabs
 
@@ -60,7 +63,11 @@ test "a long word leaves room for the other columns, in every table that shows i
     id = office.clerk.send(Server.catalog.add(long))
     ann = office.order_for("ann", [id])
     office.release(ann.id, [id])
-    _ = ann.client.send(Server.requests.ask("W".repeat(200), ""))
+
+    since = checkpoint()
+    office.clerk.send(Server.people.invite("W".repeat(100), "bo@example.com", :resident))
+    anonymous().send(Server.reset.set_password(mailed_code("bo", since), "a-password"))
+    _ = signed_in("bo").send(Server.requests.ask("W".repeat(200), ""))
 
     tab = office.clerk.open_tab("/fees")
     tab.resize(1_280, 800)

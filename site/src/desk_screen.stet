@@ -33,7 +33,7 @@ view DeskScreen(edit tray: Tray = :to_estimate) at "/desk" in Shell {
 view TrayTable(tray: Tray, requests: List<Queued>) {
   live columns = [
     column("summary.subject", "Request", cell_class: "wrap"),
-    column("requester", "Asked by", cell_class: "requester"),
+    column("requester", "Asked by", cell_class: "wrap requester"),
     column("summary.asked_at", "Received"),
     column("summary.status", "Status"),
     column("summary.fee", "Fee", hidden: tray is :to_estimate | :with_requester, numeric: true),
