@@ -1,11 +1,11 @@
 // The office that most scenes start from.
-import calls { ExportCall, Seen }
+import calls { Edit, ExportCall, Seen }
 import test_tabs { BrowserTab }
 import server/scenarios { TestClient }
 import ../share/order { Order }
 import ../share/progress { Stage }
 import ./account { joined }
-import ./catalog { contract, emails, invoice }
+import ./catalog { Cataloged, Entry, contract, emails, invoice }
 import ./desk
 import ./filling
 import ./people { invited }
@@ -22,6 +22,27 @@ pub fn open_office() -> Office {
   (clerk, _) = invited("cleo", :clerk)
   ids = [contract, emails, invoice].map(entry => clerk.send(Server.catalog.add(entry)))
   Office { clerk, contract: ids[0], emails: ids[1], invoice: ids[2] }
+}
+
+// At a new desk's rates, this costs $5.00 + $15.00.
+pub fn titled(title: Str) -> Entry { Entry { title, pages: 20, review_minutes: 30 } }
+
+// Returns the new document's id.
+pub fn enter(clerk: TestClient, title: Str) -> Text {
+  clerk.send(Server.catalog.add(titled(title)))
+}
+
+pub fn look_up(clerk: TestClient, id: Str) -> Cataloged {
+  clerk.send(Server.catalog.list()).first_where(it => it.id == id) else panic("it isn't there")
+}
+
+pub fn correct(clerk: TestClient, id: Str, change: fn(Entry) -> Entry) {
+  entry = look_up(clerk, id).entry
+  _ = clerk.send(Server.catalog.correct(id, Edit.of(entry, change(entry))))
+}
+
+pub fn retitle(clerk: TestClient, id: Str, title: Str) {
+  correct(clerk, id, entry => Entry { ..entry, title })
 }
 
 pub fn asks(name: Str) -> Asker {
@@ -77,4 +98,11 @@ pub fn releasing(clerk: TestClient, id: Str, document_ids: [Text]) -> ExportCall
 
 pub fn Office.release(self, id: Str, document_ids: [Text]) {
   @clerk.send(releasing(@clerk, id, document_ids))
+}
+
+// Has a new resident ask for these documents, accept them and get them.
+pub fn Office.release_to(self, name: Str, document_ids: [Text]) -> Asker {
+  asker = @order_for(name, document_ids)
+  @release(asker.id, document_ids)
+  asker
 }
