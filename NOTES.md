@@ -21,12 +21,13 @@ What's final
 
 6. A document that has been released is on the public list for good, and no other is on it.
 7. A released or withheld document keeps its outcome, and a withdrawn or closed request stays so.
+8. A title that a document has had while released is never given to another.
 
 Privacy
 
-8. The public list never shows who asked.
-9. Only clerks see the notes on a document.
-10. Only clerks and the person who asked see a request.
+9. The public list never shows who asked.
+10. Only clerks see the notes on a document, and its former titles.
+11. Only clerks and the person who asked see a request.
 
 Who may do what
 

@@ -170,12 +170,36 @@ fn published_ids(before: State, after: State) -> List<Text> {
   ids.filter(id => not before.releases.has(id) and after.releases.has(id))
 }
 
+// ## Titles
+
 pub fn titles_are_new(before: State, after: State) -> Bool {
   after.documents.all_new_values(
     before.documents,
     document => title_key(document.title),
     key => after.documents.count_by(it => it.title, key) <= 1,
   )
+}
+
+pub fn former_titles_are_remembered(before: State, after: State) -> Bool {
+  miss_none = after.documents.all_changes(before.documents, (id, earlier, later) => {
+    title = earlier?.title else return true
+    later?.title == title or not before.releases.has(id) or after.former_titles.has((id, title))
+  })
+
+  miss_none and after.former_titles.all_changes(before.former_titles, (key, old_row, _) => {
+    (id, title) = key
+    old_row is none and before.releases.has(id) and before.documents.get(id)?.title == title
+  })
+}
+
+// `titles_are_new` covers the title that a released document still has.
+pub fn former_titles_go_to_no_other(before: State, after: State) -> Bool {
+  after.documents.all_changes(before.documents, (id, earlier, later) => {
+    document = later else return true
+    key = title_key(document.title)
+    if earlier is some(was) and title_key(was.title) == key { return true }
+    after.former_titles.all_with_key(it => it.title, key).keys().all(former => former.0 == id)
+  })
 }
 
 // ## What's final
@@ -232,6 +256,7 @@ pub fn changes_only_own_requests(before: State, after: State, user_id: Str) -> B
     and after.documents.all_changes(before.documents, (_, _, _) => false)
     and after.notes.all_changes(before.notes, (_, _, _) => false)
     and after.releases.all_changes(before.releases, (_, _, _) => false)
+    and after.former_titles.all_changes(before.former_titles, (_, _, _) => false)
     and after.listings.all_changes(before.listings, (_, _, _) => false)
 }
 

@@ -31,6 +31,12 @@ pub DocumentIndexes is store.Indexes<Text, Document> {
   }
 }
 
+pub data FormerTitleIndexes { title: store.Index<Text> }
+
+pub FormerTitleIndexes is store.Indexes<(Text, Text), Moment> {
+  fn add_keys(edit self, key: (Text, Text), _given_up_at: Moment) { @title.add(title_key(key.1)) }
+}
+
 pub data RequestIndexes {
   requester: store.Index<Text>,
   requester_and_day: store.Index<(Text, time.Date)>,
@@ -63,6 +69,11 @@ pub type State {
   pub documents: store.Table<Text, Document, store.InMemory, DocumentIndexes> = store.Table(),
   pub notes: store.Table<Text, Private<Note>> = store.Table(),
   pub releases: store.Table<Text, Moment> = store.Table(),  // When it first went out to anyone.
+
+  // When a released document first gave up a title, by its id and then that title. These are apart
+  // from the document too, since one may have the name that a clerk took out.
+  pub former_titles: store.Table<(Text, Text), Moment, store.InMemory, FormerTitleIndexes> =
+    store.Table(),
 
   // By id. Each one's owner is the person who asked.
   pub requests: store.Table<Text, Private<Request>, store.InMemory, RequestIndexes> = store.Table(),
@@ -113,7 +124,17 @@ pub State is saved_state.Stored {
   // nothing is saved. state.tests breaks each one on purpose.
   fn rules(before: State, after: State, edit tx: saved_state.Tx) {
     // A new table won't compile until it's listed here. Give it a rule, or write `name: _`.
-    State { rates, names, documents: _, notes, releases: _, requests: _, listings: _ } = after
+    State {
+      rates,
+      names,
+      documents: _,
+      notes,
+      releases: _,
+      former_titles: _,
+      requests: _,
+      listings: _,
+    } = after
+
     is_clerk = tx.role >= Role.clerk.rank()
 
     kept_fees =
@@ -197,6 +218,18 @@ pub State is saved_state.Stored {
 
     kept_titles = tx.keeps_rule("a title isn't entered twice", rules.titles_are_new(before, after))
     proved require kept_titles
+
+    kept_former_titles = tx.keeps_rule(
+      "just the titles that a document had while released are remembered, for good",
+      rules.former_titles_are_remembered(before, after),
+    )
+    proved require kept_former_titles
+
+    kept_from_others = tx.keeps_rule(
+      "a released document's former title is never given to another",
+      rules.former_titles_go_to_no_other(before, after),
+    )
+    proved require kept_from_others
 
     kept_requests = tx.keeps_rule(
       "a request stays on file under the name of whoever asked",

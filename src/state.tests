@@ -246,6 +246,51 @@ test "a title isn't entered twice, though twins that were saved earlier can stil
   expect broken_by(desk, "cleo", current => current.documents.put("twin", edited)) == ""
 }
 
+fn retitle(edit desk: State, id: Str, title: Str) {
+  desk.documents.put(id, Document { title, department: :parks, pages: 4, review_minutes: 10 })
+}
+
+fn remember(edit desk: State, id: Str, title: Str) {
+  desk.former_titles.put((id, title), Moment.epoch())
+}
+
+test "just the titles that a document had while released are remembered, for good" {
+  var desk = desk_at(:searching)
+  expect broken_by(desk, "cleo", current => retitle(edit current, "deed", "Lease")) == ""
+  expect broken_by(desk, "cleo", current => retitle(edit current, "map", "Atlas"))
+    .contains("remembered")
+  expect broken_by(desk, "cleo", current => {
+    retitle(edit current, "map", "Atlas")
+    remember(edit current, "map", "Map")
+  }) == ""
+
+  (id, title) = each(("deed", "Deed"), ("map", "Chart"))
+  expect broken_by(desk, "cleo", current => remember(edit current, id, title))
+    .contains("remembered")
+
+  remember(edit desk, "map", "Map")
+  expect broken_by(desk, "cleo", current => current.former_titles.remove(("map", "Map")))
+    .contains("remembered")
+}
+
+test "a released document's former title is never given to another, but it may take it back" {
+  var desk = desk_at(:searching)
+  remember(edit desk, "map", "Chart")
+  other_id = each("deed", "new")
+  expect broken_by(desk, "cleo", current => retitle(edit current, other_id, "CH ART"))
+    .contains("given to another")
+  expect broken_by(desk, "cleo", current => {
+    retitle(edit current, "map", "Atlas")
+    remember(edit current, "map", "Map")
+    retitle(edit current, other_id, "Map")
+  }).contains("given to another")
+
+  expect broken_by(desk, "cleo", current => {
+    retitle(edit current, "map", "Chart")
+    remember(edit current, "map", "Map")
+  }) == ""
+}
+
 fn deed_that_is(outcome: Outcome) -> Stage { accepted([Item { ..item(deed, 0, 0), outcome }]) }
 
 fn broken_by_publishing(from: Stage, to: Stage, at: Moment = Moment.epoch()) -> Text {

@@ -65,6 +65,16 @@ export query suggest(staff: Staff, db: State, id: Text, typed: Text) -> List<Cat
     }
   }
 
+  claim if succeeds {
+    every former: (Text, Text) {
+      if db.former_titles.has(former)
+          and title_key(former.1) == title_key(typed)
+          and not db.listings.has((id, former.0)) {
+        any suggested in result { suggested.id == former.0 }
+      }
+    }
+  }
+
   _ = access.request_to_handle(db, staff, id)
   same_ids = db.documents.all_with_key(it => it.title, title_key(typed)).keys()
   prove every document_id: Text {
