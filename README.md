@@ -26,7 +26,7 @@ These hold for every mutation, including any that's added later, and none may sk
 - An estimate on offer has just the listed documents, once each, with the titles, pages and minutes that the catalog has now. Changing any of those takes it back. This one does cover older estimates, since a new release checks them, and won't start if one is wrong.
 - Every release is recorded, for good. A document is only recorded when it's released to someone who accepted it. That this rule looks at every new record is only tested.
 - A released or withheld document keeps its outcome, and a withdrawn or closed request stays so.
-- No document is given a title that another has. Which spellings count as one title is only tested.
+- No document is given a title that another has, or had while it was released. Each title that a released document gives up is remembered for good, and no other is. Which spellings count as one title is only tested.
 - Nobody changes the list for their own request, or estimates, closes or fills it. Only the requester withdraws it.
 - No account makes more than 100 requests in a day. Someone with many accounts can make more.
 - A resident changes no request but their own, and nothing in the catalog. Only an admin changes the rates. No note is saved under a person's account.
@@ -34,11 +34,11 @@ These hold for every mutation, including any that's added later, and none may sk
 These are proved of the route or the function that does the job, so they don't cover a new one:
 
 - Accepting goes through exactly when the request is the caller's, the version given is the one on offer, and the ticks are one or more of its documents. The order then has just the ticked documents.
-- Typing an entry's title in the clerk's picker finds it, unless it's already listed.
+- Typing an entry's title in the clerk's picker finds it, unless it's already listed. So does typing one that it had while released. That it comes first is only tested.
 - Copying is the pages times the rate, and review is rounded down to a cent.
 - A requester's page is sent the estimate that's on offer, and told truly which of its documents have been released.
 - The public list has just the documents whose release is recorded, under the catalog's titles.
-- The public list would be the same if the desk held no people, requests or notes. A clerk could still type a name into a title, and the form warns against that.
+- The public list would be the same if the desk held no people, requests, notes or former titles. A clerk could still type a name into a title, and the form warns against that.
 - A release makes no title public but those that the clerk's page says it showed. A later correction changes the public title at once.
 - What a resident is told on opening, accepting or withdrawing a request, even in a refusal, doesn't depend on a note, an unsent list or anyone else's request. Their list of requests names only their own, and doesn't depend on notes or unsent lists.
 

@@ -20,7 +20,14 @@ pub data Entry {
   note: Note = "",
 }
 
-pub data Cataloged { key id: Text, entry: Entry, times_listed: Int, is_released: Bool }
+pub data Cataloged {
+  key id: Text,
+  entry: Entry,
+  former_titles: List<Text>,
+  times_listed: Int,
+  is_released: Bool,
+}
+
 pub Cataloged is fields.Fields
 
 pub fn find(db: State, staff: Staff, id: Str) -> Cataloged {
@@ -31,9 +38,43 @@ pub fn find(db: State, staff: Staff, id: Str) -> Cataloged {
   Cataloged {
     id,
     entry: Entry { title, department, pages, review_minutes, note },
+    former_titles: former_titles(db, id, title),
     times_listed: db.listings.count_by(it => it.document, id),
     is_released: db.releases.has(id),
   }
+}
+
+// Oldest first, in one spelling each, and without one that the document has taken back.
+fn former_titles(db: State, id: Str, present_title: Str) -> List<Text> {
+  rows = db.former_titles.all().under(id).to_list().sorted_by(((_, given_up_at)) => given_up_at)
+  var titles = List<Text>(), keys = Set<Text>()
+  for ((_, title), _) in rows {
+    key = title_key(title)
+    if key != title_key(present_title) and keys.add(key) { titles.push(title) }
+  }
+
+  titles
+}
+
+// The ids of the documents that have this title, or had it while they were released. There's only
+// one, unless the desk saved two spellings while that was possible. A released one is then first.
+pub fn owners_of(db: State, title: Str) -> List<Text> {
+  claim every id: Text {
+    if db.documents.row(id) is some(document) and title_key(document.title) == title_key(title) {
+      result.has(id)
+    }
+  }
+
+  claim every former: (Text, Text) {
+    if db.former_titles.has(former) and title_key(former.1) == title_key(title) {
+      result.has(former.0)
+    }
+  }
+
+  key = title_key(title)
+  var ids = db.documents.all_with_key(it => it.title, key).keys()
+  for (id, _) in db.former_titles.all_with_key(it => it.title, key).keys() { ids.push_unique(id) }
+  ids.sorted_by(id => not db.releases.has(id))
 }
 
 export query list(staff: Staff, db: State) -> List<Cataloged> {
@@ -55,10 +96,9 @@ pub fn enter(edit db: State, edit tx: Tx, entry: Entry) -> Text {
 
   id = tx.new_id()
 
-  // The proofs don't know that an id is new, and need to know that no estimate lists it.
-  if not db.listings.all_with_key(it => it.document, id).keys().is_empty() {
-    panic("no request lists a new id")
-  }
+  // The proofs don't know that an id is new, and need to know that nothing has it or lists it.
+  is_listed = not db.listings.all_with_key(it => it.document, id).keys().is_empty()
+  if db.documents.has(id) or is_listed { panic("nothing has a new id") }
 
   save(edit db, id, entry)
   id
@@ -74,8 +114,16 @@ export mutation correct(
   entry = change.over(find(db, staff, id).entry)
   old_line = db.document(id).line(id)
   save(edit db, id, entry)
+  if entry.title != old_line.title { give_up_title(edit db, id, old_line.title, tx.now) }
   if db.document(id).line(id) != old_line { take_back_estimates(edit db, staff, id, tx.now) }
   entry
+}
+
+// A released document keeps its claim to the title.
+fn give_up_title(edit db: State, id: Str, title: Str, now: Moment) {
+  if db.releases.has(id) and not db.former_titles.has((id, title)) {
+    db.former_titles.insert((id, title), now)
+  }
 }
 
 // This includes any estimate for the clerk's own request, which another clerk then sends again.
@@ -108,14 +156,23 @@ spec fn is_same_or_taken_back(earlier: Private<Request>?, later: Private<Request
 
 fn save(edit db: State, id: Str, entry: Entry) {
   Entry { title, department, pages, review_minutes, note } = entry
-
-  // A second entry for a released document would have its review charged again.
-  key = title_key(title)
-  keeps_its_title = db.documents.get(id) is some(saved) and title_key(saved.title) == key
-  if not keeps_its_title and db.documents.count_by(it => it.title, key) > 0 {
-    fail calls.invalid("The catalog already has a document with that title.", field: "title")
-  }
-
+  check_title(db, id, title)
   db.documents.put(id, Document { title, department, pages, review_minutes })
   db.notes.put(id, Private(access.clerks_office, note))
+}
+
+// A second entry for a released document would have its review charged again.
+fn check_title(db: State, id: Str, title: Str) {
+  key = title_key(title)
+  if db.documents.get(id) is some(saved) and title_key(saved.title) == key { return }
+  former_uses = db.former_titles.all_with_key(it => it.title, key).keys()
+  if db.documents.count_by(it => it.title, key) > 0 or not former_uses.all(it => it.0 == id) {
+    fail calls.invalid(why_taken(db, id, title), field: "title")
+  }
+}
+
+fn why_taken(db: State, id: Str, title: Str) -> Text {
+  released_id = owners_of(db, title).first_where(owner => owner != id and db.releases.has(owner))
+    else return "The catalog already has a document with that title."
+  "The catalog already has that document, as “{db.document(released_id).title}”."
 }

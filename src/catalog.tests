@@ -114,3 +114,18 @@ test "a released document isn't entered as new with a curly apostrophe or a long
       and e.message.contains("already has")
   })
 }
+
+test "of two spellings that were saved earlier, the released one owns their title first" {
+  var db = State {}
+  for (id, title) in [("1", "Lot map"), ("2", "Lotmap")] {
+    db.documents.insert(id, Document { title, department: :parks, pages: 1, review_minutes: 1 })
+  }
+
+  db.releases.insert("2", Moment.epoch())
+  expect owners_of(db, "Lot map") == ["2", "1"]
+  save(edit db, "2", Entry { ..contract, title: "Atlas" })
+  give_up_title(edit db, "2", "Lotmap", Moment.epoch())
+  expect owners_of(db, "Lot map") == ["2", "1"]
+  check_title(db, "1", "Lot map")
+  expect check_title(db, "2", "Lotmap") fails _
+}

@@ -54,6 +54,28 @@ test "neither a requester nor a visitor can tell what a clerk's note says, or th
   })
 }
 
+test "no outsider can tell what name was taken out of a released document's title" {
+  set_time_limit(5m)
+  two_worlds.run(play, worlds => {
+    (office, mal) = (open_office(), joined("mal"))
+    ann = office.release_to("ann", [office.contract])
+    _ = worlds.secretly_either(
+      owner: office.clerk,
+      outsiders: [ann.client, mal, anonymous()],
+      () => take_name_out(office, "Ann Smith"),
+      () => take_name_out(office, "Bo Jones"),
+    )
+    try_clerks_work([ann.client, mal, anonymous()], ann.id, office.contract)
+  })
+}
+
+fn take_name_out(office: Office, name: Str) -> Reply {
+  named = Entry { ..contract, title: "Lease for {name}" }
+  _ = office.clerk.send(Server.catalog.correct(office.contract, Edit.of(contract, named)))
+  nameless = Edit.of(named, Entry { ..contract, title: "Lease" })
+  office.clerk.post_call(Server.catalog.correct(office.contract, nameless))
+}
+
 // two_worlds can't make up these calls by itself.
 pub fn try_clerks_work(outsiders: [TestClient], id: Str, document_id: Str) {
   guess = Estimate { version: 1, rates: Rates { per_page: 0.25, per_hour: 30.00 }, lines: [] }

@@ -63,6 +63,23 @@ test "of two clerks who enter one title at once, just one succeeds" {
   })
 }
 
+test "a released document's title isn't free even while it's being changed" {
+  play(() => {
+    (office, (dev, _)) = (open_office(), invited("dev", :clerk))
+    _ = office.release_to("ann", [office.contract])
+    retitled = Edit.of(contract, Entry { ..contract, title: "Lease" })
+    statuses = simulate(only: [], () => tasks.map_index(2, i => {
+      if i == 0 {
+        office.clerk.post_call(Server.catalog.correct(office.contract, retitled)).status()
+      } else {
+        dev.post_call(Server.catalog.add(contract)).status()
+      }
+    }))
+
+    expect statuses == [200, 400]
+  })
+}
+
 test "of a release and a withholding, one goes through, and the fee and the public list agree" {
   play(() => {
     (office, (dev, _)) = (open_office(), invited("dev", :clerk))

@@ -23,8 +23,8 @@ export query list(_: User?, db: State) -> List<Released> by anyone {
   })
 }
 
-// Nothing calls this. It proves that the list would be the same if the desk had no people, requests
-// or notes at all, so nothing in it can come from them.
+// Nothing calls this. It proves that the list would be the same if the desk had no people,
+// requests, notes or former titles at all, so nothing in it can come from them.
 pub fn ignores_who_asked(user: User?, db: State) -> Bool fails nothing {
   claim result
 

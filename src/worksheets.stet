@@ -52,9 +52,9 @@ fn listed_ids(db: State, id: Str) -> List<Text> {
   listings.map(((key, _)) => copy key.1)
 }
 
-// Entries that aren't on this list yet: the one with the typed title, and then the newest matches.
+// Entries that aren't on this list yet: the typed title's owner, and then the newest matches.
 export query suggest(staff: Staff, db: State, id: Text, typed: Text) -> List<Cataloged> {
-  // A title that's taken can't be entered as new, so typing it has to find the entry that has it.
+  // A title that's taken can't be entered as new, so typing it has to find the entry that owns it.
   claim if succeeds {
     every document_id: Text {
       if db.documents.row(document_id) is some(document)
@@ -76,14 +76,7 @@ export query suggest(staff: Staff, db: State, id: Text, typed: Text) -> List<Cat
   }
 
   _ = access.request_to_handle(db, staff, id)
-  same_ids = db.documents.all_with_key(it => it.title, title_key(typed)).keys()
-  prove every document_id: Text {
-    if db.documents.row(document_id) is some(document)
-        and title_key(document.title) == title_key(typed) {
-      same_ids.has(document_id)
-    }
-  }
-
+  same_ids = catalog.owners_of(db, typed)
   first_ids = same_ids.filter(same_id => not db.listings.has((id, same_id)))
   other_ids = newest_matches(db, id, typed).filter(other_id => not same_ids.has(other_id))
   found_ids = first_ids + other_ids

@@ -8,7 +8,9 @@ import ./layout { Shell }
 view CatalogScreen() at "/catalog" in Shell {
   live documents = await Server.catalog.list()
   live columns = [
-    column("entry.title", "Document", cell_class: "wrap", also_shows: ["entry.note"]),
+    column("entry.title", "Document", cell_class: "wrap", also_shows: [
+      "entry.note", "former_titles",
+    ]),
     department_column("entry.department"),
     column("entry.pages", "Pages"),
     column("entry.review_minutes", "Review minutes"),

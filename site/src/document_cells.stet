@@ -14,6 +14,9 @@ pub view CatalogTitle(document: Cataloged) {
     <span class="title">{document.entry.title}</span>
     if document.is_released { " " <span class="badge success">"Released"</span> }
   </span>
+  for title in document.former_titles {
+    <small class="former-title muted">"Formerly “{title}”"</small>
+  }
 }
 
 pub view TitleWithNote(document: Cataloged) {
