@@ -1,7 +1,7 @@
 // Each of these plays a scene twice, changing only a secret, and fails if any route then sends an
 // outsider something different.
 import calls { Edit, Seen }
-import server/scenarios { Reply, TestClient, anonymous }
+import server/scenarios { Reply, TestClient, anonymous, move_clock }
 import server/two_worlds
 import ../share/estimate { Estimate }
 import ../share/pricing { Rates }
@@ -9,7 +9,7 @@ import ./account { joined }
 import ./catalog { Entry, contract }
 import ./filling
 import ./main { play }
-import ./office { Asker, Office, open_office, releasing }
+import ./office { Asker, Office, enter, open_office, releasing }
 import ./requests
 import ./worksheets
 
@@ -35,6 +35,30 @@ fn obtain_contract(office: Office, client: TestClient, subject: Str) -> Reply {
   office.send(asker.id)
   asker.accept(1, [office.contract])
   office.clerk.post_call(releasing(office.clerk, asker.id, [office.contract]))
+}
+
+test "a visitor can't tell which of a month's documents were entered or released together" {
+  set_time_limit(5m)
+  two_worlds.run(play, worlds => {
+    office = open_office()
+    _ = worlds.secretly_either(
+      owner: office.clerk,
+      outsiders: [anonymous()],
+      () => obtain_in_batches(office, [["Zoning map", "Building permit"], ["Dog licenses"]]),
+      () => obtain_in_batches(office, [["Dog licenses"], ["Zoning map"], ["Building permit"]]),
+    )
+    try_clerks_work([anonymous()], "any", office.contract)
+  })
+}
+
+// Each batch goes to another person on another day. It takes six days, however many there are.
+fn obtain_in_batches(office: Office, batches: [List<Text>]) -> Reply {
+  for i, titles in batches {
+    _ = office.release_to("asker-{i}", titles.map(title => enter(office.clerk, title)))
+    move_clock(Duration.from_ms(144h.ms() / batches.size))
+  }
+
+  office.clerk.post_call(Server.catalog.list())
 }
 
 test "neither a requester nor a visitor can tell what a clerk's note says, or that it changed" {

@@ -1,10 +1,11 @@
 import calls { Edit }
-import test_tabs { css, open_tab }
-import server/scenarios { anonymous, wait }
+import test_tabs { css, open_blank_tab, open_tab }
+import time
+import server/scenarios { anonymous, move_clock, wait }
 import ./account { join_by_form, signed_in }
 import ./catalog { Entry, contract }
 import ./main { play }
-import ./office { Office, open_office }
+import ./office { Office, enter, open_office }
 
 with scenarios, test_tabs
 
@@ -32,6 +33,48 @@ test "a visitor sees each released document once, newest first, and can search t
     ]
     tab.type("Search", "contr")
     expect tab.texts(css("tbody .title")) == ["Contract"]
+  })
+}
+
+// Sets the server's clock, and returns the office with its clerk signed in afresh.
+fn Office.at(self, when: Str) -> Office {
+  move_clock((time.parse(when) else panic("it isn't a time")) - Clock.now())
+  Office { ..self, clerk: signed_in("cleo") }
+}
+
+test "the public list gives the month of first release, newest first and then by title" {
+  play(() => {
+    var office = open_office().at("2027-01-08T09:00:00Z")
+    [zoning, permit, dogs, water] = [
+      "Zoning map", "Building permit", "Dog licenses", "Water report",
+    ].map(title => enter(office.clerk, title)) else panic("there are four")
+    _ = office.release_to("ann", [zoning, permit])
+    office = office.at("2027-01-15T09:00:00Z")
+    _ = office.release_to("bo", [dogs])
+    office = office.at("2027-02-03T09:00:00Z")
+    _ = office.release_to("cy", [water, zoning])
+
+    titles: List<Text> = ["Water report", "Building permit", "Dog licenses", "Zoning map"]
+    expect public_titles() == titles
+    tab = open_tab("/")
+    expect tab.texts(css("tbody .title")) == titles
+    expect tab.texts(css("tbody td:nth-child(3)"))
+      == ["February 2027", "January 2027", "January 2027", "January 2027"]
+  })
+}
+
+test "a month ends at midnight by UTC, wherever the visitor is" {
+  play(() => {
+    var office = open_office().at("2027-01-31T23:59:00Z")
+    _ = office.release_to("ann", [office.contract])
+    office = office.at("2027-02-01T00:00:00Z")
+    _ = office.release_to("bo", [office.invoice])
+
+    tab = open_blank_tab()
+    tab.set_time_zone(each("Pacific/Kiritimati", "Pacific/Pago_Pago"))
+    tab.visit("/")
+    expect tab.texts(css("tbody .title")) == ["Invoice", "Contract"]
+    expect tab.texts(css("tbody td:nth-child(3)")) == ["February 2027", "January 2027"]
   })
 }
 
