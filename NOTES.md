@@ -4,7 +4,6 @@
 - **Two people accept the same unreleased document. Do both pay for its review?** The brief draws the line at acceptance, so today they do. Once the document goes to one of them, the clerk is told on the other's request, and can waive that review.
 - **How are fees paid, and copies handed over?** The brief doesn't say, so both happen at the clerk's counter. The desk takes no payments and stores no files.
 - **May a clerk correct a document that's listed for their own request?** Today they may, since the catalog is shared, so they could cut its $20.00 to $0.25. Another clerk has to send the estimate afterward, but isn't told who changed what. The catalog's counts also let them guess their unsent list. The desk could refuse such a correction, or record who made it.
-- **May the public list show which documents went out together?** It never names a requester, but it's sent each release's exact time. So if one title points to a person, as their own permit might, a visitor can guess what else they asked for. It could give only the day or the month.
 - **Is 100 requests a day for each account the right limit?** The brief has none, but without one a single resident can fill the server. Someone with many email addresses still could, since anyone may join and no request is ever removed. Joining could be by invitation, or an admin could be allowed to delete junk.
 - **Does an estimate expire?** Today it stays open until it's accepted or changed, or the request ends.
 
@@ -25,8 +24,9 @@ What's final
 Privacy
 
 9. The public list never shows who asked.
-10. Only clerks see the notes on a document, and its former titles.
-11. Only clerks and the person who asked see a request.
+10. The public list tells no more than the month in which a document first went out, even by its order or an id.
+11. Only clerks see the notes on a document, and its former titles.
+12. Only clerks and the person who asked see a request.
 
 Who may do what
 

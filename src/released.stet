@@ -1,5 +1,6 @@
 // The public list of what has been released.
 import fields
+import time
 import server/backend { User }
 import ../share/document { Department, Document }
 import ./state { State }
@@ -50,4 +51,20 @@ pub fn shows_just_the_releases(user: User?, db: State) -> List<Released> {
   }
 
   list(user, db)
+}
+
+// Nor this. Two desks that released the same documents in the same months send the same list,
+// whatever their ids, and however the entries and releases fell within those months.
+pub fn tells_only_the_month(user: User?, db: State, other: State) -> Bool {
+  claim if succeeds
+      and db.rates == other.rates
+      and is_permutation(documents_and_months(db), documents_and_months(other)) {
+    result
+  }
+
+  list(user, db) == list(user, other)
+}
+
+spec fn documents_and_months(db: State) -> List<(Document?, time.YearMonth)> {
+  db.releases.entries().map(((id, at)) => (db.documents.row(id), time.date(at).year_month()))
 }
