@@ -49,5 +49,6 @@ Who may do what
 - The clerk's picker offers the entry that has the typed title, or had it while released, and then up to 20 of the newest that have every typed word.
 - After acceptance, the clerk releases or withholds each document. A withheld one costs nothing, and the requester sees the reason.
 - A request can be withdrawn by its requester, or closed by a clerk with a reason, only until its fee is accepted.
+- The public list gives the month of each document's first release, by UTC. The newest month is first, and within a month it's by title, whatever the case or accents, with "Lot 9" before "Lot 10".
 - The public list shows a document as the catalog has it today, so a clerk can mend a title that names someone. The clerk who releases it is shown that title, and is stopped if one in the order changes meanwhile.
 - A requester is mailed when an estimate is sent, when their request is closed, and when its last document is dealt with. The mail has a link, and nothing of what they asked for.

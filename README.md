@@ -37,12 +37,13 @@ These are proved of the route or the function that does the job, so they don't c
 - Typing an entry's title in the clerk's picker finds it, unless it's already listed. So does typing one that it had while released. That it comes first is only tested.
 - Copying is the pages times the rate, and review is rounded down to a cent.
 - A requester's page is sent the estimate that's on offer, and told truly which of its documents have been released.
-- The public list has just the documents whose release is recorded, under the catalog's titles.
+- The public list has just the documents whose release is recorded, under the catalog's titles, each with the month of its first release by UTC.
+- The public list tells no more than that month. Two desks with the same rates, which released the same documents in the same months, send the same list, whenever each was entered or released. Its order for reading, by month and then title, is only tested.
 - The public list would be the same if the desk held no people, requests, notes or former titles. A clerk could still type a name into a title, and the form warns against that.
 - A release makes no title public but those that the clerk's page says it showed. A later correction changes the public title at once.
 - What a resident is told on opening, accepting or withdrawing a request, even in a refusal, doesn't depend on a note, an unsent list or anyone else's request. Their list of requests names only their own, and doesn't depend on notes or unsent lists.
 
-The proofs about privacy don't cover timing, or a mutation that copies a secret to somewhere that's shown.
+The proofs about privacy don't cover timing, or a mutation that copies a secret to somewhere that's shown. Someone who keeps watching the public list still sees when documents appear, and so which ones went out together.
 
 ## What's only tested
 

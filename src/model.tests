@@ -168,8 +168,9 @@ fn Town.expect_same_as(self, model: Model) {
     }
   }
 
-  public_ids = anonymous().send(Server.released.list()).map(it => copy it.id)
-  expect public_ids == Paper.all.filter(it => model.public.has(it)).map(it => @id_of(it))
+  public_titles = anonymous().send(Server.released.list()).map(it => copy it.title)
+  expect public_titles
+    == Paper.all.filter(it => model.public.has(it)).map(it => Text(model.entries[Int(it)].title))
 }
 
 // Ann and Bo each start with an estimate for both papers.

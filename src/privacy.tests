@@ -22,39 +22,40 @@ test "nobody outside the office can tell who asked for a released document" {
     _ = worlds.secretly_either(
       owner: office.clerk,
       outsiders: [mal, anonymous()],
-      () => obtain_contract(office, ann, "The mayor's brother"),
-      () => obtain_contract(office, bo, "Paving"),
+      () => obtain(office, ann, "The mayor's brother", [office.contract]),
+      () => obtain(office, bo, "Paving", [office.contract]),
     )
     try_clerks_work([mal, anonymous()], "any", office.contract)
   })
 }
 
-fn obtain_contract(office: Office, client: TestClient, subject: Str) -> Reply {
+fn obtain(office: Office, client: TestClient, subject: Str, document_ids: [Text]) -> Reply {
   asker = Asker { client, id: client.send(Server.requests.ask(subject, "")) }
-  office.list(asker.id, [office.contract])
+  office.list(asker.id, document_ids)
   office.send(asker.id)
-  asker.accept(1, [office.contract])
-  office.clerk.post_call(releasing(office.clerk, asker.id, [office.contract]))
+  asker.accept(1, document_ids)
+  office.clerk.post_call(releasing(office.clerk, asker.id, document_ids))
 }
 
 test "a visitor can't tell which of a month's documents were entered or released together" {
   set_time_limit(5m)
   two_worlds.run(play, worlds => {
-    office = open_office()
+    (office, residents) = (open_office(), [joined("ann"), joined("bo"), joined("cy")])
+    (zoning, permit, dogs) = ("Zoning map", "Building permit", "Dog licenses")
     _ = worlds.secretly_either(
       owner: office.clerk,
       outsiders: [anonymous()],
-      () => obtain_in_batches(office, [["Zoning map", "Building permit"], ["Dog licenses"]]),
-      () => obtain_in_batches(office, [["Dog licenses"], ["Zoning map"], ["Building permit"]]),
+      () => obtain_in_batches(office, residents, [[zoning, permit], [dogs]]),
+      () => obtain_in_batches(office, residents, [[dogs], [zoning], [permit]]),
     )
     try_clerks_work([anonymous()], "any", office.contract)
   })
 }
 
 // Each batch goes to another person on another day. It takes six days, however many there are.
-fn obtain_in_batches(office: Office, batches: [List<Text>]) -> Reply {
+fn obtain_in_batches(office: Office, residents: [TestClient], batches: [List<Text>]) -> Reply {
   for i, titles in batches {
-    _ = office.release_to("asker-{i}", titles.map(title => enter(office.clerk, title)))
+    _ = obtain(office, residents[i], "Records", titles.map(title => enter(office.clerk, title)))
     move_clock(Duration.from_ms(144h.ms() / batches.size))
   }
 

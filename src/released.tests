@@ -19,20 +19,22 @@ test "a new desk's public list says that it's empty" {
 
 test "a visitor sees each released document once, newest first, and can search them" {
   play(() => {
-    office = open_office()
+    var office = open_office()
     ann = office.order_for("ann", [office.contract, office.emails, office.invoice])
     office.release(ann.id, [office.contract])
-    wait(24h)
+    office = office.at("2027-04-02T09:00:00Z")
     office.release(ann.id, [office.invoice])
     office.release(office.order_for("bo", [office.contract]).id, [office.contract])
 
     tab = open_tab("/")
     expect tab.texts(css("tbody td")) == [
-      "Invoice", "Finance", "Mar 2, 2027", "3", "$0.75", "Ask for a copy",
-      "Contract", "Town Council", "Mar 1, 2027", "20", "$5.00", "Ask for a copy",
+      "Invoice", "Finance", "April 2027", "3", "$0.75", "Ask for a copy",
+      "Contract", "Town Council", "March 2027", "20", "$5.00", "Ask for a copy",
     ]
     tab.type("Search", "contr")
     expect tab.texts(css("tbody .title")) == ["Contract"]
+    tab.type("Search", "april")
+    expect tab.texts(css("tbody .title")) == ["Invoice"]
   })
 }
 
@@ -60,6 +62,19 @@ test "the public list gives the month of first release, newest first and then by
     expect tab.texts(css("tbody .title")) == titles
     expect tab.texts(css("tbody td:nth-child(3)"))
       == ["February 2027", "January 2027", "January 2027", "January 2027"]
+  })
+}
+
+test "months are in order across a new year, and titles whatever their case or accents" {
+  play(() => {
+    var office = open_office().at("2027-12-31T09:00:00Z")
+    titles: List<Text> = ["agenda", "Budget", "Élan contract", "Lot 9", "Lot 10", "Zoning map"]
+    _ = office.release_to("ann", titles.reversed().map(title => enter(office.clerk, title)))
+    office = office.at("2028-01-01T09:00:00Z")
+    _ = office.release_to("bo", [office.invoice])
+
+    expect public_titles() == ["Invoice"] + titles
+    expect open_tab("/").texts(css("tbody .title")) == ["Invoice"] + titles
   })
 }
 

@@ -1,4 +1,5 @@
 // The front page, where anyone can browse what has been released.
+import fields
 import icons { Icon }
 import locale
 import extra/data_table { DataTable, column }
@@ -37,30 +38,45 @@ view Welcome() {
   </div>
 }
 
+// `month` is the month as it's shown, so that a search finds it.
+data Row { document: Released, month: Text }
+Row is fields.Fields
+
 view ReleasedTable(documents: List<Released>) {
+  live rows = documents.map(document => Row {
+    document,
+    month: locale.date(document.released_in.first_day(), :month_and_year),
+  })
+
   live columns = [
-    column("title", "Document", cell_class: "wrap"),
-    department_column("department"),
-    column("released_at", "First released"),
-    column("pages", "Pages"),
-    column("price", "Copying", searchable: false),
+    column("document.title", "Document", cell_class: "wrap"),
+    department_column("document.department"),
+    column("document.released_in", "First released", also_shows: ["month"]),
+    column("document.pages", "Pages"),
+    column("document.price", "Copying", searchable: false),
     data_table.actions_column("Ask for a copy", width: 140),
   ]
-  live table = data_table.table(documents, it => it.id, @columns, default_sort: "-released_at")
+  live table = data_table.table(
+    @rows,
+    it => it.document.title,
+    @columns,
+    default_sort: "-document.released_in",
+  )
 
   <DataTable table={@table} label="Released documents" empty="Nothing has been released yet.">
-    view cell(document, field) {
+    view cell(row, field) {
+      document = row.document
       match field {
-        "title" => <span class="title">{document.title}</span>
-        "released_at" => "{locale.moment_date(document.released_at)}"
-        "price" => "{dollars(document.price)}"
+        "document.title" => <span class="title">{document.title}</span>
+        "document.released_in" => "{row.month}"
+        "document.price" => "{dollars(document.price)}"
         "actions" => <a
           href="/ask?copy_of={document.title}"
           aria-label="Ask for a copy of {document.title}"
         >
           "Ask for a copy"
         </a>
-        else => "{@table.cell_text(document, field)}"
+        else => "{@table.cell_text(row, field)}"
       }
     }
   </DataTable>
