@@ -14,19 +14,20 @@ Fees
 3. Accepting an estimate that the clerk has since changed is refused. So one that's on offer has just the listed documents, as the catalog has them now.
 4. Only the person who asked can accept, and they pay only for the documents that they ticked, once each, at the estimate's prices.
 5. A receipt always shows the fee and the rates that were accepted.
+6. A clerk who sends an estimate is told of every listed document whose pages or minutes the requester set.
 
 What's final
 
-6. A document that has been released is on the public list for good, and no other is on it.
-7. A released or withheld document keeps its outcome, and a withdrawn or closed request stays so.
-8. A title that a document has had while released is never given to another.
+7. A document that has been released is on the public list for good, and no other is on it.
+8. A released or withheld document keeps its outcome, and a withdrawn or closed request stays so.
+9. A title that a document has had while released is never given to another.
 
 Privacy
 
-9. The public list never shows who asked.
-10. The public list tells no more than the month in which a document first went out, even by its order or an id.
-11. Only clerks see the notes on a document, and its former titles.
-12. Only clerks and the person who asked see a request.
+10. The public list never shows who asked.
+11. The public list tells no more than the month in which a document first went out, even by its order or an id.
+12. Only clerks see the notes on a document, and its former titles.
+13. Only clerks and the person who asked see a request.
 
 Who may do what
 

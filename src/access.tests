@@ -74,9 +74,9 @@ fn take_through_every_step(clerk: TestClient, resident: TestClient, name: Str) {
     clerk.send(Server.worksheets.add_new(id, entry))
   }
 
-  estimate = clerk.send(Server.worksheets.open(id)).estimate
-  document_ids = estimate.document_ids()
-  clerk.send(Server.worksheets.send(id, Seen.of(estimate)))
+  proposal = clerk.send(Server.worksheets.open(id)).proposal
+  document_ids = proposal.estimate.document_ids()
+  clerk.send(Server.worksheets.send(id, Seen.of(proposal)))
   resident.send(Server.requests.accept(id, Seen.of(1), document_ids))
   clerk.send(Server.filling.waive_review(id, document_ids[0]))
   clerk.send(releasing(clerk, id, [document_ids[0]]))

@@ -45,7 +45,7 @@ test "an estimate isn't sent empty, twice, or with a document that its sender ha
     expect office.send(ann.id) fails e and e.message == "List at least one document first."
 
     office.list(ann.id, [office.contract])
-    seen = Seen.of(office.clerk.send(Server.worksheets.open(ann.id)).estimate)
+    seen = Seen.of(office.clerk.send(Server.worksheets.open(ann.id)).proposal)
     office.list(ann.id, [office.emails])
     expect office.clerk.send(Server.worksheets.send(ann.id, seen)) fails e
       and e.code == "changed_elsewhere"

@@ -66,8 +66,8 @@ pub fn Office.list(self, id: Str, document_ids: [Text]) {
 }
 
 pub fn Office.send(self, id: Str) {
-  estimate = @clerk.send(Server.worksheets.open(id)).estimate
-  @clerk.send(Server.worksheets.send(id, Seen.of(estimate)))
+  proposal = @clerk.send(Server.worksheets.open(id)).proposal
+  @clerk.send(Server.worksheets.send(id, Seen.of(proposal)))
 }
 
 // Has a new resident ask, and sends them an estimate.

@@ -2,9 +2,11 @@
 // it.
 import time
 import server/private_rows
+import ../share/document { Document }
 import ../share/estimate { Item, Outcome, has_no_repeats }
 import ../share/order { Order, no_higher_in_sum }
 import ../share/pricing { Charge }
+import ./marks { Figures, Mark }
 import ./offers
 import ./request { Request, most_requests_a_day }
 import ./state { State }
@@ -257,6 +259,7 @@ pub fn changes_only_own_requests(before: State, after: State, user_id: Str) -> B
     and after.notes.all_changes(before.notes, (_, _, _) => false)
     and after.releases.all_changes(before.releases, (_, _, _) => false)
     and after.former_titles.all_changes(before.former_titles, (_, _, _) => false)
+    and after.marks.all_changes(before.marks, (_, _, _) => false)
     and after.listings.all_changes(before.listings, (_, _, _) => false)
 }
 
@@ -280,6 +283,40 @@ pub fn requester_and_clerk_differ(
       else => requester_id != user_id
     }
   })
+}
+
+// ## Marks
+
+pub fn figures_are_marked(before: State, after: State, user_id: Str) -> Bool {
+  after.documents.all_changes(before.documents, (id, earlier, later) => {
+    mark = after.marks.get((id, user_id)) else Mark {}
+    if earlier is none { return mark.has_entered }
+    replaced_figures(earlier, later) is none or mark.changed_from is not none
+  })
+}
+
+pub fn marks_are_true(before: State, after: State, user_id: Str) -> Bool {
+  after.marks.all_changes(before.marks, (key, old_row, new_row) => {
+    (id, clerk_id) = key
+    (earlier, later) = (before.documents.get(id), after.documents.get(id))
+    was = old_row else Mark {}
+    mark = new_row else return false
+    clerk_id == user_id
+      and mark.has_entered == (was.has_entered or (earlier is none and later is not none))
+      and mark.changed_from
+        == if was.changed_from is none {
+          replaced_figures(earlier, later)
+        } else {
+          was.changed_from
+        }
+  })
+}
+
+// A document's earlier figures, if either has changed.
+fn replaced_figures(earlier: Document?, later: Document?) -> Figures? {
+  Document { pages, review_minutes, .. } = try earlier
+  if later?.pages == pages and later?.review_minutes == review_minutes { return none }
+  Figures { pages, review_minutes }
 }
 
 // ## Helpers

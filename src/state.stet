@@ -9,6 +9,7 @@ import server/store
 import ../share/document { Document }
 import ../share/pricing { Rates }
 import ./access { clerks_office }
+import ./marks { Mark }
 import ./offers
 import ./request { Request }
 import ./roles { Role }
@@ -75,6 +76,10 @@ pub type State {
   pub former_titles: store.Table<(Text, Text), Moment, store.InMemory, FormerTitleIndexes> =
     store.Table(),
 
+  // By the document's id and then the clerk's, for each clerk who entered it or changed its
+  // figures.
+  pub marks: store.Table<(Text, Text), Mark> = store.Table(),
+
   // By id. Each one's owner is the person who asked.
   pub requests: store.Table<Text, Private<Request>, store.InMemory, RequestIndexes> = store.Table(),
 
@@ -131,6 +136,7 @@ pub State is saved_state.Stored {
       notes,
       releases: _,
       former_titles: _,
+      marks: _,
       requests: _,
       listings: _,
     } = after
@@ -254,6 +260,18 @@ pub State is saved_state.Stored {
       rules.requester_and_clerk_differ(before, after, tx.user_id, is_clerk),
     )
     proved require kept_apart
+
+    kept_marks = tx.keeps_rule(
+      "whoever enters a document or changes its figures leaves their mark",
+      rules.figures_are_marked(before, after, tx.user_id),
+    )
+    proved require kept_marks
+
+    kept_marks_true = tx.keeps_rule(
+      "a mark says just what its clerk did, and is never cleared",
+      rules.marks_are_true(before, after, tx.user_id),
+    )
+    proved require kept_marks_true
 
     kept_notes = tx.keeps_rule(
       "every note belongs to the clerk's office",

@@ -4,6 +4,7 @@ import ../share/estimate { Estimate, Item, Line, Outcome }
 import ../share/order { Order }
 import ../share/pricing { Charge }
 import ../share/progress { Stage }
+import ./marks { Figures }
 
 const asked = Request { subject: "Bids", description: "", asked_at: Moment.epoch() }
 
@@ -37,10 +38,15 @@ test "only an admin changes the rates" {
   expect not is_allowed("cleo", Role.clerk.rank(), current => { current.rates = free })
 }
 
+fn enter(edit desk: State, user_id: Str, document: Document) {
+  desk.documents.put("memo", document)
+  desk.marks.put(("memo", user_id), Mark { has_entered: true })
+}
+
 test "only a clerk changes the catalog" {
   memo = Document { title: "Memo", department: :parks, pages: 1, review_minutes: 1 }
-  expect is_allowed("cleo", Role.clerk.rank(), current => current.documents.put("memo", memo))
-  expect not is_allowed("ann", current => current.documents.put("memo", memo))
+  expect is_allowed("cleo", Role.clerk.rank(), current => enter(edit current, "cleo", memo))
+  expect not is_allowed("ann", current => enter(edit current, "ann", memo))
   expect not is_allowed("ann", current => current.notes.put("memo", Private(clerks_office, "Mine")))
   expect not is_allowed("ann", current => current.releases.put("memo", Moment.epoch()))
   expect not is_allowed(
@@ -242,6 +248,7 @@ test "a title isn't entered twice, though twins that were saved earlier can stil
   expect broken_by(desk, "cleo", current => current.documents.put("twin", twin)).contains("twice")
 
   desk.documents.put("twin", twin)
+  desk.marks.put(("twin", "cleo"), changed_from(4, 10))
   edited = each(Document { ..twin, pages: 5 }, Document { ..twin, title: "Atlas" })
   expect broken_by(desk, "cleo", current => current.documents.put("twin", edited)) == ""
 }
@@ -404,4 +411,57 @@ test "nobody makes more than a day's share of requests, or gets round that by a 
   id = each("0", "new")
   expect broken_by(desk, "ann", current => current.requests.put(id, misdated))
     .contains("day's share")
+}
+
+// ## Marks
+
+fn changed_from(pages: Int, review_minutes: Int) -> Mark {
+  Mark { changed_from: Figures { pages, review_minutes } }
+}
+
+test "whoever enters a document or changes its figures leaves their mark" {
+  desk = desk_at(:searching)
+  was = desk.document("deed")
+  (id, document, mark) = each(
+    ("memo", Document { ..was, title: "Memo" }, Mark { has_entered: true }),
+    ("deed", Document { ..was, pages: 1 }, changed_from(4, 10)),
+    ("deed", Document { ..was, review_minutes: 0 }, changed_from(4, 10)),
+  )
+  expect broken_by(desk, "cleo", current => current.documents.put(id, document))
+    .contains("leaves their mark")
+  for clerk_id in ["cleo", "dev"] {
+    broken = broken_by(desk, "cleo", current => {
+      current.documents.put(id, document)
+      current.marks.put((id, clerk_id), mark)
+    })
+
+    expect if clerk_id == "cleo" { broken == "" } else { broken.contains("leaves their mark") }
+  }
+}
+
+test "a mark says just what its clerk did, and is never cleared" {
+  var desk = desk_at(:searching)
+  shorter = Document { ..desk.document("deed"), pages: 1 }
+  untrue = each(changed_from(4, 10), Mark { has_entered: true })
+  expect broken_by(desk, "cleo", current => current.marks.put(("deed", "cleo"), untrue))
+    .contains("just what")
+  expect broken_by(desk, "cleo", current => {
+    current.documents.put("deed", shorter)
+    current.marks.put(("deed", "cleo"), changed_from(1, 10))
+  }).contains("just what")
+
+  expect broken_by(desk, "cleo", current => {
+    current.documents.put("deed", shorter)
+    for clerk_id in ["cleo", "dev"] { current.marks.put(("deed", clerk_id), changed_from(4, 10)) }
+  }).contains("just what")
+
+  desk.marks.put(("deed", "cleo"), changed_from(20, 30))
+  expect broken_by(desk, "cleo", current => current.documents.put("deed", shorter)) == ""
+  expect broken_by(desk, "cleo", current => {
+    current.documents.put("deed", shorter)
+    current.marks.put(("deed", "cleo"), changed_from(4, 10))
+  }).contains("never cleared")
+
+  expect broken_by(desk, "cleo", current => current.marks.remove(("deed", "cleo")))
+    .contains("never cleared")
 }

@@ -5,22 +5,41 @@ import server/backend { Staff, Tx }
 import ../share/estimate { Estimate, Line }
 import ./access
 import ./catalog { Cataloged, Entry }
+import ./marks { Mark }
 import ./notices
 import ./offers
 import ./request { Request }
 import ./state { State }
 import ./titles { title_key }
 
-// `estimate` is the one on offer, or else the one that Send would offer.
-pub data Worksheet { estimate: Estimate, documents: List<Cataloged> }
+// What a clerk decides on when they press Send. `estimate` is the one on offer, or else the one
+// that Send would offer. `marks` has the requester's own, by the id of each listed document that
+// has one.
+pub data Proposal { estimate: Estimate, marks: Map<Text, Mark> = Map() }
+
+pub data Worksheet { proposal: Proposal, documents: List<Cataloged> }
 
 const most_matches = 20
 
 export query open(staff: Staff, db: State, id: Text) -> Worksheet {
+  claim if succeeds { are_requesters_marks(result.proposal.marks, db, id) }
+
   request = access.request_to_handle(db, staff, id)
   Worksheet {
-    estimate: current_estimate(db, id, request),
+    proposal: Proposal { estimate: current_estimate(db, id, request) },
     documents: listed_ids(db, id).map(listed => catalog.find(db, staff, listed)),
+  }
+}
+
+// These are the marks that the requester has on the listed documents, and no others.
+spec fn are_requesters_marks(marks: Map<Text, Mark>, db: State, id: Str) -> Bool {
+  db.requests.row(id) is some(request) and every document_id: Text {
+    marks.get(document_id)
+      == if db.listings.has((id, document_id)) {
+        db.marks.row((document_id, request.owner))
+      } else {
+        none
+      }
   }
 }
 
@@ -133,11 +152,24 @@ fn begin_change(edit db: State, staff: Staff, tx: Tx, id: Str) {
 }
 
 // allow(mass-assignment): `seen` is only compared, and what's sent comes from the saved list.
-export mutation send(staff: Staff, edit db: State, edit tx: Tx, id: Text, seen: Seen<Estimate>) {
+export mutation send(staff: Staff, edit db: State, edit tx: Tx, id: Text, seen: Seen<Proposal>) {
   var request = access.request_to_change(db, staff, tx, id)
   estimate = current_estimate(db, id, request)
   request.offer(estimate.rates, estimate.lines, tx.now)
-  seen.check_unchanged(estimate)
+  seen.check_unchanged(Proposal { estimate })
   db.save_request(id, request)
   notices.tell_requester(db, edit tx, id, :estimate_ready)
+}
+
+// Nothing calls this. It proves that `send` only goes through for a clerk who was shown every mark.
+pub fn sends_only_with_marks_seen(
+  staff: Staff,
+  edit db: State,
+  edit tx: Tx,
+  id: Text,
+  seen: Seen<Proposal>,
+) {
+  claim if succeeds { are_requesters_marks(seen.value.marks, old db, id) }
+
+  send(staff, edit db, edit tx, id, seen)
 }

@@ -12,10 +12,10 @@ import ./item_table { ItemTable, ItemTitle }
 import ./wording { minutes, pages }
 
 pub view WorksheetEditor(id: Str, sheet: Worksheet, is_sent: Bool) {
-  live estimate = sheet.estimate
+  live estimate = sheet.proposal.estimate
   live released_ids = sheet.documents.filter(it => it.is_released).map(it => copy it.id)
   live items = @estimate.lines.map(line => @estimate.price(line, @released_ids))
-  live decision = calls.deciding_on(@estimate)
+  live decision = calls.deciding_on(sheet.proposal)
 
   <div class="with-fee">
     <div class="stack">
