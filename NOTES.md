@@ -3,7 +3,6 @@
 ## Open questions
 - **Two people accept the same unreleased document. Do both pay for its review?** The brief draws the line at acceptance, so today they do. Once the document goes to one of them, the clerk is told on the other's request, and can waive that review.
 - **How are fees paid, and copies handed over?** The brief doesn't say, so both happen at the clerk's counter. The desk takes no payments and stores no files.
-- **May a clerk correct a document that's listed for their own request?** Today they may, since the catalog is shared, so they could cut its $20.00 to $0.25. Another clerk has to send the estimate afterward, but isn't told who changed what. The catalog's counts also let them guess their unsent list. The desk could refuse such a correction, or record who made it.
 - **Is 100 requests a day for each account the right limit?** The brief has none, but without one a single resident can fill the server. Someone with many email addresses still could, since anyone may join and no request is ever removed. Joining could be by invitation, or an admin could be allowed to delete junk.
 - **Does an estimate expire?** Today it stays open until it's accepted or changed, or the request ends.
 
@@ -44,6 +43,8 @@ Who may do what
 - An estimate keeps the rates that it was sent with.
 - A requester doesn't see the clerk's list until it's sent. Every document in it starts out ticked, and at least one has to stay so. Their ticks stay on their device until they sign out, and a document that a revision adds starts out ticked.
 - Adding or removing a document takes a sent estimate back until the clerk sends it again. So does correcting a document's title, pages or minutes, for every open estimate that lists it. Editing its note or department doesn't.
+- A clerk may correct a document that's listed for their own request. If the requester entered a listed document, or ever changed its pages or minutes, the worksheet says so beside it, with the figures from just before their first change. It says both if they did both. No later edit clears this. A change to only the title, department or note isn't marked, and nor is one from before the desk kept marks.
+- A marked estimate can still be sent. But the clerk is stopped once if a mark appears while they're looking, as they are for any other change to the list.
 - If a document is released while someone is looking at their estimate, they can still accept, and get the lower fee.
 - A document can't be given a title that another has, so that a released one isn't entered again as new. Case, spacing, invisible characters and typesetting, such as a curly quote or a long dash, make no difference, except for a gap between two digits: "Lots 1 2" aren't "Lots 12". If a desk already has two spellings of one title, both stay, and can be edited. But one that gives the title up can't take it back while the other owns it.
 - Every title that a document has had while released stays its own, in all those spellings, and it may take one back. A refusal gives its present title, and the catalog and the picker show its former ones. A title that's given up before the first release is free, and so is one that was lost before the desk kept them.

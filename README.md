@@ -28,6 +28,7 @@ These hold for every mutation, including any that's added later, and none may sk
 - A released or withheld document keeps its outcome, and a withdrawn or closed request stays so.
 - No document is given a title that another has, or had while it was released. Each title that a released document gives up is remembered for good, and no other is. Which spellings count as one title is only tested.
 - Nobody changes the list for their own request, or estimates, closes or fills it. Only the requester withdraws it.
+- Whoever enters a document, or changes its pages or minutes, leaves their mark on it. A mark has the figures from just before that person's first change. It's never cleared, and nothing else leaves one.
 - No account makes more than 100 requests in a day. Someone with many accounts can make more.
 - A resident changes no request but their own, and nothing in the catalog. Only an admin changes the rates. No note is saved under a person's account.
 
@@ -35,6 +36,7 @@ These are proved of the route or the function that does the job, so they don't c
 
 - Accepting goes through exactly when the request is the caller's, the version given is the one on offer, and the ticks are one or more of its documents. The order then has just the ticked documents.
 - Typing an entry's title in the clerk's picker finds it, unless it's already listed. So does typing one that it had while released. That it comes first is only tested.
+- A worksheet is sent just the requester's marks on the listed documents, and its estimate is only sent if the clerk's page says that it showed those.
 - Copying is the pages times the rate, and review is rounded down to a cent.
 - A requester's page is sent the estimate that's on offer, and told truly which of its documents have been released.
 - The public list has just the documents whose release is recorded, under the catalog's titles, each with the month of its first release by UTC.
@@ -50,7 +52,7 @@ The proofs about privacy don't cover timing, or a mutation that copies a secret 
 - A clerk's valid steps go through, and so does a withdrawal. src/model.tests compares the server with a plain model, on generated steps.
 - No route lets an outsider tell who asked, or what a note says, and the clerks' routes refuse everyone else. The compiler checks that only src/access.stet and the rules open those rows.
 - Titles that differ only in case, spacing, typesetting or invisible characters count as one. The desk knows a document by its catalog entry, so one that's entered again in other words counts as new.
-- Everything on the page, including that it sends the version, the ticks and the titles that it showed, and draws the receipt as it's saved.
+- Everything on the page, including that it sends the version, the ticks, the titles and the marks that it showed, and draws the receipt as it's saved.
 - A request's history, the mail, and what happens in a race, a crash or a lost reply.
 
 ## Stet's parts

@@ -6,6 +6,7 @@ import server/private_rows { Private }
 import ../share/document { Department, Document, Title }
 import ../share/pricing { Minutes, Pages }
 import ./access
+import ./marks { Figures, Mark }
 import ./offers
 import ./request { Request }
 import ./state { Note, State }
@@ -101,6 +102,7 @@ pub fn enter(edit db: State, edit tx: Tx, entry: Entry) -> Text {
   if db.documents.has(id) or is_listed { panic("nothing has a new id") }
 
   save(edit db, id, entry)
+  db.marks.insert((id, tx.user_id), Mark { has_entered: true })
   id
 }
 
@@ -115,6 +117,11 @@ export mutation correct(
   old_line = db.document(id).line(id)
   save(edit db, id, entry)
   if entry.title != old_line.title { give_up_title(edit db, id, old_line.title, tx.now) }
+  old_figures = Figures { pages: old_line.pages, review_minutes: old_line.review_minutes }
+  if old_figures != Figures { pages: entry.pages, review_minutes: entry.review_minutes } {
+    mark_change(edit db, id, tx.user_id, old_figures)
+  }
+
   if db.document(id).line(id) != old_line { take_back_estimates(edit db, staff, id, tx.now) }
   entry
 }
@@ -123,6 +130,14 @@ export mutation correct(
 fn give_up_title(edit db: State, id: Str, title: Str, now: Moment) {
   if db.releases.has(id) and not db.former_titles.has((id, title)) {
     db.former_titles.insert((id, title), now)
+  }
+}
+
+// Only a clerk's first change is kept, or they could hide a large one behind a small one.
+fn mark_change(edit db: State, id: Str, clerk_id: Str, old_figures: Figures) {
+  mark = db.marks.get((id, clerk_id)) else Mark {}
+  if mark.changed_from is none {
+    db.marks.put((id, clerk_id), Mark { ..mark, changed_from: old_figures })
   }
 }
 

@@ -40,6 +40,7 @@ test "the worksheet says what the requester changed a document from, and it can 
 
     tab = office.clerk.open_tab("/desk/{request.id}")
     expect marks(tab) == ["The requester changed this from 20 pages and 30 minutes."]
+    expect tab.is_visible("The requester set the pages or minutes of 1 document.")
     tab.click("Send estimate")
     request.accept(1, [survey])
     expect request.order().fee() == 25

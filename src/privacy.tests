@@ -105,8 +105,11 @@ fn take_name_out(office: Office, name: Str) -> Reply {
 pub fn try_clerks_work(outsiders: [TestClient], id: Str, document_id: Str) {
   guess = Estimate { version: 1, rates: Rates { per_page: 0.25, per_hour: 30.00 }, lines: [] }
   for outsider in outsiders {
-    expect outsider.send(Server.worksheets.send(id, Seen.of(Proposal { estimate: guess }))) fails e
-      and e.kind is :forbidden | :signed_out
+    expect outsider.send(Server.worksheets.send(id, Seen.of(Proposal {
+      estimate: guess,
+      marks: Map(),
+    }))) fails e and e.kind is :forbidden | :signed_out
+
     expect outsider.send(Server.filling.withhold(id, document_id, "No.")) fails e
       and e.kind is :forbidden | :signed_out
   }

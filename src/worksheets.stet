@@ -15,7 +15,7 @@ import ./titles { title_key }
 // What a clerk decides on when they press Send. `estimate` is the one on offer, or else the one
 // that Send would offer. `marks` has the requester's own, by the id of each listed document that
 // has one.
-pub data Proposal { estimate: Estimate, marks: Map<Text, Mark> = Map() }
+pub data Proposal { estimate: Estimate, marks: Map<Text, Mark> }
 
 pub data Worksheet { proposal: Proposal, documents: List<Cataloged> }
 
@@ -26,9 +26,34 @@ export query open(staff: Staff, db: State, id: Text) -> Worksheet {
 
   request = access.request_to_handle(db, staff, id)
   Worksheet {
-    proposal: Proposal { estimate: current_estimate(db, id, request) },
+    proposal: Proposal {
+      estimate: current_estimate(db, id, request),
+      marks: requesters_marks(db, id),
+    },
     documents: listed_ids(db, id).map(listed => catalog.find(db, staff, listed)),
   }
+}
+
+fn requesters_marks(db: State, id: Str) -> Map<Text, Mark> {
+  claim are_requesters_marks(result, db, id)
+
+  requester_id = db.requester_of(id)
+  var marks = Map<Text, Mark>()
+  document_ids = listed_ids(db, id)
+  for done, listed in document_ids {
+    invariant every document_id: Text {
+      marks.get(document_id)
+        == if document_ids[..done].has(document_id) {
+          db.marks.row((document_id, requester_id))
+        } else {
+          none
+        }
+    }
+
+    if db.marks.get((listed, requester_id)) is some(mark) { marks[listed] = mark }
+  }
+
+  marks
 }
 
 // These are the marks that the requester has on the listed documents, and no others.
@@ -156,7 +181,7 @@ export mutation send(staff: Staff, edit db: State, edit tx: Tx, id: Text, seen: 
   var request = access.request_to_change(db, staff, tx, id)
   estimate = current_estimate(db, id, request)
   request.offer(estimate.rates, estimate.lines, tx.now)
-  seen.check_unchanged(Proposal { estimate })
+  seen.check_unchanged(Proposal { estimate, marks: requesters_marks(db, id) })
   db.save_request(id, request)
   notices.tell_requester(db, edit tx, id, :estimate_ready)
 }

@@ -4,6 +4,7 @@ import icons { Icon }
 import widgets/combobox
 import ../../share/estimate { Item }
 import ../../src/catalog { Cataloged }
+import ../../src/marks { Mark }
 import ../../src/worksheets { Worksheet }
 import ./document_cells { CatalogTitle, EditButton, PrivateNote }
 import ./document_forms { EditDocumentDialog, NewDocumentButton }
@@ -13,6 +14,7 @@ import ./wording { minutes, pages }
 
 pub view WorksheetEditor(id: Str, sheet: Worksheet, is_sent: Bool) {
   live estimate = sheet.proposal.estimate
+  live marks = sheet.proposal.marks
   live released_ids = sheet.documents.filter(it => it.is_released).map(it => copy it.id)
   live items = @estimate.lines.map(line => @estimate.price(line, @released_ids))
   live decision = calls.deciding_on(sheet.proposal)
@@ -24,9 +26,15 @@ pub view WorksheetEditor(id: Str, sheet: Worksheet, is_sent: Bool) {
         <CatalogPicker id={id}/>
         <NewDocumentButton on.add={await Server.worksheets.add_new(id, value)}/>
       </div>
-      <ListedDocuments id={id} items={@items} documents={sheet.documents}/>
+      <ListedDocuments id={id} items={@items} documents={sheet.documents} marks={@marks}/>
     </div>
     <FeeCard title="Estimate {@estimate.version}" items={@items} rates={@estimate.rates}>
+      // A long list may have its marks out of sight.
+      if not @marks.is_empty() {
+        <p class="alert warning">
+          "The requester set the pages or minutes of {@marks.size.with_noun("document", "documents")}."
+        </p>
+      }
       if is_sent {
         <p class="status success">"Sent to the requester"</p>
         <small class="muted">"Changing the list takes it back until you send it again."</small>
@@ -78,14 +86,17 @@ view Suggestion(document: Cataloged) {
   </div>
 }
 
-view ListedDocuments(id: Str, items: List<Item>, documents: [Cataloged]) {
+view ListedDocuments(id: Str, items: List<Item>, documents: [Cataloged], marks: Map<Text, Mark>) {
   var edited_id: Text? = none
 
   <ItemTable items={items}>
     view document(item) {
       if documents.first_where(it => it.id == item.line.document_id) is some(listed) {
         <div class="with-buttons">
-          <ItemTitle item={item}><PrivateNote note={listed.entry.note}/></ItemTitle>
+          <ItemTitle item={item}>
+            if marks.get(listed.id) is some(mark) { <RequesterMark mark={mark}/> }
+            <PrivateNote note={listed.entry.note}/>
+          </ItemTitle>
           <EditButton document={listed} on.click={@edited_id = listed.id}/>
           <RemoveButton id={id} document={listed}/>
         </div>
@@ -94,6 +105,17 @@ view ListedDocuments(id: Str, items: List<Item>, documents: [Cataloged]) {
   </ItemTable>
   if documents.first_where(it => it.id == @edited_id) is some(edited) {
     <EditDocumentDialog document={edited} on.close={@edited_id = none}/>
+  }
+}
+
+view RequesterMark(mark: Mark) {
+  if mark.has_entered {
+    <p class="requester-mark alert warning">"The requester entered this."</p>
+  }
+  if mark.changed_from is some(was) {
+    <p class="requester-mark alert warning">
+      "The requester changed this from {pages(was.pages)} and {minutes(was.review_minutes)}."
+    </p>
   }
 }
 
