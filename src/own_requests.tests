@@ -3,9 +3,10 @@ import test_tabs { BrowserTab, css }
 import server/scenarios { TestClient, kill, start }
 import ./catalog { Entry }
 import ./main { play }
-import ./office { Asker, Office, asks, correct, enter, open_office }
+import ./office { Asker, Office, asks, correct, enter, look_up, open_office }
 import ./people { invited }
 import ./requests
+import ./worksheets
 
 with scenarios, test_tabs
 
@@ -91,5 +92,22 @@ test "an estimate isn't sent past a mark that came too late to be seen" {
     expect scenarios.becomes_true(15s, () => marks(tab).size == 1)
     tab.click("Send estimate")
     expect request.stage() is :offered(_)
+  })
+}
+
+test "the counts in a clerk's catalog and picker leave out their own requests" {
+  play(() => {
+    ((office, cleo), bo, ann) = (dev_and_cleo(), asks("bo"), asks("ann"))
+    (audit, request) = (enter(office.clerk, "Audit"), asked_by(cleo))
+    office.list(bo.id, [audit])
+    (cataloging, suggesting) = (Server.catalog.list(), Server.worksheets.suggest(ann.id, "Audit"))
+    sent_before = (cleo.send(cataloging), cleo.send(suggesting))
+    office.list(request.id, [audit])
+
+    expect (look_up(office.clerk, audit).times_listed, look_up(cleo, audit).times_listed) == (2, 1)
+    expect (cleo.send(cataloging), cleo.send(suggesting)) == sent_before
+    counts = css("tbody td:nth-child(5)")
+    expect office.clerk.open_tab("/catalog").texts(counts) == ["2", "0", "0", "0"]
+    expect cleo.open_tab("/catalog").texts(counts) == ["1", "0", "0", "0"]
   })
 }
