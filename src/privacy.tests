@@ -9,7 +9,8 @@ import ./account { joined }
 import ./catalog { Entry, contract }
 import ./filling
 import ./main { play }
-import ./office { Asker, Office, enter, open_office, releasing }
+import ./office { Asker, Office, asks, enter, open_office, releasing }
+import ./people { invited }
 import ./requests
 import ./worksheets { Proposal }
 
@@ -99,6 +100,22 @@ fn take_name_out(office: Office, name: Str) -> Reply {
   _ = office.clerk.send(Server.catalog.correct(office.contract, Edit.of(contract, named)))
   nameless = Edit.of(named, Entry { ..contract, title: "Lease" })
   office.clerk.post_call(Server.catalog.correct(office.contract, nameless))
+}
+
+test "no route tells a clerk what's on the unsent list for their own request" {
+  set_time_limit(5m)
+  two_worlds.run(play, worlds => {
+    (office, (dev, _), bo) = (open_office(), invited("dev", :clerk), asks("bo"))
+    id = office.clerk.send(Server.requests.ask("Salaries", ""))
+    office.list(bo.id, [office.contract, office.emails])
+    _ = office.clerk.send(Server.worksheets.suggest(bo.id, ""))
+    _ = worlds.secretly_either(
+      owner: dev,
+      outsiders: [office.clerk],
+      () => dev.post_call(Server.worksheets.reuse(id, office.contract)),
+      () => dev.post_call(Server.worksheets.reuse(id, office.invoice)),
+    )
+  })
 }
 
 // two_worlds can't make up these calls by itself.
