@@ -45,6 +45,7 @@ Who may do what
 - Adding or removing a document takes a sent estimate back until the clerk sends it again. So does correcting a document's title, pages or minutes, for every open estimate that lists it. Editing its note or department doesn't.
 - A clerk may correct a document that's listed for their own request. If the requester entered a listed document, or ever changed its pages or minutes, the worksheet says so beside it, with the figures from just before their first change. It says both if they did both. No later edit clears this. A change to only the title, department or note isn't marked, and nor is one from before the desk kept marks.
 - A marked estimate can still be sent. But the clerk is stopped once if a mark appears while they're looking, as they are for any other change to the list.
+- The catalog's and the picker's counts of requests leave out the clerk's own, at any stage.
 - If a document is released while someone is looking at their estimate, they can still accept, and get the lower fee.
 - A document can't be given a title that another has, so that a released one isn't entered again as new. Case, spacing, invisible characters and typesetting, such as a curly quote or a long dash, make no difference, except for a gap between two digits: "Lots 1 2" aren't "Lots 12". If a desk already has two spellings of one title, both stay, and can be edited. But one that gives the title up can't take it back while the other owns it.
 - Every title that a document has had while released stays its own, in all those spellings, and it may take one back. A refusal gives its present title, and the catalog and the picker show its former ones. A title that's given up before the first release is free, and so is one that was lost before the desk kept them.

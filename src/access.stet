@@ -38,6 +38,18 @@ pub fn own_requests(db: State, user: User) -> List<(Text, Request)> {
   rows.filter_map(((id, stored)) => (copy id, copy (try read_own(user, stored))))
 }
 
+// How many of the clerk's own requests list each document, by its id.
+pub fn times_listed_for_self(db: State, staff: Staff) -> Map<Text, Int> {
+  var counts = Map<Text, Int>()
+  for request_id in db.requests.all_with_key(it => it.requester, staff.id).keys() {
+    for (_, document_id) in db.listings.all().under(request_id).keys() {
+      counts.get_or_insert(document_id, 0) += 1
+    }
+  }
+
+  counts
+}
+
 // Someone else's request gets the same answer as one that doesn't exist.
 pub fn own_request(db: State, user: User, id: Str) -> Request {
   claim succeeds == (db.requests.row(id) is some(row) and row.owner == user.id)

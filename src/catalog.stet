@@ -31,18 +31,28 @@ pub data Cataloged {
 
 pub Cataloged is fields.Fields
 
-pub fn find(db: State, staff: Staff, id: Str) -> Cataloged {
-  claim if succeeds { result.id == id }
-
-  Document { title, department, pages, review_minutes } = db.document(id)
-  note = access.note(db, staff, id)
-  Cataloged {
-    id,
-    entry: Entry { title, department, pages, review_minutes, note },
-    former_titles: former_titles(db, id, title),
-    times_listed: db.listings.count_by(it => it.document, id),
-    is_released: db.releases.has(id),
+// The counts leave out the clerk's own requests, or they'd give away a list that isn't sent yet.
+pub fn find_all(db: State, staff: Staff, ids: [Text]) -> List<Cataloged> {
+  claim if succeeds {
+    result.size == ids.size and every i, id in ids { result[i].id == id }
   }
+
+  own_counts = access.times_listed_for_self(db, staff)
+  ids.map(id => {
+    entry = entry_for(db, staff, id)
+    Cataloged {
+      id,
+      former_titles: former_titles(db, id, entry.title),
+      entry,
+      times_listed: db.listings.count_by(it => it.document, id) - (own_counts.get(id) else 0),
+      is_released: db.releases.has(id),
+    }
+  })
+}
+
+fn entry_for(db: State, staff: Staff, id: Str) -> Entry {
+  Document { title, department, pages, review_minutes } = db.document(id)
+  Entry { title, department, pages, review_minutes, note: access.note(db, staff, id) }
 }
 
 // Oldest first, in one spelling each, and without one that the document has taken back.
@@ -79,7 +89,7 @@ pub fn owners_of(db: State, title: Str) -> List<Text> {
 }
 
 export query list(staff: Staff, db: State) -> List<Cataloged> {
-  db.documents.all().keys().map(id => find(db, staff, id))
+  find_all(db, staff, db.documents.all().keys())
 }
 
 // Returns the new document's id.
@@ -113,7 +123,7 @@ export mutation correct(
   id: Text,
   change: Edit<Entry>,
 ) -> Entry {
-  entry = change.over(find(db, staff, id).entry)
+  entry = change.over(entry_for(db, staff, id))
   old_line = db.document(id).line(id)
   save(edit db, id, entry)
   if entry.title != old_line.title { give_up_title(edit db, id, old_line.title, tx.now) }

@@ -30,7 +30,7 @@ export query open(staff: Staff, db: State, id: Text) -> Worksheet {
       estimate: current_estimate(db, id, request),
       marks: requesters_marks(db, id),
     },
-    documents: listed_ids(db, id).map(listed => catalog.find(db, staff, listed)),
+    documents: catalog.find_all(db, staff, listed_ids(db, id)),
   }
 }
 
@@ -125,9 +125,7 @@ export query suggest(staff: Staff, db: State, id: Text, typed: Text) -> List<Cat
   other_ids = newest_matches(db, id, typed).filter(other_id => not same_ids.has(other_id))
   found_ids = first_ids + other_ids
   prove every first in same_ids { db.listings.has((id, first)) or found_ids.has(first) }
-  found = found_ids.map(found_id => catalog.find(db, staff, found_id))
-  prove every i, found_id in found_ids { found[i].id == found_id }
-  found
+  catalog.find_all(db, staff, found_ids)
 }
 
 // The ids of the newest entries that have every typed word, and aren't on this list yet.
