@@ -49,7 +49,7 @@ The proofs about privacy don't cover timing, or a mutation that copies a secret 
 
 ## What's only tested
 
-- A clerk's valid steps go through, and so does a withdrawal. src/model.tests compares the server with a plain model, on generated steps.
+- A clerk's valid steps go through, and so does a withdrawal. src/model.tests compares the server with a plain model, on generated steps, and src/catalog_model.tests does so for titles, marks and counts.
 - No route lets an outsider tell who asked, or what a note says, and the clerks' routes refuse everyone else. The compiler checks that only src/access.stet and the rules open those rows.
 - No route tells a clerk which entries are on the unsent list for their own request. They can still see a new entry appear in the catalog.
 - Titles that differ only in case, spacing, typesetting or invisible characters count as one. The desk knows a document by its catalog entry, so one that's entered again in other words counts as new.
