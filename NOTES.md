@@ -1,10 +1,8 @@
 # Notes
 
 ## Open questions
-- **Two people accept the same unreleased document. Do both pay for its review?** The brief draws the line at acceptance, so today they do. Once the document goes to one of them, the clerk is told on the other's request, and can waive that review.
-- **How are fees paid, and copies handed over?** The brief doesn't say, so both happen at the clerk's counter. The desk takes no payments and stores no files.
-- **Is 100 requests a day for each account the right limit?** The brief has none, but without one a single resident can fill the server. Someone with many email addresses still could, since anyone may join and no request is ever removed. Joining could be by invitation, or an admin could be allowed to delete junk.
-- **Does an estimate expire?** Today it stays open until it's accepted or changed, or the request ends.
+- **Should a requester's change to a title be marked too?** Today it isn't, as the owner asked. But a clerk could give a short or already released entry the title of what they're about to ask for, and pay that entry's price. The clerk who lists it sees its pages, and its former titles if it's released, but not who retitled it.
+- **Should the counts on the desk's trays leave out a clerk's own requests?** Today only the catalog's and the picker's do. A tray's count is just the number of rows in it, and tells nothing of an unsent list.
 
 ## Rules that must always hold
 Fees
@@ -39,8 +37,10 @@ Who may do what
 
 ## Other rules
 - A new desk charges $0.25 a page and $30.00 an hour. Each document's review is rounded down to a whole cent.
-- One account can make 100 requests in a day, by UTC. Those that are withdrawn or closed still count.
-- An estimate keeps the rates that it was sent with.
+- Fees are paid and copies are collected at the clerk's counter. The desk takes no payments and stores no files.
+- Anyone may join. One account can make 100 requests in a day, by UTC. Those that are withdrawn or closed still count, and no request is ever removed.
+- An estimate keeps the rates that it was sent with, and doesn't expire. It stays open until it's accepted or changed, or the request ends.
+- Two people who accept a document before its first release both pay for its review, unless the clerk waives it. Once it goes to one of them, the clerk is told on the other's request.
 - A requester doesn't see the clerk's list until it's sent. Every document in it starts out ticked, and at least one has to stay so. Their ticks stay on their device until they sign out, and a document that a revision adds starts out ticked.
 - Adding or removing a document takes a sent estimate back until the clerk sends it again. So does correcting a document's title, pages or minutes, for every open estimate that lists it. Editing its note or department doesn't.
 - A clerk may correct a document that's listed for their own request. If the requester entered a listed document, or ever changed its pages or minutes, the worksheet says so beside it, with the figures from just before their first change. It says both if they did both. No later edit clears this. A change to only the title, department or note isn't marked, and nor is one from before the desk kept marks.
