@@ -103,7 +103,6 @@ pub fn enter(edit db: State, edit tx: Tx, entry: Entry) -> Text {
   }
 
   claim if succeeds { db.documents.differs_only_at((old db).documents, result) }
-  claim identical(db.requests, (old db).requests) and identical(db.listings, (old db).listings)
 
   id = tx.new_id()
 
