@@ -23,7 +23,7 @@ Privacy
 
 10. The public list never shows who asked.
 11. The public list tells no more than the month in which a document first went out, even by its order or an id.
-12. Only clerks see the notes on a document, and its former titles.
+12. Only clerks see the notes on a document. They alone see its former titles too, except that a receipt and its history stay as accepted.
 13. Only clerks and the person who asked see a request.
 
 Who may do what

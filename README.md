@@ -36,7 +36,7 @@ These are proved of the route or the function that does the job, so they don't c
 
 - Accepting goes through exactly when the request is the caller's, the version given is the one on offer, and the ticks are one or more of its documents. The order then has just the ticked documents.
 - Typing an entry's title in the clerk's picker finds it, unless it's already listed. So does typing one that it had while released. That it comes first is only tested.
-- A worksheet is sent just the requester's marks on the listed documents, and its estimate is only sent if the clerk's page says that it showed those.
+- The clerk's page gets all of the requester's marks on the listed documents, and no others. An estimate is only sent if that page says that it showed them.
 - Copying is the pages times the rate, and review is rounded down to a cent.
 - A requester's page is sent the estimate that's on offer, and told truly which of its documents have been released.
 - The public list has just the documents whose release is recorded, under the catalog's titles, each with the month of its first release by UTC.

@@ -302,6 +302,7 @@ pub fn marks_are_true(before: State, after: State, user_id: Str) -> Bool {
     was = old_row else Mark {}
     mark = new_row else return false
     clerk_id == user_id
+      and mark != Mark {}
       and mark.has_entered == (was.has_entered or (earlier is none and later is not none))
       and mark.changed_from
         == if was.changed_from is none {

@@ -442,7 +442,7 @@ test "whoever enters a document or changes its figures leaves their mark" {
 test "a mark says just what its clerk did, and is never cleared" {
   var desk = desk_at(:searching)
   shorter = Document { ..desk.document("deed"), pages: 1 }
-  untrue = each(changed_from(4, 10), Mark { has_entered: true })
+  untrue = each(changed_from(4, 10), Mark { has_entered: true }, Mark {})
   expect broken_by(desk, "cleo", current => current.marks.put(("deed", "cleo"), untrue))
     .contains("just what")
   expect broken_by(desk, "cleo", current => {
