@@ -167,7 +167,7 @@ fn take_back_estimates(edit db: State, staff: Staff, document_id: Str, now: Mome
   }
 }
 
-spec fn is_same_or_taken_back(earlier: Private<Request>?, later: Private<Request>?) -> Bool {
+pub spec fn is_same_or_taken_back(earlier: Private<Request>?, later: Private<Request>?) -> Bool {
   if identical(earlier, later) { return true }
   (some(old_row), some(row)) = (earlier, later) else return false
   reader = private_rows.read_as(row.owner)

@@ -156,6 +156,15 @@ export mutation add_new(staff: Staff, edit db: State, edit tx: Tx, id: Text, ent
   prove offers.offer_in(db.requests.row(id)) is none
   document_id = catalog.enter(edit db, edit tx, entry)
   db.listings.insert((id, document_id), tx.now)
+
+  // Without these, the rules about who handles a request, and the daily limit, only just prove.
+  prove (tx.user_id, tx.now) == ((old tx).user_id, (old tx).now)
+  prove (old db).requests.row(id) is some(was)
+    and was.owner != tx.user_id
+    and db.requests.row(id)?.owner == was.owner
+  prove every any_id: Text {
+    catalog.is_same_or_taken_back((old db).requests.row(any_id), db.requests.row(any_id))
+  }
 }
 
 // The document stays in the catalog.
