@@ -28,7 +28,7 @@ These hold for every mutation, including any that's added later, and none may sk
 - A released or withheld document keeps its outcome, and a withdrawn or closed request stays so.
 - No document is given a title that another has, or had while it was released. Each title that a released document gives up is remembered for good, and no other is. Which spellings count as one title is only tested.
 - Nobody changes the list for their own request, or estimates, closes or fills it. Only the requester withdraws it.
-- Whoever enters a document, or changes its pages or minutes, leaves their mark on it. A mark has the figures from just before that person's first change. It's never cleared, and nothing else leaves one.
+- Whoever enters a document, or changes its pages or minutes, leaves their mark on it. A mark has the figures from just before that person's first change. It's never cleared, and nothing else leaves one. A change of title isn't marked, so a clerk could give a short or already released entry the title of what they're about to ask for, and pay that entry's price.
 - No account makes more than 100 requests in a day. But anyone may join and no request is removed, so someone with many email addresses could fill the server.
 - A resident changes no request but their own, and nothing in the catalog. Only an admin changes the rates. No note is saved under a person's account.
 
