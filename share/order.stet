@@ -1,15 +1,55 @@
 // The part of an estimate that a requester accepted.
+import bytes { Bytes }
+import ./books { BookEntry, Standing }
 import ./estimate { Item, Outcome, fee_for }
 import ./pricing { Charge, Rates }
 
 // `accepted_fee` is what the items came to on the day. They may have come down since.
-pub data Order { version: Int, rates: Rates, accepted_fee: Int, items: List<Item> }
+pub data Order {
+  version: Int,
+  rates: Rates,
+  accepted_fee: Int,
+  items: List<Item>,
+  entries: List<BookEntry> = [],
+
+  // It was complete before the desk kept books, so it owes nothing and takes no entries.
+  predates_books: Bool = false,
+}
+
+pub Order is Bytes {
+  version = 2
+
+  fn upgrade(take saved: OrderV1) -> Order {
+    predates_books = saved.items.all(item => item.outcome is not :pending)
+    Order {
+      version: saved.version,
+      rates: saved.rates,
+      accepted_fee: saved.accepted_fee,
+      items: saved.items,
+      predates_books,
+    }
+  }
+}
+
+// An order as it was saved before the desk kept books.
+data OrderV1 { version: Int, rates: Rates, accepted_fee: Int, items: List<Item> }
+pub OrderV1 is Bytes
 
 pub fn Order.fee(self) -> Int {
   // The rule that a fee never rises calls this too, so only this claim would notice a slip here.
   claim result == @items.sum(amount)
 
   fee_for(@items)
+}
+
+pub fn Order.paid(self) -> Int { @entries.sum(entry => entry.cents) }
+
+pub fn Order.due(self) -> Int {
+  if @predates_books { 0 } else { max(@fee() - @paid(), 0) }
+}
+
+pub fn Order.standing(self) -> Standing {
+  Standing { fee: @fee(), paid: @paid(), entry_count: @entries.size }
 }
 
 // Whether this has the same documents as an earlier order, and no charge that's higher.
@@ -34,7 +74,11 @@ pub proof fn no_higher_in_sum(later: [Item], earlier: [Item]) {
 
 spec fn amount(item: Item) -> Int { item.charge.copying + item.charge.review }
 
-pub fn Order.is_complete(self) -> Bool { @items.all(item => item.outcome is not :pending) }
+pub fn Order.has_pending(self) -> Bool { @items.any(item => item.outcome is :pending) }
+
+pub fn Order.has_copies_to_collect(self) -> Bool {
+  not @predates_books and @items.any(item => item.outcome is :released)
+}
 
 pub fn Order.item(self, document_id: Str) -> Item? {
   @items.first_where(item => item.line.document_id == document_id)
@@ -47,7 +91,7 @@ pub fn Order.has_outcome(self, document_id: Str, outcome: Outcome) -> Bool {
 // Whether this is an earlier order with these of its pending documents released, and no other
 // change.
 pub spec fn Order.is_release_of(self, earlier: Order, document_ids: [Text]) -> Bool {
-  (@version, @rates, @accepted_fee) == (earlier.version, earlier.rates, earlier.accepted_fee)
+  identical(self, Order { ..earlier, items: @items })
     and @items.size == earlier.items.size
     and every i in 0..@items.size {
       was = earlier.items[i]

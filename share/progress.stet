@@ -21,18 +21,21 @@ pub table Tray   | label: Str {
   to_estimate    | "To estimate"
   with_requester | "With requester"
   to_release     | "To release"
+  at_counter     | "At the counter"
   finished       | "Finished"
 }
 
 // A stage in a word or two, for lists and badges.
-pub table Status | label: Str       | tray: Tray {
-  searching      | "Searching"      | :to_estimate
-  offered        | "Estimate ready" | :with_requester
-  revising       | "Being revised"  | :to_estimate
-  accepted       | "Accepted"       | :to_release
-  complete       | "Complete"       | :finished
-  withdrawn      | "Withdrawn"      | :finished
-  closed         | "Closed"         | :finished
+pub table Status   | label: Str         | tray: Tray {
+  searching        | "Searching"        | :to_estimate
+  offered          | "Estimate ready"   | :with_requester
+  revising         | "Being revised"    | :to_estimate
+  accepted         | "Accepted"         | :to_release
+  payment_due      | "Payment due"      | :at_counter
+  ready_to_collect | "Ready to collect" | :at_counter
+  complete         | "Complete"         | :finished
+  withdrawn        | "Withdrawn"        | :finished
+  closed           | "Closed"           | :finished
 }
 
 pub fn Stage.status(self) -> Status {
@@ -40,10 +43,16 @@ pub fn Stage.status(self) -> Status {
     :searching => :searching
     :offered(_) => :offered
     :revising => :revising
-    :accepted(order) => if order.is_complete() { :complete } else { :accepted }
+    :accepted(order) => status_of(order)
     :withdrawn => :withdrawn
     :closed(_) => :closed
   }
+}
+
+fn status_of(order: Order) -> Status {
+  if order.has_pending() { return :accepted }
+  if order.due() > 0 { return :payment_due }
+  if order.has_copies_to_collect() { :ready_to_collect } else { :complete }
 }
 
 pub fn Stage.order(self) -> Order? {

@@ -6,7 +6,7 @@ import ./account { joined, signed_in }
 import ./catalog { Entry }
 import ./filling
 import ./main { play }
-import ./office { releasing }
+import ./office { Asker, paying, releasing }
 import ./privacy { try_clerks_work }
 import ./requests
 import ./worksheets
@@ -59,7 +59,7 @@ fn set_up_users(name: Str) -> Customer {
     staff: [copy admin, copy clerk],  // They may see every user's data.
     staff_only: [
       "/_calls/worksheets/*", "/_calls/filling/*", "/_calls/desk/*", "/_calls/catalog/*",
-      "/_calls/people/*", "/_calls/rates/change",
+      "/_calls/counter/*", "/_calls/people/*", "/_calls/rates/change",
     ],
     refused: [(signed_out, "/_calls/requests/mine"), (clerk, only_for_admins)],
     leavers: [(leaver, admin.new_call(Server.people.set_disabled(leaver_id, true)))],
@@ -81,4 +81,5 @@ fn take_through_every_step(clerk: TestClient, resident: TestClient, name: Str) {
   clerk.send(Server.filling.waive_review(id, document_ids[0]))
   clerk.send(releasing(clerk, id, [document_ids[0]]))
   clerk.send(Server.filling.withhold(id, document_ids[1], "Not for {name}."))
+  clerk.send(paying(Asker { client: resident, id }, 1.00))
 }

@@ -47,13 +47,13 @@ test "each request is in the tray for its stage, with its fee once it has one" w
     _ = office.order_for("ed", [office.contract, office.invoice])
 
     tab = office.clerk.open_tab("/desk")
-    expect tab.texts(css("[role=tab] .badge")) == ["2", "1", "1", "1"]
+    expect tab.texts(css("[role=tab] .badge")) == ["2", "1", "1", "1", "0"]
     expect tab.texts(css("td.requester")) == ["ann", "bo"]
     tab.click("With requester 1")
     expect tab.texts(css("td.requester")) == ["cy"]
     tab.click("To release 1")
     expect tab.texts(css("tbody td"))[1..] == ["ed", "Mar 1, 2027", "Accepted", "$20.75"]
-    tab.click("Finished 1")
-    expect tab.texts(css("tbody td"))[1..] == ["di", "Mar 1, 2027", "Complete", "$3.25"]
+    tab.click("At the counter 1")
+    expect tab.texts(css("tbody td"))[1..] == ["di", "Mar 1, 2027", "Payment due", "$3.25"]
   })
 }

@@ -23,12 +23,12 @@ export mutation release(
   seen_titles: Seen<List<Text>>,
 ) {
   var request = access.request_to_change(db, staff, tx, id)
-  order = accepted_order(request)
+  order = request.accepted_order()
   check_titles(db, order, seen_titles)
   filled = hand_over(edit db.releases, order, document_ids, tx.now)
   count = order.items.count(item => document_ids.has(item.line.document_id))
   request.move_to(:accepted(filled), :released(count), tx.now)
-  tell_if_complete(db, edit tx, id, request)
+  tell_if_none_pending(db, edit tx, id, request)
   db.save_request(id, request)
 }
 
@@ -126,10 +126,10 @@ export mutation withhold(
   reason: Reason,
 ) {
   var request = access.request_to_change(db, staff, tx, id)
-  order = accepted_order(request)
+  order = request.accepted_order()
   title = pending_item(order, document_id).line.title
   request.move_to(:accepted(order.with_withheld(document_id, reason)), :withheld(title), tx.now)
-  tell_if_complete(db, edit tx, id, request)
+  tell_if_none_pending(db, edit tx, id, request)
   db.save_request(id, request)
 }
 
@@ -141,7 +141,7 @@ export mutation waive_review(
   document_id: Text,
 ) {
   var request = access.request_to_change(db, staff, tx, id)
-  order = accepted_order(request)
+  order = request.accepted_order()
   item = chosen_item(order, document_id)
   if item.charge.review == 0 {
     fail calls.invalid("“{item.line.title}” has no review charge.")
@@ -155,12 +155,10 @@ export mutation waive_review(
   db.save_request(id, request)
 }
 
-fn tell_if_complete(db: State, edit tx: Tx, id: Str, request: Request) {
-  if request.stage.status() is :complete { notices.tell_requester(db, edit tx, id, :completed) }
-}
-
-fn accepted_order(request: Request) -> Order {
-  request.stage.order() else fail calls.invalid("The requester hasn't accepted a fee.")
+fn tell_if_none_pending(db: State, edit tx: Tx, id: Str, request: Request) {
+  if request.accepted_order().has_pending() { return }
+  is_complete = request.stage.status() is :complete
+  notices.tell_requester(db, edit tx, id, if is_complete { :completed } else { :at_counter })
 }
 
 fn chosen_item(order: Order, document_id: Str) -> Item {

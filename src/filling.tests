@@ -21,7 +21,7 @@ test "a clerk releases one document and then the rest, as the requester watches"
 
     desk.click("Release all that remain")
     desk.click("Yes, release")
-    expect becomes_true(15s, () => tab.is_visible("Complete"))
+    expect becomes_true(15s, () => tab.is_visible("Payment due"))
     expect tab.texts(css(".history span"))[3..] == ["1 document released", "2 documents released"]
     expect tab.texts(css(".fee output")) == ["$47.50"]
   })

@@ -14,6 +14,7 @@ pub table News   | subject: Str {
   estimate_ready | "Your estimate is ready"
   completed      | "Your records request is complete"
   closed         | "Your records request has been closed"
+  at_counter     | "Your records request is waiting for you at the counter"
 }
 
 data Notice { requester_id: Text, request_id: Text, news: News }

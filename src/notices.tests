@@ -43,6 +43,19 @@ test "a requester is told when their last document is released or withheld" {
       releasing(office.clerk, ann.id, [office.emails]),
       Server.filling.withhold(ann.id, office.emails, "It's sealed."),
     )
-    expect mail_from(() => office.clerk.send(last)) is some(text) and text.contains("complete")
+    expect mail_from(() => office.clerk.send(last))?.trim()
+      == "Your records request is waiting for you at the counter. Sign in to see it:\n\n"
+        + "https://app.example/requests/{ann.id}"
+    expect mail_from(() => office.pay(ann, 20.00)) is none
+  })
+}
+
+test "the mail calls a request complete only if there's nothing to settle" {
+  play(() => {
+    office = open_office()
+    ann = office.order_for("ann", [office.contract])
+    withholding = Server.filling.withhold(ann.id, office.contract, "It's sealed.")
+    expect mail_from(() => office.clerk.send(withholding)) is some(text)
+      and text.contains("complete")
   })
 }

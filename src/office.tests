@@ -2,10 +2,13 @@
 import calls { Edit, ExportCall, Seen }
 import test_tabs { BrowserTab }
 import server/scenarios { TestClient }
+import ../share/books { Method }
 import ../share/order { Order }
-import ../share/progress { Stage }
+import ../share/pricing { Dollars }
+import ../share/progress { Stage, Status }
 import ./account { joined }
 import ./catalog { Cataloged, Entry, contract, emails, invoice }
+import ./counter
 import ./desk
 import ./filling
 import ./people { invited }
@@ -54,6 +57,8 @@ pub fn asks(name: Str) -> Asker {
 pub fn Asker.stage(self) -> Stage { @client.send(Server.requests.one(@id)).stage }
 
 pub fn Asker.order(self) -> Order { @stage().order() else panic("nothing has been accepted") }
+
+pub fn Asker.status(self) -> Status { @stage().status() }
 
 pub fn Asker.accept(self, version: Int, ticked_ids: [Text]) {
   @client.send(Server.requests.accept(@id, Seen.of(version), ticked_ids))
@@ -105,4 +110,22 @@ pub fn Office.release_to(self, name: Str, document_ids: [Text]) -> Asker {
   asker = @order_for(name, document_ids)
   @release(asker.id, document_ids)
   asker
+}
+
+// ## The counter
+
+// The same office, but Emails costs $53.00 + $95.00.
+pub fn open_counter() -> Office {
+  office = open_office()
+  correct(office.clerk, office.emails, entry => Entry { ..entry, pages: 212, review_minutes: 190 })
+  office
+}
+
+// The call that records a payment, for a clerk who sees the order as it is now.
+pub fn paying(asker: Asker, amount: Dollars, method: Method = :cash) -> ExportCall<()> {
+  Server.counter.pay(asker.id, Seen.of(asker.order().standing()), amount, method)
+}
+
+pub fn Office.pay(self, asker: Asker, amount: Dollars, method: Method = :cash) {
+  @clerk.send(paying(asker, amount, method))
 }

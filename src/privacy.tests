@@ -3,10 +3,12 @@
 import calls { Edit, Seen }
 import server/scenarios { Reply, TestClient, anonymous, move_clock }
 import server/two_worlds
+import ../share/books { Standing }
 import ../share/estimate { Estimate }
 import ../share/pricing { Rates }
 import ./account { joined }
 import ./catalog { Entry, contract }
+import ./counter
 import ./filling
 import ./main { play }
 import ./office { Asker, Office, asks, enter, open_office, releasing }
@@ -127,7 +129,12 @@ pub fn try_clerks_work(outsiders: [TestClient], id: Str, document_id: Str) {
       marks: Map(),
     }))) fails e and e.kind is :forbidden | :signed_out
 
-    expect outsider.send(Server.filling.withhold(id, document_id, "No.")) fails e
-      and e.kind is :forbidden | :signed_out
+    seen = Seen.of(Standing { fee: 2000, paid: 0, entry_count: 0 })
+    for call in [
+      Server.filling.withhold(id, document_id, "No."),
+      Server.counter.pay(id, seen, 1.00, :cash),
+    ] {
+      expect outsider.send(call) fails e and e.kind is :forbidden | :signed_out
+    }
   }
 }

@@ -43,6 +43,10 @@ pub fn Request.check_open(self) {
   }
 }
 
+pub fn Request.accepted_order(self) -> Order {
+  @stage.order() else fail calls.invalid("The requester hasn't accepted a fee.")
+}
+
 pub fn Request.next_estimate(self, rates: Rates, lines: [Line]) -> Estimate {
   Estimate { version: @estimates_sent + 1, rates, lines }
 }

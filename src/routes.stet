@@ -4,6 +4,7 @@ import server/http
 import ./account
 import ./account_mail
 import ./catalog
+import ./counter
 import ./desk
 import ./filling
 import ./notices
@@ -26,6 +27,7 @@ pub fn config() -> http.Config {
 pub fn add(edit router: backend.Router) {
   account.add_routes(edit router)
   catalog.add_routes(edit router)
+  counter.add_routes(edit router)
   desk.add_routes(edit router)
   filling.add_routes(edit router)
   people.add_routes(edit router)

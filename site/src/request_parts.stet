@@ -23,8 +23,8 @@ pub view StatusBadge(status: Status) { <span class="badge {tone(status)}">{statu
 
 table tone(status: Status) -> Literal {
   :searching or :revising or :accepted => "primary"
-  :offered                             => "warning"
-  :complete                            => "success"
+  :offered or :payment_due             => "warning"
+  :ready_to_collect or :complete       => "success"
   :withdrawn or :closed                => ""
 }
 

@@ -1,0 +1,45 @@
+import server/scenarios { kill, start }
+import ./filling
+import ./main { play }
+import ./office { open_counter, paying }
+
+with scenarios
+
+const out_of_range = "Enter an amount from $0.01 up to what's due."
+
+test "an accepted fee is paid in parts, and no more than is due" {
+  play(() => {
+    office = open_counter()
+    ann = office.estimate_for("ann", [office.contract])
+    unpaid = Seen.of(Standing { fee: 2000, paid: 0, entry_count: 0 })
+    expect office.clerk.send(Server.counter.pay(ann.id, unpaid, 20.00, :cash)) fails e
+      and e.message.contains("hasn't accepted")
+
+    ann.accept(1, [office.contract])
+    office.release(ann.id, [office.contract])
+    expect (ann.status(), ann.order().due()) == (:payment_due, 2000)
+    for cents in [Int.min_value(), -1, 0, 2001, Int.max_value()] {
+      expect office.pay(ann, Dollars.units(cents)) fails e and e.message == out_of_range
+    }
+
+    office.pay(ann, 12.50)
+    expect (ann.status(), ann.order().due()) == (:payment_due, 750)
+    office.pay(ann, 7.50, :card)
+    kill()
+    start([])
+    expect ann.status() is :ready_to_collect
+    expect ann.order().entries.map(it => (it.cents, it.method, Text(it.clerk)))
+      == [(1250, Method.cash, Text("cleo")), (750, Method.card, Text("cleo"))]
+    expect office.pay(ann, 0.01) fails e and e.message == "Nothing is due."
+  })
+}
+
+test "a payment is refused if the fee or what's paid has changed since the clerk saw it" {
+  play(() => {
+    office = open_counter()
+    ann = office.order_for("ann", [office.contract])
+    stale = paying(ann, 1.00)
+    office.clerk.send(each(paying(ann, 1.00), Server.filling.waive_review(ann.id, office.contract)))
+    expect office.clerk.send(stale) fails e and e.message.contains("has changed since you saw it")
+  })
+}

@@ -1,0 +1,56 @@
+// test/old_desk is the data folder of a desk that the last build without books saved. Dev, a clerk,
+// released Contract to Ann. Bo has accepted Emails, and Cleo, a clerk, has an estimate of it.
+import server/scenarios { kill, start, wait }
+import ./account { signed_in }
+import ./desk
+import ./filling
+import ./main { play_on }
+import ./office { Asker, Office }
+import ./requests
+
+with scenarios
+
+const log: [u8] = embed "../test/old_desk/state.0"
+const spare_log: [u8] = embed "../test/old_desk/state.1"
+const repeats: [u8] = embed "../test/old_desk/state.repeats"
+
+fn play_old_desk(scene: fn(Office)) {
+  files = [("data/state.0", log), ("data/state.1", spare_log), ("data/state.repeats", repeats)]
+  play_on(files, () => {
+    // Every scene uses the same idempotency keys, so those that the desk saved have to expire.
+    wait(72h)
+    (contract, emails) = (asker("ann").stage().document_ids(), asker("bo").stage().document_ids())
+    scene(Office { clerk: signed_in("dev"), contract: contract[0], emails: emails[0], invoice: "" })
+  })
+}
+
+fn asker(name: Str) -> Asker {
+  client = signed_in(name)
+  Asker { id: client.send(Server.requests.mine())[0].id, client }
+}
+
+test "an order that was complete stays so, owes nothing and takes no entries" {
+  play_old_desk(office => {
+    ann = asker("ann")
+    expect (ann.status(), ann.order().fee(), ann.order().due()) == (:complete, 2000, 0)
+    expect office.clerk.send(Server.desk.queue(:finished)).requests.map(it => copy it.requester)
+      == ["ann"]
+    expect office.pay(ann, 20.00) fails e and e.message.contains("before the desk kept books")
+
+    office.clerk.send(Server.filling.waive_review(ann.id, office.contract))
+    kill()
+    start([])
+    expect (ann.status(), ann.order().fee(), ann.order().due()) == (:complete, 500, 0)
+  })
+}
+
+test "an order that was under way is released with nothing paid, and its fee is then due" {
+  play_old_desk(office => {
+    bo = asker("bo")
+    expect (bo.status(), bo.order().paid()) == (:accepted, 0)
+    office.release(bo.id, [office.emails])
+    kill()
+    start([])
+    expect (bo.status(), bo.order().due()) == (:payment_due, 14800)
+  })
+}
