@@ -48,6 +48,12 @@ pub fn Order.due(self) -> Int {
   if @predates_books { 0 } else { max(@fee() - @paid(), 0) }
 }
 
+pub fn Order.overpaid(self) -> Int { max(@paid() - @fee(), 0) }
+
+pub fn Order.is_voided(self, position: Int) -> Bool {
+  @entries.any(entry => entry.kind is :void(voided, _) and voided == position)
+}
+
 pub fn Order.standing(self) -> Standing {
   Standing { fee: @fee(), paid: @paid(), entry_count: @entries.size }
 }

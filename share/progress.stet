@@ -32,6 +32,7 @@ pub table Status   | label: Str         | tray: Tray {
   revising         | "Being revised"    | :to_estimate
   accepted         | "Accepted"         | :to_release
   payment_due      | "Payment due"      | :at_counter
+  refund_due | "Refund due" | :at_counter
   ready_to_collect | "Ready to collect" | :at_counter
   complete         | "Complete"         | :finished
   withdrawn        | "Withdrawn"        | :finished
@@ -52,6 +53,7 @@ pub fn Stage.status(self) -> Status {
 fn status_of(order: Order) -> Status {
   if order.has_pending() { return :accepted }
   if order.due() > 0 { return :payment_due }
+  if order.overpaid() > 0 { return :refund_due }
   if order.has_copies_to_collect() { :ready_to_collect } else { :complete }
 }
 

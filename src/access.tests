@@ -2,11 +2,12 @@ import calls { Seen }
 import server/access_test { Customer }
 import server/scenarios { TestClient, anonymous }
 import server/two_worlds
+import ../share/pricing { Dollars }
 import ./account { joined, signed_in }
 import ./catalog { Entry }
 import ./filling
 import ./main { play }
-import ./office { Asker, paying, releasing }
+import ./office { Asker, paying, refunding, releasing, voiding }
 import ./privacy { try_clerks_work }
 import ./requests
 import ./worksheets
@@ -78,8 +79,14 @@ fn take_through_every_step(clerk: TestClient, resident: TestClient, name: Str) {
   document_ids = proposal.estimate.document_ids()
   clerk.send(Server.worksheets.send(id, Seen.of(proposal)))
   resident.send(Server.requests.accept(id, Seen.of(1), document_ids))
+
+  // The test may have changed the rates by now.
+  asker = Asker { client: resident, id }
+  clerk.send(paying(asker, 0.01))
+  clerk.send(voiding(asker, 0))
+  clerk.send(paying(asker, Dollars.units(asker.order().due())))
   clerk.send(Server.filling.waive_review(id, document_ids[0]))
   clerk.send(releasing(clerk, id, [document_ids[0]]))
   clerk.send(Server.filling.withhold(id, document_ids[1], "Not for {name}."))
-  clerk.send(paying(Asker { client: resident, id }, 1.00))
+  clerk.send(refunding(asker, 0.01))
 }

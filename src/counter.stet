@@ -4,6 +4,7 @@ import server/backend { Staff, Tx }
 import ../share/books { BookEntry, Kind, Method, Standing }
 import ../share/order { Order }
 import ../share/pricing { Dollars }
+import ../share/progress { Reason }
 import ./access
 import ./account
 import ./request { Request }
@@ -26,6 +27,48 @@ export mutation pay(
   }
 
   record(edit db, id, request, new_entry(db, tx, :payment, method, amount.units))
+}
+
+export mutation refund(
+  staff: Staff,
+  edit db: State,
+  edit tx: Tx,
+  id: Text,
+  seen: Seen<Standing>,
+  amount: Dollars,
+  method: Method,
+) {
+  request = access.request_to_change(db, staff, tx, id)
+  order = order_as_seen(request, seen)
+  if order.overpaid() == 0 { fail calls.invalid("Nothing is overpaid.") }
+  if not 1 <= amount.units <= order.overpaid() {
+    fail calls.invalid("Enter an amount from $0.01 up to what's overpaid.", field: "amount")
+  }
+
+  record(edit db, id, request, new_entry(db, tx, :refund, method, -amount.units))
+}
+
+// `position` counts the order's entries from 0.
+export mutation void(
+  staff: Staff,
+  edit db: State,
+  edit tx: Tx,
+  id: Text,
+  seen: Seen<Standing>,
+  position: Int,
+  reason: Reason,
+) {
+  request = access.request_to_change(db, staff, tx, id)
+  order = order_as_seen(request, seen)
+  entry = order.entries.get(position) else fail calls.invalid("There's no such entry.")
+  if entry.kind is :void(_, _) { fail calls.invalid("A void can't be voided.") }
+  if order.is_voided(position) { fail calls.invalid("That entry has already been voided.") }
+  record(
+    edit db,
+    id,
+    request,
+    new_entry(db, tx, :void(position, reason), entry.method, -entry.cents),
+  )
 }
 
 fn order_as_seen(request: Request, seen: Seen<Standing>) -> Order {
@@ -53,6 +96,10 @@ fn new_entry(db: State, tx: Tx, kind: Kind, method: Method, cents: Int) -> BookE
 fn record(edit db: State, id: Str, request: Request, entry: BookEntry) {
   var order = request.accepted_order()
   order.entries.push(entry)
+  if order.paid() < 0 {
+    fail calls.invalid("That would leave less than nothing paid.")
+  }
+
   if order.paid() > order.accepted_fee {
     fail calls.invalid("That would leave more paid than the fee that was accepted.")
   }

@@ -1,7 +1,7 @@
 import server/scenarios { kill, start }
 import ./filling
 import ./main { play }
-import ./office { open_counter, paying }
+import ./office { open_counter, paying, refunding, voiding }
 
 with scenarios
 
@@ -22,6 +22,7 @@ test "an accepted fee is paid in parts, and no more than is due" {
       expect office.pay(ann, Dollars.units(cents)) fails e and e.message == out_of_range
     }
 
+    expect office.clerk.send(refunding(ann, 0.01)) fails e and e.message == "Nothing is overpaid."
     office.pay(ann, 12.50)
     expect (ann.status(), ann.order().due()) == (:payment_due, 750)
     office.pay(ann, 7.50, :card)
@@ -40,6 +41,57 @@ test "a payment is refused if the fee or what's paid has changed since the clerk
     ann = office.order_for("ann", [office.contract])
     stale = paying(ann, 1.00)
     office.clerk.send(each(paying(ann, 1.00), Server.filling.waive_review(ann.id, office.contract)))
+    expect office.clerk.send(stale) fails e and e.message.contains("has changed since you saw it")
+  })
+}
+
+test "what's overpaid after a withholding is refunded, and the refund can be voided" {
+  play(() => {
+    office = open_counter()
+    ann = office.order_for("ann", [office.contract, office.emails])
+    office.pay(ann, 168.00, :check)
+    office.withhold(ann, office.emails)
+    office.release(ann.id, [office.contract])
+    expect (ann.status(), ann.order().overpaid()) == (:refund_due, 14800)
+    expect office.pay(ann, 0.01) fails e and e.message == "Nothing is due."
+    for cents in [Int.min_value(), -1, 0, 14801] {
+      expect office.clerk.send(refunding(ann, Dollars.units(cents))) fails e
+        and e.message == "Enter an amount from $0.01 up to what's overpaid."
+    }
+
+    office.clerk.send(refunding(ann, 148.00))
+    expect (ann.status(), ann.order().paid()) == (:ready_to_collect, 2000)
+    expect office.clerk.send(voiding(ann, 0)) fails e
+      and e.message == "That would leave less than nothing paid."
+    office.clerk.send(voiding(ann, 1))
+    expect (ann.status(), ann.order().overpaid()) == (:refund_due, 14800)
+  })
+}
+
+test "an entry is voided once, and a void can't be" {
+  play(() => {
+    office = open_counter()
+    ann = office.order_for("ann", [office.contract])
+    office.pay(ann, 5.00)
+    office.pay(ann, 15.00)
+    office.clerk.send(voiding(ann, 0))
+    for (position, why) in [(0, "already"), (2, "A void can't"), (3, "no such"), (-1, "no such")] {
+      expect office.clerk.send(voiding(ann, position)) fails e and e.message.contains(why)
+    }
+
+    expect ann.order().due() == 500
+  })
+}
+
+test "an entry is refused if what's paid has changed and changed back" {
+  play(() => {
+    office = open_counter()
+    ann = office.order_for("ann", [office.contract])
+    office.pay(ann, 20.00)
+    office.withhold(ann, office.contract)
+    stale = each(refunding(ann, 20.00), voiding(ann, 0))
+    office.clerk.send(refunding(ann, 20.00))
+    office.clerk.send(voiding(ann, 1))
     expect office.clerk.send(stale) fails e and e.message.contains("has changed since you saw it")
   })
 }

@@ -54,8 +54,9 @@ test "the mail calls a request complete only if there's nothing to settle" {
   play(() => {
     office = open_office()
     ann = office.order_for("ann", [office.contract])
-    withholding = Server.filling.withhold(ann.id, office.contract, "It's sealed.")
-    expect mail_from(() => office.clerk.send(withholding)) is some(text)
-      and text.contains("complete")
+    has_paid = each(false, true)
+    if has_paid { office.pay(ann, 5.00) }
+    expect mail_from(() => office.withhold(ann, office.contract)) is some(text)
+      and text.contains("complete") != has_paid
   })
 }

@@ -5,7 +5,7 @@ import server/scenarios { TestClient }
 import ../share/books { Method }
 import ../share/order { Order }
 import ../share/pricing { Dollars }
-import ../share/progress { Stage, Status }
+import ../share/progress { Reason, Stage, Status }
 import ./account { joined }
 import ./catalog { Cataloged, Entry, contract, emails, invoice }
 import ./counter
@@ -128,4 +128,16 @@ pub fn paying(asker: Asker, amount: Dollars, method: Method = :cash) -> ExportCa
 
 pub fn Office.pay(self, asker: Asker, amount: Dollars, method: Method = :cash) {
   @clerk.send(paying(asker, amount, method))
+}
+
+pub fn refunding(asker: Asker, amount: Dollars, method: Method = :cash) -> ExportCall<()> {
+  Server.counter.refund(asker.id, Seen.of(asker.order().standing()), amount, method)
+}
+
+pub fn voiding(asker: Asker, position: Int, reason: Reason = "A slip") -> ExportCall<()> {
+  Server.counter.void(asker.id, Seen.of(asker.order().standing()), position, reason)
+}
+
+pub fn Office.withhold(self, asker: Asker, document_id: Str) {
+  @clerk.send(Server.filling.withhold(asker.id, document_id, "It's sealed."))
 }

@@ -133,6 +133,8 @@ pub fn try_clerks_work(outsiders: [TestClient], id: Str, document_id: Str) {
     for call in [
       Server.filling.withhold(id, document_id, "No."),
       Server.counter.pay(id, seen, 1.00, :cash),
+      Server.counter.refund(id, seen, 1.00, :cash),
+      Server.counter.void(id, seen, 0, "No."),
     ] {
       expect outsider.send(call) fails e and e.kind is :forbidden | :signed_out
     }

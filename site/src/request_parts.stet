@@ -23,7 +23,7 @@ pub view StatusBadge(status: Status) { <span class="badge {tone(status)}">{statu
 
 table tone(status: Status) -> Literal {
   :searching or :revising or :accepted => "primary"
-  :offered or :payment_due             => "warning"
+  :offered or :payment_due or :refund_due             => "warning"
   :ready_to_collect or :complete       => "success"
   :withdrawn or :closed                => ""
 }
