@@ -11,6 +11,7 @@ pub data Order {
   accepted_fee: Int,
   items: List<Item>,
   entries: List<BookEntry> = [],
+  is_collected: Bool = false,
 
   // It was complete before the desk kept books, so it owes nothing and takes no entries.
   predates_books: Bool = false,
@@ -83,7 +84,7 @@ spec fn amount(item: Item) -> Int { item.charge.copying + item.charge.review }
 pub fn Order.has_pending(self) -> Bool { @items.any(item => item.outcome is :pending) }
 
 pub fn Order.has_copies_to_collect(self) -> Bool {
-  not @predates_books and @items.any(item => item.outcome is :released)
+  not @predates_books and not @is_collected and @items.any(item => item.outcome is :released)
 }
 
 pub fn Order.item(self, document_id: Str) -> Item? {

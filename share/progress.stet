@@ -83,6 +83,7 @@ pub type Step =
   | waived(title: Text)
   | withdrawn
   | closed
+  | collected
 
 pub data Event { at: Moment, step: Step }
 pub Event is Json

@@ -5,6 +5,7 @@ import server/two_worlds
 import ../share/pricing { Dollars }
 import ./account { joined, signed_in }
 import ./catalog { Entry }
+import ./counter
 import ./filling
 import ./main { play }
 import ./office { Asker, paying, refunding, releasing, voiding }
@@ -89,4 +90,6 @@ fn take_through_every_step(clerk: TestClient, resident: TestClient, name: Str) {
   clerk.send(releasing(clerk, id, [document_ids[0]]))
   clerk.send(Server.filling.withhold(id, document_ids[1], "Not for {name}."))
   clerk.send(refunding(asker, 0.01))
+  clerk.send(releasing(clerk, id, [document_ids[2]]))
+  clerk.send(Server.counter.collect(id))
 }

@@ -71,6 +71,24 @@ export mutation void(
   )
 }
 
+export mutation collect(staff: Staff, edit db: State, edit tx: Tx, id: Text) {
+  var request = access.request_to_change(db, staff, tx, id)
+  order = order_on_books(request)
+  if order.is_collected {
+    fail calls.invalid("These copies have already been collected.")
+  }
+
+  if order.has_pending() {
+    fail calls.invalid("Release or withhold every document first.")
+  }
+
+  if not order.has_copies_to_collect() { fail calls.invalid("No document has been released.") }
+  if order.due() > 0 { fail calls.invalid("The fee has to be paid first.") }
+
+  request.move_to(:accepted(Order { ..order, is_collected: true }), :collected, tx.now)
+  db.save_request(id, request)
+}
+
 fn order_as_seen(request: Request, seen: Seen<Standing>) -> Order {
   order = order_on_books(request)
   seen.check_unchanged(

@@ -141,3 +141,5 @@ pub fn voiding(asker: Asker, position: Int, reason: Reason = "A slip") -> Export
 pub fn Office.withhold(self, asker: Asker, document_id: Str) {
   @clerk.send(Server.filling.withhold(asker.id, document_id, "It's sealed."))
 }
+
+pub fn Office.collect(self, asker: Asker) { @clerk.send(Server.counter.collect(asker.id)) }

@@ -36,6 +36,7 @@ test "an order that was complete stays so, owes nothing and takes no entries" {
     expect office.clerk.send(Server.desk.queue(:finished)).requests.map(it => copy it.requester)
       == ["ann"]
     expect office.pay(ann, 20.00) fails e and e.message.contains("before the desk kept books")
+    expect office.collect(ann) fails e and e.message.contains("before the desk kept books")
 
     office.clerk.send(Server.filling.waive_review(ann.id, office.contract))
     kill()

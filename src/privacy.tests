@@ -135,6 +135,7 @@ pub fn try_clerks_work(outsiders: [TestClient], id: Str, document_id: Str) {
       Server.counter.pay(id, seen, 1.00, :cash),
       Server.counter.refund(id, seen, 1.00, :cash),
       Server.counter.void(id, seen, 0, "No."),
+      Server.counter.collect(id),
     ] {
       expect outsider.send(call) fails e and e.kind is :forbidden | :signed_out
     }

@@ -68,5 +68,6 @@ fn describe(step: Step) -> Text {
     :waived(title) => "Review of “{title}” waived"
     :withdrawn => "Request withdrawn"
     :closed => "Request closed by the clerk"
+    :collected => "Copies collected"
   }
 }
