@@ -32,7 +32,7 @@ pub table Status   | label: Str         | tray: Tray {
   revising         | "Being revised"    | :to_estimate
   accepted         | "Accepted"         | :to_release
   payment_due      | "Payment due"      | :at_counter
-  refund_due | "Refund due" | :at_counter
+  refund_due       | "Refund due"       | :at_counter
   ready_to_collect | "Ready to collect" | :at_counter
   complete         | "Complete"         | :finished
   withdrawn        | "Withdrawn"        | :finished

@@ -71,6 +71,10 @@ p + .with-fee { margin-top: 1.75rem }
 .fee-card dt { display: grid; color: var(--foreground) }
 .fee-card dt small { color: var(--muted-foreground) }
 .fee-card dd { margin: 0; font-variant-numeric: tabular-nums }
+.fee-card .balance > :last-child { font-weight: 600 }
+.money-form .field-row { grid-template-columns: 1fr 1fr; gap: .75rem }
+.money-form input, .money-form button { width: 100% }
+.entries del { color: var(--muted-foreground) }
 td.price { font-weight: 600 }
 .tick { display: flex; align-items: center; gap: .8rem; cursor: pointer }
 .items tr:has(.tick input:not(:checked)) td { color: var(--muted-foreground) }

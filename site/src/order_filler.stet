@@ -4,7 +4,9 @@ import widgets/dialog
 import ../../share/estimate { Item }
 import ../../share/order { Order }
 import ../../src/catalog { Cataloged }
+import ../../src/counter
 import ../../src/filling
+import ./counter_forms { CollectButton, MoneyForm, VoidButton }
 import ./document_cells { PrivateNote }
 import ./order_receipt { OrderReceipt }
 import ./reason_dialog { ReasonDialog }
@@ -14,6 +16,7 @@ pub view OrderFiller(id: Str, order: Order, documents: [Cataloged]) {
   live pending = order.items.filter(item => item.outcome is :pending)
   live entries = Map.of(documents, it => (it.id, it))
   live decision = calls.deciding_on(order.items.map(item => public_title(item)))
+  live standing = calls.deciding_on(order.standing())
 
   fn entry_for(item: Item) -> Cataloged {
     @entries.get(item.line.document_id) else panic("an accepted document stays listed")
@@ -49,8 +52,28 @@ pub view OrderFiller(id: Str, order: Order, documents: [Cataloged]) {
         if item.charge.review > 0 { <WaiveButton id={id} item={item}/> }
       </div>
     }
+    view for_entry(position) {
+      <VoidButton
+        entry={order.entries[position]}
+        on.void={await Server.counter.void(id, @standing.seen, position, value)}
+      />
+    }
+    if order.due() > 0 {
+      <MoneyForm
+        verb="Record payment"
+        on.record={await Server.counter.pay(id, @standing.seen, value.amount, value.method)}
+      />
+    }
+    if order.overpaid() > 0 {
+      <MoneyForm
+        verb="Record refund"
+        on.record={await Server.counter.refund(id, @standing.seen, value.amount, value.method)}
+      />
+    }
     if not @pending.is_empty() {
       <button class="primary" on.click={await release(@pending)}>"Release all that remain"</button>
+    } else if order.due() == 0 and order.has_copies_to_collect() {
+      <CollectButton id={id}/>
     }
   </OrderReceipt>
 }

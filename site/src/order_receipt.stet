@@ -1,12 +1,14 @@
 // What was accepted, what has become of each document, and what it comes to.
 import ../../share/estimate { Item, Outcome }
 import ../../share/order { Order }
+import ./entry_table { EntryTable }
 import ./fee_card { FeeCard }
 import ./item_table { ItemTable, ItemTitle }
 import ./wording { dollars }
 
-// `for_clerk` goes under each document's outcome, and `children` under the fee.
-pub view OrderReceipt(order: Order, for_clerk: view(Item), children: view()) {
+// `for_clerk` goes under each document's outcome, `for_entry` beside each entry that could be
+// voided, and `children` under the fee.
+pub view OrderReceipt(order: Order, for_clerk: view(Item), for_entry: view(Int), children: view()) {
   <div class="with-fee">
     <div class="stack">
       <h2>"Accepted documents"</h2>
@@ -18,15 +20,38 @@ pub view OrderReceipt(order: Order, for_clerk: view(Item), children: view()) {
           </ItemTitle>
         }
       </ItemTable>
+      if not order.entries.is_empty() {
+        <h2>"Payments and refunds"</h2>
+        <EntryTable entries={order.entries}>
+          view for_clerk(position) { for_entry(position) }
+        </EntryTable>
+      }
     </div>
     <FeeCard title="Fee" items={order.items} rates={order.rates}>
       <p class="status success">"Accepted, and will never rise"</p>
       if order.fee() < order.accepted_fee {
         <p>"Down from the {dollars(order.accepted_fee)} accepted."</p>
       }
+      if order.predates_books {
+        <p>"Nothing is due. This was complete before the desk recorded payments."</p>
+      } else {
+        <Balance order={order}/>
+      }
       children()
     </FeeCard>
   </div>
+}
+
+view Balance(order: Order) {
+  <dl class="balance">
+    <div><dt>"Paid"</dt><dd>{dollars(order.paid())}</dd></div>
+    if order.overpaid() > 0 {
+      <div><dt>"Overpaid"</dt><dd>{dollars(order.overpaid())}</dd></div>
+    } else {
+      <div><dt>"Due"</dt><dd>{dollars(order.due())}</dd></div>
+    }
+  </dl>
+  if order.is_collected { <p class="status success">"Collected"</p> }
 }
 
 view OutcomeLabel(outcome: Outcome) {

@@ -1,0 +1,62 @@
+// Where a clerk records what changes hands at the counter.
+import widgets/dialog
+import ../../share/books { BookEntry, Method }
+import ../../share/pricing { Dollars }
+import ../../share/progress { Reason }
+import ../../src/counter
+import ./layout { Field }
+import ./reason_dialog { ReasonDialog }
+import ./wording { dollars, kind_name }
+
+pub data Money { amount: Dollars, method: Method }
+
+// The amount starts out blank, so that a stray press records nothing.
+pub view MoneyForm(verb: Str, on.record: Money) {
+  <form
+    class="money-form"
+    on.submit={
+      await on.record(form)
+      form.reset()
+    }
+  >
+    <div class="field-row">
+      <Field label="Amount" name="amount" inputmode="decimal" autocomplete="off" required/>
+      <label>
+        "Method"
+        <select name="method" value="cash">
+          for method in Method.all { <option value={method.name}>{method.label}</option> }
+        </select>
+      </label>
+    </div>
+    <button>{verb}</button>
+  </form>
+}
+
+pub view VoidButton(entry: BookEntry, on.void: Reason) {
+  live what = "{kind_name(entry.kind).lower_ascii()} of {dollars(entry.cents.abs())}"
+  var is_asking = false
+
+  <button class="small ghost" aria-label="Void {@what}" on.click={@is_asking = true}>"Void"</button>
+  if @is_asking {
+    <ReasonDialog
+      title="Void this {@what}?"
+      verb="Void it"
+      on.confirm={await on.void(value)}
+      on.close={@is_asking = false}
+    />
+  }
+}
+
+pub view CollectButton(id: Str) {
+  <button
+    class="primary"
+    on.click={
+      question = "Have the copies been collected?"
+      if await dialog.confirm(question, detail: "This can't be undone.", accept: "Yes, collected") {
+        await Server.counter.collect(id)
+      }
+    }
+  >
+    "Record collection"
+  </button>
+}
