@@ -1,7 +1,7 @@
 // An estimate as it was sent, and what any part of it costs.
 import fields
 import json { Json }
-import ./pricing { Charge, Minutes, Pages, Rates }
+import ./pricing { Charge, DepositLimit, Minutes, Pages, Rates }
 
 // A copy of what the catalog said about a document, so that no later edit can change a price.
 pub data Line { document_id: Text, title: Text, pages: Pages, review_minutes: Minutes }
@@ -24,8 +24,14 @@ pub fn has_no_repeats(lines: [Line]) -> Bool {
   true
 }
 
-// A request's first estimate is version 1.
-pub data Estimate { version: Int, rates: Rates, lines: List<Line> }
+// A request's first estimate is version 1. One from before the desk took deposits has no limit.
+pub data Estimate {
+  version: Int,
+  rates: Rates,
+  lines: List<Line>,
+  deposit_limit: DepositLimit? = none,
+}
+
 pub Estimate is Json
 
 // Whether a document's review is charged, and if it isn't, why not.
@@ -80,3 +86,9 @@ pub fn Estimate.price_ticked(self, ticked_ids: [Text], released_ids: [Text]) -> 
 }
 
 pub fn fee_for(items: [Item]) -> Int { items.sum(item => item.charge.total()) }
+
+// What has to be paid before any of these is released.
+pub fn deposit_for(items: [Item], limit: DepositLimit?) -> Int {
+  review = items.sum(item => item.charge.review)
+  if limit is some(most) and review > most.units { review } else { 0 }
+}

@@ -1,8 +1,8 @@
 // The part of an estimate that a requester accepted.
 import bytes { Bytes }
 import ./books { BookEntry, Standing }
-import ./estimate { Item, Outcome, fee_for }
-import ./pricing { Charge, Rates }
+import ./estimate { Item, Outcome, deposit_for, fee_for }
+import ./pricing { Charge, DepositLimit, Rates }
 
 // `accepted_fee` is what the items came to on the day. They may have come down since.
 pub data Order {
@@ -10,6 +10,7 @@ pub data Order {
   rates: Rates,
   accepted_fee: Int,
   items: List<Item>,
+  deposit_limit: DepositLimit? = none,
   entries: List<BookEntry> = [],
   is_collected: Bool = false,
 
@@ -50,6 +51,13 @@ pub fn Order.due(self) -> Int {
 }
 
 pub fn Order.overpaid(self) -> Int { max(@paid() - @fee(), 0) }
+
+pub fn Order.deposit(self) -> Int { deposit_for(@items, @deposit_limit) }
+
+// How much more has to be paid before a pending document can be released.
+pub fn Order.deposit_due(self) -> Int {
+  if @has_pending() { max(@deposit() - @paid(), 0) } else { 0 }
+}
 
 pub fn Order.is_voided(self, position: Int) -> Bool {
   @entries.any(entry => entry.kind is :void(voided, _) and voided == position)

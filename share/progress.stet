@@ -30,6 +30,7 @@ pub table Status   | label: Str         | tray: Tray {
   searching        | "Searching"        | :to_estimate
   offered          | "Estimate ready"   | :with_requester
   revising         | "Being revised"    | :to_estimate
+  deposit_due      | "Deposit due"      | :with_requester
   accepted         | "Accepted"         | :to_release
   payment_due      | "Payment due"      | :at_counter
   refund_due       | "Refund due"       | :at_counter
@@ -51,6 +52,7 @@ pub fn Stage.status(self) -> Status {
 }
 
 fn status_of(order: Order) -> Status {
+  if order.deposit_due() > 0 { return :deposit_due }
   if order.has_pending() { return :accepted }
   if order.due() > 0 { return :payment_due }
   if order.overpaid() > 0 { return :refund_due }

@@ -22,6 +22,7 @@ test "each route keeps users apart" with scenarios {
     :shared("/_calls/account/join"),
     :shared("/_calls/reset/*"),
     :shared("/_calls/rates/current"),
+    :shared("/_calls/rates/deposit_limit"),
     :shared("/_calls/released/list"),
   ])
 }
@@ -44,7 +45,8 @@ test "only staff can tell what a member's email address is" with scenarios {
 
 // List what a lower role may use after `except`, so that a route that's added later is refused too.
 const only_for_admins = """
-  /_calls/rates/change /_calls/people/* except /_calls/people/list /_calls/people/invite
+  /_calls/rates/change /_calls/rates/change_deposit_limit
+  /_calls/people/* except /_calls/people/list /_calls/people/invite
   /_calls/people/withdraw /_calls/people/set_disabled
   """
 
@@ -62,6 +64,7 @@ fn set_up_users(name: Str) -> Customer {
     staff_only: [
       "/_calls/worksheets/*", "/_calls/filling/*", "/_calls/desk/*", "/_calls/catalog/*",
       "/_calls/counter/*", "/_calls/people/*", "/_calls/rates/change",
+      "/_calls/rates/change_deposit_limit",
     ],
     refused: [(signed_out, "/_calls/requests/mine"), (clerk, only_for_admins)],
     leavers: [(leaver, admin.new_call(Server.people.set_disabled(leaver_id, true)))],

@@ -24,6 +24,7 @@ export mutation release(
 ) {
   var request = access.request_to_change(db, staff, tx, id)
   order = request.accepted_order()
+  if order.deposit_due() > 0 { fail calls.invalid("The deposit has to be paid first.") }
   check_titles(db, order, seen_titles)
   filled = hand_over(edit db.releases, order, document_ids, tx.now)
   count = order.items.count(item => document_ids.has(item.line.document_id))

@@ -6,6 +6,7 @@ import ./desk
 import ./filling
 import ./main { play_on }
 import ./office { Asker, Office }
+import ./rates
 import ./requests
 
 with scenarios
@@ -53,5 +54,15 @@ test "an order that was under way is released with nothing paid, and its fee is 
     kill()
     start([])
     expect (bo.status(), bo.order().due()) == (:payment_due, 14800)
+  })
+}
+
+test "an estimate that was on offer needs no deposit, though the desk's limit is $50.00" {
+  play_old_desk(office => {
+    cleo = asker("cleo")
+    cleo.accept(1, [office.emails])
+    expect (cleo.status(), cleo.order().fee(), cleo.order().deposit()) == (:accepted, 14800, 0)
+    expect cleo.client.send(Server.rates.deposit_limit()) == 50.00
+    expect office.order_for("di", [office.emails]).order().deposit() == 9500
   })
 }

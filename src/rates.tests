@@ -10,6 +10,11 @@ pub fn set_rates(admin: TestClient, rates: Rates) {
   _ = admin.send(Server.rates.change(Edit.of(admin.send(Server.rates.current()), rates)))
 }
 
+pub fn set_deposit_limit(admin: TestClient, limit: DepositLimit) {
+  change = Edit.of(admin.send(Server.rates.deposit_limit()), limit)
+  _ = admin.send(Server.rates.change_deposit_limit(change))
+}
+
 test "an admin changes the rates, and a visitor sees them" with test_tabs {
   play(() => {
     tab = signed_in("admin").open_tab("/fees")
@@ -28,11 +33,12 @@ test "an admin changes the rates, and a visitor sees them" with test_tabs {
   })
 }
 
-test "neither a resident nor a clerk can change the rates" {
+test "neither a resident nor a clerk can change the rates or the deposit limit" {
   play(() => {
     for person in [joined("ann"), invited("cleo", :clerk).0] {
       expect set_rates(person, Rates { per_page: 0.00, per_hour: 0.00 }) fails e
         and e.kind is :forbidden
+      expect set_deposit_limit(person, 200.00) fails e and e.kind is :forbidden
     }
   })
 }

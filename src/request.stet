@@ -2,7 +2,7 @@
 import calls
 import ../share/estimate { Estimate, Line, fee_for }
 import ../share/order { Order }
-import ../share/pricing { Rates }
+import ../share/pricing { DepositLimit, Rates }
 import ../share/progress { Event, Reason, Stage, Step }
 
 // A form shows the message that follows each `where`.
@@ -47,16 +47,16 @@ pub fn Request.accepted_order(self) -> Order {
   @stage.order() else fail calls.invalid("The requester hasn't accepted a fee.")
 }
 
-pub fn Request.next_estimate(self, rates: Rates, lines: [Line]) -> Estimate {
-  Estimate { version: @estimates_sent + 1, rates, lines }
+pub fn Request.next_estimate(self, rates: Rates, limit: DepositLimit, lines: [Line]) -> Estimate {
+  Estimate { version: @estimates_sent + 1, rates, lines, deposit_limit: limit }
 }
 
-pub fn Request.offer(edit self, rates: Rates, lines: [Line], now: Moment) {
+pub fn Request.offer(edit self, rates: Rates, limit: DepositLimit, lines: [Line], now: Moment) {
   @check_open()
   if @stage is :offered(_) { fail calls.invalid("This estimate has already been sent.") }
   if lines.is_empty() { fail calls.invalid("List at least one document first.") }
 
-  estimate = @next_estimate(rates, lines)
+  estimate = @next_estimate(rates, limit, lines)
   @estimates_sent = estimate.version
   @move_to(:offered(estimate), :estimated(estimate.version), now)
 }
@@ -107,6 +107,7 @@ pub fn Request.accept(
     rates: estimate.rates,
     accepted_fee: fee_for(items),
     items,
+    deposit_limit: estimate.deposit_limit,
   }
 
   @move_to(:accepted(order), :accepted(order.fee()), now)

@@ -10,7 +10,7 @@ test "refusing the most ticks that fit in a call is quick, however long the esti
   })
 
   var offered = Request("Permits", "", Moment.epoch())
-  offered.offer(Rates { per_page: 0.25, per_hour: 30.00 }, lines, Moment.epoch())
+  offered.offer(Rates { per_page: 0.25, per_hour: 30.00 }, 50.00, lines, Moment.epoch())
   ticked_ids = List.filled(56_000, copy lines[19_999].document_id) + [Text("made-up")]
 
   refusal = tasks.isolated(limits: tasks.Limits { cpu: :total(2s) }, () => {

@@ -67,6 +67,7 @@ pub fn receipts_show_what_was_accepted(before: State, after: State) -> Bool {
   start_true = all_acceptances(before, after, (_, earlier, order) => {
     :offered(estimate) = earlier.stage else return false
     order.rates == estimate.rates
+      and order.deposit_limit == estimate.deposit_limit
       and order.accepted_fee == order.fee()
       and order.items.all(item => {
         was_released = before.releases.has(item.line.document_id)
@@ -78,6 +79,7 @@ pub fn receipts_show_what_was_accepted(before: State, after: State) -> Bool {
   start_true and all_changed_orders(before, after, (earlier, later) => {
     later.version == earlier.version
       and later.rates == earlier.rates
+      and later.deposit_limit == earlier.deposit_limit
       and later.accepted_fee == earlier.accepted_fee
   })
 }
@@ -113,6 +115,7 @@ pub fn estimates_match_their_lists(before: State, after: State) -> Bool {
     estimate = offers.on_offer(after, id) else return true
     if offers.on_offer(before, id) == estimate { return true }
     estimate.rates == after.rates
+      and estimate.deposit_limit == after.deposit_limit
       and not estimate.lines.is_empty()
       and offers.matches_list(after, id, estimate.lines)
   })

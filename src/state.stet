@@ -7,7 +7,7 @@ import server/private_rows { Private }
 import server/saved_state
 import server/store
 import ../share/document { Document }
-import ../share/pricing { Rates }
+import ../share/pricing { DepositLimit, Rates }
 import ./access { clerks_office }
 import ./marks { Mark }
 import ./offers
@@ -62,6 +62,7 @@ pub ListingIndexes is store.Indexes<(Text, Text), Moment> {
 
 pub type State {
   pub rates: Rates = Rates { per_page: 0.25, per_hour: 30.00 },
+  pub deposit_limit: DepositLimit = 50.00,
 
   // By user id. Show these to others, and not email addresses.
   pub names: store.Table<Text, UserName> = store.Table(),
@@ -131,6 +132,7 @@ pub State is saved_state.Stored {
     // A new table won't compile until it's listed here. Give it a rule, or write `name: _`.
     State {
       rates,
+      deposit_limit,
       names,
       documents: _,
       notes,
@@ -167,7 +169,7 @@ pub State is saved_state.Stored {
     }
 
     kept_receipts = tx.keeps_rule(
-      "a receipt shows the fee and the rates that were accepted",
+      "a receipt shows the fee, the rates and the limit that were accepted",
       rules.receipts_show_what_was_accepted(before, after),
     )
     proved require kept_receipts
@@ -179,7 +181,7 @@ pub State is saved_state.Stored {
     proved require kept_versions
 
     kept_lists = tx.keeps_rule(
-      "an estimate is sent with just the listed documents, at today's rates",
+      "an estimate is sent with just the listed documents, at today's rates and limit",
       rules.estimates_match_their_lists(before, after),
     )
     proved require kept_lists
@@ -280,8 +282,9 @@ pub State is saved_state.Stored {
     proved require kept_notes
 
     kept_rates = tx.keeps_rule(
-      "only an admin changes the rates",
-      rates == before.rates or tx.role >= Role.admin.rank(),
+      "only an admin changes the rates or the deposit limit",
+      (rates == before.rates and deposit_limit == before.deposit_limit)
+        or tx.role >= Role.admin.rank(),
     )
     proved require kept_rates
 

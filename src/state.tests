@@ -32,10 +32,12 @@ test "a request stays on file under the name of whoever asked" {
   expect not is_allowed("ann", current => current.requests.remove("1"))
 }
 
-test "only an admin changes the rates" {
+test "only an admin changes the rates or the deposit limit" {
   free = Rates { per_page: 0.00, per_hour: 0.00 }
   expect is_allowed("al", Role.admin.rank(), current => { current.rates = free })
   expect not is_allowed("cleo", Role.clerk.rank(), current => { current.rates = free })
+  expect is_allowed("al", Role.admin.rank(), current => { current.deposit_limit = 0.00 })
+  expect not is_allowed("cleo", Role.clerk.rank(), current => { current.deposit_limit = 0.00 })
 }
 
 fn enter(edit desk: State, user_id: Str, document: Document) {
@@ -70,6 +72,7 @@ const first = Estimate {
   version: 1,
   rates: Rates { per_page: 0.25, per_hour: 30.00 },
   lines: [deed, map],
+  deposit_limit: 50.00,
 }
 
 fn item(line: Line, copying: Size, review: Size) -> Item {
@@ -78,7 +81,7 @@ fn item(line: Line, copying: Size, review: Size) -> Item {
 
 fn order_of(items: List<Item>) -> Order {
   accepted_fee = items.sum(it => it.charge.copying + it.charge.review)
-  Order { version: 1, rates: first.rates, accepted_fee, items }
+  Order { version: 1, rates: first.rates, accepted_fee, items, deposit_limit: 50.00 }
 }
 
 fn accepted(items: List<Item>, version: Int = 1) -> Stage {
@@ -161,6 +164,8 @@ test "a receipt shows the fee and the rates that were accepted, then and afterwa
     Order { ..fair, accepted_fee: 0 },
     Order { ..fair, accepted_fee: 601 },
     Order { ..fair, rates: Rates { per_page: 0.10, per_hour: 30.00 } },
+    Order { ..fair, deposit_limit: 50.01 },
+    Order { ..fair, deposit_limit: none },
   )
   expect broken_by_move(:offered(first), :accepted(misstated)).contains("receipt")
   expect broken_by_move(:accepted(fair), :accepted(misstated)).contains("receipt")
@@ -213,6 +218,8 @@ test "an estimate is sent with just the listed documents, at today's rates" {
 
   dearer = Estimate { ..first, rates: Rates { ..first.rates, per_page: 0.26 } }
   expect broken_by_sending(dearer).contains("today's rates")
+  deposit_limit: DepositLimit? = each(none, some(DepositLimit(49.99)))
+  expect broken_by_sending(Estimate { ..first, deposit_limit }).contains("and limit")
 }
 
 test "a start finds a saved estimate that doesn't match its list" {

@@ -70,7 +70,7 @@ spec fn are_requesters_marks(marks: Map<Text, Mark>, db: State, id: Str) -> Bool
 
 fn current_estimate(db: State, id: Str, request: Request) -> Estimate {
   if request.stage is :offered(estimate) { return estimate }
-  request.next_estimate(db.rates, listed_lines(db, id))
+  request.next_estimate(db.rates, db.deposit_limit, listed_lines(db, id))
 }
 
 fn listed_lines(db: State, id: Str) -> List<Line> {
@@ -187,7 +187,7 @@ fn begin_change(edit db: State, staff: Staff, tx: Tx, id: Str) {
 export mutation send(staff: Staff, edit db: State, edit tx: Tx, id: Text, seen: Seen<Proposal>) {
   var request = access.request_to_change(db, staff, tx, id)
   estimate = current_estimate(db, id, request)
-  request.offer(estimate.rates, estimate.lines, tx.now)
+  request.offer(estimate.rates, db.deposit_limit, estimate.lines, tx.now)
   seen.check_unchanged(Proposal { estimate, marks: requesters_marks(db, id) })
   db.save_request(id, request)
   notices.tell_requester(db, edit tx, id, :estimate_ready)

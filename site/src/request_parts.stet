@@ -22,10 +22,10 @@ pub view RequestHeading(details: Details, asked_by: Str) {
 pub view StatusBadge(status: Status) { <span class="badge {tone(status)}">{status.label}</span> }
 
 table tone(status: Status) -> Literal {
-  :searching or :revising or :accepted    => "primary"
-  :offered or :payment_due or :refund_due => "warning"
-  :ready_to_collect or :complete          => "success"
-  :withdrawn or :closed                   => ""
+  :searching or :revising or :accepted                    => "primary"
+  :offered or :deposit_due or :payment_due or :refund_due => "warning"
+  :ready_to_collect or :complete                          => "success"
+  :withdrawn or :closed                                   => ""
 }
 
 pub view WithdrawnNotice() {

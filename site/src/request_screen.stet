@@ -37,6 +37,9 @@ view RequestScreen(id: Text) at "/requests/{id}" in Shell {
 fn next_step(status: Status, order: Order) -> Text {
   copies = if order.has_copies_to_collect() { ", and collect your copies there" } else { "" }
   match status {
+    :deposit_due =>
+      "Pay {dollars(order.deposit_due())} at the clerk's counter to cover your deposit. "
+        + "Nothing is released until you do."
     :accepted => "The clerk is preparing your documents. We'll email you when that's done."
     :payment_due => "Pay {dollars(order.due())} at the clerk's counter{copies}."
     :refund_due =>
