@@ -1,3 +1,4 @@
+import test_tabs { css }
 import server/scenarios { anonymous }
 import ./account { signed_in }
 import ./catalog { Entry }
@@ -5,6 +6,7 @@ import ./filling
 import ./main { play }
 import ./office { open_counter, voiding }
 import ./rates { set_deposit_limit }
+import ./receipts { advice, balance, record }
 import ./released
 
 with scenarios
@@ -64,5 +66,38 @@ test "an estimate and its order keep their limit, and a waiver can end the depos
     office.clerk.send(Server.filling.waive_review(bo.id, office.emails))
     expect (bo.status(), bo.order().fee(), bo.order().deposit()) == (:accepted, 7300, 0)
     office.release(bo.id, both)
+  })
+}
+
+test "a requester sees the deposit change as they tick, and is then told to pay it" with test_tabs {
+  play(() => {
+    office = open_counter()
+    ann = office.estimate_for("ann", [office.contract, office.emails])
+    (tab, desk) = (ann.open_tab(), office.clerk.open_tab("/desk/{ann.id}"))
+    figures = css(".fee output, .deposit")
+    expect tab.texts(figures)
+      == ["$168.00", "A deposit of $110.00 has to be paid before anything is released."]
+    expect desk.texts(figures) == tab.texts(figures)
+    tab.click("Emails")
+    expect tab.texts(figures) == ["$20.00", "No deposit is needed."]
+    tab.click("Emails")
+    tab.click("Accept this fee")
+    expect tab.has_text(css("dialog"), "You pay $110.00 of it first, as a deposit.")
+    tab.click("Accept")
+
+    desk.reload()
+    record(desk, "Record payment", "109.99")
+    expect advice(tab) == [
+      "Deposit due",
+      "Pay $0.01 at the clerk's counter to cover your deposit. Nothing is released until you do.",
+    ]
+    expect balance(tab) == "Deposit $110.00 Paid $109.99 Due $58.01"
+    expect desk.is_disabled("Release Contract") and not desk.is_visible("Release all that remain")
+    expect desk.is_visible("Nothing can be released until $0.01 more of the deposit is paid.")
+
+    record(desk, "Record payment", "0.01")
+    desk.click("Release all that remain")
+    desk.click("Yes, release")
+    expect balance(desk) == "Paid $110.00 Due $58.00"
   })
 }

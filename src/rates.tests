@@ -33,6 +33,25 @@ test "an admin changes the rates, and a visitor sees them" with test_tabs {
   })
 }
 
+test "an admin changes the deposit limit, and a visitor sees it" with test_tabs {
+  play(() => {
+    (tab, visitor) = (signed_in("admin").open_tab("/fees"), open_tab("/fees"))
+    expect visitor.texts(css(".limit")) == ["$50.00"] and not visitor.is_visible("Save limit")
+    for typed in ["-0.01", "100000.01"] {
+      tab.type("Deposit limit, in dollars", typed)
+      tab.click("Save limit")
+      expect tab.is_visible("Enter an amount from 0 to 100,000.")
+    }
+
+    for (typed, shown) in [("0", "$0.00"), ("100000", "$100,000.00")] {
+      tab.type("Deposit limit, in dollars", typed)
+      tab.click("Save limit")
+      visitor.reload()
+      expect visitor.texts(css(".limit")) == [shown]
+    }
+  })
+}
+
 test "neither a resident nor a clerk can change the rates or the deposit limit" {
   play(() => {
     for person in [joined("ann"), invited("cleo", :clerk).0] {

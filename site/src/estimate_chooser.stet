@@ -3,9 +3,9 @@ import calls
 import json { Json }
 import storage
 import widgets/dialog
-import ../../share/estimate { Estimate, Item, fee_for }
+import ../../share/estimate { Estimate, Item, deposit_for, fee_for }
 import ../../src/requests
-import ./fee_card { FeeCard }
+import ./fee_card { DepositNotice, FeeCard }
 import ./item_table { ItemTable, ItemTitle }
 import ./wording { dollars }
 
@@ -19,6 +19,7 @@ pub view EstimateChooser(id: Str, estimate: Estimate, released_ids: [Text]) {
   live offered = estimate.lines.map(line => estimate.price(line, released_ids))
   live chosen = estimate.price_ticked(@ticked_ids, released_ids)
   live saving = fee_for(@offered) - fee_for(@chosen)
+  live deposit = deposit_for(@chosen, estimate.deposit_limit)
   live decision = calls.deciding_on(estimate.version)
 
   fn tick(document_id: Text, is_ticked: Bool) {
@@ -35,7 +36,11 @@ pub view EstimateChooser(id: Str, estimate: Estimate, released_ids: [Text]) {
     (version, asked_ids) = (copy @decision.seen, copy @ticked_ids)
     documents = @chosen.size.with_noun("document", "documents")
     question = "Accept {dollars(fee_for(@chosen))} for {documents}?"
-    detail = "You can't change your choice afterward. The fee may go down, but never up."
+    var detail = "You can't change your choice afterward. The fee may go down, but never up."
+    if @deposit > 0 {
+      detail += " You pay {dollars(@deposit)} of it first, as a deposit."
+    }
+
     if await dialog.confirm(question, detail: detail, accept: "Accept") {
       await Server.requests.accept(id, version, asked_ids)
     }
@@ -75,15 +80,19 @@ pub view EstimateChooser(id: Str, estimate: Estimate, released_ids: [Text]) {
       // On a narrow screen the receipt is below the list, so this keeps the fee in view.
       <div class="running-fee" aria-hidden="true">
         "{@chosen.size} of {@offered.size} ticked"
+        if @deposit > 0 { ", {dollars(@deposit)} deposit" }
         <strong>{dollars(fee_for(@chosen))}</strong>
       </div>
     </div>
     <FeeCard title="Your fee" items={@chosen} rates={estimate.rates}>
       if @saving > 0 { <p class="success">"You've trimmed {dollars(@saving)}."</p> }
+      <DepositNotice deposit={@deposit}/>
       <button class="primary" disabled={@chosen.is_empty()} on.click={accept()}>
         "Accept this fee"
       </button>
-      <small class="muted">"Once you accept, it never rises. You pay when you collect."</small>
+      <small class="muted">
+        "Once you accept, it never rises. You pay at the clerk's counter."
+      </small>
     </FeeCard>
   </div>
 }

@@ -30,3 +30,13 @@ pub view FeeCard(title: Str, items: [Item], rates: Rates, children: view()) {
     children()
   </aside>
 }
+
+pub view DepositNotice(deposit: Int) {
+  if deposit > 0 {
+    <p class="deposit alert warning">
+      "A deposit of {dollars(deposit)} has to be paid before anything is released."
+    </p>
+  } else {
+    <p class="deposit muted">"No deposit is needed."</p>
+  }
+}

@@ -1,8 +1,8 @@
-// Explains the fees to anyone, and lets an admin change the rates.
+// Explains the fees to anyone, and lets an admin change the rates and the deposit limit.
 import editing { Draft }
 import icons { Icon }
 import widgets/toasts
-import ../../share/pricing { Rates }
+import ../../share/pricing { DepositLimit, Rates }
 import ../../src/account
 import ../../src/rates
 import ./layout { Field, Shell }
@@ -10,6 +10,7 @@ import ./wording { dollars }
 
 view FeesScreen() at "/fees" in Shell {
   live current = await Server.rates.current()
+  live limit = await Server.rates.deposit_limit()
   live profile = await Server.account.profile()
 
   <title>"Fees"</title>
@@ -25,13 +26,24 @@ view FeesScreen() at "/fees" in Shell {
   <div class="columns">
     <Example schedule={@current}/>
     <section>
+      <h2>"Deposits"</h2>
+      <p>
+        "If the review of the documents that you choose comes to more than "
+        <strong class="limit">{dollars(@limit.units)}</strong>
+        ", you pay for all of that review before anything is released. It counts toward your fee."
+      </p>
+    </section>
+    <section>
       <h2>"What you can count on"</h2>
       <ul class="promises">
         for promise in promises { <li><Icon name={icons.check}/>{promise}</li> }
       </ul>
     </section>
   </div>
-  if @profile?.role is some(:admin) { <RatesForm saved={@current}/> }
+  if @profile?.role is some(:admin) {
+    <RatesForm saved={@current}/>
+    <DepositLimitForm saved={@limit}/>
+  }
 }
 
 const promises: List<Text> = [
@@ -80,5 +92,26 @@ view RatesForm(saved: Rates) {
       <Field label="Dollars an hour" inputmode="decimal" value={edit @draft.per_hour} required/>
     </div>
     <footer><button class="primary">"Save rates"</button></footer>
+  </form>
+}
+
+view DepositLimitForm(saved: DepositLimit) {
+  var draft = Draft.of(saved)
+
+  <form
+    class="card single-form"
+    edits={edit @draft}
+    key={"limit"}
+    on.submit={
+      await Server.rates.change_deposit_limit(form)
+      toasts.show("The deposit limit is saved.", kind: :success)
+    }
+  >
+    <hgroup>
+      <h2>"Change the deposit limit"</h2>
+      <p>"Estimates that have already been sent keep their limit, and so do their orders."</p>
+    </hgroup>
+    <Field label="Deposit limit, in dollars" inputmode="decimal" value={edit @draft} required/>
+    <footer><button class="primary">"Save limit"</button></footer>
   </form>
 }

@@ -14,6 +14,7 @@ import ./wording { dollars }
 
 pub view OrderFiller(id: Str, order: Order, documents: [Cataloged]) {
   live pending = order.items.filter(item => item.outcome is :pending)
+  live deposit_due = order.deposit_due()
   live entries = Map.of(documents, it => (it.id, it))
   live decision = calls.deciding_on(order.items.map(item => public_title(item)))
   live standing = calls.deciding_on(order.standing())
@@ -47,7 +48,12 @@ pub view OrderFiller(id: Str, order: Order, documents: [Cataloged]) {
       <PrivateNote note={listed.entry.note}/>
       <div class="row item-buttons">
         if is_pending {
-          <PendingButtons id={id} item={item} on.release={await release([item])}/>
+          <PendingButtons
+            id={id}
+            item={item}
+            is_held={@deposit_due > 0}
+            on.release={await release([item])}
+          />
         }
         if item.charge.review > 0 { <WaiveButton id={id} item={item}/> }
       </div>
@@ -70,7 +76,11 @@ pub view OrderFiller(id: Str, order: Order, documents: [Cataloged]) {
         on.record={await Server.counter.refund(id, @standing.seen, value.amount, value.method)}
       />
     }
-    if not @pending.is_empty() {
+    if @deposit_due > 0 {
+      <p class="deposit alert warning">
+        "Nothing can be released until {dollars(@deposit_due)} more of the deposit is paid."
+      </p>
+    } else if not @pending.is_empty() {
       <button class="primary" on.click={await release(@pending)}>"Release all that remain"</button>
     } else if order.due() == 0 and order.has_copies_to_collect() {
       <CollectButton id={id}/>
@@ -78,11 +88,16 @@ pub view OrderFiller(id: Str, order: Order, documents: [Cataloged]) {
   </OrderReceipt>
 }
 
-view PendingButtons(id: Str, item: Item, on.release) {
+view PendingButtons(id: Str, item: Item, is_held: Bool, on.release) {
   live title = item.line.title
   var is_withholding = false
 
-  <button class="small" aria-label="Release {@title}" on.click={await on.release()}>
+  <button
+    class="small"
+    aria-label="Release {@title}"
+    disabled={is_held}
+    on.click={await on.release()}
+  >
     "Release"
   </button>
   <button class="small ghost" aria-label="Withhold {@title}" on.click={@is_withholding = true}>

@@ -44,6 +44,9 @@ pub view OrderReceipt(order: Order, for_clerk: view(Item), for_entry: view(Int),
 
 view Balance(order: Order) {
   <dl class="balance">
+    if order.has_pending() and order.deposit() > 0 {
+      <div><dt>"Deposit"</dt><dd>{dollars(order.deposit())}</dd></div>
+    }
     <div><dt>"Paid"</dt><dd>{dollars(order.paid())}</dd></div>
     if order.overpaid() > 0 {
       <div><dt>"Overpaid"</dt><dd>{dollars(order.overpaid())}</dd></div>

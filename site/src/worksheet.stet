@@ -2,13 +2,13 @@
 import calls
 import icons { Icon }
 import widgets/combobox
-import ../../share/estimate { Item }
+import ../../share/estimate { Item, deposit_for }
 import ../../src/catalog { Cataloged }
 import ../../src/marks { Mark }
 import ../../src/worksheets { Worksheet }
 import ./document_cells { CatalogTitle, EditButton, PrivateNote }
 import ./document_forms { EditDocumentDialog, NewDocumentButton }
-import ./fee_card { FeeCard }
+import ./fee_card { DepositNotice, FeeCard }
 import ./item_table { ItemTable, ItemTitle }
 import ./wording { minutes, pages }
 
@@ -29,6 +29,8 @@ pub view WorksheetEditor(id: Str, sheet: Worksheet, is_sent: Bool) {
       <ListedDocuments id={id} items={@items} documents={sheet.documents} marks={@marks}/>
     </div>
     <FeeCard title="Estimate {@estimate.version}" items={@items} rates={@estimate.rates}>
+      <DepositNotice deposit={deposit_for(@items, @estimate.deposit_limit)}/>
+
       // A long list may have its marks out of sight.
       if not @marks.is_empty() {
         <p class="alert warning">
