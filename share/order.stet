@@ -139,8 +139,26 @@ pub fn Order.with_withheld(self, document_id: Text, reason: Text) -> Order {
     }
   }
 
-  free = Charge { copying: 0, review: 0 }
-  @with_settled([document_id], item => Item { ..item, charge: free, outcome: :withheld(reason) })
+  @with_settled([document_id], item => withheld(item, reason))
+}
+
+pub fn Order.with_rest_withheld(self, reason: Text) -> Order {
+  claim result.is_no_dearer_than(self)
+  claim every i, item in @items {
+    if item.outcome is :pending {
+      result.items[i].outcome == :withheld(reason) and result.items[i].charge.total() == 0
+    } else {
+      result.items[i] == item
+    }
+  }
+
+  items =
+    @items.map(item => if item.outcome is :pending { withheld(item, reason) } else { copy item })
+  Order { ..self, items }
+}
+
+fn withheld(item: Item, reason: Text) -> Item {
+  Item { ..item, charge: Charge { copying: 0, review: 0 }, outcome: :withheld(reason) }
 }
 
 pub fn Order.with_review_waived(self, document_id: Text) -> Order {

@@ -8,7 +8,7 @@ import ./catalog { Entry }
 import ./counter
 import ./filling
 import ./main { play }
-import ./office { Asker, paying, refunding, releasing, voiding }
+import ./office { Asker, paying, refunding, releasing, voiding, withholding_rest }
 import ./privacy { try_clerks_work }
 import ./requests
 import ./worksheets
@@ -74,7 +74,7 @@ fn set_up_users(name: Str) -> Customer {
 // These steps only work in order, so the test couldn't make them up.
 fn take_through_every_step(clerk: TestClient, resident: TestClient, name: Str) {
   id = resident.send(Server.requests.ask("Records for {name}", ""))
-  for kind in ["deed", "map", "memo"] {
+  for kind in ["deed", "map", "memo", "plan"] {
     entry = Entry { title: "The {name} {kind}", pages: 2, review_minutes: 10 }
     clerk.send(Server.worksheets.add_new(id, entry))
   }
@@ -94,5 +94,6 @@ fn take_through_every_step(clerk: TestClient, resident: TestClient, name: Str) {
   clerk.send(Server.filling.withhold(id, document_ids[1], "Not for {name}."))
   clerk.send(refunding(asker, 0.01))
   clerk.send(releasing(clerk, id, [document_ids[2]]))
+  clerk.send(withholding_rest(asker))
   clerk.send(Server.counter.collect(id))
 }

@@ -2,9 +2,10 @@
 import calls { Seen }
 import server/backend { Staff, Tx }
 import server/store
+import ../share/books { Standing }
 import ../share/estimate { Item }
 import ../share/order { Order }
-import ../share/progress { Reason }
+import ../share/progress { Event, Reason }
 import ./access
 import ./notices
 import ./request { Request }
@@ -130,6 +131,30 @@ export mutation withhold(
   order = request.accepted_order()
   title = pending_item(order, document_id).line.title
   request.move_to(:accepted(order.with_withheld(document_id, reason)), :withheld(title), tx.now)
+  tell_if_none_pending(db, edit tx, id, request)
+  db.save_request(id, request)
+}
+
+// This is for a deposit that never came, so it's stopped by a payment that the clerk hasn't seen.
+export mutation withhold_rest(
+  staff: Staff,
+  edit db: State,
+  edit tx: Tx,
+  id: Text,
+  seen: Seen<Standing>,
+  reason: Reason,
+) {
+  var request = access.request_to_change(db, staff, tx, id)
+  order = request.accepted_order()
+  if not order.has_pending() {
+    fail calls.invalid("Every document has already been dealt with.")
+  }
+
+  seen.check_unchanged(order.standing())
+
+  pending = order.items.filter(item => item.outcome is :pending)
+  request.history += pending.map(item => Event { at: tx.now, step: :withheld(item.line.title) })
+  request.stage = :accepted(order.with_rest_withheld(reason))
   tell_if_none_pending(db, edit tx, id, request)
   db.save_request(id, request)
 }

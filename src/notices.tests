@@ -2,7 +2,7 @@ import server/scenarios { checkpoint, last_as_reply, wait }
 import ./desk
 import ./filling
 import ./main { play }
-import ./office { asks, open_office, releasing }
+import ./office { asks, open_office, releasing, withholding_rest }
 
 with scenarios
 
@@ -42,6 +42,7 @@ test "a requester is told when their last document is released or withheld" {
     last = each(
       releasing(office.clerk, ann.id, [office.emails]),
       Server.filling.withhold(ann.id, office.emails, "It's sealed."),
+      withholding_rest(ann),
     )
     expect mail_from(() => office.clerk.send(last))?.trim()
       == "Your records request is waiting for you at the counter. Sign in to see it:\n\n"

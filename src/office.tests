@@ -143,3 +143,7 @@ pub fn Office.withhold(self, asker: Asker, document_id: Str) {
 }
 
 pub fn Office.collect(self, asker: Asker) { @clerk.send(Server.counter.collect(asker.id)) }
+
+pub fn withholding_rest(asker: Asker, reason: Reason = "Deposit not paid") -> ExportCall<()> {
+  Server.filling.withhold_rest(asker.id, Seen.of(asker.order().standing()), reason)
+}

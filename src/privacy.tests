@@ -132,6 +132,7 @@ pub fn try_clerks_work(outsiders: [TestClient], id: Str, document_id: Str) {
     seen = Seen.of(Standing { fee: 2000, paid: 0, entry_count: 0 })
     for call in [
       Server.filling.withhold(id, document_id, "No."),
+      Server.filling.withhold_rest(id, seen, "No."),
       Server.counter.pay(id, seen, 1.00, :cash),
       Server.counter.refund(id, seen, 1.00, :cash),
       Server.counter.void(id, seen, 0, "No."),

@@ -3,6 +3,7 @@ import calls
 import widgets/dialog
 import ../../share/estimate { Item }
 import ../../share/order { Order }
+import ../../share/progress { Reason }
 import ../../src/catalog { Cataloged }
 import ../../src/counter
 import ../../src/filling
@@ -85,6 +86,12 @@ pub view OrderFiller(id: Str, order: Order, documents: [Cataloged]) {
     } else if order.due() == 0 and order.has_copies_to_collect() {
       <CollectButton id={id}/>
     }
+    if not @pending.is_empty() {
+      <WithholdRestButton
+        count={@pending.size}
+        on.withhold={await Server.filling.withhold_rest(id, @standing.seen, value)}
+      />
+    }
   </OrderReceipt>
 }
 
@@ -109,6 +116,20 @@ view PendingButtons(id: Str, item: Item, is_held: Bool, on.release) {
       verb="Withhold it"
       on.confirm={await Server.filling.withhold(id, item.line.document_id, value)}
       on.close={@is_withholding = false}
+    />
+  }
+}
+
+view WithholdRestButton(count: Int, on.withhold: Reason) {
+  var is_asking = false
+
+  <button class="ghost" on.click={@is_asking = true}>"Withhold all that remain"</button>
+  if @is_asking {
+    <ReasonDialog
+      title="Withhold {count.with_noun("document", "documents")}?"
+      verb="Withhold all"
+      on.confirm={await on.withhold(value)}
+      on.close={@is_asking = false}
     />
   }
 }
