@@ -2,9 +2,8 @@ import server/scenarios { kill, start }
 import ./account { joined, signed_in }
 import ./filling
 import ./main { play }
-import ./office { Asker, open_counter, paying, refunding, voiding }
+import ./office { open_counter, paying, refunding, voiding }
 import ./people { invited }
-import ./requests
 
 with scenarios
 
@@ -123,10 +122,7 @@ test "nobody records money or a collection on their own request, not even an adm
   play(() => {
     office = open_counter()
     client = each(invited("dev", :clerk).0, signed_in("admin"), joined("ann"))
-    own = Asker { id: client.send(Server.requests.ask("Bids", "")), client }
-    office.list(own.id, [office.contract])
-    office.send(own.id)
-    own.accept(1, [office.contract])
+    own = office.order_as(client, [office.contract])
     office.release(own.id, [office.contract])
     expect own.client.send(paying(own, 20.00)) fails e and e.kind is :forbidden
 

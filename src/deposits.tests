@@ -1,11 +1,11 @@
 import test_tabs { css }
-import server/scenarios { anonymous }
+import server/scenarios { anonymous, becomes_true, wait }
 import ../share/estimate { Outcome }
 import ./account { signed_in }
 import ./catalog { Entry }
 import ./filling
 import ./main { play }
-import ./office { open_counter, voiding, withholding_rest }
+import ./office { asks_as, open_counter, voiding, withholding_rest }
 import ./rates { set_deposit_limit }
 import ./receipts { advice, balance, record }
 import ./released
@@ -145,5 +145,34 @@ test "withholding the rest is stopped by an unseen payment, and leaves what's re
     expect bo.order().items.map(item => item.outcome)
       == [Outcome.released, Outcome.withheld("They're sealed.")]
     expect bo.order().overpaid() == 9000
+  })
+}
+
+test "a worksheet totals the requester's other payments due, and can still be sent" with test_tabs {
+  play(() => {
+    office = open_counter()
+    ann = office.order_for("ann", [office.contract, office.emails])
+    office.pay(ann, 110.00)
+    office.release(ann.id, [office.contract, office.emails])
+
+    // Neither of these counts.
+    _ = office.release_to("bo", [office.contract])
+    under_way = office.order_as(ann.client, [office.invoice])
+
+    again = asks_as(ann.client)
+    office.list(again.id, [office.emails])
+    desk = office.clerk.open_tab("/desk/{again.id}")
+    expect desk.texts(css(".owed")) == ["The requester owes $58.00 on other requests."]
+    office.release(under_way.id, [office.invoice])
+    expect becomes_true(15s, () => desk.has_text(css(".owed"), "$61.25"))
+    wait(2s)
+    desk.click("Send estimate")
+    expect again.open_tab().texts(css(".fee output, .deposit"))
+      == ["$53.00", "No deposit is needed."]
+
+    office.pay(ann, 58.00)
+    office.pay(under_way, 3.25)
+    desk.reload()
+    expect desk.count(css(".owed")) == 0
   })
 }

@@ -2,7 +2,7 @@ import test_tabs { css }
 import server/scenarios
 import ./account { joined }
 import ./main { play }
-import ./office { asks, open_office }
+import ./office { asks, open_counter, open_office }
 import ./people { invited }
 
 with scenarios
@@ -52,8 +52,42 @@ test "each request is in the tray for its stage, with its fee once it has one" w
     tab.click("With requester 1")
     expect tab.texts(css("td.requester")) == ["cy"]
     tab.click("To release 1")
-    expect tab.texts(css("tbody td"))[1..] == ["ed", "Mar 1, 2027", "Accepted", "$20.75"]
+    expect tab.texts(css("tbody td"))[1..]
+      == ["ed", "Mar 1, 2027", "Accepted", "$20.75", "$20.75 due"]
     tab.click("At the counter 1")
-    expect tab.texts(css("tbody td"))[1..] == ["di", "Mar 1, 2027", "Payment due", "$3.25"]
+    expect tab.texts(css("tbody td"))[1..]
+      == ["di", "Mar 1, 2027", "Payment due", "$3.25", "$3.25 due"]
+  })
+}
+
+test "the trays and My requests show what's due or overpaid" with test_tabs {
+  play(() => {
+    office = open_counter()
+    (ann, bo) = (
+      office.order_for("ann", [office.contract, office.emails]),
+      office.order_for("bo", [office.contract]),
+    )
+    office.pay(ann, 10.00)
+    office.pay(bo, 12.00)
+    office.withhold(bo, office.contract)
+    (cy, di) =
+      (office.release_to("cy", [office.invoice]), office.release_to("di", [office.invoice]))
+    office.pay(cy, 3.25)
+    office.pay(di, 0.75)
+    office.collect(di)
+
+    tab = office.clerk.open_tab("/desk?tray=with_requester")
+    deposit = "$158.00 due, $100.00 of it as a deposit"
+    expect tab.texts(css("tbody td"))[1..]
+      == ["ann", "Mar 1, 2027", "Deposit due", "$168.00", deposit]
+    tab.click("At the counter 2")
+    expect tab.texts(css("tbody td:nth-child(n+4)"))
+      == ["Refund due", "$0.00", "$12.00 overpaid", "Ready to collect", "$3.25", ""]
+    tab.click("Finished 1")
+    expect tab.texts(css("tbody td"))[1..] == ["di", "Mar 1, 2027", "Complete", "$0.75"]
+
+    expect [ann, bo, cy].map(
+      it => it.client.open_tab("/requests").texts(css(".unsettled")).join("")
+    ) == [deposit, "$12.00 overpaid", ""]
   })
 }

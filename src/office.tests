@@ -48,8 +48,9 @@ pub fn retitle(clerk: TestClient, id: Str, title: Str) {
   correct(clerk, id, entry => Entry { ..entry, title })
 }
 
-pub fn asks(name: Str) -> Asker {
-  client = joined(name)
+pub fn asks(name: Str) -> Asker { asks_as(joined(name)) }
+
+pub fn asks_as(client: TestClient) -> Asker {
   id = client.send(Server.requests.ask("Paving records", ""))
   Asker { client, id }
 }
@@ -86,6 +87,15 @@ pub fn Office.estimate_for(self, name: Str, document_ids: [Text]) -> Asker {
 // The same, and they accept all of it.
 pub fn Office.order_for(self, name: Str, document_ids: [Text]) -> Asker {
   asker = @estimate_for(name, document_ids)
+  asker.accept(1, document_ids)
+  asker
+}
+
+// The same, for someone who already has an account.
+pub fn Office.order_as(self, client: TestClient, document_ids: [Text]) -> Asker {
+  asker = asks_as(client)
+  @list(asker.id, document_ids)
+  @send(asker.id)
   asker.accept(1, document_ids)
   asker
 }

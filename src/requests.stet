@@ -10,13 +10,29 @@ import ./offers
 import ./request { Description, Request, Subject, most_requests_a_day }
 import ./state { State }
 
-// `fee` is none until one has been accepted.
-pub data Summary { key id: Text, subject: Text, asked_at: Moment, status: Status, fee: Int? }
+// `fee` is none until one has been accepted. `balance` is what's due, less what's overpaid.
+pub data Summary {
+  key id: Text,
+  subject: Text,
+  asked_at: Moment,
+  status: Status,
+  fee: Int? = none,
+  balance: Int = 0,
+  deposit_due: Int = 0,
+}
+
 pub Summary is fields.Fields
 
 pub fn Summary.new(id: Str, request: Request) -> Summary {
   Request { subject, asked_at, stage, .. } = request
-  Summary { id, subject, asked_at, status: stage.status(), fee: stage.order()?.fee() }
+  summary = Summary { id, subject, asked_at, status: stage.status() }
+  :accepted(order) = stage else return summary
+  Summary {
+    ..summary,
+    fee: order.fee(),
+    balance: order.due() - order.overpaid(),
+    deposit_due: order.deposit_due(),
+  }
 }
 
 pub data Details {

@@ -17,7 +17,8 @@ import ./titles { title_key }
 // has one.
 pub data Proposal { estimate: Estimate, marks: Map<Text, Mark> }
 
-pub data Worksheet { proposal: Proposal, documents: List<Cataloged> }
+// `owed` is the total due on the requester's other "Payment due" requests.
+pub data Worksheet { proposal: Proposal, documents: List<Cataloged>, owed: Int }
 
 const most_matches = 20
 
@@ -31,7 +32,20 @@ export query open(staff: Staff, db: State, id: Text) -> Worksheet {
       marks: requesters_marks(db, id),
     },
     documents: catalog.find_all(db, staff, listed_ids(db, id)),
+    owed: owed_elsewhere(db, staff, id),
   }
+}
+
+fn owed_elsewhere(db: State, staff: Staff, id: Str) -> Int {
+  var owed = 0
+  for row in db.requests.all_with_key(it => it.requester, db.requester_of(id)) {
+    stage = access.read_as_clerk(staff, row.value()).stage
+    if row.key() != id and stage is :accepted(order) and stage.status() is :payment_due {
+      owed += order.due()
+    }
+  }
+
+  owed
 }
 
 fn requesters_marks(db: State, id: Str) -> Map<Text, Mark> {

@@ -5,7 +5,7 @@ import widgets/tabs
 import ../../share/progress { Tray }
 import ../../src/desk { Queued }
 import ./layout { Shell }
-import ./request_parts { StatusBadge }
+import ./request_parts { StatusBadge, balance_text }
 import ./wording { dollars }
 
 view DeskScreen(edit tray: Tray = :to_estimate) at "/desk" in Shell {
@@ -36,7 +36,8 @@ view TrayTable(tray: Tray, requests: List<Queued>) {
     column("requester", "Asked by", cell_class: "wrap requester"),
     column("summary.asked_at", "Received"),
     column("summary.status", "Status"),
-    column("summary.fee", "Fee", hidden: tray is :to_estimate | :with_requester, numeric: true),
+    column("summary.fee", "Fee", hidden: tray is :to_estimate, numeric: true),
+    column("summary.balance", "Balance", hidden: tray is :to_estimate | :finished, numeric: true),
   ]
 
   // Whoever has waited longest comes first.
@@ -54,6 +55,7 @@ view TrayTable(tray: Tray, requests: List<Queued>) {
         "summary.asked_at" => "{locale.moment_date(summary.asked_at)}"
         "summary.status" => <StatusBadge status={summary.status}/>
         "summary.fee" => "{summary.fee.map(fee => dollars(fee)) else ""}"
+        "summary.balance" => "{balance_text(summary)}"
         else => "{@table.cell_text(queued, field)}"
       }
     }

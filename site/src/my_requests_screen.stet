@@ -3,7 +3,7 @@ import icons { Icon }
 import locale
 import ../../src/requests { Summary }
 import ./layout { Shell }
-import ./request_parts { StatusBadge }
+import ./request_parts { StatusBadge, balance_text }
 import ./wording { dollars }
 
 view MyRequestsScreen() at "/requests" in Shell {
@@ -36,6 +36,7 @@ view RequestCard(summary: Summary) {
         <h2>{summary.subject}</h2>
         <small class="muted">"Asked {locale.moment_date(summary.asked_at)}"</small>
       </div>
+      if summary.balance != 0 { <span class="unsettled">{balance_text(summary)}</span> }
       if summary.fee is some(fee) { <strong>{dollars(fee)}</strong> }
       <StatusBadge status={summary.status}/>
     </a>

@@ -2,7 +2,7 @@
 import icons { Icon }
 import locale
 import ../../share/progress { Event, Status, Step }
-import ../../src/requests { Details }
+import ../../src/requests { Details, Summary }
 import ./wording { dollars }
 
 pub view RequestHeading(details: Details, asked_by: Str) {
@@ -26,6 +26,15 @@ table tone(status: Status) -> Literal {
   :offered or :deposit_due or :payment_due or :refund_due => "warning"
   :ready_to_collect or :complete                          => "success"
   :withdrawn or :closed                                   => ""
+}
+
+// This is empty if nothing is due or overpaid.
+pub fn balance_text(summary: Summary) -> Text {
+  Summary { balance, deposit_due, .. } = summary
+  if balance == 0 { return "" }
+  if balance < 0 { return "{dollars(-balance)} overpaid" }
+  if deposit_due == 0 { return "{dollars(balance)} due" }
+  "{dollars(balance)} due, {dollars(deposit_due)} of it as a deposit"
 }
 
 pub view WithdrawnNotice() {

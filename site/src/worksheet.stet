@@ -10,7 +10,7 @@ import ./document_cells { CatalogTitle, EditButton, PrivateNote }
 import ./document_forms { EditDocumentDialog, NewDocumentButton }
 import ./fee_card { DepositNotice, FeeCard }
 import ./item_table { ItemTable, ItemTitle }
-import ./wording { minutes, pages }
+import ./wording { dollars, minutes, pages }
 
 pub view WorksheetEditor(id: Str, sheet: Worksheet, is_sent: Bool) {
   live estimate = sheet.proposal.estimate
@@ -35,6 +35,11 @@ pub view WorksheetEditor(id: Str, sheet: Worksheet, is_sent: Bool) {
       if not @marks.is_empty() {
         <p class="alert warning">
           "The requester set the pages or minutes of {@marks.size.with_noun("document", "documents")}."
+        </p>
+      }
+      if sheet.owed > 0 {
+        <p class="owed alert warning">
+          "The requester owes {dollars(sheet.owed)} on other requests."
         </p>
       }
       if is_sent {
