@@ -48,6 +48,7 @@ h1, h2 { overflow-wrap: anywhere }
 .requests a { display: flex; flex-wrap: wrap; align-items: center; gap: .5rem 1rem; color: inherit; text-decoration: none }
 .requests a:hover { border-color: var(--ring) }
 .requests a > div { flex: 1 1 18rem }
+.day { width: auto }
 .picker { flex: 1 1 16rem }
 .picker input { width: 100% }
 .written { white-space: pre-wrap; overflow-wrap: anywhere }

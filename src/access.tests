@@ -63,7 +63,7 @@ fn set_up_users(name: Str) -> Customer {
     staff: [copy admin, copy clerk],  // They may see every user's data.
     staff_only: [
       "/_calls/worksheets/*", "/_calls/filling/*", "/_calls/desk/*", "/_calls/catalog/*",
-      "/_calls/counter/*", "/_calls/people/*", "/_calls/rates/change",
+      "/_calls/counter/*", "/_calls/takings/*", "/_calls/people/*", "/_calls/rates/change",
       "/_calls/rates/change_deposit_limit",
     ],
     refused: [(signed_out, "/_calls/requests/mine"), (clerk, only_for_admins)],

@@ -14,6 +14,7 @@ import ./released
 import ./requests
 import ./reset
 import ./state { database }
+import ./takings
 import ./worksheets
 
 // To keep one user from filling the server, add `calls_per_tenant` (`stet doc OVERLOAD`).
@@ -35,6 +36,7 @@ pub fn add(edit router: backend.Router) {
   released.add_routes(edit router)
   requests.add_routes(edit router)
   reset.add_routes(edit router)
+  takings.add_routes(edit router)
   worksheets.add_routes(edit router)
   backend.add_sign_out(edit router, database)
   router.background(() => account_mail.send_codes(database))

@@ -42,6 +42,7 @@ pub data RequestIndexes {
   requester: store.Index<Text>,
   requester_and_day: store.Index<(Text, time.Date)>,
   tray: store.Index<Text>,
+  entry_day: store.Index<time.Date>,  // Each day, by UTC, on which it has an entry.
 }
 
 pub RequestIndexes is store.Indexes<Text, Private<Request>> {
@@ -51,6 +52,9 @@ pub RequestIndexes is store.Indexes<Text, Private<Request>> {
     @requester_and_day.add((stored.owner, time.date(asked_at)))
     tray = stored.read_for_index(@tray).stage.status().tray
     @tray.add(tray.name)
+    if stored.read_for_index(@entry_day).stage is :accepted(order) {
+      for entry in order.entries { @entry_day.add(time.date(entry.at)) }
+    }
   }
 }
 

@@ -14,6 +14,7 @@ import ./people_screen
 import ./released_screen
 import ./request_screen
 import ./reset_screens
+import ./takings_screen
 import ./sign_in { SignInForm }
 
 // The page's settings, which an ordinary app leaves as they are.

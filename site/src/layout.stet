@@ -47,6 +47,7 @@ view Links(is_clerk: Bool) {
     if is_clerk {
       <Link section="desk"><Icon name={icons.inbox}/>"Requests"</Link>
       <Link section="catalog"><Icon name={icons.archive}/>"Catalog"</Link>
+      <Link section="takings"><Icon name={icons.banknote}/>"Takings"</Link>
     } else {
       <Link section="requests"><Icon name={icons.file_text}/>"My requests"</Link>
     }
