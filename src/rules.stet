@@ -2,6 +2,7 @@
 // it.
 import time
 import server/private_rows
+import ../share/books { BookEntry }
 import ../share/document { Document }
 import ../share/estimate { Item, Outcome, has_no_repeats }
 import ../share/order { Order, no_higher_in_sum }
@@ -93,6 +94,93 @@ pub fn withheld_documents_are_free(before: State, after: State) -> Bool {
 fn charges_for_withheld(order: Order) -> Bool {
   order.items.any(
     item => item.outcome is :withheld(_) and item.charge != Charge { copying: 0, review: 0 }
+  )
+}
+
+// ## The counter
+
+pub fn books_start_empty(before: State, after: State) -> Bool {
+  all_acceptances(before, after, (_, _, order) => {
+    order.entries.is_empty() and not order.is_collected and not order.predates_books
+  })
+}
+
+pub fn entries_are_permanent(before: State, after: State) -> Bool {
+  all_changed_orders(before, after, (earlier, later) => {
+    count = earlier.entries.size
+    later.entries.size >= count and later.entries[..count] == earlier.entries[..]
+  })
+}
+
+pub fn paid_stays_within_accepted_fee(before: State, after: State) -> Bool {
+  all_changed_orders(before, after, (earlier, later) => {
+    later.paid() == earlier.paid() or 0 <= later.paid() <= later.accepted_fee
+  })
+}
+
+// With this and `entries_are_permanent`, a past day's takings never change.
+pub fn entries_say_when_and_who(before: State, after: State, now: Moment, user_id: Str) -> Bool {
+  all_new_entries(before, after, (_, entry) => {
+    entry.at == now and entry.clerk == (before.names.get(user_id) else "")
+  })
+}
+
+pub fn entries_fit_their_orders(before: State, after: State) -> Bool {
+  all_new_entries(before, after, (order, entry) => match entry.kind {
+    :payment => 1 <= entry.cents <= order.fee() - order.paid()
+    :refund => order.fee() - order.paid() <= entry.cents <= -1
+    :void(position, _) => order.entries.get(position) is some(voided)
+      and voided.kind is :payment | :refund
+      and entry.cents == -voided.cents
+      and entry.method == voided.method
+      and order.entries.all(it => it.kind is not :void(other, _) or other != position)
+  })
+}
+
+pub fn old_orders_stay_off_the_books(before: State, after: State) -> Bool {
+  all_changed_orders(before, after, (earlier, later) => {
+    later.predates_books == earlier.predates_books
+      and (not earlier.predates_books or later.entries.size == earlier.entries.size)
+  })
+}
+
+// This doesn't call `Order.deposit`, or a slip there would change the rule along with the code.
+pub fn releases_wait_for_deposit(before: State, after: State) -> Bool {
+  all_changed_orders(before, after, (earlier, later) => {
+    limit = earlier.deposit_limit else return true
+    review = earlier.items.sum(item => item.charge.review)
+    review <= limit.units or earlier.paid() >= review or releases_nothing(earlier, later)
+  })
+}
+
+fn releases_nothing(earlier: Order, later: Order) -> Bool {
+  claim result
+    == (later.items.size == earlier.items.size and every i in 0..earlier.items.size {
+      later.items[i].outcome is not :released or earlier.items[i].outcome is :released
+    })
+
+  if later.items.size != earlier.items.size { return false }
+  for i, item in earlier.items {
+    if later.items[i].outcome is :released and item.outcome is not :released { return false }
+  }
+
+  true
+}
+
+pub fn collections_wait_for_payment(before: State, after: State) -> Bool {
+  all_changed_orders(before, after, (earlier, later) => {
+    if earlier.is_collected or not later.is_collected { return true }
+    later.paid() >= later.fee()
+      and later.items.all(item => item.outcome is not :pending)
+      and later.items.any(item => item.outcome is :released)
+  })
+}
+
+pub fn collections_are_final(before: State, after: State) -> Bool {
+  all_changed_orders(
+    before,
+    after,
+    (earlier, later) => later.is_collected or not earlier.is_collected,
   )
 }
 
@@ -358,5 +446,14 @@ fn all_changed_orders(before: State, after: State, rule: fn(Order, Order) -> Boo
     :accepted(old_order) = earlier.stage else return true
     :accepted(order) = later.stage else return true  // `accepted_fees_never_rise` refuses this.
     rule(old_order, order)
+  })
+}
+
+// Tests each new entry, given its order as it was. A change can add only one to an order.
+fn all_new_entries(before: State, after: State, rule: fn(Order, BookEntry) -> Bool) -> Bool {
+  all_changed_orders(before, after, (earlier, later) => {
+    count = earlier.entries.size
+    if later.entries.size <= count { return true }
+    later.entries.size == count + 1 and rule(earlier, later.entries[count])
   })
 }

@@ -178,6 +178,58 @@ pub State is saved_state.Stored {
     )
     proved require kept_receipts
 
+    kept_empty_start = tx.keeps_rule(
+      "a new order has nothing paid or collected",
+      rules.books_start_empty(before, after),
+    )
+    proved require kept_empty_start
+
+    kept_entries = tx.keeps_rule(
+      "no entry is ever altered or removed",
+      rules.entries_are_permanent(before, after),
+    )
+    proved require kept_entries
+
+    kept_paid = tx.keeps_rule(
+      "what's paid is never below zero or above the accepted fee",
+      rules.paid_stays_within_accepted_fee(before, after),
+    )
+    proved require kept_paid
+
+    kept_entries_true = tx.keeps_rule(
+      "an entry says when it was made, and by whom",
+      rules.entries_say_when_and_who(before, after, tx.now, tx.user_id),
+    )
+    proved require kept_entries_true
+
+    kept_amounts = tx.keeps_rule(
+      "an entry pays what's due, refunds what's overpaid, or voids another once",
+      rules.entries_fit_their_orders(before, after),
+    )
+    proved require kept_amounts
+
+    kept_old_orders = tx.keeps_rule(
+      "just the orders that predate the books stay off them",
+      rules.old_orders_stay_off_the_books(before, after),
+    )
+    proved require kept_old_orders
+
+    kept_deposits = tx.keeps_rule(
+      "nothing is released while its order's deposit is short",
+      rules.releases_wait_for_deposit(before, after),
+    )
+    proved require kept_deposits
+
+    kept_copies = tx.keeps_rule(
+      "copies are only collected once they're ready and paid for",
+      rules.collections_wait_for_payment(before, after),
+    )
+    proved require kept_copies
+
+    kept_collections =
+      tx.keeps_rule("a collection is never undone", rules.collections_are_final(before, after))
+    proved require kept_collections
+
     kept_versions = tx.keeps_rule(
       "a changed estimate has a new version",
       rules.versions_are_never_reused(before, after),

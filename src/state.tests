@@ -1,5 +1,6 @@
 // These tests break each rule in `State.rules` on purpose. The mutations never do, so nothing else
 // would notice if a rule were weakened or removed.
+import ../share/books { BookEntry, Kind }
 import ../share/estimate { Estimate, Item, Line, Outcome }
 import ../share/order { Order }
 import ../share/pricing { Charge }
@@ -471,4 +472,114 @@ test "a mark says just what its clerk did, and is never cleared" {
 
   expect broken_by(desk, "cleo", current => current.marks.remove(("deed", "cleo")))
     .contains("never cleared")
+}
+
+// ## The counter
+
+fn entry(kind: Kind, cents: Int) -> BookEntry {
+  BookEntry { at: Moment.epoch(), clerk: "Cleo", kind, method: :cash, cents }
+}
+
+// Ann accepted $6.00 for the map. A waiver has brought that down to $1.00.
+fn booked(entries: List<BookEntry>, outcome: Outcome = :released) -> Order {
+  Order { ..order_of([Item { ..item(map, 100, 0), outcome }]), accepted_fee: 600, entries }
+}
+
+// The user goes by the name that `entry` gives.
+fn broken_by_booking(from: Order, to: Order, user_id: Str = "cleo") -> Text {
+  var desk = desk_at(:accepted(from))
+  desk.names.put(user_id, "Cleo")
+  moved = Request { ..asked, stage: :accepted(to), estimates_sent: 1 }
+  broken_by(desk, user_id, current => current.save_request("1", moved))
+}
+
+fn broken_by_entry(earlier: List<BookEntry>, new_entry: BookEntry) -> Text {
+  broken_by_booking(booked(earlier), booked(earlier + [new_entry]))
+}
+
+test "a new order has nothing paid or collected" {
+  fair = order_of([item(deed, 100, 500)])
+  order = each(
+    Order { ..fair, entries: [entry(:payment, 600)] },
+    Order { ..fair, is_collected: true },
+    Order { ..fair, predates_books: true },
+  )
+  expect broken_by_move(:offered(first), :accepted(order)).contains("nothing paid or collected")
+}
+
+test "no entry is ever altered or removed" {
+  (one, two) = (entry(:payment, 10), entry(:payment, 20))
+  later: List<BookEntry> = each([one], [two, one], [one, BookEntry { ..two, method: :card }])
+  expect broken_by_booking(booked([one, two]), booked(later)).contains("altered or removed")
+}
+
+test "what's paid is never below zero or above the accepted fee" {
+  refunded: List<BookEntry> = [entry(:payment, 600), entry(:refund, -500)]
+  expect broken_by_entry(refunded, entry(:void(1, "A slip"), 500)) == ""
+  expect broken_by_entry(refunded, entry(:void(0, "A slip"), -600)).contains("below zero")
+  expect broken_by_entry([], entry(:payment, 601)).contains("above the accepted fee")
+}
+
+test "an entry says when it was made, and by whom" {
+  fair = entry(:payment, 100)
+  untrue = each(BookEntry { ..fair, at: fair.at - 24h }, BookEntry { ..fair, clerk: "Dev" })
+  expect broken_by_entry([], fair) == "" and broken_by_entry([], untrue).contains("by whom")
+}
+
+test "an entry pays what's due, refunds what's overpaid, or voids another once" {
+  (paid, overpaid) = (entry(:payment, 40), entry(:payment, 300))
+  void = entry(:void(0, "A slip"), -40)
+  expect broken_by_entry([paid], entry(:payment, 60)) == ""
+  expect broken_by_entry([overpaid], entry(:refund, -200)) == ""
+  expect broken_by_entry([paid], void) == ""
+
+  wrong: List<(List<BookEntry>, BookEntry)> = [
+    ([paid], entry(:payment, 61)),
+    ([paid], entry(:payment, 0)),
+    ([paid], entry(:refund, -1)),
+    ([overpaid], entry(:refund, -201)),
+    ([overpaid], entry(:refund, 0)),
+    ([paid], BookEntry { ..void, cents: -39 }),
+    ([paid], BookEntry { ..void, method: :card }),
+    ([paid], entry(:void(1, "A slip"), -40)),
+    ([paid, paid, void], void),
+    ([paid, void], entry(:void(1, "A slip"), 40)),
+  ]
+  for (earlier, new_entry) in wrong {
+    expect broken_by_entry(earlier, new_entry).contains("pays what's due")
+  }
+}
+
+test "just the orders that predate the books stay off them" {
+  (on, off) = (booked([]), Order { ..booked([]), predates_books: true })
+  (from, to) = each((on, off), (off, on), (off, Order { ..off, entries: [entry(:payment, 100)] }))
+  expect broken_by_booking(from, to).contains("predate the books")
+}
+
+test "nothing is released while its order's deposit is short" {
+  (review, paid, is_short) = each((5000, 0, false), (5001, 5000, true), (5001, 5001, false))
+  pending = item(map, 100, review)
+  from = Order { ..order_of([pending]), entries: [entry(:payment, paid)] }
+  broken =
+    broken_by_booking(from, Order { ..from, items: [Item { ..pending, outcome: :released }] })
+  expect if is_short { broken.contains("deposit is short") } else { broken == "" }
+}
+
+test "copies are only collected once they're ready and paid for, and that's never undone" {
+  ready = booked([entry(:payment, 100)])
+  expect broken_by_booking(ready, Order { ..ready, is_collected: true }) == ""
+  expect broken_by_booking(Order { ..ready, is_collected: true }, ready).contains("never undone")
+
+  unready = each(
+    booked([entry(:payment, 99)]),
+    Order { ..ready, items: ready.items + [item(deed, 0, 0)] },
+    booked(ready.entries, outcome: :withheld("It's sealed.")),
+  )
+  expect broken_by_booking(unready, Order { ..unready, is_collected: true }).contains("paid for")
+}
+
+test "nobody records money or a collection on their own request" {
+  ready = booked([entry(:payment, 100)])
+  (from, to) = each((booked([]), ready), (ready, Order { ..ready, is_collected: true }))
+  expect broken_by_booking(from, to, user_id: "ann").contains("their own")
 }
