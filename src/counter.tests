@@ -13,9 +13,7 @@ test "an accepted fee is paid in parts, up to what's due, and the copies are the
   play(() => {
     office = open_counter()
     ann = office.estimate_for("ann", [office.contract])
-    unpaid = Seen.of(Standing { fee: 2000, paid: 0, entry_count: 0 })
-    expect office.clerk.send(Server.counter.pay(ann.id, unpaid, 20.00, :cash)) fails e
-      and e.message.contains("hasn't accepted")
+    expect office.pay(ann, 20.00) fails e and e.message.contains("hasn't accepted")
 
     ann.accept(1, [office.contract])
     office.release(ann.id, [office.contract])

@@ -2,16 +2,18 @@
 // it. The proofs say what can't happen, and this checks that what should go through does.
 import calls { Edit }
 import server/scenarios { TestClient, anonymous, kill, start }
-import ../share/pricing { Rates }
+import ../share/books { Method }
+import ../share/pricing { Dollars, Rates }
 import ./account { signed_in }
 import ./catalog { Entry, contract, invoice }
 import ./desk
 import ./filling
 import ./main { play }
-import ./office { Asker, Office, open_office }
-import ./rates { set_rates }
+import ./office { Asker, Office, open_office, refunding, voiding, withholding_rest }
+import ./rates { set_deposit_limit, set_rates }
 import ./released
 import ./requests
+import ./takings
 import ./worksheets
 
 with scenarios
@@ -33,12 +35,25 @@ type Step =
   | add_a_page(Paper)
   | change_rates
   | restart
+  | lower_limit
+  | withhold_rest
+  | pay(Sum, Method)
+  | refund(Sum, Method)
+  | void(Position)
+  | collect
+
+// An amount, by how it compares with what's due or overpaid.
+type Sum = nothing | a_cent | half | all | too_much | just_the_review
+type Position = Int where 0 <= it <= 3
 
 // ## The model
 
 // In cents.
-data Prices { page: Int, hour: Int }
-data Bill { copying: Int, review: Int, is_settled: Bool = false }
+data Prices { page: Int, hour: Int, limit: Int = 5000 }
+data Bill { copying: Int, review: Int, is_settled: Bool = false, is_out: Bool = false }
+
+// A void is a blank, which only takes up a position.
+data Slip { paid: Int = 0, refunded: Int = 0, method: Method = :cash, is_voided: Bool = false }
 
 data Case {
   listed: List<Paper> = [:contract, :invoice],
@@ -47,6 +62,9 @@ data Case {
   is_open: Bool = true,
   bills: Map<Paper, Bill> = Map(),
   accepted_fee: Int? = none,
+  limit: Int = 0,
+  slips: List<Slip> = [],
+  is_collected: Bool = false,
 }
 
 data Model {
@@ -57,6 +75,43 @@ data Model {
 }
 
 fn Case.fee(self) -> Int { @bills.values().sum(bill => bill.copying + bill.review) }
+
+fn Case.review(self) -> Int { @bills.values().sum(bill => bill.review) }
+fn Case.is_pending(self) -> Bool { @bills.values().any(bill => not bill.is_settled) }
+
+fn Case.has_copies(self) -> Bool {
+  @bills.values().any(bill => bill.is_out) and not @is_collected
+}
+
+fn Case.is_short(self) -> Bool { @review() > @limit and @paid() < @review() }
+fn Case.paid(self) -> Int { net(@slips) }
+
+fn net(slips: [Slip]) -> Int {
+  standing = slips.filter(slip => not slip.is_voided)
+  standing.sum(slip => slip.paid) - standing.sum(slip => slip.refunded)
+}
+
+fn Case.cents(self, sum: Sum) -> Int {
+  gap = (@fee() - @paid()).abs()
+  match sum {
+    :nothing => 0
+    :a_cent => 1
+    :half => gap / 2
+    :all => gap
+    :too_much => gap + 1
+    :just_the_review => @review() - @paid()
+  }
+}
+
+fn Case.status(self) -> Str {
+  if @is_pending() {
+    return if @is_short() { "Deposit due" } else { "Accepted" }
+  }
+
+  if @paid() < @fee() { return "Payment due" }
+  if @paid() > @fee() { return "Refund due" }
+  if @has_copies() { "Ready to collect" } else { "Complete" }
+}
 
 // Returns whether the step goes through.
 fn Model.apply(edit self, resident: Resident, step: Step) -> Bool {
@@ -86,17 +141,25 @@ fn Model.apply(edit self, resident: Resident, step: Step) -> Bool {
         case.bills[paper] = Bill { copying: entry.pages * prices.page, review }
       }
 
-      case = Case { ..case, offer: none, is_open: false, accepted_fee: case.fee() }
+      case = Case {
+        ..case,
+        offer: none,
+        is_open: false,
+        accepted_fee: case.fee(),
+        limit: prices.limit,
+      }
     }
     :withdraw | :close => {
       if not case.is_open { return false }
       case = Case { ..case, offer: none, is_open: false }
     }
     :release(paper) | :withhold(paper) => {
+      if step is :release(_) and case.is_short() { return false }
       edit bill = case.bills.get(paper) else return false
       if bill.is_settled { return false }
       if step is :release(_) { @public.add(paper) } else { bill = Bill { copying: 0, review: 0 } }
       bill.is_settled = true
+      bill.is_out = step is :release(_)
     }
     :waive(paper) => {
       edit bill = case.bills.get(paper) else return false
@@ -111,8 +174,37 @@ fn Model.apply(edit self, resident: Resident, step: Step) -> Bool {
 
       return true
     }
-    :change_rates => @prices = Prices { page: 10, hour: 2500 }
+    :change_rates => @prices = Prices { ..@prices, page: 10, hour: 2500 }
     :restart => {}
+    :lower_limit => @prices.limit = 250
+    :withhold_rest => {
+      if not case.is_pending() { return false }
+      for paper in case.bills.keys() {
+        if case.bills.get(paper)?.is_settled == false {
+          case.bills[paper] = Bill { copying: 0, review: 0, is_settled: true }
+        }
+      }
+    }
+    :pay(sum, method) => {
+      paid = case.cents(sum)
+      if paid < 1 or case.paid() + paid > case.fee() { return false }
+      case.slips.push(Slip { paid, method })
+    }
+    :refund(sum, method) => {
+      refunded = case.cents(sum)
+      if refunded < 1 or case.paid() - refunded < case.fee() { return false }
+      case.slips.push(Slip { refunded, method })
+    }
+    :void(position) => {
+      if position >= case.slips.size or case.slips[position].is_voided { return false }
+      case.slips[position].is_voided = true
+      if case.paid() < 0 { return false }
+      case.slips.push(Slip { is_voided: true })
+    }
+    :collect => {
+      if case.is_pending() or not case.has_copies() or case.paid() < case.fee() { return false }
+      case.is_collected = true
+    }
   }
 
   @cases[Int(resident)] = case
@@ -130,12 +222,13 @@ fn Town.id_of(self, paper: Paper) -> Text {
 // The model is as it was before this step, and stands for what the caller has on their screen.
 fn Town.apply(self, seen: Model, resident: Resident, step: Step) {
   (asker, clerk) = (@askers[Int(resident)], @office.clerk)
+  case = seen.cases[Int(resident)]
   match step {
     :list(paper) => @office.list(asker.id, [@id_of(paper)])
     :unlist(paper) => clerk.send(Server.worksheets.remove(asker.id, @id_of(paper)))
     :send => @office.send(asker.id)
     :accept(ticked, is_stale) => {
-      version = seen.cases[Int(resident)].version - if is_stale { 1 } else { 0 }
+      version = case.version - if is_stale { 1 } else { 0 }
       asker.accept(version, ticked.map(paper => @id_of(paper)))
     }
     :withdraw => asker.client.send(Server.requests.withdraw(asker.id))
@@ -153,6 +246,12 @@ fn Town.apply(self, seen: Model, resident: Resident, step: Step) {
       kill()
       start([])
     }
+    :lower_limit => set_deposit_limit(@admin, 2.50)
+    :withhold_rest => clerk.send(withholding_rest(asker))
+    :pay(sum, method) => @office.pay(asker, Dollars.units(case.cents(sum)), method)
+    :refund(sum, method) => clerk.send(refunding(asker, Dollars.units(case.cents(sum)), method))
+    :void(position) => clerk.send(voiding(asker, position))
+    :collect => @office.collect(asker)
   }
 }
 
@@ -163,10 +262,21 @@ fn Town.expect_same_as(self, model: Model) {
     expect stage.order()?.accepted_fee == case.accepted_fee
     expect (stage.order()?.fee() else 0) == case.fee()
     expect (stage is :offered(_)) == (case.offer is not none)
+    if stage is :accepted(order) {
+      expect (order.paid(), stage.status().label) == (case.paid(), case.status())
+      expect order.due() - order.overpaid() == case.fee() - case.paid()
+      expect 0 <= order.paid() <= order.accepted_fee
+    }
+
     if stage is :offered(estimate) {
       expect estimate.document_ids().sorted() == case.listed.map(paper => @id_of(paper)).sorted()
     }
   }
+
+  slips = model.cases.flat_map(case => copy case.slips)
+  ever = Server.takings.between(Moment.epoch(), Moment.epoch() + 1_000_000h)
+  expect @office.clerk.send(ever).totals
+    == Method.all.map(method => net(slips.filter(slip => slip.method == method)))
 
   public_titles = anonymous().send(Server.released.list()).map(it => copy it.title)
   expect public_titles
@@ -208,4 +318,42 @@ test "the desk agrees with a plain model, around two acceptances" (between: Step
   compare(
     [(Resident.ann, both)] + between + [(Resident.bo, Step.send), (Resident.bo, both)] + after
   )
+}
+
+// These are the steps that an accepted order can take.
+type CounterStep =
+  | pay(Sum, Method)
+  | refund(Sum, Method)
+  | void(Position)
+  | collect
+  | release(Paper)
+  | release_both
+  | withhold(Paper)
+  | withhold_rest
+  | waive(Paper)
+
+fn CounterStep.steps(self) -> List<Step> {
+  match self {
+    :pay(sum, method) => [:pay(sum, method)]
+    :refund(sum, method) => [:refund(sum, method)]
+    :void(position) => [:void(position)]
+    :collect => [:collect]
+    :release(paper) => [:release(paper)]
+    :release_both => [:release(:contract), :release(:invoice)]
+    :withhold(paper) => [:withhold(paper)]
+    :withhold_rest => [:withhold_rest]
+    :waive(paper) => [:waive(paper)]
+  }
+}
+
+type CounterSteps = List<CounterStep> where it.size <= 20
+
+// The review comes to $17.50, and to just the limit if the contract's is taken off.
+test "the desk agrees with a plain model, at the counter" (first: Sum, drawn: CounterSteps) {
+  set_time_limit(5m)
+  opening: List<Step> = [
+    :lower_limit, :unlist(:invoice), :list(:invoice), :send,
+    :accept([:contract, :invoice], false), :pay(first, :check),
+  ]
+  compare((opening + drawn.flat_map(it => it.steps())).map(step => (Resident.ann, copy step)))
 }

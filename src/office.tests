@@ -2,7 +2,7 @@
 import calls { Edit, ExportCall, Seen }
 import test_tabs { BrowserTab }
 import server/scenarios { TestClient }
-import ../share/books { Method }
+import ../share/books { Method, Standing }
 import ../share/order { Order }
 import ../share/pricing { Dollars }
 import ../share/progress { Reason, Stage, Status }
@@ -131,9 +131,14 @@ pub fn open_counter() -> Office {
   office
 }
 
+// What a clerk would see now. There's nothing to see until the fee is accepted.
+fn Asker.seen(self) -> Seen<Standing> {
+  Seen.of(@stage().order()?.standing() else Standing { fee: 0, paid: 0, entry_count: 0 })
+}
+
 // The call that records a payment, for a clerk who sees the order as it is now.
 pub fn paying(asker: Asker, amount: Dollars, method: Method = :cash) -> ExportCall<()> {
-  Server.counter.pay(asker.id, Seen.of(asker.order().standing()), amount, method)
+  Server.counter.pay(asker.id, asker.seen(), amount, method)
 }
 
 pub fn Office.pay(self, asker: Asker, amount: Dollars, method: Method = :cash) {
@@ -141,11 +146,11 @@ pub fn Office.pay(self, asker: Asker, amount: Dollars, method: Method = :cash) {
 }
 
 pub fn refunding(asker: Asker, amount: Dollars, method: Method = :cash) -> ExportCall<()> {
-  Server.counter.refund(asker.id, Seen.of(asker.order().standing()), amount, method)
+  Server.counter.refund(asker.id, asker.seen(), amount, method)
 }
 
 pub fn voiding(asker: Asker, position: Int, reason: Reason = "A slip") -> ExportCall<()> {
-  Server.counter.void(asker.id, Seen.of(asker.order().standing()), position, reason)
+  Server.counter.void(asker.id, asker.seen(), position, reason)
 }
 
 pub fn Office.withhold(self, asker: Asker, document_id: Str) {
@@ -155,5 +160,5 @@ pub fn Office.withhold(self, asker: Asker, document_id: Str) {
 pub fn Office.collect(self, asker: Asker) { @clerk.send(Server.counter.collect(asker.id)) }
 
 pub fn withholding_rest(asker: Asker, reason: Reason = "Deposit not paid") -> ExportCall<()> {
-  Server.filling.withhold_rest(asker.id, Seen.of(asker.order().standing()), reason)
+  Server.filling.withhold_rest(asker.id, asker.seen(), reason)
 }
