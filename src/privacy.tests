@@ -11,9 +11,10 @@ import ./catalog { Entry, contract }
 import ./counter
 import ./filling
 import ./main { play }
-import ./office { Asker, Office, asks, enter, open_office, releasing }
+import ./office { Asker, Office, asks, enter, open_office, paying, releasing, voiding }
 import ./people { invited }
 import ./requests
+import ./takings
 import ./worksheets { Proposal }
 
 with scenarios
@@ -117,6 +118,24 @@ test "no route tells a clerk what's on the unsent list for their own request" {
       () => dev.post_call(Server.worksheets.reuse(id, office.contract)),
       () => dev.post_call(Server.worksheets.reuse(id, office.invoice)),
     )
+    try_counter_work(office.clerk, id)
+  })
+}
+
+test "neither another resident nor a visitor can tell that anything was paid, voided or collected" {
+  set_time_limit(5m)
+  two_worlds.run(play, worlds => {
+    office = open_office()
+    (ann, bo) =
+      (office.release_to("ann", [office.contract]), office.order_for("bo", [office.contract]))
+    _ = worlds.secretly(owner: office.clerk, outsiders: [bo.client, anonymous()], () => {
+      office.pay(ann, 20.00, :check)
+      office.collect(ann)
+      office.clerk.send(voiding(ann, 0, "Check returned"))
+      office.clerk.post_call(paying(ann, 5.00))
+    })
+
+    try_clerks_work([bo.client, anonymous()], ann.id, office.contract)
   })
 }
 
@@ -129,16 +148,24 @@ pub fn try_clerks_work(outsiders: [TestClient], id: Str, document_id: Str) {
       marks: Map(),
     }))) fails e and e.kind is :forbidden | :signed_out
 
-    seen = Seen.of(Standing { fee: 2000, paid: 0, entry_count: 0 })
-    for call in [
-      Server.filling.withhold(id, document_id, "No."),
-      Server.filling.withhold_rest(id, seen, "No."),
-      Server.counter.pay(id, seen, 1.00, :cash),
-      Server.counter.refund(id, seen, 1.00, :cash),
-      Server.counter.void(id, seen, 0, "No."),
-      Server.counter.collect(id),
-    ] {
-      expect outsider.send(call) fails e and e.kind is :forbidden | :signed_out
-    }
+    expect outsider.send(Server.filling.withhold(id, document_id, "No.")) fails e
+      and e.kind is :forbidden | :signed_out
+    expect outsider.send(
+      Server.takings.between(Moment.epoch(), Moment.epoch() + 1_000_000h)
+    ) fails e and e.kind is :forbidden | :signed_out
+    try_counter_work(outsider, id)
+  }
+}
+
+fn try_counter_work(outsider: TestClient, id: Str) {
+  seen = Seen.of(Standing { fee: 2000, paid: 0, entry_count: 0 })
+  for call in [
+    Server.filling.withhold_rest(id, seen, "No."),
+    Server.counter.pay(id, seen, 1.00, :cash),
+    Server.counter.refund(id, seen, 1.00, :cash),
+    Server.counter.void(id, seen, 0, "No."),
+    Server.counter.collect(id),
+  ] {
+    expect outsider.send(call) fails e and e.kind is :forbidden | :signed_out
   }
 }

@@ -5,7 +5,7 @@ import server/scenarios { TestClient }
 import ./catalog { Entry, contract }
 import ./filling
 import ./main { play }
-import ./office { asks, open_office, releasing }
+import ./office { asks, open_counter, open_office, paying, releasing, voiding }
 import ./people { invited }
 import ./released
 import ./requests
@@ -104,5 +104,42 @@ test "an acceptance is saved once, even if the server crashes or its disk fails"
     same_call.send(accepting)
     expect ann.order().fee() == 2425
     expect ann.client.send(Server.requests.one(ann.id)).history.size == 3
+  })
+}
+
+test "of two clerks who each take $10.00 of the same $20.00 at once, just one succeeds" {
+  play(() => {
+    (office, (dev, _)) = (open_office(), invited("dev", :clerk))
+    ann = office.release_to("ann", [office.contract])
+    call = paying(ann, 10.00)
+    won = simulate(only: [], () => race([(office.clerk, call), (dev, call)]))
+    expect won[0] != won[1] and ann.order().due() == 1000
+  })
+}
+
+test "a release that races the void of its deposit is either first or refused" {
+  play(() => {
+    (office, (dev, _)) = (open_counter(), invited("dev", :clerk))
+    ann = office.order_for("ann", [office.emails])
+    office.pay(ann, 95.00, :check)
+    entrants = [
+      (office.clerk, releasing(office.clerk, ann.id, [office.emails])),
+      (dev, voiding(ann, 0)),
+    ]
+    won = simulate(only: [], () => race(entrants))
+    expect won[1]
+    expect (ann.status(), dev.send(Server.released.list()).size)
+      == if won[0] { (:payment_due, 1) } else { (:deposit_due, 0) }
+  })
+}
+
+test "a payment is saved once, even if the server crashes or its disk fails" {
+  play(() => {
+    office = open_office()
+    ann = office.order_for("ann", [office.contract])
+    (same_call, call) = (office.clerk.with_header("idempotency-key", "paying"), paying(ann, 5.00))
+    _ = simulate(() => same_call.post_call(call))
+    same_call.send(call)
+    expect ann.order().entries.map(entry => entry.cents) == [500]
   })
 }
