@@ -75,6 +75,7 @@ p + .with-fee { margin-top: 1.75rem }
 .fee-card .balance > :last-child { font-weight: 600 }
 .money-form .field-row { grid-template-columns: 1fr 1fr; gap: .75rem }
 .money-form input, .money-form button { width: 100% }
+.entries small { display: block }
 .entries del { color: var(--muted-foreground) }
 td.price { font-weight: 600 }
 .tick { display: flex; align-items: center; gap: .8rem; cursor: pointer }
@@ -84,6 +85,11 @@ td.price { font-weight: 600 }
 .running-fee { display: none }
 .with-buttons { display: flex; align-items: center; gap: .25rem }
 .with-buttons .document { flex: 1 }
+
+/* Beside a long list, the card's last buttons would otherwise stay below the window. */
+@media screen and (width > 60rem) {
+  .fee-card { max-height: calc(100dvh - 6rem); overflow-y: auto }
+}
 
 @media (max-width: 60rem) {
   .with-fee { grid-template-columns: minmax(0, 1fr) }

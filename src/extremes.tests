@@ -4,7 +4,7 @@ import server/scenarios { anonymous, checkpoint }
 import ./account { mailed_code, signed_in }
 import ./catalog { Entry }
 import ./main { play }
-import ./office { open_office }
+import ./office { open_counter, open_office, voiding }
 import ./people
 import ./requests
 import ./reset
@@ -63,6 +63,8 @@ test "a long word leaves room for the other columns, in every table that shows i
     id = office.clerk.send(Server.catalog.add(long))
     ann = office.order_for("ann", [id])
     office.release(ann.id, [id])
+    office.pay(ann, 0.75)
+    office.clerk.send(voiding(ann, 0, "W".repeat(1_000)))
 
     since = checkpoint()
     office.clerk.send(Server.people.invite("W".repeat(100), "bo@example.com", :resident))
@@ -71,10 +73,43 @@ test "a long word leaves room for the other columns, in every table that shows i
 
     tab = office.clerk.open_tab("/fees")
     tab.resize(1_280, 800)
-    for address in ["/desk", "/desk/{ann.id}", "/catalog", "/"] {
+    for address in ["/desk", "/desk/{ann.id}", "/catalog", "/takings", "/"] {
       tab.visit(address)
       headings = tab.bounding_boxes(css("th"))
       expect headings.size >= 4 and headings.all(it => it.x + it.width <= 1_280.0)
     }
+  })
+}
+
+test "clicking and typing at random doesn't break the counter or the takings" {
+  set_time_limit(5m)
+  play(() => {
+    office = open_counter()
+    ann = office.order_for("ann", [office.contract, office.emails])
+    office.pay(ann, 110.00)
+    for address in ["/desk/{ann.id}", "/takings"] {
+      office.clerk.open_tab(address).run_random_steps(40)
+    }
+  })
+}
+
+test "the takings can be asked for the first day and the last" {
+  play(() => {
+    tab = open_office().clerk.open_tab("/takings?day=0001-01-01")
+    expect tab.is_visible("Nothing was recorded on this day.")
+    tab.visit("/takings?day=9999-12-31")
+    expect tab.is_visible("That day can't be shown.")
+  })
+}
+
+test "a short window leaves the fee card's buttons at their size, and within reach" {
+  play(() => {
+    office = open_counter()
+    tab = office.clerk.open_tab("/desk/{office.order_for("ann", [office.emails]).id}")
+    tab.resize(1_280, 1_000)
+    height = tab.bounding_box("Withhold all that remain").height
+    tab.resize(1_280, 500)
+    expect tab.bounding_box(css(".fee-card")).height < 500.0
+    expect tab.bounding_box("Withhold all that remain").height == height
   })
 }

@@ -22,38 +22,36 @@ fn rows_for(entries: [BookEntry]) -> List<Row> {
 // `for_clerk` goes beside each entry that could be voided, and is given its position.
 pub view EntryTable(entries: [BookEntry], for_clerk: view(Int)) {
   live columns = [
-    column("position", "Entry", sortable: false, cell_class: "wrap"),
-    column("entry.at", "Date", sortable: false),
-    column("entry.method", "Method", sortable: false),
-    column("entry.clerk", "Clerk", sortable: false, cell_class: "wrap"),
-    column("entry.cents", "Amount", sortable: false, numeric: true),
+    column("kind", "Entry", sortable: false, cell_class: "wrap", has_data: false),
+    column("entry.at", "Date", sortable: false, width: 128),
+    column("entry.method", "Method", sortable: false, width: 88),
+    column("entry.clerk", "Clerk", sortable: false, width: 128, cell_class: "wrap"),
+    column("entry.cents", "Amount", sortable: false, width: 128, numeric: true),
   ]
   live table = data_table.table(rows_for(entries), it => "{it.position}", @columns, is_paged: false)
 
   <data_table.Table table={@table} label="Payments and refunds" class="entries">
     view cell(row, field) {
-      <div class="document">
-        <div class="row">
-          if row.void is none {
-            <span>{cell_text(row.entry, field)}</span>
-            if field == "position" { for_clerk(row.position) }
-          } else {
-            <del>{cell_text(row.entry, field)}</del>
-          }
-        </div>
-        if field == "position" and row.void is some(void) and void.kind is :void(_, reason) {
+      text = cell_text(row.entry, field)
+      if row.void is some(void) and void.kind is :void(_, reason) {
+        <del>{text}</del>
+        if field == "kind" {
           <small class="written">
             "Voided by {void.clerk} on {locale.moment_date(void.at)}: {reason}"
           </small>
         }
-      </div>
+      } else if field == "kind" {
+        <div class="row"><span>{text}</span> for_clerk(row.position)</div>
+      } else {
+        "{text}"
+      }
     }
   </data_table.Table>
 }
 
 fn cell_text(entry: BookEntry, field: Str) -> Text {
   match field {
-    "position" => kind_name(entry.kind)
+    "kind" => kind_name(entry.kind)
     "entry.at" => locale.moment_date(entry.at)
     "entry.method" => entry.method.label
     "entry.clerk" => entry.clerk

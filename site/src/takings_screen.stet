@@ -53,7 +53,7 @@ view TakingsTable(rows: List<Taking>) {
   live columns = [
     column("entry.at", "Time"),
     column("requester", "Asked by", cell_class: "wrap"),
-    column("position", "Entry", sortable: false, cell_class: "wrap"),
+    column("kind", "Entry", sortable: false, cell_class: "wrap", has_data: false),
     column("entry.method", "Method"),
     column("entry.clerk", "Clerk", cell_class: "wrap"),
     column("entry.cents", "Amount", numeric: true),
@@ -65,7 +65,7 @@ view TakingsTable(rows: List<Taking>) {
       match field {
         "entry.at" => "{locale.moment_time(row.entry.at)}"
         "requester" => <a class="row-link title" href="/desk/{row.request_id}">{row.requester}</a>
-        "position" => "{describe(row.entry)}"
+        "kind" => "{describe(row.entry)}"
         "entry.method" => "{row.entry.method.label}"
         "entry.cents" => "{dollars(row.entry.cents)}"
         else => "{@table.cell_text(row, field)}"
