@@ -142,15 +142,22 @@ pub fn Order.with_withheld(self, document_id: Text, reason: Text) -> Order {
   @with_settled([document_id], item => withheld(item, reason))
 }
 
-pub fn Order.with_rest_withheld(self, reason: Text) -> Order {
-  claim result.is_no_dearer_than(self)
-  claim every i, item in @items {
-    if item.outcome is :pending {
-      result.items[i].outcome == :withheld(reason) and result.items[i].charge.total() == 0
-    } else {
-      result.items[i] == item
+// Whether this is an earlier order with its pending documents withheld, and no other change.
+pub spec fn Order.is_rest_withheld(self, earlier: Order, reason: Text) -> Bool {
+  identical(self, Order { ..earlier, items: @items })
+    and @is_no_dearer_than(earlier)
+    and every i in 0..@items.size {
+      if earlier.items[i].outcome is :pending {
+        @items[i].outcome == :withheld(reason)
+          and @items[i].charge == Charge { copying: 0, review: 0 }
+      } else {
+        @items[i] == earlier.items[i]
+      }
     }
-  }
+}
+
+pub fn Order.with_rest_withheld(self, reason: Text) -> Order {
+  claim result.is_rest_withheld(self, reason)
 
   items =
     @items.map(item => if item.outcome is :pending { withheld(item, reason) } else { copy item })

@@ -52,11 +52,28 @@ pub fn Stage.status(self) -> Status {
 }
 
 fn status_of(order: Order) -> Status {
+  claim if result.tray is :finished { order.predates_books or is_settled(order) }
+  claim if result is :deposit_due { order.paid() < 0 or is_short_of_deposit(order) }
+
   if order.deposit_due() > 0 { return :deposit_due }
   if order.has_pending() { return :accepted }
   if order.due() > 0 { return :payment_due }
   if order.overpaid() > 0 { return :refund_due }
   if order.has_copies_to_collect() { :ready_to_collect } else { :complete }
+}
+
+// Neither side is owed money or copies.
+spec fn is_settled(order: Order) -> Bool {
+  opaque
+  order.paid() == order.fee() and every item in order.items {
+    item.outcome is :withheld(_) or (item.outcome is :released and order.is_collected)
+  }
+}
+
+spec fn is_short_of_deposit(order: Order) -> Bool {
+  opaque
+  review = order.items.sum(item => item.charge.review)
+  order.deposit_limit is some(limit) and review > limit.units and order.paid() < review
 }
 
 pub fn Stage.order(self) -> Order? {

@@ -1,6 +1,7 @@
 // What a clerk records at the counter.
 import calls { Seen }
 import server/backend { Staff, Tx }
+import server/private_rows
 import ../share/books { BookEntry, Kind, Method, Standing }
 import ../share/order { Order }
 import ../share/pricing { Dollars }
@@ -123,4 +124,50 @@ fn record(edit db: State, id: Str, request: Request, entry: BookEntry) {
   }
 
   db.save_request(id, Request { ..request, stage: :accepted(order) })
+}
+
+// ## What the rules can't see
+
+// Each call that makes an entry.
+pub type Call = pay(Dollars, Method) | refund(Dollars, Method) | void(Int, Reason)
+
+// Nothing calls this. The rules can't see a call's arguments, so this proves that an entry is what
+// the clerk asked for, and is only made if they saw the order as it stood.
+pub fn records_just_what_was_asked(
+  staff: Staff,
+  edit db: State,
+  edit tx: Tx,
+  id: Text,
+  seen: Seen<Standing>,
+  call: Call,
+) {
+  claim if succeeds {
+    new_entry_as_seen(old db, db, id, seen.value) is some(made) and match call {
+      :pay(amount, method) =>
+        made.kind is :payment and made.method == method and made.cents == amount.units
+      :refund(amount, method) =>
+        made.kind is :refund and made.method == method and made.cents == -amount.units
+      :void(position, reason) => made.kind == Kind.void(position, reason)
+    }
+  }
+
+  match call {
+    :pay(amount, method) => pay(staff, edit db, edit tx, id, seen, amount, method)
+    :refund(amount, method) => refund(staff, edit db, edit tx, id, seen, amount, method)
+    :void(position, reason) => void(staff, edit db, edit tx, id, seen, position, reason)
+  }
+}
+
+// The one entry that a change added to this order, if the clerk had seen the order as it was.
+spec fn new_entry_as_seen(before: State, after: State, id: Str, seen: Standing) -> BookEntry? {
+  (earlier, later) = (try saved_order(before, id), try saved_order(after, id))
+  count = earlier.entries.size
+  was_seen = seen.fee == earlier.fee() and seen.paid == earlier.paid() and seen.entry_count == count
+  if was_seen and later.entries.size == count + 1 { later.entries[count] } else { none }
+}
+
+spec fn saved_order(db: State, id: Str) -> Order? {
+  stored = try db.requests.row(id)
+  request = try stored.read(private_rows.read_as(stored.owner))
+  if request.stage is :accepted(order) { order } else { none }
 }

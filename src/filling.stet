@@ -5,9 +5,9 @@ import server/store
 import ../share/books { Standing }
 import ../share/estimate { Item }
 import ../share/order { Order }
-import ../share/progress { Event, Reason }
+import ../share/progress { Reason, Status }
 import ./access
-import ./notices
+import ./notices { News }
 import ./request { Request }
 import ./state { State }
 
@@ -25,7 +25,7 @@ export mutation release(
 ) {
   var request = access.request_to_change(db, staff, tx, id)
   order = request.accepted_order()
-  if order.deposit_due() > 0 { fail calls.invalid("The deposit has to be paid first.") }
+  check_deposit(order)
   check_titles(db, order, seen_titles)
   filled = hand_over(edit db.releases, order, document_ids, tx.now)
   count = order.items.count(item => document_ids.has(item.line.document_id))
@@ -53,6 +53,12 @@ pub fn publishes_only_seen_titles(
   }
 
   release(staff, edit db, edit tx, id, document_ids, seen_titles)
+}
+
+fn check_deposit(order: Order) {
+  claim if succeeds { not order.has_pending() or order.paid() >= order.deposit() }
+
+  if order.deposit_due() > 0 { fail calls.invalid("The deposit has to be paid first.") }
 }
 
 fn check_titles(db: State, order: Order, seen_titles: Seen<List<Text>>) {
@@ -145,16 +151,9 @@ export mutation withhold_rest(
   reason: Reason,
 ) {
   var request = access.request_to_change(db, staff, tx, id)
-  order = request.accepted_order()
-  if not order.has_pending() {
-    fail calls.invalid("Every document has already been dealt with.")
-  }
-
-  seen.check_unchanged(order.standing())
-
-  pending = order.items.filter(item => item.outcome is :pending)
-  request.history += pending.map(item => Event { at: tx.now, step: :withheld(item.line.title) })
-  request.stage = :accepted(order.with_rest_withheld(reason))
+  standing = request.accepted_order().standing()
+  request.withhold_rest(reason, tx.now)
+  seen.check_unchanged(standing)
   tell_if_none_pending(db, edit tx, id, request)
   db.save_request(id, request)
 }
@@ -182,9 +181,16 @@ export mutation waive_review(
 }
 
 fn tell_if_none_pending(db: State, edit tx: Tx, id: Str, request: Request) {
-  if request.accepted_order().has_pending() { return }
-  is_complete = request.stage.status() is :complete
-  notices.tell_requester(db, edit tx, id, if is_complete { :completed } else { :at_counter })
+  if news_for(request.stage.status()) is some(news) {
+    notices.tell_requester(db, edit tx, id, news)
+  }
+}
+
+fn news_for(status: Status) -> News? {
+  claim (result is some(:completed)) == (status is :complete)
+
+  if status is :complete { return :completed }
+  if status.tray is :at_counter { :at_counter } else { none }
 }
 
 fn chosen_item(order: Order, document_id: Str) -> Item {

@@ -91,6 +91,13 @@ pub fn Request.accept(
     @stage is :accepted(made) and every id in ticked_ids { made.has_outcome(id, :pending) }
   }
 
+  claim identical(self, Request { ..old self, stage: @stage, history: @history })
+  claim if succeeds {
+    old @stage is :offered(offer)
+      and @stage is :accepted(made)
+      and is_made_from(made, offer, released_ids)
+  }
+
   estimate = @estimate_on_offer(seen_version)
   if ticked_ids.is_empty() {
     fail calls.invalid("Tick at least one document, or withdraw the request.")
@@ -113,6 +120,26 @@ pub fn Request.accept(
   @move_to(:accepted(order), :accepted(order.fee()), now)
 }
 
+// What the rules need to know of a new order.
+spec fn is_made_from(order: Order, estimate: Estimate, released_ids: [Text]) -> Bool {
+  opaque
+  Estimate { version, rates, lines, deposit_limit } = estimate
+  items = order.items
+  identical(order, Order { version, rates, accepted_fee: order.accepted_fee, items, deposit_limit })
+    and order.accepted_fee == order.fee()
+    and items.size > 0
+    and (if lines.all_distinct(line => line.document_id) {
+      items.map(item => item.line).all_distinct(line => line.document_id)
+    })
+    and every item in items {
+      is_released = released_ids.has(item.line.document_id)
+      lines.has(item.line)
+        and item.outcome is :pending
+        and item.charge == rates.charge(item.line.pages, item.line.review_minutes, is_released)
+        and item.review == if is_released { :already_released } else { :charged }
+    }
+}
+
 fn Request.estimate_on_offer(self, seen_version: Int) -> Estimate {
   @check_open()
   match @stage {
@@ -122,6 +149,24 @@ fn Request.estimate_on_offer(self, seen_version: Int) -> Estimate {
       "The clerk has changed this estimate since you saw it, so nothing was accepted."
     )
   }
+}
+
+pub fn Request.withhold_rest(edit self, reason: Reason, now: Moment) {
+  claim identical(self, Request { ..old self, stage: @stage, history: @history })
+  claim if succeeds {
+    old @stage is :accepted(earlier)
+      and @stage is :accepted(later)
+      and later.is_rest_withheld(earlier, reason)
+  }
+
+  order = @accepted_order()
+  pending = order.items.filter(item => item.outcome is :pending)
+  if pending.is_empty() {
+    fail calls.invalid("Every document has already been dealt with.")
+  }
+
+  @history += pending.map(item => Event { at: now, step: :withheld(item.line.title) })
+  @stage = :accepted(order.with_rest_withheld(reason))
 }
 
 pub fn Request.withdraw(edit self, now: Moment) {

@@ -4,6 +4,7 @@ import fields
 import time
 import server/backend { Tx, User }
 import server/private_rows { Private }
+import ../share/estimate { has_no_repeats }
 import ../share/progress { Event, Stage, Status }
 import ./access
 import ./offers
@@ -102,6 +103,10 @@ export mutation accept(
   var request = access.own_request(db, user, id)
   released_ids = db.released_among(ticked_ids)
   request.accept(version.value, ticked_ids, released_ids, tx.now)
+  prove if offers.are_all_current(db) {
+    request.stage is :accepted(order) and has_no_repeats(order.items.map(item => copy item.line))
+  }
+
   db.save_request(id, request)
 }
 
