@@ -31,20 +31,29 @@ pub view EntryTable(entries: [BookEntry], for_clerk: view(Int)) {
   live table = data_table.table(rows_for(entries), it => "{it.position}", @columns, is_paged: false)
 
   <data_table.Table table={@table} label="Payments and refunds" class="entries">
-    view cell(row, field) {
-      text = cell_text(row.entry, field)
-      if row.void is some(void) and void.kind is :void(_, reason) {
-        <del>{text}</del>
-        if field == "kind" {
-          <small class="written">
-            "Voided by {void.clerk} on {locale.moment_date(void.at)}: {reason}"
-          </small>
+    // As in item_table.stet, a build refuses to pass `for_clerk` through the table's own body.
+    view body() {
+      <data_table.Rows table={@table}>
+        view row(index, drawn) {
+          <data_table.TableRow table={@table} index={index} row={drawn}>
+            view cell(row, field) {
+              text = cell_text(row.entry, field)
+              if row.void is some(void) and void.kind is :void(_, reason) {
+                <del>{text}</del>
+                if field == "kind" {
+                  <small class="written">
+                    "Voided by {void.clerk} on {locale.moment_date(void.at)}: {reason}"
+                  </small>
+                }
+              } else if field == "kind" {
+                <div class="row"><span>{text}</span> for_clerk(row.position)</div>
+              } else {
+                "{text}"
+              }
+            }
+          </data_table.TableRow>
         }
-      } else if field == "kind" {
-        <div class="row"><span>{text}</span> for_clerk(row.position)</div>
-      } else {
-        "{text}"
-      }
+      </data_table.Rows>
     }
   </data_table.Table>
 }
