@@ -1,5 +1,6 @@
 // test/old_desk is the data folder of a desk that the last build without books saved. Dev, a clerk,
 // released Contract to Ann. Bo has accepted Emails, and Cleo, a clerk, has an estimate of it.
+import test_tabs
 import server/scenarios { kill, start, wait }
 import ./account { signed_in }
 import ./desk
@@ -7,6 +8,7 @@ import ./filling
 import ./main { play_on }
 import ./office { Asker, Office }
 import ./rates
+import ./receipts { advice }
 import ./requests
 
 with scenarios
@@ -30,7 +32,7 @@ fn asker(name: Str) -> Asker {
   Asker { id: client.send(Server.requests.mine())[0].id, client }
 }
 
-test "an order that was complete stays so, owes nothing and takes no entries" {
+test "an order that was complete stays so, owes nothing and takes no entries" with test_tabs {
   play_old_desk(office => {
     ann = asker("ann")
     expect (ann.status(), ann.order().fee(), ann.order().due()) == (:complete, 2000, 0)
@@ -38,6 +40,10 @@ test "an order that was complete stays so, owes nothing and takes no entries" {
       == ["ann"]
     expect office.pay(ann, 20.00) fails e and e.message.contains("before the desk kept books")
     expect office.collect(ann) fails e and e.message.contains("before the desk kept books")
+    expect advice(ann.open_tab()) == ["Complete", "There's nothing more to settle."]
+    desk = office.clerk.open_tab("/desk/{ann.id}")
+    expect desk.is_visible("Nothing is due. This was complete before the desk recorded payments.")
+    expect not desk.is_visible("Record payment") and not desk.is_visible("Record collection")
 
     office.clerk.send(Server.filling.waive_review(ann.id, office.contract))
     kill()
