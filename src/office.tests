@@ -115,9 +115,11 @@ pub fn Office.release(self, id: Str, document_ids: [Text]) {
   @clerk.send(releasing(@clerk, id, document_ids))
 }
 
-// Has a new resident ask for these documents, accept them and get them.
+// Has a new resident ask for these documents, accept them, pay any deposit and get them.
 pub fn Office.release_to(self, name: Str, document_ids: [Text]) -> Asker {
   asker = @order_for(name, document_ids)
+  deposit = asker.order().deposit()
+  if deposit > 0 { @pay(asker, Dollars.units(deposit)) }
   @release(asker.id, document_ids)
   asker
 }
