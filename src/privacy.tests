@@ -153,6 +153,8 @@ pub fn try_clerks_work(outsiders: [TestClient], id: Str, document_id: Str) {
     expect outsider.send(
       Server.takings.between(Moment.epoch(), Moment.epoch() + 1_000_000h)
     ) fails e and e.kind is :forbidden | :signed_out
+    expect outsider.send(Server.worksheets.suggest(id, "")) fails e
+      and e.kind is :forbidden | :signed_out
     try_counter_work(outsider, id)
   }
 }
