@@ -1,8 +1,7 @@
 # Notes
 
 ## Open questions
-- **Should a clerk be able to record the collection of an order that was complete before the desk kept books?** Today they can't. The ticket says that such an order stays complete, and the desk doesn't know whether its copies have gone. So its page says that nothing is due, and doesn't say to collect.
-- **How should a clerk record a returned check once part of it has been refunded?** Today that void is refused, as the ticket says, if it would leave less than nothing paid. The clerk can void the refund first, but that day's takings then show the refund's money as back in the till.
+- **Should a count ever raise a document's copying charge?** The ticket charges by the count, but rule 1 says that no accepted charge rises. They clash when a count is above the estimate, or above an earlier count. Today the rule wins: the count is recorded and shown, and the charge stays where it was. So the town bears any extra pages, and a slip such as 15 for 150 can be corrected on the receipt but not in the fee. Letting a recount go back up as far as the accepted charge would mend that, but means changing rule 1.
 
 ## Rules that must always hold
 Fees
@@ -33,13 +32,18 @@ The counter
 16. Nothing is released while its order's deposit is short, or collected while money is due.
 17. Nobody records money or a collection on their own request.
 
+Counts of the pages really copied
+
+18. A count changes no review charge, no other document's charge, and no other request.
+19. Only a clerk or an admin enters a count, and never on their own request.
+
 Who may do what
 
 | Who | May |
 |-|-|
 | A visitor | Browse the released documents, see the rates and the deposit limit, and join as a resident |
 | A resident | Also ask for records, and follow, accept or withdraw their own requests |
-| A clerk | Also keep the catalog and its notes, and estimate, close, fill or record money and collection on anyone's request but their own. List the takings. Invite and disable residents |
+| A clerk | Also keep the catalog and its notes, and estimate, close, fill, count pages or record money and collection on anyone's request but their own. List the takings. Invite and disable residents |
 | An admin | Also set the rates and the deposit limit, and give out roles |
 
 ## Other rules
@@ -58,6 +62,9 @@ Who may do what
 - Every title that a document has had while released stays its own, in all those spellings, and it may take one back. A refusal gives its present title, and the catalog and the picker show its former ones. A title that's given up before the first release is free, and so is one that was lost before the desk kept them.
 - The clerk's picker offers the entry that has the typed title, or had it while released, and then up to 20 of the newest that have every typed word.
 - After acceptance, the clerk releases or withholds each document. A withheld one costs nothing, and the requester sees the reason. "Withhold all that remain" gives them one reason, and is stopped if the fee or what's paid has changed since the clerk saw it.
+- On an accepted request, a clerk may count the pages really copied for a pending or released document, and count it again. A count is a whole number, and at least 1. It's optional, doesn't wait for a deposit, and can follow payment or collection. It sends no mail, and the catalog and the public list keep their own pages.
+- A counted document's copying is charged by its count, at the order's rate, unless that would raise the charge. The fee, what's due or overpaid, and the status follow at once.
+- The receipt shows the latest count beside the estimated pages, and the history has every count. The fee's copying line adds up the pages that are charged for. Where those are fewer than a document's count, the receipt says so beside it.
 - A request can be withdrawn by its requester, or closed by a clerk with a reason, only until its fee is accepted.
 - The public list gives the month of each document's first release, by UTC. The newest month is first, and within a month it's by title, whatever the case or accents, with "Lot 9" before "Lot 10".
 - The public list shows a document as the catalog has it today, so a clerk can mend a title that names someone. The clerk who releases it is shown that title, and is stopped if one in the order changes meanwhile.
@@ -66,7 +73,7 @@ Who may do what
 ## Other rules of the counter
 - An entry is a payment, a refund or a void, on an accepted request. "Paid" is payments less refunds, leaving out voided ones. What's due is the fee less that, and the rest is overpaid.
 - A payment is from $0.01 up to what's due, and a refund from $0.01 up to what's overpaid. Each is by cash, check or card.
-- A payment or a refund can be voided once, with a reason that the requester sees. It stays on the receipt, struck out. A void is refused if it would leave less than nothing paid, and can't itself be voided.
+- A payment or a refund can be voided once, with a reason that the requester sees. It stays on the receipt, struck out. A void is refused if it would leave less than nothing paid, even for a returned check, and can't itself be voided.
 - An entry is refused if the fee or what's paid has changed since the clerk saw it, even if it has changed back.
 - The receipt shows what's paid, what's due or overpaid, and each entry's date, amount, method and clerk.
 - The deposit limit is from $0.00 to $100,000.00, and at first $50.00. An order keeps its estimate's. While its review charges total more than that, the whole total is its deposit. Withholding and waiving never wait for a deposit, and may lower or end it.
@@ -74,7 +81,7 @@ Who may do what
 - The trays and My requests show what's due or overpaid, and how much of a deposit is still to pay. The requester's page says what to do next.
 - A worksheet gives the total due on the requester's other "Payment due" requests. It can still be sent, and a change to that total doesn't stop the clerk.
 - The takings list a day's entries by the clerk's own time zone, with a net total for each method. They include the entries on the clerk's own requests. A void counts on the day that it's made, so a past day never changes, and its payment isn't struck out there.
-- An order that was complete before the desk kept books stays so, owes nothing and takes no entries. Other orders from then start with nothing paid. No order or estimate from then needs a deposit, unless the estimate is sent again.
+- An order that was complete before the desk kept books stays so, owes nothing, takes no entries or counts, and can't be marked as collected. Other orders from then start with nothing paid. No order or estimate from then needs a deposit, unless the estimate is sent again.
 
 An accepted request has the first status that fits:
 
