@@ -75,7 +75,8 @@ test "a clerk refunds what's overpaid, and a refund that's voided stays, struck 
     record(desk, "Record refund", "148")
     expect advice(tab)[0] == "Complete"
 
-    desk.click("Void refund of $148.00")
+    expect desk.texts(css(".entries td button")) == ["Void this", "Void this"]
+    desk.click("Void this refund of $148.00")
     desk.type("Reason", "Wrong request")
     desk.click("Void it")
     expect advice(tab) == ["Refund due", "Ask for your refund of $148.00 at the clerk's counter."]
