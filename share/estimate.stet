@@ -1,7 +1,7 @@
 // An estimate as it was sent, and what any part of it costs.
 import fields
 import json { Json }
-import ./pricing { Charge, DepositLimit, Minutes, Pages, Rates }
+import ./pricing { Charge, CopiedPages, DepositLimit, Minutes, Pages, Rates }
 
 // A copy of what the catalog said about a document, so that no later edit can change a price.
 pub data Line { document_id: Text, title: Text, pages: Pages, review_minutes: Minutes }
@@ -40,7 +40,14 @@ pub type Review = charged | already_released | waived
 pub type Outcome = pending | released | withheld(reason: Text)
 
 // A line with its price. Its outcome is pending until it's accepted and a clerk deals with it.
-pub data Item { line: Line, charge: Charge, review: Review, outcome: Outcome = :pending }
+pub data Item {
+  line: Line,
+  charge: Charge,
+  review: Review,
+  outcome: Outcome = :pending,
+  copied_pages: CopiedPages? = none,  // The latest count. The line keeps the estimated pages.
+}
+
 pub Item is fields.Fields
 
 pub fn Estimate.document_ids(self) -> List<Text> { @lines.map(line => copy line.document_id) }

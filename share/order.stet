@@ -2,7 +2,7 @@
 import bytes { Bytes }
 import ./books { BookEntry, Standing }
 import ./estimate { Item, Outcome, deposit_for, fee_for }
-import ./pricing { Charge, DepositLimit, Rates }
+import ./pricing { Charge, CopiedPages, DepositLimit, Rates }
 
 // `accepted_fee` is what the items came to on the day. They may have come down since.
 pub data Order {
@@ -182,6 +182,16 @@ pub fn Order.with_review_waived(self, document_id: Text) -> Order {
     ..item,
     charge: Charge { ..item.charge, review: 0 },
     review: :waived,
+  })
+}
+
+// An accepted charge never rises, so a count that would raise one is recorded and leaves it as it is.
+pub fn Order.with_count(self, document_id: Text, count: CopiedPages) -> Order {
+  by_count = i128(count) * @rates.per_page.units
+  @with_changed([document_id], item => Item {
+    ..item,
+    charge: Charge { ..item.charge, copying: Int(min(by_count, i128(item.charge.copying))) },
+    copied_pages: count,
   })
 }
 

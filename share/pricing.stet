@@ -9,6 +9,9 @@ pub type Rate = Dollars where 0 <= it.units <= 100_000, "Enter an amount from 0 
 pub type Pages = Int where 1 <= it <= 100_000, "Enter from 1 to 100,000 pages."
 pub type Minutes = Int where 0 <= it <= 100_000, "Enter from 0 to 100,000 minutes."
 
+// A count never raises a charge, so it needs no upper limit.
+pub type CopiedPages = Int where it >= 1, "Enter a whole number of pages, from 1 up."
+
 pub type DepositLimit = Dollars
   where 0 <= it.units <= 10_000_000, "Enter an amount from 0 to 100,000."
 

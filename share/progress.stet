@@ -103,6 +103,7 @@ pub type Step =
   | withdrawn
   | closed
   | collected
+  | counted(title: Text, pages: Int)
 
 pub data Event { at: Moment, step: Step }
 pub Event is Json

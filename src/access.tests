@@ -90,6 +90,7 @@ fn take_through_every_step(clerk: TestClient, resident: TestClient, name: Str) {
   clerk.send(voiding(asker, 0))
   clerk.send(paying(asker, Dollars.units(asker.order().due())))
   clerk.send(Server.filling.waive_review(id, document_ids[0]))
+  clerk.send(Server.filling.count_pages(id, document_ids[0], 1))
   clerk.send(releasing(clerk, id, [document_ids[0]]))
   clerk.send(Server.filling.withhold(id, document_ids[1], "Not for {name}."))
   clerk.send(refunding(asker, 0.01))

@@ -74,7 +74,7 @@ export mutation void(
 
 export mutation collect(staff: Staff, edit db: State, edit tx: Tx, id: Text) {
   var request = access.request_to_change(db, staff, tx, id)
-  order = order_on_books(request)
+  order = request.order_on_books()
   if order.is_collected {
     fail calls.invalid("These copies have already been collected.")
   }
@@ -91,20 +91,11 @@ export mutation collect(staff: Staff, edit db: State, edit tx: Tx, id: Text) {
 }
 
 fn order_as_seen(request: Request, seen: Seen<Standing>) -> Order {
-  order = order_on_books(request)
+  order = request.order_on_books()
   seen.check_unchanged(
     order.standing(),
     message: "The fee or what's paid has changed since you saw it, so nothing was recorded.",
   )
-  order
-}
-
-fn order_on_books(request: Request) -> Order {
-  order = request.accepted_order()
-  if order.predates_books {
-    fail calls.invalid("This request was complete before the desk kept books.")
-  }
-
   order
 }
 

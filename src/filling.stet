@@ -5,6 +5,7 @@ import server/store
 import ../share/books { Standing }
 import ../share/estimate { Item }
 import ../share/order { Order }
+import ../share/pricing { CopiedPages }
 import ../share/progress { Reason, Status }
 import ./access
 import ./notices { News }
@@ -175,6 +176,29 @@ export mutation waive_review(
   request.move_to(
     :accepted(order.with_review_waived(document_id)),
     :waived(item.line.title),
+    tx.now,
+  )
+  db.save_request(id, request)
+}
+
+export mutation count_pages(
+  staff: Staff,
+  edit db: State,
+  edit tx: Tx,
+  id: Text,
+  document_id: Text,
+  count: CopiedPages,
+) {
+  var request = access.request_to_change(db, staff, tx, id)
+  order = request.order_on_books()
+  item = chosen_item(order, document_id)
+  if item.outcome is :withheld(_) {
+    fail calls.invalid("“{item.line.title}” was withheld, so it can't be counted.")
+  }
+
+  request.move_to(
+    :accepted(order.with_count(document_id, count)),
+    :counted(item.line.title, count),
     tx.now,
   )
   db.save_request(id, request)

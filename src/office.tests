@@ -4,7 +4,7 @@ import test_tabs { BrowserTab }
 import server/scenarios { TestClient }
 import ../share/books { Method, Standing }
 import ../share/order { Order }
-import ../share/pricing { Dollars }
+import ../share/pricing { CopiedPages, Dollars }
 import ../share/progress { Reason, Stage, Status }
 import ./account { joined }
 import ./catalog { Cataloged, Entry, contract, emails, invoice }
@@ -163,4 +163,12 @@ pub fn Office.collect(self, asker: Asker) { @clerk.send(Server.counter.collect(a
 
 pub fn withholding_rest(asker: Asker, reason: Reason = "Deposit not paid") -> ExportCall<()> {
   Server.filling.withhold_rest(asker.id, asker.seen(), reason)
+}
+
+pub fn counting(asker: Asker, document_id: Str, count: CopiedPages) -> ExportCall<()> {
+  Server.filling.count_pages(asker.id, document_id, count)
+}
+
+pub fn Office.count(self, asker: Asker, document_id: Str, count: CopiedPages) {
+  @clerk.send(counting(asker, document_id, count))
 }

@@ -32,7 +32,8 @@ fn asker(name: Str) -> Asker {
   Asker { id: client.send(Server.requests.mine())[0].id, client }
 }
 
-test "an order that was complete stays so, owes nothing and takes no entries" with test_tabs {
+test "an order that was complete stays so, owes nothing and takes no entries or counts"
+    with test_tabs {
   play_old_desk(office => {
     ann = asker("ann")
     expect (ann.status(), ann.order().fee(), ann.order().due()) == (:complete, 2000, 0)
@@ -40,6 +41,9 @@ test "an order that was complete stays so, owes nothing and takes no entries" wi
       == ["ann"]
     expect office.pay(ann, 20.00) fails e and e.message.contains("before the desk kept books")
     expect office.collect(ann) fails e and e.message.contains("before the desk kept books")
+    expect office.count(ann, office.contract, 12) fails e
+      and e.message.contains("before the desk kept books")
+    expect ann.order().fee() == 2000
     expect advice(ann.open_tab()) == ["Complete", "There's nothing more to settle."]
     desk = office.clerk.open_tab("/desk/{ann.id}")
     expect desk.is_visible("Nothing is due. This was complete before the desk recorded payments.")
@@ -60,6 +64,8 @@ test "an order that was under way is released with nothing paid, and its fee is 
     kill()
     start([])
     expect (bo.status(), bo.order().due()) == (:payment_due, 14800)
+    office.count(bo, office.emails, 150)
+    expect bo.order().due() == 13250
   })
 }
 

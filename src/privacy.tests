@@ -118,11 +118,11 @@ test "no route tells a clerk what's on the unsent list for their own request" {
       () => dev.post_call(Server.worksheets.reuse(id, office.contract)),
       () => dev.post_call(Server.worksheets.reuse(id, office.invoice)),
     )
-    try_counter_work(office.clerk, id)
+    try_counter_work(office.clerk, id, office.contract)
   })
 }
 
-test "neither another resident nor a visitor can tell that anything was paid, voided or collected" {
+test "neither another resident nor a visitor can tell of a payment, void, collection or count" {
   set_time_limit(5m)
   two_worlds.run(play, worlds => {
     office = open_office()
@@ -131,6 +131,7 @@ test "neither another resident nor a visitor can tell that anything was paid, vo
     _ = worlds.secretly(owner: office.clerk, outsiders: [bo.client, anonymous()], () => {
       office.pay(ann, 20.00, :check)
       office.collect(ann)
+      office.count(ann, office.contract, 12)
       office.clerk.send(voiding(ann, 0, "Check returned"))
       office.clerk.post_call(paying(ann, 5.00))
     })
@@ -155,14 +156,15 @@ pub fn try_clerks_work(outsiders: [TestClient], id: Str, document_id: Str) {
     ) fails e and e.kind is :forbidden | :signed_out
     expect outsider.send(Server.worksheets.suggest(id, "")) fails e
       and e.kind is :forbidden | :signed_out
-    try_counter_work(outsider, id)
+    try_counter_work(outsider, id, document_id)
   }
 }
 
-fn try_counter_work(outsider: TestClient, id: Str) {
+fn try_counter_work(outsider: TestClient, id: Str, document_id: Str) {
   seen = Seen.of(Standing { fee: 2000, paid: 0, entry_count: 0 })
   for call in [
     Server.filling.withhold_rest(id, seen, "No."),
+    Server.filling.count_pages(id, document_id, 12),
     Server.counter.pay(id, seen, 1.00, :cash),
     Server.counter.refund(id, seen, 1.00, :cash),
     Server.counter.void(id, seen, 0, "No."),

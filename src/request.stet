@@ -47,6 +47,15 @@ pub fn Request.accepted_order(self) -> Order {
   @stage.order() else fail calls.invalid("The requester hasn't accepted a fee.")
 }
 
+pub fn Request.order_on_books(self) -> Order {
+  order = @accepted_order()
+  if order.predates_books {
+    fail calls.invalid("This request was complete before the desk kept books.")
+  }
+
+  order
+}
+
 pub fn Request.next_estimate(self, rates: Rates, limit: DepositLimit, lines: [Line]) -> Estimate {
   Estimate { version: @estimates_sent + 1, rates, lines, deposit_limit: limit }
 }

@@ -3,7 +3,7 @@ import icons { Icon }
 import locale
 import ../../share/progress { Event, Status, Step }
 import ../../src/requests { Details, Summary }
-import ./wording { dollars }
+import ./wording { dollars, pages }
 
 pub view RequestHeading(details: Details, asked_by: Str) {
   <title>{details.subject}</title>
@@ -78,5 +78,6 @@ fn describe(step: Step) -> Text {
     :withdrawn => "Request withdrawn"
     :closed => "Request closed by the clerk"
     :collected => "Copies collected"
+    :counted(title, count) => "“{title}” counted at {pages(count)}"
   }
 }
