@@ -50,6 +50,13 @@ pub data Item {
 
 pub Item is fields.Fields
 
+// The pages that its copying charge pays for. That's fewer than its count if the count would have
+// raised the charge.
+pub fn Item.charged_pages(self, rates: Rates) -> Int {
+  per_page = rates.per_page.units
+  if per_page == 0 { @copied_pages else @line.pages } else { @charge.copying / per_page }
+}
+
 pub fn Estimate.document_ids(self) -> List<Text> { @lines.map(line => copy line.document_id) }
 
 // An estimate saves no prices, since a document may be released between its sending and its

@@ -1,6 +1,6 @@
 // test/old_desk is the data folder of a desk that the last build without books saved. Dev, a clerk,
 // released Contract to Ann. Bo has accepted Emails, and Cleo, a clerk, has an estimate of it.
-import test_tabs
+import test_tabs { css }
 import server/scenarios { kill, start, wait }
 import ./account { signed_in }
 import ./desk
@@ -48,6 +48,7 @@ test "an order that was complete stays so, owes nothing and takes no entries or 
     desk = office.clerk.open_tab("/desk/{ann.id}")
     expect desk.is_visible("Nothing is due. This was complete before the desk recorded payments.")
     expect not desk.is_visible("Record payment") and not desk.is_visible("Record collection")
+    expect desk.texts(css(".item-buttons button")) == ["Waive review"]
 
     office.clerk.send(Server.filling.waive_review(ann.id, office.contract))
     kill()

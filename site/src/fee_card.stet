@@ -6,7 +6,7 @@ import ./wording { dollars, minutes, pages }
 pub view FeeCard(title: Str, items: [Item], rates: Rates, children: view()) {
   live copied = items.filter(item => item.outcome is not :withheld(_))
   live reviewed = @copied.filter(item => item.review is :charged)
-  live page_count = @copied.sum(item => Int(item.line.pages))
+  live page_count = @copied.sum(item => i128(item.charged_pages(rates)))
   live minute_count = @reviewed.sum(item => Int(item.line.review_minutes))
 
   <aside class="card stack fee-card" aria-label={title}>

@@ -50,8 +50,8 @@ fn amount_in(field: Str, item: Item) -> Int {
 pub view ItemTitle(item: Item, children: view()) {
   <div class="document">
     <span class="title">{item.line.title}</span>
-    <small class="muted">
-      "{pages(item.line.pages)} · {minutes(item.line.review_minutes)} of review"
+    <small class="size muted">
+      "{page_figures(item)} · {minutes(item.line.review_minutes)} of review"
     </small>
     if item.review is :already_released {
       <span class="badge success">"Already released: no review charge"</span>
@@ -59,4 +59,9 @@ pub view ItemTitle(item: Item, children: view()) {
     if item.review is :waived { <span class="badge success">"Review waived"</span> }
     children()
   </div>
+}
+
+fn page_figures(item: Item) -> Text {
+  count = item.copied_pages else return pages(item.line.pages)
+  "{pages(count)} copied, {item.line.pages.with_commas()} estimated"
 }

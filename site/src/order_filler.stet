@@ -7,6 +7,7 @@ import ../../share/progress { Reason }
 import ../../src/catalog { Cataloged }
 import ../../src/counter
 import ../../src/filling
+import ./count_form { CountButton }
 import ./counter_forms { CollectButton, MoneyForm, VoidButton }
 import ./document_cells { PrivateNote }
 import ./order_receipt { OrderReceipt }
@@ -55,6 +56,9 @@ pub view OrderFiller(id: Str, order: Order, documents: [Cataloged]) {
             is_held={@deposit_due > 0}
             on.release={await release([item])}
           />
+        }
+        if item.outcome is not :withheld(_) and not order.predates_books {
+          <CountButton id={id} line={item.line}/>
         }
         if item.charge.review > 0 { <WaiveButton id={id} item={item}/> }
       </div>

@@ -1,10 +1,11 @@
 // What was accepted, what has become of each document, and what it comes to.
 import ../../share/estimate { Item, Outcome }
 import ../../share/order { Order }
+import ../../share/pricing { Rates }
 import ./entry_table { EntryTable }
 import ./fee_card { FeeCard }
 import ./item_table { ItemTable, ItemTitle }
-import ./wording { dollars }
+import ./wording { dollars, pages }
 
 // `for_clerk` goes under each document's outcome, `for_entry` beside each entry that could be
 // voided, and `children` under the fee.
@@ -15,6 +16,7 @@ pub view OrderReceipt(order: Order, for_clerk: view(Item), for_entry: view(Int),
       <ItemTable items={order.items}>
         view document(item) {
           <ItemTitle item={item}>
+            <UnchargedPages item={item} rates={order.rates}/>
             <OutcomeLabel outcome={item.outcome}/>
             for_clerk(item)
           </ItemTitle>
@@ -55,6 +57,14 @@ view Balance(order: Order) {
     }
   </dl>
   if order.is_collected { <p class="status success">"Collected"</p> }
+}
+
+view UnchargedPages(item: Item, rates: Rates) {
+  count = item.copied_pages else return
+  charged = item.charged_pages(rates)
+  if charged < count and item.outcome is not :withheld(_) {
+    <small class="uncharged muted">"Charged for {pages(charged)}, since a fee never rises."</small>
+  }
 }
 
 view OutcomeLabel(outcome: Outcome) {
