@@ -41,16 +41,25 @@ type Step =
   | refund(Sum, Method)
   | void(Position)
   | collect
+  | count(Paper, Count)
 
 // An amount, by how it compares with what's due or overpaid.
 type Sum = nothing | a_cent | half | all | too_much | just_the_review
 type Position = Int where 0 <= it <= 3
+type Count = Int where 1 <= it <= 25  // The contract has 20 pages, and the invoice 3.
 
 // ## The model
 
 // In cents.
 data Prices { page: Int, hour: Int, limit: Int = 5000 }
-data Bill { copying: Int, review: Int, is_settled: Bool = false, is_out: Bool = false }
+
+data Bill {
+  copying: Int,
+  review: Int,
+  is_settled: Bool = false,
+  is_out: Bool = false,
+  count: Int? = none,
+}
 
 // A void is a blank, which only takes up a position.
 data Slip { paid: Int = 0, refunded: Int = 0, method: Method = :cash, is_voided: Bool = false }
@@ -63,6 +72,7 @@ data Case {
   bills: Map<Paper, Bill> = Map(),
   accepted_fee: Int? = none,
   limit: Int = 0,
+  page_price: Int = 0,
   slips: List<Slip> = [],
   is_collected: Bool = false,
 }
@@ -147,6 +157,7 @@ fn Model.apply(edit self, resident: Resident, step: Step) -> Bool {
         is_open: false,
         accepted_fee: case.fee(),
         limit: prices.limit,
+        page_price: prices.page,
       }
     }
     :withdraw | :close => {
@@ -157,7 +168,12 @@ fn Model.apply(edit self, resident: Resident, step: Step) -> Bool {
       if step is :release(_) and case.is_short() { return false }
       edit bill = case.bills.get(paper) else return false
       if bill.is_settled { return false }
-      if step is :release(_) { @public.add(paper) } else { bill = Bill { copying: 0, review: 0 } }
+      if step is :release(_) {
+        @public.add(paper)
+      } else {
+        bill = Bill { ..bill, copying: 0, review: 0 }
+      }
+
       bill.is_settled = true
       bill.is_out = step is :release(_)
     }
@@ -180,8 +196,8 @@ fn Model.apply(edit self, resident: Resident, step: Step) -> Bool {
     :withhold_rest => {
       if not case.is_pending() { return false }
       for paper in case.bills.keys() {
-        if case.bills.get(paper)?.is_settled == false {
-          case.bills[paper] = Bill { copying: 0, review: 0, is_settled: true }
+        if case.bills.get(paper) is some(bill) and not bill.is_settled {
+          case.bills[paper] = Bill { ..bill, copying: 0, review: 0, is_settled: true }
         }
       }
     }
@@ -204,6 +220,13 @@ fn Model.apply(edit self, resident: Resident, step: Step) -> Bool {
     :collect => {
       if case.is_pending() or not case.has_copies() or case.paid() < case.fee() { return false }
       case.is_collected = true
+    }
+    :count(paper, count) => {
+      copying = count * case.page_price
+      edit bill = case.bills.get(paper) else return false
+      if bill.is_settled and not bill.is_out { return false }
+      bill.count = count
+      if copying < bill.copying { bill.copying = copying }
     }
   }
 
@@ -252,6 +275,7 @@ fn Town.apply(self, seen: Model, resident: Resident, step: Step) {
     :refund(sum, method) => clerk.send(refunding(asker, Dollars.units(case.cents(sum)), method))
     :void(position) => clerk.send(voiding(asker, position))
     :collect => @office.collect(asker)
+    :count(paper, count) => @office.count(asker, @id_of(paper), count)
   }
 }
 
@@ -266,6 +290,12 @@ fn Town.expect_same_as(self, model: Model) {
       expect (order.paid(), stage.status().label) == (case.paid(), case.status())
       expect order.due() - order.overpaid() == case.fee() - case.paid()
       expect 0 <= order.paid() <= order.accepted_fee
+      for paper, bill in case.bills {
+        item = order.item(@id_of(paper)) else panic("it isn't in the order")
+        expect (item.charge.copying, item.charge.review) == (bill.copying, bill.review)
+        expect item.copied_pages == bill.count
+        expect item.charged_pages(order.rates) * case.page_price == bill.copying
+      }
     }
 
     if stage is :offered(estimate) {
@@ -331,6 +361,7 @@ type CounterStep =
   | withhold(Paper)
   | withhold_rest
   | waive(Paper)
+  | count(Paper, Count)
 
 fn CounterStep.steps(self) -> List<Step> {
   match self {
@@ -343,6 +374,7 @@ fn CounterStep.steps(self) -> List<Step> {
     :withhold(paper) => [:withhold(paper)]
     :withhold_rest => [:withhold_rest]
     :waive(paper) => [:waive(paper)]
+    :count(paper, count) => [:count(paper, count)]
   }
 }
 

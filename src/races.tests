@@ -5,7 +5,7 @@ import server/scenarios { TestClient }
 import ./catalog { Entry, contract }
 import ./filling
 import ./main { play }
-import ./office { asks, open_counter, open_office, paying, releasing, voiding }
+import ./office { asks, counting, open_counter, open_office, paying, releasing, voiding }
 import ./people { invited }
 import ./released
 import ./requests
@@ -141,5 +141,40 @@ test "a payment is saved once, even if the server crashes or its disk fails" {
     _ = simulate(() => same_call.post_call(call))
     same_call.send(call)
     expect ann.order().entries.map(entry => entry.cents) == [500]
+  })
+}
+
+test "two counts at once are both recorded, and the lower one is charged" {
+  play(() => {
+    (office, (dev, _)) = (open_office(), invited("dev", :clerk))
+    ann = office.order_for("ann", [office.contract])
+    won = simulate(only: [], () => race([
+      (office.clerk, counting(ann, office.contract, 16)),
+      (dev, counting(ann, office.contract, 15)),
+    ]))
+    expect won == [true, true] and ann.order().fee() == 1875
+    expect ann.client.send(Server.requests.one(ann.id)).history.size == 5
+  })
+}
+
+test "a payment that races a count is either first or refused" {
+  play(() => {
+    (office, (dev, _)) = (open_office(), invited("dev", :clerk))
+    ann = office.release_to("ann", [office.contract])
+    entrants = [(office.clerk, paying(ann, 10.00)), (dev, counting(ann, office.contract, 12))]
+    won = simulate(only: [], () => race(entrants))
+    expect won[1] and ann.order().due() == if won[0] { 800 } else { 1800 }
+  })
+}
+
+test "a count is saved once, even if the server crashes or its disk fails" {
+  play(() => {
+    office = open_office()
+    ann = office.order_for("ann", [office.contract])
+    same_call = office.clerk.with_header("idempotency-key", "counting")
+    _ = simulate(() => same_call.post_call(counting(ann, office.contract, 12)))
+    same_call.send(counting(ann, office.contract, 12))
+    expect ann.order().fee() == 1800
+    expect ann.client.send(Server.requests.one(ann.id)).history.size == 4
   })
 }
