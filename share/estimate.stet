@@ -86,6 +86,7 @@ pub fn Estimate.price_ticked(self, ticked_ids: [Text], released_ids: [Text]) -> 
     @lines.has(item.line)
       and ticked_ids.has(item.line.document_id)
       and item.outcome is :pending
+      and item.copied_pages is none
       and item.review
         == (if released_ids.has(item.line.document_id) { :already_released } else { :charged })
       and item.charge == @rates.charge(

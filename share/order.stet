@@ -114,6 +114,7 @@ pub spec fn Order.is_release_of(self, earlier: Order, document_ids: [Text]) -> B
       @items[i].line == was.line
         and @items[i].charge == was.charge
         and @items[i].review == was.review
+        and @items[i].copied_pages == was.copied_pages
         and if goes_out { @items[i].outcome is :released } else { @items[i].outcome == was.outcome }
     }
 }
@@ -185,8 +186,29 @@ pub fn Order.with_review_waived(self, document_id: Text) -> Order {
   })
 }
 
-// An accepted charge never rises, so a count that would raise one is recorded and leaves it as it is.
+// Whether this is an earlier order with one document counted, and no other change.
+pub spec fn Order.is_count_of(self, earlier: Order, document_id: Text, count: Int) -> Bool {
+  identical(self, Order { ..earlier, items: @items })
+    and @items.size == earlier.items.size
+    and every i in 0..@items.size {
+      (was, item) = (earlier.items[i], @items[i])
+      if was.line.document_id == document_id {
+        item == Item { ..was, charge: item.charge, copied_pages: item.copied_pages }
+          and item.copied_pages == count
+          and item.charge.copying == min(count * earlier.rates.per_page.units, was.charge.copying)
+          and item.charge.review == was.charge.review
+      } else {
+        item == was
+      }
+    }
+}
+
+// An accepted charge never rises, so a count that would raise one is recorded and leaves it as it
+// is.
 pub fn Order.with_count(self, document_id: Text, count: CopiedPages) -> Order {
+  claim result.is_no_dearer_than(self)
+  claim result.is_count_of(self, document_id, count)
+
   by_count = i128(count) * @rates.per_page.units
   @with_changed([document_id], item => Item {
     ..item,

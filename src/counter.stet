@@ -157,7 +157,7 @@ spec fn new_entry_as_seen(before: State, after: State, id: Str, seen: Standing) 
   if was_seen and later.entries.size == count + 1 { later.entries[count] } else { none }
 }
 
-spec fn saved_order(db: State, id: Str) -> Order? {
+pub spec fn saved_order(db: State, id: Str) -> Order? {
   stored = try db.requests.row(id)
   request = try stored.read(private_rows.read_as(stored.owner))
   if request.stage is :accepted(order) { order } else { none }

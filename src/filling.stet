@@ -8,6 +8,7 @@ import ../share/order { Order }
 import ../share/pricing { CopiedPages }
 import ../share/progress { Reason, Status }
 import ./access
+import ./counter { saved_order }
 import ./notices { News }
 import ./request { Request }
 import ./state { State }
@@ -202,6 +203,37 @@ export mutation count_pages(
     tx.now,
   )
   db.save_request(id, request)
+}
+
+// Nothing calls this. The rules can't see a call's arguments, so this proves that a count is
+// charged as the clerk gave it, and reaches nothing else.
+pub fn counts_just_what_was_asked(
+  staff: Staff,
+  edit db: State,
+  edit tx: Tx,
+  id: Text,
+  document_id: Text,
+  count: CopiedPages,
+) {
+  claim succeeds
+    == ((old db).requests.row(id)?.owner != staff.id
+      and saved_order(old db, id) is some(order)
+      and not order.predates_books
+      and order.item(document_id)?.outcome is some(:pending | :released))
+
+  claim if succeeds {
+    saved_order(old db, id) is some(earlier)
+      and saved_order(db, id) is some(later)
+      and later.is_count_of(earlier, document_id, count)
+  }
+
+  claim every other_id: Text {
+    other_id == id or db.requests.row(other_id) == (old db).requests.row(other_id)
+  }
+
+  claim identical(db, State { ..old db, requests: db.requests })
+
+  count_pages(staff, edit db, edit tx, id, document_id, count)
 }
 
 fn tell_if_none_pending(db: State, edit tx: Tx, id: Str, request: Request) {

@@ -144,6 +144,7 @@ spec fn is_made_from(order: Order, estimate: Estimate, released_ids: [Text]) -> 
       is_released = released_ids.has(item.line.document_id)
       lines.has(item.line)
         and item.outcome is :pending
+        and item.copied_pages is none
         and item.charge == rates.charge(item.line.pages, item.line.review_minutes, is_released)
         and item.review == if is_released { :already_released } else { :charged }
     }

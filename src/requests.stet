@@ -107,7 +107,17 @@ export mutation accept(
     request.stage is :accepted(order) and has_no_repeats(order.items.map(item => copy item.line))
   }
 
+  spec accepted = request
   db.save_request(id, request)
+
+  // Without these, the proofs of the rules about receipts, lists and the daily limit run too long.
+  prove db.requests.differs_only_at((old db).requests, id)
+  prove offers.offer_in(db.requests.row(id)) is none
+  prove (old db).requests.row(id) is some(was)
+    and db.requests.row(id) is some(row)
+    and row.owner == was.owner
+    and row.read(private_rows.read_as(row.owner)) is some(saved)
+    and identical(saved, accepted)
 }
 
 // Nothing calls this. The rules can't see a call's arguments, and would all hold if every call were

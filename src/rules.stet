@@ -73,6 +73,7 @@ pub fn receipts_show_what_was_accepted(before: State, after: State) -> Bool {
       and order.items.all(item => {
         was_released = before.releases.has(item.line.document_id)
         item.outcome is :pending
+          and item.copied_pages is none
           and item.review == if was_released { :already_released } else { :charged }
       })
   })

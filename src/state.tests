@@ -174,11 +174,12 @@ test "a receipt shows the fee and the rates that were accepted, then and afterwa
     .contains("receipt")
 }
 
-test "a new receipt shows nothing as withheld or waived" {
+test "a new receipt shows nothing as withheld, waived or counted" {
   fair = item(deed, 100, 500)
   mislabeled = each(
     Item { ..fair, outcome: :withheld("It's sealed.") },
     Item { ..fair, review: :waived },
+    Item { ..fair, copied_pages: 4 },
     Item { ..fair, review: :already_released },
   )
   expect broken_by_move(:offered(first), accepted([mislabeled])).contains("receipt")
@@ -378,6 +379,7 @@ test "a withheld document costs nothing" {
 test "nobody handles their own request, even if they're a clerk" {
   agreed = order_of([item(deed, 100, 500)])
   (from, to) = each(
+    (Stage.accepted(agreed), Stage.accepted(agreed.with_count("deed", 4))),
     (Stage.searching, Stage.closed("We have none.")),
     (Stage.revising, Stage.offered(Estimate { ..first, version: 2 })),
     (Stage.accepted(agreed), Stage.accepted(Order { ..agreed, items: [item(deed, 100, 0)] })),

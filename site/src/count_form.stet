@@ -11,7 +11,9 @@ pub view CountButton(id: Str, line: Line) {
   <button class="small ghost" aria-label="Count pages of {line.title}" on.click={@is_asking = true}>
     "Count pages"
   </button>
-  if @is_asking { <CountDialog id={id} line={line} on.close={@is_asking = false}/> }
+  if @is_asking {
+    <CountDialog id={id} line={line} on.close={@is_asking = false}/>
+  }
 }
 
 view CountDialog(id: Str, line: Line, on.close) {

@@ -36,7 +36,9 @@ pub view VoidButton(entry: BookEntry, on.void: Reason) {
   live what = "{kind_name(entry.kind).lower_ascii()} of {dollars(entry.cents.abs())}"
   var is_asking = false
 
-  <button class="small" aria-label="Void this {@what}" on.click={@is_asking = true}>"Void this"</button>
+  <button class="small" aria-label="Void this {@what}" on.click={@is_asking = true}>
+    "Void this"
+  </button>
   if @is_asking {
     <ReasonDialog
       title="Void this {@what}?"

@@ -62,6 +62,7 @@ view Balance(order: Order) {
 view UnchargedPages(item: Item, rates: Rates) {
   count = item.copied_pages else return
   charged = item.charged_pages(rates)
+
   if charged < count and item.outcome is not :withheld(_) {
     <small class="uncharged muted">"Charged for {pages(charged)}, since a fee never rises."</small>
   }
