@@ -1,6 +1,8 @@
 # Records Desk
 
-A town's public records desk, written in Stet. A resident asks for records, and the clerk lists the matching documents with their pages and review minutes. The resident unticks what they don't need, watches the fee fall, and accepts it. A document that has been released to anyone costs only its copying, and goes on a public list. Clerks record payments, refunds and collection at the counter, and a large review needs a deposit first. NOTES.md has the rules, and the open questions.
+A town's public records desk, written in Stet. A resident asks for records, and the clerk lists the matching documents with their pages and review minutes. The resident unticks what they don't need, watches the fee fall, and accepts it. A document that has been released to anyone costs only its copying, and goes on a public list. Clerks record payments, refunds and collection at the counter, and a large review needs a deposit first. A clerk can count the pages that were really copied, which lowers the fee if there were fewer than estimated, and never raises it. NOTES.md has the rules, and an open question.
+
+A returned check is recorded by voiding its payment, and that has a limit: the void is refused if so much has been refunded that less than nothing would be left paid. Voiding the refund first gets round that, but the day's takings then show the refund's money as back in the till.
 
 ## Starting it
 
@@ -20,7 +22,7 @@ These hold for every mutation, including any that's added later, and none may sk
 
 - An accepted fee never rises, and nor does any charge in it. A withheld document costs nothing.
 - Nobody is charged review for a document that was released before they accepted. Here and below, a document is an entry in the catalog, whatever its title has become.
-- Only the requester can accept, and only the estimate that's on offer, at its prices. An order has at least one document, and none twice.
+- Only the requester can accept, and only the estimate that's on offer, at its prices. An order has at least one document and none twice, and starts with no counts.
 - An order records the fee, the rates and the deposit limit that were accepted, and they never change.
 - An estimate is sent at the day's rates and deposit limit, and one that differs from an earlier one has a new version.
 - An estimate on offer has just the listed documents, once each, with the titles, pages and minutes that the catalog has now. Changing any of those takes it back. This one does cover older estimates, since a new release checks them, and won't start if one is wrong.
@@ -33,7 +35,7 @@ These hold for every mutation, including any that's added later, and none may sk
 - Every release is recorded, for good. A document is only recorded when it's released to someone who accepted it. That this rule looks at every new record is only tested.
 - A released or withheld document keeps its outcome, and a withdrawn or closed request stays so.
 - No document is given a title that another has, or had while it was released. Each title that a released document gives up is remembered for good, and no other is. Which spellings count as one title is only tested.
-- Nobody changes the list for their own request, or estimates, closes or fills it, or records money or a collection on it. Only the requester withdraws it.
+- Nobody changes the list for their own request, or estimates, closes or fills it, or records a count, money or a collection on it. Only the requester withdraws it.
 - Whoever enters a document, or changes its pages or minutes, leaves their mark on it. A mark has the figures from just before that person's first change. It's never cleared, and nothing else leaves one. A change of title isn't marked, so a clerk could give a short or already released entry the title of what they're about to ask for, and pay that entry's price.
 - No account makes more than 100 requests in a day. But anyone may join and no request is removed, so someone with many email addresses could fill the server.
 - A resident changes no request but their own, and nothing in the catalog. Only an admin changes the rates or the deposit limit. No note is saved under a person's account.
@@ -42,6 +44,7 @@ These are proved of the route or the function that does the job, so they don't c
 
 - Accepting goes through exactly when the request is the caller's, the version given is the one on offer, and the ticks are one or more of its documents. The order then has just the ticked documents.
 - A payment or a refund has the amount and the method that the clerk gave, and a void their entry and their reason. Each is only made if their page says that it showed the fee, what's paid and the number of entries as they stand.
+- A clerk's count goes through exactly when the request is someone else's, is accepted and isn't marked as complete before the books, and the document is pending or released in it. The count is saved, and that document's copying becomes the count times the order's rate, or stays as it was if that's less. Nothing else in the order changes, and nor does any other request, the catalog or the public list.
 - An accepted request's status is only "Complete" if exactly its fee is paid, and each document is withheld or collected, or else it predates the books. It's only "Deposit due" if its review is over its limit and isn't paid for. The other statuses are only tested.
 - Typing a catalog entry's title in the clerk's picker finds it, unless it's already listed. So does typing one that it had while released. That it comes first is only tested.
 - The clerk's page gets all of the requester's marks on the listed documents, and no others. An estimate is only sent if that page says that it showed them.
@@ -57,15 +60,15 @@ The proofs about privacy don't cover timing, or a mutation that copies a secret 
 
 ## What's only tested
 
-- A clerk's valid steps go through, and so does a withdrawal. src/model.tests compares the server with a plain model, on generated steps, and src/catalog_model.tests does so for titles, marks and counts.
+- A clerk's other valid steps go through, and so does a withdrawal. src/model.tests compares the server with a plain model, on generated steps, and src/catalog_model.tests does so for titles, marks and counts of requests.
 - The takings, including that they miss no entry, and where a clerk's day begins and ends. A past day could change if the server's clock were set back into it.
 - What the trays, My requests and a worksheet say is owed, and the deposit that a requester sees as they tick.
 - A desk from before the books opens as NOTES.md says. test/old_desk is one that such a build saved.
 - No route lets an outsider tell who asked, what they paid or what a note says, and the clerks' routes refuse everyone else. The compiler checks that only src/access.stet and the rules open those rows.
 - No route tells a clerk which entries are on the unsent list for their own request. They can still see a new entry appear in the catalog.
 - Titles that differ only in case, spacing, typesetting or invisible characters count as one. The desk knows a document by its catalog entry, so one that's entered again in other words counts as new.
-- Everything on the page, including that it sends the version, the ticks, the titles, the marks and the amounts that it showed, and draws the receipt as it's saved.
-- A request's history, the mail, and what happens in a race, a crash or a lost reply.
+- Everything on the page, including that it sends the version, the ticks, the titles, the marks and the amounts that it showed, and draws the receipt as it's saved, with a copying line that adds up.
+- A request's history, the mail, that a count sends none, and what happens in a race, a crash or a lost reply.
 
 ## Stet's parts
 
@@ -77,6 +80,6 @@ Stet's pages are experimental, and `stet doc KNOWN.pages` lists their known bugs
 For a hosting service, run `stet release --verify --target x86_64-linux-gnu` and then `stet deploy docker`, which adds a Dockerfile and out/backup. Ship everything in out/, and give it these settings. `stet doc DEPLOY BACKUPS` has the rest.
 - HOST=0.0.0.0 serves other machines, and PORT is 8080 by default. HOSTS lists the names that people call it by, separated by commas, such as notes.example.com or a router's nas.lan or nas.fritz.box. The server refuses any other, apart from an address or a local name such as localhost.
 - STET_BEHIND_PROXY=https says that a proxy in front of it handles TLS. With no proxy, as on a local network, set it to `none`. Passwords and cookies then travel unencrypted.
-- DATA is the folder that it saves in, which has to be on a disk that lasts. After the first start, set DATA_THERE=1, so that it won't start empty if that disk is missing. Back it up with `out/backup --from FOLDER --to NEW_FOLDER`, and never with cp. Do that before upgrading from a build without the counter's books, since that build can't open what this one saves.
+- DATA is the folder that it saves in, which has to be on a disk that lasts. After the first start, set DATA_THERE=1, so that it won't start empty if that disk is missing. Back it up with `out/backup --from FOLDER --to NEW_FOLDER`, and never with cp. Do that before upgrading from a build without page counts, since that build can't open what this one saves.
 - ADMIN_EMAIL and ADMIN_PASSWORD add an admin. Use an address that's yours, since its mail can reset the password. If no admin can sign in, a new address adds another.
 - SMTP is the mail relay's HOST:PORT, and SMTP_LOGIN is user:password@HOST if it needs a login. MAIL_FROM is the sender's address, and SITE_URL is where a mail's links lead.
