@@ -16,45 +16,68 @@ Start reading at share/pricing.stet, which has the prices, src/request.stet, whi
 
 ## What's proved
 
-The proofs take Stet's store and sign-in on trust, and say nothing of a call that panics, which saves nothing.
+The proofs take Stet's store and sign-in on trust, and say nothing of a call that panics, which saves nothing. Three gaps are shared by many of the rules below:
 
-These hold for every mutation, including any that's added later, and none may skip its proof. The server also checks them on every save. They're about changes, so they say nothing of what an earlier release saved.
+- **A person is an account.** Anyone may join, so a clerk could ask from a second account and then handle that request.
+- **A document is an entry in the catalog,** whatever its title has become. One that's entered again under another title counts as new, and its review is charged again. Which spellings count as one title is only tested.
+- **What's paid is the total of an order's entries.** The rules use the same code as the desk to add them up, and that code is only tested.
 
+### For every change
+
+These hold for every mutation, including any that's added later, and none may skip its proof. The server also checks them on every save. They're about changes, so they say nothing of what an earlier build saved.
+
+Fees and estimates
 - An accepted fee never rises, and nor does any charge in it. A withheld document costs nothing.
-- Nobody is charged review for a document that was released before they accepted. Here and below, a document is an entry in the catalog, whatever its title has become.
+- Nobody is charged review for a document that was released before they accepted.
 - Only the requester can accept, and only the estimate that's on offer, at its prices. An order has at least one document and none twice, and starts with no counts.
 - An order records the fee, the rates and the deposit limit that were accepted, and they never change.
 - An estimate is sent at the day's rates and deposit limit, and one that differs from an earlier one has a new version.
-- An estimate on offer has just the listed documents, once each, with the titles, pages and minutes that the catalog has now. Changing any of those takes it back. This one does cover older estimates, since a new release checks them, and won't start if one is wrong.
+- An estimate on offer has just the listed documents, once each, with the titles, pages and minutes that the catalog has now. Changing any of those takes it back. This one does cover older estimates, since a new build checks them, and won't start if one is wrong.
+
+The counter
 - A new order has nothing paid, and no entry is ever altered or removed. Each has the time that it was made and its clerk's name.
-- A payment is from a cent up to what's due, and a refund from a cent up to what's overpaid. A void takes back exactly one payment or refund, by its method, and none is voided twice. What's paid is the sum of those.
+- A payment is from a cent up to what's due, and a refund from a cent up to what's overpaid. A void takes back exactly one payment or refund, by its method, and none is voided twice.
 - What's paid is never below zero or above the accepted fee. That's checked on every entry, which is refused if it would be.
-- While an order's review charges total more than its limit, nothing in it is released unless that much is paid.
+- While an order's review charges total more than its deposit limit, nothing in it is released unless that whole total is paid.
 - A collection is only recorded with no document pending, at least one released and the fee paid, and is never undone.
-- An order that's marked as complete before the desk kept books takes no entries, and no change sets or clears that mark. Marking the right ones, and that they owe nothing, are only tested.
-- Every release is recorded, for good. A document is only recorded when it's released to someone who accepted it. That this rule looks at every new record is only tested.
+- An order that was complete before the desk kept books takes no entries, and no other order can become one. Recognizing those orders, and that they owe nothing, are only tested.
+
+Releases and titles
+- Every release is recorded, for good.
+- A document is only recorded as released when it goes to someone who accepted it. That's proved of the new records that the rule finds, and finding them all is only tested.
 - A released or withheld document keeps its outcome, and a withdrawn or closed request stays so.
-- No document is given a title that another has, or had while it was released. Each title that a released document gives up is remembered for good, and no other is. Which spellings count as one title is only tested.
+- No document is given a title that another has, or had while it was released. Each title that a released document gives up is remembered for good, and no other is.
+
+Who may do what
 - Nobody changes the list for their own request, or estimates, closes or fills it, or records a count, money or a collection on it. Only the requester withdraws it.
-- Whoever enters a document, or changes its pages or minutes, leaves their mark on it. A mark has the figures from just before that person's first change. It's never cleared, and nothing else leaves one. A change of title isn't marked, so a clerk could give a short or already released entry the title of what they're about to ask for, and pay that entry's price.
-- No account makes more than 100 requests in a day. But anyone may join and no request is removed, so someone with many email addresses could fill the server.
-- A resident changes no request but their own, and nothing in the catalog. Only an admin changes the rates or the deposit limit. No note is saved under a person's account.
+- Whoever enters a document, or changes its pages or minutes, leaves their mark on it. The mark of a change has the figures from just before that person's first one. A mark is never cleared, and nothing else leaves one. So a clerk could, unmarked, give a short or already released entry the title of what they're about to ask for, and pay that entry's price.
+- No account makes more than 100 requests in a day. But no request is removed, so someone with many accounts could fill the server.
+- A resident changes no request but their own, and nothing in the catalog. Only an admin changes the rates or the deposit limit.
+- Every note on a document belongs to the clerk's office, and never to a person's account.
 
-These are proved of the route or the function that does the job, so they don't cover a new one:
+### For today's routes
 
+These are proved of the route or the function that does the job, so they don't cover a new one.
+
+Estimates and orders
+- An estimate's copying is the pages times the rate, and its review is rounded down to a cent.
+- Any estimate that a requester's page is sent is the one on offer, and the page is told truly which of its documents have been released.
 - Accepting goes through exactly when the request is the caller's, the version given is the one on offer, and the ticks are one or more of its documents. The order then has just the ticked documents.
-- A payment or a refund has the amount and the method that the clerk gave, and a void their entry and their reason. Each is only made if their page says that it showed the fee, what's paid and the number of entries as they stand.
-- A clerk's count goes through exactly when the request is someone else's, is accepted and isn't marked as complete before the books, and the document is pending or released in it. The count is saved, and that document's copying becomes the count times the order's rate, or stays as it was if that's less. Nothing else in the order changes, and nor does any other request, the catalog or the public list.
-- An accepted request's status is only "Complete" if exactly its fee is paid, and each document is withheld or collected, or else it predates the books. It's only "Deposit due" if its review is over its limit and isn't paid for. The other statuses are only tested.
-- Typing a catalog entry's title in the clerk's picker finds it, unless it's already listed. So does typing one that it had while released. That it comes first is only tested.
+- A payment or a refund has the amount and the method that the clerk gave, and a void has the entry and the reason that they gave. Each is only made if their page says that it showed the fee, what's paid and the number of entries as they stand.
+- A clerk's count goes through exactly when the document is pending or released in someone else's order, and that order wasn't complete before the books.
+- The count is saved, and the document's copying becomes the lower of its present charge and the count times the order's rate. Nothing else in the order changes, and nor does any other request, the catalog or the public list.
+- An order is never called "Complete" unless exactly its fee is paid and each document is withheld or collected, or it was complete before the books. It's never called "Deposit due" unless its review is over its limit and isn't paid for. The rest of choosing a status is only tested, including that these two show when they should.
+
+The clerk's worksheet
+- Typing a catalog entry's title in the picker finds it, unless it's already listed. So does typing one that it had while released. That it comes first is only tested.
 - The clerk's page gets all of the requester's marks on the listed documents, and no others. An estimate is only sent if that page says that it showed them.
-- Copying is the pages times the rate, and review is rounded down to a cent.
-- A requester's page is sent the estimate that's on offer, and told truly which of its documents have been released.
+
+Privacy
 - The public list has just the documents whose release is recorded, under the catalog's titles, each with the month of its first release by UTC.
-- The public list tells no more than that month. Two desks with the same rates, which released the same documents in the same months, send the same list, whenever each was entered or released. Its order for reading, by month and then title, is only tested.
-- The public list would be the same if the desk held no people, requests, notes or former titles. A clerk could still type a name into a title, and the form warns against that.
-- A release makes no title public but those that the clerk's page says it showed. A later correction changes the public title at once.
-- What a resident is told on opening, accepting or withdrawing a request, even in a refusal, doesn't depend on a note, an unsent list or anyone else's request. Their list of requests names only their own, and doesn't depend on notes or unsent lists.
+- It tells no more of the time than that month. Two desks with the same rates, which released the same documents in the same months, send the same list. Its order for reading, by month and then title, is only tested.
+- It would be the same if the desk held no people, requests, notes or former titles. A clerk could still type a name into a title, and the form warns against that.
+- Releasing makes no title public but those that the clerk's page says it showed. A later correction changes the public title at once.
+- What a resident is told on opening, accepting or withdrawing a request, even in a refusal, doesn't depend on a note, an unsent list or anyone else's request. They do learn which of their documents have been released, as the public list shows. Their list of requests names only their own, and doesn't depend on notes or unsent lists.
 
 The proofs about privacy don't cover timing, or a mutation that copies a secret to somewhere that's shown. Someone who keeps watching the public list still sees when documents appear, and so which ones went out together.
 
@@ -66,7 +89,7 @@ The proofs about privacy don't cover timing, or a mutation that copies a secret 
 - A desk from before the books opens as NOTES.md says. test/old_desk is one that such a build saved.
 - No route lets an outsider tell who asked, what they paid or what a note says, and the clerks' routes refuse everyone else. The compiler checks that only src/access.stet and the rules open those rows.
 - No route tells a clerk which entries are on the unsent list for their own request. They can still see a new entry appear in the catalog.
-- Titles that differ only in case, spacing, typesetting or invisible characters count as one. The desk knows a document by its catalog entry, so one that's entered again in other words counts as new.
+- Titles that differ only in case, spacing, typesetting or invisible characters count as one. REVIEWS.md has some typesetting that's missed, such as ½ for 1/2.
 - Everything on the page, including that it sends the version, the ticks, the titles, the marks and the amounts that it showed, and draws the receipt as it's saved, with a copying line that adds up.
 - A request's history, the mail, that a count sends none, and what happens in a race, a crash or a lost reply.
 
