@@ -31,3 +31,31 @@ I saw each of these happen. All but the second are named in README.md or NOTES.m
 5. **The public list can tell who asked.** "Police report on Ann Lee" went public under that title, and a resident who had the list open saw it appear together with the rest of her order.
 6. **One mailbox can get round the 100 requests a day.** ann@ and ann+2@ are separate accounts, each with its own limit, and no request is ever removed.
 7. **A past day's takings change if the server's clock is set back into it.** A later payment took a finished day from $5.00 to $10.00.
+
+## 2027-01-08, a second review, at 296c3c8
+
+One small bug. I found no lost data, leak, panic or wrong charge. I looked where the review above didn't, and haven't repeated its findings, which still stand.
+
+### What I tried
+- **Upgrades:** desks saved by three earlier builds (c8fa33f, 7e65955 and d5eac97), with offers, half-filled orders and ended requests. Each opened as NOTES.md says. Going back to the old build was refused and harmed nothing, and so was a second server on one folder.
+- **A very old desk:** 33,000 released documents and 16,000 finished requests. The server started in 0.9 s, and the public list, the catalog, the Finished tray and the takings each drew in under a second.
+- **Accounts:** expired and repeated invitations, joining while invited, guessing a password, a resident's address as ADMIN_EMAIL, disabling or demoting a clerk with a request open, and Back after signing out.
+- **Mail and the disk:** a relay that's down or stalled, a restart with mail waiting, missing mail settings, and a full or failing disk during a payment.
+- **The page:** two clerks editing one document, the search boxes and the picker, the takings left open past midnight, and Back with a dialog open. In Chromium, pressing and typing before the script has loaded, double clicks on Remove and on a role, a slow picker, and Tab and open dialogs in a list of 120.
+- **Not tried:** backups and the Dockerfile, since this copy of Stet can't run `stet deploy docker`.
+
+### Bugs
+
+**1. A tray's search doesn't find a fee as it's shown.**
+- Input: Ann accepts Contract and Emails ($168.00), pays $110.00, and both are released. In At the counter, her row reads "$168.00" and "$58.00 due". Search for "168.00", "$168" or "58.00", as a clerk might with a check in hand.
+- Right answer: her row, since it shows that text. Her name, the status and the date all find it.
+- What it did: "No results" each time. "16800", which is nowhere on the screen, does find it.
+
+### For the owner to decide
+I saw each of these happen, and the first matters most.
+1. **In a long order, a changed title can go public unread.** In an order of 120, I retitled the 101st document "Police report on Ann Lee", and then opened the order. "Release all that remain" asked only "Release 119 documents?", and that title went on the public list. NOTES.md says that the clerk is shown it, but the warning is only in the document's own row. Just 18 rows were drawn, so the browser's Find missed it too. A worksheet's marks have a line on the fee card for this reason, and changed titles have none.
+2. **A worksheet is silent about a returned deposit.** Ann accepts both documents, and pays the $110.00 deposit by check. Emails is released, and the check is voided. With Contract pending she's "Deposit due", so her next worksheet says nothing of the $168.00. She asks for Emails again, pays $53.00 and collects it, and its $95.00 of review is never paid. NOTES.md counts only "Payment due" requests.
+3. **One person can pay twice for one review.** Ann accepts Contract on two requests before it's released, and each costs $20.00. After the first release, the second says "Since released to someone else", though it went to her. NOTES.md speaks only of two people.
+4. **An abandoned order never leaves At the counter.** Contract is released, and Ann never comes. It can't be closed or withheld, and a waiver and a count of 1 still leave $0.25 due. Only a false payment and collection would clear it.
+5. **A clerk's printout has the private notes.** Printing Ann's order from the clerk's page, as for a paper receipt, keeps Contract's note, "Box 14". Only Ann's own page is safe to hand her.
+6. **Mail is dropped after three days, and no clerk is told.** With the relay down for 73 hours, "Your estimate is ready" never went out, even once it was back. The worksheet still said "Sent to the requester". An estimate doesn't expire, so each side would wait for the other.
