@@ -1,7 +1,7 @@
 # Notes
 
 ## Open questions
-- **Should a count ever raise a document's copying charge?** The ticket charges by the count, but rule 1 says that no accepted charge rises. They clash when a count is above the estimate, or above an earlier count. Today the rule wins: the count is recorded and shown, and the charge stays where it was. So the town bears any extra pages, and a slip such as 15 for 150 can be corrected on the receipt but not in the fee. Letting a recount go back up as far as the accepted charge would mend that, but means changing rule 1.
+None.
 
 ## Rules that must always hold
 Fees
@@ -52,7 +52,7 @@ Who may do what
 - Anyone may join. One account can make 100 requests in a day, by UTC. Those that are withdrawn or closed still count, and no request is ever removed.
 - An estimate keeps the rates and the deposit limit that it was sent with, and doesn't expire. It stays open until it's accepted or changed, or the request ends.
 - Two people who accept a document before its first release both pay for its review, unless the clerk waives it. Once it goes to one of them, the clerk is told on the other's request.
-- A requester doesn't see the clerk's list until it's sent. Every document in it starts out ticked, and at least one has to stay so. Their ticks stay on their device until they sign out, and a document that a revision adds starts out ticked.
+- A requester doesn't see the clerk's list until it's sent. Every document in it starts out ticked, and at least one has to stay so. Their ticks stay on their device until they sign out, and a document that a revision adds starts out ticked. But one that they unticked stays so, even if one revision removes it and a later one brings it back.
 - Adding or removing a document takes a sent estimate back until the clerk sends it again. So does correcting a document's title, pages or minutes, for every open estimate that lists it. Editing its note or department doesn't.
 - A clerk may correct a document that's listed for their own request. If the requester entered a listed document, or ever changed its pages or minutes, the worksheet says so beside it, with the figures from just before their first change. It says both if they did both. No later edit clears this. A change to only the title, department or note isn't marked, and nor is one from before the desk kept marks.
 - A marked estimate can still be sent. But the clerk is stopped once if a mark appears while they're looking, as they are for any other change to the list.
@@ -63,7 +63,7 @@ Who may do what
 - The clerk's picker offers the entry that has the typed title, or had it while released, and then up to 20 of the newest that have every typed word.
 - After acceptance, the clerk releases or withholds each document. A withheld one costs nothing, and the requester sees the reason. "Withhold all that remain" gives them one reason, and is stopped if the fee or what's paid has changed since the clerk saw it.
 - On an accepted request, a clerk may count the pages really copied for a pending or released document, and count it again. A count is a whole number, and at least 1. It's optional, doesn't wait for a deposit, and can follow payment or collection. It sends no mail, and the catalog and the public list keep their own pages.
-- A counted document's copying is charged by its count, at the order's rate, unless that would raise the charge. The fee, what's due or overpaid, and the status follow at once.
+- A counted document's copying is charged by its count, at the order's rate, unless that would raise the charge. A count never does, even to mend an earlier count, so a slip such as 15 for 150 can be corrected on the receipt but not in the fee. The fee, what's due or overpaid, and the status follow at once.
 - The receipt shows the latest count beside the estimated pages, and the history has every count. The fee's copying line adds up the pages that are charged for. Where those are fewer than a document's count, the receipt says so beside it.
 - A request can be withdrawn by its requester, or closed by a clerk with a reason, only until its fee is accepted.
 - The public list gives the month of each document's first release, by UTC. The newest month is first, and within a month it's by title, whatever the case or accents, with "Lot 9" before "Lot 10".

@@ -1,6 +1,6 @@
 # Records Desk
 
-A town's public records desk, written in Stet. A resident asks for records, and the clerk lists the matching documents with their pages and review minutes. The resident unticks what they don't need, watches the fee fall, and accepts it. A document that has been released to anyone costs only its copying, and goes on a public list. Clerks record payments, refunds and collection at the counter, and a large review needs a deposit first. A clerk can count the pages that were really copied, which lowers the fee if there were fewer than estimated, and never raises it. NOTES.md has the rules, and an open question.
+A town's public records desk, written in Stet. A resident asks for records, and the clerk lists the matching documents with their pages and review minutes. The resident unticks what they don't need, watches the fee fall, and accepts it. What they untick stays unticked through any revision. A document that has been released to anyone costs only its copying, and goes on a public list. Clerks record payments, refunds and collection at the counter, and a large review needs a deposit first. A clerk can count the pages that were really copied, which lowers the fee if there were fewer than estimated, and never raises it, even to mend an earlier count. NOTES.md has the rules.
 
 A returned check is recorded by voiding its payment, and that has a limit: the void is refused if so much has been refunded that less than nothing would be left paid. Voiding the refund first gets round that, but the day's takings then show the refund's money as back in the till.
 

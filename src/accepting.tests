@@ -70,6 +70,24 @@ test "a revision that arrives unnoticed stops the next press, and keeps the tick
   })
 }
 
+test "a document stays unticked if one revision removes it and another brings it back"
+    with test_tabs {
+  play(() => {
+    office = open_office()
+    ann = office.estimate_for("ann", [office.contract, office.emails])
+    tab = ann.open_tab()
+    tab.click("Emails")
+    office.clerk.send(Server.worksheets.remove(ann.id, office.emails))
+    office.send(ann.id)
+    tab.reload()
+    office.list(ann.id, [office.emails, office.invoice])
+    office.send(ann.id)
+    tab.reload()
+    expect ["Contract", "Emails", "Invoice"].map(it => tab.is_checked(it)) == [true, false, true]
+    expect tab.texts(css(".fee output")) == ["$23.25"]
+  })
+}
+
 test "an acceptance that the clerk's correction overtakes is refused in words" with test_tabs {
   play(() => {
     office = open_office()
