@@ -100,6 +100,13 @@ pub fn Office.order_as(self, client: TestClient, document_ids: [Text]) -> Asker 
   asker
 }
 
+// Ann accepts "Report 1" and so on up to this number, and pays any deposit.
+pub fn Office.order_reports(self, count: Size) -> Asker {
+  ann = @order_for("ann", List.filled_by(count, i => enter(@clerk, "Report {i + 1}")))
+  @pay_deposit(ann)
+  ann
+}
+
 // The call that releases these documents, under the titles that they have now.
 pub fn releasing(clerk: TestClient, id: Str, document_ids: [Text]) -> ExportCall<()> {
   titles = Map.of(clerk.send(Server.catalog.list()), it => (it.id, it.entry.title))
@@ -118,8 +125,7 @@ pub fn Office.release(self, id: Str, document_ids: [Text]) {
 // Has a new resident ask for these documents, accept them, pay any deposit and get them.
 pub fn Office.release_to(self, name: Str, document_ids: [Text]) -> Asker {
   asker = @order_for(name, document_ids)
-  deposit = asker.order().deposit()
-  if deposit > 0 { @pay(asker, Dollars.units(deposit)) }
+  @pay_deposit(asker)
   @release(asker.id, document_ids)
   asker
 }
@@ -145,6 +151,11 @@ pub fn paying(asker: Asker, amount: Dollars, method: Method = :cash) -> ExportCa
 
 pub fn Office.pay(self, asker: Asker, amount: Dollars, method: Method = :cash) {
   @clerk.send(paying(asker, amount, method))
+}
+
+pub fn Office.pay_deposit(self, asker: Asker) {
+  due = asker.order().deposit_due()
+  if due > 0 { @pay(asker, Dollars.units(due)) }
 }
 
 pub fn refunding(asker: Asker, amount: Dollars, method: Method = :cash) -> ExportCall<()> {

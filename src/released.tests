@@ -106,7 +106,7 @@ test "a visitor asks for a copy, and the request is filled in once they've joine
   })
 }
 
-fn public_titles() -> List<Text> {
+pub fn public_titles() -> List<Text> {
   anonymous().send(Server.released.list()).map(it => copy it.title)
 }
 

@@ -1,0 +1,103 @@
+// What a clerk is asked before documents go on the public list.
+import test_tabs { BoundingBox, BrowserTab, css }
+import server/scenarios { wait }
+import ./main { play }
+import ./office { open_office, retitle }
+import ./people { invited }
+import ./released { public_titles }
+
+with scenarios, test_tabs
+
+const changes = "dialog li"
+
+fn change(accepted: Str, public: Str) -> Text {
+  "Accepted as “{accepted}” Will be public as “{public}”"
+}
+
+test "the question lists the changed titles, however far down a long order they are" {
+  set_time_limit(5m)
+  play(() => {
+    (office, (dev, _)) = (open_office(), invited("dev", :clerk))
+    ann = office.order_reports(120)
+    ids = ann.stage().document_ids()
+    expect ann.order().paid() == 180_000
+    office.withhold(ann, ids[1])
+    retitle(dev, ids[1], "Sealed file")
+    retitle(dev, ids[100], "Police report on Ann Lee")
+    retitle(dev, ids[119], "Park budget")
+
+    desk = office.clerk.open_tab("/desk/{ann.id}")
+    desk.click("Release all that remain")
+    expect desk.is_visible("Release 119 documents?")
+    expect desk.texts(css(changes))
+      == [change("Report 101", "Police report on Ann Lee"), change("Report 120", "Park budget")]
+    expect not desk.has_text(css("dialog"), "Sealed file")
+    desk.click("Cancel")
+    expect public_titles() == []
+
+    retitle(dev, ids[100], "Report 101")
+    wait(15s)
+    desk.click("Release all that remain")
+    expect desk.texts(css(changes)) == [change("Report 120", "Park budget")]
+    desk.click("Yes, release")
+    expect public_titles().size == 119 and public_titles().has("Park budget")
+  })
+}
+
+fn is_inside(inner: BoundingBox, outer: BoundingBox) -> Bool {
+  outer.x <= inner.x <= outer.x + outer.width - inner.width
+    and outer.y <= inner.y <= outer.y + outer.height - inner.height
+}
+
+test "40 changes can be read on a phone, and one more while they're open stops the release" {
+  set_time_limit(5m)
+  play(() => {
+    (office, (dev, _)) = (open_office(), invited("dev", :clerk))
+    ann = office.order_reports(40)
+    ids = ann.stage().document_ids()
+    titles = List.filled_by(40, i => if i == 20 { "W".repeat(200) } else { "File {i + 1}" })
+    for i, id in ids { retitle(dev, id, titles[i]) }
+
+    desk = office.clerk.open_tab("/desk/{ann.id}")
+    desk.resize(360, 640)
+    phone = BoundingBox { x: 0.0, y: 0.0, width: 360.0, height: 640.0 }
+    desk.click("Release all that remain")
+    expect desk.texts(css(changes)) == List.filled_by(40, i => change("Report {i + 1}", titles[i]))
+
+    // She starts at the top, and scrolls down until she has had each one wholly in view.
+    list = desk.bounding_box(css("dialog ul"))
+    expect is_inside(list, phone)
+    for n in 1..=40 {
+      row = css("{changes}:nth-child({n})")
+      box = desk.bounding_box(row)
+      below = box.y + box.height - (list.y + list.height)
+      if below > 0.0 { desk.scroll_by(css("dialog ul"), 0.0, below.ceil() + 1.0) }
+      expect is_inside(desk.bounding_box(row), list)
+    }
+
+    expect ["Cancel", "Yes, release"].all(it => is_inside(desk.bounding_box(it), phone))
+
+    retitle(dev, ids[7], "Police report on Ann Lee")
+    wait(15s)
+    desk.click("Yes, release")
+    expect public_titles() == [] and desk.has_text(css("body"), "changed")
+  })
+}
+
+test "with no title changed, the question has no list" {
+  play(() => {
+    office = open_office()
+    desk = office.clerk.open_tab("/desk/{office.order_reports(2).id}")
+    (button, what) =
+      each(("Release all that remain", "2 documents"), ("Release Report 2", "“Report 2”"))
+
+    desk.click(button)
+    expect desk.texts(css("dialog")) == [
+      "Release {what}? A released document goes on the public list for good, without the "
+        + "requester's name. Cancel Yes, release",
+    ]
+    expect desk.is_focused("Cancel")
+    desk.press("escape")
+    expect desk.count(css("dialog")) == 0 and public_titles() == []
+  })
+}
