@@ -101,3 +101,62 @@ test "with no title changed, the question has no list" {
     expect desk.count(css("dialog")) == 0 and public_titles() == []
   })
 }
+
+// ## Any order, and any changes
+
+// What becomes of a document between the acceptance and the question.
+type Fate =
+  | untouched
+  | retitled
+  | respelled
+  | retitled_and_back
+  | retitled_and_withheld
+  | retitled_and_released
+
+type Fates = List<Fate> where it.size <= 5
+
+// The first document is always pending, so that there's something to release.
+test "a title goes public only as it was accepted, or as the question showed it" (
+  is_first_retitled: Bool,
+  others: Fates,
+  releases_all: Bool,
+  is_page_open: Bool,
+) {
+  set_time_limit(5m)
+  play(() => {
+    fates = [if is_first_retitled { Fate.retitled } else { Fate.untouched }] + others
+    office = open_office()
+    ann = office.order_reports(fates.size)
+    desk = office.clerk.open_tab(if is_page_open { "/desk/{ann.id}" } else { "/fees" })
+
+    // The accepted title and the public one, for each document that the press will release.
+    var going = List<(Text, Text)>()
+    for i, id in ann.stage().document_ids() {
+      (fate, accepted) = (fates[i], "Report {i + 1}")
+      var title = if fate is :respelled { accepted.upper_ascii() } else { "File {i + 1}" }
+      if fate is not :untouched { retitle(office.clerk, id, title) }
+      if fate is :untouched | :retitled_and_back {
+        title = accepted
+        retitle(office.clerk, id, title)
+      }
+
+      match fate {
+        :retitled_and_withheld => office.withhold(ann, id)
+        :retitled_and_released => office.release(ann.id, [id])
+        else => if releases_all or i == 0 { going.push((accepted, title)) }
+      }
+    }
+
+    if is_page_open { wait(15s) } else { desk.visit("/desk/{ann.id}") }
+    already_public = public_titles()
+    desk.click(if releases_all { "Release all that remain" } else { "Release Report 1" })
+    (question, listed) = (desk.texts(css("dialog")).join(""), desk.texts(css(changes)))
+    desk.click("Yes, release")
+
+    published = public_titles().filter(title => not already_public.has(title))
+    accepted_titles = ann.order().items.map(item => copy item.line.title)
+    expect published.all(title => accepted_titles.has(title) or question.contains("“{title}”"))
+    expect published.sorted() == going.map(it => copy it.1).sorted()
+    expect listed == going.filter(it => it.0 != it.1).map(it => change(it.0, it.1))
+  })
+}
