@@ -24,18 +24,19 @@ Privacy
 11. The public list tells no more than the month in which a document first went out, even by its order or an id.
 12. Only clerks see the notes on a document. They alone see its former titles too, except that a receipt and its history stay as accepted.
 13. Only clerks and the person who asked see a request, or its entries. Only clerks see the takings.
+14. No title that changed after acceptance is released unless the clerk's question showed it.
 
 The counter
 
-14. What's paid is never below zero or above the accepted fee.
-15. No entry is ever altered or removed, and a collection is never undone.
-16. Nothing is released while its order's deposit is short, or collected while money is due.
-17. Nobody records money or a collection on their own request.
+15. What's paid is never below zero or above the accepted fee.
+16. No entry is ever altered or removed, and a collection is never undone.
+17. Nothing is released while its order's deposit is short, or collected while money is due.
+18. Nobody records money or a collection on their own request.
 
 Counts of the pages really copied
 
-18. A count changes no review charge, no other document's charge, and no other request.
-19. Only a clerk or an admin enters a count, and never on their own request.
+19. A count changes no review charge, no other document's charge, and no other request.
+20. Only a clerk or an admin enters a count, and never on their own request.
 
 Who may do what
 
@@ -67,7 +68,8 @@ Who may do what
 - The receipt shows the latest count beside the estimated pages, and the history has every count. The fee's copying line adds up the pages that are charged for. Where those are fewer than a document's count, the receipt says so beside it.
 - A request can be withdrawn by its requester, or closed by a clerk with a reason, only until its fee is accepted.
 - The public list gives the month of each document's first release, by UTC. The newest month is first, and within a month it's by title, whatever the case or accents, with "Lot 9" before "Lot 10".
-- The public list shows a document as the catalog has it today, so a clerk can mend a title that names someone. The clerk who releases it is shown that title, and is stopped if one in the order changes meanwhile.
+- The public list shows a document as the catalog has it today, so a clerk can mend a title that names someone.
+- The question before a release lists each document being released whose title differs at all from the accepted one, with both titles. The release is refused if any title in the order has changed since the question was drawn. A change that the question shows doesn't stop it.
 - A requester is mailed when an estimate is sent, when their request is closed, and when its last document is dealt with. The mail has a link, and no amounts or anything that they asked for. It calls the request complete only if that's its status.
 
 ## Other rules of the counter

@@ -76,7 +76,7 @@ Privacy
 - The public list has just the documents whose release is recorded, under the catalog's titles, each with the month of its first release by UTC.
 - It tells no more of the time than that month. Two desks with the same rates, which released the same documents in the same months, send the same list. Its order for reading, by month and then title, is only tested.
 - It would be the same if the desk held no people, requests, notes or former titles. A clerk could still type a name into a title, and the form warns against that.
-- Releasing makes no title public but those that the clerk's page says it showed. A later correction changes the public title at once.
+- Releasing makes no title public but those that the clerk's page says it had. That its question lists the changed ones is only tested. A later correction changes the public title at once.
 - What a resident is told on opening, accepting or withdrawing a request, even in a refusal, doesn't depend on a note, an unsent list or anyone else's request. They do learn which of their documents have been released, as the public list shows. Their list of requests names only their own, and doesn't depend on notes or unsent lists.
 
 The proofs about privacy don't cover timing, or a mutation that copies a secret to somewhere that's shown. Someone who keeps watching the public list still sees when documents appear, and so which ones went out together.
@@ -95,7 +95,7 @@ The proofs about privacy don't cover timing, or a mutation that copies a secret 
 
 ## Stet's parts
 
-The page uses the starter's look, extra/data_table for every table, icons, and the widgets dialog, toasts, tabs, menus and combobox. The clerk's picker isn't a MultiSelect, since each pick becomes a priced row and not a chip. There are no uploads, since copies are collected at the counter.
+The page uses the starter's look, extra/data_table for every table, icons, and the widgets dialog, toasts, tabs, menus and combobox. The clerk's picker isn't a MultiSelect, since each pick becomes a priced row and not a chip. The question before a release is an AlertDialog of its own, since `dialog.confirm` has no room for a list. There are no uploads, since copies are collected at the counter.
 
 ## Putting it online
 Stet's pages are experimental, and `stet doc KNOWN.pages` lists their known bugs.

@@ -124,6 +124,12 @@ td .title { font-weight: 600 }
 }
 .private-note svg { flex: none; width: 1em; height: 1em; margin-top: .2em; color: var(--warning) }
 
+/* The question before a release. Only its list scrolls, so that the buttons stay in view. */
+dialog[open]:has(> .retitled) { display: flex; flex-direction: column }
+.retitled { min-height: 4rem; margin: 0; padding: .25rem .75rem; overflow-y: auto; border-radius: var(--radius); background: var(--warning-soft); list-style: none }
+.retitled li { display: grid; margin: 0; padding-block: .5rem; overflow-wrap: anywhere }
+.retitled li + li { border-top: 1px solid var(--border) }
+
 /* Signing in */
 .sign-in { width: 100%; max-width: 24rem; margin-inline: auto }
 .signed-out { visibility: hidden }

@@ -102,6 +102,19 @@ test "with no title changed, the question has no list" {
   })
 }
 
+test "a clerk is told if a document is dealt with while they're being asked about it" {
+  play(() => {
+    office = open_office()
+    ann = office.order_reports(1)
+    desk = office.clerk.open_tab("/desk/{ann.id}")
+    desk.click(each("Release all that remain", "Release Report 1"))
+    office.withhold(ann, ann.stage().document_ids()[0])
+    wait(15s)
+    desk.click("Yes, release")
+    expect desk.is_visible("“Report 1” has already been dealt with.") and public_titles() == []
+  })
+}
+
 // ## Any order, and any changes
 
 // What becomes of a document between the acceptance and the question.

@@ -143,8 +143,8 @@ test "no title goes public unseen, whenever it's changed and however it's releas
     desk = office.clerk.open_tab("/desk/{ann.id}")
     if timing is :while_reading { retitle_contract(office) }
     wait(15s)
-    var shown = desk.screen()
     desk.click(button)
+    var shown = desk.texts(css("dialog")).join("")
     if timing is :while_confirming { retitle_contract(office) }
     wait(15s)
     if timing is :while_sending { desk.set_network(:late_request(5s)) }
@@ -153,14 +153,14 @@ test "no title goes public unseen, whenever it's changed and however it's releas
     wait(15s)
     desk.set_network(:ok)
 
-    if timing is not :before_opening {
+    if timing is :while_confirming | :while_sending {
       expect public_titles() == [] and desk.has_text(css("body"), "changed")
-      shown = desk.screen()
       desk.click(button)
+      shown = desk.texts(css("dialog")).join("")
       desk.click("Yes, release")
     }
 
     expect public_titles().has("Lease for Ann Smith")
-    expect public_titles().all(title => shown.contains(title))
+    expect public_titles().all(title => title == "Emails" or shown.contains(title))
   })
 }

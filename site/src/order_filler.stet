@@ -1,5 +1,5 @@
 // Where a clerk deals with each document that a requester accepted.
-import calls
+import calls { Seen }
 import widgets/dialog
 import ../../share/estimate { Item }
 import ../../share/order { Order }
@@ -12,14 +12,16 @@ import ./counter_forms { CollectButton, MoneyForm, VoidButton }
 import ./document_cells { PrivateNote }
 import ./order_receipt { OrderReceipt }
 import ./reason_dialog { ReasonDialog }
+import ./release_dialog { Outgoing, ReleaseDialog }
 import ./wording { dollars }
 
 pub view OrderFiller(id: Str, order: Order, documents: [Cataloged]) {
   live pending = order.items.filter(item => item.outcome is :pending)
   live deposit_due = order.deposit_due()
   live entries = Map.of(documents, it => (it.id, it))
-  live decision = calls.deciding_on(order.items.map(item => public_title(item)))
   live standing = calls.deciding_on(order.standing())
+  var asking_about: List<Outgoing>? = none
+  var has_agreed = false
 
   fn entry_for(item: Item) -> Cataloged {
     @entries.get(item.line.document_id) else panic("an accepted document stays listed")
@@ -29,10 +31,15 @@ pub view OrderFiller(id: Str, order: Order, documents: [Cataloged]) {
 
   fn release(items: List<Item>) {
     // What's sent is what the question was about, even if a title changes while it's open.
-    seen_titles = copy @decision.seen
-    what = if items is [only] { "“{public_title(only)}”" } else { "{items.size} documents" }
-    detail = "A released document goes on the public list for good, without the requester's name."
-    if await dialog.confirm("Release {what}?", detail: detail, accept: "Yes, release") {
+    seen_titles = Seen.of(order.items.map(item => public_title(item)))
+    @asking_about = items.map(item => Outgoing {
+      document_id: item.line.document_id,
+      accepted_title: item.line.title,
+      public_title: public_title(item),
+    })
+
+    await until @asking_about is none
+    if @has_agreed {
       await Server.filling.release(id, items.map(item => copy item.line.document_id), seen_titles)
     }
   }
@@ -97,6 +104,15 @@ pub view OrderFiller(id: Str, order: Order, documents: [Cataloged]) {
       />
     }
   </OrderReceipt>
+  if @asking_about is some(outgoing) {
+    <ReleaseDialog
+      documents={outgoing}
+      on.answer={
+        @has_agreed = value
+        @asking_about = none
+      }
+    />
+  }
 }
 
 view PendingButtons(id: Str, item: Item, is_held: Bool, on.release) {
