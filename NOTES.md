@@ -25,18 +25,19 @@ Privacy
 12. Only clerks see the notes on a document. They alone see its former titles too, except that a receipt and its history stay as accepted.
 13. Only clerks and the person who asked see a request, or its entries. Only clerks see the takings.
 14. No title that changed after acceptance is released unless the clerk's question showed it.
+15. A printout of an accepted request has nothing that only clerks may see.
 
 The counter
 
-15. What's paid is never below zero or above the accepted fee.
-16. No entry is ever altered or removed, and a collection is never undone.
-17. Nothing is released while its order's deposit is short, or collected while money is due.
-18. Nobody records money or a collection on their own request.
+16. What's paid is never below zero or above the accepted fee.
+17. No entry is ever altered or removed, and a collection is never undone.
+18. Nothing is released while its order's deposit is short, or collected while money is due.
+19. Nobody records money or a collection on their own request.
 
 Counts of the pages really copied
 
-19. A count changes no review charge, no other document's charge, and no other request.
-20. Only a clerk or an admin enters a count, and never on their own request.
+20. A count changes no review charge, no other document's charge, and no other request.
+21. Only a clerk or an admin enters a count, and never on their own request.
 
 Who may do what
 
@@ -66,6 +67,7 @@ Who may do what
 - On an accepted request, a clerk may count the pages really copied for a pending or released document, and count it again. A count is a whole number, and at least 1. It's optional, doesn't wait for a deposit, and can follow payment or collection. It sends no mail, and the catalog and the public list keep their own pages.
 - A counted document's copying is charged by its count, at the order's rate, unless that would raise the charge. A count never does, even to mend an earlier count, so a slip such as 15 for 150 can be corrected on the receipt but not in the fee. The fee, what's due or overpaid, and the status follow at once.
 - The receipt shows the latest count beside the estimated pages, and the history has every count. The fee's copying line adds up the pages that are charged for. Where those are fewer than a document's count, the receipt says so beside it.
+- A clerk's printout of an accepted request has the whole receipt and the history, even if a dialog is open. It has no note, changed title, message for the clerk, button or form.
 - A request can be withdrawn by its requester, or closed by a clerk with a reason, only until its fee is accepted.
 - The public list gives the month of each document's first release, by UTC. The newest month is first, and within a month it's by title, whatever the case or accents, with "Lot 9" before "Lot 10".
 - The public list shows a document as the catalog has it today, so a clerk can mend a title that names someone.

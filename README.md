@@ -4,6 +4,8 @@ A town's public records desk, written in Stet. A resident asks for records, and 
 
 A returned check is recorded by voiding its payment, and that has a limit: the void is refused if so much has been refunded that less than nothing would be left paid. Voiding the refund first gets round that, but the day's takings then show the refund's money as back in the till.
 
+A clerk's printout of an accepted request is safe to hand to the requester. A printed worksheet or catalog is for the office, and has the private notes. Stet's tables print up to 10,000 rows.
+
 ## Starting it
 
     ADMIN_EMAIL=you@example.com ADMIN_PASSWORD='a long password' stet run --watch
@@ -91,6 +93,7 @@ The proofs about privacy don't cover timing, or a mutation that copies a secret 
 - No route tells a clerk which entries are on the unsent list for their own request. They can still see a new entry appear in the catalog.
 - Titles that differ only in case, spacing, typesetting or invisible characters count as one. REVIEWS.md has some typesetting that's missed, such as ½ for 1/2.
 - Everything on the page, including that it sends the version, the ticks, the titles, the marks and the amounts that it showed, and draws the receipt as it's saved, with a copying line that adds up.
+- A clerk's printout of an accepted request has just what the requester's own page has. That's tested with Chromium's print styles.
 - A request's history, the mail, that a count sends none, and what happens in a race, a crash or a lost reply.
 
 ## Stet's parts

@@ -64,7 +64,7 @@ h1, h2 { overflow-wrap: anywhere }
 /* A list of prices, and the fee beside it */
 .with-fee { display: grid; grid-template-columns: minmax(0, 1fr) 19rem; gap: 1.5rem 2rem; align-items: start }
 p + .with-fee { margin-top: 1.75rem }
-.fee-card > button { width: 100% }
+.fee-card > button, .fee-card > .for-clerk > button { width: 100% }
 .fee-card { position: sticky; top: 5rem; border-top: 4px solid var(--primary); background: var(--muted) }
 .fee output { font: 600 2.5rem / 1.2 var(--font-heading); font-variant-numeric: lining-nums tabular-nums }
 .fee-card dl { display: grid; gap: .6rem; margin: 0; padding-block: .9rem; border-block: 1px dashed var(--input) }
@@ -129,6 +129,20 @@ dialog[open]:has(> .retitled) { display: flex; flex-direction: column }
 .retitled { min-height: 4rem; margin: 0; padding: .25rem .75rem; overflow-y: auto; border-radius: var(--radius); background: var(--warning-soft); list-style: none }
 .retitled li { display: grid; margin: 0; padding-block: .5rem; overflow-wrap: anywhere }
 .retitled li + li { border-top: 1px solid var(--border) }
+
+/* A clerk's printout of an order is for the requester. */
+.for-clerk { display: contents }
+
+@media print {
+  .for-clerk { display: none }
+
+  /* These are the layout's. The look would print an open question in place of the receipt. */
+  header:has(~ main .for-clerk) > .row, dialog:has(~ div .for-clerk) { display: none }
+
+  /* No line of the receipt or the history is split between two sheets. */
+  .with-fee:has(.for-clerk) tr, .for-clerk ~ section .history li { break-inside: avoid }
+  .for-clerk ~ section .history li > * { translate: none }
+}
 
 /* Signing in */
 .sign-in { width: 100%; max-width: 24rem; margin-inline: auto }

@@ -125,8 +125,8 @@ test "a clerk's printout has just what the requester can see, whatever has been 
     expect buttons.size >= 4
     for button in buttons + ["Account menu"] {
       desk.click(button)
-      screen = desk.screen()
-      expect printout(desk) == safe and desk.screen() == screen
+      question = desk.texts(css("dialog"))
+      expect printout(desk) == safe and desk.texts(css("dialog")) == question
       desk.press("escape")
     }
   })

@@ -13,9 +13,11 @@ pub view Layout(children: view()) {
   <title>"Records Desk"</title>
   if Server.session_ended { <SignInAgain/> }
 
+  // This is ahead of the screen, so that style.css can keep it off a clerk's printout.
+  <dialog.ConfirmDialog/>
+
   // An invisible screen keeps its typing and its scroll position.
   <div class.signed-out={Server.session_ended}>children()</div>
-  <dialog.ConfirmDialog/>
   <toasts.ToastList/>
 
   // The last title wins, and the screen's may be private.

@@ -31,6 +31,7 @@ pub view OrderFiller(id: Str, order: Order, documents: [Cataloged]) {
 
   fn release(items: List<Item>) {
     // What's sent is what the question was about, even if a title changes while it's open.
+    // allow(unchecked-edit): the question itself lists each title that has changed by now.
     seen_titles = Seen.of(order.items.map(item => public_title(item)))
     @asking_about = items.map(item => Outgoing {
       document_id: item.line.document_id,
@@ -48,72 +49,83 @@ pub view OrderFiller(id: Str, order: Order, documents: [Cataloged]) {
     view for_clerk(item) {
       listed = entry_for(item)
       is_pending = item.outcome is :pending
-      if is_pending and listed.entry.title != item.line.title {
-        <p class="alert warning">"The public list will call this “{listed.entry.title}”."</p>
-      }
-      if is_pending and item.charge.review > 0 and listed.is_released {
-        <span class="badge primary">"Since released to someone else"</span>
-      }
-      <PrivateNote note={listed.entry.note}/>
-      <div class="row item-buttons">
-        if is_pending {
-          <PendingButtons
-            id={id}
-            item={item}
-            is_held={@deposit_due > 0}
-            on.release={await release([item])}
-          />
+      <ForClerk>
+        if is_pending and listed.entry.title != item.line.title {
+          <p class="alert warning">"The public list will call this “{listed.entry.title}”."</p>
         }
-        if item.outcome is not :withheld(_) and not order.predates_books {
-          <CountButton id={id} line={item.line}/>
+        if is_pending and item.charge.review > 0 and listed.is_released {
+          <span class="badge primary">"Since released to someone else"</span>
         }
-        if item.charge.review > 0 { <WaiveButton id={id} item={item}/> }
-      </div>
+        <PrivateNote note={listed.entry.note}/>
+        <div class="row item-buttons">
+          if is_pending {
+            <PendingButtons
+              id={id}
+              item={item}
+              is_held={@deposit_due > 0}
+              on.release={await release([item])}
+            />
+          }
+          if item.outcome is not :withheld(_) and not order.predates_books {
+            <CountButton id={id} line={item.line}/>
+          }
+          if item.charge.review > 0 { <WaiveButton id={id} item={item}/> }
+        </div>
+      </ForClerk>
     }
     view for_entry(position) {
-      <VoidButton
-        entry={order.entries[position]}
-        on.void={await Server.counter.void(id, @standing.seen, position, value)}
-      />
+      <ForClerk>
+        <VoidButton
+          entry={order.entries[position]}
+          on.void={await Server.counter.void(id, @standing.seen, position, value)}
+        />
+      </ForClerk>
     }
-    if order.due() > 0 {
-      <MoneyForm
-        verb="Record payment"
-        on.record={await Server.counter.pay(id, @standing.seen, value.amount, value.method)}
-      />
-    }
-    if order.overpaid() > 0 {
-      <MoneyForm
-        verb="Record refund"
-        on.record={await Server.counter.refund(id, @standing.seen, value.amount, value.method)}
-      />
-    }
-    if @deposit_due > 0 {
-      <p class="deposit alert warning">
-        "Nothing can be released until {dollars(@deposit_due)} more of the deposit is paid."
-      </p>
-    } else if not @pending.is_empty() {
-      <button class="primary" on.click={await release(@pending)}>"Release all that remain"</button>
-    } else if order.due() == 0 and order.has_copies_to_collect() {
-      <CollectButton id={id}/>
-    }
-    if not @pending.is_empty() {
-      <WithholdRestButton
-        count={@pending.size}
-        on.withhold={await Server.filling.withhold_rest(id, @standing.seen, value)}
-      />
-    }
-  </OrderReceipt>
-  if @asking_about is some(outgoing) {
-    <ReleaseDialog
-      documents={outgoing}
-      on.answer={
-        @has_agreed = value
-        @asking_about = none
+    <ForClerk>
+      if order.due() > 0 {
+        <MoneyForm
+          verb="Record payment"
+          on.record={await Server.counter.pay(id, @standing.seen, value.amount, value.method)}
+        />
       }
-    />
-  }
+      if order.overpaid() > 0 {
+        <MoneyForm
+          verb="Record refund"
+          on.record={await Server.counter.refund(id, @standing.seen, value.amount, value.method)}
+        />
+      }
+      if @deposit_due > 0 {
+        <p class="deposit alert warning">
+          "Nothing can be released until {dollars(@deposit_due)} more of the deposit is paid."
+        </p>
+      } else if not @pending.is_empty() {
+        <button class="primary" on.click={await release(@pending)}>"Release all that remain"</button>
+      } else if order.due() == 0 and order.has_copies_to_collect() {
+        <CollectButton id={id}/>
+      }
+      if not @pending.is_empty() {
+        <WithholdRestButton
+          count={@pending.size}
+          on.withhold={await Server.filling.withhold_rest(id, @standing.seen, value)}
+        />
+      }
+    </ForClerk>
+  </OrderReceipt>
+  <ForClerk>
+    if @asking_about is some(outgoing) {
+      <ReleaseDialog
+        documents={outgoing}
+        on.answer={
+          @has_agreed = value
+          @asking_about = none
+        }
+      />
+    }
+  </ForClerk>
 }
+
+// A printout is handed to the requester, so all that a clerk gets beyond the receipt goes in this.
+view ForClerk(children: view()) { <div class="for-clerk">children()</div> }
 
 view PendingButtons(id: Str, item: Item, is_held: Bool, on.release) {
   live title = item.line.title
