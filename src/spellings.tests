@@ -1,0 +1,77 @@
+// Other ways to write a released document's title. test/two_spellings_desk is the data folder of a
+// desk that took "--" and "—" to differ. Cleo, a clerk, released "Lot 3/4 survey" to Ann.
+import test_tabs { css }
+import server/scenarios { wait }
+import ./account { signed_in }
+import ./catalog { Entry }
+import ./main { play, play_on }
+import ./office { asks, correct, enter, look_up, open_office, retitle, titled }
+import ./worksheets
+
+with scenarios
+
+const titles: List<Text> = [
+  "Permit for 12 1/2 Elm Street",
+  "Emails -- March 2026",
+  "Mayor's calendar",
+]
+
+// Each has the position of its title.
+const spellings: List<(Int, Text)> = [
+  (0, "Permit for 12 ½ Elm Street"), (0, "Permit for 12½ Elm Street"),
+  (1, "Emails — March 2026"), (1, "Emails - March 2026"),
+  (2, "Mayor´s calendar"), (2, "Mayor`s calendar"),
+]
+
+test "a fraction sign, a run of dashes or an accent for an apostrophe makes no new document"
+    with test_tabs {
+  play(() => {
+    (office, bo) = (open_office(), asks("bo"))
+    ids = titles.map(title => enter(office.clerk, title))
+    _ = office.release_to("ann", ids)
+    if each(false, true) {
+      for i, id in ids { retitle(office.clerk, id, "File {i}") }
+    }
+
+    desk = office.clerk.open_tab("/desk/{bo.id}")
+    for (position, spelling) in spellings {
+      expect enter(office.clerk, spelling) fails e and e.message.contains("already has")
+      expect office.clerk.send(Server.worksheets.add_new(bo.id, titled(spelling))) fails e
+        and e.message.contains("already has")
+
+      title = look_up(office.clerk, ids[position]).entry.title
+      desk.type("Reuse a document from the catalog", spelling)
+      expect desk.texts(css("[role=option] .title")) == [title]
+      desk.click(css("[role=option]"))
+      expect desk.texts(css(".fee output")) == ["$5.00"]
+      desk.click("Remove {title}")
+    }
+
+    for title in ["Permit for 121/2 Elm Street", "Permit for 12¼ Elm Street", "Mayors calendar"] {
+      _ = enter(office.clerk, title)
+    }
+  })
+}
+
+const log: [u8] = embed "../test/two_spellings_desk/state.0"
+const spare_log: [u8] = embed "../test/two_spellings_desk/state.1"
+const repeats: [u8] = embed "../test/two_spellings_desk/state.repeats"
+
+test "a desk that has two spellings of a title keeps both, and takes no more" {
+  files = [("data/state.0", log), ("data/state.1", spare_log), ("data/state.repeats", repeats)]
+  play_on(files, () => {
+    wait(72h)  // As in old_desk.tests, the saved idempotency keys have to expire.
+    cleo = signed_in("cleo")
+    saved = cleo.send(Server.catalog.list())[3..]
+    expect saved.map(it => (Text(it.entry.title), it.is_released))
+      == [("Lot 3/4 survey", true), ("Memo -- May", false), ("Memo — May", false)]
+    for document in saved {
+      correct(cleo, document.id, entry => Entry { ..entry, pages: 21 })
+      expect look_up(cleo, document.id).entry == Entry { ..document.entry, pages: 21 }
+    }
+
+    for title in ["Lot ¾ survey", "Memo --- May"] {
+      expect enter(cleo, title) fails e and e.message.contains("already has")
+    }
+  })
+}
