@@ -11,6 +11,8 @@ test are_same {
   "Permit 1 23", "Permit 12 3"               => false
   "Permit 1.2", "Permit 12"                  => false
   "Paving contract", "Paving contracts"      => false
+  "Lot 1\u{2044}2", "Lot ½"                  => true
+  "Logo ©", "Logo (c)"                       => false
 }
 
 table Gap         | text: Str {
@@ -31,7 +33,7 @@ test "no spacing after a word makes a new title" (start: Text, gaps: List<Gap>, 
 
 // What a plain keyboard types, and what a phone, a word processor or a PDF may have in its place.
 table Mark   | typed: Str | typeset: Str {
-  apostrophe | "'"        | "‘’‚‛′ʼ＇"
+  apostrophe | "'"        | "‘’‚‛′ʼ＇´`\u{1ffd}\u{384}\u{1fef}\u{ff40}"
   quote      | "\""       | "“”„\u{201f}\u{2033}\u{ff02}"
   hyphen     | "-"        | "‐‑‒–—―−﹣－"
   dots       | "..."      | "…"
@@ -47,5 +49,62 @@ test "no typesetting of a mark makes a new title" (start: Text, mark: Mark, end:
   for other in Mark.all {
     expect are_same("{start}Map{mark.typed}Lot{end}", "{start}Map{other.typed}Lot{end}")
       == (other == mark)
+  }
+}
+
+test "every fraction sign in Unicode is its digits and slash, apart from a digit before it" {
+  var count = 0
+  for code in 0..0x20000 {
+    sign = Char.of(code) else continue
+    (numerator, some(denominator)) = unicode.nfkc("{sign}").cut_text("\u{2044}") else continue
+    if numerator.is_empty() { continue }
+    typed = "{numerator}/{denominator}"
+    expect are_same("Lot {sign}", "Lot {typed}") and are_same("Lot 12{sign}", "Lot 12 {typed}")
+    expect not are_same("Lot 12{sign}", "Lot 12{typed}")
+    count += 1
+  }
+
+  expect count == 20
+}
+
+// ## Whole titles, in which the marks meet each other
+
+// `plain` is how NOTES.md reads a piece.
+table Piece  | written: Str | plain: Str {
+  letter     | "a"          | "a"
+  one        | "1"          | "1"
+  two        | "2"          | "2"
+  slash      | "/"          | "/"
+  half       | "½"          | " 1/2"
+  space      | " "          | " "
+  invisible  | "\u{200b}"   | ""
+  hyphen     | "-"          | "-"
+  long_dash  | "—"          | "-"
+  apostrophe | "'"          | "'"
+  acute      | "´"          | "'"
+  grave      | "`"          | "'"
+}
+
+// It keeps a gap only between two digits, and just the first dash of a run.
+fn plain_reading(pieces: [Piece]) -> Text {
+  var reading = ""
+  for word in pieces.map(piece => piece.plain).join("").words() {
+    if reading.bytes.last()?.is_digit() == true and word[0].is_digit() { reading.add(" ") }
+    reading.add(word)
+  }
+
+  while reading.contains("--") { reading = reading.replace("--", "-") }
+  reading
+}
+
+fn written(pieces: [Piece]) -> Text { pieces.map(piece => piece.written).join("") }
+
+test "two titles are the same just if they read the same" (start: List<Piece>, end: List<Piece>) {
+  title = start + end
+  expect are_same(written(title), plain_reading(title))
+  for piece in Piece.all {
+    other = start + [piece] + end
+    expect are_same(written(title), written(other))
+      == (plain_reading(title) == plain_reading(other))
   }
 }
