@@ -1,11 +1,11 @@
-import test_tabs { css }
+import test_tabs { BrowserTab, css }
 import server/scenarios { anonymous, becomes_true, wait }
 import ../share/estimate { Outcome }
 import ./account { signed_in }
 import ./catalog { Entry }
 import ./filling
 import ./main { play }
-import ./office { asks_as, open_counter, voiding, withholding_rest }
+import ./office { asks, asks_as, enter, open_counter, voiding, withholding_rest }
 import ./rates { set_deposit_limit }
 import ./receipts { advice, balance, record }
 import ./released
@@ -176,3 +176,34 @@ test "a worksheet totals the requester's other payments due, and can still be se
     expect desk.count(css(".owed")) == 0
   })
 }
+
+test "a worksheet shows a debt for what's released, though the rest is pending" with test_tabs {
+  play(() => {
+    office = open_counter()
+    ann = office.order_for("ann", [office.contract, office.emails])
+    office.pay(ann, 110.00, :check)
+    (again, bo) = (asks_as(ann.client), asks("bo"))
+    office.list(again.id, [office.emails])
+    tabs = [again.id, bo.id].map(id => office.clerk.open_tab("/desk/{id}"))
+    expect debts_on(tabs) == ["", ""]
+
+    office.release(ann.id, [office.emails])
+    expect debts_on(tabs) == [owing("$38.00"), ""]
+    office.clerk.send(voiding(ann, 0, "Check returned"))
+    expect debts_on(tabs) == [owing("$148.00"), ""]
+    tabs[0].click("Send estimate")
+    expect again.status() is :offered
+
+    office.withhold(ann, office.contract)
+    expect debts_on(tabs) == [owing("$148.00"), ""]
+    office.pay(office.order_as(ann.client, [enter(office.clerk, "Audit")]), 20.00)
+    expect debts_on(tabs) == [owing("$148.00"), ""]
+  })
+}
+
+fn debts_on(tabs: [BrowserTab]) -> List<Text> {
+  for tab in tabs { tab.reload() }
+  tabs.map(tab => tab.texts(css(".owed")).join(""))
+}
+
+fn owing(amount: Str) -> Text { "The requester owes {amount} on other requests." }

@@ -6,10 +6,11 @@ import ./account { signed_in }
 import ./desk
 import ./filling
 import ./main { play_on }
-import ./office { Asker, Office }
+import ./office { Asker, Office, asks_as }
 import ./rates
 import ./receipts { advice }
 import ./requests
+import ./worksheets
 
 with scenarios
 
@@ -44,6 +45,7 @@ test "an order that was complete stays so, owes nothing and takes no entries or 
     expect office.count(ann, office.contract, 12) fails e
       and e.message.contains("before the desk kept books")
     expect ann.order().fee() == 2000
+    expect office.clerk.send(Server.worksheets.open(asks_as(ann.client).id)).owed == 0
     expect advice(ann.open_tab()) == ["Complete", "There's nothing more to settle."]
     desk = office.clerk.open_tab("/desk/{ann.id}")
     expect desk.is_visible("Nothing is due. This was complete before the desk recorded payments.")
