@@ -99,7 +99,9 @@ pub view OrderFiller(id: Str, order: Order, documents: [Cataloged]) {
           "Nothing can be released until {dollars(@deposit_due)} more of the deposit is paid."
         </p>
       } else if not @pending.is_empty() {
-        <button class="primary" on.click={await release(@pending)}>"Release all that remain"</button>
+        <button class="primary" on.click={await release(@pending)}>
+          "Release all that remain"
+        </button>
       } else if order.due() == 0 and order.has_copies_to_collect() {
         <CollectButton id={id}/>
       }

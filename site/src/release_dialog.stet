@@ -5,7 +5,12 @@ import widgets/dialog
 pub data Outgoing { key document_id: Text, accepted_title: Text, public_title: Text }
 
 pub view ReleaseDialog(documents: [Outgoing], on.answer: Bool) {
-  live what = if documents is [only] { "“{only.public_title}”" } else { "{documents.size} documents" }
+  live what = if documents is [only] {
+    "“{only.public_title}”"
+  } else {
+    "{documents.size} documents"
+  }
+
   live retitled = documents.filter(it => it.public_title != it.accepted_title)
 
   <dialog.AlertDialog
