@@ -9,7 +9,7 @@ import ./catalog { Entry, contract, invoice }
 import ./desk
 import ./filling
 import ./main { play }
-import ./office { Asker, Office, open_office, refunding, voiding, withholding_rest }
+import ./office { Asker, Office, asks, asks_as, open_office, refunding, voiding, withholding_rest }
 import ./rates { set_deposit_limit, set_rates }
 import ./released
 import ./requests
@@ -95,6 +95,15 @@ fn Case.has_copies(self) -> Bool {
 
 fn Case.is_short(self) -> Bool { @review() > @limit and @paid() < @review() }
 fn Case.paid(self) -> Int { net(@slips) }
+
+fn Case.debt(self) -> Int {
+  var unpaid = -@paid()
+  for _, bill in @bills {
+    if bill.is_out { unpaid += bill.copying + bill.review }
+  }
+
+  max(unpaid, 0)
+}
 
 fn net(slips: [Slip]) -> Int {
   standing = slips.filter(slip => not slip.is_voided)
@@ -236,7 +245,8 @@ fn Model.apply(edit self, resident: Resident, step: Step) -> Bool {
 
 // ## The server
 
-data Town { office: Office, admin: TestClient, askers: List<Asker> }
+// `next` is another request of Ann's, whose worksheet says what she owes.
+data Town { office: Office, admin: TestClient, askers: List<Asker>, next: Asker }
 
 fn Town.id_of(self, paper: Paper) -> Text {
   if paper is :contract { @office.contract } else { @office.invoice }
@@ -303,6 +313,13 @@ fn Town.expect_same_as(self, model: Model) {
     }
   }
 
+  var owed = 0
+  for i, case in model.cases {
+    if @askers[i].client.name == "ann" { owed += case.debt() }
+  }
+
+  expect @office.clerk.send(Server.worksheets.open(@next.id)).owed == owed
+
   slips = model.cases.flat_map(case => copy case.slips)
   ever = Server.takings.between(Moment.epoch(), Moment.epoch() + 1_000_000h)
   expect @office.clerk.send(ever).totals
@@ -313,12 +330,18 @@ fn Town.expect_same_as(self, model: Model) {
     == Paper.all.filter(it => model.public.has(it)).map(it => Text(model.entries[Int(it)].title))
 }
 
-// Ann and Bo each start with an estimate for both papers.
-fn compare(steps: [(Resident, Step)]) {
+// Ann and Bo each start with an estimate for both papers. If they're one person, both are hers.
+fn compare(steps: [(Resident, Step)], is_one_person: Bool = false) {
   play(() => {
     office = open_office()
-    askers = Resident.all.map(it => office.estimate_for(it.name, [office.contract, office.invoice]))
-    town = Town { office, admin: signed_in("admin"), askers }
+    ann = asks("ann")
+    askers = [copy ann, if is_one_person { asks_as(ann.client) } else { asks("bo") }]
+    for asker in askers {
+      office.list(asker.id, [office.contract, office.invoice])
+      office.send(asker.id)
+    }
+
+    town = Town { office, admin: signed_in("admin"), askers, next: asks_as(ann.client) }
     var model = Model {}
     for (resident, step) in steps {
       var went_through = true
@@ -342,11 +365,16 @@ test "the desk agrees with a plain model" (steps: Steps) {
 }
 
 // Drawn steps seldom get as far as this by themselves.
-test "the desk agrees with a plain model, around two acceptances" (between: Steps, after: Steps) {
+test "the desk agrees with a plain model, around two acceptances" (
+  between: Steps,
+  after: Steps,
+  is_one_person: Bool,
+) {
   set_time_limit(5m)
   both = Step.accept([:contract, :invoice], false)
   compare(
-    [(Resident.ann, both)] + between + [(Resident.bo, Step.send), (Resident.bo, both)] + after
+    [(Resident.ann, both)] + between + [(Resident.bo, Step.send), (Resident.bo, both)] + after,
+    is_one_person,
   )
 }
 

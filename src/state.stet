@@ -47,6 +47,10 @@ pub data RequestIndexes {
 
 pub RequestIndexes is store.Indexes<Text, Private<Request>> {
   fn add_keys(edit self, _id: Text, stored: Private<Request>) {
+    claim every id: Text {
+      @requester.has(id) == (old @requester.has(id) or id == stored.owner)
+    }
+
     @requester.add(stored.owner)
     asked_at = stored.read_for_index(@requester_and_day).asked_at
     @requester_and_day.add((stored.owner, time.date(asked_at)))

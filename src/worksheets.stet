@@ -5,6 +5,7 @@ import server/backend { Staff, Tx }
 import ../share/estimate { Estimate, Line }
 import ./access
 import ./catalog { Cataloged, Entry }
+import ./counter
 import ./marks { Mark }
 import ./notices
 import ./offers
@@ -24,6 +25,9 @@ const most_matches = 20
 
 export query open(staff: Staff, db: State, id: Text) -> Worksheet {
   claim if succeeds { are_requesters_marks(result.proposal.marks, db, id) }
+  claim if succeeds {
+    result.owed == other_requests(db, id).sum(other_id => max(unpaid_on(db, other_id), 0))
+  }
 
   request = access.request_to_handle(db, staff, id)
   Worksheet {
@@ -32,20 +36,37 @@ export query open(staff: Staff, db: State, id: Text) -> Worksheet {
       marks: requesters_marks(db, id),
     },
     documents: catalog.find_all(db, staff, listed_ids(db, id)),
-    owed: owed_elsewhere(db, staff, id),
+    owed: other_requests(db, id).sum(other_id => debt_on(db, staff, other_id)),
   }
 }
 
-fn owed_elsewhere(db: State, staff: Staff, id: Str) -> Int {
-  var owed = 0
-  for row in db.requests.all_with_key(it => it.requester, db.requester_of(id)) {
-    stage = access.read_as_clerk(staff, row.value()).stage
-    if row.key() != id and stage is :accepted(order) and stage.status() is :payment_due {
-      owed += order.due()
-    }
+fn debt_on(db: State, staff: Staff, id: Str) -> Int {
+  claim result == max(unpaid_on(db, id), 0)
+
+  stored = db.requests.get(id) else panic("a request is never removed")
+  stage = access.read_as_clerk(staff, stored).stage
+  if stage is :accepted(order) and stage.status() is :payment_due { order.due() } else { 0 }
+}
+
+// The price of a request's released documents less what's paid, whatever its status.
+spec fn unpaid_on(db: State, id: Str) -> Int {
+  opaque
+  order = counter.saved_order(db, id) else return 0
+  if order.predates_books { return 0 }
+  released = order.items.filter(item => item.outcome is :released)
+  released.sum(item => item.charge.copying + item.charge.review) - order.paid()
+}
+
+// The ids of the other requests by the same person.
+fn other_requests(db: State, id: Str) -> List<Text> {
+  claim result.all_distinct(other_id => other_id)
+  claim every other_id: Text {
+    result.has(other_id)
+      == (other_id != id and db.requests.row(other_id)?.owner == db.requester_of(id))
   }
 
-  owed
+  ids = db.requests.all_with_key(it => it.requester, db.requester_of(id)).keys()
+  ids.filter(other_id => other_id != id)
 }
 
 fn requesters_marks(db: State, id: Str) -> Map<Text, Mark> {
