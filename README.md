@@ -73,6 +73,7 @@ Estimates and orders
 The clerk's worksheet
 - Typing a catalog entry's title in the picker finds it, unless it's already listed. So does typing one that it had while released. That it comes first is only tested.
 - The clerk's page gets all of the requester's marks on the listed documents, and no others. An estimate is only sent if that page says that it showed them.
+- The debt that the clerk's page gets covers all of the requester's other orders, whatever their status, and nobody else's. Each adds the price of its released documents less what's paid, if that's above zero. One that was complete before the books adds nothing.
 
 Privacy
 - The public list has just the documents whose release is recorded, under the catalog's titles, each with the month of its first release by UTC.
@@ -87,7 +88,7 @@ The proofs about privacy don't cover timing, or a mutation that copies a secret 
 
 - A clerk's other valid steps go through, and so does a withdrawal. src/model.tests compares the server with a plain model, on generated steps, and src/catalog_model.tests does so for titles, marks and counts of requests.
 - The takings, including that they miss no entry, and where a clerk's day begins and ends. A past day could change if the server's clock were set back into it.
-- What the trays, My requests and a worksheet say is owed, and the deposit that a requester sees as they tick.
+- What the trays and My requests say is owed, that a worksheet shows the debt that it gets, and the deposit that a requester sees as they tick.
 - A desk from before the books opens as NOTES.md says. test/old_desk is one that such a build saved.
 - No route lets an outsider tell who asked, what they paid or what a note says, and the clerks' routes refuse everyone else. The compiler checks that only src/access.stet and the rules open those rows.
 - No route tells a clerk which entries are on the unsent list for their own request. They can still see a new entry appear in the catalog.

@@ -50,6 +50,18 @@ pub fn Order.due(self) -> Int {
   if @predates_books { 0 } else { max(@fee() - @paid(), 0) }
 }
 
+// What's due for the documents that have already gone out.
+pub fn Order.debt(self) -> Int {
+  // Nobody is said to owe more than is due, and no document goes out unpaid without showing here.
+  claim 0 <= result <= @due()
+  claim @predates_books or every item in @items {
+    item.outcome is not :released or amount(item) <= @paid() + result
+  }
+
+  if @predates_books { return 0 }
+  max(fee_for(@items.filter(item => item.outcome is :released)) - @paid(), 0)
+}
+
 pub fn Order.overpaid(self) -> Int { max(@paid() - @fee(), 0) }
 
 pub fn Order.deposit(self) -> Int { deposit_for(@items, @deposit_limit) }

@@ -18,7 +18,7 @@ import ./titles { title_key }
 // has one.
 pub data Proposal { estimate: Estimate, marks: Map<Text, Mark> }
 
-// `owed` is the total due on the requester's other "Payment due" requests.
+// `owed` is what the requester hasn't paid for documents that their other requests have released.
 pub data Worksheet { proposal: Proposal, documents: List<Cataloged>, owed: Int }
 
 const most_matches = 20
@@ -44,8 +44,7 @@ fn debt_on(db: State, staff: Staff, id: Str) -> Int {
   claim result == max(unpaid_on(db, id), 0)
 
   stored = db.requests.get(id) else panic("a request is never removed")
-  stage = access.read_as_clerk(staff, stored).stage
-  if stage is :accepted(order) and stage.status() is :payment_due { order.due() } else { 0 }
+  if access.read_as_clerk(staff, stored).stage is :accepted(order) { order.debt() } else { 0 }
 }
 
 // The price of a request's released documents less what's paid, whatever its status.
