@@ -1,4 +1,4 @@
-import test_tabs { css }
+import test_tabs { BrowserTab, css }
 import server/scenarios
 import ./account { joined }
 import ./main { play }
@@ -90,4 +90,30 @@ test "the trays and My requests show what's due or overpaid" with test_tabs {
       it => it.client.open_tab("/requests").texts(css(".unsettled")).join("")
     ) == [deposit, "$12.00 overpaid", ""]
   })
+}
+
+test "a tray's search finds the fee and the balance as they're shown" with test_tabs {
+  play(() => {
+    office = open_counter()
+    _ = office.release_to("ann", [office.contract, office.emails])
+    bo = office.order_for("bo", [office.contract])
+    office.pay(bo, 5.00)
+    office.release(bo.id, [office.contract])
+    office.count(bo, office.contract, 12)
+
+    tab = office.clerk.open_tab("/desk?tray=at_counter")
+    for typed in ["168.00", "$168", "58.00"] { expect found_by(tab, typed) == ["ann"] }
+    for typed in ["$3.00", "2.00 overpaid"] { expect found_by(tab, typed) == ["bo"] }
+    for typed in ["16800", "5800"] { expect found_by(tab, typed) == [] }
+
+    // As text, "$168.00" would come before "$3.00".
+    expect found_by(tab, "") == ["ann", "bo"]
+    tab.click("Fee")
+    expect tab.texts(css("td.requester")) == ["bo", "ann"]
+  })
+}
+
+fn found_by(tab: BrowserTab, typed: Str) -> List<Text> {
+  tab.type("Search", typed)
+  tab.texts(css("td.requester"))
 }
