@@ -1,8 +1,9 @@
-import test_tabs { BrowserTab, css }
+import test_tabs { BrowserTab, css, in_row, open_blank_tab }
 import server/scenarios
 import ./account { joined }
+import ./catalog { Entry }
 import ./main { play }
-import ./office { asks, open_counter, open_office }
+import ./office { asks, correct, open_counter, open_office }
 import ./people { invited }
 
 with scenarios
@@ -116,4 +117,42 @@ test "a tray's search finds the fee and the balance as they're shown" with test_
 fn found_by(tab: BrowserTab, typed: Str) -> List<Text> {
   tab.type("Search", typed)
   tab.texts(css("td.requester"))
+}
+
+test "in every tray, each thing that a row shows finds it, and no hidden figure does"
+    with test_tabs {
+  set_time_limit(5m)
+  play(() => {
+    office = open_counter()
+    correct(office.clerk, office.invoice, entry => Entry { ..entry, pages: 9_001 })
+    _ = asks("ann")
+    office.list(office.estimate_for("bo", [office.contract]).id, [office.emails])
+    _ = office.estimate_for("cy", [office.contract])
+    (di, ed) = (office.order_for("di", [office.emails]), office.order_for("ed", [office.invoice]))
+    office.pay(di, 10.01)
+    (flo, gus) =
+      (office.release_to("flo", [office.contract]), office.release_to("gus", [office.contract]))
+    office.pay(flo, 20.00)
+    office.count(flo, office.contract, 7)
+    office.pay(gus, 5.00)
+    office.collect(gus)
+    cents = [di, ed, flo, gus].map(it => it.order()).flat_map(order => {
+      [order.fee(), order.due(), order.overpaid(), order.deposit_due()].filter(it => it > 0)
+    })
+
+    _ = office.clerk.open_tab("/fees", browser: "counter")
+    tab = open_blank_tab("counter")
+    tab.set_language(each("en-US", "de-DE"))
+    for tray in Tray.all {
+      tab.visit("/desk?tray={tray.name}")
+      names = tab.texts(css("td.requester"))
+      expect not names.is_empty()
+      rows = names.map(name => tab.texts(in_row(name, css("td"))))
+      for i, cells in rows {
+        for cell in cells { expect found_by(tab, cell).has(names[i]) }
+      }
+
+      for figure in cents { expect found_by(tab, "{figure}") == [] }
+    }
+  })
 }
