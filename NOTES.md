@@ -84,6 +84,7 @@ Who may do what
 - The deposit limit is from $0.00 to $100,000.00, and at first $50.00. An order keeps its estimate's. While its review charges total more than that, the whole total is its deposit. Withholding and waiving never wait for a deposit, and may lower or end it.
 - A collection needs no document pending, at least one released, and nothing due. It stands even if a payment is voided afterward.
 - The trays and My requests show what's due or overpaid, and how much of a deposit is still to pay. The requester's page says what to do next.
+- A tray's search matches the status, the fee and the balance as the row shows them. The fee and the balance sort by amount.
 - A worksheet gives the requester's debt. For each of their other accepted requests, whatever its status, that takes the price of its released documents less what's paid, and adds up those that are above zero. The estimate can still be sent, and a change to that total doesn't stop the clerk.
 - The takings list a day's entries by the clerk's own time zone, with a net total for each method. They include the entries on the clerk's own requests. A void counts on the day that it's made, so a past day never changes, and its payment isn't struck out there.
 - An order that was complete before the desk kept books stays so, owes nothing, takes no entries or counts, and can't be marked as collected. Other orders from then start with nothing paid. No order or estimate from then needs a deposit, unless the estimate is sent again.

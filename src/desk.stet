@@ -1,5 +1,4 @@
 // The requests that are on the clerks' desk.
-import fields
 import server/backend { Staff, Tx }
 import ../share/progress { Reason, Tray }
 import ./access
@@ -9,7 +8,6 @@ import ./requests { Details, Summary }
 import ./state { database, State }
 
 pub data Queued { summary: Summary, requester: Text }
-pub Queued is fields.Fields
 
 // One tray's requests, and how many there are in each of `Tray.all`.
 pub data Queue { requests: List<Queued>, counts: List<Int> }
