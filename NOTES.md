@@ -72,7 +72,7 @@ Who may do what
 - A request can be withdrawn by its requester, or closed by a clerk with a reason, only until its fee is accepted.
 - The public list gives the month of each document's first release, by UTC. The newest month is first, and within a month it's by title, whatever the case or accents, with "Lot 9" before "Lot 10".
 - The public list shows a document as the catalog has it today, so a clerk can mend a title that names someone.
-- The question before a release lists each document being released whose title differs at all from the accepted one, with both titles. The release is refused if any title in the order has changed since the question was drawn. A change that the question shows doesn't stop it.
+- The question before a release lists each document being released whose title differs at all from the accepted one, with both titles. The release is refused if any title in the order is no longer as the page had it when it asked. A change that the page already had doesn't stop it.
 - A requester is mailed when an estimate is sent, when their request is closed, and when its last document is dealt with. The mail has a link, and no amounts or anything that they asked for. It calls the request complete only if that's its status.
 
 ## Other rules of the counter

@@ -94,7 +94,7 @@ The proofs about privacy don't cover timing, or a mutation that copies a secret 
 - No route tells a clerk which entries are on the unsent list for their own request. They can still see a new entry appear in the catalog.
 - Titles that differ only in case, spacing, typesetting or invisible characters count as one. That covers curly quotes, accents typed as apostrophes, dashes and fraction signs. Another way of writing something, such as © for (c), makes another title. A desk that already has two spellings of one title keeps both, as test/two_spellings_desk does.
 - Everything on the page, including that it sends the version, the ticks, the titles, the marks and the amounts that it showed, and draws the receipt as it's saved, with a copying line that adds up.
-- A clerk's printout of an accepted request has just what the requester's own page has. That's tested with Chromium's print styles.
+- A clerk's printout of an accepted request has just the receipt and the history from the requester's own page, under their name and email address. That's tested with Chromium's print styles.
 - A request's history, the mail, that a count sends none, and what happens in a race, a crash or a lost reply.
 
 ## Stet's parts
