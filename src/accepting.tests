@@ -2,11 +2,11 @@ import calls { Edit }
 import test_tabs { css }
 import server/scenarios { becomes_true, kill, start, wait }
 import ../share/pricing { Rates }
-import ./account { joined, signed_in }
+import ./account { joined, sign_in_by_form, signed_in }
 import ./catalog { Entry, contract }
 import ./desk
 import ./main { play }
-import ./office { Asker, asks, open_office }
+import ./office { Asker, asks, open_counter, open_office }
 import ./rates { set_rates }
 import ./requests
 import ./worksheets
@@ -85,6 +85,23 @@ test "a document stays unticked if one revision removes it and another brings it
     tab.reload()
     expect ["Contract", "Emails", "Invoice"].map(it => tab.is_checked(it)) == [true, false, true]
     expect tab.texts(css(".fee output")) == ["$23.25"]
+  })
+}
+
+test "ticks last through a reload, but not through signing out" with test_tabs {
+  play(() => {
+    office = open_counter()
+    ann = office.estimate_for("ann", [office.contract, office.emails])
+    tab = ann.open_tab()
+    tab.click("Emails")
+    tab.reload()
+    expect tab.texts(css(".fee output")) == ["$20.00"]
+
+    tab.click("Account menu")
+    tab.click("Sign out")
+    tab.visit("/requests/{ann.id}")
+    sign_in_by_form(tab, "ann", "a-password")
+    expect tab.texts(css(".fee output")) == ["$168.00"]
   })
 }
 

@@ -93,6 +93,24 @@ test "the trays and My requests show what's due or overpaid" with test_tabs {
   })
 }
 
+test "a tray sorts by balance, from what's overpaid up to what's due" with test_tabs {
+  play(() => {
+    office = open_counter()
+    _ = office.release_to("ann", [office.contract, office.emails])
+    [bo, cy, _] = ["bo", "cy", "di"].map(name => office.release_to(name, [office.contract]))
+      else panic("there are three")
+    office.pay(bo, 5.00)
+    office.count(bo, office.contract, 12)
+    office.pay(cy, 5.00)
+
+    tab = office.clerk.open_tab("/desk?tray=at_counter")
+    tab.click("Balance")
+    expect tab.texts(css("td.requester")) == ["bo", "cy", "di", "ann"]
+    expect tab.texts(css("tbody td:last-child"))
+      == ["$2.00 overpaid", "", "$5.00 due", "$58.00 due"]
+  })
+}
+
 test "a tray's search finds the fee and the balance as they're shown" with test_tabs {
   play(() => {
     office = open_counter()

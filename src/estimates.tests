@@ -5,8 +5,8 @@ import ../share/pricing { Rates }
 import ./account { signed_in }
 import ./catalog { Entry, contract }
 import ./main { play }
-import ./office { Asker, Office, asks, open_office }
-import ./rates { set_rates }
+import ./office { Asker, Office, asks, open_counter, open_office }
+import ./rates { set_deposit_limit, set_rates }
 import ./worksheets
 import ./requests
 
@@ -99,6 +99,21 @@ test "a new note, department or rate leaves a sent estimate as it was" {
     expect ann.stage() == sent
     expect office.estimate_for("bo", [office.contract]).stage() is :offered(later)
       and later.rates == higher
+  })
+}
+
+test "an estimate doesn't expire, and keeps the rates and the limit that it was sent with" {
+  play(() => {
+    (office, admin) = (open_counter(), signed_in("admin"))
+    both = [office.contract, office.emails]
+    sent = office.estimate_for("ann", both)
+    set_rates(admin, Rates { per_page: 0.40, per_hour: 60.00 })
+    set_deposit_limit(admin, 500.00)
+    scenarios.wait(24h * 400)
+
+    ann = Asker { ..sent, client: signed_in("ann") }
+    ann.accept(1, both)
+    expect (ann.order().fee(), ann.order().deposit()) == (16800, 11000)
   })
 }
 

@@ -112,6 +112,22 @@ test "a clerk is told of a release since the acceptance, and waives the review" 
   })
 }
 
+test "someone who accepts a document twice pays both reviews, unless one is waived" with test_tabs {
+  play(() => {
+    office = open_office()
+    first = office.order_for("ann", [office.contract])
+    second = office.order_as(first.client, [office.contract])
+    office.release(first.id, [office.contract])
+    expect [first, second].map(it => it.order().fee()) == [2000, 2000]
+
+    desk = office.clerk.open_tab("/desk/{second.id}")
+    expect desk.texts(css("tbody .badge")) == ["Since released to someone else"]
+    desk.click("Waive review of Contract")
+    desk.click("Yes, waive")
+    expect [first, second].map(it => it.order().fee()) == [2000, 500]
+  })
+}
+
 test "nobody lowers their own fee, and a released document can't be withheld" {
   play(() => {
     office = open_office()

@@ -1,4 +1,5 @@
-import server/scenarios { checkpoint, last_as_reply, wait }
+import test_tabs
+import server/scenarios { checkpoint, last_as_reply, set_peer, wait }
 import ./desk
 import ./filling
 import ./main { play }
@@ -59,5 +60,23 @@ test "the mail calls a request complete only if there's nothing to settle" {
     if has_paid { office.pay(ann, 5.00) }
     expect mail_from(() => office.withhold(ann, office.contract)) is some(text)
       and text.contains("complete") != has_paid
+  })
+}
+
+test "mail waits three days for the relay, and is then dropped with no word to the clerk"
+    with test_tabs {
+  play(() => {
+    (outage, mail_count) = each((1h, 1), (73h, 0))
+    (office, ann) = (open_office(), asks("ann"))
+    office.list(ann.id, [office.contract])
+    set_peer("smtp", :down)
+    office.send(ann.id)
+    wait(outage)
+
+    since = checkpoint()
+    set_peer("smtp", :ok)
+    wait(24h)
+    expect since.outgoing_calls("MAIL ann@example.com").size == mail_count
+    expect office.clerk.open_tab("/desk/{ann.id}").is_visible("Sent to the requester")
   })
 }

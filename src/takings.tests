@@ -3,7 +3,7 @@ import server/scenarios { anonymous, move_clock }
 import ../share/pricing { Dollars }
 import ./account { joined, sign_in_by_form, signed_in }
 import ./main { play }
-import ./office { Office, open_counter, refunding, voiding }
+import ./office { Office, open_counter, paying, refunding, voiding }
 import ./people { invited }
 import ./receipts { advice }
 
@@ -103,6 +103,36 @@ test "an entry on the stroke of midnight belongs to the day that begins" {
     expect office.clerk.send(Server.takings.between(paid_at - 24h, paid_at)).rows.is_empty()
     expect office.clerk.send(Server.takings.between(paid_at, paid_at + 24h)).totals == [100, 0, 0]
     expect office.clerk.send(Server.takings.between(paid_at + 48h, paid_at)).rows.is_empty()
+  })
+}
+
+test "a returned check is only voided after its refund is, and the takings then total nothing"
+    with test_tabs {
+  play(() => {
+    office = open_counter()
+    ann = office.release_to("ann", [office.contract])
+    office.pay(ann, 20.00, :check)
+    office.count(ann, office.contract, 12)
+    office.clerk.send(refunding(ann, 2.00))
+    expect office.clerk.send(voiding(ann, 0)) fails e
+      and e.message == "That would leave less than nothing paid."
+
+    for position in [1, 0] { office.clerk.send(voiding(ann, position)) }
+    expect (ann.status(), ann.order().due()) == (:payment_due, 1800)
+    tab = office.clerk.open_tab("/takings")
+    expect tab.texts(css("tbody td:last-child")) == ["$20.00", "-$2.00", "$2.00", "-$20.00"]
+    expect tab.texts(css(".total")) == ["$0.00", "$0.00", "$0.00"]
+  })
+}
+
+test "a clerk's takings include what another recorded on her own request" with test_tabs {
+  play(() => {
+    (office, (dev, _)) = (open_counter(), invited("dev", :clerk))
+    cleo = Office { ..office, clerk: dev }.order_as(office.clerk, [office.contract])
+    dev.send(paying(cleo, 20.00, :card))
+    tab = office.clerk.open_tab("/takings")
+    expect tab.texts(css("tbody td"))[1..] == ["cleo", "Payment", "Card", "dev", "$20.00"]
+    expect tab.texts(css(".total")) == ["$0.00", "$0.00", "$20.00"]
   })
 }
 
