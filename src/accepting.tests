@@ -3,10 +3,10 @@ import test_tabs { css }
 import server/scenarios { becomes_true, kill, start, wait }
 import ../share/pricing { Rates }
 import ./account { joined, sign_in_by_form, signed_in }
-import ./catalog { Entry, contract }
+import ./catalog { Entry }
 import ./desk
 import ./main { play }
-import ./office { Asker, asks, open_counter, open_office }
+import ./office { Asker, asks, contract, open_office }
 import ./rates { set_rates }
 import ./requests
 import ./worksheets
@@ -16,7 +16,7 @@ with scenarios
 test "a requester accepts just what they ticked" with test_tabs {
   play(() => {
     office = open_office()
-    ann = office.estimate_for("ann", [office.contract, office.emails, office.invoice])
+    ann = office.estimate_for("ann", [office.contract, office.letters, office.invoice])
     tab = ann.open_tab()
     tab.click("Untick all")
     expect tab.is_disabled("Accept this fee")
@@ -36,12 +36,12 @@ test "a changed estimate is refused, both while it's being revised and once it's
   play(() => {
     office = open_office()
     ann = office.estimate_for("ann", [office.contract])
-    office.list(ann.id, [office.emails])
+    office.list(ann.id, [office.letters])
     expect ann.accept(1, [office.contract]) fails e
       and e.message.contains("has changed this estimate")
 
     // Even a list that's put back as it was is a new estimate.
-    office.clerk.send(Server.worksheets.remove(ann.id, office.emails))
+    office.clerk.send(Server.worksheets.remove(ann.id, office.letters))
     office.send(ann.id)
     expect ann.accept(1, [office.contract]) fails e
       and e.message.contains("has changed this estimate")
@@ -57,7 +57,7 @@ test "a revision that arrives unnoticed stops the next press, and keeps the tick
     tab.click("Invoice")
     tab.click("Accept this fee")
     tab.hide()
-    office.list(ann.id, [office.emails])
+    office.list(ann.id, [office.letters])
     office.send(ann.id)
     tab.show()
     expect becomes_true(15s, () => tab.has_text(css("body"), "$44.25"))
@@ -74,23 +74,23 @@ test "a document stays unticked if one revision removes it and another brings it
     with test_tabs {
   play(() => {
     office = open_office()
-    ann = office.estimate_for("ann", [office.contract, office.emails])
+    ann = office.estimate_for("ann", [office.contract, office.letters])
     tab = ann.open_tab()
-    tab.click("Emails")
-    office.clerk.send(Server.worksheets.remove(ann.id, office.emails))
+    tab.click("Letters")
+    office.clerk.send(Server.worksheets.remove(ann.id, office.letters))
     office.send(ann.id)
     tab.reload()
-    office.list(ann.id, [office.emails, office.invoice])
+    office.list(ann.id, [office.letters, office.invoice])
     office.send(ann.id)
     tab.reload()
-    expect ["Contract", "Emails", "Invoice"].map(it => tab.is_checked(it)) == [true, false, true]
+    expect ["Contract", "Letters", "Invoice"].map(it => tab.is_checked(it)) == [true, false, true]
     expect tab.texts(css(".fee output")) == ["$23.25"]
   })
 }
 
 test "ticks last through a reload, but not through signing out" with test_tabs {
   play(() => {
-    office = open_counter()
+    office = open_office()
     ann = office.estimate_for("ann", [office.contract, office.emails])
     tab = ann.open_tab()
     tab.click("Emails")
@@ -125,7 +125,7 @@ test "an acceptance that the clerk's correction overtakes is refused in words" w
 test "only the requester can accept, once, and only documents that were offered" {
   play(() => {
     office = open_office()
-    ann = office.estimate_for("ann", [office.contract, office.emails])
+    ann = office.estimate_for("ann", [office.contract, office.letters])
     for other in [joined("mal"), copy office.clerk] {
       impostor = Asker { client: other, id: ann.id }
       expect impostor.accept(1, [office.contract]) fails e and e.kind is :not_found
@@ -136,7 +136,7 @@ test "only the requester can accept, once, and only documents that were offered"
     expect ann.accept(1, [office.contract, office.invoice]) fails e
       and e.message.contains("isn't in")
     ann.accept(1, [office.contract, office.contract])
-    expect ann.accept(1, [office.emails]) fails e and e.message.contains("already been accepted")
+    expect ann.accept(1, [office.letters]) fails e and e.message.contains("already been accepted")
     expect ann.order().fee() == 2000
   })
 }
@@ -151,7 +151,7 @@ test "an accepted fee outlasts a correction, new rates, a restart and all that t
     longer = Edit.of(contract, Entry { ..contract, pages: 2_000, review_minutes: 600 })
     _ = office.clerk.send(Server.catalog.correct(office.contract, longer))
     set_rates(signed_in("admin"), Rates { per_page: 1.00, per_hour: 90.00 })
-    expect office.list(ann.id, [office.emails]) fails e
+    expect office.list(ann.id, [office.letters]) fails e
       and e.message.contains("already been accepted")
     expect office.send(ann.id) fails e and e.message.contains("already been accepted")
     expect office.clerk.send(Server.desk.close(ann.id, "No.")) fails e and e.kind is :invalid

@@ -2,16 +2,11 @@ import test_tabs { BrowserTab, css }
 import server/scenarios
 import ./account { joined }
 import ./main { play }
-import ./office { asks, open_office }
+import ./office { asks, contract, letters, open_office }
 import ./people { invited }
 import ./worksheets
 
 with scenarios
-
-// At a new desk's rates, these cost $5.00 + $15.00, $1.75 + $22.50, and $0.75 + $2.50.
-pub const contract = Entry { title: "Contract", pages: 20, review_minutes: 30, note: "Box 14" }
-pub const emails = Entry { title: "Emails", pages: 7, review_minutes: 45 }
-pub const invoice = Entry { title: "Invoice", department: :finance, pages: 3, review_minutes: 5 }
 
 pub fn fill_in(tab: BrowserTab, entry: Entry) {
   tab.type("Title", entry.title)
@@ -49,11 +44,11 @@ test "a title can't be entered twice, however it's spaced or capitalized" {
   play(() => {
     (cleo, _) = invited("cleo", :clerk)
     _ = cleo.send(Server.catalog.add(contract))
-    twin = Entry { ..emails, title: " CONTRACT " }
+    twin = Entry { ..letters, title: " CONTRACT " }
     expect cleo.send(Server.catalog.add(twin)) fails e and e.message.contains("already has")
 
-    id = cleo.send(Server.catalog.add(emails))
-    expect cleo.send(Server.catalog.correct(id, Edit.of(emails, twin))) fails e
+    id = cleo.send(Server.catalog.add(letters))
+    expect cleo.send(Server.catalog.correct(id, Edit.of(letters, twin))) fails e
       and e.message.contains("already has")
   })
 }
@@ -69,8 +64,9 @@ test "a released document isn't entered as new by spacing its words differently"
         and e.message.contains("already has")
       expect office.clerk.send(Server.worksheets.add_new(bo.id, twin)) fails e
         and e.message.contains("already has")
-      expect office.clerk.send(Server.catalog.correct(office.emails, Edit.of(emails, twin))) fails e
-        and e.message.contains("already has")
+      expect office.clerk.send(
+        Server.catalog.correct(office.letters, Edit.of(letters, twin))
+      ) fails e and e.message.contains("already has")
     }
   })
 }
@@ -96,11 +92,11 @@ test "a resident can't read or add to the catalog" {
 test "the catalog shows what's released, and how many requests list each entry" with test_tabs {
   play(() => {
     office = open_office()
-    office.release(office.order_for("ann", [office.contract, office.emails]).id, [office.emails])
+    office.release(office.order_for("ann", [office.contract, office.letters]).id, [office.letters])
     _ = office.estimate_for("bo", [office.contract])
     tab = office.clerk.open_tab("/catalog")
-    expect tab.texts(css("tr:has(.badge) .title")) == ["Emails"]
-    expect tab.texts(css("tbody td:nth-child(5)")) == ["2", "1", "0"]
+    expect tab.texts(css("tr:has(.badge) .title")) == ["Letters"]
+    expect tab.texts(css("tbody td:nth-child(5)")) == ["2", "0", "0", "1"]
   })
 }
 

@@ -2,7 +2,7 @@ import server/scenarios { kill, start }
 import ./account { joined, signed_in }
 import ./filling
 import ./main { play }
-import ./office { open_counter, paying, refunding, voiding }
+import ./office { open_office, paying, refunding, voiding }
 import ./people { invited }
 
 with scenarios
@@ -11,7 +11,7 @@ const out_of_range = "Enter an amount from $0.01 up to what's due."
 
 test "an accepted fee is paid in parts, up to what's due, and the copies are then collected" {
   play(() => {
-    office = open_counter()
+    office = open_office()
     ann = office.estimate_for("ann", [office.contract])
     expect office.pay(ann, 20.00) fails e and e.message.contains("hasn't accepted")
 
@@ -41,7 +41,7 @@ test "an accepted fee is paid in parts, up to what's due, and the copies are the
 
 test "a payment is refused if the fee or what's paid has changed since the clerk saw it" {
   play(() => {
-    office = open_counter()
+    office = open_office()
     ann = office.order_for("ann", [office.contract])
     stale = paying(ann, 1.00)
     office.clerk.send(each(paying(ann, 1.00), Server.filling.waive_review(ann.id, office.contract)))
@@ -51,7 +51,7 @@ test "a payment is refused if the fee or what's paid has changed since the clerk
 
 test "what's overpaid after a withholding is refunded, and the refund can be voided" {
   play(() => {
-    office = open_counter()
+    office = open_office()
     ann = office.order_for("ann", [office.contract, office.emails])
     office.pay(ann, 168.00, :check)
     office.withhold(ann, office.emails)
@@ -76,7 +76,7 @@ test "what's overpaid after a withholding is refunded, and the refund can be voi
 
 test "an entry is voided once, and a void can't be" {
   play(() => {
-    office = open_counter()
+    office = open_office()
     ann = office.order_for("ann", [office.contract])
     office.pay(ann, 5.00)
     office.pay(ann, 15.00)
@@ -91,7 +91,7 @@ test "an entry is voided once, and a void can't be" {
 
 test "an entry is refused if what's paid has changed and changed back" {
   play(() => {
-    office = open_counter()
+    office = open_office()
     ann = office.order_for("ann", [office.contract])
     office.pay(ann, 20.00)
     office.withhold(ann, office.contract)
@@ -104,7 +104,7 @@ test "an entry is refused if what's paid has changed and changed back" {
 
 test "a collection needs no document pending, and one that's released" {
   play(() => {
-    office = open_counter()
+    office = open_office()
     ann = office.order_for("ann", [office.contract, office.invoice])
     office.pay(ann, 23.25)
     office.release(ann.id, [office.contract])
@@ -118,7 +118,7 @@ test "a collection needs no document pending, and one that's released" {
 
 test "nobody records money or a collection on their own request, not even an admin" {
   play(() => {
-    office = open_counter()
+    office = open_office()
     client = each(invited("dev", :clerk).0, signed_in("admin"), joined("ann"))
     own = office.order_as(client, [office.contract])
     office.release(own.id, [office.contract])

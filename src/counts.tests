@@ -5,7 +5,7 @@ import ./account { signed_in }
 import ./desk
 import ./filling
 import ./main { play }
-import ./office { Asker, Office, counting, look_up, open_counter, refunding }
+import ./office { Asker, Office, counting, look_up, open_office, refunding }
 import ./people { invited }
 import ./rates { set_rates }
 import ./released
@@ -23,7 +23,7 @@ fn counts_in_history(asker: Asker) -> List<Int> {
 
 test "a count after collection leaves a refund due, sends no mail and isn't in the takings" {
   play(() => {
-    office = open_counter()
+    office = open_office()
     ann = office.release_to("ann", [office.contract])
     office.pay(ann, 20.00)
     office.collect(ann)
@@ -47,7 +47,7 @@ test "a count after collection leaves a refund due, sends no mail and isn't in t
 
 test "each count is charged at the order's rate, and goes in the history" {
   play(() => {
-    (office, (dev, _)) = (open_counter(), invited("dev", :clerk))
+    (office, (dev, _)) = (open_office(), invited("dev", :clerk))
     bo = office.order_for("bo", [office.contract])
     set_rates(signed_in("admin"), Rates { per_page: 0.40, per_hour: 30.00 })
     for (clerk, count, fee) in [
@@ -65,7 +65,7 @@ test "each count is charged at the order's rate, and goes in the history" {
 
 test "a count above the estimate or an earlier count is recorded, and raises no charge" {
   play(() => {
-    office = open_counter()
+    office = open_office()
     ann = office.order_for("ann", [office.contract])
 
     // The waiver leaves room under the accepted fee, which a count still can't use.
@@ -81,7 +81,7 @@ test "a count above the estimate or an earlier count is recorded, and raises no 
 
 test "a count reaches no other order or estimate, nor the catalog or the public list" {
   play(() => {
-    (office, (dev, _)) = (open_counter(), invited("dev", :clerk))
+    (office, (dev, _)) = (open_office(), invited("dev", :clerk))
     (ann, bo) =
       (office.order_for("ann", [office.contract]), office.order_for("bo", [office.contract]))
     devs = Asker { id: dev.send(Server.requests.ask("Paving records", "")), client: dev }
@@ -99,7 +99,7 @@ test "a count reaches no other order or estimate, nor the catalog or the public 
 
 test "a count leaves a waiver as it is, and a withheld document can't be counted" {
   play(() => {
-    office = open_counter()
+    office = open_office()
     ann = office.order_for("ann", [office.contract, office.emails])
     office.clerk.send(Server.filling.waive_review(ann.id, office.emails))
     office.count(ann, office.emails, 150)
@@ -115,7 +115,7 @@ test "a count leaves a waiver as it is, and a withheld document can't be counted
 
 test "only a document that was accepted can be counted" {
   play(() => {
-    office = open_counter()
+    office = open_office()
     ann = office.estimate_for("ann", [office.contract, office.emails])
     is_accepted = each(false, true)
     if is_accepted { ann.accept(1, [office.emails]) }
@@ -128,7 +128,7 @@ test "only a document that was accepted can be counted" {
 
 test "only a clerk or an admin enters a count, and never on their own request" {
   play(() => {
-    (office, admin) = (open_counter(), signed_in("admin"))
+    (office, admin) = (open_office(), signed_in("admin"))
     ann = office.order_for("ann", [office.contract])
     admins = office.order_as(admin, [office.contract])
     cleos = Office { ..office, clerk: admin }.order_as(office.clerk, [office.contract])
@@ -146,7 +146,7 @@ test "only a clerk or an admin enters a count, and never on their own request" {
 
 test "the server refuses a count that isn't a whole number from 1 up" {
   play(() => {
-    office = open_counter()
+    office = open_office()
     ann = office.order_for("ann", [office.contract])
     before = details(ann)
     for count in ["0", "-1", "2.5", "null", `""`] {

@@ -5,7 +5,7 @@ import ./account { signed_in }
 import ./catalog { Entry }
 import ./filling
 import ./main { play }
-import ./office { asks, asks_as, enter, open_counter, voiding, withholding_rest }
+import ./office { asks, asks_as, enter, open_office, voiding, withholding_rest }
 import ./rates { set_deposit_limit }
 import ./receipts { advice, balance, record }
 import ./released
@@ -16,7 +16,7 @@ const too_soon = "The deposit has to be paid first."
 
 test "nothing is released until the whole deposit is paid" {
   play(() => {
-    office = open_counter()
+    office = open_office()
     ann = office.order_for("ann", [office.contract, office.emails])
     expect (ann.status(), ann.order().deposit()) == (:deposit_due, 11000)
     expect office.release(ann.id, [office.contract]) fails e and e.message == too_soon
@@ -33,7 +33,7 @@ test "nothing is released until the whole deposit is paid" {
 
 test "a voided deposit holds back what's still pending" {
   play(() => {
-    office = open_counter()
+    office = open_office()
     ann = office.order_for("ann", [office.contract, office.emails])
     office.pay(ann, 110.00, :check)
     office.release(ann.id, [office.emails])
@@ -48,7 +48,7 @@ test "a voided deposit holds back what's still pending" {
 
 test "review that just reaches the limit needs no deposit" {
   play(() => {
-    office = open_counter()
+    office = open_office()
     (review_minutes, deposit) = each((100, 0), (101, 5050))
     id = office.clerk.send(Server.catalog.add(Entry { title: "Audit", pages: 900, review_minutes }))
     expect office.order_for("ann", [id]).order().deposit() == deposit
@@ -57,7 +57,7 @@ test "review that just reaches the limit needs no deposit" {
 
 test "an estimate and its order keep their limit, and a waiver can end the deposit" {
   play(() => {
-    office = open_counter()
+    office = open_office()
     both = [office.contract, office.emails]
     bo = office.estimate_for("bo", both)
     set_deposit_limit(signed_in("admin"), 200.00)
@@ -72,7 +72,7 @@ test "an estimate and its order keep their limit, and a waiver can end the depos
 
 test "a requester sees the deposit change as they tick, and is then told to pay it" with test_tabs {
   play(() => {
-    office = open_counter()
+    office = open_office()
     ann = office.estimate_for("ann", [office.contract, office.emails])
     (tab, desk) = (ann.open_tab(), office.clerk.open_tab("/desk/{ann.id}"))
     figures = css(".fee output, .deposit")
@@ -105,7 +105,7 @@ test "a requester sees the deposit change as they tick, and is then told to pay 
 
 test "a clerk withholds all that remain of an order whose deposit never comes" with test_tabs {
   play(() => {
-    office = open_counter()
+    office = open_office()
     bo = office.order_for("bo", [office.contract, office.emails])
     has_paid = each(false, true)
     if has_paid { office.pay(bo, 30.00) }
@@ -133,7 +133,7 @@ test "a clerk withholds all that remain of an order whose deposit never comes" w
 
 test "withholding the rest is stopped by an unseen payment, and leaves what's released" {
   play(() => {
-    office = open_counter()
+    office = open_office()
     bo = office.order_for("bo", [office.contract, office.emails])
     stale = withholding_rest(bo)
     office.pay(bo, 110.00)
@@ -150,7 +150,7 @@ test "withholding the rest is stopped by an unseen payment, and leaves what's re
 
 test "a worksheet totals the requester's other payments due, and can still be sent" with test_tabs {
   play(() => {
-    office = open_counter()
+    office = open_office()
     ann = office.order_for("ann", [office.contract, office.emails])
     office.pay(ann, 110.00)
     office.release(ann.id, [office.contract, office.emails])
@@ -179,7 +179,7 @@ test "a worksheet totals the requester's other payments due, and can still be se
 
 test "a worksheet shows a debt for what's released, though the rest is pending" with test_tabs {
   play(() => {
-    office = open_counter()
+    office = open_office()
     ann = office.order_for("ann", [office.contract, office.emails])
     office.pay(ann, 110.00, :check)
     (again, bo) = (asks_as(ann.client), asks("bo"))

@@ -3,7 +3,7 @@ import server/scenarios
 import ./account { joined }
 import ./catalog { Entry }
 import ./main { play }
-import ./office { asks, correct, open_counter, open_office }
+import ./office { asks, correct, open_office }
 import ./people { invited }
 
 with scenarios
@@ -42,7 +42,7 @@ test "each request is in the tray for its stage, with its fee once it has one" w
   play(() => {
     office = open_office()
     _ = asks("ann")
-    office.list(office.estimate_for("bo", [office.contract]).id, [office.emails])
+    office.list(office.estimate_for("bo", [office.contract]).id, [office.letters])
     _ = office.estimate_for("cy", [office.contract])
     office.release(office.order_for("di", [office.invoice]).id, [office.invoice])
     _ = office.order_for("ed", [office.contract, office.invoice])
@@ -63,7 +63,7 @@ test "each request is in the tray for its stage, with its fee once it has one" w
 
 test "the trays and My requests show what's due or overpaid" with test_tabs {
   play(() => {
-    office = open_counter()
+    office = open_office()
     (ann, bo) = (
       office.order_for("ann", [office.contract, office.emails]),
       office.order_for("bo", [office.contract]),
@@ -95,7 +95,7 @@ test "the trays and My requests show what's due or overpaid" with test_tabs {
 
 test "a tray sorts by balance, from what's overpaid up to what's due" with test_tabs {
   play(() => {
-    office = open_counter()
+    office = open_office()
     _ = office.release_to("ann", [office.contract, office.emails])
     [bo, cy, _] = ["bo", "cy", "di"].map(name => office.release_to(name, [office.contract]))
       else panic("there are three")
@@ -113,7 +113,7 @@ test "a tray sorts by balance, from what's overpaid up to what's due" with test_
 
 test "a tray's search finds the fee and the balance as they're shown" with test_tabs {
   play(() => {
-    office = open_counter()
+    office = open_office()
     _ = office.release_to("ann", [office.contract, office.emails])
     bo = office.order_for("bo", [office.contract])
     office.pay(bo, 5.00)
@@ -141,7 +141,7 @@ test "in every tray, each thing that a row shows finds it, and no hidden figure 
     with test_tabs {
   set_time_limit(5m)
   play(() => {
-    office = open_counter()
+    office = open_office()
     correct(office.clerk, office.invoice, entry => Entry { ..entry, pages: 9_001 })
     _ = asks("ann")
     office.list(office.estimate_for("bo", [office.contract]).id, [office.emails])

@@ -3,9 +3,9 @@ import test_tabs { css }
 import server/scenarios
 import ../share/pricing { Rates }
 import ./account { signed_in }
-import ./catalog { Entry, contract }
+import ./catalog { Entry }
 import ./main { play }
-import ./office { Asker, Office, asks, open_counter, open_office }
+import ./office { Asker, Office, asks, contract, open_office }
 import ./rates { set_deposit_limit, set_rates }
 import ./worksheets
 import ./requests
@@ -15,7 +15,7 @@ with scenarios
 test "a clerk sends an estimate, and the fee follows the requester's ticks" with test_tabs {
   play(() => {
     (office, ann) = (open_office(), asks("ann"))
-    office.list(ann.id, [office.contract, office.emails, office.invoice])
+    office.list(ann.id, [office.contract, office.letters, office.invoice])
     expect ann.stage() is :searching
     desk = office.clerk.open_tab("/desk/{ann.id}")
     expect desk.texts(css(".fee output")) == ["$47.50"]
@@ -25,7 +25,7 @@ test "a clerk sends an estimate, and the fee follows the requester's ticks" with
     expect tab.texts(css("td.copying")) == ["$5.00", "$1.75", "$0.75"]
     expect tab.texts(css("td.review")) == ["$15.00", "$22.50", "$2.50"]
     expect tab.texts(css("td.price")) == ["$20.00", "$24.25", "$3.25"]
-    tab.click("Emails")
+    tab.click("Letters")
     expect tab.texts(css(".fee output")) == ["$23.25"]
     expect tab.texts(css(".fee-card dd")) == ["$5.75", "$17.50"]
     expect tab.texts(css("dt small")) == ["23 pages at $0.25", "35 minutes at $30.00 an hour"]
@@ -46,7 +46,7 @@ test "an estimate isn't sent empty, twice, or with a document that its sender ha
 
     office.list(ann.id, [office.contract])
     seen = Seen.of(office.clerk.send(Server.worksheets.open(ann.id)).proposal)
-    office.list(ann.id, [office.emails])
+    office.list(ann.id, [office.letters])
     expect office.clerk.send(Server.worksheets.send(ann.id, seen)) fails e
       and e.code == "changed_elsewhere"
 
@@ -59,7 +59,7 @@ test "adding or removing a document takes the estimate back, and the next has a 
   play(() => {
     office = open_office()
     ann = office.estimate_for("ann", [office.contract])
-    office.list(ann.id, [office.emails])
+    office.list(ann.id, [office.letters])
     expect ann.stage() is :revising
     office.send(ann.id)
     office.clerk.send(Server.worksheets.remove(ann.id, office.contract))
@@ -67,7 +67,7 @@ test "adding or removing a document takes the estimate back, and the next has a 
     office.send(ann.id)
     expect ann.stage() is :offered(third)
       and third.version == 3
-      and third.document_ids() == [office.emails]
+      and third.document_ids() == [office.letters]
   })
 }
 
@@ -75,8 +75,8 @@ test "a correction takes back just the estimates that list the document" {
   play(() => {
     office = open_office()
     ann = office.estimate_for("ann", [office.contract])
-    bo = office.estimate_for("bo", [office.emails, office.contract])
-    cy = office.estimate_for("cy", [office.emails])
+    bo = office.estimate_for("bo", [office.letters, office.contract])
+    cy = office.estimate_for("cy", [office.letters])
     corrected = each(
       Entry { ..contract, pages: 21 },
       Entry { ..contract, review_minutes: 1 },
@@ -104,7 +104,7 @@ test "a new note, department or rate leaves a sent estimate as it was" {
 
 test "an estimate doesn't expire, and keeps the rates and the limit that it was sent with" {
   play(() => {
-    (office, admin) = (open_counter(), signed_in("admin"))
+    (office, admin) = (open_office(), signed_in("admin"))
     both = [office.contract, office.emails]
     sent = office.estimate_for("ann", both)
     set_rates(admin, Rates { per_page: 0.40, per_hour: 60.00 })

@@ -4,7 +4,7 @@ import server/scenarios { anonymous, checkpoint }
 import ./account { mailed_code, signed_in }
 import ./catalog { Entry }
 import ./main { play }
-import ./office { open_counter, open_office, voiding }
+import ./office { open_office, voiding }
 import ./people
 import ./requests
 import ./reset
@@ -50,7 +50,7 @@ test "clicking and typing at random doesn't break a requester's page or a clerk'
   set_time_limit(5m)
   play(() => {
     office = open_office()
-    ann = office.estimate_for("ann", [office.contract, office.emails])
+    ann = office.estimate_for("ann", [office.contract, office.letters])
     ann.open_tab().run_random_steps(40)
     office.clerk.open_tab("/desk/{ann.id}").run_random_steps(40)
   })
@@ -84,7 +84,7 @@ test "a long word leaves room for the other columns, in every table that shows i
 test "clicking and typing at random doesn't break the counter or the takings" {
   set_time_limit(5m)
   play(() => {
-    office = open_counter()
+    office = open_office()
     ann = office.order_for("ann", [office.contract, office.emails])
     office.pay(ann, 110.00)
     for address in ["/desk/{ann.id}", "/takings"] {
@@ -104,7 +104,7 @@ test "the takings can be asked for the first day and the last" {
 
 test "a short window leaves the fee card's buttons at their size, and within reach" {
   play(() => {
-    office = open_counter()
+    office = open_office()
     tab = office.clerk.open_tab("/desk/{office.order_for("ann", [office.emails]).id}")
     tab.resize(1_280, 1_000)
     height = tab.bounding_box("Withhold all that remain").height

@@ -8,9 +8,9 @@ with scenarios
 test "a clerk releases one document and then the rest, as the requester watches" with test_tabs {
   play(() => {
     office = open_office()
-    ann = office.order_for("ann", [office.contract, office.emails, office.invoice])
+    ann = office.order_for("ann", [office.contract, office.letters, office.invoice])
     (desk, tab) = (office.clerk.open_tab("/desk/{ann.id}"), ann.open_tab())
-    desk.click("Release Emails")
+    desk.click("Release Letters")
     desk.click("Yes, release")
     outcomes = css("tbody .status")
     expect becomes_true(
@@ -30,17 +30,17 @@ test "a clerk releases one document and then the rest, as the requester watches"
 test "a document that was released to someone else costs only its copying" with test_tabs {
   play(() => {
     office = open_office()
-    ann = office.order_for("ann", [office.contract, office.emails])
+    ann = office.order_for("ann", [office.contract, office.letters])
     office.release(ann.id, [office.contract])
 
-    bo = office.estimate_for("bo", [office.contract, office.emails])
+    bo = office.estimate_for("bo", [office.contract, office.letters])
     tab = bo.open_tab()
     expect tab.texts(css("td.price")) == ["$5.00", "$24.25"]
     expect tab.texts(css("tbody .badge")) == ["Already released: no review charge"]
     expect tab.texts(css("dt small")) == ["27 pages at $0.25", "45 minutes at $30.00 an hour"]
     expect tab.texts(css(".fee output")) == ["$29.25"]
     expect office.clerk.open_tab("/desk/{bo.id}").texts(css(".fee output")) == ["$29.25"]
-    bo.accept(1, [office.contract, office.emails])
+    bo.accept(1, [office.contract, office.letters])
     expect bo.order().fee() == 2925
   })
 }
@@ -58,14 +58,14 @@ test "a release after the estimate was sent still takes its review off the fee" 
 test "only a clerk releases a document, only once, and only if it was accepted" {
   play(() => {
     office = open_office()
-    ann = office.estimate_for("ann", [office.contract, office.emails])
+    ann = office.estimate_for("ann", [office.contract, office.letters])
     expect office.release(ann.id, [office.contract]) fails e
       and e.message.contains("hasn't accepted")
     ann.accept(1, [office.contract])
     expect ann.client.send(releasing(office.clerk, ann.id, [office.contract])) fails e
       and e.kind is :forbidden
     expect office.release(ann.id, []) fails e and e.message.contains("at least one")
-    expect office.release(ann.id, [office.contract, office.emails]) fails e
+    expect office.release(ann.id, [office.contract, office.letters]) fails e
       and e.message.contains("didn't choose")
     office.release(ann.id, [office.contract])
     expect office.release(ann.id, [office.contract]) fails e
@@ -76,10 +76,10 @@ test "only a clerk releases a document, only once, and only if it was accepted" 
 test "a withheld document costs nothing, and isn't counted as released" with test_tabs {
   play(() => {
     office = open_office()
-    ann = office.order_for("ann", [office.contract, office.emails])
+    ann = office.order_for("ann", [office.contract, office.letters])
     desk = office.clerk.open_tab("/desk/{ann.id}")
     expect desk.texts(css(".private-note")) == ["Box 14"]
-    desk.click("Withhold Emails")
+    desk.click("Withhold Letters")
     desk.type("Reason", "They're legal advice.")
     desk.click("Withhold it")
 
@@ -89,8 +89,8 @@ test "a withheld document costs nothing, and isn't counted as released" with tes
     expect tab.texts(css("dt small")) == ["20 pages at $0.25", "30 minutes at $30.00 an hour"]
     expect tab.is_visible("They're legal advice.")
       and tab.is_visible("Down from the $44.25 accepted.")
-    expect office.release(ann.id, [office.emails]) fails e and e.message.contains("dealt with")
-    expect office.order_for("bo", [office.emails]).order().fee() == 2425
+    expect office.release(ann.id, [office.letters]) fails e and e.message.contains("dealt with")
+    expect office.order_for("bo", [office.letters]).order().fee() == 2425
   })
 }
 

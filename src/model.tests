@@ -5,11 +5,14 @@ import server/scenarios { TestClient, anonymous, kill, start }
 import ../share/books { Method }
 import ../share/pricing { Dollars, Rates }
 import ./account { signed_in }
-import ./catalog { Entry, contract, invoice }
+import ./catalog { Entry }
 import ./desk
 import ./filling
 import ./main { play }
-import ./office { Asker, Office, asks, asks_as, open_office, refunding, voiding, withholding_rest }
+import ./office {
+  Asker, Office, asks, asks_as, contract, invoice, open_office, refunding, voiding,
+  withholding_rest,
+}
 import ./rates { set_deposit_limit, set_rates }
 import ./released
 import ./requests

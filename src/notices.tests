@@ -38,11 +38,11 @@ test "a requester is told when their request is closed" {
 test "a requester is told when their last document is released or withheld" {
   play(() => {
     office = open_office()
-    ann = office.order_for("ann", [office.contract, office.emails])
+    ann = office.order_for("ann", [office.contract, office.letters])
     expect mail_from(() => office.release(ann.id, [office.contract])) is none
     last = each(
-      releasing(office.clerk, ann.id, [office.emails]),
-      Server.filling.withhold(ann.id, office.emails, "It's sealed."),
+      releasing(office.clerk, ann.id, [office.letters]),
+      Server.filling.withhold(ann.id, office.letters, "It's sealed."),
       withholding_rest(ann),
     )
     expect mail_from(() => office.clerk.send(last))?.trim()

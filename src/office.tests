@@ -7,7 +7,7 @@ import ../share/order { Order }
 import ../share/pricing { CopiedPages, Dollars }
 import ../share/progress { Reason, Stage, Status }
 import ./account { joined }
-import ./catalog { Cataloged, Entry, contract, emails, invoice }
+import ./catalog { Cataloged, Entry }
 import ./counter
 import ./desk
 import ./filling
@@ -15,16 +15,28 @@ import ./people { invited }
 import ./requests
 import ./worksheets
 
-// A clerk, and the ids of the three documents in her catalog.
-pub data Office { clerk: TestClient, contract: Text, emails: Text, invoice: Text }
+// At a new desk's rates, this costs $5.00 + $15.00.
+pub const contract = Entry { title: "Contract", pages: 20, review_minutes: 30, note: "Box 14" }
+
+// $53.00 + $95.00. This is the only one whose review is over a new desk's deposit limit.
+pub const emails = Entry { title: "Emails", pages: 212, review_minutes: 190 }
+
+// $0.75 + $2.50.
+pub const invoice = Entry { title: "Invoice", department: :finance, pages: 3, review_minutes: 5 }
+
+// $1.75 + $22.50.
+pub const letters = Entry { title: "Letters", pages: 7, review_minutes: 45 }
+
+// A clerk, and the ids of the four documents in her catalog.
+pub data Office { clerk: TestClient, contract: Text, emails: Text, invoice: Text, letters: Text }
 
 // A resident, and the id of their request.
 pub data Asker { client: TestClient, id: Text }
 
 pub fn open_office() -> Office {
   (clerk, _) = invited("cleo", :clerk)
-  ids = [contract, emails, invoice].map(entry => clerk.send(Server.catalog.add(entry)))
-  Office { clerk, contract: ids[0], emails: ids[1], invoice: ids[2] }
+  ids = [contract, emails, invoice, letters].map(entry => clerk.send(Server.catalog.add(entry)))
+  Office { clerk, contract: ids[0], emails: ids[1], invoice: ids[2], letters: ids[3] }
 }
 
 // At a new desk's rates, this costs $5.00 + $15.00.
@@ -131,13 +143,6 @@ pub fn Office.release_to(self, name: Str, document_ids: [Text]) -> Asker {
 }
 
 // ## The counter
-
-// The same office, but Emails costs $53.00 + $95.00.
-pub fn open_counter() -> Office {
-  office = open_office()
-  correct(office.clerk, office.emails, entry => Entry { ..entry, pages: 212, review_minutes: 190 })
-  office
-}
 
 // What a clerk would see now. There's nothing to see until the fee is accepted.
 fn Asker.seen(self) -> Seen<Standing> {

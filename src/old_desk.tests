@@ -24,7 +24,13 @@ fn play_old_desk(scene: fn(Office)) {
     // Every scene uses the same idempotency keys, so those that the desk saved have to expire.
     wait(72h)
     (contract, emails) = (asker("ann").stage().document_ids(), asker("bo").stage().document_ids())
-    scene(Office { clerk: signed_in("dev"), contract: contract[0], emails: emails[0], invoice: "" })
+    scene(Office {
+      clerk: signed_in("dev"),
+      contract: contract[0],
+      emails: emails[0],
+      invoice: "",
+      letters: "",
+    })
   })
 }
 

@@ -107,7 +107,7 @@ test "the counts in a clerk's catalog and picker leave out their own requests" {
     expect (look_up(office.clerk, audit).times_listed, look_up(cleo, audit).times_listed) == (2, 1)
     expect (cleo.send(cataloging), cleo.send(suggesting)) == sent_before
     counts = css("tbody td:nth-child(5)")
-    expect office.clerk.open_tab("/catalog").texts(counts) == ["2", "0", "0", "0"]
-    expect cleo.open_tab("/catalog").texts(counts) == ["1", "0", "0", "0"]
+    expect office.clerk.open_tab("/catalog").texts(counts) == ["2", "0", "0", "0", "0"]
+    expect cleo.open_tab("/catalog").texts(counts) == ["1", "0", "0", "0", "0"]
   })
 }

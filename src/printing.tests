@@ -2,7 +2,7 @@
 import test_tabs { BrowserTab, css }
 import server/scenarios { wait }
 import ./main { play }
-import ./office { Asker, Office, open_counter, open_office, retitle, voiding }
+import ./office { Asker, Office, open_office, retitle, voiding }
 
 with scenarios, test_tabs
 
@@ -13,7 +13,7 @@ fn shown_among(tab: BrowserTab, texts: [Text]) -> List<Text> {
 
 test "a clerk's printout of an order has the receipt and the history, and nothing of the office's" {
   play(() => {
-    office = open_counter()
+    office = open_office()
     ann = office.order_for("ann", [office.contract, office.emails])
     office.pay(ann, 110.00, :check)
     office.release(ann.id, [office.contract])
@@ -115,7 +115,7 @@ fn buttons_on(desk: BrowserTab) -> List<Text> {
 test "a clerk's printout has just what the requester can see, whatever has been pressed" {
   set_time_limit(5m)
   play(() => {
-    office = open_counter()
+    office = open_office()
     ann = order_in(office, Situation.all[each(0..Situation.all.size)])
     safe = safe_printout(ann)
     desk = office.clerk.open_tab("/desk/{ann.id}")
@@ -134,7 +134,7 @@ test "a clerk's printout has just what the requester can see, whatever has been 
 
 test "a clerk's printout has no word of a refusal or an outage" {
   play(() => {
-    office = open_counter()
+    office = open_office()
     ann = order_in(office, :under_way)
     safe = safe_printout(ann)
     desk = office.clerk.open_tab("/desk/{ann.id}")

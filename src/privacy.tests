@@ -7,11 +7,13 @@ import ../share/books { Standing }
 import ../share/estimate { Estimate }
 import ../share/pricing { Rates }
 import ./account { joined }
-import ./catalog { Entry, contract }
+import ./catalog { Entry }
 import ./counter
 import ./filling
 import ./main { play }
-import ./office { Asker, Office, asks, enter, open_office, paying, releasing, voiding }
+import ./office {
+  Asker, Office, asks, contract, enter, invoice, letters, open_office, paying, releasing, voiding,
+}
 import ./people { invited }
 import ./requests
 import ./takings
@@ -105,20 +107,25 @@ fn take_name_out(office: Office, name: Str) -> Reply {
   office.clerk.post_call(Server.catalog.correct(office.contract, nameless))
 }
 
+// This has a small catalog of its own. With all of the office's documents, there would be too many
+// combinations of ids and words for two_worlds to try them all.
 test "no route tells a clerk what's on the unsent list for their own request" {
   set_time_limit(5m)
   two_worlds.run(play, worlds => {
-    (office, (dev, _), bo) = (open_office(), invited("dev", :clerk), asks("bo"))
-    id = office.clerk.send(Server.requests.ask("Salaries", ""))
-    office.list(bo.id, [office.contract, office.emails])
-    _ = office.clerk.send(Server.worksheets.suggest(bo.id, ""))
+    ((cleo, _), (dev, _), bo) = (invited("cleo", :clerk), invited("dev", :clerk), asks("bo"))
+    [contract_id, letters_id, invoice_id] = [contract, letters, invoice].map(
+      entry => cleo.send(Server.catalog.add(entry))
+    ) else panic("there are three")
+    id = cleo.send(Server.requests.ask("Salaries", ""))
+    for listed in [contract_id, letters_id] { cleo.send(Server.worksheets.reuse(bo.id, listed)) }
+    _ = cleo.send(Server.worksheets.suggest(bo.id, ""))
     _ = worlds.secretly_either(
       owner: dev,
-      outsiders: [office.clerk],
-      () => dev.post_call(Server.worksheets.reuse(id, office.contract)),
-      () => dev.post_call(Server.worksheets.reuse(id, office.invoice)),
+      outsiders: [cleo],
+      () => dev.post_call(Server.worksheets.reuse(id, contract_id)),
+      () => dev.post_call(Server.worksheets.reuse(id, invoice_id)),
     )
-    try_counter_work(office.clerk, id, office.contract)
+    try_counter_work(cleo, id, contract_id)
   })
 }
 

@@ -2,10 +2,10 @@
 import calls { Edit, ExportCall, Seen }
 import tasks
 import server/scenarios { TestClient }
-import ./catalog { Entry, contract }
+import ./catalog { Entry }
 import ./filling
 import ./main { play }
-import ./office { asks, counting, open_counter, open_office, paying, releasing, voiding }
+import ./office { asks, contract, counting, open_office, paying, releasing, voiding }
 import ./people { invited }
 import ./released
 import ./requests
@@ -24,7 +24,7 @@ test "of an acceptance and a change to its estimate, exactly one goes through" {
     ann = office.estimate_for("ann", [office.contract])
     won = simulate(only: [], () => race([
       (ann.client, Server.requests.accept(ann.id, Seen.of(1), [office.contract])),
-      (office.clerk, Server.worksheets.reuse(ann.id, office.emails)),
+      (office.clerk, Server.worksheets.reuse(ann.id, office.letters)),
     ]))
     expect won[0] != won[1]
     expect if won[0] { ann.order().fee() == 2000 } else { ann.stage() is :revising }
@@ -97,9 +97,9 @@ test "of a release and a withholding, one goes through, and the fee and the publ
 test "an acceptance is saved once, even if the server crashes or its disk fails" {
   play(() => {
     office = open_office()
-    ann = office.estimate_for("ann", [office.contract, office.emails])
+    ann = office.estimate_for("ann", [office.contract, office.letters])
     same_call = ann.client.with_header("idempotency-key", "accepting")
-    accepting = Server.requests.accept(ann.id, Seen.of(1), [office.emails])
+    accepting = Server.requests.accept(ann.id, Seen.of(1), [office.letters])
     _ = simulate(() => same_call.post_call(accepting))
     same_call.send(accepting)
     expect ann.order().fee() == 2425
@@ -119,7 +119,7 @@ test "of two clerks who each take $10.00 of the same $20.00 at once, just one su
 
 test "a release that races the void of its deposit is either first or refused" {
   play(() => {
-    (office, (dev, _)) = (open_counter(), invited("dev", :clerk))
+    (office, (dev, _)) = (open_office(), invited("dev", :clerk))
     ann = office.order_for("ann", [office.emails])
     office.pay(ann, 95.00, :check)
     entrants = [

@@ -3,10 +3,9 @@ import test_tabs { BrowserTab, css }
 import server/scenarios { becomes_true, kill, start, wait }
 import ../share/pricing { Rates }
 import ./account { signed_in }
-import ./catalog { contract, emails }
 import ./filling
 import ./main { play }
-import ./office { counting, open_counter }
+import ./office { contract, counting, emails, open_office }
 import ./people { invited }
 import ./rates { set_rates }
 
@@ -28,7 +27,7 @@ pub fn advice(tab: BrowserTab) -> List<Text> {
 
 test "a clerk takes a fee in two payments, and the receipt shows both" {
   play(() => {
-    office = open_counter()
+    office = open_office()
     ann = office.order_for("ann", [office.contract])
     tab = ann.open_tab()
     expect advice(tab)
@@ -65,7 +64,7 @@ test "a clerk takes a fee in two payments, and the receipt shows both" {
 
 test "a clerk refunds what's overpaid, and a refund that's voided stays, struck out" {
   play(() => {
-    office = open_counter()
+    office = open_office()
     ann = office.order_for("ann", [office.contract, office.emails])
     office.pay(ann, 168.00, :check)
     office.withhold(ann, office.emails)
@@ -93,7 +92,7 @@ test "a clerk refunds what's overpaid, and a refund that's voided stays, struck 
 
 test "of two clerks who both saw the same amount due, the second is stopped and sees what's left" {
   play(() => {
-    (office, (dev, _)) = (open_counter(), invited("dev", :clerk))
+    (office, (dev, _)) = (open_office(), invited("dev", :clerk))
     ann = office.release_to("ann", [office.contract])
     desk = dev.open_tab("/desk/{ann.id}")
     desk.type("Amount", "10")
@@ -116,7 +115,7 @@ test "of two clerks who both saw the same amount due, the second is stopped and 
 
 test "a payment is recorded once, whatever the network does" {
   play(() => {
-    office = open_counter()
+    office = open_office()
     ann = office.release_to("ann", [office.contract])
     desk = office.clerk.open_tab("/desk/{ann.id}")
     desk.type("Amount", "10")
@@ -143,7 +142,7 @@ fn copying(tab: BrowserTab) -> List<Text> {
 
 test "a count shows beside the estimate, and the fee follows it, before a restart and after" {
   play(() => {
-    office = open_counter()
+    office = open_office()
     ann = office.order_for("ann", [office.contract, office.emails])
     enter_count(office.clerk.open_tab("/desk/{ann.id}"), emails.title, "150")
     tab = ann.open_tab()
@@ -172,7 +171,7 @@ test "a count shows beside the estimate, and the fee follows it, before a restar
 
 test "the copying line still adds up when a count is too high to be charged" {
   play(() => {
-    office = open_counter()
+    office = open_office()
     ann = office.order_for("ann", [office.contract, office.emails])
     desk = office.clerk.open_tab("/desk/{ann.id}")
     enter_count(desk, contract.title, "25")
@@ -190,7 +189,7 @@ test "the copying line still adds up when a count is too high to be charged" {
 
 test "a counted document that's then withheld is left out of the copying line" {
   play(() => {
-    office = open_counter()
+    office = open_office()
     ann = office.order_for("ann", [office.contract, office.emails])
     office.clerk.send(Server.filling.waive_review(ann.id, office.emails))
     office.count(ann, office.emails, 150)
@@ -204,7 +203,7 @@ test "a counted document that's then withheld is left out of the copying line" {
 
 test "if copying is free, its line adds up by the counts, however high they are" {
   play(() => {
-    office = open_counter()
+    office = open_office()
     set_rates(signed_in("admin"), Rates { per_page: 0.00, per_hour: 30.00 })
     ann = office.order_for("ann", [office.contract, office.emails])
     office.count(ann, office.contract, 25)
@@ -220,7 +219,7 @@ test "if copying is free, its line adds up by the counts, however high they are"
 
 test "the page refuses a count that's blank, or isn't a whole number from 1 up" {
   play(() => {
-    office = open_counter()
+    office = open_office()
     ann = office.order_for("ann", [office.contract])
     desk = office.clerk.open_tab("/desk/{ann.id}")
     desk.click("Count pages of {contract.title}")
@@ -235,7 +234,7 @@ test "the page refuses a count that's blank, or isn't a whole number from 1 up" 
 
 test "a payment is refused if a count has changed the fee since the clerk saw it" {
   play(() => {
-    (office, (dev, _)) = (open_counter(), invited("dev", :clerk))
+    (office, (dev, _)) = (open_office(), invited("dev", :clerk))
     ann = office.release_to("ann", [office.contract])
     desk = office.clerk.open_tab("/desk/{ann.id}")
     expect balance(desk) == "Paid $0.00 Due $20.00"

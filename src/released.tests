@@ -3,9 +3,9 @@ import test_tabs { css, open_blank_tab, open_tab }
 import time
 import server/scenarios { anonymous, move_clock, wait }
 import ./account { join_by_form, signed_in }
-import ./catalog { Entry, contract }
+import ./catalog { Entry }
 import ./main { play }
-import ./office { Office, enter, open_office }
+import ./office { Office, contract, enter, open_office }
 
 with scenarios, test_tabs
 
@@ -20,7 +20,7 @@ test "a new desk's public list says that it's empty" {
 test "a visitor sees each released document once, newest first, and can search them" {
   play(() => {
     var office = open_office()
-    ann = office.order_for("ann", [office.contract, office.emails, office.invoice])
+    ann = office.order_for("ann", [office.contract, office.letters, office.invoice])
     office.release(ann.id, [office.contract])
     office = office.at("2027-04-02T09:00:00Z")
     office.release(ann.id, [office.invoice])
@@ -137,7 +137,7 @@ test "no title goes public unseen, whenever it's changed and however it's releas
     timing = Timing.all[each(0..Timing.all.size)]
     button = each("Release Contract", "Release all that remain")
     office = open_office()
-    ann = office.order_for("ann", [office.contract, office.emails])
+    ann = office.order_for("ann", [office.contract, office.letters])
 
     if timing is :before_opening { retitle_contract(office) }
     desk = office.clerk.open_tab("/desk/{ann.id}")
@@ -161,6 +161,6 @@ test "no title goes public unseen, whenever it's changed and however it's releas
     }
 
     expect public_titles().has("Lease for Ann Smith")
-    expect public_titles().all(title => title == "Emails" or shown.contains(title))
+    expect public_titles().all(title => title == "Letters" or shown.contains(title))
   })
 }

@@ -3,7 +3,7 @@ import server/scenarios { anonymous, move_clock }
 import ../share/pricing { Dollars }
 import ./account { joined, sign_in_by_form, signed_in }
 import ./main { play }
-import ./office { Office, open_counter, paying, refunding, voiding }
+import ./office { Office, open_office, paying, refunding, voiding }
 import ./people { invited }
 import ./receipts { advice }
 
@@ -33,7 +33,7 @@ fn totals_on(tab: BrowserTab, day: Str) -> List<Text> {
 test "the takings go by the clerk's own day, and a void counts on the day that it's made"
     with test_tabs {
   play(() => {
-    var office = at(open_counter(), "2028-01-10T09:00:00-08:00")
+    var office = at(open_office(), "2028-01-10T09:00:00-08:00")
     (dev, _) = invited("dev", :clerk)
     (ann, bo) =
       (office.order_for("ann", [office.contract]), office.order_for("bo", [office.contract]))
@@ -74,7 +74,7 @@ test "the takings go by the clerk's own day, and a void counts on the day that i
 
 test "a day on which the clocks change has each of its entries, and no other day's" with test_tabs {
   play(() => {
-    var office = open_counter()
+    var office = open_office()
     ann = office.order_for("ann", [office.contract])
     for (when, cents) in [
       ("2027-03-13T23:59:00-08:00", 100),
@@ -96,7 +96,7 @@ test "a day on which the clocks change has each of its entries, and no other day
 
 test "an entry on the stroke of midnight belongs to the day that begins" {
   play(() => {
-    office = open_counter()
+    office = open_office()
     ann = office.order_for("ann", [office.contract])
     office.pay(ann, 1.00)
     paid_at = ann.order().entries[0].at
@@ -109,7 +109,7 @@ test "an entry on the stroke of midnight belongs to the day that begins" {
 test "a returned check is only voided after its refund is, and the takings then total nothing"
     with test_tabs {
   play(() => {
-    office = open_counter()
+    office = open_office()
     ann = office.release_to("ann", [office.contract])
     office.pay(ann, 20.00, :check)
     office.count(ann, office.contract, 12)
@@ -127,7 +127,7 @@ test "a returned check is only voided after its refund is, and the takings then 
 
 test "a clerk's takings include what another recorded on her own request" with test_tabs {
   play(() => {
-    (office, (dev, _)) = (open_counter(), invited("dev", :clerk))
+    (office, (dev, _)) = (open_office(), invited("dev", :clerk))
     cleo = Office { ..office, clerk: dev }.order_as(office.clerk, [office.contract])
     dev.send(paying(cleo, 20.00, :card))
     tab = office.clerk.open_tab("/takings")

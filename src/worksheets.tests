@@ -1,8 +1,8 @@
 import test_tabs { css }
 import server/scenarios
-import ./catalog { contract, fill_in }
+import ./catalog { fill_in }
 import ./main { play }
-import ./office { asks, open_office }
+import ./office { asks, contract, open_office }
 import ./people { invited }
 import ./requests
 
@@ -27,28 +27,28 @@ test "a clerk reuses an earlier entry, enters a new one, and removes one" with t
     tab.click("Remove Contract")
     expect tab.texts(css("tbody .title")) == ["Map"]
     expect office.clerk.send(Server.worksheets.open(ann.id)).documents.size == 1
-    expect office.clerk.send(Server.catalog.list()).size == 4
+    expect office.clerk.send(Server.catalog.list()).size == 5
   })
 }
 
 test "a document is listed once, and is then no longer suggested" {
   play(() => {
     (office, ann) = (open_office(), asks("ann"))
-    office.list(ann.id, [office.emails, office.emails])
+    office.list(ann.id, [office.letters, office.letters])
     expect office.clerk.send(Server.worksheets.open(ann.id)).documents.size == 1
     suggested = office.clerk.send(Server.worksheets.suggest(ann.id, ""))
-    expect suggested.map(it => copy it.entry.title) == ["Invoice", "Contract"]
+    expect suggested.map(it => copy it.entry.title) == ["Invoice", "Emails", "Contract"]
   })
 }
 
 test "listing takes a clerk, a real document and an open request" {
   play(() => {
     (office, ann) = (open_office(), asks("ann"))
-    expect ann.client.send(Server.worksheets.reuse(ann.id, office.emails)) fails e
+    expect ann.client.send(Server.worksheets.reuse(ann.id, office.letters)) fails e
       and e.kind is :forbidden
     expect office.list(ann.id, ["made-up"]) fails e and e.kind is :not_found
     ann.client.send(Server.requests.withdraw(ann.id))
-    expect office.list(ann.id, [office.emails]) fails e and e.message.contains("withdrawn")
+    expect office.list(ann.id, [office.letters]) fails e and e.message.contains("withdrawn")
   })
 }
 
@@ -56,9 +56,9 @@ test "a clerk can't probe the unsent list for their own request" {
   play(() => {
     office = open_office()
     id = office.clerk.send(Server.requests.ask("Bids", ""))
-    invited("dev", :clerk).0.send(Server.worksheets.reuse(id, office.emails))
+    invited("dev", :clerk).0.send(Server.worksheets.reuse(id, office.letters))
     expect office.clerk.send(Server.worksheets.suggest(id, "")) fails e and e.kind is :forbidden
-    for document_id in [copy office.emails, copy office.invoice] {
+    for document_id in [copy office.letters, copy office.invoice] {
       expect office.list(id, [document_id]) fails e and e.kind is :forbidden
       expect office.clerk.send(Server.worksheets.remove(id, document_id)) fails e
         and e.kind is :forbidden
