@@ -6,8 +6,7 @@ import ./account { joined, sign_in_by_form, signed_in }
 import ./catalog { Entry }
 import ./desk
 import ./main { play }
-import ./office { Asker, asks, contract, open_office }
-import ./rates { set_rates }
+import ./office { Asker, asks, contract, open_office, set_rates }
 import ./requests
 import ./worksheets
 

@@ -2,19 +2,11 @@ import test_tabs { BrowserTab, css }
 import server/scenarios
 import ./account { joined }
 import ./main { play }
-import ./office { asks, contract, letters, open_office }
+import ./office { asks, contract, fill_in, letters, open_office }
 import ./people { invited }
 import ./worksheets
 
 with scenarios
-
-pub fn fill_in(tab: BrowserTab, entry: Entry) {
-  tab.type("Title", entry.title)
-  tab.type(css("dialog select"), entry.department.label)
-  tab.type("Page count", "{entry.pages}")
-  tab.type("Minutes to review", "{entry.review_minutes}")
-  tab.type("Private note", entry.note)
-}
 
 test "a clerk catalogs a document with a note, and corrects it" with test_tabs {
   play(() => {

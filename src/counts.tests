@@ -5,9 +5,8 @@ import ./account { signed_in }
 import ./desk
 import ./filling
 import ./main { play }
-import ./office { Asker, Office, counting, look_up, open_office, refunding }
+import ./office { Asker, Office, counting, look_up, open_office, refunding, set_rates }
 import ./people { invited }
-import ./rates { set_rates }
 import ./released
 import ./requests { Details }
 import ./takings

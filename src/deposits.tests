@@ -5,9 +5,10 @@ import ./account { signed_in }
 import ./catalog { Entry }
 import ./filling
 import ./main { play }
-import ./office { asks, asks_as, enter, open_office, voiding, withholding_rest }
-import ./rates { set_deposit_limit }
-import ./receipts { advice, balance, record }
+import ./office {
+  advice, asks, asks_as, balance, enter, open_office, record, set_deposit_limit, voiding,
+  withholding_rest,
+}
 import ./released
 
 with scenarios

@@ -5,8 +5,7 @@ import ../share/pricing { Rates }
 import ./account { signed_in }
 import ./catalog { Entry }
 import ./main { play }
-import ./office { Asker, Office, asks, contract, open_office }
-import ./rates { set_deposit_limit, set_rates }
+import ./office { Asker, Office, asks, contract, open_office, set_deposit_limit, set_rates }
 import ./worksheets
 import ./requests
 

@@ -10,10 +10,9 @@ import ./desk
 import ./filling
 import ./main { play }
 import ./office {
-  Asker, Office, asks, asks_as, contract, invoice, open_office, refunding, voiding,
-  withholding_rest,
+  Asker, Office, asks, asks_as, contract, invoice, open_office, refunding, set_deposit_limit,
+  set_rates, voiding, withholding_rest,
 }
-import ./rates { set_deposit_limit, set_rates }
 import ./released
 import ./requests
 import ./takings

@@ -1,19 +1,30 @@
-// The office that most scenes start from.
+// The helpers that scenes share. `play` is in main.tests, and the starter's helpers for accounts
+// are in account.tests and people.tests.
+//
+// A helper whose name ends in "ing" returns a call without sending it, so that a scene can send it
+// late, or as someone else.
 import calls { Edit, ExportCall, Seen }
-import test_tabs { BrowserTab }
-import server/scenarios { TestClient }
+import test_tabs { BrowserTab, css }
+import time
+import server/scenarios { TestClient, anonymous, move_clock, wait }
 import ../share/books { Method, Standing }
 import ../share/order { Order }
-import ../share/pricing { CopiedPages, Dollars }
+import ../share/pricing { CopiedPages, DepositLimit, Dollars, Rates }
 import ../share/progress { Reason, Stage, Status }
-import ./account { joined }
+import ./account { joined, signed_in }
 import ./catalog { Cataloged, Entry }
 import ./counter
 import ./desk
 import ./filling
+import ./main { play_on }
 import ./people { invited }
+import ./rates
+import ./released
 import ./requests
+import ./takings
 import ./worksheets
+
+// ## The office
 
 // At a new desk's rates, this costs $5.00 + $15.00.
 pub const contract = Entry { title: "Contract", pages: 20, review_minutes: 30, note: "Box 14" }
@@ -30,14 +41,42 @@ pub const letters = Entry { title: "Letters", pages: 7, review_minutes: 45 }
 // A clerk, and the ids of the four documents in her catalog.
 pub data Office { clerk: TestClient, contract: Text, emails: Text, invoice: Text, letters: Text }
 
-// A resident, and the id of their request.
-pub data Asker { client: TestClient, id: Text }
-
 pub fn open_office() -> Office {
   (clerk, _) = invited("cleo", :clerk)
   ids = [contract, emails, invoice, letters].map(entry => clerk.send(Server.catalog.add(entry)))
   Office { clerk, contract: ids[0], emails: ids[1], invoice: ids[2], letters: ids[3] }
 }
+
+pub fn moment(text: Str) -> Moment { time.parse(text) else panic("that's not a time") }
+
+// Sets the server's clock, and returns the office with its clerk signed in again.
+pub fn Office.at(self, when: Str) -> Office {
+  move_clock(moment(when) - @clerk.send(Server.takings.clock()))
+  Office { ..self, clerk: signed_in("cleo") }
+}
+
+pub fn set_rates(admin: TestClient, rates: Rates) {
+  _ = admin.send(Server.rates.change(Edit.of(admin.send(Server.rates.current()), rates)))
+}
+
+pub fn set_deposit_limit(admin: TestClient, limit: DepositLimit) {
+  change = Edit.of(admin.send(Server.rates.deposit_limit()), limit)
+  _ = admin.send(Server.rates.change_deposit_limit(change))
+}
+
+// ## Desks that earlier builds saved
+
+// Runs a scene on a saved data folder, which is embedded as a name and its bytes for each file.
+pub fn play_saved_desk(folder: [(Str, [u8])], scene: fn()) {
+  paths = folder.map(file => "data/{file.0}")
+  play_on(List.filled_by(folder.size, i => (paths[i][..], folder[i].1)), () => {
+    // Every scene uses the same idempotency keys, so those that the desk saved have to expire.
+    wait(72h)
+    scene()
+  })
+}
+
+// ## The catalog
 
 // At a new desk's rates, this costs $5.00 + $15.00.
 pub fn titled(title: Str) -> Entry { Entry { title, pages: 20, review_minutes: 30 } }
@@ -59,6 +98,11 @@ pub fn correct(clerk: TestClient, id: Str, change: fn(Entry) -> Entry) {
 pub fn retitle(clerk: TestClient, id: Str, title: Str) {
   correct(clerk, id, entry => Entry { ..entry, title })
 }
+
+// ## Asking and accepting
+
+// A resident, and the id of their request.
+pub data Asker { client: TestClient, id: Text }
 
 pub fn asks(name: Str) -> Asker { asks_as(joined(name)) }
 
@@ -119,6 +163,8 @@ pub fn Office.order_reports(self, count: Size) -> Asker {
   ann
 }
 
+// ## Filling an order
+
 // The call that releases these documents, under the titles that they have now.
 pub fn releasing(clerk: TestClient, id: Str, document_ids: [Text]) -> ExportCall<()> {
   titles = Map.of(clerk.send(Server.catalog.list()), it => (it.id, it.entry.title))
@@ -140,6 +186,26 @@ pub fn Office.release_to(self, name: Str, document_ids: [Text]) -> Asker {
   @pay_deposit(asker)
   @release(asker.id, document_ids)
   asker
+}
+
+pub fn public_titles() -> List<Text> {
+  anonymous().send(Server.released.list()).map(it => copy it.title)
+}
+
+pub fn Office.withhold(self, asker: Asker, document_id: Str) {
+  @clerk.send(Server.filling.withhold(asker.id, document_id, "It's sealed."))
+}
+
+pub fn withholding_rest(asker: Asker, reason: Reason = "Deposit not paid") -> ExportCall<()> {
+  Server.filling.withhold_rest(asker.id, asker.seen(), reason)
+}
+
+pub fn counting(asker: Asker, document_id: Str, count: CopiedPages) -> ExportCall<()> {
+  Server.filling.count_pages(asker.id, document_id, count)
+}
+
+pub fn Office.count(self, asker: Asker, document_id: Str, count: CopiedPages) {
+  @clerk.send(counting(asker, document_id, count))
 }
 
 // ## The counter
@@ -171,20 +237,28 @@ pub fn voiding(asker: Asker, position: Int, reason: Reason = "A slip") -> Export
   Server.counter.void(asker.id, asker.seen(), position, reason)
 }
 
-pub fn Office.withhold(self, asker: Asker, document_id: Str) {
-  @clerk.send(Server.filling.withhold(asker.id, document_id, "It's sealed."))
-}
-
 pub fn Office.collect(self, asker: Asker) { @clerk.send(Server.counter.collect(asker.id)) }
 
-pub fn withholding_rest(asker: Asker, reason: Reason = "Deposit not paid") -> ExportCall<()> {
-  Server.filling.withhold_rest(asker.id, asker.seen(), reason)
+// ## The page
+
+pub fn fill_in(tab: BrowserTab, entry: Entry) {
+  tab.type("Title", entry.title)
+  tab.type(css("dialog select"), entry.department.label)
+  tab.type("Page count", "{entry.pages}")
+  tab.type("Minutes to review", "{entry.review_minutes}")
+  tab.type("Private note", entry.note)
 }
 
-pub fn counting(asker: Asker, document_id: Str, count: CopiedPages) -> ExportCall<()> {
-  Server.filling.count_pages(asker.id, document_id, count)
+pub fn record(desk: BrowserTab, verb: Str, amount: Str, method: Str = "Cash") {
+  desk.type("Amount", amount)
+  desk.type(css(".money-form select"), method)
+  desk.click(verb)
 }
 
-pub fn Office.count(self, asker: Asker, document_id: Str, count: CopiedPages) {
-  @clerk.send(counting(asker, document_id, count))
+pub fn balance(tab: BrowserTab) -> Text { tab.texts(css(".balance dt, .balance dd")).join(" ") }
+
+// The status, and what the requester is told to do.
+pub fn advice(tab: BrowserTab) -> List<Text> {
+  tab.reload()
+  tab.texts(css("hgroup .badge, .next-step"))
 }

@@ -1,40 +1,29 @@
 // test/old_desk is the data folder of a desk that the last build without books saved. Dev, a clerk,
 // released Contract to Ann. Bo has accepted Emails, and Cleo, a clerk, has an estimate of it.
 import test_tabs { css }
-import server/scenarios { kill, start, wait }
+import server/scenarios { kill, start }
 import ./account { signed_in }
 import ./desk
 import ./filling
-import ./main { play_on }
-import ./office { Asker, Office, asks_as }
+import ./office { Asker, Office, advice, asks_as, play_saved_desk }
 import ./rates
-import ./receipts { advice }
 import ./requests
 import ./worksheets
 
 with scenarios
 
-const log: [u8] = embed "../test/old_desk/state.0"
-const spare_log: [u8] = embed "../test/old_desk/state.1"
-const repeats: [u8] = embed "../test/old_desk/state.repeats"
+const old_desk = embed "../test/old_desk/"
 
+// This desk has only two documents, which have the figures of the office's Contract and Emails.
 fn play_old_desk(scene: fn(Office)) {
-  files = [("data/state.0", log), ("data/state.1", spare_log), ("data/state.repeats", repeats)]
-  play_on(files, () => {
-    // Every scene uses the same idempotency keys, so those that the desk saved have to expire.
-    wait(72h)
-    (contract, emails) = (asker("ann").stage().document_ids(), asker("bo").stage().document_ids())
-    scene(Office {
-      clerk: signed_in("dev"),
-      contract: contract[0],
-      emails: emails[0],
-      invoice: "",
-      letters: "",
-    })
+  play_saved_desk(old_desk, () => {
+    contract = saved_asker("ann").stage().document_ids()[0]
+    emails = saved_asker("bo").stage().document_ids()[0]
+    scene(Office { clerk: signed_in("dev"), contract, emails, invoice: "", letters: "" })
   })
 }
 
-fn asker(name: Str) -> Asker {
+fn saved_asker(name: Str) -> Asker {
   client = signed_in(name)
   Asker { id: client.send(Server.requests.mine())[0].id, client }
 }
@@ -42,7 +31,7 @@ fn asker(name: Str) -> Asker {
 test "an order that was complete stays so, owes nothing and takes no entries or counts"
     with test_tabs {
   play_old_desk(office => {
-    ann = asker("ann")
+    ann = saved_asker("ann")
     expect (ann.status(), ann.order().fee(), ann.order().due()) == (:complete, 2000, 0)
     expect office.clerk.send(Server.desk.queue(:finished)).requests.map(it => copy it.requester)
       == ["ann"]
@@ -67,7 +56,7 @@ test "an order that was complete stays so, owes nothing and takes no entries or 
 
 test "an order that was under way is released with nothing paid, and its fee is then due" {
   play_old_desk(office => {
-    bo = asker("bo")
+    bo = saved_asker("bo")
     expect (bo.status(), bo.order().paid()) == (:accepted, 0)
     office.release(bo.id, [office.emails])
     kill()
@@ -80,7 +69,7 @@ test "an order that was under way is released with nothing paid, and its fee is 
 
 test "an estimate that was on offer needs no deposit, though the desk's limit is $50.00" {
   play_old_desk(office => {
-    cleo = asker("cleo")
+    cleo = saved_asker("cleo")
     cleo.accept(1, [office.emails])
     expect (cleo.status(), cleo.order().fee(), cleo.order().deposit()) == (:accepted, 14800, 0)
     expect cleo.client.send(Server.rates.deposit_limit()) == 50.00

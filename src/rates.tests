@@ -2,18 +2,10 @@ import test_tabs { css, open_tab }
 import server/scenarios { TestClient }
 import ./account { joined, signed_in }
 import ./main { play }
+import ./office { set_deposit_limit, set_rates }
 import ./people { invited }
 
 with scenarios
-
-pub fn set_rates(admin: TestClient, rates: Rates) {
-  _ = admin.send(Server.rates.change(Edit.of(admin.send(Server.rates.current()), rates)))
-}
-
-pub fn set_deposit_limit(admin: TestClient, limit: DepositLimit) {
-  change = Edit.of(admin.send(Server.rates.deposit_limit()), limit)
-  _ = admin.send(Server.rates.change_deposit_limit(change))
-}
 
 test "an admin changes the rates, and a visitor sees them" with test_tabs {
   play(() => {

@@ -5,25 +5,10 @@ import ../share/pricing { Rates }
 import ./account { signed_in }
 import ./filling
 import ./main { play }
-import ./office { contract, counting, emails, open_office }
+import ./office { advice, balance, contract, counting, emails, open_office, record, set_rates }
 import ./people { invited }
-import ./rates { set_rates }
 
 with scenarios, test_tabs
-
-pub fn record(desk: BrowserTab, verb: Str, amount: Str, method: Str = "Cash") {
-  desk.type("Amount", amount)
-  desk.type(css(".money-form select"), method)
-  desk.click(verb)
-}
-
-pub fn balance(tab: BrowserTab) -> Text { tab.texts(css(".balance dt, .balance dd")).join(" ") }
-
-// The status, and what the requester is told to do.
-pub fn advice(tab: BrowserTab) -> List<Text> {
-  tab.reload()
-  tab.texts(css("hgroup .badge, .next-step"))
-}
 
 test "a clerk takes a fee in two payments, and the receipt shows both" {
   play(() => {

@@ -2,9 +2,8 @@
 import test_tabs { BoundingBox, BrowserTab, css }
 import server/scenarios { wait }
 import ./main { play }
-import ./office { open_office, retitle }
+import ./office { open_office, public_titles, retitle }
 import ./people { invited }
-import ./released { public_titles }
 
 with scenarios, test_tabs
 

@@ -1,11 +1,10 @@
 import calls { Edit }
 import test_tabs { css, open_blank_tab, open_tab }
-import time
 import server/scenarios { anonymous, move_clock, wait }
 import ./account { join_by_form, signed_in }
 import ./catalog { Entry }
 import ./main { play }
-import ./office { Office, contract, enter, open_office }
+import ./office { Office, contract, enter, open_office, public_titles }
 
 with scenarios, test_tabs
 
@@ -36,12 +35,6 @@ test "a visitor sees each released document once, newest first, and can search t
     tab.type("Search", "april")
     expect tab.texts(css("tbody .title")) == ["Invoice"]
   })
-}
-
-// Sets the server's clock, and returns the office with its clerk signed in afresh.
-fn Office.at(self, when: Str) -> Office {
-  move_clock((time.parse(when) else panic("it isn't a time")) - Clock.now())
-  Office { ..self, clerk: signed_in("cleo") }
 }
 
 test "the public list gives the month of first release, newest first and then by title" {
@@ -104,10 +97,6 @@ test "a visitor asks for a copy, and the request is filled in once they've joine
     tab.click("Send request")
     expect tab.is_visible("A copy of this document from the public list, please.")
   })
-}
-
-pub fn public_titles() -> List<Text> {
-  anonymous().send(Server.released.list()).map(it => copy it.title)
 }
 
 // Another clerk puts the requester's name in the contract's title.

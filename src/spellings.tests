@@ -1,11 +1,11 @@
 // Other ways to write a released document's title. test/two_spellings_desk is the data folder of a
 // desk that took "--" and "—" to differ. Cleo, a clerk, released "Lot 3/4 survey" to Ann.
 import test_tabs { css }
-import server/scenarios { wait }
+import server/scenarios
 import ./account { signed_in }
 import ./catalog { Entry }
-import ./main { play, play_on }
-import ./office { asks, correct, enter, look_up, open_office, retitle, titled }
+import ./main { play }
+import ./office { asks, correct, enter, look_up, open_office, play_saved_desk, retitle, titled }
 import ./worksheets
 
 with scenarios
@@ -53,14 +53,10 @@ test "a fraction sign, a run of dashes or an accent for an apostrophe makes no n
   })
 }
 
-const log: [u8] = embed "../test/two_spellings_desk/state.0"
-const spare_log: [u8] = embed "../test/two_spellings_desk/state.1"
-const repeats: [u8] = embed "../test/two_spellings_desk/state.repeats"
+const two_spellings_desk = embed "../test/two_spellings_desk/"
 
 test "a desk that has two spellings of a title keeps both, and takes no more" {
-  files = [("data/state.0", log), ("data/state.1", spare_log), ("data/state.repeats", repeats)]
-  play_on(files, () => {
-    wait(72h)  // As in old_desk.tests, the saved idempotency keys have to expire.
+  play_saved_desk(two_spellings_desk, () => {
     cleo = signed_in("cleo")
     saved = cleo.send(Server.catalog.list())[3..]
     expect saved.map(it => (Text(it.entry.title), it.is_released))

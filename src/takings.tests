@@ -3,19 +3,10 @@ import server/scenarios { anonymous, move_clock }
 import ../share/pricing { Dollars }
 import ./account { joined, sign_in_by_form, signed_in }
 import ./main { play }
-import ./office { Office, open_office, paying, refunding, voiding }
+import ./office { Office, advice, moment, open_office, paying, refunding, voiding }
 import ./people { invited }
-import ./receipts { advice }
 
 with scenarios
-
-fn moment(text: Str) -> Moment { time.parse(text) else panic("that's not a time") }
-
-// Sets the server's clock, and returns the office with its clerk signed in again.
-fn at(office: Office, when: Str) -> Office {
-  move_clock(moment(when) - office.clerk.send(Server.takings.clock()))
-  Office { ..office, clerk: signed_in("cleo") }
-}
 
 fn open_in_los_angeles(name: Str, address: Str) -> BrowserTab {
   tab = open_blank_tab(browser: name)
@@ -33,14 +24,14 @@ fn totals_on(tab: BrowserTab, day: Str) -> List<Text> {
 test "the takings go by the clerk's own day, and a void counts on the day that it's made"
     with test_tabs {
   play(() => {
-    var office = at(open_office(), "2028-01-10T09:00:00-08:00")
+    var office = open_office().at("2028-01-10T09:00:00-08:00")
     (dev, _) = invited("dev", :clerk)
     (ann, bo) =
       (office.order_for("ann", [office.contract]), office.order_for("bo", [office.contract]))
     for asker in [ann, bo] { office.release(asker.id, [office.contract]) }
-    office = at(office, "2028-01-11T09:00:00-08:00")
+    office = office.at("2028-01-11T09:00:00-08:00")
     office.pay(bo, 5.00)
-    office = at(office, "2028-01-11T16:30:00-08:00")
+    office = office.at("2028-01-11T16:30:00-08:00")
     office.pay(ann, 20.00, :check)
     office.collect(ann)
 
@@ -52,7 +43,7 @@ test "the takings go by the clerk's own day, and a void counts on the day that i
       "4:30 PM", "ann", "Payment", "Check", "cleo", "$20.00",
     ]
 
-    office = at(office, "2028-01-12T10:00:00-08:00")
+    office = office.at("2028-01-12T10:00:00-08:00")
     dev.send(voiding(ann, 0, "Check returned"))
     expect dev.send(voiding(ann, 0)) fails e and e.message.contains("already been voided")
     expect totals_on(tab, "2028-01-12") == ["$0.00", "-$20.00", "$0.00"]
@@ -82,7 +73,7 @@ test "a day on which the clocks change has each of its entries, and no other day
       ("2027-03-14T23:59:00-07:00", 400),
       ("2027-03-15T00:01:00-07:00", 800),
     ] {
-      office = at(office, when)
+      office = office.at(when)
       office.pay(ann, Dollars.units(cents), :card)
     }
 

@@ -1,8 +1,7 @@
 import test_tabs { css }
 import server/scenarios
-import ./catalog { fill_in }
 import ./main { play }
-import ./office { asks, contract, open_office }
+import ./office { asks, contract, fill_in, open_office }
 import ./people { invited }
 import ./requests
 
