@@ -1,4 +1,4 @@
-import calls { Edit }
+import calls
 import test_tabs { css }
 import server/scenarios { becomes_true, kill, start, wait }
 import ../share/pricing { Rates }
@@ -6,7 +6,7 @@ import ./account { joined, sign_in_by_form, signed_in }
 import ./catalog { Entry }
 import ./desk
 import ./main { play }
-import ./office { Asker, asks, contract, open_office, set_rates }
+import ./office { Asker, asks, correct, open_office, set_rates }
 import ./requests
 import ./worksheets
 
@@ -112,8 +112,7 @@ test "an acceptance that the clerk's correction overtakes is refused in words" w
     tab.click("Accept this fee")
     tab.set_network(:late_request(5s))
     tab.click("Accept")
-    longer = Edit.of(contract, Entry { ..contract, pages: 2_000 })
-    _ = office.clerk.send(Server.catalog.correct(office.contract, longer))
+    correct(office.clerk, office.contract, entry => Entry { ..entry, pages: 2_000 })
     office.send(ann.id)
     wait(6s)
     expect tab.has_text(css("body"), "nothing was accepted")
@@ -126,7 +125,7 @@ test "only the requester can accept, once, and only documents that were offered"
     office = open_office()
     ann = office.estimate_for("ann", [office.contract, office.letters])
     for other in [joined("mal"), copy office.clerk] {
-      impostor = Asker { client: other, id: ann.id }
+      impostor = Asker { ..ann, client: other }
       expect impostor.accept(1, [office.contract]) fails e and e.kind is :not_found
     }
 
@@ -147,8 +146,12 @@ test "an accepted fee outlasts a correction, new rates, a restart and all that t
     ann.accept(1, [office.contract])
     accepted = ann.order()
 
-    longer = Edit.of(contract, Entry { ..contract, pages: 2_000, review_minutes: 600 })
-    _ = office.clerk.send(Server.catalog.correct(office.contract, longer))
+    correct(office.clerk, office.contract, entry => Entry {
+      ..entry,
+      pages: 2_000,
+      review_minutes: 600,
+    })
+
     set_rates(signed_in("admin"), Rates { per_page: 1.00, per_hour: 90.00 })
     expect office.list(ann.id, [office.letters]) fails e
       and e.message.contains("already been accepted")

@@ -8,9 +8,8 @@ import ./catalog { Entry }
 import ./counter
 import ./filling
 import ./main { play }
-import ./office { Asker, paying, refunding, releasing, voiding, withholding_rest }
+import ./office { asks_as, paying, refunding, releasing, voiding, withholding_rest }
 import ./privacy { try_clerks_work }
-import ./requests
 import ./worksheets
 import ./people { invited }
 
@@ -73,7 +72,8 @@ fn set_up_users(name: Str) -> Customer {
 
 // These steps only work in order, so the test couldn't make them up.
 fn take_through_every_step(clerk: TestClient, resident: TestClient, name: Str) {
-  id = resident.send(Server.requests.ask("Records for {name}", ""))
+  asker = asks_as(resident, "Records for {name}")
+  id = asker.id
   for kind in ["deed", "map", "memo", "plan"] {
     entry = Entry { title: "The {name} {kind}", pages: 2, review_minutes: 10 }
     clerk.send(Server.worksheets.add_new(id, entry))
@@ -82,10 +82,9 @@ fn take_through_every_step(clerk: TestClient, resident: TestClient, name: Str) {
   proposal = clerk.send(Server.worksheets.open(id)).proposal
   document_ids = proposal.estimate.document_ids()
   clerk.send(Server.worksheets.send(id, Seen.of(proposal)))
-  resident.send(Server.requests.accept(id, Seen.of(1), document_ids))
+  asker.accept(1, document_ids)
 
   // The test may have changed the rates by now.
-  asker = Asker { client: resident, id }
   clerk.send(paying(asker, 0.01))
   clerk.send(voiding(asker, 0))
   clerk.send(paying(asker, Dollars.units(asker.order().due())))

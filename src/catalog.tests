@@ -1,8 +1,8 @@
-import test_tabs { BrowserTab, css }
+import test_tabs { css }
 import server/scenarios
 import ./account { joined }
 import ./main { play }
-import ./office { asks, contract, fill_in, letters, open_office }
+import ./office { asks, contract, correct, correcting, fill_in, letters, open_office, retitle }
 import ./people { invited }
 import ./worksheets
 
@@ -40,8 +40,7 @@ test "a title can't be entered twice, however it's spaced or capitalized" {
     expect cleo.send(Server.catalog.add(twin)) fails e and e.message.contains("already has")
 
     id = cleo.send(Server.catalog.add(letters))
-    expect cleo.send(Server.catalog.correct(id, Edit.of(letters, twin))) fails e
-      and e.message.contains("already has")
+    expect retitle(cleo, id, twin.title) fails e and e.message.contains("already has")
   })
 }
 
@@ -56,9 +55,8 @@ test "a released document isn't entered as new by spacing its words differently"
         and e.message.contains("already has")
       expect office.clerk.send(Server.worksheets.add_new(bo.id, twin)) fails e
         and e.message.contains("already has")
-      expect office.clerk.send(
-        Server.catalog.correct(office.letters, Edit.of(letters, twin))
-      ) fails e and e.message.contains("already has")
+      expect retitle(office.clerk, office.letters, twin.title) fails e
+        and e.message.contains("already has")
     }
   })
 }
@@ -67,9 +65,9 @@ test "a clerk can't overwrite a correction that they haven't seen" {
   play(() => {
     ((cleo, _), (dev, _)) = (invited("cleo", :clerk), invited("dev", :clerk))
     id = cleo.send(Server.catalog.add(contract))
-    _ = cleo.send(Server.catalog.correct(id, Edit.of(contract, Entry { ..contract, pages: 21 })))
-    late = Edit.of(contract, Entry { ..contract, pages: 19 })
-    expect dev.send(Server.catalog.correct(id, late)) fails e and e.code == "changed_elsewhere"
+    late = correcting(dev, id, entry => Entry { ..entry, pages: 19 })
+    correct(cleo, id, entry => Entry { ..entry, pages: 21 })
+    expect dev.send(late) fails e and e.code == "changed_elsewhere"
   })
 }
 

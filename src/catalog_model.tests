@@ -1,13 +1,13 @@
 // Plays two clerks' generated edits on the server, and on a plain model of what NOTES.md says about
 // titles, marks and counts. Each clerk has a request of their own, which the other handles.
-import server/scenarios { TestClient, anonymous, kill, start }
+import server/scenarios { TestClient, kill, start }
 import ./account { joined }
 import ./catalog { Entry }
 import ./main { play }
-import ./office { Asker, Office, correct, enter, look_up, open_office, retitle }
+import ./office {
+  Asker, Office, asks_as, correct, enter, look_up, open_office, public_titles, retitle,
+}
 import ./people { invited }
-import ./released
-import ./requests
 import ./worksheets
 
 with scenarios
@@ -100,11 +100,7 @@ fn Town.apply(edit self, clerk: Clerk, step: Step) {
       client.send(Server.worksheets.reuse(@clerks[Int(other_than(clerk))].id, @id_at(at)))
     }
     :release(at) => {
-      ann = Asker { client: @ann, id: @ann.send(Server.requests.ask("Records", "")) }
-      @office.list(ann.id, [@id_at(at)])
-      @office.send(ann.id)
-      ann.accept(1, [@id_at(at)])
-      @office.release(ann.id, [@id_at(at)])
+      @office.release(@office.order_as(@ann, [@id_at(at)]).id, [@id_at(at)])
     }
     :restart => {
       kill()
@@ -132,7 +128,7 @@ fn Town.expect_same_as(self, papers: [Paper]) {
     }
   }
 
-  expect anonymous().send(Server.released.list()).map(it => it.title.lower_ascii())
+  expect public_titles().map(title => title.lower_ascii())
     == papers.filter(it => it.releases > 0).map(it => Text(it.name.name)).sorted()
 }
 
@@ -142,11 +138,7 @@ test "the catalog agrees with a plain model" (steps: Steps) {
   set_time_limit(5m)
   play(() => {
     office = open_office()
-    clerks = [copy office.clerk, invited("dev", :clerk).0].map(client => Asker {
-      client,
-      id: client.send(Server.requests.ask("Salaries", "")),
-    })
-
+    clerks = [asks_as(office.clerk), asks_as(invited("dev", :clerk).0)]
     var town = Town { office, ann: joined("ann"), clerks }, papers = List<Paper>()
 
     // Drawn steps would seldom get as far as a mark or a former title by themselves.

@@ -83,9 +83,7 @@ test "a count reaches no other order or estimate, nor the catalog or the public 
     (office, (dev, _)) = (open_office(), invited("dev", :clerk))
     (ann, bo) =
       (office.order_for("ann", [office.contract]), office.order_for("bo", [office.contract]))
-    devs = Asker { id: dev.send(Server.requests.ask("Paving records", "")), client: dev }
-    office.list(devs.id, [office.contract])
-    office.send(devs.id)
+    devs = office.estimate_as(dev, [office.contract])
     office.release(ann.id, [office.contract])
 
     office.count(ann, office.contract, 12)

@@ -1,13 +1,14 @@
-import calls { Edit, Seen }
+import calls { Seen }
 import test_tabs { css }
 import server/scenarios
 import ../share/pricing { Rates }
 import ./account { signed_in }
 import ./catalog { Entry }
 import ./main { play }
-import ./office { Asker, Office, asks, contract, open_office, set_deposit_limit, set_rates }
+import ./office {
+  Asker, Office, asks, contract, correct, open_office, set_deposit_limit, set_rates,
+}
 import ./worksheets
-import ./requests
 
 with scenarios
 
@@ -81,7 +82,7 @@ test "a correction takes back just the estimates that list the document" {
       Entry { ..contract, review_minutes: 1 },
       Entry { ..contract, title: "Lease" },
     )
-    _ = office.clerk.send(Server.catalog.correct(office.contract, Edit.of(contract, corrected)))
+    correct(office.clerk, office.contract, _ => corrected)
     expect ann.stage() is :revising and bo.stage() is :revising and cy.stage() is :offered(_)
   })
 }
@@ -91,8 +92,12 @@ test "a new note, department or rate leaves a sent estimate as it was" {
     office = open_office()
     ann = office.estimate_for("ann", [office.contract])
     sent = ann.stage()
-    refiled = Entry { ..contract, note: "Box 15", department: :parks }
-    _ = office.clerk.send(Server.catalog.correct(office.contract, Edit.of(contract, refiled)))
+    correct(office.clerk, office.contract, entry => Entry {
+      ..entry,
+      note: "Box 15",
+      department: :parks,
+    })
+
     higher = Rates { per_page: 1.00, per_hour: 90.00 }
     set_rates(signed_in("admin"), higher)
     expect ann.stage() == sent
@@ -119,12 +124,9 @@ test "an estimate doesn't expire, and keeps the rates and the limit that it was 
 test "a clerk's correction takes back their own estimate, which another clerk has to send again" {
   play(() => {
     office = open_office()
-    cleo = Asker { client: office.clerk, id: office.clerk.send(Server.requests.ask("Bids", "")) }
     colleague = Office { ..office, clerk: signed_in("admin") }
-    colleague.list(cleo.id, [office.contract])
-    colleague.send(cleo.id)
-    quicker = Edit.of(contract, Entry { ..contract, review_minutes: 0 })
-    _ = office.clerk.send(Server.catalog.correct(office.contract, quicker))
+    cleo = colleague.estimate_as(office.clerk, [office.contract])
+    correct(office.clerk, office.contract, entry => Entry { ..entry, review_minutes: 0 })
     expect cleo.stage() is :revising
     expect office.send(cleo.id) fails e and e.message.contains("your own")
   })

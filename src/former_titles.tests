@@ -2,7 +2,7 @@
 import test_tabs { css }
 import server/scenarios { anonymous, kill, start }
 import ./main { play }
-import ./office { asks, enter, look_up, open_office, retitle, titled }
+import ./office { asks, enter, look_up, open_office, public_titles, retitle, titled }
 import ./people { invited }
 import ./released
 import ./worksheets
@@ -69,8 +69,7 @@ test "clerks find a document by a former title, and outsiders aren't shown one" 
     tab.type("Search", "paving")
     expect tab.texts(css("tbody .title")) == ["Paving contract rider", "Road contract 2026"]
 
-    expect anonymous().send(Server.released.list()).map(it => copy it.title)
-      == ["Road contract 2026"]
+    expect public_titles() == ["Road contract 2026"]
     expect not anonymous().post_call(Server.released.list()).contains("Paving")
     expect ann.open_tab().texts(css("tbody .title")) == ["Paving contract"]
 

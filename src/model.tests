@@ -1,19 +1,18 @@
 // Plays generated steps on the server and on a plain model of NOTES.md, which shares no code with
 // it. The proofs say what can't happen, and this checks that what should go through does.
-import calls { Edit }
-import server/scenarios { TestClient, anonymous, kill, start }
+import calls
+import server/scenarios { TestClient, kill, start }
 import ../share/books { Method }
 import ../share/pricing { Dollars, Rates }
-import ./account { signed_in }
+import ./account { joined, signed_in }
 import ./catalog { Entry }
 import ./desk
 import ./filling
 import ./main { play }
 import ./office {
-  Asker, Office, asks, asks_as, contract, invoice, open_office, refunding, set_deposit_limit,
-  set_rates, voiding, withholding_rest,
+  Asker, Office, asks_as, contract, correct, invoice, look_up, open_office, public_titles,
+  refunding, set_deposit_limit, set_rates, voiding, withholding_rest,
 }
-import ./released
 import ./requests
 import ./takings
 import ./worksheets
@@ -269,12 +268,11 @@ fn Town.apply(self, seen: Model, resident: Resident, step: Step) {
     :withdraw => asker.client.send(Server.requests.withdraw(asker.id))
     :close => clerk.send(Server.desk.close(asker.id, "We have none."))
     :release(paper) => @office.release(asker.id, [@id_of(paper)])
-    :withhold(paper) => clerk.send(Server.filling.withhold(asker.id, @id_of(paper), "It's sealed."))
+    :withhold(paper) => @office.withhold(asker, @id_of(paper))
     :waive(paper) => clerk.send(Server.filling.waive_review(asker.id, @id_of(paper)))
     :add_a_page(paper) => {
-      entry = seen.entries[Int(paper)]
-      longer = Edit.of(entry, Entry { ..entry, pages: entry.pages + 1 })
-      _ = clerk.send(Server.catalog.correct(@id_of(paper), longer))
+      expect look_up(clerk, @id_of(paper)).entry == seen.entries[Int(paper)]
+      correct(clerk, @id_of(paper), entry => Entry { ..entry, pages: entry.pages + 1 })
     }
     :change_rates => set_rates(@admin, Rates { per_page: 0.10, per_hour: 25.00 })
     :restart => {
@@ -327,8 +325,7 @@ fn Town.expect_same_as(self, model: Model) {
   expect @office.clerk.send(ever).totals
     == Method.all.map(method => net(slips.filter(slip => slip.method == method)))
 
-  public_titles = anonymous().send(Server.released.list()).map(it => copy it.title)
-  expect public_titles
+  expect public_titles()
     == Paper.all.filter(it => model.public.has(it)).map(it => Text(model.entries[Int(it)].title))
 }
 
@@ -336,14 +333,11 @@ fn Town.expect_same_as(self, model: Model) {
 fn compare(steps: [(Resident, Step)], is_one_person: Bool = false) {
   play(() => {
     office = open_office()
-    ann = asks("ann")
-    askers = [copy ann, if is_one_person { asks_as(ann.client) } else { asks("bo") }]
-    for asker in askers {
-      office.list(asker.id, [office.contract, office.invoice])
-      office.send(asker.id)
-    }
-
-    town = Town { office, admin: signed_in("admin"), askers, next: asks_as(ann.client) }
+    ann = joined("ann")
+    askers = [copy ann, if is_one_person { copy ann } else { joined("bo") }].map(
+      client => office.estimate_as(client, [office.contract, office.invoice])
+    )
+    town = Town { office, admin: signed_in("admin"), askers, next: asks_as(ann) }
     var model = Model {}
     for (resident, step) in steps {
       var went_through = true

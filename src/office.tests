@@ -90,13 +90,22 @@ pub fn look_up(clerk: TestClient, id: Str) -> Cataloged {
   clerk.send(Server.catalog.list()).first_where(it => it.id == id) else panic("it isn't there")
 }
 
-pub fn correct(clerk: TestClient, id: Str, change: fn(Entry) -> Entry) {
+// The change is made to the document as it is now.
+pub fn correcting(clerk: TestClient, id: Str, change: fn(Entry) -> Entry) -> ExportCall<Entry> {
   entry = look_up(clerk, id).entry
-  _ = clerk.send(Server.catalog.correct(id, Edit.of(entry, change(entry))))
+  Server.catalog.correct(id, Edit.of(entry, change(entry)))
+}
+
+pub fn correct(clerk: TestClient, id: Str, change: fn(Entry) -> Entry) {
+  _ = clerk.send(correcting(clerk, id, change))
+}
+
+pub fn retitling(clerk: TestClient, id: Str, title: Str) -> ExportCall<Entry> {
+  correcting(clerk, id, entry => Entry { ..entry, title })
 }
 
 pub fn retitle(clerk: TestClient, id: Str, title: Str) {
-  correct(clerk, id, entry => Entry { ..entry, title })
+  _ = clerk.send(retitling(clerk, id, title))
 }
 
 // ## Asking and accepting
@@ -104,11 +113,13 @@ pub fn retitle(clerk: TestClient, id: Str, title: Str) {
 // A resident, and the id of their request.
 pub data Asker { client: TestClient, id: Text }
 
+const usual_subject = "Paving records"
+
+// Has a new resident ask.
 pub fn asks(name: Str) -> Asker { asks_as(joined(name)) }
 
-pub fn asks_as(client: TestClient) -> Asker {
-  id = client.send(Server.requests.ask("Paving records", ""))
-  Asker { client, id }
+pub fn asks_as(client: TestClient, subject: Str = usual_subject) -> Asker {
+  Asker { client, id: client.send(Server.requests.ask(subject, "")) }
 }
 
 pub fn Asker.stage(self) -> Stage { @client.send(Server.requests.one(@id)).stage }
@@ -132,28 +143,38 @@ pub fn Office.send(self, id: Str) {
   @clerk.send(Server.worksheets.send(id, Seen.of(proposal)))
 }
 
-// Has a new resident ask, and sends them an estimate.
-pub fn Office.estimate_for(self, name: Str, document_ids: [Text]) -> Asker {
-  asker = asks(name)
+// Has someone ask, and sends them an estimate of these documents.
+pub fn Office.estimate_as(
+  self,
+  client: TestClient,
+  document_ids: [Text],
+  subject: Str = usual_subject,
+) -> Asker {
+  asker = asks_as(client, subject)
   @list(asker.id, document_ids)
   @send(asker.id)
   asker
 }
 
 // The same, and they accept all of it.
-pub fn Office.order_for(self, name: Str, document_ids: [Text]) -> Asker {
-  asker = @estimate_for(name, document_ids)
+pub fn Office.order_as(
+  self,
+  client: TestClient,
+  document_ids: [Text],
+  subject: Str = usual_subject,
+) -> Asker {
+  asker = @estimate_as(client, document_ids, subject)
   asker.accept(1, document_ids)
   asker
 }
 
-// The same, for someone who already has an account.
-pub fn Office.order_as(self, client: TestClient, document_ids: [Text]) -> Asker {
-  asker = asks_as(client)
-  @list(asker.id, document_ids)
-  @send(asker.id)
-  asker.accept(1, document_ids)
-  asker
+// These two are for a new resident.
+pub fn Office.estimate_for(self, name: Str, document_ids: [Text]) -> Asker {
+  @estimate_as(joined(name), document_ids)
+}
+
+pub fn Office.order_for(self, name: Str, document_ids: [Text]) -> Asker {
+  @order_as(joined(name), document_ids)
 }
 
 // Ann accepts "Report 1" and so on up to this number, and pays any deposit.

@@ -3,9 +3,8 @@ import test_tabs { BrowserTab, css }
 import server/scenarios { TestClient, kill, start }
 import ./catalog { Entry }
 import ./main { play }
-import ./office { Asker, Office, asks, correct, enter, look_up, open_office }
+import ./office { Office, asks, asks_as, correct, enter, look_up, open_office }
 import ./people { invited }
-import ./requests
 import ./worksheets
 
 with scenarios, test_tabs
@@ -14,10 +13,6 @@ with scenarios, test_tabs
 fn dev_and_cleo() -> (Office, TestClient) {
   office = open_office()
   (Office { ..office, clerk: invited("dev", :clerk).0 }, office.clerk)
-}
-
-fn asked_by(client: TestClient) -> Asker {
-  Asker { client, id: client.send(Server.requests.ask("Salaries", "")) }
 }
 
 fn set_figures(clerk: TestClient, id: Str, pages: Int, review_minutes: Int) {
@@ -31,7 +26,7 @@ test "the worksheet says what the requester changed a document from, and it can 
     ((office, cleo), bo) = (dev_and_cleo(), asks("bo"))
     survey = enter(office.clerk, "Salary survey")
     set_figures(cleo, survey, 10, 30)
-    request = asked_by(cleo)
+    request = asks_as(cleo)
     set_figures(cleo, survey, 1, 0)
     office.list(request.id, [survey])
     office.list(bo.id, [survey])
@@ -60,7 +55,7 @@ test "the worksheet marks what the requester entered, but not what they only des
       correct(cleo, audit, entry => Entry { ..entry, title: "Audit 2026", department: :finance })
     }
 
-    request = asked_by(cleo)
+    request = asks_as(cleo)
     office.list(request.id, [claims, audit])
     tab = office.clerk.open_tab("/desk/{request.id}")
     expect marks(tab) == ["The requester entered this."]
@@ -77,7 +72,7 @@ test "the worksheet marks what the requester entered, but not what they only des
 test "an estimate isn't sent past a mark that came too late to be seen" {
   play(() => {
     (office, cleo) = dev_and_cleo()
-    (audit, request) = (enter(office.clerk, "Audit"), asked_by(cleo))
+    (audit, request) = (enter(office.clerk, "Audit"), asks_as(cleo))
     office.list(request.id, [audit])
     tab = office.clerk.open_tab("/desk/{request.id}")
     tab.set_network(:late_request(5s))
@@ -98,7 +93,7 @@ test "an estimate isn't sent past a mark that came too late to be seen" {
 test "the counts in a clerk's catalog and picker leave out their own requests" {
   play(() => {
     ((office, cleo), bo, ann) = (dev_and_cleo(), asks("bo"), asks("ann"))
-    (audit, request) = (enter(office.clerk, "Audit"), asked_by(cleo))
+    (audit, request) = (enter(office.clerk, "Audit"), asks_as(cleo))
     office.list(bo.id, [audit])
     (cataloging, suggesting) = (Server.catalog.list(), Server.worksheets.suggest(ann.id, "Audit"))
     sent_before = (cleo.send(cataloging), cleo.send(suggesting))

@@ -1,6 +1,6 @@
 // Each of these plays a scene twice, changing only a secret, and fails if any route then sends an
 // outsider something different.
-import calls { Edit, Seen }
+import calls { Seen }
 import server/scenarios { Reply, TestClient, anonymous, move_clock }
 import server/two_worlds
 import ../share/books { Standing }
@@ -12,10 +12,10 @@ import ./counter
 import ./filling
 import ./main { play }
 import ./office {
-  Asker, Office, asks, contract, enter, invoice, letters, open_office, paying, releasing, voiding,
+  Office, asks, asks_as, contract, correcting, enter, invoice, letters, open_office, paying,
+  releasing, retitle, retitling, voiding,
 }
 import ./people { invited }
-import ./requests
 import ./takings
 import ./worksheets { Proposal }
 
@@ -35,11 +35,9 @@ test "nobody outside the office can tell who asked for a released document" {
   })
 }
 
+// two_worlds needs the last reply, which `Office.release` doesn't return.
 fn obtain(office: Office, client: TestClient, subject: Str, document_ids: [Text]) -> Reply {
-  asker = Asker { client, id: client.send(Server.requests.ask(subject, "")) }
-  office.list(asker.id, document_ids)
-  office.send(asker.id)
-  asker.accept(1, document_ids)
+  asker = office.order_as(client, document_ids, subject)
   office.clerk.post_call(releasing(office.clerk, asker.id, document_ids))
 }
 
@@ -75,11 +73,12 @@ test "neither a requester nor a visitor can tell what a clerk's note says, or th
     ann = office.order_for("ann", [office.contract])
     bo = office.estimate_for("bo", [office.contract])
     office.release(ann.id, [office.contract])
-    noted = Edit.of(contract, Entry { ..contract, note: "Ask counsel about page 4." })
+    note = "Ask counsel about page 4."
+    noting = correcting(office.clerk, office.contract, entry => Entry { ..entry, note })
     _ = worlds.secretly(
       owner: office.clerk,
       outsiders: [ann.client, bo.client, anonymous()],
-      () => office.clerk.post_call(Server.catalog.correct(office.contract, noted)),
+      () => office.clerk.post_call(noting),
     )
     try_clerks_work([ann.client, bo.client, anonymous()], ann.id, office.contract)
   })
@@ -101,10 +100,8 @@ test "no outsider can tell what name was taken out of a released document's titl
 }
 
 fn take_name_out(office: Office, name: Str) -> Reply {
-  named = Entry { ..contract, title: "Lease for {name}" }
-  _ = office.clerk.send(Server.catalog.correct(office.contract, Edit.of(contract, named)))
-  nameless = Edit.of(named, Entry { ..contract, title: "Lease" })
-  office.clerk.post_call(Server.catalog.correct(office.contract, nameless))
+  retitle(office.clerk, office.contract, "Lease for {name}")
+  office.clerk.post_call(retitling(office.clerk, office.contract, "Lease"))
 }
 
 // This has a small catalog of its own. With all of the office's documents, there would be too many
@@ -116,7 +113,7 @@ test "no route tells a clerk what's on the unsent list for their own request" {
     [contract_id, letters_id, invoice_id] = [contract, letters, invoice].map(
       entry => cleo.send(Server.catalog.add(entry))
     ) else panic("there are three")
-    id = cleo.send(Server.requests.ask("Salaries", ""))
+    id = asks_as(cleo, "Salaries").id
     for listed in [contract_id, letters_id] { cleo.send(Server.worksheets.reuse(bo.id, listed)) }
     _ = cleo.send(Server.worksheets.suggest(bo.id, ""))
     _ = worlds.secretly_either(

@@ -1,11 +1,13 @@
 // What happens when several people act at once, or the server fails under them.
-import calls { Edit, ExportCall, Seen }
+import calls { ExportCall, Seen }
 import tasks
 import server/scenarios { TestClient }
 import ./catalog { Entry }
 import ./filling
 import ./main { play }
-import ./office { asks, contract, counting, open_office, paying, releasing, voiding }
+import ./office {
+  asks, contract, correcting, counting, open_office, paying, releasing, retitling, voiding,
+}
 import ./people { invited }
 import ./released
 import ./requests
@@ -36,13 +38,13 @@ test "an acceptance that races a correction is refused, or else gets the price t
     office = open_office()
     ann = office.estimate_for("ann", [office.contract])
     accepting = Server.requests.accept(ann.id, Seen.of(1), [office.contract])
-    longer = Edit.of(contract, Entry { ..contract, pages: 2_000 })
-    correcting = Server.catalog.correct(office.contract, longer)
+    lengthening =
+      correcting(office.clerk, office.contract, entry => Entry { ..entry, pages: 2_000 })
     statuses = simulate(only: [], () => tasks.map_index(2, i => {
       if i == 0 {
         ann.client.post_call(accepting).status()
       } else {
-        office.clerk.post_call(correcting).status()
+        office.clerk.post_call(lengthening).status()
       }
     }))
 
@@ -67,10 +69,10 @@ test "a released document's title isn't free even while it's being changed" {
   play(() => {
     (office, (dev, _)) = (open_office(), invited("dev", :clerk))
     _ = office.release_to("ann", [office.contract])
-    retitled = Edit.of(contract, Entry { ..contract, title: "Lease" })
+    call = retitling(office.clerk, office.contract, "Lease")
     statuses = simulate(only: [], () => tasks.map_index(2, i => {
       if i == 0 {
-        office.clerk.post_call(Server.catalog.correct(office.contract, retitled)).status()
+        office.clerk.post_call(call).status()
       } else {
         dev.post_call(Server.catalog.add(contract)).status()
       }

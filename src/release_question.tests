@@ -1,5 +1,5 @@
 // What a clerk is asked before documents go on the public list.
-import test_tabs { BoundingBox, BrowserTab, css }
+import test_tabs { BoundingBox, css }
 import server/scenarios { wait }
 import ./main { play }
 import ./office { open_office, public_titles, retitle }

@@ -1,10 +1,8 @@
-import calls { Edit }
 import test_tabs { css, open_blank_tab, open_tab }
-import server/scenarios { anonymous, move_clock, wait }
+import server/scenarios { wait }
 import ./account { join_by_form, signed_in }
-import ./catalog { Entry }
 import ./main { play }
-import ./office { Office, contract, enter, open_office, public_titles }
+import ./office { enter, open_office, public_titles, retitle }
 
 with scenarios, test_tabs
 
@@ -99,17 +97,11 @@ test "a visitor asks for a copy, and the request is filled in once they've joine
   })
 }
 
-// Another clerk puts the requester's name in the contract's title.
-fn retitle_contract(office: Office) {
-  named = Edit.of(contract, Entry { ..contract, title: "Lease for Ann Smith" })
-  _ = signed_in("admin").send(Server.catalog.correct(office.contract, named))
-}
-
 test "a clerk confirms the title that will go public, and not the one that was accepted" {
   play(() => {
     office = open_office()
     ann = office.order_for("ann", [office.contract])
-    retitle_contract(office)
+    retitle(signed_in("admin"), office.contract, "Lease for Ann Smith")
     desk = office.clerk.open_tab("/desk/{ann.id}")
     desk.click("Release Contract")
     expect desk.is_visible("Release “Lease for Ann Smith”?")
@@ -125,20 +117,20 @@ test "no title goes public unseen, whenever it's changed and however it's releas
   play(() => {
     timing = Timing.all[each(0..Timing.all.size)]
     button = each("Release Contract", "Release all that remain")
-    office = open_office()
+    (office, admin, named) = (open_office(), signed_in("admin"), "Lease for Ann Smith")
     ann = office.order_for("ann", [office.contract, office.letters])
 
-    if timing is :before_opening { retitle_contract(office) }
+    if timing is :before_opening { retitle(admin, office.contract, named) }
     desk = office.clerk.open_tab("/desk/{ann.id}")
-    if timing is :while_reading { retitle_contract(office) }
+    if timing is :while_reading { retitle(admin, office.contract, named) }
     wait(15s)
     desk.click(button)
     var shown = desk.texts(css("dialog")).join("")
-    if timing is :while_confirming { retitle_contract(office) }
+    if timing is :while_confirming { retitle(admin, office.contract, named) }
     wait(15s)
     if timing is :while_sending { desk.set_network(:late_request(5s)) }
     desk.click("Yes, release")
-    if timing is :while_sending { retitle_contract(office) }
+    if timing is :while_sending { retitle(admin, office.contract, named) }
     wait(15s)
     desk.set_network(:ok)
 
@@ -149,7 +141,7 @@ test "no title goes public unseen, whenever it's changed and however it's releas
       desk.click("Yes, release")
     }
 
-    expect public_titles().has("Lease for Ann Smith")
+    expect public_titles().has(named)
     expect public_titles().all(title => title == "Letters" or shown.contains(title))
   })
 }

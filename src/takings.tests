@@ -1,7 +1,7 @@
 import test_tabs { BrowserTab, css, open_blank_tab, open_tab }
-import server/scenarios { anonymous, move_clock }
+import server/scenarios { anonymous }
 import ../share/pricing { Dollars }
-import ./account { joined, sign_in_by_form, signed_in }
+import ./account { joined, sign_in_by_form }
 import ./main { play }
 import ./office { Office, advice, moment, open_office, paying, refunding, voiding }
 import ./people { invited }

@@ -1,7 +1,7 @@
 import test_tabs { css }
 import server/scenarios
 import ./main { play }
-import ./office { asks, contract, fill_in, open_office }
+import ./office { asks, asks_as, contract, fill_in, open_office }
 import ./people { invited }
 import ./requests
 
@@ -54,7 +54,7 @@ test "listing takes a clerk, a real document and an open request" {
 test "a clerk can't probe the unsent list for their own request" {
   play(() => {
     office = open_office()
-    id = office.clerk.send(Server.requests.ask("Bids", ""))
+    id = asks_as(office.clerk).id
     invited("dev", :clerk).0.send(Server.worksheets.reuse(id, office.letters))
     expect office.clerk.send(Server.worksheets.suggest(id, "")) fails e and e.kind is :forbidden
     for document_id in [copy office.letters, copy office.invoice] {
