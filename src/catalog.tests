@@ -2,7 +2,7 @@ import test_tabs { css }
 import server/scenarios
 import ./account { joined }
 import ./main { play }
-import ./office { asks, contract, correct, correcting, fill_in, letters, open_office, retitle }
+import ./office { contract, correct, correcting, fill_in, open_office }
 import ./people { invited }
 import ./worksheets
 
@@ -29,35 +29,6 @@ test "a clerk catalogs a document with a note, and corrects it" with test_tabs {
     fill_in(tab, contract)
     tab.click("Add document")
     expect tab.is_visible("The catalog already has a document with that title.")
-  })
-}
-
-test "a title can't be entered twice, however it's spaced or capitalized" {
-  play(() => {
-    (cleo, _) = invited("cleo", :clerk)
-    _ = cleo.send(Server.catalog.add(contract))
-    twin = Entry { ..letters, title: " CONTRACT " }
-    expect cleo.send(Server.catalog.add(twin)) fails e and e.message.contains("already has")
-
-    id = cleo.send(Server.catalog.add(letters))
-    expect retitle(cleo, id, twin.title) fails e and e.message.contains("already has")
-  })
-}
-
-test "a released document isn't entered as new by spacing its words differently" {
-  play(() => {
-    (office, bo) = (open_office(), asks("bo"))
-    paving = office.clerk.send(Server.catalog.add(Entry { ..contract, title: "Paving contract" }))
-    office.release(office.order_for("ann", [paving]).id, [paving])
-    for gap in ["  ", "\u{a0}", "\t", " \u{200b}", ""] {
-      twin = Entry { ..contract, title: "Paving{gap}contract" }
-      expect office.clerk.send(Server.catalog.add(twin)) fails e
-        and e.message.contains("already has")
-      expect office.clerk.send(Server.worksheets.add_new(bo.id, twin)) fails e
-        and e.message.contains("already has")
-      expect retitle(office.clerk, office.letters, twin.title) fails e
-        and e.message.contains("already has")
-    }
   })
 }
 
@@ -90,17 +61,7 @@ test "the catalog shows what's released, and how many requests list each entry" 
   })
 }
 
-test "a released document isn't entered as new with a curly apostrophe or a longer dash" {
-  play(() => {
-    (office, bo) = (open_office(), asks("bo"))
-    id = office.clerk.send(Server.catalog.add(Entry { ..contract, title: "Mayor's diary 2026-27" }))
-    office.release(office.order_for("ann", [id]).id, [id])
-    twin = Entry { ..contract, title: each("Mayor’s diary 2026-27", "Mayor's diary 2026–27") }
-    expect office.clerk.send(Server.worksheets.add_new(bo.id, twin)) fails e
-      and e.message.contains("already has")
-  })
-}
-
+// This is here, and not in spellings.tests, because it calls catalog.stet's private functions.
 test "of two spellings that were saved earlier, the released one owns their title first" {
   var db = State {}
   for (id, title) in [("1", "Lot map"), ("2", "Lotmap")] {

@@ -1,6 +1,7 @@
 // What a clerk is asked before documents go on the public list.
 import test_tabs { BoundingBox, css }
 import server/scenarios { wait }
+import ./account { signed_in }
 import ./main { play }
 import ./office { open_office, public_titles, retitle }
 import ./people { invited }
@@ -11,6 +12,19 @@ const changes = "dialog li"
 
 fn change(accepted: Str, public: Str) -> Text {
   "Accepted as “{accepted}” Will be public as “{public}”"
+}
+
+test "a clerk confirms the title that will go public, and not the one that was accepted" {
+  play(() => {
+    office = open_office()
+    ann = office.order_for("ann", [office.contract])
+    retitle(signed_in("admin"), office.contract, "Lease for Ann Smith")
+    desk = office.clerk.open_tab("/desk/{ann.id}")
+    desk.click("Release Contract")
+    expect desk.is_visible("Release “Lease for Ann Smith”?")
+    desk.click("Yes, release")
+    expect public_titles() == ["Lease for Ann Smith"]
+  })
 }
 
 test "the question lists the changed titles, however far down a long order they are" {
@@ -170,5 +184,41 @@ test "a title goes public only as it was accepted, or as the question showed it"
     expect published.all(title => accepted_titles.has(title) or question.contains("“{title}”"))
     expect published.sorted() == going.map(it => copy it.1).sorted()
     expect listed == going.filter(it => it.0 != it.1).map(it => change(it.0, it.1))
+  })
+}
+
+type Timing = before_opening | while_reading | while_confirming | while_sending
+
+test "no title goes public unseen, whenever it's changed and however it's released" {
+  set_time_limit(5m)
+  play(() => {
+    timing = Timing.all[each(0..Timing.all.size)]
+    button = each("Release Contract", "Release all that remain")
+    (office, admin, named) = (open_office(), signed_in("admin"), "Lease for Ann Smith")
+    ann = office.order_for("ann", [office.contract, office.letters])
+
+    if timing is :before_opening { retitle(admin, office.contract, named) }
+    desk = office.clerk.open_tab("/desk/{ann.id}")
+    if timing is :while_reading { retitle(admin, office.contract, named) }
+    wait(15s)
+    desk.click(button)
+    var shown = desk.texts(css("dialog")).join("")
+    if timing is :while_confirming { retitle(admin, office.contract, named) }
+    wait(15s)
+    if timing is :while_sending { desk.set_network(:late_request(5s)) }
+    desk.click("Yes, release")
+    if timing is :while_sending { retitle(admin, office.contract, named) }
+    wait(15s)
+    desk.set_network(:ok)
+
+    if timing is :while_confirming | :while_sending {
+      expect public_titles() == [] and desk.has_text(css("body"), "changed")
+      desk.click(button)
+      shown = desk.texts(css("dialog")).join("")
+      desk.click("Yes, release")
+    }
+
+    expect public_titles().has(named)
+    expect public_titles().all(title => title == "Letters" or shown.contains(title))
   })
 }

@@ -1,8 +1,8 @@
 import test_tabs { css, open_blank_tab, open_tab }
-import server/scenarios { wait }
-import ./account { join_by_form, signed_in }
+import server/scenarios
+import ./account { join_by_form }
 import ./main { play }
-import ./office { enter, open_office, public_titles, retitle }
+import ./office { enter, open_office, public_titles }
 
 with scenarios, test_tabs
 
@@ -94,54 +94,5 @@ test "a visitor asks for a copy, and the request is filled in once they've joine
     expect tab.value("What records do you need?") == "Contract"
     tab.click("Send request")
     expect tab.is_visible("A copy of this document from the public list, please.")
-  })
-}
-
-test "a clerk confirms the title that will go public, and not the one that was accepted" {
-  play(() => {
-    office = open_office()
-    ann = office.order_for("ann", [office.contract])
-    retitle(signed_in("admin"), office.contract, "Lease for Ann Smith")
-    desk = office.clerk.open_tab("/desk/{ann.id}")
-    desk.click("Release Contract")
-    expect desk.is_visible("Release “Lease for Ann Smith”?")
-    desk.click("Yes, release")
-    expect public_titles() == ["Lease for Ann Smith"]
-  })
-}
-
-type Timing = before_opening | while_reading | while_confirming | while_sending
-
-test "no title goes public unseen, whenever it's changed and however it's released" {
-  set_time_limit(5m)
-  play(() => {
-    timing = Timing.all[each(0..Timing.all.size)]
-    button = each("Release Contract", "Release all that remain")
-    (office, admin, named) = (open_office(), signed_in("admin"), "Lease for Ann Smith")
-    ann = office.order_for("ann", [office.contract, office.letters])
-
-    if timing is :before_opening { retitle(admin, office.contract, named) }
-    desk = office.clerk.open_tab("/desk/{ann.id}")
-    if timing is :while_reading { retitle(admin, office.contract, named) }
-    wait(15s)
-    desk.click(button)
-    var shown = desk.texts(css("dialog")).join("")
-    if timing is :while_confirming { retitle(admin, office.contract, named) }
-    wait(15s)
-    if timing is :while_sending { desk.set_network(:late_request(5s)) }
-    desk.click("Yes, release")
-    if timing is :while_sending { retitle(admin, office.contract, named) }
-    wait(15s)
-    desk.set_network(:ok)
-
-    if timing is :while_confirming | :while_sending {
-      expect public_titles() == [] and desk.has_text(css("body"), "changed")
-      desk.click(button)
-      shown = desk.texts(css("dialog")).join("")
-      desk.click("Yes, release")
-    }
-
-    expect public_titles().has(named)
-    expect public_titles().all(title => title == "Letters" or shown.contains(title))
   })
 }

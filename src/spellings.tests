@@ -1,14 +1,57 @@
-// Other ways to write a released document's title. test/two_spellings_desk is the data folder of a
-// desk that took "--" and "—" to differ. Cleo, a clerk, released "Lot 3/4 survey" to Ann.
+// Another spelling of a title makes no new document. titles.tests says which spellings are the
+// same.
 import test_tabs { css }
 import server/scenarios
 import ./account { signed_in }
 import ./catalog { Entry }
 import ./main { play }
-import ./office { asks, correct, enter, look_up, open_office, play_saved_desk, retitle, titled }
+import ./office {
+  asks, contract, correct, enter, letters, look_up, open_office, play_saved_desk, retitle, titled,
+}
+import ./people { invited }
 import ./worksheets
 
 with scenarios
+
+test "a title can't be entered twice, however it's spaced or capitalized" {
+  play(() => {
+    (cleo, _) = invited("cleo", :clerk)
+    _ = cleo.send(Server.catalog.add(contract))
+    twin = Entry { ..letters, title: " CONTRACT " }
+    expect cleo.send(Server.catalog.add(twin)) fails e and e.message.contains("already has")
+
+    id = cleo.send(Server.catalog.add(letters))
+    expect retitle(cleo, id, twin.title) fails e and e.message.contains("already has")
+  })
+}
+
+test "a released document isn't entered as new by spacing its words differently" {
+  play(() => {
+    (office, bo) = (open_office(), asks("bo"))
+    paving = enter(office.clerk, "Paving contract")
+    _ = office.release_to("ann", [paving])
+    for gap in ["  ", "\u{a0}", "\t", " \u{200b}", ""] {
+      twin = Entry { ..contract, title: "Paving{gap}contract" }
+      expect office.clerk.send(Server.catalog.add(twin)) fails e
+        and e.message.contains("already has")
+      expect office.clerk.send(Server.worksheets.add_new(bo.id, twin)) fails e
+        and e.message.contains("already has")
+      expect retitle(office.clerk, office.letters, twin.title) fails e
+        and e.message.contains("already has")
+    }
+  })
+}
+
+test "a released document isn't entered as new with a curly apostrophe or a longer dash" {
+  play(() => {
+    (office, bo) = (open_office(), asks("bo"))
+    id = enter(office.clerk, "Mayor's diary 2026-27")
+    _ = office.release_to("ann", [id])
+    twin = Entry { ..contract, title: each("Mayor’s diary 2026-27", "Mayor's diary 2026–27") }
+    expect office.clerk.send(Server.worksheets.add_new(bo.id, twin)) fails e
+      and e.message.contains("already has")
+  })
+}
 
 const titles: List<Text> = [
   "Permit for 12 1/2 Elm Street",
@@ -53,6 +96,7 @@ test "a fraction sign, a run of dashes or an accent for an apostrophe makes no n
   })
 }
 
+// This desk took "--" and "—" to differ. Cleo, a clerk, released "Lot 3/4 survey" to Ann.
 const two_spellings_desk = embed "../test/two_spellings_desk/"
 
 test "a desk that has two spellings of a title keeps both, and takes no more" {
