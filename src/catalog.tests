@@ -4,7 +4,6 @@ import ./account { joined }
 import ./main { play }
 import ./office { contract, correct, correcting, fill_in, open_office }
 import ./people { invited }
-import ./worksheets
 
 with scenarios
 

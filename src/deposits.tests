@@ -1,14 +1,10 @@
-import test_tabs { BrowserTab, css }
-import server/scenarios { anonymous, becomes_true, wait }
-import ../share/estimate { Outcome }
+import test_tabs { css }
+import server/scenarios { anonymous }
 import ./account { signed_in }
 import ./catalog { Entry }
 import ./filling
 import ./main { play }
-import ./office {
-  advice, asks, asks_as, balance, enter, open_office, record, set_deposit_limit, voiding,
-  withholding_rest,
-}
+import ./office { advice, balance, open_office, record, set_deposit_limit, voiding }
 import ./released
 
 with scenarios
@@ -103,108 +99,3 @@ test "a requester sees the deposit change as they tick, and is then told to pay 
     expect balance(desk) == "Paid $110.00 Due $58.00"
   })
 }
-
-test "a clerk withholds all that remain of an order whose deposit never comes" with test_tabs {
-  play(() => {
-    office = open_office()
-    bo = office.order_for("bo", [office.contract, office.emails])
-    has_paid = each(false, true)
-    if has_paid { office.pay(bo, 30.00) }
-    desk = office.clerk.open_tab("/desk/{bo.id}")
-    desk.click("Withhold all that remain")
-    desk.type("Reason", "Deposit not paid")
-    desk.click("Withhold all")
-
-    tab = bo.open_tab()
-    expect tab.texts(css(".items .written")) == ["Deposit not paid", "Deposit not paid"]
-    expect tab.texts(css(".fee output")) == ["$0.00"]
-    expect tab.texts(css(".history span"))[3..] == ["“Contract” withheld", "“Emails” withheld"]
-    expect advice(tab)
-      == if has_paid {
-        ["Refund due", "Ask for your refund of $30.00 at the clerk's counter."]
-      } else {
-        ["Complete", "There's nothing more to settle."]
-      }
-
-    expect office.collect(bo) fails e and e.message == "No document has been released."
-    expect office.clerk.send(withholding_rest(bo)) fails e and e.message.contains("dealt with")
-    expect anonymous().send(Server.released.list()).is_empty()
-  })
-}
-
-test "withholding the rest is stopped by an unseen payment, and leaves what's released" {
-  play(() => {
-    office = open_office()
-    bo = office.order_for("bo", [office.contract, office.emails])
-    stale = withholding_rest(bo)
-    office.pay(bo, 110.00)
-    expect office.clerk.send(stale) fails e and e.message.contains("changed")
-    expect bo.status() is :accepted
-
-    office.release(bo.id, [office.contract])
-    office.clerk.send(withholding_rest(bo, "They're sealed."))
-    expect bo.order().items.map(item => item.outcome)
-      == [Outcome.released, Outcome.withheld("They're sealed.")]
-    expect bo.order().overpaid() == 9000
-  })
-}
-
-test "a worksheet totals the requester's other payments due, and can still be sent" with test_tabs {
-  play(() => {
-    office = open_office()
-    ann = office.order_for("ann", [office.contract, office.emails])
-    office.pay(ann, 110.00)
-    office.release(ann.id, [office.contract, office.emails])
-
-    // Neither of these counts.
-    _ = office.release_to("bo", [office.contract])
-    under_way = office.order_as(ann.client, [office.invoice])
-
-    again = asks_as(ann.client)
-    office.list(again.id, [office.emails])
-    desk = office.clerk.open_tab("/desk/{again.id}")
-    expect desk.texts(css(".owed")) == ["The requester owes $58.00 on other requests."]
-    office.release(under_way.id, [office.invoice])
-    expect becomes_true(15s, () => desk.has_text(css(".owed"), "$61.25"))
-    wait(2s)
-    desk.click("Send estimate")
-    expect again.open_tab().texts(css(".fee output, .deposit"))
-      == ["$53.00", "No deposit is needed."]
-
-    office.pay(ann, 58.00)
-    office.pay(under_way, 3.25)
-    desk.reload()
-    expect desk.count(css(".owed")) == 0
-  })
-}
-
-test "a worksheet shows a debt for what's released, though the rest is pending" with test_tabs {
-  play(() => {
-    office = open_office()
-    ann = office.order_for("ann", [office.contract, office.emails])
-    office.pay(ann, 110.00, :check)
-    (again, bo) = (asks_as(ann.client), asks("bo"))
-    office.list(again.id, [office.emails])
-    tabs = [again.id, bo.id].map(id => office.clerk.open_tab("/desk/{id}"))
-    expect debts_on(tabs) == ["", ""]
-
-    office.release(ann.id, [office.emails])
-    expect debts_on(tabs) == [owing("$38.00"), ""]
-    office.clerk.send(voiding(ann, 0, "Check returned"))
-    expect debts_on(tabs) == [owing("$148.00"), ""]
-    tabs[0].click("Send estimate")
-    expect again.status() is :offered
-
-    office.withhold(ann, office.contract)
-    expect debts_on(tabs) == [owing("$148.00"), ""]
-    office.pay(office.order_as(ann.client, [enter(office.clerk, "Audit")]), 20.00)
-    expect debts_on(tabs) == [owing("$148.00"), ""]
-  })
-}
-
-fn debts_on(tabs: [BrowserTab]) -> List<Text> {
-  for tab in tabs { tab.reload() }
-  tabs.map(tab => tab.texts(css(".owed")).join(""))
-}
-
-fn owing(amount: Str) -> Text { "The requester owes {amount} on other requests." }

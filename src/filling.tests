@@ -1,7 +1,9 @@
 import test_tabs { css }
-import server/scenarios { becomes_true }
+import server/scenarios { anonymous, becomes_true }
+import ../share/estimate { Outcome }
 import ./main { play }
-import ./office { open_office, releasing }
+import ./office { advice, open_office, releasing, withholding_rest }
+import ./released
 
 with scenarios
 
@@ -91,6 +93,51 @@ test "a withheld document costs nothing, and isn't counted as released" with tes
       and tab.is_visible("Down from the $44.25 accepted.")
     expect office.release(ann.id, [office.letters]) fails e and e.message.contains("dealt with")
     expect office.order_for("bo", [office.letters]).order().fee() == 2425
+  })
+}
+
+test "a clerk withholds all that remain of an order whose deposit never comes" with test_tabs {
+  play(() => {
+    office = open_office()
+    bo = office.order_for("bo", [office.contract, office.emails])
+    has_paid = each(false, true)
+    if has_paid { office.pay(bo, 30.00) }
+    desk = office.clerk.open_tab("/desk/{bo.id}")
+    desk.click("Withhold all that remain")
+    desk.type("Reason", "Deposit not paid")
+    desk.click("Withhold all")
+
+    tab = bo.open_tab()
+    expect tab.texts(css(".items .written")) == ["Deposit not paid", "Deposit not paid"]
+    expect tab.texts(css(".fee output")) == ["$0.00"]
+    expect tab.texts(css(".history span"))[3..] == ["“Contract” withheld", "“Emails” withheld"]
+    expect advice(tab)
+      == if has_paid {
+        ["Refund due", "Ask for your refund of $30.00 at the clerk's counter."]
+      } else {
+        ["Complete", "There's nothing more to settle."]
+      }
+
+    expect office.collect(bo) fails e and e.message == "No document has been released."
+    expect office.clerk.send(withholding_rest(bo)) fails e and e.message.contains("dealt with")
+    expect anonymous().send(Server.released.list()).is_empty()
+  })
+}
+
+test "withholding the rest is stopped by an unseen payment, and leaves what's released" {
+  play(() => {
+    office = open_office()
+    bo = office.order_for("bo", [office.contract, office.emails])
+    stale = withholding_rest(bo)
+    office.pay(bo, 110.00)
+    expect office.clerk.send(stale) fails e and e.message.contains("changed")
+    expect bo.status() is :accepted
+
+    office.release(bo.id, [office.contract])
+    office.clerk.send(withholding_rest(bo, "They're sealed."))
+    expect bo.order().items.map(item => item.outcome)
+      == [Outcome.released, Outcome.withheld("They're sealed.")]
+    expect bo.order().overpaid() == 9000
   })
 }
 

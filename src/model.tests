@@ -1,6 +1,5 @@
 // Plays generated steps on the server and on a plain model of NOTES.md, which shares no code with
 // it. The proofs say what can't happen, and this checks that what should go through does.
-import calls
 import server/scenarios { TestClient, kill, start }
 import ../share/books { Method }
 import ../share/pricing { Dollars, Rates }

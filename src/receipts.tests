@@ -1,9 +1,6 @@
 // The counter's books, as the clerk and the requester see them.
 import test_tabs { css }
 import server/scenarios { becomes_true, kill, start, wait }
-import ../share/pricing
-import ./account
-import ./filling
 import ./main { play }
 import ./office { advice, balance, open_office, record }
 import ./people { invited }
