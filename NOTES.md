@@ -63,7 +63,7 @@ Who may do what
 - If a document is released while someone is looking at their estimate, they can still accept, and get the lower fee.
 - A document can't be given a title that another has, so that a released one isn't entered again as new. Case, spacing, invisible characters and typesetting, such as a curly quote or a long dash, make no difference, except for a gap between two digits: "Lots 1 2" aren't "Lots 12". A run of dashes is one dash, and ´ and \` are apostrophes. A fraction sign is its digits and slash, set apart from any digit before it, so "12½" is "12 1/2" and isn't "121/2". If a desk already has two spellings of one title, both stay, and can be edited. But one that gives the title up can't take it back while the other owns it.
 - Every title that a document has had while released stays its own, in all those spellings, and it may take one back. A refusal gives its present title, and the catalog and the picker show its former ones. A title that's given up before the first release is free, and so is one that was lost before the desk kept them.
-- The clerk's picker offers the entry that has the typed title, or had it while released, and then up to 20 of the newest that have every typed word.
+- The clerk's picker offers the document that has the typed title, or had it while released, and then up to 20 of the newest that have every typed word.
 - After acceptance, the clerk releases or withholds each document. A withheld one costs nothing, and the requester sees the reason. "Withhold all that remain" gives them one reason, and is stopped if the fee or what's paid has changed since the clerk saw it.
 - On an accepted request, a clerk may count the pages really copied for a pending or released document, and count it again. A count is a whole number, and at least 1. It's optional, doesn't wait for a deposit, and can follow payment or collection. It sends no mail, and the catalog and the public list keep their own pages.
 - A counted document's copying is charged by its count, at the order's rate, unless that would raise the charge. A count never does, even to mend an earlier count, so a slip such as 15 for 150 can be corrected on the receipt but not in the fee. The fee, what's due or overpaid, and the status follow at once.

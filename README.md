@@ -21,7 +21,7 @@ Start reading at share/pricing.stet, which has the prices, src/request.stet, whi
 The proofs take Stet's store and sign-in on trust, and say nothing of a call that panics, which saves nothing. Three gaps are shared by many of the rules below:
 
 - **A person is an account.** Anyone may join, so a clerk could ask from a second account and then handle that request.
-- **A document is an entry in the catalog,** whatever its title has become. One that's entered again under another title counts as new, and its review is charged again. Which spellings count as one title is only tested.
+- **A document is one row of the catalog,** whatever its title has become. One that's entered again under another title counts as new, and its review is charged again. Which spellings count as one title is only tested.
 - **What's paid is the total of an order's entries.** The rules use the same code as the desk to add them up, and that code is only tested.
 
 ### For every change
@@ -52,7 +52,7 @@ Releases and titles
 
 Who may do what
 - Nobody changes the list for their own request, or estimates, closes or fills it, or records a count, money or a collection on it. Only the requester withdraws it.
-- Whoever enters a document, or changes its pages or minutes, leaves their mark on it. The mark of a change has the figures from just before that person's first one. A mark is never cleared, and nothing else leaves one. So a clerk could, unmarked, give a short or already released entry the title of what they're about to ask for, and pay that entry's price.
+- Whoever enters a document, or changes its pages or minutes, leaves their mark on it. The mark of a change has the figures from just before that person's first one. A mark is never cleared, and nothing else leaves one. So a clerk could, unmarked, give a short or already released document the title of what they're about to ask for, and pay that document's price.
 - No account makes more than 100 requests in a day. But no request is removed, so someone with many accounts could fill the server.
 - A resident changes no request but their own, and nothing in the catalog. Only an admin changes the rates or the deposit limit.
 - Every note on a document belongs to the clerk's office, and never to a person's account.
@@ -71,7 +71,7 @@ Estimates and orders
 - An order is never called "Complete" unless exactly its fee is paid and each document is withheld or collected, or it was complete before the books. It's never called "Deposit due" unless its review is over its limit and isn't paid for. The rest of choosing a status is only tested, including that these two show when they should.
 
 The clerk's worksheet
-- Typing a catalog entry's title in the picker finds it, unless it's already listed. So does typing one that it had while released. That it comes first is only tested.
+- Typing a document's title in the picker finds it, unless it's already listed. So does typing one that it had while released. That it comes first is only tested.
 - The clerk's page gets all of the requester's marks on the listed documents, and no others. An estimate is only sent if that page says that it showed them.
 - The debt that the clerk's page gets covers all of the requester's other orders, whatever their status, and nobody else's. Each adds the price of its released documents less what's paid, if that's above zero. One that was complete before the books adds nothing.
 
@@ -91,7 +91,7 @@ The proofs about privacy don't cover timing, or a mutation that copies a secret 
 - What the trays and My requests say is owed, that a worksheet shows the debt that it gets, and the deposit that a requester sees as they tick.
 - A desk from before the books opens as NOTES.md says. test/old_desk is one that such a build saved.
 - No route lets an outsider tell who asked, what they paid or what a note says, and the clerks' routes refuse everyone else. The compiler checks that only src/access.stet and the rules open those rows.
-- No route tells a clerk which entries are on the unsent list for their own request. They can still see a new entry appear in the catalog.
+- No route tells a clerk which documents are on the unsent list for their own request. They can still see a new document appear in the catalog.
 - Titles that differ only in case, spacing, typesetting or invisible characters count as one. That covers curly quotes, accents typed as apostrophes, dashes and fraction signs. Another way of writing something, such as © for (c), makes another title. A desk that already has two spellings of one title keeps both, as test/two_spellings_desk does.
 - Everything on the page, including that it sends the version, the ticks, the titles, the marks and the amounts that it showed, and draws the receipt as it's saved, with a copying line that adds up.
 - A clerk's printout of an accepted request has just the receipt and the history from the requester's own page, under their name and email address. That's tested with Chromium's print styles.

@@ -2,7 +2,7 @@ import test_tabs { css }
 import server/scenarios { becomes_true, kill, start, wait }
 import ../share/pricing { Rates }
 import ./account { joined, sign_in_by_form, signed_in }
-import ./catalog { Entry }
+import ./catalog { Particulars }
 import ./desk
 import ./main { play }
 import ./office { Asker, asks, correct, open_office, set_rates }
@@ -111,7 +111,7 @@ test "an acceptance that the clerk's correction overtakes is refused in words" w
     tab.click("Accept this fee")
     tab.set_network(:late_request(5s))
     tab.click("Accept")
-    correct(office.clerk, office.contract, entry => Entry { ..entry, pages: 2_000 })
+    correct(office.clerk, office.contract, it => Particulars { ..it, pages: 2_000 })
     office.send(ann.id)
     wait(6s)
     expect tab.has_text(css("body"), "nothing was accepted")
@@ -145,8 +145,8 @@ test "an accepted fee outlasts a correction, new rates, a restart and all that t
     ann.accept(1, [office.contract])
     accepted = ann.order()
 
-    correct(office.clerk, office.contract, entry => Entry {
-      ..entry,
+    correct(office.clerk, office.contract, it => Particulars {
+      ..it,
       pages: 2_000,
       review_minutes: 600,
     })

@@ -4,7 +4,7 @@ import server/scenarios { TestClient, anonymous }
 import server/two_worlds
 import ../share/pricing { Dollars }
 import ./account { joined, signed_in }
-import ./catalog { Entry }
+import ./catalog { Particulars }
 import ./counter
 import ./filling
 import ./main { play }
@@ -75,8 +75,8 @@ fn take_through_every_step(clerk: TestClient, resident: TestClient, name: Str) {
   asker = asks_as(resident, "Records for {name}")
   id = asker.id
   for kind in ["deed", "map", "memo", "plan"] {
-    entry = Entry { title: "The {name} {kind}", pages: 2, review_minutes: 10 }
-    clerk.send(Server.worksheets.add_new(id, entry))
+    particulars = Particulars { title: "The {name} {kind}", pages: 2, review_minutes: 10 }
+    clerk.send(Server.worksheets.add_new(id, particulars))
   }
 
   proposal = clerk.send(Server.worksheets.open(id)).proposal

@@ -1,6 +1,7 @@
 // The clerks' catalog of every document that they've found, with their notes.
 import calls { Edit }
 import fields
+import json { Json }
 import server/backend { Staff, Tx }
 import server/private_rows { Private }
 import ../share/document { Department, Document, Title }
@@ -13,7 +14,7 @@ import ./state { Note, State }
 import ./titles { title_key }
 
 // What a clerk types about a document.
-pub data Entry {
+pub data Particulars {
   title: Title,
   department: Department = :town_council,
   pages: Pages,
@@ -23,13 +24,18 @@ pub data Entry {
 
 pub data Cataloged {
   key id: Text,
-  entry: Entry,
+  particulars: Particulars,
   former_titles: List<Text>,
   times_listed: Int,
   is_released: Bool,
 }
 
 pub Cataloged is fields.Fields
+
+// An entry is a payment, a refund or a void. But open pages already use that word for particulars
+// in their calls, so it stays in this reply, and as the parameter of `add` and
+// `worksheets.add_new`.
+pub Cataloged is Json { particulars as "entry" }
 
 // The counts leave out the clerk's own requests, or they'd give away a list that isn't sent yet.
 pub fn find_all(db: State, staff: Staff, ids: [Text]) -> List<Cataloged> {
@@ -39,20 +45,20 @@ pub fn find_all(db: State, staff: Staff, ids: [Text]) -> List<Cataloged> {
 
   own_counts = access.times_listed_for_self(db, staff)
   ids.map(id => {
-    entry = entry_for(db, staff, id)
+    particulars = particulars_of(db, staff, id)
     Cataloged {
       id,
-      former_titles: former_titles(db, id, entry.title),
-      entry,
+      former_titles: former_titles(db, id, particulars.title),
+      particulars,
       times_listed: db.listings.count_by(it => it.document, id) - (own_counts.get(id) else 0),
       is_released: db.releases.has(id),
     }
   })
 }
 
-fn entry_for(db: State, staff: Staff, id: Str) -> Entry {
+fn particulars_of(db: State, staff: Staff, id: Str) -> Particulars {
   Document { title, department, pages, review_minutes } = db.document(id)
-  Entry { title, department, pages, review_minutes, note: access.note(db, staff, id) }
+  Particulars { title, department, pages, review_minutes, note: access.note(db, staff, id) }
 }
 
 // Oldest first, in one spelling each, and without one that the document has taken back.
@@ -93,11 +99,11 @@ export query list(staff: Staff, db: State) -> List<Cataloged> {
 }
 
 // Returns the new document's id.
-export mutation add(_: Staff, edit db: State, edit tx: Tx, entry: Entry) -> Text {
-  enter(edit db, edit tx, entry)
+export mutation add(_: Staff, edit db: State, edit tx: Tx, entry: Particulars) -> Text {
+  enter(edit db, edit tx, particulars: entry)
 }
 
-pub fn enter(edit db: State, edit tx: Tx, entry: Entry) -> Text {
+pub fn enter(edit db: State, edit tx: Tx, particulars: Particulars) -> Text {
   claim if succeeds {
     every key: (Text, Text) { key.1 != result or db.listings.row(key) is none }
   }
@@ -110,7 +116,7 @@ pub fn enter(edit db: State, edit tx: Tx, entry: Entry) -> Text {
   is_listed = not db.listings.all_with_key(it => it.document, id).keys().is_empty()
   if db.documents.has(id) or is_listed { panic("nothing has a new id") }
 
-  save(edit db, id, entry)
+  save(edit db, id, particulars)
   db.marks.insert((id, tx.user_id), Mark { has_entered: true })
   id
 }
@@ -120,19 +126,18 @@ export mutation correct(
   edit db: State,
   edit tx: Tx,
   id: Text,
-  change: Edit<Entry>,
-) -> Entry {
-  entry = change.over(entry_for(db, staff, id))
+  change: Edit<Particulars>,
+) -> Particulars {
+  particulars = change.over(particulars_of(db, staff, id))
   old_line = db.document(id).line(id)
-  save(edit db, id, entry)
-  if entry.title != old_line.title { give_up_title(edit db, id, old_line.title, tx.now) }
+  save(edit db, id, particulars)
+  if particulars.title != old_line.title { give_up_title(edit db, id, old_line.title, tx.now) }
   old_figures = Figures { pages: old_line.pages, review_minutes: old_line.review_minutes }
-  if old_figures != Figures { pages: entry.pages, review_minutes: entry.review_minutes } {
-    mark_change(edit db, id, tx.user_id, old_figures)
-  }
+  figures = Figures { pages: particulars.pages, review_minutes: particulars.review_minutes }
+  if figures != old_figures { mark_change(edit db, id, tx.user_id, old_figures) }
 
   if db.document(id).line(id) != old_line { take_back_estimates(edit db, staff, id, tx.now) }
-  entry
+  particulars
 }
 
 // A released document keeps its claim to the title.
@@ -178,14 +183,14 @@ pub spec fn is_same_or_taken_back(earlier: Private<Request>?, later: Private<Req
     and now.asked_at == was.asked_at
 }
 
-fn save(edit db: State, id: Str, entry: Entry) {
-  Entry { title, department, pages, review_minutes, note } = entry
+fn save(edit db: State, id: Str, particulars: Particulars) {
+  Particulars { title, department, pages, review_minutes, note } = particulars
   check_title(db, id, title)
   db.documents.put(id, Document { title, department, pages, review_minutes })
   db.notes.put(id, Private(access.clerks_office, note))
 }
 
-// A second entry for a released document would have its review charged again.
+// A released document that's entered a second time would have its review charged again.
 fn check_title(db: State, id: Str, title: Str) {
   key = title_key(title)
   if db.documents.get(id) is some(saved) and title_key(saved.title) == key { return }

@@ -2,7 +2,7 @@ import test_tabs { css }
 import server/scenarios
 import ./account { joined }
 import ./main { play }
-import ./office { contract, correct, correcting, fill_in, open_office }
+import ./office { asks, contract, correct, correcting, fill_in, open_office }
 import ./people { invited }
 
 with scenarios
@@ -11,7 +11,7 @@ test "a clerk catalogs a document with a note, and corrects it" with test_tabs {
   play(() => {
     tab = invited("cleo", :clerk).0.open_tab("/catalog")
     tab.click("New document")
-    fill_in(tab, Entry { ..contract, department: :public_works })
+    fill_in(tab, Particulars { ..contract, department: :public_works })
     tab.type("Page count", "0")
     tab.click("Add document")
     expect tab.is_visible("Enter from 1 to 100,000 pages.")
@@ -35,8 +35,8 @@ test "a clerk can't overwrite a correction that they haven't seen" {
   play(() => {
     ((cleo, _), (dev, _)) = (invited("cleo", :clerk), invited("dev", :clerk))
     id = cleo.send(Server.catalog.add(contract))
-    late = correcting(dev, id, entry => Entry { ..entry, pages: 19 })
-    correct(cleo, id, entry => Entry { ..entry, pages: 21 })
+    late = correcting(dev, id, it => Particulars { ..it, pages: 19 })
+    correct(cleo, id, it => Particulars { ..it, pages: 21 })
     expect dev.send(late) fails e and e.code == "changed_elsewhere"
   })
 }
@@ -49,7 +49,19 @@ test "a resident can't read or add to the catalog" {
   })
 }
 
-test "the catalog shows what's released, and how many requests list each entry" with test_tabs {
+test "the calls' name for a document's particulars is still “entry”" {
+  play(() => {
+    ((cleo, _), bo) = (invited("cleo", :clerk), asks("bo"))
+    figures = `"department":"parks","pages":2,"review_minutes":5,"note":""`
+    adding = `{"entry":{"title":"Map",` + figures + "}}"
+    expect cleo.post("/_calls/catalog/add", adding).status() == 200
+    listing = `{"id":"` + bo.id + `","entry":{"title":"Deed",` + figures + "}}"
+    expect cleo.post("/_calls/worksheets/add_new", listing).status() == 200
+    expect cleo.post_call(Server.catalog.list()).contains(`"entry":{"title":"Map",`)
+  })
+}
+
+test "the catalog shows what's released, and how many requests list each document" with test_tabs {
   play(() => {
     office = open_office()
     office.release(office.order_for("ann", [office.contract, office.letters]).id, [office.letters])
@@ -69,7 +81,7 @@ test "of two spellings that were saved earlier, the released one owns their titl
 
   db.releases.insert("2", Moment.epoch())
   expect owners_of(db, "Lot map") == ["2", "1"]
-  save(edit db, "2", Entry { ..contract, title: "Atlas" })
+  save(edit db, "2", Particulars { ..contract, title: "Atlas" })
   give_up_title(edit db, "2", "Lotmap", Moment.epoch())
   expect owners_of(db, "Lot map") == ["2", "1"]
   check_title(db, "1", "Lot map")

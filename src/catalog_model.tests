@@ -2,7 +2,7 @@
 // titles, marks and counts. Each clerk has a request of their own, which the other handles.
 import server/scenarios { TestClient, kill, start }
 import ./account { joined }
-import ./catalog { Entry }
+import ./catalog { Particulars }
 import ./main { play }
 import ./office {
   Asker, Office, asks_as, correct, enter, look_up, open_office, public_titles, retitle,
@@ -94,7 +94,7 @@ fn Town.apply(edit self, clerk: Clerk, step: Step) {
     :enter(name, is_shouted) => @ids.push(enter(client, spelled(name, is_shouted)))
     :retitle(at, name, is_shouted) => retitle(client, @id_at(at), spelled(name, is_shouted))
     :set_figures(at, pages, review_minutes) => {
-      correct(client, @id_at(at), entry => Entry { ..entry, pages, review_minutes })
+      correct(client, @id_at(at), it => Particulars { ..it, pages, review_minutes })
     }
     :list_for_other(at) => {
       client.send(Server.worksheets.reuse(@clerks[Int(other_than(clerk))].id, @id_at(at)))

@@ -93,7 +93,7 @@ test "a count reaches no other order or estimate, nor the catalog or the public 
     office.count(ann, office.contract, 12)
     devs.accept(1, [office.contract])
     expect [ann, bo, devs].map(it => it.order().fee()) == [1800, 2000, 500]
-    expect look_up(office.clerk, office.contract).entry.pages == 20
+    expect look_up(office.clerk, office.contract).particulars.pages == 20
     expect anonymous().send(Server.released.list()).map(it => it.pages) == [20]
   })
 }

@@ -1,7 +1,7 @@
 import test_tabs { css }
 import server/scenarios { anonymous }
 import ./account { signed_in }
-import ./catalog { Entry }
+import ./catalog { Particulars }
 import ./filling
 import ./main { play }
 import ./office { advice, balance, open_office, record, set_deposit_limit, voiding }
@@ -47,7 +47,8 @@ test "review that just reaches the limit needs no deposit" {
   play(() => {
     office = open_office()
     (review_minutes, deposit) = each((100, 0), (101, 5050))
-    id = office.clerk.send(Server.catalog.add(Entry { title: "Audit", pages: 900, review_minutes }))
+    audit = Particulars { title: "Audit", pages: 900, review_minutes }
+    id = office.clerk.send(Server.catalog.add(audit))
     expect office.order_for("ann", [id]).order().deposit() == deposit
   })
 }

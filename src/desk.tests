@@ -1,7 +1,7 @@
 import test_tabs { BrowserTab, css, in_row, open_blank_tab }
 import server/scenarios
 import ./account { joined }
-import ./catalog { Entry }
+import ./catalog { Particulars }
 import ./main { play }
 import ./office { asks, correct, open_office }
 import ./people { invited }
@@ -142,7 +142,7 @@ test "in every tray, each thing that a row shows finds it, and no hidden figure 
   set_time_limit(5m)
   play(() => {
     office = open_office()
-    correct(office.clerk, office.invoice, entry => Entry { ..entry, pages: 9_001 })
+    correct(office.clerk, office.invoice, it => Particulars { ..it, pages: 9_001 })
     _ = asks("ann")
     office.list(office.estimate_for("bo", [office.contract]).id, [office.emails])
     _ = office.estimate_for("cy", [office.contract])

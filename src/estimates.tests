@@ -3,7 +3,7 @@ import test_tabs { css }
 import server/scenarios
 import ../share/pricing { Rates }
 import ./account { signed_in }
-import ./catalog { Entry }
+import ./catalog { Particulars }
 import ./main { play }
 import ./office {
   Asker, Office, asks, contract, correct, open_office, set_deposit_limit, set_rates,
@@ -78,9 +78,9 @@ test "a correction takes back just the estimates that list the document" {
     bo = office.estimate_for("bo", [office.letters, office.contract])
     cy = office.estimate_for("cy", [office.letters])
     corrected = each(
-      Entry { ..contract, pages: 21 },
-      Entry { ..contract, review_minutes: 1 },
-      Entry { ..contract, title: "Lease" },
+      Particulars { ..contract, pages: 21 },
+      Particulars { ..contract, review_minutes: 1 },
+      Particulars { ..contract, title: "Lease" },
     )
     correct(office.clerk, office.contract, _ => corrected)
     expect ann.stage() is :revising and bo.stage() is :revising and cy.stage() is :offered(_)
@@ -92,8 +92,8 @@ test "a new note, department or rate leaves a sent estimate as it was" {
     office = open_office()
     ann = office.estimate_for("ann", [office.contract])
     sent = ann.stage()
-    correct(office.clerk, office.contract, entry => Entry {
-      ..entry,
+    correct(office.clerk, office.contract, it => Particulars {
+      ..it,
       note: "Box 15",
       department: :parks,
     })
@@ -126,7 +126,7 @@ test "a clerk's correction takes back their own estimate, which another clerk ha
     office = open_office()
     colleague = Office { ..office, clerk: signed_in("admin") }
     cleo = colleague.estimate_as(office.clerk, [office.contract])
-    correct(office.clerk, office.contract, entry => Entry { ..entry, review_minutes: 0 })
+    correct(office.clerk, office.contract, it => Particulars { ..it, review_minutes: 0 })
     expect cleo.stage() is :revising
     expect office.send(cleo.id) fails e and e.message.contains("your own")
   })

@@ -2,7 +2,7 @@
 import test_tabs { css }
 import server/scenarios { anonymous, checkpoint }
 import ./account { mailed_code, signed_in }
-import ./catalog { Entry }
+import ./catalog { Particulars }
 import ./main { play }
 import ./office { open_office, voiding }
 import ./people
@@ -16,7 +16,7 @@ test "one document is picked out of an estimate of 500" {
   play(() => {
     office = open_office()
     ids = List.filled_by(500, i => {
-      office.clerk.send(Server.catalog.add(Entry {
+      office.clerk.send(Server.catalog.add(Particulars {
         title: "Permit {i}",
         pages: 2,
         review_minutes: 1,
@@ -38,7 +38,7 @@ test "one document is picked out of an estimate of 500" {
 test "the longest title and the largest fee fit a phone" {
   play(() => {
     office = open_office()
-    huge = Entry { title: "W".repeat(200), pages: 100_000, review_minutes: 100_000 }
+    huge = Particulars { title: "W".repeat(200), pages: 100_000, review_minutes: 100_000 }
     tab = office.estimate_for("ann", [office.clerk.send(Server.catalog.add(huge))]).open_tab()
     tab.resize(360, 700)
     expect tab.texts(css(".fee output")) == ["$75,000.00"]
@@ -59,7 +59,13 @@ test "clicking and typing at random doesn't break a requester's page or a clerk'
 test "a long word leaves room for the other columns, in every table that shows it" {
   play(() => {
     office = open_office()
-    long = Entry { title: "W".repeat(200), pages: 1, review_minutes: 1, note: "W".repeat(2_000) }
+    long = Particulars {
+      title: "W".repeat(200),
+      pages: 1,
+      review_minutes: 1,
+      note: "W".repeat(2_000),
+    }
+
     id = office.clerk.send(Server.catalog.add(long))
     ann = office.order_for("ann", [id])
     office.release(ann.id, [id])

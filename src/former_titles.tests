@@ -61,7 +61,7 @@ test "clerks find a document by a former title, and outsiders aren't shown one" 
     bo.accept(1, [paving])
     expect bo.order().fee() == 500
     suggested = dev.send(Server.worksheets.suggest(bo.id, "Paving contract"))
-    expect suggested.map(it => copy it.entry.title) == ["Paving contract rider"]
+    expect suggested.map(it => copy it.particulars.title) == ["Paving contract rider"]
 
     tab.visit("/catalog")
     expect tab.texts(css(".former-title"))

@@ -4,7 +4,7 @@ import server/scenarios { TestClient, kill, start }
 import ../share/books { Method }
 import ../share/pricing { Dollars, Rates }
 import ./account { joined, signed_in }
-import ./catalog { Entry }
+import ./catalog { Particulars }
 import ./desk
 import ./filling
 import ./main { play }
@@ -79,7 +79,7 @@ data Case {
 
 data Model {
   prices: Prices = Prices { page: 25, hour: 3000 },
-  entries: List<Entry> = [contract, invoice],
+  documents: List<Particulars> = [contract, invoice],
   public: Set<Paper> = Set(),
   cases: List<Case> = [Case {}, Case {}],
 }
@@ -155,9 +155,9 @@ fn Model.apply(edit self, resident: Resident, step: Step) -> Bool {
       prices = case.offer else return false
       if is_stale or ticked.is_empty() or ticked.any(it => not case.listed.has(it)) { return false }
       for paper in ticked {
-        entry = @entries[Int(paper)]
-        review = if @public.has(paper) { 0 } else { entry.review_minutes * prices.hour / 60 }
-        case.bills[paper] = Bill { copying: entry.pages * prices.page, review }
+        document = @documents[Int(paper)]
+        review = if @public.has(paper) { 0 } else { document.review_minutes * prices.hour / 60 }
+        case.bills[paper] = Bill { copying: document.pages * prices.page, review }
       }
 
       case = Case {
@@ -192,7 +192,7 @@ fn Model.apply(edit self, resident: Resident, step: Step) -> Bool {
       bill.review = 0
     }
     :add_a_page(paper) => {
-      @entries[Int(paper)].pages += 1
+      @documents[Int(paper)].pages += 1
       for edit other in @cases {
         if other.listed.has(paper) { other.offer = none }
       }
@@ -270,8 +270,8 @@ fn Town.apply(self, seen: Model, resident: Resident, step: Step) {
     :withhold(paper) => @office.withhold(asker, @id_of(paper))
     :waive(paper) => clerk.send(Server.filling.waive_review(asker.id, @id_of(paper)))
     :add_a_page(paper) => {
-      expect look_up(clerk, @id_of(paper)).entry == seen.entries[Int(paper)]
-      correct(clerk, @id_of(paper), entry => Entry { ..entry, pages: entry.pages + 1 })
+      expect look_up(clerk, @id_of(paper)).particulars == seen.documents[Int(paper)]
+      correct(clerk, @id_of(paper), it => Particulars { ..it, pages: it.pages + 1 })
     }
     :change_rates => set_rates(@admin, Rates { per_page: 0.10, per_hour: 25.00 })
     :restart => {
@@ -325,7 +325,7 @@ fn Town.expect_same_as(self, model: Model) {
     == Method.all.map(method => net(slips.filter(slip => slip.method == method)))
 
   expect public_titles()
-    == Paper.all.filter(it => model.public.has(it)).map(it => Text(model.entries[Int(it)].title))
+    == Paper.all.filter(it => model.public.has(it)).map(it => Text(model.documents[Int(it)].title))
 }
 
 // Ann and Bo each start with an estimate for both papers. If they're one person, both are hers.

@@ -12,7 +12,7 @@ import ../share/order { Order }
 import ../share/pricing { CopiedPages, DepositLimit, Dollars, Rates }
 import ../share/progress { Reason, Stage, Status }
 import ./account { joined, signed_in }
-import ./catalog { Cataloged, Entry }
+import ./catalog { Cataloged, Particulars }
 import ./counter
 import ./desk
 import ./filling
@@ -27,23 +27,33 @@ import ./worksheets
 // ## The office
 
 // At a new desk's rates, this costs $5.00 + $15.00.
-pub const contract = Entry { title: "Contract", pages: 20, review_minutes: 30, note: "Box 14" }
+pub const contract = Particulars {
+  title: "Contract",
+  pages: 20,
+  review_minutes: 30,
+  note: "Box 14",
+}
 
 // $53.00 + $95.00. This is the only one whose review is over a new desk's deposit limit.
-pub const emails = Entry { title: "Emails", pages: 212, review_minutes: 190 }
+pub const emails = Particulars { title: "Emails", pages: 212, review_minutes: 190 }
 
 // $0.75 + $2.50.
-pub const invoice = Entry { title: "Invoice", department: :finance, pages: 3, review_minutes: 5 }
+pub const invoice = Particulars {
+  title: "Invoice",
+  department: :finance,
+  pages: 3,
+  review_minutes: 5,
+}
 
 // $1.75 + $22.50.
-pub const letters = Entry { title: "Letters", pages: 7, review_minutes: 45 }
+pub const letters = Particulars { title: "Letters", pages: 7, review_minutes: 45 }
 
 // A clerk, and the ids of the four documents in her catalog.
 pub data Office { clerk: TestClient, contract: Text, emails: Text, invoice: Text, letters: Text }
 
 pub fn open_office() -> Office {
   (clerk, _) = invited("cleo", :clerk)
-  ids = [contract, emails, invoice, letters].map(entry => clerk.send(Server.catalog.add(entry)))
+  ids = [contract, emails, invoice, letters].map(it => clerk.send(Server.catalog.add(it)))
   Office { clerk, contract: ids[0], emails: ids[1], invoice: ids[2], letters: ids[3] }
 }
 
@@ -79,7 +89,7 @@ pub fn play_saved_desk(folder: [(Str, [u8])], scene: fn()) {
 // ## The catalog
 
 // At a new desk's rates, this costs $5.00 + $15.00.
-pub fn titled(title: Str) -> Entry { Entry { title, pages: 20, review_minutes: 30 } }
+pub fn titled(title: Str) -> Particulars { Particulars { title, pages: 20, review_minutes: 30 } }
 
 // Returns the new document's id.
 pub fn enter(clerk: TestClient, title: Str) -> Text {
@@ -91,17 +101,21 @@ pub fn look_up(clerk: TestClient, id: Str) -> Cataloged {
 }
 
 // The change is made to the document as it is now.
-pub fn correcting(clerk: TestClient, id: Str, change: fn(Entry) -> Entry) -> ExportCall<Entry> {
-  entry = look_up(clerk, id).entry
-  Server.catalog.correct(id, Edit.of(entry, change(entry)))
+pub fn correcting(
+  clerk: TestClient,
+  id: Str,
+  change: fn(Particulars) -> Particulars,
+) -> ExportCall<Particulars> {
+  particulars = look_up(clerk, id).particulars
+  Server.catalog.correct(id, Edit.of(particulars, change(particulars)))
 }
 
-pub fn correct(clerk: TestClient, id: Str, change: fn(Entry) -> Entry) {
+pub fn correct(clerk: TestClient, id: Str, change: fn(Particulars) -> Particulars) {
   _ = clerk.send(correcting(clerk, id, change))
 }
 
-pub fn retitling(clerk: TestClient, id: Str, title: Str) -> ExportCall<Entry> {
-  correcting(clerk, id, entry => Entry { ..entry, title })
+pub fn retitling(clerk: TestClient, id: Str, title: Str) -> ExportCall<Particulars> {
+  correcting(clerk, id, it => Particulars { ..it, title })
 }
 
 pub fn retitle(clerk: TestClient, id: Str, title: Str) {
@@ -188,7 +202,7 @@ pub fn Office.order_reports(self, count: Size) -> Asker {
 
 // The call that releases these documents, under the titles that they have now.
 pub fn releasing(clerk: TestClient, id: Str, document_ids: [Text]) -> ExportCall<()> {
-  titles = Map.of(clerk.send(Server.catalog.list()), it => (it.id, it.entry.title))
+  titles = Map.of(clerk.send(Server.catalog.list()), it => (it.id, it.particulars.title))
   ordered_ids = clerk.send(Server.desk.open(id)).stage.document_ids()
   Server.filling.release(
     id,
@@ -262,12 +276,12 @@ pub fn Office.collect(self, asker: Asker) { @clerk.send(Server.counter.collect(a
 
 // ## The page
 
-pub fn fill_in(tab: BrowserTab, entry: Entry) {
-  tab.type("Title", entry.title)
-  tab.type(css("dialog select"), entry.department.label)
-  tab.type("Page count", "{entry.pages}")
-  tab.type("Minutes to review", "{entry.review_minutes}")
-  tab.type("Private note", entry.note)
+pub fn fill_in(tab: BrowserTab, particulars: Particulars) {
+  tab.type("Title", particulars.title)
+  tab.type(css("dialog select"), particulars.department.label)
+  tab.type("Page count", "{particulars.pages}")
+  tab.type("Minutes to review", "{particulars.review_minutes}")
+  tab.type("Private note", particulars.note)
 }
 
 pub fn record(desk: BrowserTab, verb: Str, amount: Str, method: Str = "Cash") {

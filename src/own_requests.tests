@@ -1,7 +1,7 @@
 // What happens when a clerk asks for records, and the catalog that prices them is theirs to edit.
 import test_tabs { BrowserTab, css }
 import server/scenarios { TestClient, kill, start }
-import ./catalog { Entry }
+import ./catalog { Particulars }
 import ./main { play }
 import ./office { Office, asks, asks_as, correct, enter, look_up, open_office }
 import ./people { invited }
@@ -16,7 +16,7 @@ fn dev_and_cleo() -> (Office, TestClient) {
 }
 
 fn set_figures(clerk: TestClient, id: Str, pages: Int, review_minutes: Int) {
-  correct(clerk, id, entry => Entry { ..entry, pages, review_minutes })
+  correct(clerk, id, it => Particulars { ..it, pages, review_minutes })
 }
 
 fn marks(tab: BrowserTab) -> List<Text> { tab.texts(css("tbody .requester-mark")) }
@@ -30,7 +30,7 @@ test "the worksheet says what the requester changed a document from, and it can 
     set_figures(cleo, survey, 1, 0)
     office.list(request.id, [survey])
     office.list(bo.id, [survey])
-    correct(office.clerk, survey, entry => Entry { ..entry, note: "Box 2" })
+    correct(office.clerk, survey, it => Particulars { ..it, note: "Box 2" })
     kill()
     start([])
 
@@ -50,9 +50,9 @@ test "the worksheet marks what the requester entered, but not what they only des
   play(() => {
     (office, cleo) = dev_and_cleo()
     (claims, audit) = (enter(cleo, "Travel claims"), enter(office.clerk, "Audit"))
-    correct(cleo, audit, entry => Entry { ..entry, note: "Box 2" })
+    correct(cleo, audit, it => Particulars { ..it, note: "Box 2" })
     if each(false, true) {
-      correct(cleo, audit, entry => Entry { ..entry, title: "Audit 2026", department: :finance })
+      correct(cleo, audit, it => Particulars { ..it, title: "Audit 2026", department: :finance })
     }
 
     request = asks_as(cleo)

@@ -7,7 +7,7 @@ import ../share/books { Standing }
 import ../share/estimate { Estimate }
 import ../share/pricing { Rates }
 import ./account { joined }
-import ./catalog { Entry }
+import ./catalog { Particulars }
 import ./counter
 import ./filling
 import ./main { play }
@@ -74,7 +74,7 @@ test "neither a requester nor a visitor can tell what a clerk's note says, or th
     bo = office.estimate_for("bo", [office.contract])
     office.release(ann.id, [office.contract])
     note = "Ask counsel about page 4."
-    noting = correcting(office.clerk, office.contract, entry => Entry { ..entry, note })
+    noting = correcting(office.clerk, office.contract, it => Particulars { ..it, note })
     _ = worlds.secretly(
       owner: office.clerk,
       outsiders: [ann.client, bo.client, anonymous()],
@@ -111,7 +111,7 @@ test "no route tells a clerk what's on the unsent list for their own request" {
   two_worlds.run(play, worlds => {
     ((cleo, _), (dev, _), bo) = (invited("cleo", :clerk), invited("dev", :clerk), asks("bo"))
     [contract_id, letters_id, invoice_id] = [contract, letters, invoice].map(
-      entry => cleo.send(Server.catalog.add(entry))
+      it => cleo.send(Server.catalog.add(it))
     ) else panic("there are three")
     id = asks_as(cleo, "Salaries").id
     for listed in [contract_id, letters_id] { cleo.send(Server.worksheets.reuse(bo.id, listed)) }

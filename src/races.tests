@@ -2,7 +2,7 @@
 import calls { ExportCall, Seen }
 import tasks
 import server/scenarios { TestClient }
-import ./catalog { Entry }
+import ./catalog { Particulars }
 import ./filling
 import ./main { play }
 import ./office {
@@ -39,7 +39,7 @@ test "an acceptance that races a correction is refused, or else gets the price t
     ann = office.estimate_for("ann", [office.contract])
     accepting = Server.requests.accept(ann.id, Seen.of(1), [office.contract])
     lengthening =
-      correcting(office.clerk, office.contract, entry => Entry { ..entry, pages: 2_000 })
+      correcting(office.clerk, office.contract, it => Particulars { ..it, pages: 2_000 })
     statuses = simulate(only: [], () => tasks.map_index(2, i => {
       if i == 0 {
         ann.client.post_call(accepting).status()
@@ -57,8 +57,8 @@ test "of two clerks who enter one title at once, just one succeeds" {
   play(() => {
     ((cleo, _), (dev, _), ann) = (invited("cleo", :clerk), invited("dev", :clerk), asks("ann"))
     won = simulate(only: [], () => race([
-      (cleo, Server.worksheets.add_new(ann.id, Entry { ..contract, title: "Paving bid" })),
-      (dev, Server.worksheets.add_new(ann.id, Entry { ..contract, title: "Paving  Bid" })),
+      (cleo, Server.worksheets.add_new(ann.id, Particulars { ..contract, title: "Paving bid" })),
+      (dev, Server.worksheets.add_new(ann.id, Particulars { ..contract, title: "Paving  Bid" })),
     ]))
     expect won[0] != won[1]
     expect cleo.send(Server.catalog.list()).size == 1

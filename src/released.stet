@@ -88,7 +88,7 @@ spec fn is_row_for(shown: Released, db: State, id: Str) -> Bool {
 }
 
 // Nor this. Two desks that released the same documents in the same months send the same list,
-// whatever their ids, and however the entries and releases fell within those months.
+// whatever their ids, and whenever in those months they were entered or released.
 pub fn tells_only_the_month(user: User?, db: State, other: State) -> Bool {
   claim if succeeds
       and db.rates == other.rates

@@ -3,7 +3,7 @@
 import test_tabs { css }
 import server/scenarios
 import ./account { signed_in }
-import ./catalog { Entry }
+import ./catalog { Particulars }
 import ./main { play }
 import ./office {
   asks, contract, correct, enter, letters, look_up, open_office, play_saved_desk, retitle, titled,
@@ -17,7 +17,7 @@ test "a title can't be entered twice, however it's spaced or capitalized" {
   play(() => {
     (cleo, _) = invited("cleo", :clerk)
     _ = cleo.send(Server.catalog.add(contract))
-    twin = Entry { ..letters, title: " CONTRACT " }
+    twin = Particulars { ..letters, title: " CONTRACT " }
     expect cleo.send(Server.catalog.add(twin)) fails e and e.message.contains("already has")
 
     id = cleo.send(Server.catalog.add(letters))
@@ -31,7 +31,7 @@ test "a released document isn't entered as new by spacing its words differently"
     paving = enter(office.clerk, "Paving contract")
     _ = office.release_to("ann", [paving])
     for gap in ["  ", "\u{a0}", "\t", " \u{200b}", ""] {
-      twin = Entry { ..contract, title: "Paving{gap}contract" }
+      twin = Particulars { ..contract, title: "Paving{gap}contract" }
       expect office.clerk.send(Server.catalog.add(twin)) fails e
         and e.message.contains("already has")
       expect office.clerk.send(Server.worksheets.add_new(bo.id, twin)) fails e
@@ -47,7 +47,7 @@ test "a released document isn't entered as new with a curly apostrophe or a long
     (office, bo) = (open_office(), asks("bo"))
     id = enter(office.clerk, "Mayor's diary 2026-27")
     _ = office.release_to("ann", [id])
-    twin = Entry { ..contract, title: each("Mayor’s diary 2026-27", "Mayor's diary 2026–27") }
+    twin = Particulars { ..contract, title: each("Mayor’s diary 2026-27", "Mayor's diary 2026–27") }
     expect office.clerk.send(Server.worksheets.add_new(bo.id, twin)) fails e
       and e.message.contains("already has")
   })
@@ -82,7 +82,7 @@ test "a fraction sign, a run of dashes or an accent for an apostrophe makes no n
       expect office.clerk.send(Server.worksheets.add_new(bo.id, titled(spelling))) fails e
         and e.message.contains("already has")
 
-      title = look_up(office.clerk, ids[position]).entry.title
+      title = look_up(office.clerk, ids[position]).particulars.title
       desk.type("Reuse a document from the catalog", spelling)
       expect desk.texts(css("[role=option] .title")) == [title]
       desk.click(css("[role=option]"))
@@ -103,11 +103,12 @@ test "a desk that has two spellings of a title keeps both, and takes no more" {
   play_saved_desk(two_spellings_desk, () => {
     cleo = signed_in("cleo")
     saved = cleo.send(Server.catalog.list())[3..]
-    expect saved.map(it => (Text(it.entry.title), it.is_released))
+    expect saved.map(it => (Text(it.particulars.title), it.is_released))
       == [("Lot 3/4 survey", true), ("Memo -- May", false), ("Memo — May", false)]
     for document in saved {
-      correct(cleo, document.id, entry => Entry { ..entry, pages: 21 })
-      expect look_up(cleo, document.id).entry == Entry { ..document.entry, pages: 21 }
+      correct(cleo, document.id, it => Particulars { ..it, pages: 21 })
+      expect look_up(cleo, document.id).particulars
+        == Particulars { ..document.particulars, pages: 21 }
     }
 
     for title in ["Lot ¾ survey", "Memo --- May"] {

@@ -4,7 +4,7 @@ import text_search
 import server/backend { Staff, Tx }
 import ../share/estimate { Estimate, Line }
 import ./access
-import ./catalog { Cataloged, Entry }
+import ./catalog { Cataloged, Particulars }
 import ./counter
 import ./marks { Mark }
 import ./notices
@@ -130,9 +130,10 @@ fn listed_ids(db: State, id: Str) -> List<Text> {
   listings.map(((key, _)) => copy key.1)
 }
 
-// Entries that aren't on this list yet: the typed title's owner, and then the newest matches.
+// Documents that aren't on this list yet: the typed title's owner, and then the newest matches.
 export query suggest(staff: Staff, db: State, id: Text, typed: Text) -> List<Cataloged> {
-  // A title that's taken can't be entered as new, so typing it has to find the entry that owns it.
+  // A title that's taken can't be entered as new, so typing it has to find the document that owns
+  // it.
   claim if succeeds {
     every document_id: Text {
       if db.documents.row(document_id) is some(document)
@@ -162,7 +163,7 @@ export query suggest(staff: Staff, db: State, id: Text, typed: Text) -> List<Cat
   catalog.find_all(db, staff, found_ids)
 }
 
-// The ids of the newest entries that have every typed word, and aren't on this list yet.
+// The ids of the newest documents that have every typed word, and aren't on this list yet.
 fn newest_matches(db: State, id: Str, typed: Str) -> List<Text> {
   words = typed.words().list()
   var found = List<Text>()
@@ -185,10 +186,10 @@ export mutation reuse(staff: Staff, edit db: State, edit tx: Tx, id: Text, docum
 }
 
 // Enters a document in the catalog, and lists it for this request.
-export mutation add_new(staff: Staff, edit db: State, edit tx: Tx, id: Text, entry: Entry) {
+export mutation add_new(staff: Staff, edit db: State, edit tx: Tx, id: Text, entry: Particulars) {
   begin_change(edit db, staff, tx, id)
   prove offers.offer_in(db.requests.row(id)) is none
-  document_id = catalog.enter(edit db, edit tx, entry)
+  document_id = catalog.enter(edit db, edit tx, particulars: entry)
   db.listings.insert((id, document_id), tx.now)
 
   // Without these, the rules about who handles a request, and the daily limit, only just prove.

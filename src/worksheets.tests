@@ -1,13 +1,13 @@
 import test_tabs { css }
 import server/scenarios
 import ./main { play }
-import ./office { asks, asks_as, contract, fill_in, open_office }
+import ./office { asks, asks_as, enter, fill_in, open_office }
 import ./people { invited }
 import ./requests
 
 with scenarios
 
-test "a clerk reuses an earlier entry, enters a new one, and removes one" with test_tabs {
+test "a clerk reuses an earlier document, enters a new one, and removes one" with test_tabs {
   play(() => {
     (office, ann, bo) = (open_office(), asks("ann"), asks("bo"))
     office.list(ann.id, [office.contract])
@@ -18,7 +18,7 @@ test "a clerk reuses an earlier entry, enters a new one, and removes one" with t
     expect tab.texts(css("[role=option] .muted")) == ["20 pages · 30 minutes · listed in 1 request"]
     tab.click(css("[role=option]"))
     tab.click("New document")
-    fill_in(tab, Entry { title: "Map", pages: 2, review_minutes: 0 })
+    fill_in(tab, Particulars { title: "Map", pages: 2, review_minutes: 0 })
     tab.click("Add document")
     expect tab.texts(css("tbody .title")) == ["Contract", "Map"]
     expect tab.texts(css("tbody .private-note")) == ["Box 14"]
@@ -36,7 +36,7 @@ test "a document is listed once, and is then no longer suggested" {
     office.list(ann.id, [office.letters, office.letters])
     expect office.clerk.send(Server.worksheets.open(ann.id)).documents.size == 1
     suggested = office.clerk.send(Server.worksheets.suggest(ann.id, ""))
-    expect suggested.map(it => copy it.entry.title) == ["Invoice", "Emails", "Contract"]
+    expect suggested.map(it => copy it.particulars.title) == ["Invoice", "Emails", "Contract"]
   })
 }
 
@@ -65,13 +65,11 @@ test "a clerk can't probe the unsent list for their own request" {
   })
 }
 
-test "an old entry can be reused, however many newer titles contain its own" with test_tabs {
+test "an old document can be reused, however many newer titles contain its own" with test_tabs {
   play(() => {
     (office, bo) = (open_office(), asks("bo"))
     office.release(office.order_for("ann", [office.contract]).id, [office.contract])
-    for n in 1..=20 {
-      _ = office.clerk.send(Server.catalog.add(Entry { ..contract, title: "Contract rider {n}" }))
-    }
+    for n in 1..=20 { _ = enter(office.clerk, "Contract rider {n}") }
 
     tab = office.clerk.open_tab("/desk/{bo.id}")
     tab.type("Reuse a document from the catalog", "contract")
@@ -81,7 +79,7 @@ test "an old entry can be reused, however many newer titles contain its own" wit
   })
 }
 
-test "an entry is suggested once for any spelling of its title, until it's listed" {
+test "a document is suggested once for any spelling of its title, until it's listed" {
   play(() => {
     (office, ann) = (open_office(), asks("ann"))
     suggesting =

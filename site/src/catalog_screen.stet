@@ -8,16 +8,17 @@ import ./layout { Shell }
 view CatalogScreen() at "/catalog" in Shell {
   live documents = await Server.catalog.list()
   live columns = [
-    column("entry.title", "Document", cell_class: "wrap", also_shows: [
-      "entry.note", "former_titles",
+    column("particulars.title", "Document", cell_class: "wrap", also_shows: [
+      "particulars.note", "former_titles",
     ]),
-    department_column("entry.department"),
-    column("entry.pages", "Pages"),
-    column("entry.review_minutes", "Review minutes"),
+    department_column("particulars.department"),
+    column("particulars.pages", "Pages"),
+    column("particulars.review_minutes", "Review minutes"),
     column("times_listed", "Requests"),
     data_table.actions_column("Actions"),
   ]
-  live table = data_table.table(@documents, it => it.id, @columns, default_sort: "entry.title")
+  live table =
+    data_table.table(@documents, it => it.id, @columns, default_sort: "particulars.title")
   var edited_id: Text? = none
 
   <title>"Catalog"</title>
@@ -35,7 +36,7 @@ view CatalogScreen() at "/catalog" in Shell {
   >
     view cell(document, field) {
       match field {
-        "entry.title" => <TitleWithNote document={document}/>
+        "particulars.title" => <TitleWithNote document={document}/>
         "actions" => <EditButton document={document} on.click={@edited_id = document.id}/>
         else => "{@table.cell_text(document, field)}"
       }

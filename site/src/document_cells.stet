@@ -11,7 +11,7 @@ pub fn department_column(field: Str) -> Column {
 
 pub view CatalogTitle(document: Cataloged) {
   <span>
-    <span class="title">{document.entry.title}</span>
+    <span class="title">{document.particulars.title}</span>
     if document.is_released { " " <span class="badge success">"Released"</span> }
   </span>
   for title in document.former_titles {
@@ -22,7 +22,7 @@ pub view CatalogTitle(document: Cataloged) {
 pub view TitleWithNote(document: Cataloged) {
   <div class="document">
     <CatalogTitle document={document}/>
-    <PrivateNote note={document.entry.note}/>
+    <PrivateNote note={document.particulars.note}/>
   </div>
 }
 
@@ -35,7 +35,7 @@ pub view PrivateNote(note: Str) {
 }
 
 pub view EditButton(document: Cataloged, ...button) {
-  <button class="ghost icon small" aria-label="Edit {document.entry.title}" ...>
+  <button class="ghost icon small" aria-label="Edit {document.particulars.title}" ...>
     <Icon name={icons.pencil}/>
   </button>
 }

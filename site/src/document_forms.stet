@@ -3,10 +3,10 @@ import editing { Draft }
 import icons { Icon }
 import widgets/dialog
 import ../../share/document { Department }
-import ../../src/catalog { Cataloged, Entry }
+import ../../src/catalog { Cataloged, Particulars }
 import ./layout { Field }
 
-pub view NewDocumentButton(on.add: Entry, ...button) {
+pub view NewDocumentButton(on.add: Particulars, ...button) {
   var is_open = false
 
   <button on.click={@is_open = true} ...><Icon name={icons.plus}/>"New document"</button>
@@ -15,8 +15,8 @@ pub view NewDocumentButton(on.add: Entry, ...button) {
   }
 }
 
-view NewDocumentDialog(on.add: Entry, on.close) {
-  var draft = Draft<Entry>.blank()
+view NewDocumentDialog(on.add: Particulars, on.close) {
+  var draft = Draft<Particulars>.blank()
 
   <dialog.AlertDialog aria-label="Enter a document" on.close={on.close()}>
     <form
@@ -28,7 +28,7 @@ view NewDocumentDialog(on.add: Entry, on.close) {
       }
     >
       <h2>"Enter a document"</h2>
-      <EntryFields entry={edit @draft}/>
+      <ParticularsFields particulars={edit @draft}/>
       <footer>
         <button type="button" on.click={on.close()}>"Cancel"</button>
         <button class="primary">"Add document"</button>
@@ -38,7 +38,7 @@ view NewDocumentDialog(on.add: Entry, on.close) {
 }
 
 pub view EditDocumentDialog(document: Cataloged, on.close) {
-  var draft = Draft.of(document.entry)
+  var draft = Draft.of(document.particulars)
 
   <dialog.AlertDialog aria-label="Edit a document" on.close={on.close()}>
     <form
@@ -56,7 +56,7 @@ pub view EditDocumentDialog(document: Cataloged, on.close) {
           "for you to send again. Accepted fees stay as they are."
         </p>
       }
-      <EntryFields entry={edit @draft}/>
+      <ParticularsFields particulars={edit @draft}/>
       <footer>
         <button type="button" on.click={on.close()}>"Cancel"</button>
         <button class="primary">"Save"</button>
@@ -65,34 +65,34 @@ pub view EditDocumentDialog(document: Cataloged, on.close) {
   </dialog.AlertDialog>
 }
 
-view EntryFields(edit entry: Draft<Entry>) {
+view ParticularsFields(edit particulars: Draft<Particulars>) {
   <div>
-    <Field label="Title" value={edit @entry.title} required autofocus/>
+    <Field label="Title" value={edit @particulars.title} required autofocus/>
     <small class="muted">
       "The title is public once it's released, so don't name the requester."
     </small>
   </div>
   <label>
     "Department"
-    <select value={edit @entry.department}>
+    <select value={edit @particulars.department}>
       for department in Department.all {
         <option value={department.name}>{department.label}</option>
       }
     </select>
   </label>
   <div class="field-row">
-    <Field label="Page count" inputmode="numeric" value={edit @entry.pages} required/>
+    <Field label="Page count" inputmode="numeric" value={edit @particulars.pages} required/>
     <Field
       label="Minutes to review"
       inputmode="numeric"
-      value={edit @entry.review_minutes}
+      value={edit @particulars.review_minutes}
       required
     />
   </div>
   <div>
     <label>
       "Private note"
-      <textarea value={edit @entry.note} placeholder="Only clerks see this."></textarea>
+      <textarea value={edit @particulars.note} placeholder="Only clerks see this."></textarea>
     </label>
   </div>
 }

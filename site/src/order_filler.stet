@@ -18,16 +18,16 @@ import ./wording { dollars }
 pub view OrderFiller(id: Str, order: Order, documents: [Cataloged]) {
   live pending = order.items.filter(item => item.outcome is :pending)
   live deposit_due = order.deposit_due()
-  live entries = Map.of(documents, it => (it.id, it))
+  live documents_by_id = Map.of(documents, it => (it.id, it))
   live standing = calls.deciding_on(order.standing())
   var asking_about: List<Outgoing>? = none
   var has_agreed = false
 
-  fn entry_for(item: Item) -> Cataloged {
-    @entries.get(item.line.document_id) else panic("an accepted document stays listed")
+  fn cataloged(item: Item) -> Cataloged {
+    @documents_by_id.get(item.line.document_id) else panic("an accepted document stays listed")
   }
 
-  fn public_title(item: Item) -> Text { entry_for(item).entry.title }
+  fn public_title(item: Item) -> Text { cataloged(item).particulars.title }
 
   fn release(items: List<Item>) {
     // What's sent is what the question was about, even if a title changes while it's open.
@@ -47,16 +47,18 @@ pub view OrderFiller(id: Str, order: Order, documents: [Cataloged]) {
 
   <OrderReceipt order={order}>
     view for_clerk(item) {
-      listed = entry_for(item)
+      listed = cataloged(item)
       is_pending = item.outcome is :pending
       <ForClerk>
-        if is_pending and listed.entry.title != item.line.title {
-          <p class="alert warning">"The public list will call this “{listed.entry.title}”."</p>
+        if is_pending and listed.particulars.title != item.line.title {
+          <p class="alert warning">
+            "The public list will call this “{listed.particulars.title}”."
+          </p>
         }
         if is_pending and item.charge.review > 0 and listed.is_released {
           <span class="badge primary">"Since released to someone else"</span>
         }
-        <PrivateNote note={listed.entry.note}/>
+        <PrivateNote note={listed.particulars.note}/>
         <div class="row item-buttons">
           if is_pending {
             <PendingButtons

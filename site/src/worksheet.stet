@@ -82,13 +82,13 @@ view CatalogPicker(id: Str) {
 }
 
 view Suggestion(document: Cataloged) {
-  live entry = document.entry
+  live particulars = document.particulars
   live requests = document.times_listed.with_noun("request", "requests")
 
   <div class="document">
     <CatalogTitle document={document}/>
     <small class="muted">
-      "{pages(@entry.pages)} · {minutes(@entry.review_minutes)} · listed in {@requests}"
+      "{pages(@particulars.pages)} · {minutes(@particulars.review_minutes)} · listed in {@requests}"
     </small>
   </div>
 }
@@ -102,7 +102,7 @@ view ListedDocuments(id: Str, items: List<Item>, documents: [Cataloged], marks: 
         <div class="with-buttons">
           <ItemTitle item={item}>
             if marks.get(listed.id) is some(mark) { <RequesterMark mark={mark}/> }
-            <PrivateNote note={listed.entry.note}/>
+            <PrivateNote note={listed.particulars.note}/>
           </ItemTitle>
           <EditButton document={listed} on.click={@edited_id = listed.id}/>
           <RemoveButton id={id} document={listed}/>
@@ -129,7 +129,7 @@ view RequesterMark(mark: Mark) {
 view RemoveButton(id: Str, document: Cataloged) {
   <button
     class="ghost icon small"
-    aria-label="Remove {document.entry.title}"
+    aria-label="Remove {document.particulars.title}"
     on.click={await Server.worksheets.remove(id, document.id)}
   >
     <Icon name={icons.x}/>
