@@ -3,7 +3,7 @@ import ../../src/desk
 import ../../src/worksheets
 import ./layout { Shell }
 import ./order_filler { OrderFiller }
-import ./reason_dialog { ReasonDialog }
+import ./reason_button { ReasonButton }
 import ./request_parts { ClosedNotice, History, RequestHeading, WithdrawnNotice }
 import ./worksheet { WorksheetEditor }
 
@@ -30,15 +30,12 @@ view CaseScreen(id: Text) at "/desk/{id}" in Shell {
 }
 
 view CloseButton(id: Str) {
-  var is_asking = false
-
-  <button class="small end" on.click={@is_asking = true}>"Close this request"</button>
-  if @is_asking {
-    <ReasonDialog
-      title="Close without releasing anything?"
-      verb="Close request"
-      on.confirm={await Server.desk.close(id, value)}
-      on.close={@is_asking = false}
-    />
-  }
+  <ReasonButton
+    class="small end"
+    question="Close without releasing anything?"
+    verb="Close request"
+    on.confirm={await Server.desk.close(id, value)}
+  >
+    "Close this request"
+  </ReasonButton>
 }

@@ -5,7 +5,7 @@ import ../../share/pricing { Dollars }
 import ../../share/progress { Reason }
 import ../../src/counter
 import ./layout { Field }
-import ./reason_dialog { ReasonDialog }
+import ./reason_button { ReasonButton }
 import ./wording { dollars, kind_name }
 
 pub data Money { amount: Dollars, method: Method }
@@ -34,19 +34,16 @@ pub view MoneyForm(verb: Str, on.record: Money) {
 
 pub view VoidButton(entry: BookEntry, on.void: Reason) {
   live what = "{kind_name(entry.kind).lower_ascii()} of {dollars(entry.cents.abs())}"
-  var is_asking = false
 
-  <button class="small" aria-label="Void this {@what}" on.click={@is_asking = true}>
+  <ReasonButton
+    class="small"
+    aria-label="Void this {@what}"
+    question="Void this {@what}?"
+    verb="Void it"
+    on.confirm={await on.void(value)}
+  >
     "Void this"
-  </button>
-  if @is_asking {
-    <ReasonDialog
-      title="Void this {@what}?"
-      verb="Void it"
-      on.confirm={await on.void(value)}
-      on.close={@is_asking = false}
-    />
-  }
+  </ReasonButton>
 }
 
 pub view CollectButton(id: Str) {

@@ -11,7 +11,7 @@ import ./count_form { CountButton }
 import ./counter_forms { CollectButton, MoneyForm, VoidButton }
 import ./document_cells { PrivateNote }
 import ./order_receipt { OrderReceipt }
-import ./reason_dialog { ReasonDialog }
+import ./reason_button { ReasonButton }
 import ./release_dialog { Outgoing, ReleaseDialog }
 import ./wording { dollars }
 
@@ -133,7 +133,6 @@ view ForClerk(children: view()) { <div class="for-clerk">children()</div> }
 
 view PendingButtons(id: Str, item: Item, is_held: Bool, on.release) {
   live title = item.line.title
-  var is_withholding = false
 
   <button
     class="small"
@@ -143,31 +142,26 @@ view PendingButtons(id: Str, item: Item, is_held: Bool, on.release) {
   >
     "Release"
   </button>
-  <button class="small ghost" aria-label="Withhold {@title}" on.click={@is_withholding = true}>
+  <ReasonButton
+    class="small ghost"
+    aria-label="Withhold {@title}"
+    question="Withhold “{@title}”?"
+    verb="Withhold it"
+    on.confirm={await Server.filling.withhold(id, item.line.document_id, value)}
+  >
     "Withhold"
-  </button>
-  if @is_withholding {
-    <ReasonDialog
-      title="Withhold “{@title}”?"
-      verb="Withhold it"
-      on.confirm={await Server.filling.withhold(id, item.line.document_id, value)}
-      on.close={@is_withholding = false}
-    />
-  }
+  </ReasonButton>
 }
 
 view WithholdRestButton(count: Int, on.withhold: Reason) {
-  var is_asking = false
-
-  <button class="ghost" on.click={@is_asking = true}>"Withhold all that remain"</button>
-  if @is_asking {
-    <ReasonDialog
-      title="Withhold {count.with_noun("document", "documents")}?"
-      verb="Withhold all"
-      on.confirm={await on.withhold(value)}
-      on.close={@is_asking = false}
-    />
-  }
+  <ReasonButton
+    class="ghost"
+    question="Withhold {count.with_noun("document", "documents")}?"
+    verb="Withhold all"
+    on.confirm={await on.withhold(value)}
+  >
+    "Withhold all that remain"
+  </ReasonButton>
 }
 
 view WaiveButton(id: Str, item: Item) {

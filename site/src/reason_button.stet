@@ -2,7 +2,22 @@
 import widgets/dialog
 import ../../share/progress { Reason }
 
-pub view ReasonDialog(title: Str, verb: Str, on.confirm: Reason, on.close) {
+// `question` heads the dialog that this opens, and `verb` is on the dialog's own button.
+pub view ReasonButton(question: Str, verb: Str, on.confirm: Reason, children: view(), ...button) {
+  var is_asking = false
+
+  <button on.click={@is_asking = true} ...>children()</button>
+  if @is_asking {
+    <ReasonDialog
+      question={question}
+      verb={verb}
+      on.confirm={await on.confirm(value)}
+      on.close={@is_asking = false}
+    />
+  }
+}
+
+view ReasonDialog(question: Str, verb: Str, on.confirm: Reason, on.close) {
   action confirm(reason: Reason) {
     skip if running
 
@@ -10,10 +25,10 @@ pub view ReasonDialog(title: Str, verb: Str, on.confirm: Reason, on.close) {
     await on.close()
   }
 
-  <dialog.AlertDialog aria-label={title} on.close={on.close()}>
+  <dialog.AlertDialog aria-label={question} on.close={on.close()}>
     <form on.submit={confirm(form)}>
       <hgroup>
-        <h2>{title}</h2>
+        <h2>{question}</h2>
         <p>"The requester will see your reason. This can't be undone."</p>
       </hgroup>
       <div><label>"Reason" <textarea name="reason" required autofocus></textarea></label></div>
