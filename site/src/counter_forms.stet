@@ -1,6 +1,7 @@
 // Where a clerk records what changes hands at the counter.
 import widgets/dialog
 import ../../share/books { BookEntry, Method }
+import ../../share/order { Order }
 import ../../share/pricing { Dollars }
 import ../../share/progress { Reason }
 import ../../src/counter
@@ -10,8 +11,17 @@ import ./wording { dollars, kind_name }
 
 pub data Money { amount: Dollars, method: Method }
 
+pub view MoneyForms(order: Order, on.pay: Money, on.refund: Money) {
+  if order.due() > 0 {
+    <MoneyForm verb="Record payment" on.record={await on.pay(value)}/>
+  }
+  if order.overpaid() > 0 {
+    <MoneyForm verb="Record refund" on.record={await on.refund(value)}/>
+  }
+}
+
 // The amount starts out blank, so that a stray press records nothing.
-pub view MoneyForm(verb: Str, on.record: Money) {
+view MoneyForm(verb: Str, on.record: Money) {
   <form
     class="money-form"
     on.submit={

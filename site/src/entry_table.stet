@@ -19,8 +19,8 @@ fn rows_for(entries: [BookEntry]) -> List<Row> {
   rows.filter(row => row.entry.kind is not :void(_, _))
 }
 
-// `for_clerk` goes beside each entry that could be voided, and is given its position.
-pub view EntryTable(entries: [BookEntry], for_clerk: view(Int)) {
+// `beside_entry` goes beside each entry that could be voided, and is given its position.
+pub view EntryTable(entries: [BookEntry], beside_entry: view(Int)) {
   live columns = [
     column("kind", "Entry", sortable: false, cell_class: "wrap", has_data: false),
     column("entry.at", "Date", sortable: false, width: 128),
@@ -31,7 +31,7 @@ pub view EntryTable(entries: [BookEntry], for_clerk: view(Int)) {
   live table = data_table.table(rows_for(entries), it => "{it.position}", @columns, is_paged: false)
 
   <data_table.Table table={@table} label="Payments and refunds" class="entries">
-    // As in item_table.stet, a build refuses to pass `for_clerk` through the table's own body.
+    // As in item_table.stet, a build refuses to pass `beside_entry` through the table's own body.
     view body() {
       <data_table.Rows table={@table}>
         view row(index, drawn) {
@@ -46,7 +46,7 @@ pub view EntryTable(entries: [BookEntry], for_clerk: view(Int)) {
                   </small>
                 }
               } else if field == "kind" {
-                <div class="row"><span>{text}</span> for_clerk(row.position)</div>
+                <div class="row"><span>{text}</span> beside_entry(row.position)</div>
               } else {
                 "{text}"
               }

@@ -7,9 +7,14 @@ import ./fee_card { FeeCard }
 import ./item_table { ItemTable, ItemTitle }
 import ./wording { dollars, pages }
 
-// `for_clerk` goes under each document's outcome, `for_entry` beside each entry that could be
-// voided, and `children` under the fee.
-pub view OrderReceipt(order: Order, for_clerk: view(Item), for_entry: view(Int), children: view()) {
+// The requester's page leaves the slots empty, and a clerk's fills them through `ClerksReceipt`.
+// `beside_entry` is given the position of each entry that could be voided.
+pub view OrderReceipt(
+  order: Order,
+  under_document: view(Item),
+  beside_entry: view(Int),
+  under_fee: view(),
+) {
   <div class="with-fee">
     <div class="stack">
       <h2>"Accepted documents"</h2>
@@ -18,14 +23,14 @@ pub view OrderReceipt(order: Order, for_clerk: view(Item), for_entry: view(Int),
           <ItemTitle item={item}>
             <UnchargedPages item={item} rates={order.rates}/>
             <OutcomeLabel outcome={item.outcome}/>
-            for_clerk(item)
+            under_document(item)
           </ItemTitle>
         }
       </ItemTable>
       if not order.entries.is_empty() {
         <h2>"Payments and refunds"</h2>
         <EntryTable entries={order.entries}>
-          view for_clerk(position) { for_entry(position) }
+          view beside_entry(position) { beside_entry(position) }
         </EntryTable>
       }
     </div>
@@ -39,7 +44,7 @@ pub view OrderReceipt(order: Order, for_clerk: view(Item), for_entry: view(Int),
       } else {
         <Balance order={order}/>
       }
-      children()
+      under_fee()
     </FeeCard>
   </div>
 }
