@@ -132,14 +132,12 @@ pub spec fn Order.is_release_of(self, earlier: Order, document_ids: [Text]) -> B
 }
 
 pub fn Order.with_released(self, document_ids: [Text]) -> Order {
-  claim result.is_no_dearer_than(self)
-  claim every item in result.items { document_ids.has(item.line.document_id) or @items.has(item) }
   claim result.is_release_of(self, document_ids)
-  claim every id in document_ids {
-    if @has_outcome(id, :pending) { result.has_outcome(id, :released) and result != self }
-  }
 
-  @with_settled(document_ids, item => Item { ..item, outcome: :released })
+  @with_settled(
+    item => document_ids.has(item.line.document_id),
+    item => Item { ..item, outcome: :released },
+  )
 }
 
 pub fn Order.with_withheld(self, document_id: Text, reason: Text) -> Order {
@@ -152,7 +150,7 @@ pub fn Order.with_withheld(self, document_id: Text, reason: Text) -> Order {
     }
   }
 
-  @with_settled([document_id], item => withheld(item, reason))
+  @with_settled(item => item.line.document_id == document_id, item => withheld(item, reason))
 }
 
 // Whether this is an earlier order with its pending documents withheld, and no other change.
@@ -172,9 +170,7 @@ pub spec fn Order.is_rest_withheld(self, earlier: Order, reason: Text) -> Bool {
 pub fn Order.with_rest_withheld(self, reason: Text) -> Order {
   claim result.is_rest_withheld(self, reason)
 
-  items =
-    @items.map(item => if item.outcome is :pending { withheld(item, reason) } else { copy item })
-  Order { ..self, items }
+  @with_settled(_ => true, item => withheld(item, reason))
 }
 
 fn withheld(item: Item, reason: Text) -> Item {
@@ -191,11 +187,10 @@ pub fn Order.with_review_waived(self, document_id: Text) -> Order {
     }
   }
 
-  @with_changed([document_id], item => Item {
-    ..item,
-    charge: Charge { ..item.charge, review: 0 },
-    review: :waived,
-  })
+  @with_changed(
+    item => item.line.document_id == document_id,
+    item => Item { ..item, charge: Charge { ..item.charge, review: 0 }, review: :waived },
+  )
 }
 
 // Whether this is an earlier order with one document counted, and no other change.
@@ -222,28 +217,22 @@ pub fn Order.with_count(self, document_id: Text, count: CopiedPages) -> Order {
   claim result.is_count_of(self, document_id, count)
 
   by_count = i128(count) * @rates.per_page.units
-  @with_changed([document_id], item => Item {
-    ..item,
-    charge: Charge { ..item.charge, copying: Int(min(by_count, i128(item.charge.copying))) },
-    copied_pages: count,
-  })
+  @with_changed(
+    item => item.line.document_id == document_id,
+    item => Item {
+      ..item,
+      charge: Charge { ..item.charge, copying: Int(min(by_count, i128(item.charge.copying))) },
+      copied_pages: count,
+    },
+  )
 }
 
 // An item that has already been released or withheld stays as it is.
-fn Order.with_settled(self, document_ids: [Text], settle: fn(Item) -> Item) -> Order {
-  @with_changed(document_ids, item => if item.outcome is :pending {
-    settle(item)
-  } else {
-    copy item
-  })
+fn Order.with_settled(self, is_chosen: fn(Item) -> Bool, settle: fn(Item) -> Item) -> Order {
+  @with_changed(item => item.outcome is :pending and is_chosen(item), settle)
 }
 
-fn Order.with_changed(self, document_ids: [Text], change: fn(Item) -> Item) -> Order {
-  items = @items.map(item => if document_ids.has(item.line.document_id) {
-    change(item)
-  } else {
-    copy item
-  })
-
+fn Order.with_changed(self, is_chosen: fn(Item) -> Bool, change: fn(Item) -> Item) -> Order {
+  items = @items.map(item => if is_chosen(item) { change(item) } else { copy item })
   Order { ..self, items }
 }

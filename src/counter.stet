@@ -86,7 +86,7 @@ export mutation collect(staff: Staff, edit db: State, edit tx: Tx, id: Text) {
   if not order.has_copies_to_collect() { fail calls.invalid("No document has been released.") }
   if order.due() > 0 { fail calls.invalid("The fee has to be paid first.") }
 
-  request.move_to(:accepted(Order { ..order, is_collected: true }), :collected, tx.now)
+  request.move_to(:accepted(Order { ..order, is_collected: true }), [:collected], tx.now)
   db.save_request(id, request)
 }
 
@@ -103,7 +103,7 @@ fn new_entry(db: State, tx: Tx, kind: Kind, method: Method, cents: Int) -> BookE
   BookEntry { at: tx.now, clerk: account.name_of(db, tx.user_id), kind, method, cents }
 }
 
-fn record(edit db: State, id: Str, request: Request, entry: BookEntry) {
+fn record(edit db: State, id: Str, take request: Request, entry: BookEntry) {
   var order = request.accepted_order()
   order.entries.push(entry)
   if order.paid() < 0 {
@@ -114,7 +114,9 @@ fn record(edit db: State, id: Str, request: Request, entry: BookEntry) {
     fail calls.invalid("That would leave more paid than the fee that was accepted.")
   }
 
-  db.save_request(id, Request { ..request, stage: :accepted(order) })
+  // An entry is on the receipt, so it has no line in the history.
+  request.move_to(:accepted(order), [], entry.at)
+  db.save_request(id, request)
 }
 
 // ## What the rules can't see

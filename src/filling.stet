@@ -6,7 +6,7 @@ import ../share/books { Standing }
 import ../share/estimate { Item }
 import ../share/order { Order }
 import ../share/pricing { CopiedPages }
-import ../share/progress { Reason, Status }
+import ../share/progress { Reason, Status, Step }
 import ./access
 import ./counter { saved_order }
 import ./notices { News }
@@ -31,7 +31,7 @@ export mutation release(
   check_titles(db, order, seen_titles)
   filled = hand_over(edit db.releases, order, document_ids, tx.now)
   count = order.items.count(item => document_ids.has(item.line.document_id))
-  request.move_to(:accepted(filled), :released(count), tx.now)
+  request.move_to(:accepted(filled), [:released(count)], tx.now)
   tell_if_none_pending(db, edit tx, id, request)
   db.save_request(id, request)
 }
@@ -79,12 +79,13 @@ spec fn has_every_title(titles: [Text], db: State, order: Order) -> Bool {
 
 // Puts these documents on the public list, and returns the order with them released.
 fn hand_over(edit releases: Releases, order: Order, document_ids: [Text], now: Moment) -> Order {
-  claim if succeeds {
-    result.is_release_of(order, document_ids) and result != order
-  }
-
-  claim if succeeds { result.is_no_dearer_than(order) }
+  claim if succeeds { result.is_release_of(order, document_ids) }
   claim if succeeds { has_published(old releases, releases, document_ids, now) }
+
+  // `is_release_of` would also hold of a release of nothing.
+  claim if succeeds { result != order }
+
+  // The proof of `rules.only_releases_go_public` needs this.
   claim if succeeds {
     every id: Text {
       if releases.has(id) and not (old releases).has(id) {
@@ -97,9 +98,6 @@ fn hand_over(edit releases: Releases, order: Order, document_ids: [Text], now: M
 
   if document_ids.is_empty() { fail calls.invalid("Choose at least one document.") }
   for document_id in document_ids { _ = pending_item(order, document_id) }
-  prove every id in document_ids { order.has_outcome(id, :pending) }
-  prove order.has_outcome(document_ids[0], :pending)
-
   publish(edit releases, document_ids, now)
   order.with_released(document_ids)
 }
@@ -138,7 +136,7 @@ export mutation withhold(
   var request = access.request_to_change(db, staff, tx, id)
   order = request.accepted_order()
   title = pending_item(order, document_id).line.title
-  request.move_to(:accepted(order.with_withheld(document_id, reason)), :withheld(title), tx.now)
+  request.move_to(:accepted(order.with_withheld(document_id, reason)), [:withheld(title)], tx.now)
   tell_if_none_pending(db, edit tx, id, request)
   db.save_request(id, request)
 }
@@ -154,10 +152,35 @@ export mutation withhold_rest(
 ) {
   var request = access.request_to_change(db, staff, tx, id)
   standing = request.accepted_order().standing()
-  request.withhold_rest(reason, tx.now)
+  withhold_pending(edit request, reason, tx.now)
   seen.check_unchanged(standing)
   tell_if_none_pending(db, edit tx, id, request)
   db.save_request(id, request)
+}
+
+// This step is apart from its route for the sake of its claims. With it written out there, the
+// rules about lists and the daily limit don't prove.
+fn withhold_pending(edit request: Request, reason: Reason, now: Moment) {
+  claim identical(request, Request {
+    ..old request,
+    stage: request.stage,
+    history: request.history,
+  })
+
+  claim if succeeds {
+    old request.stage is :accepted(earlier)
+      and request.stage is :accepted(later)
+      and later.is_rest_withheld(earlier, reason)
+  }
+
+  order = request.accepted_order()
+  pending = order.items.filter(item => item.outcome is :pending)
+  if pending.is_empty() {
+    fail calls.invalid("Every document has already been dealt with.")
+  }
+
+  steps = pending.map(item => Step.withheld(item.line.title))
+  request.move_to(:accepted(order.with_rest_withheld(reason)), steps, now)
 }
 
 export mutation waive_review(
@@ -176,7 +199,7 @@ export mutation waive_review(
 
   request.move_to(
     :accepted(order.with_review_waived(document_id)),
-    :waived(item.line.title),
+    [:waived(item.line.title)],
     tx.now,
   )
   db.save_request(id, request)
@@ -199,7 +222,7 @@ export mutation count_pages(
 
   request.move_to(
     :accepted(order.with_count(document_id, count)),
-    :counted(item.line.title, count),
+    [:counted(item.line.title, count)],
     tx.now,
   )
   db.save_request(id, request)

@@ -1,4 +1,7 @@
-// A request for records, and the steps that it goes through.
+// A request for records, and the steps that it goes through until it's accepted or ends.
+//
+// An accepted order's steps are with their routes, in filling.stet and counter.stet, since some
+// also need the catalog or the public list. Each checks the order, and gives `move_to` the new one.
 import calls
 import ../share/estimate { Estimate, Line, fee_for }
 import ../share/order { Order }
@@ -27,9 +30,10 @@ pub fn Request.new(subject: Subject, description: Description, now: Moment) -> R
   Request { subject, description, asked_at: now, history: [Event { at: now, step: :asked }] }
 }
 
-pub fn Request.move_to(edit self, take stage: Stage, step: Step, now: Moment) {
+// Every change of stage goes through this. The history gets a line for each of the steps.
+pub fn Request.move_to(edit self, take stage: Stage, steps: [Step], now: Moment) {
   @stage = stage
-  @history.push(Event { at: now, step })
+  @history += steps.map(step => Event { at: now, step })
 }
 
 pub fn Request.check_open(self) {
@@ -67,11 +71,11 @@ pub fn Request.offer(edit self, rates: Rates, limit: DepositLimit, lines: [Line]
 
   estimate = @next_estimate(rates, limit, lines)
   @estimates_sent = estimate.version
-  @move_to(:offered(estimate), :estimated(estimate.version), now)
+  @move_to(:offered(estimate), [:estimated(estimate.version)], now)
 }
 
 pub fn Request.take_back_estimate(edit self, now: Moment) {
-  if @stage is :offered(_) { @move_to(:revising, :taken_back, now) }
+  if @stage is :offered(_) { @move_to(:revising, [:taken_back], now) }
 }
 
 pub fn Request.accept(
@@ -126,7 +130,7 @@ pub fn Request.accept(
     deposit_limit: estimate.deposit_limit,
   }
 
-  @move_to(:accepted(order), :accepted(order.fee()), now)
+  @move_to(:accepted(order), [:accepted(order.fee())], now)
 }
 
 // What the rules need to know of a new order.
@@ -161,30 +165,12 @@ fn Request.estimate_on_offer(self, seen_version: Int) -> Estimate {
   }
 }
 
-pub fn Request.withhold_rest(edit self, reason: Reason, now: Moment) {
-  claim identical(self, Request { ..old self, stage: @stage, history: @history })
-  claim if succeeds {
-    old @stage is :accepted(earlier)
-      and @stage is :accepted(later)
-      and later.is_rest_withheld(earlier, reason)
-  }
-
-  order = @accepted_order()
-  pending = order.items.filter(item => item.outcome is :pending)
-  if pending.is_empty() {
-    fail calls.invalid("Every document has already been dealt with.")
-  }
-
-  @history += pending.map(item => Event { at: now, step: :withheld(item.line.title) })
-  @stage = :accepted(order.with_rest_withheld(reason))
-}
-
 pub fn Request.withdraw(edit self, now: Moment) {
   @check_open()
-  @move_to(:withdrawn, :withdrawn, now)
+  @move_to(:withdrawn, [:withdrawn], now)
 }
 
 pub fn Request.close(edit self, reason: Reason, now: Moment) {
   @check_open()
-  @move_to(:closed(reason), :closed, now)
+  @move_to(:closed(reason), [:closed], now)
 }
