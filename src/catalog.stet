@@ -8,8 +8,8 @@ import ../share/document { Department, Document, Title }
 import ../share/pricing { Minutes, Pages }
 import ./access
 import ./marks { Figures, Mark }
-import ./offers
-import ./request { Request }
+import ./request
+import ./saved_requests { is_same_or_taken_back, offer_in }
 import ./state { Note, State }
 import ./titles { title_key }
 
@@ -159,7 +159,7 @@ fn mark_change(edit db: State, id: Str, clerk_id: Str, old_figures: Figures) {
 fn take_back_estimates(edit db: State, staff: Staff, document_id: Str, now: Moment) {
   listings = db.listings.all_with_key(it => it.document, document_id).keys()
   for done, (request_id, _) in listings {
-    invariant every key in listings[..done] { offers.offer_in(db.requests.row(key.0)) is none }
+    invariant every key in listings[..done] { offer_in(db.requests.row(key.0)) is none }
     invariant every id: Text {
       is_same_or_taken_back((old db).requests.row(id), db.requests.row(id))
     }
@@ -170,17 +170,6 @@ fn take_back_estimates(edit db: State, staff: Staff, document_id: Str, now: Mome
     request.take_back_estimate(now)
     db.save_request(request_id, request)
   }
-}
-
-pub spec fn is_same_or_taken_back(earlier: Private<Request>?, later: Private<Request>?) -> Bool {
-  if identical(earlier, later) { return true }
-  (some(old_row), some(row)) = (earlier, later) else return false
-  reader = private_rows.read_as(row.owner)
-  (some(was), some(now)) = (old_row.read(reader), row.read(reader)) else return false
-  was.stage is :offered(_)
-    and now.stage is :revising
-    and now.estimates_sent == was.estimates_sent
-    and now.asked_at == was.asked_at
 }
 
 fn save(edit db: State, id: Str, particulars: Particulars) {

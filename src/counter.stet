@@ -1,7 +1,6 @@
 // What a clerk records at the counter.
 import calls { Seen }
 import server/backend { Staff, Tx }
-import server/private_rows
 import ../share/books { BookEntry, Kind, Method, Standing }
 import ../share/order { Order }
 import ../share/pricing { Dollars }
@@ -9,6 +8,7 @@ import ../share/progress { Reason }
 import ./access
 import ./account
 import ./request { Request }
+import ./saved_requests { saved_order }
 import ./state { State }
 
 export mutation pay(
@@ -120,12 +120,13 @@ fn record(edit db: State, id: Str, take request: Request, entry: BookEntry) {
 }
 
 // ## What the rules can't see
+//
+// Nothing calls this. It's here for its claims about a route's arguments or its reply.
 
 // Each call that makes an entry.
 pub type Call = pay(Dollars, Method) | refund(Dollars, Method) | void(Int, Reason)
 
-// Nothing calls this. The rules can't see a call's arguments, so this proves that an entry is what
-// the clerk asked for, and is only made if they saw the order as it stood.
+// An entry is what the clerk asked for, and is only made if they saw the order as it stood.
 pub fn records_just_what_was_asked(
   staff: Staff,
   edit db: State,
@@ -157,10 +158,4 @@ spec fn new_entry_as_seen(before: State, after: State, id: Str, seen: Standing) 
   count = earlier.entries.size
   was_seen = seen.fee == earlier.fee() and seen.paid == earlier.paid() and seen.entry_count == count
   if was_seen and later.entries.size == count + 1 { later.entries[count] } else { none }
-}
-
-pub spec fn saved_order(db: State, id: Str) -> Order? {
-  stored = try db.requests.row(id)
-  request = try stored.read(private_rows.read_as(stored.owner))
-  if request.stage is :accepted(order) { order } else { none }
 }

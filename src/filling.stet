@@ -8,9 +8,9 @@ import ../share/order { Order }
 import ../share/pricing { CopiedPages }
 import ../share/progress { Reason, Status, Step }
 import ./access
-import ./counter { saved_order }
 import ./notices { News }
 import ./request { Request }
+import ./saved_requests { saved_order }
 import ./state { State }
 
 type Releases = store.Table<Text, Moment>
@@ -34,27 +34,6 @@ export mutation release(
   request.move_to(:accepted(filled), [:released(count)], tx.now)
   tell_if_none_pending(db, edit tx, id, request)
   db.save_request(id, request)
-}
-
-// Nothing calls this. A title could name the requester, so this proves that `release` puts none on
-// the public list that the clerk hasn't seen.
-pub fn publishes_only_seen_titles(
-  staff: Staff,
-  edit db: State,
-  edit tx: Tx,
-  id: Text,
-  document_ids: List<Text>,
-  seen_titles: Seen<List<Text>>,
-) {
-  claim if succeeds {
-    every published: Text {
-      if db.releases.has(published) and not (old db).releases.has(published) {
-        db.documents.row(published) is some(document) and seen_titles.value.has(document.title)
-      }
-    }
-  }
-
-  release(staff, edit db, edit tx, id, document_ids, seen_titles)
 }
 
 fn check_deposit(order: Order) {
@@ -228,8 +207,57 @@ export mutation count_pages(
   db.save_request(id, request)
 }
 
-// Nothing calls this. The rules can't see a call's arguments, so this proves that a count is
-// charged as the clerk gave it, and reaches nothing else.
+fn tell_if_none_pending(db: State, edit tx: Tx, id: Str, request: Request) {
+  if news_for(request.stage.status()) is some(news) {
+    notices.tell_requester(db, edit tx, id, news)
+  }
+}
+
+fn news_for(status: Status) -> News? {
+  claim (result is some(:completed)) == (status is :complete)
+
+  if status is :complete { return :completed }
+  if status.tray is :at_counter { :at_counter } else { none }
+}
+
+fn chosen_item(order: Order, document_id: Str) -> Item {
+  order.item(document_id) else fail calls.invalid("The requester didn't choose that document.")
+}
+
+fn pending_item(order: Order, document_id: Str) -> Item {
+  item = chosen_item(order, document_id)
+  if item.outcome is not :pending {
+    fail calls.invalid("“{item.line.title}” has already been dealt with.")
+  }
+
+  item
+}
+
+// ## What the rules can't see
+//
+// Nothing calls these. Each is here for its claims about a route's arguments or its reply.
+
+// A title could name the requester, so `release` makes none public that the clerk hasn't seen.
+pub fn publishes_only_seen_titles(
+  staff: Staff,
+  edit db: State,
+  edit tx: Tx,
+  id: Text,
+  document_ids: List<Text>,
+  seen_titles: Seen<List<Text>>,
+) {
+  claim if succeeds {
+    every published: Text {
+      if db.releases.has(published) and not (old db).releases.has(published) {
+        db.documents.row(published) is some(document) and seen_titles.value.has(document.title)
+      }
+    }
+  }
+
+  release(staff, edit db, edit tx, id, document_ids, seen_titles)
+}
+
+// A count is charged as the clerk gave it, and reaches nothing else.
 pub fn counts_just_what_was_asked(
   staff: Staff,
   edit db: State,
@@ -257,30 +285,4 @@ pub fn counts_just_what_was_asked(
   claim identical(db, State { ..old db, requests: db.requests })
 
   count_pages(staff, edit db, edit tx, id, document_id, count)
-}
-
-fn tell_if_none_pending(db: State, edit tx: Tx, id: Str, request: Request) {
-  if news_for(request.stage.status()) is some(news) {
-    notices.tell_requester(db, edit tx, id, news)
-  }
-}
-
-fn news_for(status: Status) -> News? {
-  claim (result is some(:completed)) == (status is :complete)
-
-  if status is :complete { return :completed }
-  if status.tray is :at_counter { :at_counter } else { none }
-}
-
-fn chosen_item(order: Order, document_id: Str) -> Item {
-  order.item(document_id) else fail calls.invalid("The requester didn't choose that document.")
-}
-
-fn pending_item(order: Order, document_id: Str) -> Item {
-  item = chosen_item(order, document_id)
-  if item.outcome is not :pending {
-    fail calls.invalid("“{item.line.title}” has already been dealt with.")
-  }
-
-  item
 }

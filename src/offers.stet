@@ -1,8 +1,9 @@
 // What's true of every estimate that's on offer, and why each change keeps it so.
-import server/private_rows { Private }
+import server/private_rows
 import ../share/document { Document }
 import ../share/estimate { Estimate, Line, has_no_repeats }
-import ./request { Request }
+import ./request
+import ./saved_requests { offer_in }
 import ./state { State }
 
 pub spec fn are_all_current(db: State) -> Bool {
@@ -28,12 +29,6 @@ pub spec fn are_listed_lines(db: State, request_id: Str, lines: [Line]) -> Bool 
   }
 
   are_listed and leave_none_out and lines.all_distinct(line => line.document_id)
-}
-
-pub spec fn offer_in(row: Private<Request>?) -> Estimate? {
-  stored = try row
-  request = try stored.read(private_rows.read_as(stored.owner))
-  if request.stage is :offered(estimate) { estimate } else { none }
 }
 
 // This doesn't call `Document.line`, or a slip there would change the rule along with the code.

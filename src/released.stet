@@ -51,8 +51,12 @@ fn in_reading_order(rows: [Released]) -> List<Released> {
   })
 }
 
-// Nothing calls this. It proves that the list would be the same if the desk had no people,
-// requests, notes or former titles at all, so nothing in it can come from them.
+// ## What the rules can't see
+//
+// Nothing calls these. Each is here for its claims about a route's arguments or its reply.
+
+// The list would be the same if the desk had no people, requests, notes or former titles at all, so
+// nothing in it can come from them.
 pub fn ignores_who_asked(user: User?, db: State) -> Bool fails nothing {
   claim result
 
@@ -60,7 +64,7 @@ pub fn ignores_who_asked(user: User?, db: State) -> Bool fails nothing {
   (list(user, db) == list(user, nameless)) catch _ { false }
 }
 
-// Nor this. A list of the whole catalog would ignore who asked too, and so would an empty one.
+// A list of the whole catalog would ignore who asked too, and so would an empty one.
 pub fn shows_just_the_releases(user: User?, db: State) -> List<Released> {
   claim succeeds
   claim if succeeds { result.size == db.releases.size() }
@@ -87,7 +91,7 @@ spec fn is_row_for(shown: Released, db: State, id: Str) -> Bool {
     and db.documents.row(id)?.title == shown.title
 }
 
-// Nor this. Two desks that released the same documents in the same months send the same list,
+// Two desks that released the same documents in the same months send the same list,
 // whatever their ids, and whenever in those months they were entered or released.
 pub fn tells_only_the_month(user: User?, db: State, other: State) -> Bool {
   claim if succeeds

@@ -9,6 +9,7 @@ import ../share/progress { Event, Stage, Status }
 import ./access
 import ./offers
 import ./request { Description, Request, Subject, most_requests_a_day }
+import ./saved_requests { offer_in }
 import ./state { State }
 
 // `fee` is none until one has been accepted. `balance` is what's due, less what's overpaid.
@@ -60,18 +61,6 @@ export query one(user: User, db: State, id: Text) -> Details {
   Details(db, id, access.own_request(db, user, id))
 }
 
-// Nothing calls this. The page works out its fee from `one`, and the rules only see what's saved.
-// So this proves that the page gets the estimate and the releases that an acceptance is priced by.
-pub fn shows_what_would_be_charged(user: User, db: State, id: Text) -> Details {
-  claim if succeeds and result.stage is :offered(estimate) {
-    offers.offer_in(db.requests.row(id)) == estimate and every line in estimate.lines {
-      result.released_ids.has(line.document_id) == db.releases.has(line.document_id)
-    }
-  }
-
-  one(user, db, id)
-}
-
 // Returns the new request's id.
 export mutation ask(
   edit db: State,
@@ -112,7 +101,7 @@ export mutation accept(
 
   // Without these, the proofs of the rules about receipts, lists and the daily limit run too long.
   prove db.requests.differs_only_at((old db).requests, id)
-  prove offers.offer_in(db.requests.row(id)) is none
+  prove offer_in(db.requests.row(id)) is none
   prove (old db).requests.row(id) is some(was)
     and db.requests.row(id) is some(row)
     and row.owner == was.owner
@@ -120,8 +109,30 @@ export mutation accept(
     and identical(saved, accepted)
 }
 
-// Nothing calls this. The rules can't see a call's arguments, and would all hold if every call were
-// refused. So this proves that `accept` goes through just when it should, for just what was ticked.
+export mutation withdraw(user: User, edit db: State, edit tx: Tx, id: Text) {
+  var request = access.own_request(db, user, id)
+  request.withdraw(tx.now)
+  db.save_request(id, request)
+}
+
+// ## What the rules can't see
+//
+// Nothing calls these. Each is here for its claims about a route's arguments or its reply.
+
+// The page works out its fee from `one`, which gives it the estimate and the releases that an
+// acceptance is priced by.
+pub fn shows_what_would_be_charged(user: User, db: State, id: Text) -> Details {
+  claim if succeeds and result.stage is :offered(estimate) {
+    offer_in(db.requests.row(id)) == estimate and every line in estimate.lines {
+      result.released_ids.has(line.document_id) == db.releases.has(line.document_id)
+    }
+  }
+
+  one(user, db, id)
+}
+
+// The rules would all hold if every call were refused. This says that `accept` goes through just
+// when it should, for just what was ticked.
 pub fn accepts_just_what_was_seen(
   user: User,
   edit db: State,
@@ -133,7 +144,7 @@ pub fn accepts_just_what_was_seen(
   claim result
 
   spec is_valid = db.requests.row(id)?.owner == user.id
-    and offers.offer_in(db.requests.row(id)) is some(estimate)
+    and offer_in(db.requests.row(id)) is some(estimate)
     and estimate.version == version.value
     and ticked_ids.size > 0
     and every ticked in ticked_ids {
@@ -153,10 +164,4 @@ pub fn accepts_just_what_was_seen(
         any item in order.items { item.line.document_id == ticked }
       }
   )
-}
-
-export mutation withdraw(user: User, edit db: State, edit tx: Tx, id: Text) {
-  var request = access.own_request(db, user, id)
-  request.withdraw(tx.now)
-  db.save_request(id, request)
 }

@@ -5,11 +5,11 @@ import server/backend { Staff, Tx }
 import ../share/estimate { Estimate, Line }
 import ./access
 import ./catalog { Cataloged, Particulars }
-import ./counter
 import ./marks { Mark }
 import ./notices
 import ./offers
 import ./request { Request }
+import ./saved_requests { is_same_or_taken_back, offer_in, saved_order }
 import ./state { State }
 import ./titles { title_key }
 
@@ -50,7 +50,7 @@ fn debt_on(db: State, staff: Staff, id: Str) -> Int {
 // The price of a request's released documents less what's paid, whatever its status.
 spec fn unpaid_on(db: State, id: Str) -> Int {
   opaque
-  order = counter.saved_order(db, id) else return 0
+  order = saved_order(db, id) else return 0
   if order.predates_books { return 0 }
   released = order.items.filter(item => item.outcome is :released)
   released.sum(item => item.charge.copying + item.charge.review) - order.paid()
@@ -188,7 +188,7 @@ export mutation reuse(staff: Staff, edit db: State, edit tx: Tx, id: Text, docum
 // Enters a document in the catalog, and lists it for this request.
 export mutation add_new(staff: Staff, edit db: State, edit tx: Tx, id: Text, entry: Particulars) {
   begin_change(edit db, staff, tx, id)
-  prove offers.offer_in(db.requests.row(id)) is none
+  prove offer_in(db.requests.row(id)) is none
   document_id = catalog.enter(edit db, edit tx, particulars: entry)
   db.listings.insert((id, document_id), tx.now)
 
@@ -198,7 +198,7 @@ export mutation add_new(staff: Staff, edit db: State, edit tx: Tx, id: Text, ent
     and was.owner != tx.user_id
     and db.requests.row(id)?.owner == was.owner
   prove every any_id: Text {
-    catalog.is_same_or_taken_back((old db).requests.row(any_id), db.requests.row(any_id))
+    is_same_or_taken_back((old db).requests.row(any_id), db.requests.row(any_id))
   }
 }
 
@@ -228,7 +228,11 @@ export mutation send(staff: Staff, edit db: State, edit tx: Tx, id: Text, seen: 
   notices.tell_requester(db, edit tx, id, :estimate_ready)
 }
 
-// Nothing calls this. It proves that `send` only goes through for a clerk who was shown every mark.
+// ## What the rules can't see
+//
+// Nothing calls this. It's here for its claims about a route's arguments or its reply.
+
+// `send` only goes through for a clerk who was shown every mark.
 pub fn sends_only_with_marks_seen(
   staff: Staff,
   edit db: State,
