@@ -135,7 +135,8 @@ pub State is saved_state.Stored {
   staff_role = Role.clerk.rank()  // The lowest rank for an export that takes `Staff`.
 
   // This runs after every change, whichever mutation, job or sign-up made it. If a rule is broken,
-  // nothing is saved. state.tests breaks each one on purpose.
+  // nothing is saved. rules.stet has the conditions, and state.tests breaks each rule on purpose,
+  // both under the same headings.
   fn rules(before: State, after: State, edit tx: saved_state.Tx) {
     // A new table won't compile until it's listed here. Give it a rule, or write `name: _`.
     State {
@@ -151,7 +152,7 @@ pub State is saved_state.Stored {
       listings: _,
     } = after
 
-    is_clerk = tx.role >= Role.clerk.rank()
+    // ## Fees
 
     kept_fees =
       tx.keeps_rule("an accepted fee never rises", rules.accepted_fees_never_rise(before, after))
@@ -181,6 +182,14 @@ pub State is saved_state.Stored {
       rules.receipts_show_what_was_accepted(before, after),
     )
     proved require kept_receipts
+
+    kept_free_withholding = tx.keeps_rule(
+      "a withheld document costs nothing",
+      rules.withheld_documents_are_free(before, after),
+    )
+    proved require kept_free_withholding
+
+    // ## The counter
 
     kept_empty_start = tx.keeps_rule(
       "a new order has nothing paid or collected",
@@ -234,6 +243,8 @@ pub State is saved_state.Stored {
       tx.keeps_rule("a collection is never undone", rules.collections_are_final(before, after))
     proved require kept_collections
 
+    // ## Estimates
+
     kept_versions = tx.keeps_rule(
       "a changed estimate has a new version",
       rules.versions_are_never_reused(before, after),
@@ -252,6 +263,8 @@ pub State is saved_state.Stored {
     )
     proved require kept_offers
 
+    // ## Releases
+
     kept_records =
       tx.keeps_rule("every release is recorded", rules.releases_are_recorded(before, after))
     proved require kept_records
@@ -266,23 +279,7 @@ pub State is saved_state.Stored {
     )
     proved require kept_public_list
 
-    kept_outcomes = tx.keeps_rule(
-      "a released or withheld document keeps its outcome",
-      rules.outcomes_are_final(before, after),
-    )
-    proved require kept_outcomes
-
-    kept_free_withholding = tx.keeps_rule(
-      "a withheld document costs nothing",
-      rules.withheld_documents_are_free(before, after),
-    )
-    proved require kept_free_withholding
-
-    kept_endings = tx.keeps_rule(
-      "a withdrawn or closed request stays so",
-      rules.endings_are_final(before, after),
-    )
-    proved require kept_endings
+    // ## Titles
 
     kept_titles = tx.keeps_rule("a title isn't entered twice", rules.titles_are_new(before, after))
     proved require kept_titles
@@ -298,6 +295,24 @@ pub State is saved_state.Stored {
       rules.former_titles_go_to_no_other(before, after),
     )
     proved require kept_from_others
+
+    // ## What's final
+
+    kept_outcomes = tx.keeps_rule(
+      "a released or withheld document keeps its outcome",
+      rules.outcomes_are_final(before, after),
+    )
+    proved require kept_outcomes
+
+    kept_endings = tx.keeps_rule(
+      "a withdrawn or closed request stays so",
+      rules.endings_are_final(before, after),
+    )
+    proved require kept_endings
+
+    // ## Who may change what
+
+    is_clerk = tx.role >= Role.clerk.rank()
 
     kept_requests = tx.keeps_rule(
       "a request stays on file under the name of whoever asked",
@@ -323,18 +338,6 @@ pub State is saved_state.Stored {
     )
     proved require kept_apart
 
-    kept_marks = tx.keeps_rule(
-      "whoever enters a document or changes its figures leaves their mark",
-      rules.figures_are_marked(before, after, tx.user_id),
-    )
-    proved require kept_marks
-
-    kept_marks_true = tx.keeps_rule(
-      "a mark says just what its clerk did, and is never cleared",
-      rules.marks_are_true(before, after, tx.user_id),
-    )
-    proved require kept_marks_true
-
     kept_notes = tx.keeps_rule(
       "every note belongs to the clerk's office",
       notes.all_new_values(before.notes, note => note.owner, owner => owner == clerks_office),
@@ -350,6 +353,20 @@ pub State is saved_state.Stored {
 
     only_own_name = names.all_changes(before.names, (member_id, _, _) => member_id == tx.user_id)
     tx.guard_rule("only staff can set someone else's name", only_own_name or is_clerk)
+
+    // ## Marks
+
+    kept_marks = tx.keeps_rule(
+      "whoever enters a document or changes its figures leaves their mark",
+      rules.figures_are_marked(before, after, tx.user_id),
+    )
+    proved require kept_marks
+
+    kept_marks_true = tx.keeps_rule(
+      "a mark says just what its clerk did, and is never cleared",
+      rules.marks_are_true(before, after, tx.user_id),
+    )
+    proved require kept_marks_true
   }
 
   // This too runs after every change. A new release also runs it on the rows that it finds saved.
