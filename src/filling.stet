@@ -77,6 +77,10 @@ fn hand_over(edit releases: Releases, order: Order, document_ids: [Text], now: M
 
   if document_ids.is_empty() { fail calls.invalid("Choose at least one document.") }
   for document_id in document_ids { _ = pending_item(order, document_id) }
+
+  // Without these, `result != order` takes a long search to prove.
+  prove every id in document_ids { order.has_outcome(id, :pending) }
+  prove order.has_outcome(document_ids[0], :pending)
   publish(edit releases, document_ids, now)
   order.with_released(document_ids)
 }
