@@ -2,7 +2,7 @@
 import test_tabs { css }
 import server/scenarios { becomes_true, kill, start, wait }
 import ./main { play }
-import ./office { advice, balance, open_office, record }
+import ./office { advice, balance, open_office, record, voiding }
 import ./people { invited }
 
 with scenarios, test_tabs
@@ -106,5 +106,26 @@ test "a payment is recorded once, whatever the network does" {
     wait(45s)
     expect ann.order().entries.size == 1 and balance(desk) == "Paid $10.00 Due $10.00"
     expect not desk.has_text(css("body"), "changed")
+  })
+}
+
+test "a form that another clerk's change has just brought isn't stopped by that change" {
+  play(() => {
+    office = open_office()
+    ann = office.order_for("ann", [office.contract])
+    office.pay(ann, 20.00)
+    desk = office.clerk.open_tab("/desk/{ann.id}")
+    is_refund = each(false, true)
+    if is_refund {
+      office.withhold(ann, office.contract)
+    } else {
+      office.clerk.send(voiding(ann, 0))
+    }
+
+    verb = if is_refund { "Record refund" } else { "Record payment" }
+    expect becomes_true(15s, () => desk.is_visible(verb))
+    wait(2s)
+    record(desk, verb, "5")
+    expect ann.order().paid() == if is_refund { 1500 } else { 500 }
   })
 }
