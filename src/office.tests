@@ -1,8 +1,8 @@
 // The helpers that scenes share. `play` is in main.tests, and the starter's helpers for accounts
 // are in account.tests and people.tests.
 //
-// A helper whose name ends in "ing" returns a call without sending it, so that a scene can send it
-// late, or as someone else.
+// A helper such as `paying` or `correcting` returns a call without sending it, so that a scene can
+// send it late, or as someone else.
 import calls { Edit, ExportCall, Seen }
 import test_tabs { BrowserTab, css }
 import time
